@@ -2,32 +2,73 @@
 
 pub module
 
-import ./core/classes { Classes }
+import ./core/classes
+import ./core/definitions { Definitions }
 import ./core/errors
+import ./core/layers
+import ./core/methods { Method }
+import ./core/selectors
 
 pub type Class = classes.Class
+pub type Layer = layers.Layer
+pub type Selector = selectors.Selector
+pub type Role = methods.Role
+pub type Request = layers.Request
+pub type Step = definitions.Step
 pub type DefinitionError = errors.DefinitionError
 
-pub type Runtime { classes: Classes }
+pub type Runtime { definitions: Definitions }
 
-pub fn Runtime.new() -> Runtime { Runtime { classes: Classes.new() } }
+pub fn Runtime.new() -> Runtime { Runtime { definitions: Definitions {} } }
 
 // Adds a class. Its parents are classes or mixins, most specific first.
 pub fn Runtime.add_class(edit self, name: Str, parents: [Class] = []) -> Class
     fails DefinitionError {
-  @classes.add(name, parents, is_mixin: false)
+  @definitions.classes.add(name, parents, is_mixin: false)
 }
 
 // Adds a mixin, which is inherited as a class is, but has no objects of its own.
 pub fn Runtime.add_mixin(edit self, name: Str, parents: [Class] = []) -> Class
     fails DefinitionError {
-  @classes.add(name, parents, is_mixin: true)
+  @definitions.classes.add(name, parents, is_mixin: true)
+}
+
+// Adds a layer, which is more specific than all of the layers that were added before it.
+pub fn Runtime.add_layer(edit self, name: Str) -> Layer fails DefinitionError {
+  @definitions.layers.add(name)
+}
+
+// Adds a name for methods that take `arity` arguments, apart from their receiver.
+pub fn Runtime.add_selector(edit self, name: Str, arity: u32 = 0) -> Selector
+    fails DefinitionError {
+  @definitions.selectors.add(name, arity)
+}
+
+// Adds a method to a class or a mixin. If it has a layer, only that layer's requests see it.
+pub fn Runtime.add_method(
+  edit self,
+  class: Class,
+  selector: Selector,
+  role: Role,
+  layer: Layer? = none,
+) fails DefinitionError {
+  @definitions.add_method(Method { class, selector, role, layer })
 }
 
 // Finds a class or a mixin.
-pub fn Runtime.find_class(self, name: Str) -> Class? { @classes.find(name) }
+pub fn Runtime.find_class(self, name: Str) -> Class? { @definitions.classes.find(name) }
+
+pub fn Runtime.find_layer(self, name: Str) -> Layer? { @definitions.layers.find(name) }
+
+pub fn Runtime.find_selector(self, name: Str) -> Selector? { @definitions.selectors.find(name) }
 
 // Names the class and all of its ancestors, most specific first.
 pub fn Runtime.linearization(self, class: Class) -> List<Text> {
-  @classes.order(class).map(ancestor => copy @classes.name(ancestor))
+  @definitions.classes.order(class).map(ancestor => copy @definitions.classes.name(ancestor))
+}
+
+// Lists the methods that apply to a call: around, before, primary and then after methods, each in
+// the order that the call would reach them.
+pub fn Runtime.chain(self, request: Request, class: Class, selector: Selector) -> List<Step> {
+  @definitions.chain(request, class, selector).map(method => @definitions.step(method))
 }

@@ -6,6 +6,8 @@ pub type DefinitionError =
   | repeated_parent(Text, Text)
   // The new class's name, and those of the ancestors that can't be put in order.
   | contradictory_order(Text, List<Text>)
+  // The method, as its step prints.
+  | method_exists(Text)
 
 DefinitionError is Shown {
   fn text(self) -> Text {
@@ -15,6 +17,7 @@ DefinitionError is Shown {
       :contradictory_order(class, ancestors) => {
         "{class} has contradictory orders for {ancestors.join(", ")}"
       }
+      :method_exists(method) => "{method} is already defined"
     }
   }
 }

@@ -1,0 +1,42 @@
+// Everything that the developers have defined. A call only reads this.
+
+import ./classes { Class, Classes }
+import ./errors { DefinitionError }
+import ./layers { Layers, Request }
+import ./methods { Method, Methods, Role }
+import ./selectors { Selector, Selectors }
+
+pub data Definitions {
+  classes: Classes = Classes.new(),
+  layers: Layers = Layers.new(),
+  selectors: Selectors = Selectors.new(),
+  methods: Methods = Methods.new(),
+}
+
+// A method of a chain, by name. It prints as "before Audited.total in acme".
+pub data Step { role: Role, class: Text, selector: Text, layer: Text? }
+
+Step is Shown {
+  fn text(self) -> Text {
+    method = "{@role.name} {@class}.{@selector}"
+    if @layer is some(layer) { "{method} in {layer}" } else { method }
+  }
+}
+
+pub fn Definitions.add_method(edit self, method: Method) fails DefinitionError {
+  if @methods.has(method) { fail :method_exists("{@step(method)}") }
+  @methods.add(method)
+}
+
+pub fn Definitions.chain(self, request: Request, class: Class, selector: Selector) -> List<Method> {
+  @methods.chain(@classes.order(class), selector, request)
+}
+
+pub fn Definitions.step(self, method: Method) -> Step {
+  Step {
+    role: method.role,
+    class: @classes.name(method.class),
+    selector: @selectors.name(method.selector),
+    layer: method.layer.map(layer => copy @layers.name(layer)),
+  }
+}
