@@ -2,24 +2,29 @@
 
 pub module
 
+import ./core/bodies
 import ./core/classes
 import ./core/definitions { Definitions }
 import ./core/errors
 import ./core/layers
 import ./core/methods { Method }
 import ./core/selectors
+import ./core/values
 
 pub type Class = classes.Class
 pub type Layer = layers.Layer
 pub type Selector = selectors.Selector
 pub type Role = methods.Role
+pub type Expr<Action: Owned> = bodies.Expr<Action>
+pub type Value = values.Value
+pub type Object = values.Object
 pub type Request = layers.Request
 pub type Step = definitions.Step
 pub type DefinitionError = errors.DefinitionError
 
-pub type Runtime { definitions: Definitions }
+pub type Runtime<Action: Owned> { definitions: Definitions<Action> }
 
-pub fn Runtime.new() -> Runtime { Runtime { definitions: Definitions {} } }
+pub fn Runtime.new() -> Runtime<Action> { Runtime { definitions: Definitions {} } }
 
 // Adds a class. Its parents are classes or mixins, most specific first.
 pub fn Runtime.add_class(edit self, name: Str, parents: [Class] = []) -> Class
@@ -50,9 +55,10 @@ pub fn Runtime.add_method(
   class: Class,
   selector: Selector,
   role: Role,
+  take body: Expr<Action>,
   layer: Layer? = none,
 ) fails DefinitionError {
-  @definitions.add_method(Method { class, selector, role, layer })
+  @definitions.add_method(Method { class, selector, role, layer }, body)
 }
 
 // Finds a class or a mixin.

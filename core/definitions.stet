@@ -1,16 +1,17 @@
 // Everything that the developers have defined. A call only reads this.
 
+import ./bodies { Body, Expr }
 import ./classes { Class, Classes }
 import ./errors { DefinitionError }
 import ./layers { Layers, Request }
 import ./methods { Method, Methods, Role }
 import ./selectors { Selector, Selectors }
 
-pub data Definitions {
+pub data Definitions<Action: Owned> {
   classes: Classes = Classes.new(),
   layers: Layers = Layers.new(),
   selectors: Selectors = Selectors.new(),
-  methods: Methods = Methods.new(),
+  methods: Methods<Body<Action>> = Methods.new(),
 }
 
 // A method of a chain, by name. It prints as "before Audited.total in acme".
@@ -23,9 +24,12 @@ Step is Shown {
   }
 }
 
-pub fn Definitions.add_method(edit self, method: Method) fails DefinitionError {
+pub fn Definitions.add_method(edit self, method: Method, take expr: Expr<Action>)
+    fails DefinitionError {
   if @methods.has(method) { fail :method_exists("{@step(method)}") }
-  @methods.add(method)
+  arity = @selectors.arity(method.selector)
+  may_call_next = method.role is :around | :primary
+  @methods.add(method, Body.new(expr, arity, may_call_next, @selectors))
 }
 
 pub fn Definitions.chain(self, request: Request, class: Class, selector: Selector) -> List<Method> {

@@ -8,6 +8,13 @@ pub type DefinitionError =
   | contradictory_order(Text, List<Text>)
   // The method, as its step prints.
   | method_exists(Text)
+  | no_such_argument(u32)
+  | no_such_variable(Text)
+  // How many the selector takes, and how many were given.
+  | wrong_argument_count(u32, Int)
+  | next_not_allowed
+  // The deepest that a body may be.
+  | nested_too_deeply(Int)
 
 DefinitionError is Shown {
   fn text(self) -> Text {
@@ -18,6 +25,15 @@ DefinitionError is Shown {
         "{class} has contradictory orders for {ancestors.join(", ")}"
       }
       :method_exists(method) => "{method} is already defined"
+      :no_such_argument(number) => "the method has no argument {number}"
+      :no_such_variable(name) => "no variable named {name} is in scope"
+      :wrong_argument_count(wanted, given) => wrong_count(wanted, given)
+      :next_not_allowed => "a before or an after method has no next method"
+      :nested_too_deeply(limit) => "the body is more than {limit} expressions deep"
     }
   }
+}
+
+fn wrong_count(wanted: Int, given: Int) -> Text {
+  "the selector takes {wanted.with_noun("argument", "arguments")}, and got {given}"
 }

@@ -9,18 +9,20 @@ pub type Role = around | before | primary | after
 // Identifies a method. One with no layer is part of the base product, and is always on.
 pub data Method { class: Class, selector: Selector, role: Role, layer: Layer? }
 
-pub type Methods {
-  defined: Set<Method> = Set(),
+pub type Methods<Body: Owned> {
+  bodies: Map<Method, Body> = Map(),
   // Most ancestors have no method for a selector, and this lets a search skip them.
   owners: Set<(Class, Selector)> = Set(),
 }
 
-pub fn Methods.new() -> Methods { Methods {} }
+pub fn Methods.new() -> Methods<Body> { Methods {} }
 
-pub fn Methods.has(self, method: Method) -> Bool { @defined.has(method) }
+pub fn Methods.has(self, method: Method) -> Bool { @bodies.has(method) }
 
-pub fn Methods.add(edit self, method: Method) {
-  @defined.add(method)
+pub fn Methods.body(self, method: Method) -> read Body { @bodies[method] }
+
+pub fn Methods.add(edit self, method: Method, take body: Body) {
+  @bodies[method] = body
   @owners.add((method.class, method.selector))
 }
 

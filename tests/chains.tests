@@ -3,13 +3,13 @@ import layered { Request, Role, Runtime, Step }
 fn lines(chain: [Step]) -> List<Text> { chain.map(step => "{step}") }
 
 test "after methods are listed in reverse, and the others most specific first" {
-  var runtime = Runtime.new()
+  var runtime = Runtime<Text>.new()
   total = runtime.add_selector("total")
   base = runtime.add_class("Base")
   mixin = runtime.add_mixin("Mixin")
   child = runtime.add_class("Child", [mixin, base])
   for class in [mixin, base, child] {
-    for role in reverse Role.all { runtime.add_method(class, total, role) }
+    for role in reverse Role.all { runtime.add_method(class, total, role, :int(0)) }
   }
 
   expect lines(runtime.chain(Request(), child, total)) == [
@@ -32,7 +32,7 @@ test "after methods are listed in reverse, and the others most specific first" {
 }
 
 test "classes are ordered first, then the newest layer, then the base product" {
-  var runtime = Runtime.new()
+  var runtime = Runtime<Text>.new()
   total = runtime.add_selector("total")
   base = runtime.add_class("Base")
   child = runtime.add_class("Child", [base])
@@ -40,8 +40,8 @@ test "classes are ordered first, then the newest layer, then the base product" {
   acme = runtime.add_layer("acme")
   other = runtime.add_layer("other")
   for class in [base, child] {
-    runtime.add_method(class, total, :before)
-    for layer in [acme, other, europe] { runtime.add_method(class, total, :before, layer) }
+    runtime.add_method(class, total, :before, :int(0))
+    for layer in [acme, other, europe] { runtime.add_method(class, total, :before, :int(0), layer) }
   }
 
   request = Request(each([europe, acme].list(), [acme, europe, acme].list()))
@@ -59,14 +59,14 @@ test "classes are ordered first, then the newest layer, then the base product" {
 }
 
 test "a layer, a selector or a method can't be added twice" {
-  var runtime = Runtime.new()
+  var runtime = Runtime<Text>.new()
   total = runtime.add_selector("total")
   order = runtime.add_class("Order")
   acme = runtime.add_layer("acme")
-  runtime.add_method(order, total, :after, acme)
+  runtime.add_method(order, total, :after, :int(0), acme)
   expect runtime.add_layer("acme") fails :name_taken("acme")
   expect runtime.add_selector("total", 1) fails :name_taken("total")
-  expect runtime.add_method(order, total, :after, acme) fails :method_exists(
+  expect runtime.add_method(order, total, :after, :int(0), acme) fails :method_exists(
     "after Order.total in acme"
   )
   expect runtime.find_layer("acme") == acme and runtime.find_layer("total") is none

@@ -1,7 +1,7 @@
 import layered { Runtime }
 
 test "the mixins of a diamond come before the base that they share" {
-  var runtime = Runtime.new()
+  var runtime = Runtime<Text>.new()
   document = runtime.add_class("Document")
   taxed = runtime.add_mixin("Taxed", [document])
   audited = runtime.add_mixin("Audited", [document])
@@ -13,7 +13,7 @@ test "the mixins of a diamond come before the base that they share" {
 
 // This is Samuele Pedroni's example, with the order that Python gives it.
 test "a child keeps the order of each of its parents" {
-  var runtime = Runtime.new()
+  var runtime = Runtime<Text>.new()
   o = runtime.add_class("O")
   [a, b, c, d, e] = ["A", "B", "C", "D", "E"].map(name => runtime.add_mixin(name, [o])) else return
   k1 = runtime.add_class("K1", [a, b, c])
@@ -24,7 +24,7 @@ test "a child keeps the order of each of its parents" {
 }
 
 test "parents that disagree are refused, and the name stays free" {
-  var runtime = Runtime.new()
+  var runtime = Runtime<Text>.new()
   x = runtime.add_mixin("X")
   y = runtime.add_mixin("Y")
   xy = runtime.add_class("XY", [x, y])
@@ -37,7 +37,7 @@ test "parents that disagree are refused, and the name stays free" {
 }
 
 test "a parent can't be declared ahead of its own child" {
-  var runtime = Runtime.new()
+  var runtime = Runtime<Text>.new()
   base = runtime.add_class("Base")
   child = runtime.add_class("Child", [base])
   expect runtime.add_class("Odd", [base, child]) fails :contradictory_order("Odd", [
@@ -46,7 +46,7 @@ test "a parent can't be declared ahead of its own child" {
 }
 
 test "a name or a parent can't be given twice" {
-  var runtime = Runtime.new()
+  var runtime = Runtime<Text>.new()
   base = runtime.add_class("Base")
   expect runtime.add_mixin("Base") fails :name_taken("Base")
   expect runtime.add_class("Twin", [base, base]) fails :repeated_parent("Twin", "Base")
