@@ -7,6 +7,8 @@ import ./core/classes
 import ./core/definitions { Definitions }
 import ./core/errors
 import ./core/layers
+import ./core/linker
+import ./core/listing
 import ./core/methods { Method }
 import ./core/selectors
 import ./core/values
@@ -21,6 +23,7 @@ pub type Object = values.Object
 pub type Request = layers.Request
 pub type Step = definitions.Step
 pub type DefinitionError = errors.DefinitionError
+pub type Problem = errors.Problem
 
 pub type Runtime<Action: Owned> { definitions: Definitions<Action> }
 
@@ -77,4 +80,16 @@ pub fn Runtime.linearization(self, class: Class) -> List<Text> {
 // the order that the call would reach them.
 pub fn Runtime.chain(self, request: Request, class: Class, selector: Selector) -> List<Step> {
   @definitions.chain(request, class, selector).map(method => @definitions.step(method))
+}
+
+// Prints the instructions that a call runs, under the names of the methods that they came from.
+pub fn Runtime.bytecode<Action: Owned + Copy + Shown>(
+  self,
+  request: Request,
+  class: Class,
+  selector: Selector,
+) -> Text fails Problem {
+  applicable = @definitions.callable_chain(request, class, selector)
+  chain = linker.link(applicable, @definitions.methods, @definitions.selectors.arity(selector))
+  listing.text(chain, @definitions)
 }

@@ -2,7 +2,7 @@
 
 import ./bodies { Body, Expr }
 import ./classes { Class, Classes }
-import ./errors { DefinitionError }
+import ./errors { DefinitionError, Problem }
 import ./layers { Layers, Request }
 import ./methods { Method, Methods, Role }
 import ./selectors { Selector, Selectors }
@@ -34,6 +34,22 @@ pub fn Definitions.add_method(edit self, method: Method, take expr: Expr<Action>
 
 pub fn Definitions.chain(self, request: Request, class: Class, selector: Selector) -> List<Method> {
   @methods.chain(@classes.order(class), selector, request)
+}
+
+// The same as `chain`, but it fails if there's nothing for the call to run.
+pub fn Definitions.callable_chain(
+  self,
+  request: Request,
+  class: Class,
+  selector: Selector,
+) -> List<Method> fails Problem {
+  if @classes.is_mixin(class) { fail :mixin_has_no_objects(@classes.name(class)) }
+  chain = @chain(request, class, selector)
+  if not chain.any(method => method.role is :primary) {
+    fail :no_primary_method(@classes.name(class), @selectors.name(selector))
+  }
+
+  chain
 }
 
 pub fn Definitions.step(self, method: Method) -> Step {

@@ -1,4 +1,4 @@
-// The ways in which the runtime refuses a definition.
+// The ways in which the runtime refuses a definition or a call.
 
 pub type DefinitionError =
   | name_taken(Text)
@@ -30,6 +30,20 @@ DefinitionError is Shown {
       :wrong_argument_count(wanted, given) => wrong_count(wanted, given)
       :next_not_allowed => "a before or an after method has no next method"
       :nested_too_deeply(limit) => "the body is more than {limit} expressions deep"
+    }
+  }
+}
+
+pub type Problem =
+  | mixin_has_no_objects(Text)
+  // The names of the class and of the selector.
+  | no_primary_method(Text, Text)
+
+Problem is Shown {
+  fn text(self) -> Text {
+    match self {
+      :mixin_has_no_objects(mixin) => "{mixin} is a mixin, and has no objects of its own"
+      :no_primary_method(class, selector) => "{class} has no primary method for {selector}"
     }
   }
 }

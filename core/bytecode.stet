@@ -1,0 +1,55 @@
+// A chain: all of a call's methods, joined into one flat run of register instructions.
+
+import ./methods { Method }
+import ./selectors { Selector }
+import ./values { Value }
+
+// All of a chain's methods share one frame. Register 0 is the receiver, and the arguments follow
+// it.
+pub type Register = u32
+
+// A position in the chain's own instructions.
+pub type Address = u32
+
+pub table Operator | symbol: Str {
+  add              | "+"
+  subtract         | "-"
+  multiply         | "*"
+  divide           | "/"
+  less             | "<"
+  equal            | "=="
+}
+
+// An instruction that has a result names that register first.
+pub type Op =
+  | move(Register, Register)
+  // A position in the chain's constants.
+  | load(Register, u32)
+  | binary(Operator, Register, Register, Register)
+  // The first part, and how many there are.
+  | join(Register, Register, u32)
+  | jump(Address)
+  | jump_unless(Register, Address)
+  // A method that calls the next one from several places leaves the way back in a register.
+  | jump_and_link(Register, Address)
+  | jump_back(Register)
+  // The receiver, which the arguments follow. The new call's frame begins there.
+  | send(Register, Register, Selector)
+  // The first argument, and a position in the chain's host calls.
+  | host(Register, Register, u32)
+  | finish(Register)
+  | raise(Register)
+  | no_next_method
+
+pub data HostCall<Action: Owned> { action: Action, arity: u32 }
+
+// Says where a method's instructions begin.
+pub data Label { address: Address, method: Method }
+
+pub data Chain<Action: Owned> {
+  ops: List<Op> = [],
+  constants: List<Value> = [],
+  host_calls: List<HostCall<Action>> = [],
+  labels: List<Label> = [],
+  frame_size: u32 = 0,
+}

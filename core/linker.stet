@@ -1,0 +1,259 @@
+// Compiles a call's methods into one chain.
+//
+// Each method's registers lie above those that are in use where it's called, so they can all be
+// fixed here, and calling the next method needs only a jump. Before and after methods don't need
+// even that, since they're placed on either side of the first primary method.
+
+import ./bodies { Body, Expr }
+import ./bytecode { Address, Chain, HostCall, Label, Op, Operator, Register }
+import ./methods { Method, Methods, Role }
+import ./values { Value }
+
+// What a method and the next one agree on.
+type Handoff {
+  arguments: Register,
+  result: Register,
+  // The next method may use the registers from this one up.
+  free: Register,
+  way_back: Op,
+  // The jumps to the next method, which get their target once its address is known.
+  jumps: List<Address> = [],
+}
+
+type Variable { name: Text, register: Register }
+
+type Linker<Action: Owned + Copy> {
+  chain: Chain<Action> = Chain {},
+  arity: u32,
+  free: Register = 0,
+  // The rest describe the method that's being compiled.
+  arguments: Register = 0,
+  variables: List<Variable> = [],
+  has_next: Bool = false,
+  // It's none until the method's call of the next one is reached, unless it has several.
+  next: Handoff? = none,
+}
+
+// `applicable` is in the order that `Methods.chain` gives, and has a primary method.
+pub fn link<Action: Owned + Copy>(
+  applicable: [Method],
+  methods: Methods<Body<Action>>,
+  arity: u32,
+) -> Chain<Action> {
+  nested = applicable.filter(method => method.role is :around | :primary)
+  first_primary =
+    nested.find_where(method => method.role is :primary) else panic("a chain has a primary method")
+
+  result = arity + 1
+  var caller = Handoff { arguments: 1, result, free: result + 1, way_back: :finish(result) }
+  var linker = Linker<Action> { chain: Chain { frame_size: caller.free }, arity }
+  for at, method in nested {
+    for jump in caller.jumps { linker.land(jump) }
+    if at == first_primary { linker.add_all(:before, applicable, methods, caller) }
+    next = linker.add(method, methods.body(method), caller, has_next: at + 1 < nested.size)
+    if at == first_primary { linker.add_all(:after, applicable, methods, caller) }
+    linker.emit(caller.way_back)
+
+    // If this method never calls the next, the rest can't run.
+    caller = next else break
+  }
+
+  linker.chain
+}
+
+fn Linker.add_all(
+  edit self,
+  role: Role,
+  applicable: [Method],
+  methods: Methods<Body<Action>>,
+  caller: Handoff,
+) {
+  for method in applicable {
+    if method.role == role {
+      _ = @add(method, methods.body(method), caller, has_next: false)
+    }
+  }
+}
+
+// Returns how the method calls the next one, if it does.
+fn Linker.add(
+  edit self,
+  method: Method,
+  body: Body<Action>,
+  caller: Handoff,
+  has_next: Bool,
+) -> Handoff? {
+  @chain.labels.push(Label { address: @here(), method })
+  (@arguments, @free, @has_next) = (caller.arguments, caller.free, has_next)
+  if has_next and body.next_sites > 1 {
+    arguments = @reserve(@arity)
+    result = @reserve(1)
+    way_back = Op.jump_back(@reserve(1))
+    @next = Handoff { arguments, result, free: @free, way_back }
+  }
+
+  @compile(body.expr, if method.role is :around | :primary { caller.result } else { none })
+  @next.take()
+}
+
+// Leaves the expression's value in `target`, or drops it if that's none. The target may be a
+// variable that the expression reads, so it's only written once all the operands have been read.
+fn Linker.compile(edit self, expr: Expr<Action>, target: Register?) {
+  free_before = @free
+  into = target else @reserve(1)
+  match expr {
+    :constant(value) => @load(into, value)
+    :int(number) => @load(into, :int(number))
+    :text(text) => @load(into, Value.of_text(text))
+    :has_next => @load(into, :bool(@has_next))
+    :receiver | :argument(_) | :get(_) => @emit(:move(into, @operand(expr)))
+    :let(name, value, scope) => {
+      register = @temporary(value)
+      @variables.push(Variable { name, register })
+      @compile(scope, target)
+      @variables.pop()
+    }
+    :set(name, value) => {
+      @compile(value, @variable(name))
+      @load_nil(target)
+    }
+    :add(a, b) => @binary(:add, into, a, b)
+    :subtract(a, b) => @binary(:subtract, into, a, b)
+    :multiply(a, b) => @binary(:multiply, into, a, b)
+    :divide(a, b) => @binary(:divide, into, a, b)
+    :less(a, b) => @binary(:less, into, a, b)
+    :equal(a, b) => @binary(:equal, into, a, b)
+    :join(parts) => @emit(:join(into, @row(parts), u32(parts.size)))
+    :block(parts) => {
+      if parts.is_empty() { @load_nil(target) }
+      for at, part in parts {
+        @compile(part, if at == parts.size - 1 { target } else { none })
+      }
+    }
+    :when(condition, if_true, if_false) => {
+      to_false = @jump_unless(condition)
+      @compile(if_true, target)
+      to_end = @emit_jump(:jump(0))
+      @land(to_false)
+      @compile(if_false, target)
+      @land(to_end)
+    }
+    :repeat(condition, body) => {
+      start = @here()
+      to_end = @jump_unless(condition)
+      @compile(body, none)
+      @emit(:jump(start))
+      @land(to_end)
+      @load_nil(target)
+    }
+    :next => @call_next(into, @arguments)
+    :next_with(arguments) => @call_next(into, @row(arguments))
+    :send(object, selector, arguments) => {
+      first = @temporary(object)
+      _ = @row(arguments)
+      @emit(:send(into, first, selector))
+    }
+    :host(action, arguments) => {
+      first = @row(arguments)
+      @emit(:host(into, first, u32(@chain.host_calls.size)))
+      @chain.host_calls.push(HostCall { action, arity: u32(arguments.size) })
+    }
+    :raise(value) => @emit(:raise(@operand(value)))
+  }
+
+  @free = free_before
+}
+
+fn Linker.call_next(edit self, into: Register, arguments: Register) {
+  if not @has_next { return @emit(:no_next_method) }
+
+  // A method's only call lends its own registers to the next method, which jumps straight back.
+  var next = @next.take()
+    else Handoff { arguments, result: into, free: @free, way_back: :jump(@here() + 1) }
+  next.free = max(next.free, @free)
+  if next.way_back is :jump_back(link) {
+    for i in 0..@arity { @emit(:move(next.arguments + i, arguments + i)) }
+    next.jumps.push(@emit_jump(:jump_and_link(link, 0)))
+    @emit(:move(into, next.result))
+  } else {
+    next.jumps.push(@emit_jump(:jump(0)))
+  }
+
+  @next = next
+}
+
+fn Linker.binary(edit self, operator: Operator, into: Register, a: Expr<Action>, b: Expr<Action>) {
+  // A variable has to be copied if the right operand might set it.
+  is_simple = b is :constant(_) | :int(_) | :text(_) | :receiver | :argument(_) | :get(_)
+  left = if a is :get(_) and not is_simple { @temporary(a) } else { @operand(a) }
+  right = @operand(b)
+  @emit(:binary(operator, into, left, right))
+}
+
+fn Linker.jump_unless(edit self, condition: Expr<Action>) -> Address {
+  @emit_jump(:jump_unless(@operand(condition), 0))
+}
+
+// Returns a register that holds the expression's value, and copies nothing that's already in one.
+fn Linker.operand(edit self, expr: Expr<Action>) -> Register {
+  match expr {
+    :receiver => 0
+    :argument(number) => @arguments + number
+    :get(name) => @variable(name)
+    else => @temporary(expr)
+  }
+}
+
+fn Linker.temporary(edit self, expr: Expr<Action>) -> Register {
+  register = @reserve(1)
+  @compile(expr, register)
+  register
+}
+
+// Evaluates the expressions into consecutive registers, and returns the first.
+fn Linker.row(edit self, exprs: [Expr<Action>]) -> Register {
+  first = @free
+  for expr in exprs { _ = @temporary(expr) }
+  first
+}
+
+fn Linker.variable(self, name: Text) -> Register {
+  @variables.last_where(variable => variable.name == name)?.register
+    else panic("a Body's variables are in scope")
+}
+
+fn Linker.reserve(edit self, count: u32) -> Register {
+  first = @free
+  @free += count
+  @chain.frame_size = max(@chain.frame_size, @free)
+  first
+}
+
+fn Linker.load(edit self, into: Register, take value: Value) {
+  @emit(:load(into, u32(@chain.constants.size)))
+  @chain.constants.push(value)
+}
+
+fn Linker.load_nil(edit self, target: Register?) {
+  if target is some(into) { @load(into, :nil) }
+}
+
+fn Linker.here(self) -> Address { u32(@chain.ops.size) }
+
+fn Linker.emit(edit self, op: Op) { @chain.ops.push(op) }
+
+// Emits a forward jump, whose target `land` fills in later.
+fn Linker.emit_jump(edit self, op: Op) -> Address {
+  @emit(op)
+  @here() - 1
+}
+
+// Makes an earlier jump go to the next instruction that's emitted.
+fn Linker.land(edit self, jump: Address) {
+  @chain.ops[jump] = match @chain.ops[jump] {
+    :jump(_) => :jump(@here())
+    :jump_unless(condition, _) => :jump_unless(condition, @here())
+    :jump_and_link(link, _) => :jump_and_link(link, @here())
+    else => panic("only a jump is landed")
+  }
+}

@@ -1,0 +1,56 @@
+// Prints a chain's bytecode for people to read.
+
+import ./bytecode { Chain, Op, Register }
+import ./definitions { Definitions }
+import ./values { Value }
+
+pub fn text<Action: Owned + Shown>(chain: Chain<Action>, definitions: Definitions<Action>) -> Text {
+  var out = "", label = 0
+  for address, op in chain.ops {
+    // A before or an after method may have no instructions, so several can begin here.
+    while chain.labels.get(label) is some(next) and next.address == address {
+      out.add("{definitions.step(next.method)}\n")
+      label += 1
+    }
+
+    out.add("{"{address}".pad_start(4)}  {instruction(op, chain, definitions)}\n")
+  }
+
+  out
+}
+
+fn instruction<Action: Owned + Shown>(
+  op: Op,
+  chain: Chain<Action>,
+  definitions: Definitions<Action>,
+) -> Text {
+  match op {
+    :move(into, from) => "r{into} = r{from}"
+    :load(into, constant) => "r{into} = {literal(chain.constants[constant])}"
+    :binary(operator, into, a, b) => "r{into} = r{a} {operator.symbol} r{b}"
+    :join(into, first, count) => "r{into} = join({row(first, count)})"
+    :jump(target) => "jump {target}"
+    :jump_unless(condition, target) => "jump {target} unless r{condition}"
+    :jump_and_link(link, target) => "jump {target}, with the way back in r{link}"
+    :jump_back(link) => "jump back by r{link}"
+    :send(into, first, selector) => {
+      arguments = row(first + 1, definitions.selectors.arity(selector))
+      "r{into} = r{first}.{definitions.selectors.name(selector)}({arguments})"
+    }
+    :host(into, first, number) => {
+      call = chain.host_calls[number]
+      "r{into} = host {call.action}({row(first, call.arity)})"
+    }
+    :finish(result) => "return r{result}"
+    :raise(value) => "raise r{value}"
+    :no_next_method => "fail, with no next method"
+  }
+}
+
+fn literal(value: Value) -> Text {
+  if value is :text(_) { "\"{value}\"" } else { "{value}" }
+}
+
+fn row(first: Register, count: u32) -> Text {
+  List.filled_by(count, i => "r{first + i}").join(", ")
+}

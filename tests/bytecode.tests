@@ -1,0 +1,65 @@
+import layered { Request, Runtime }
+
+test "calling the next method is one jump, and coming back is another" {
+  var runtime = Runtime<Text>.new()
+  price = runtime.add_selector("price", 1)
+  item = runtime.add_class("Item")
+  book = runtime.add_class("Book", [item])
+  acme = runtime.add_layer("acme")
+  runtime.add_method(item, price, :primary, :multiply(:argument(0), :argument(0)))
+  runtime.add_method(book, price, :primary, :add(:next, :argument(0)))
+  runtime.add_method(item, price, :before, :host("check", [:receiver]))
+  runtime.add_method(item, price, :after, :host("log", []))
+  runtime.add_method(item, price, :around, :next_with([:int(5)]), acme)
+  expect runtime.bytecode(Request([acme]), book, price) == """
+    around Item.price in acme
+       0  r3 = 5
+       1  jump 3
+       2  return r2
+    before Item.price
+       3  r5 = r0
+       4  r4 = host check(r5)
+    primary Book.price
+       5  jump 9
+       6  r2 = r4 + r3
+    after Item.price
+       7  r4 = host log()
+       8  jump 2
+    primary Item.price
+       9  r4 = r3 * r3
+      10  jump 6
+
+    """
+}
+
+test "a method that calls the next one twice leaves the way back in a register" {
+  var runtime = Runtime<Text>.new()
+  label = runtime.add_selector("label")
+  item = runtime.add_class("Item")
+  runtime.add_method(item, label, :primary, :text("tea"))
+  runtime.add_method(item, label, :around, :join([:next, :next]))
+  expect runtime.bytecode(Request(), item, label) == """
+    around Item.label
+       0  jump 6, with the way back in r3
+       1  r4 = r2
+       2  jump 6, with the way back in r3
+       3  r5 = r2
+       4  r1 = join(r4, r5)
+       5  return r1
+    primary Item.label
+       6  r2 = "tea"
+       7  jump back by r3
+
+    """
+}
+
+test "a call with nothing to run has no bytecode" {
+  var runtime = Runtime<Text>.new()
+  label = runtime.add_selector("label")
+  mixin = runtime.add_mixin("Labeled")
+  item = runtime.add_class("Item")
+  runtime.add_method(mixin, label, :primary, :text("tea"))
+  runtime.add_method(item, label, :around, :text("tea"))
+  expect runtime.bytecode(Request(), mixin, label) fails :mixin_has_no_objects("Labeled")
+  expect runtime.bytecode(Request(), item, label) fails :no_primary_method("Item", "label")
+}
