@@ -3,11 +3,11 @@
 pub module
 
 import ./core/bodies
+import ./core/cache { Cache }
 import ./core/classes
 import ./core/definitions { Definitions }
 import ./core/errors
 import ./core/layers
-import ./core/linker
 import ./core/listing
 import ./core/methods { Method }
 import ./core/selectors
@@ -22,12 +22,15 @@ pub type Value = values.Value
 pub type Object = values.Object
 pub type Request = layers.Request
 pub type Step = definitions.Step
+pub type CacheSize = cache.CacheSize
 pub type DefinitionError = errors.DefinitionError
 pub type Problem = errors.Problem
 
-pub type Runtime<Action: Owned> { definitions: Definitions<Action> }
+pub type Runtime<Action: Owned> { definitions: Definitions<Action>, cache: Cache<Action> }
 
-pub fn Runtime.new() -> Runtime<Action> { Runtime { definitions: Definitions {} } }
+pub fn Runtime.new() -> Runtime<Action> {
+  Runtime { definitions: Definitions {}, cache: Cache.new() }
+}
 
 // Adds a class. Its parents are classes or mixins, most specific first.
 pub fn Runtime.add_class(edit self, name: Str, parents: [Class] = []) -> Class
@@ -62,6 +65,9 @@ pub fn Runtime.add_method(
   layer: Layer? = none,
 ) fails DefinitionError {
   @definitions.add_method(Method { class, selector, role, layer }, body)
+
+  // No other definition can change the chain of a call that was already possible.
+  @clear_cache()
 }
 
 // Finds a class or a mixin.
@@ -84,12 +90,17 @@ pub fn Runtime.chain(self, request: Request, class: Class, selector: Selector) -
 
 // Prints the instructions that a call runs, under the names of the methods that they came from.
 pub fn Runtime.bytecode<Action: Owned + Copy + Shown>(
-  self,
+  edit self,
   request: Request,
   class: Class,
   selector: Selector,
 ) -> Text fails Problem {
-  applicable = @definitions.callable_chain(request, class, selector)
-  chain = linker.link(applicable, @definitions.methods, @definitions.selectors.arity(selector))
-  listing.text(chain, @definitions)
+  id = @cache.resolve(@definitions, @cache.layer_set(request), class, selector)
+  listing.text(@cache.chain(id), @definitions)
 }
+
+pub fn Runtime.cache_size(self) -> CacheSize { @cache.size() }
+
+// Frees the cached chains. Nothing is dropped otherwise until a method is added, so a host whose
+// requests keep bringing new combinations of layers can call this when the cache grows too large.
+pub fn Runtime.clear_cache(edit self) { @cache = Cache.new() }

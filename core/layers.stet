@@ -27,6 +27,8 @@ pub fn Layers.name(self, layer: Layer) -> Str { @names.key_at(layer.number) }
 // its own, so there's nothing to switch off when a request ends or fails.
 pub type Request { pub readonly layers: List<Layer> }
 
+Request is Equal
+
 // The order of the layers makes no difference, and nor do repeats.
 pub fn Request.new(layers: [Layer] = []) -> Request {
   var active = layers.sorted_by(layer => -Int(layer.number))
