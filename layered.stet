@@ -9,6 +9,7 @@ import ./core/definitions { Definitions }
 import ./core/errors
 import ./core/layers
 import ./core/listing
+import ./core/machine { Machine }
 import ./core/methods { Method }
 import ./core/selectors
 import ./core/values
@@ -24,12 +25,19 @@ pub type Request = layers.Request
 pub type Step = definitions.Step
 pub type CacheSize = cache.CacheSize
 pub type DefinitionError = errors.DefinitionError
+pub type CallError = machine.CallError
 pub type Problem = errors.Problem
 
-pub type Runtime<Action: Owned> { definitions: Definitions<Action>, cache: Cache<Action> }
+pub type Runtime<Action: Owned> {
+  definitions: Definitions<Action>,
+  cache: Cache<Action>,
+  machine: Machine,
+}
 
-pub fn Runtime.new() -> Runtime<Action> {
-  Runtime { definitions: Definitions {}, cache: Cache.new() }
+// `max_depth` limits how deeply methods' own sends may nest, so that a runaway recursion fails its
+// request and doesn't use up the memory of all the others.
+pub fn Runtime.new(max_depth: Size = 1_000_000) -> Runtime<Action> {
+  Runtime { definitions: Definitions {}, cache: Cache.new(), machine: Machine.new(max_depth) }
 }
 
 // Adds a class. Its parents are classes or mixins, most specific first.
@@ -80,6 +88,19 @@ pub fn Runtime.find_selector(self, name: Str) -> Selector? { @definitions.select
 // Names the class and all of its ancestors, most specific first.
 pub fn Runtime.linearization(self, class: Class) -> List<Text> {
   @definitions.classes.order(class).map(ancestor => copy @definitions.classes.name(ancestor))
+}
+
+// Calls the receiver's methods for a selector, under the request's layers. `host` carries out their
+// `:host` expressions, and its failure ends the call and is passed on.
+pub fn Runtime.send<Action: Owned + Copy, E>(
+  edit self,
+  request: Request,
+  receiver: Object,
+  selector: Selector,
+  arguments: [Value],
+  host: fn(Action, [Value]) -> Value fails E,
+) -> Value fails CallError | E {
+  @machine.send(@definitions, edit @cache, request, receiver, selector, arguments, host)
 }
 
 // Lists the methods that apply to a call: around, before, primary and then after methods, each in

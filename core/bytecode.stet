@@ -53,3 +53,8 @@ pub data Chain<Action: Owned> {
   labels: List<Label> = [],
   frame_size: u32 = 0,
 }
+
+// The method that an instruction came from.
+pub fn Chain.method_at(self, address: Address) -> Method {
+  @labels[@labels.partition_point(label => label.address <= address) - 1].method
+}

@@ -1,5 +1,7 @@
 // The ways in which the runtime refuses a definition or a call.
 
+import ./values { Value }
+
 pub type DefinitionError =
   | name_taken(Text)
   // The new class's name, and that of the parent.
@@ -38,12 +40,32 @@ pub type Problem =
   | mixin_has_no_objects(Text)
   // The names of the class and of the selector.
   | no_primary_method(Text, Text)
+  // How many the selector takes, and how many were given.
+  | wrong_argument_count(u32, Int)
+  | no_next_method
+  | not_an_object(Value)
+  | not_an_integer(Value)
+  | not_a_bool(Value)
+  | overflow
+  | division_by_zero
+  | raised(Value)
+  // The runtime's max_depth.
+  | too_deep(Size)
 
 Problem is Shown {
   fn text(self) -> Text {
     match self {
       :mixin_has_no_objects(mixin) => "{mixin} is a mixin, and has no objects of its own"
       :no_primary_method(class, selector) => "{class} has no primary method for {selector}"
+      :wrong_argument_count(wanted, given) => wrong_count(wanted, given)
+      :no_next_method => "there's no next method"
+      :not_an_object(value) => "{value} isn't an object"
+      :not_an_integer(value) => "{value} isn't an integer"
+      :not_a_bool(value) => "{value} isn't true or false"
+      :overflow => "the result doesn't fit in 64 bits"
+      :division_by_zero => "division by zero"
+      :raised(value) => "{value}"
+      :too_deep(limit) => "sends are nested more than max_depth ({limit}) deep"
     }
   }
 }

@@ -1,0 +1,70 @@
+import layered { Expr, Object, Request, Runtime }
+
+// Runs the body with 7 as its argument. The host answers with how many values it was given.
+fn outcome(body: Expr<Text>) -> Text {
+  var runtime = Runtime<Text>.new()
+  class = runtime.add_class("Item")
+  selector = runtime.add_selector("run", 1)
+  runtime.add_method(class, selector, :primary, body)
+  object = Object { class, id: 42 }
+  result = runtime.send(
+    Request(),
+    object,
+    selector,
+    [:int(7)],
+    (_, given) => :int(given.size),
+  ) catch error {
+    return "failed: {error.problem}"
+  }
+
+  "{result}"
+}
+
+test outcome {
+  :subtract(:multiply(:argument(0), :int(3)), :add(:int(1), :int(1))) => "19"
+  :divide(:int(-7), :int(2))                => "-3"
+  :less(:int(7), :argument(0))              => "false"
+  :less(:int(6), :argument(0))              => "true"
+  :equal(:text("7"), :join([:argument(0)])) => "true"
+  :equal(:text("7"), :argument(0))          => "false"
+  :join([:receiver, :text(" "), :has_next, :text(" "), :constant(:nil)]) => "#42 false nil"
+  :block([])                                => "nil"
+  :block([:int(1), :int(2)])                => "2"
+  :when(:constant(:bool(true)), :int(1), :raise(:int(2))) => "1"
+  :when(:constant(:bool(false)), :int(1), :raise(:int(2))) => "failed: 2"
+  :host("count", [:int(0), :int(0)])        => "2"
+  :let("x", :int(1), :add(:let("x", :int(10), :get("x")), :get("x"))) => "11"
+  :let("x", :int(1), :set("x", :int(2)))    => "nil"
+  :next                                     => "failed: there's no next method"
+  :add(:int(1), :text("tea"))               => "failed: tea isn't an integer"
+  :when(:int(1), :int(1), :int(2))          => "failed: 1 isn't true or false"
+  :divide(:int(1), :int(0))                 => "failed: division by zero"
+}
+
+test "arithmetic never wraps" {
+  (low, high) = (Int.min_value(), Int.max_value())
+  body: Expr<Text> = each(
+    :add(:int(high), :int(1)),
+    :subtract(:int(low), :int(1)),
+    :multiply(:int(high), :int(2)),
+    :divide(:int(low), :int(-1)),
+  )
+  expect outcome(body) == "failed: the result doesn't fit in 64 bits"
+}
+
+test "a left operand is read before the right one can change it" {
+  sum: Expr<Text> = :add(:get("x"), :block([:set("x", :int(10)), :get("x")]))
+  expect outcome(:let("x", :int(1), sum)) == "11"
+}
+
+test "a loop runs while its condition holds" {
+  double: Expr<Text> = :set("n", :multiply(:get("n"), :int(2)))
+  body: Expr<Text> = :block([:repeat(:less(:get("n"), :int(100)), double), :get("n")])
+  expect outcome(:let("n", :argument(0), body)) == "112"
+}
+
+test "the deepest body that's allowed can be linked and run" {
+  var body: Expr<Text> = :int(0)
+  for _ in 1..1000 { body = :add(:int(1), body) }
+  expect outcome(body) == "999"
+}
