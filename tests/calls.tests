@@ -1,0 +1,125 @@
+import layered { CallError, Class, Expr, Object, Request, Runtime, Selector, Value }
+
+// The host writes down each action, and the values that came with it.
+fn traced(
+  edit runtime: Runtime<Text>,
+  class: Class,
+  selector: Selector,
+  arguments: [Value],
+) -> Text {
+  var trace = ""
+  result = runtime.send(
+    Request(),
+    Object { class, id: 1 },
+    selector,
+    arguments,
+    (action, given) => {
+      trace.add("{action}{given.map(value => "{value}").join(",")} ")
+      :nil
+    },
+  )
+
+  "{trace}= {result}"
+}
+
+fn wrapped(name: Str) -> Expr<Text> {
+  :let(
+    "result",
+    :block([:host("({name}", []), :next]),
+    :block([:host("{name})", []), :get("result")]),
+  )
+}
+
+test "befores run most specific first, afters in reverse, and arounds wrap them" {
+  var runtime = Runtime<Text>.new()
+  run = runtime.add_selector("run")
+  a = runtime.add_class("a")
+  b = runtime.add_mixin("b")
+  c = runtime.add_class("c", [b, a])
+  for (class, name) in [(a, "a"), (b, "b"), (c, "c")] {
+    runtime.add_method(class, run, :around, wrapped(name))
+    runtime.add_method(class, run, :before, :host("before-{name}", []))
+    runtime.add_method(class, run, :after, :host("after-{name}", []))
+    runtime.add_method(class, run, :primary, :join([
+      :text(name),
+      :when(:has_next, :next, :text(".")),
+    ]))
+  }
+
+  expect traced(edit runtime, c, run, [])
+    == "(c (b (a before-c before-b before-a after-a after-b after-c a) b) c) = cba."
+}
+
+test "new arguments reach only the methods inside the one that passed them" {
+  var runtime = Runtime<Text>.new()
+  run = runtime.add_selector("run", 2)
+  a = runtime.add_class("a")
+  b = runtime.add_class("b", [a])
+  both: List<Expr<Text>> = [:argument(0), :argument(1)]
+  swapped = Expr<Text>.next_with([:argument(1), :argument(0)])
+  runtime.add_method(a, run, :primary, :host("a", both))
+  runtime.add_method(b, run, :primary, :block([:next_with([:int(8), :int(9)]), :host("b", both)]))
+  runtime.add_method(a, run, :after, :host("after", both))
+  runtime.add_method(a, run, :around, :block([swapped, :next]))
+  expect traced(edit runtime, b, run, [:int(1), :int(2)])
+    == "a8,9 b2,1 after2,1 a8,9 b1,2 after1,2 = nil"
+}
+
+test "an around method that doesn't call the next one skips everything inside it" {
+  var runtime = Runtime<Text>.new()
+  run = runtime.add_selector("run")
+  a = runtime.add_class("a")
+  for role in [layered.Role.before, :primary, :after] {
+    runtime.add_method(a, run, role, :host("ran", []))
+  }
+
+  runtime.add_method(a, run, :around, :int(5))
+  expect traced(edit runtime, a, run, []) == "= 5"
+}
+
+test "sends may nest as deep as max_depth, and no deeper" {
+  var runtime = Runtime<Text>.new(max_depth: 5000)
+  sum = runtime.add_selector("sum", 1)
+  a = runtime.add_class("a")
+  rest = Expr<Text>.send(:receiver, sum, [:subtract(:argument(0), :int(1))])
+  runtime.add_method(
+    a,
+    sum,
+    :primary,
+    :when(:less(:argument(0), :int(1)), :int(0), :add(:argument(0), rest)),
+  )
+  expect traced(edit runtime, a, sum, [:int(5001)]) fails CallError { problem: :too_deep(5000), .. }
+  expect traced(edit runtime, a, sum, [:int(5000)]) == "= 12502500"
+}
+
+fn error_text(
+  edit runtime: Runtime<Text>,
+  class: Class,
+  selector: Selector,
+  arguments: [Value],
+) -> Text {
+  traced(edit runtime, class, selector, arguments) catch error { "{error}" }
+}
+
+test "an error names the method that it happened in" {
+  var runtime = Runtime<Text>.new()
+  run = runtime.add_selector("run", 1)
+  check = runtime.add_selector("check")
+  a = runtime.add_class("a")
+  b = runtime.add_class("b")
+  mixin = runtime.add_mixin("m")
+  runtime.add_method(a, run, :primary, :send(:argument(0), check, []))
+  runtime.add_method(b, check, :primary, :int(1))
+  runtime.add_method(b, check, :after, :raise(:text("too late")))
+
+  expect error_text(edit runtime, a, run, []) == "the selector takes 1 argument, and got 0"
+  expect error_text(edit runtime, a, check, []) == "a has no primary method for check"
+  expect error_text(edit runtime, a, run, [:int(3)]) == "primary a.run: 3 isn't an object"
+  for (class, text) in [
+    (a, "primary a.run: a has no primary method for check"),
+    (b, "after b.check: too late"),
+    (mixin, "primary a.run: m is a mixin, and has no objects of its own"),
+  ] {
+    expect error_text(edit runtime, a, run, [:object(Object { class, id: 2 })]) == text
+  }
+}
