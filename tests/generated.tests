@@ -1,0 +1,200 @@
+// Builds random products, and serves random requests on both the runtime and the model.
+
+import layered { Class, Expr, Layer, Object, Request, Role, Runtime, Selector, Value }
+import random { Rng }
+import ./model { ClassInfo, Host, HostFailed, Method, Model, Run }
+
+const layer_count = 3
+
+// Selector number n takes n arguments, and sends only to those below it, so every call ends.
+type World {
+  rng: Rng,
+  runtime: Runtime<Text> = Runtime.new(),
+  model: Model = Model {},
+  classes: List<Class> = [],
+  layers: List<Layer> = [],
+  selectors: List<Selector> = [],
+}
+
+fn World.new(seed: Int) -> World {
+  var world = World { rng: random.new(seed) }
+  for number in 0..layer_count { world.layers.push(world.runtime.add_layer("L{number}")) }
+  for arity in 0..3 {
+    world.selectors.push(world.runtime.add_selector("s{arity}", u32(arity)))
+    world.model.selectors[world.selectors[arity]] = "s{arity}"
+  }
+
+  world.add_class()
+  world
+}
+
+fn World.any_class(edit self) -> Class { @classes[@rng.below(@classes.size)] }
+
+fn World.add_class(edit self) {
+  var parents = List<Class>()
+  for _ in 0..min(@classes.size, 1 + @rng.below(3)) { parents.push_unique(@any_class()) }
+  (name, is_mixin) = ("C{@classes.size}", not @classes.is_empty() and @rng.below(5) == 0)
+  ancestors = @model.ancestors(parents) else {
+    expect @runtime.add_class(name, parents) fails :contradictory_order(_, _)
+    return
+  }
+
+  class = if is_mixin {
+    @runtime.add_mixin(name, parents)
+  } else {
+    @runtime.add_class(name, parents)
+  }
+
+  @classes.push(class)
+  @model.classes[class] = ClassInfo { name, is_mixin, order: [class].list() + ancestors }
+  expect @runtime.linearization(class)
+    == @model.classes[class].order.map(each => @model.classes[each].name)
+}
+
+fn World.add_method(edit self) {
+  (class, arity, role) = (@any_class(), @rng.below(3), Role.all[@rng.below(4)])
+  layer = if @rng.below(2) == 0 { -1 } else { @rng.below(layer_count) }
+  var body: Expr<Text> = @any_expr(Context { arity, may_call_next: role is :around | :primary }, 3)
+  if role is :around | :primary and @rng.below(2) == 0 {
+    body = :when(:has_next, :subtract(:next, body), :int(1))
+  }
+
+  @define(class, arity, role, layer, body)
+}
+
+// Each method first tells the host its name and its arguments.
+fn World.define(edit self, class: Class, arity: Int, role: Role, layer: Int, expr: Expr<Text>) {
+  selector = @selectors[arity]
+  name =
+    "{role.name} {@model.classes[class].name}.s{arity}{if layer < 0 { "" } else { " in L{layer}" }}"
+  body = Expr<Text>.block([:host(name, List.filled_by(arity, i => :argument(u32(i)))), expr])
+  if @model.methods.any(method => method.name == name) {
+    expect @runtime.add_method(
+      class,
+      selector,
+      role,
+      body,
+      @layers.get(layer),
+    ) fails :method_exists(_)
+  } else {
+    @runtime.add_method(class, selector, role, body, @layers.get(layer))
+    @model.methods.push(Method { class, selector, role, layer, name, body })
+  }
+}
+
+type Context { arity: Int, may_call_next: Bool, variables: List<Text> = [] }
+
+// Most expressions give integers, or few calls would get far.
+fn World.any_expr(edit self, context: Context, depth: Int) -> Expr<Text> {
+  if depth == 0 { return @any_leaf(context) }
+  a = @any_expr(context, @rng.below(depth))
+  b = @any_expr(context, depth - 1)
+  match @rng.below(16) {
+    0 => :add(a, b)
+    1 => :subtract(a, b)
+    2 => :multiply(b, a)
+    3 => :divide(b, a)
+    4 => :when(@any_condition(context, depth - 1), a, b)
+    5 => :block([a, b])
+    6 => :host("show", [:join([a, :text("/")]), @any_condition(context, depth - 1), b])
+    7 | 8 | 9 => {
+      name = if @rng.below(2) == 0 { "x" } else { "y" }
+      inner = Context { ..context, variables: context.variables + [copy name] }
+      :let(name, a, :subtract(@any_expr(inner, depth - 1), :get(name)))
+    }
+    10 | 11 if @rng.choice(context.variables) is some(name) => :block([:set(name, b), a])
+    12 => {
+      step = Expr<Text>.block([b, :set("i", :add(:get("i"), :int(1)))])
+      :let("i", :int(0), :block([:repeat(:less(:get("i"), :int(2)), step), a]))
+    }
+    13 if context.may_call_next => {
+      :when(:has_next, :next_with(copy [a, b][..context.arity]), :int(3))
+    }
+    14 if context.arity > 0 => {
+      arity = @rng.below(context.arity)
+      other = Expr<Text>.constant(:object(Object { class: @any_class(), id: 2 }))
+      :send(
+        if @rng.below(2) == 0 { :receiver } else { other },
+        @selectors[arity],
+        copy [b][..arity],
+      )
+    }
+    else => b
+  }
+}
+
+fn World.any_condition(edit self, context: Context, depth: Int) -> Expr<Text> {
+  (a, b) = (@any_expr(context, depth), @any_leaf(context))
+  match @rng.below(31) % 16 {
+    0..=7 => :less(a, b)
+    15 => a
+    else => :equal(a, b)
+  }
+}
+
+fn World.any_leaf(edit self, context: Context) -> Expr<Text> {
+  match @rng.below(100) {
+    0 => :raise(:int(7))
+    1 => :block([])
+    2 => :int(Int.max_value())
+    3 => :int(Int.min_value())
+    4 if context.arity > 0 => :send(:argument(0), @selectors[0], [])
+    5 if context.may_call_next => :next
+    6..=20 if context.may_call_next => :when(:has_next, :next, :int(2))
+    21..=55 if @rng.choice(context.variables) is some(name) => :get(name)
+    21..=75 if context.arity > 0 => :argument(u32(@rng.below(context.arity)))
+    else => :int(@rng.below(10) - 1)
+  }
+}
+
+fn World.serve_request(edit self) {
+  layers = List.filled_by(@rng.below(4), _ => @rng.below(layer_count))
+  request = Request(layers.map(number => @layers[number]))
+  (object, arity) = (Object { class: @any_class(), id: 1 }, @rng.below(3))
+  selector = @selectors[arity]
+  arguments = List.filled_by(arity, _ => Value.int(@rng.below(5) + 1))
+
+  listed = @model.applicable(layers, object.class, selector, :around)
+    + @model.applicable(layers, object.class, selector, :before)
+    + @model.applicable(layers, object.class, selector, :primary)
+    + @model.applicable(layers, object.class, selector, :after).reversed()
+  expect @runtime.chain(request, object.class, selector).map(step => "{step}")
+    == listed.map(method => method.name)
+
+  var host = Host { patience: if @rng.below(4) == 0 { @rng.below(8) } else { 200 } }
+  var run = Run { model: @model, layers, host }
+  expected = ("= {run.send(object, selector, arguments)}") catch error {
+    match error {
+      layered.Problem(problem) => "{problem}"
+      HostFailed(_) => "host failed"
+    }
+  }
+
+  actual = ("= {@runtime.send(request, object, selector, arguments, (action, values) => host.perform(action, values))}") catch error {
+    match error {
+      layered.CallError(failure) => "{failure.problem}"
+      HostFailed(_) => "host failed"
+    }
+  }
+
+  expect host.log == run.host.log
+  expect actual == expected
+}
+
+test "the runtime agrees with the model while definitions and requests are mixed" (seed: Int) {
+  var world = World.new(seed)
+  for arity in 0..3 {
+    if world.rng.below(8) > 0 {
+      world.define(world.classes[0], arity, :primary, -1, :int(arity))
+    }
+  }
+
+  for _ in 0..150 {
+    match world.rng.below(100) {
+      0..=4 => world.add_class()
+      5..=39 => world.add_method()
+      40 => world.runtime.clear_cache()
+      else => world.serve_request()
+    }
+  }
+}

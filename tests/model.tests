@@ -1,0 +1,188 @@
+// A slow and obvious runtime to compare the real one with. It caches nothing, walks the expressions
+// as they were written, and shares only their types with the package.
+
+import layered { Class, Expr, Object, Problem, Role, Selector, Value }
+
+// A layer is its number in the order of definition, and the base product is -1.
+pub data Method {
+  class: Class,
+  selector: Selector,
+  role: Role,
+  layer: Int,
+  name: Text,
+  body: Expr<Text>,
+}
+
+pub data ClassInfo { name: Text, is_mixin: Bool, order: List<Class> }
+
+pub data Model {
+  classes: Map<Class, ClassInfo> = Map(),
+  selectors: Map<Selector, Text> = Map(),
+  methods: List<Method> = [],
+}
+
+// The ancestors that these parents give a class, or none if their orders contradict each other.
+pub fn Model.ancestors(self, parents: [Class]) -> List<Class>? {
+  var lists = parents.map(parent => @classes[parent].order), order = List<Class>()
+  lists.push(copy parents)
+  loop {
+    heads = lists.filter_map(list => list.first())
+    if heads.is_empty() { return order }
+    class = try heads.first_where(head => lists.all(list => (list.find(head) else 0) == 0))
+    order.push(class)
+    for edit list in lists { list.retain(other => other != class) }
+  }
+}
+
+// Most specific first.
+pub fn Model.applicable(
+  self,
+  layers: [Int],
+  class: Class,
+  selector: Selector,
+  role: Role,
+) -> List<Method> {
+  order = @classes[class].order
+  @methods
+    .filter(
+      method => method.selector == selector and method.role == role and order.has(method.class)
+    )
+    .filter(method => method.layer == -1 or layers.has(method.layer))
+    .sorted_by(method => (order.find(method.class) else 0, -method.layer))
+}
+
+// The host of both runtimes. It fails once its patience runs out, which also bounds a test's time.
+pub data Host { patience: Int, log: List<Text> = [] }
+pub data HostFailed {}
+
+pub fn Host.perform(edit self, action: Str, values: [Value]) -> Value {
+  if @log.size == @patience { fail HostFailed {} }
+  @log.push("{action} {values}")
+  :int(@log.size)
+}
+
+// One call by the host.
+pub data Run { model: read Model, layers: List<Int>, host: Host }
+
+type Call {
+  receiver: Object,
+  arounds: List<Method>,
+  befores: List<Method>,
+  primaries: List<Method>,
+  afters: List<Method>,
+}
+
+// `depth` counts the around and primary methods that are outside this one.
+type Scope { depth: Int, arguments: List<Value>, variables: List<(Text, Value)> = [] }
+
+pub fn Run.send(edit self, receiver: Object, selector: Selector, arguments: [Value]) -> Value {
+  class = @model.classes[receiver.class]
+  if class.is_mixin { fail Problem.mixin_has_no_objects(class.name) }
+  call = Call {
+    receiver,
+    arounds: @model.applicable(@layers, receiver.class, selector, :around),
+    befores: @model.applicable(@layers, receiver.class, selector, :before),
+    primaries: @model.applicable(@layers, receiver.class, selector, :primary),
+    afters: @model.applicable(@layers, receiver.class, selector, :after),
+  }
+
+  if call.primaries.is_empty() {
+    fail Problem.no_primary_method(class.name, @model.selectors[selector])
+  }
+
+  @enter(call, 0, arguments)
+}
+
+fn Run.enter(edit self, call: Call, depth: Int, arguments: [Value]) -> Value {
+  var scope = Scope { depth, arguments }
+  if depth < call.arounds.size { return @value(call.arounds[depth].body, call, edit scope) }
+  primary = call.primaries.get(depth - call.arounds.size) else fail Problem.no_next_method
+  if depth > call.arounds.size { return @value(primary.body, call, edit scope) }
+
+  for method in call.befores { _ = @value(method.body, call, edit scope) }
+  result = @value(primary.body, call, edit scope)
+  for method in reverse call.afters { _ = @value(method.body, call, edit scope) }
+  result
+}
+
+fn Run.value(edit self, expr: Expr<Text>, call: Call, edit scope: Scope) -> Value {
+  match expr {
+    :constant(value) => value
+    :int(number) => :int(number)
+    :text(text) => Value.of_text(text)
+    :receiver => :object(call.receiver)
+    :argument(number) => scope.arguments[number]
+    :let(name, first, inner) => {
+      value = @value(first, call, edit scope)
+      scope.variables.push((name, value))
+      result = @value(inner, call, edit scope)
+      scope.variables.pop()
+      result
+    }
+    :get(name) => scope.variables[scope.position(name)].1
+    :set(name, new) => {
+      value = @value(new, call, edit scope)
+      scope.variables[scope.position(name)].1 = value
+      :nil
+    }
+    :add(a, b) | :subtract(a, b) | :multiply(a, b) | :divide(a, b) | :less(a, b) | :equal(a, b) => {
+      left = @value(a, call, edit scope)
+      operate(expr, left, @value(b, call, edit scope))
+    }
+    :join(parts) => Value.of_text(@values(parts, call, edit scope).map(value => "{value}").join(""))
+    :block(parts) => @values(parts, call, edit scope).last() else :nil
+    :when(condition, yes, no) => {
+      @value(if truth(@value(condition, call, edit scope)) { yes } else { no }, call, edit scope)
+    }
+    :repeat(condition, body) => {
+      while truth(@value(condition, call, edit scope)) { _ = @value(body, call, edit scope) }
+      :nil
+    }
+    :next => @enter(call, scope.depth + 1, scope.arguments)
+    :next_with(arguments) => {
+      given = @values(arguments, call, edit scope)
+      @enter(call, scope.depth + 1, given)
+    }
+    :has_next => :bool(scope.depth + 1 < call.arounds.size + call.primaries.size)
+    :send(to, selector, arguments) => {
+      target = @value(to, call, edit scope)
+      given = @values(arguments, call, edit scope)
+      :object(object) = target else fail Problem.not_an_object(target)
+      @send(object, selector, given)
+    }
+    :host(action, arguments) => {
+      given = @values(arguments, call, edit scope)
+      @host.perform(action, given)
+    }
+    :raise(value) => fail Problem.raised(@value(value, call, edit scope))
+  }
+}
+
+fn Run.values(edit self, exprs: [Expr<Text>], call: Call, edit scope: Scope) -> List<Value> {
+  var values = List<Value>()
+  for expr in exprs { values.push(@value(expr, call, edit scope)) }
+  values
+}
+
+fn Scope.position(self, name: Str) -> Int {
+  @variables.find_last_where(variable => variable.0 == name) else panic("it's in scope")
+}
+
+fn truth(value: Value) -> Bool {
+  if value is :bool(holds) { holds } else { fail Problem.not_a_bool(value) }
+}
+
+fn operate(expr: Expr<Text>, left: Value, right: Value) -> Value {
+  if expr is :equal(_, _) { return :bool(left == right) }
+  :int(a) = left else fail Problem.not_an_integer(left)
+  :int(b) = right else fail Problem.not_an_integer(right)
+  exact = match expr {
+    :add(_, _) => i128(a) + i128(b)
+    :subtract(_, _) => i128(a) - i128(b)
+    :multiply(_, _) => i128(a) * i128(b)
+    :divide(_, _) => if b == 0 { fail Problem.division_by_zero } else { i128(a) / i128(b) }
+    else => return :bool(a < b)
+  }
+
+  :int(Int.of(exact) else fail Problem.overflow)
+}
