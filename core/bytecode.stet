@@ -16,8 +16,6 @@ pub table Operator | symbol: Str {
   subtract         | "-"
   multiply         | "*"
   divide           | "/"
-  less             | "<"
-  equal            | "=="
 }
 
 // An instruction that has a result names that register first.
@@ -25,11 +23,18 @@ pub type Op =
   | move(Register, Register)
   // A position in the chain's constants.
   | load(Register, u32)
-  | binary(Operator, Register, Register, Register)
+  | load_int(Register, i32)
+  | arithmetic(Operator, Register, Register, Register)
+  // The right operand is a small integer.
+  | arithmetic_int(Operator, Register, Register, i32)
+  | less(Register, Register, Register)
+  | equal(Register, Register, Register)
   // The first part, and how many there are.
   | join(Register, Register, u32)
   | jump(Address)
   | jump_unless(Register, Address)
+  | jump_unless_less(Register, Register, Address)
+  | jump_unless_less_int(Register, i32, Address)
   // A method that calls the next one from several places leaves the way back in a register.
   | jump_and_link(Register, Address)
   | jump_back(Register)

@@ -38,7 +38,7 @@ pub fn Cache.layer_set(edit self, request: Request) -> LayerSetId {
 pub fn Cache.chain(self, id: ChainId) -> read Chain<Action> { @chains.value_at(id.position) }
 
 // Finds a call's chain, and links it if this is the first such call.
-pub fn Cache.resolve<Action: Owned + Copy>(
+pub inline fn Cache.resolve<Action: Owned + Copy>(
   edit self,
   definitions: Definitions<Action>,
   layers: LayerSetId,

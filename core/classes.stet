@@ -4,9 +4,12 @@ import ./c3
 import ./errors { DefinitionError }
 
 // Refers to a class or a mixin of the runtime that returned it, or of a later copy of that runtime.
-pub type Class { number: u32 }
+pub type Class { pub readonly number: u32 }
 
 Class is Equal
+
+// Turns a class's number back into the class.
+pub inline fn numbered(number: Int) -> Class { Class { number: u32(number) } }
 
 type Entry { is_mixin: Bool, order: List<Class> }
 

@@ -117,12 +117,12 @@ fn Linker.compile(edit self, expr: Expr<Action>, target: Register?) {
       @compile(value, @variable(name))
       @load_nil(target)
     }
-    :add(a, b) => @binary(:add, into, a, b)
-    :subtract(a, b) => @binary(:subtract, into, a, b)
-    :multiply(a, b) => @binary(:multiply, into, a, b)
-    :divide(a, b) => @binary(:divide, into, a, b)
-    :less(a, b) => @binary(:less, into, a, b)
-    :equal(a, b) => @binary(:equal, into, a, b)
+    :add(a, b) => @arithmetic(:add, into, a, b)
+    :subtract(a, b) => @arithmetic(:subtract, into, a, b)
+    :multiply(a, b) => @arithmetic(:multiply, into, a, b)
+    :divide(a, b) => @arithmetic(:divide, into, a, b)
+    :less(a, b) => @emit(:less(into, @left_operand(a, b), @operand(b)))
+    :equal(a, b) => @emit(:equal(into, @left_operand(a, b), @operand(b)))
     :join(parts) => @emit(:join(into, @row(parts), u32(parts.size)))
     :block(parts) => {
       if parts.is_empty() { @load_nil(target) }
@@ -182,16 +182,34 @@ fn Linker.call_next(edit self, into: Register, arguments: Register) {
   @next = next
 }
 
-fn Linker.binary(edit self, operator: Operator, into: Register, a: Expr<Action>, b: Expr<Action>) {
-  // A variable has to be copied if the right operand might set it.
-  is_simple = b is :constant(_) | :int(_) | :text(_) | :receiver | :argument(_) | :get(_)
-  left = if a is :get(_) and not is_simple { @temporary(a) } else { @operand(a) }
-  right = @operand(b)
-  @emit(:binary(operator, into, left, right))
+fn Linker.arithmetic(
+  edit self,
+  operator: Operator,
+  into: Register,
+  a: Expr<Action>,
+  b: Expr<Action>,
+) {
+  left = @left_operand(a, b)
+  if small_int(b) is some(number) { return @emit(:arithmetic_int(operator, into, left, number)) }
+  @emit(:arithmetic(operator, into, left, @operand(b)))
 }
 
 fn Linker.jump_unless(edit self, condition: Expr<Action>) -> Address {
-  @emit_jump(:jump_unless(@operand(condition), 0))
+  :less(a, b) = condition else return @emit_jump(:jump_unless(@operand(condition), 0))
+  left = @left_operand(a, b)
+  if small_int(b) is some(number) { return @emit_jump(:jump_unless_less_int(left, number, 0)) }
+  @emit_jump(:jump_unless_less(left, @operand(b), 0))
+}
+
+// A variable has to be copied if the right operand might set it.
+fn Linker.left_operand(edit self, left: Expr<Action>, right: Expr<Action>) -> Register {
+  is_simple = right is :constant(_) | :int(_) | :text(_) | :receiver | :argument(_) | :get(_)
+  if left is :get(_) and not is_simple { @temporary(left) } else { @operand(left) }
+}
+
+// The expression's value, if it's an integer that fits in an instruction.
+fn small_int<Action: Owned>(expr: Expr<Action>) -> i32? {
+  if expr is :int(number) { i32.of(number) } else { none }
 }
 
 // Returns a register that holds the expression's value, and copies nothing that's already in one.
@@ -230,6 +248,10 @@ fn Linker.reserve(edit self, count: u32) -> Register {
 }
 
 fn Linker.load(edit self, into: Register, take value: Value) {
+  if value is :int(number) and i32.of(number) is some(small) {
+    return @emit(:load_int(into, small))
+  }
+
   @emit(:load(into, u32(@chain.constants.size)))
   @chain.constants.push(value)
 }
@@ -253,6 +275,8 @@ fn Linker.land(edit self, jump: Address) {
   @chain.ops[jump] = match @chain.ops[jump] {
     :jump(_) => :jump(@here())
     :jump_unless(condition, _) => :jump_unless(condition, @here())
+    :jump_unless_less(a, b, _) => :jump_unless_less(a, b, @here())
+    :jump_unless_less_int(a, b, _) => :jump_unless_less_int(a, b, @here())
     :jump_and_link(link, _) => :jump_and_link(link, @here())
     else => panic("only a jump is landed")
   }

@@ -27,10 +27,16 @@ fn instruction<Action: Owned + Shown>(
   match op {
     :move(into, from) => "r{into} = r{from}"
     :load(into, constant) => "r{into} = {literal(chain.constants[constant])}"
-    :binary(operator, into, a, b) => "r{into} = r{a} {operator.symbol} r{b}"
+    :arithmetic(operator, into, a, b) => "r{into} = r{a} {operator.symbol} r{b}"
+    :load_int(into, number) => "r{into} = {number}"
+    :arithmetic_int(operator, into, a, b) => "r{into} = r{a} {operator.symbol} {b}"
+    :less(into, a, b) => "r{into} = r{a} < r{b}"
+    :equal(into, a, b) => "r{into} = r{a} == r{b}"
     :join(into, first, count) => "r{into} = join({row(first, count)})"
     :jump(target) => "jump {target}"
     :jump_unless(condition, target) => "jump {target} unless r{condition}"
+    :jump_unless_less(a, b, target) => "jump {target} unless r{a} < r{b}"
+    :jump_unless_less_int(a, b, target) => "jump {target} unless r{a} < {b}"
     :jump_and_link(link, target) => "jump {target}, with the way back in r{link}"
     :jump_back(link) => "jump back by r{link}"
     :send(into, first, selector) => {

@@ -5,7 +5,8 @@ import ./cache { Cache, ChainId }
 import ./definitions { Definitions, Step }
 import ./errors { Problem }
 import ./layers { Request }
-import ./operators
+import ./operators { apply }
+import ./registers { Registers }
 import ./selectors { Selector }
 import ./values { Object, Value }
 
@@ -18,18 +19,20 @@ CallError is Shown {
   }
 }
 
-// A call that's under way. Its registers begin at `base`.
-type Frame { chain: ChainId, next_op: Address, base: Size }
-
-// A call that's waiting for a send to return, and where it wants the result.
-type Caller { frame: Frame, into: Register }
+// A call that's waiting for a send to return, and the register that it wants the result in.
+type Caller { chain: ChainId, next_op: Address, base: Size, into: Register }
 
 // Why a chain stopped.
 type Exit = send(Register, Register, Selector) | finish(Register)
 
 // The lists are kept between calls only to save allocating them. Bytecode writes each register
 // before it reads it, so what an earlier call left there is never seen.
-pub type Machine { max_depth: Size, registers: List<Value> = [], callers: List<Caller> = [] }
+pub type Machine {
+  max_depth: Size,
+  registers: Registers = Registers.new(),
+  callers: List<Caller> = [],
+  host_arguments: List<Value> = [],
+}
 
 pub fn Machine.new(max_depth: Size) -> Machine { Machine { max_depth } }
 
@@ -55,85 +58,93 @@ pub fn Machine.send<Action: Owned + Copy, E>(
 
   // A call that failed has left its callers here.
   @callers.clear()
-  @make_room(cache.chain(first).frame_size)
-  @registers[0] = :object(receiver)
-  for i, argument in arguments { @registers[i + 1] = argument }
+  @registers.make_room(cache.chain(first).frame_size)
+  @registers.set_object(0, receiver)
+  for i, argument in arguments { @registers.set(i + 1, argument) }
 
-  var frame = Frame { chain: first, next_op: 0, base: 0 }
+  var chain = first, next_op: Address = 0, base: Size = 0
   {
     loop {
-      match run(cache.chain(frame.chain), edit @registers[frame.base..], edit frame.next_op, host) {
+      match @run(cache.chain(chain), base, edit next_op, host) {
         :send(into, object, sent) => {
-          base = frame.base + object
-          :object(target) = @registers[base] else fail Problem.not_an_object(@registers[base])
+          class = @registers.class(base + object)
           if @callers.size >= @max_depth { fail Problem.too_deep(@max_depth) }
-          chain = cache.resolve(definitions, layers, target.class, sent)
-          @make_room(base + cache.chain(chain).frame_size)
-          @callers.push(Caller { frame, into })
-          frame = Frame { chain, next_op: 0, base }
+          callee = cache.resolve(definitions, layers, class, sent)
+          @callers.push(Caller { chain, next_op, base, into })
+          (chain, next_op, base) = (callee, 0, base + object)
+          @registers.make_room(base + cache.chain(chain).frame_size)
         }
-        :finish(register) => {
-          result = replace(edit @registers[frame.base + register], :nil)
-          caller = @callers.pop() else return result
-          frame = caller.frame
-          @registers[frame.base + caller.into] = result
+        :finish(result) => {
+          caller = @callers.pop() else return @registers.get(result)
+          @registers.move(caller.base + caller.into, base + result)
+          (chain, next_op, base) = (caller.chain, caller.next_op, caller.base)
         }
       }
     }
   } catch Problem(problem) {
-    method = cache.chain(frame.chain).method_at(frame.next_op - 1)
-    fail CallError { problem, method: definitions.step(method) }
+    fail CallError { problem, method: definitions.step(cache.chain(chain).method_at(next_op - 1)) }
   }
 }
 
-inline fn Machine.make_room(edit self, size: Int) {
-  if @registers.size < size { @registers.grow_to(size, :nil) }
-}
-
-// Runs a chain until it sends a message or returns.
-inline fn run<Action: Owned, E>(
+// Runs a chain, whose registers begin at `base`, until it sends a message or returns.
+inline fn Machine.run<Action: Owned, E>(
+  edit self,
   chain: Chain<Action>,
-  edit registers: [Value],
+  base: Size,
   edit next_op: Address,
   host: fn(Action, [Value]) -> Value fails E,
 ) -> Exit fails Problem | E {
   ops = chain.ops[..]
+  edit registers = @registers
   loop {
     op = ops[next_op]
     next_op += 1
     match op {
-      :move(into, from) => registers[into] = registers[from]
-      :load(into, constant) => registers[into] = chain.constants[constant]
-      :binary(operator, into, a, b) =>
-        registers[into] = operators.apply(operator, registers[a], registers[b])
-      :join(into, first, count) => registers[into] = joined(registers[first..first + count])
-      :jump(target) => next_op = target
-      :jump_unless(condition, target) => {
-        :bool(holds) = registers[condition] else fail Problem.not_a_bool(registers[condition])
-        if not holds { next_op = target }
+      :move(into, from) => registers.move(base + into, base + from)
+      :load(into, constant) => registers.set(base + into, chain.constants[constant])
+      :load_int(into, number) => registers.set_int(base + into, number)
+      :arithmetic(operator, into, a, b) => {
+        result = apply(operator, registers.int(base + a), registers.int(base + b))
+        registers.set_int(base + into, result)
       }
-      :jump_and_link(link, target) => {
-        registers[link] = :int(next_op)
+      :arithmetic_int(operator, into, a, b) => {
+        registers.set_int(base + into, apply(operator, registers.int(base + a), b))
+      }
+      :less(into, a, b) => {
+        registers.set_bool(base + into, registers.int(base + a) < registers.int(base + b))
+      }
+      :equal(into, a, b) => registers.set_bool(base + into, registers.are_equal(base + a, base + b))
+      :join(into, first, count) =>
+        registers.set(base + into, joined(registers, base + first, count))
+      :jump(target) => next_op = target
+      :jump_unless(condition, target) => if not registers.bool(base + condition) {
         next_op = target
       }
-      :jump_back(link) => {
-        :int(address) = registers[link] else panic("only jump_and_link writes a link register")
-        next_op = Address(address)
+      :jump_unless_less(a, b, target) => {
+        if registers.int(base + a) >= registers.int(base + b) { next_op = target }
       }
+      :jump_unless_less_int(a, b, target) => if registers.int(base + a) >= b { next_op = target }
+      :jump_and_link(link, target) => {
+        registers.set_int(base + link, next_op)
+        next_op = target
+      }
+      :jump_back(link) => next_op = Address(registers.int(base + link))
       :host(into, first, number) => {
         call = chain.host_calls[number]
-        registers[into] = host(call.action, registers[first..first + call.arity])
+        @host_arguments.clear()
+        for i in 0..call.arity { @host_arguments.push(registers.get(base + first + i)) }
+        registers.set(base + into, host(call.action, @host_arguments))
       }
       :send(into, object, selector) => return :send(into, object, selector)
       :finish(result) => return :finish(result)
-      :raise(value) => fail Problem.raised(registers[value])
+      :raise(value) => fail Problem.raised(registers.get(base + value))
       :no_next_method => fail Problem.no_next_method
     }
   }
 }
 
-fn joined(parts: [Value]) -> Value {
+fn joined(registers: Registers, first: Int, count: Int) -> Value {
   var text = ""
-  for part in parts { text.add("{part}") }
+  for at in first..first + count { text.add("{registers.get(at)}") }
   Value.of_text(text)
 }

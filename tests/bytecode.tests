@@ -1,4 +1,4 @@
-import layered { Request, Runtime }
+import layered { Expr, Request, Runtime }
 
 test "calling the next method is one jump, and coming back is another" {
   var runtime = Runtime<Text>.new()
@@ -62,4 +62,39 @@ test "a call with nothing to run has no bytecode" {
   runtime.add_method(item, label, :around, :text("tea"))
   expect runtime.bytecode(Request(), mixin, label) fails :mixin_has_no_objects("Labeled")
   expect runtime.bytecode(Request(), item, label) fails :no_primary_method("Item", "label")
+}
+
+test "a comparison is fused with its jump, and a small integer is part of its instruction" {
+  var runtime = Runtime<Text>.new()
+  price = runtime.add_selector("price", 1)
+  item = runtime.add_class("Item")
+  n = Expr<Text>.argument(0)
+  smaller = Expr<Text>.send(:receiver, price, [:subtract(n, :int(1))])
+  large = Expr<Text>.when(:less(n, :int(1 << 40)), smaller, :raise(:less(n, n)))
+  runtime.add_method(
+    item,
+    price,
+    :primary,
+    :when(:less(n, :int(2)), :repeat(:equal(n, n), :next), large),
+  )
+  expect runtime.bytecode(Request(), item, price) == """
+    primary Item.price
+       0  jump 7 unless r1 < 2
+       1  r3 = r1 == r1
+       2  jump 5 unless r3
+       3  fail, with no next method
+       4  jump 1
+       5  r2 = nil
+       6  jump 15
+       7  r3 = 1099511627776
+       8  jump 13 unless r1 < r3
+       9  r4 = r0
+      10  r5 = r1 - 1
+      11  r2 = r4.price(r5)
+      12  jump 15
+      13  r4 = r1 < r1
+      14  raise r4
+      15  return r2
+
+    """
 }

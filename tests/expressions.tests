@@ -1,4 +1,4 @@
-import layered { Expr, Object, Request, Runtime }
+import layered { Expr, Object, Request, Runtime, Value }
 
 // Runs the body with 7 as its argument. The host answers with how many values it was given.
 fn outcome(body: Expr<Text>) -> Text {
@@ -67,4 +67,32 @@ test "the deepest body that's allowed can be linked and run" {
   var body: Expr<Text> = :int(0)
   for _ in 1..1000 { body = :add(:int(1), body) }
   expect outcome(body) == "999"
+}
+
+test "values are equal only if they're of one kind, and come back as they went in" {
+  var runtime = Runtime<Text>.new()
+  (a, b) = (runtime.add_class("A"), runtime.add_class("B"))
+  (same, second) = (runtime.add_selector("same", 2), runtime.add_selector("second", 2))
+  runtime.add_method(a, same, :primary, :equal(:argument(0), :argument(1)))
+  runtime.add_method(a, second, :primary, :host("echo", [:argument(1)]))
+  object = Object { class: a, id: 0 }
+  values: List<Value> = [
+    :nil,
+    :bool(false),
+    :bool(true),
+    :int(0),
+    :int(1),
+    Value.of_text(""),
+    Value.of_text("0"),
+    :object(object),
+    :object(Object { class: a, id: -1 }),
+    :object(Object { class: b, id: 0 }),
+  ]
+
+  for i, left in values {
+    for j, right in values {
+      expect runtime.send(Request(), object, same, [left, right], (_, _) => :nil) == :bool(i == j)
+      expect runtime.send(Request(), object, second, [left, right], (_, given) => given[0]) == right
+    }
+  }
 }

@@ -1,0 +1,94 @@
+// The registers of all the calls that are under way.
+//
+// They aren't a list of Values, because storing a Value has to drop the old one in case it's text,
+// which takes longer than most instructions do. A slot is just two words, and text is kept apart.
+
+import ./classes
+import ./errors { Problem }
+import ./values { Object, Value }
+
+const nil_tag = 0
+const bool_tag = 1
+const int_tag = 2
+const text_tag = 3
+
+// An object's tag is this plus its class's number, and its word is its id.
+const object_tag = 4
+
+type Slot { tag: Int, word: Int }
+
+// The lists are the same size. An item of `texts` means something only if its slot says so.
+pub type Registers { slots: List<Slot> = [], texts: List<Frozen<Text>?> = [] }
+
+pub fn Registers.new() -> Registers { Registers {} }
+
+pub inline fn Registers.make_room(edit self, size: Int) {
+  if @slots.size < size {
+    @slots.grow_to(size, Slot { tag: nil_tag, word: 0 })
+    @texts.grow_to(size, none)
+  }
+}
+
+pub inline fn Registers.get(self, at: Int) -> Value {
+  word = @slots[at].word
+  match @slots[at].tag {
+    registers.int_tag => :int(word)
+    registers.nil_tag => :nil
+    registers.bool_tag => :bool(word != 0)
+    registers.text_tag => :text(@texts[at] else panic("a text is stored along with its tag"))
+    else => :object(Object { class: classes.numbered(@slots[at].tag - object_tag), id: word })
+  }
+}
+
+pub inline fn Registers.int(self, at: Int) -> Int fails Problem {
+  if @slots[at].tag == int_tag { @slots[at].word } else { fail :not_an_integer(@get(at)) }
+}
+
+pub inline fn Registers.bool(self, at: Int) -> Bool fails Problem {
+  if @slots[at].tag == bool_tag { @slots[at].word != 0 } else { fail :not_a_bool(@get(at)) }
+}
+
+pub inline fn Registers.class(self, at: Int) -> classes.Class fails Problem {
+  if @slots[at].tag < object_tag { fail :not_an_object(@get(at)) }
+  classes.numbered(@slots[at].tag - object_tag)
+}
+
+pub inline fn Registers.are_equal(self, a: Int, b: Int) -> Bool {
+  if @slots[a].tag != @slots[b].tag { return false }
+  if @slots[a].tag == text_tag { @texts[a] == @texts[b] } else { @slots[a].word == @slots[b].word }
+}
+
+pub inline fn Registers.set(edit self, at: Int, value: Value) {
+  match value {
+    :int(number) => @set_int(at, number)
+    :nil => @store(at, nil_tag, 0)
+    :bool(truth) => @set_bool(at, truth)
+    :object(object) => @set_object(at, object)
+    :text(text) => {
+      @store(at, text_tag, 0)
+      @texts[at] = text
+    }
+  }
+}
+
+pub inline fn Registers.set_int(edit self, at: Int, number: Int) { @store(at, int_tag, number) }
+
+pub inline fn Registers.set_bool(edit self, at: Int, truth: Bool) {
+  @store(at, bool_tag, Int(truth))
+}
+
+pub inline fn Registers.set_object(edit self, at: Int, object: Object) {
+  @store(at, object_tag + object.class.number, object.id)
+}
+
+pub inline fn Registers.move(edit self, into: Int, from: Int) {
+  tag = @slots[from].tag
+  @store(into, tag, @slots[from].word)
+  if tag == text_tag { @texts[into] = @texts[from] }
+}
+
+inline fn Registers.store(edit self, at: Int, tag: Int, word: Int) {
+  edit slot = @slots[at]
+  slot.tag = tag
+  slot.word = word
+}
