@@ -6,39 +6,205 @@ pub data Contradiction<T> { items: List<T> }
 // Joins the lists into one order that keeps the order of each. At every step it takes the first
 // list's head that no list wants later, as C3 prescribes.
 pub fn merge<T: Key + Copy + Owned>(lists: [List<T>]) -> List<T> fails Contradiction<T> {
-  // How often each item occurs behind a list's head. The counts save searching the lists' tails.
-  var waiting = Map<T, Int>()
-  for list in lists {
-    for at in 1..list.size { waiting.increment(list[at]) }
-  }
-
-  var merged = List<T>(), heads = List.filled(lists.size, 0)
-  while first_free_head(lists, heads, waiting) is some(item) {
-    merged.push(item)
-    for i, list in lists {
-      if list.get(heads[i]) != item { continue }
-      heads[i] += 1
-      if list.get(heads[i]) is some(head) { waiting[head] -= 1 }
+  claim if succeeds { has_no_repeats(result) and keeps_all(result, lists) }
+  claim if succeeds {
+    every item in result {
+      any list in lists { list.has(item) }
     }
   }
 
-  var stuck = Set<T>()
-  for i, list in lists {
-    if list.get(heads[i]) is some(head) { stuck.add(head) }
+  // It only gives up if every order would break one of the lists.
+  claim if fails {
+    every order: List<T> { not keeps_all(order, lists) }
   }
 
-  if not stuck.is_empty() { fail Contradiction { items: stuck.keys() } }
+  var merged = List<T>(), rests = lists.map(list => list[..]), waiting = count_waiting(rests)
+  while first_free_head(rests, waiting) is some(item) {
+    invariant rests.size == lists.size and counts_match(waiting, rests)
+    invariant every i, list in lists { is_progress(merged, list, rests[i]) }
+    invariant has_no_repeats(merged)
+    invariant every placed in merged {
+      any list in lists { list.has(placed) }
+    }
+
+    spec before = merged
+    spec rests_before = rests
+    merged.push(item)
+    remove_heads(edit rests, edit waiting, item)
+    prove every i, list in lists { is_progress(merged, list, rests[i]) } by {
+      progress_step(before, list, rests_before[i], item)
+    }
+  }
+
+  if rests.any(rest => not rest.is_empty()) {
+    prove every order: List<T> { not keeps_all(order, lists) } by {
+      stuck_has_no_order(order, lists, rests)
+    }
+
+    fail Contradiction { items: Set.of(rests.filter_map(rest => rest.first())).keys() }
+  }
+
   merged
 }
 
-fn first_free_head<T: Key + Copy + Owned>(
-  lists: [List<T>],
-  heads: [Int],
-  waiting: Map<T, Int>,
-) -> T? {
-  for i, list in lists {
-    if list.get(heads[i]) is some(head) and (waiting.get(head) else 0) == 0 { return head }
+// How often each item occurs behind a list's head. The counts save searching the lists' tails.
+fn count_waiting<T: Key + Copy + Owned>(rests: [[T]]) -> Map<T, Int> {
+  claim counts_match(result, rests)
+
+  var waiting = Map<T, Int>()
+  for i, rest in rests {
+    invariant counts_match(waiting, rests[..i])
+
+    if rest.is_empty() { continue }
+    tail = rest[1..]
+    spec before = waiting
+    for at, item in tail {
+      invariant every x: T {
+        (waiting.get(x) else 0) == (before.get(x) else 0) + tail[..at].count(y => y == x)
+      }
+
+      prove every x: T {
+        tail[..at + 1].count(y => y == x) == tail[..at].count(y => y == x) + Int(item == x)
+      }
+
+      waiting.get_or_insert(item, 0) += 1
+    }
+  }
+
+  waiting
+}
+
+fn first_free_head<T: Key + Copy + Owned>(rests: [[T]], waiting: Map<T, Int>) -> T? {
+  proved require counts_match(waiting, rests)
+
+  claim if result is some(item) {
+    (any rest in rests { rest.size > 0 and rest[0] == item })
+      and every rest in rests { behind(rest, item) == 0 }
+  } else {
+    every rest in rests {
+      rest.size == 0 or any other in rests { behind(other, rest[0]) > 0 }
+    }
+  }
+
+  for rest in rests {
+    if rest.first() is some(head) and (waiting.get(head) else 0) == 0 { return head }
   }
 
   none
+}
+
+fn remove_heads<T: Key + Copy + Owned>(edit rests: List<[T]>, edit waiting: Map<T, Int>, item: T) {
+  proved require counts_match(waiting, rests)
+
+  claim counts_match(waiting, rests) and rests.size == old rests.size
+  claim every i, rest in old rests { rests[i] == without_head(rest, item) }
+
+  for i in 0..rests.size {
+    invariant counts_match(waiting, rests) and rests.size == old rests.size
+    invariant every k, rest in old rests {
+      rests[k] == if k < i { without_head(rest, item) } else { rest }
+    }
+
+    if rests[i].first() != item { continue }
+    rests[i] = rests[i][1..]
+    if rests[i].first() is some(head) { waiting[head] -= 1 }
+  }
+}
+
+pub spec fn has_no_repeats<T: Exact + Equal>(order: [T]) -> Bool {
+  every j in 0..order.size {
+    every i in 0..j { order[i] != order[j] }
+  }
+}
+
+// Where an item first occurs.
+pub spec fn rank<T: Exact + Equal>(order: [T], item: T) -> Int {
+  order.find_where(x => x == item) else order.size
+}
+
+// Every item of the list is in the order, and after those that the list has before it.
+pub spec fn keeps<T: Exact + Equal>(order: [T], list: [T]) -> Bool {
+  every j in 0..list.size {
+    order.has(list[j]) and every i in 0..j { rank(order, list[i]) < rank(order, list[j]) }
+  }
+}
+
+pub spec fn keeps_all<T: Exact + Equal>(order: [T], lists: [List<T>]) -> Bool {
+  every list in lists { keeps(order, list) }
+}
+
+spec fn behind<T: Exact + Equal>(rest: [T], item: T) -> Int {
+  claim result >= 0
+
+  if rest.size == 0 { 0 } else { rest[1..].count(x => x == item) }
+}
+
+spec fn times_behind<T: Exact + Equal>(rests: [[T]], item: T) -> Int {
+  rests.sum(rest => behind(rest, item))
+}
+
+spec fn counts_match<T: Key + Copy>(waiting: Map<T, Int>, rests: [[T]]) -> Bool {
+  every item: T { (waiting.get(item) else 0) == times_behind(rests, item) }
+}
+
+spec fn without_head<T: Exact + Equal>(rest: [T], item: T) -> [T] {
+  if rest.size > 0 and rest[0] == item { rest[1..] } else { rest }
+}
+
+spec fn is_suffix<T: Exact + Equal>(rest: [T], list: [T]) -> Bool {
+  rest.size <= list.size and rest == list[list.size - rest.size..]
+}
+
+// The list's items before `rest` have been merged, and the others haven't.
+spec fn is_progress<T: Exact + Equal>(merged: [T], list: [T], rest: [T]) -> Bool {
+  is_suffix(rest, list)
+    and keeps(merged, list[..list.size - rest.size])
+    and every item in rest { not merged.has(item) }
+}
+
+proof fn progress_step<T: Exact + Equal>(merged: [T], list: [T], rest: [T], item: T) {
+  require is_progress(merged, list, rest), behind(rest, item) == 0
+  claim is_progress(merged + [item], list, without_head(rest, item))
+}
+
+proof fn stuck_has_no_order<T: Exact + Equal>(order: [T], lists: [List<T>], rests: [[T]]) {
+  require rests.size == lists.size, every i, list in lists { is_suffix(rests[i], list) }
+  require any rest in rests { rest.size > 0 }
+  require every rest in rests {
+    rest.size == 0 or any other in rests { behind(other, rest[0]) > 0 }
+  }
+
+  claim not keeps_all(order, lists)
+
+  if keeps_all(order, lists) and rests.find_where(rest => rest.size > 0) is some(i) {
+    no_head_is_first(order, lists, rests, i)
+  }
+}
+
+// Each head waits for another head, which the order has to rank earlier, and that can't go on.
+proof fn no_head_is_first<T: Exact + Equal>(order: [T], lists: [List<T>], rests: [[T]], i: Int) {
+  require rests.size == lists.size, every k, list in lists { is_suffix(rests[k], list) }
+  require every rest in rests {
+    rest.size == 0 or any other in rests { behind(other, rest[0]) > 0 }
+  }
+
+  require 0 <= i < rests.size, rests[i].size > 0
+  decreases rank(order, rests[i][0])
+  claim not keeps_all(order, lists)
+
+  head = rests[i][0]
+  if keeps_all(order, lists) and rests.find_where(other => behind(other, head) > 0) is some(k) {
+    head_ranks_first(order, lists[k], rests[k], head)
+    no_head_is_first(order, lists, rests, k)
+  }
+}
+
+proof fn head_ranks_first<T: Exact + Equal>(order: [T], list: [T], rest: [T], item: T) {
+  require keeps(order, list), is_suffix(rest, list), behind(rest, item) > 0
+  claim rest.size > 0 and rank(order, rest[0]) < rank(order, item)
+
+  if rest[1..].find_where(x => x == item) is some(at) {
+    start = list.size - rest.size
+    prove list[start] == rest[0] and list[start + 1 + at] == item
+  }
 }

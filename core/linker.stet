@@ -96,6 +96,7 @@ fn Linker.add(
   @next.take()
 }
 
+// allow(may-not-terminate): It walks a Body, which is at most `max_nesting` deep.
 // Leaves the expression's value in `target`, or drops it if that's none. The target may be a
 // variable that the expression reads, so it's only written once all the operands have been read.
 fn Linker.compile(edit self, expr: Expr<Action>, target: Register?) {
