@@ -1,6 +1,6 @@
 // Classes and mixins, and the order in which each one inherits.
 
-import ./c3
+import ./c3 { has_no_repeats, keeps }
 import ./errors { DefinitionError }
 
 // Refers to a class or a mixin of the runtime that returned it, or of a later copy of that runtime.
@@ -15,12 +15,39 @@ type Entry { is_mixin: Bool, order: List<Class> }
 
 // A class's number is its position in the map.
 pub type Classes { entries: Map<Text, Entry> = Map() }
+  // A class comes first in its own order, and its ancestors are older than it is.
+  claim every number in 0..@entries.size { is_order_of(number, @entries.value_at(number).order) }
+
+spec fn is_order_of(number: Int, order: [Class]) -> Bool {
+  order.size > 0
+    and order[0].number == number
+    and has_no_repeats(order)
+    and every class in order { class.number <= number }
+}
 
 pub fn Classes.new() -> Classes { Classes {} }
 
 // A parent has to exist before its child does, so there can be no cycles.
 pub fn Classes.add(edit self, name: Str, parents: [Class], is_mixin: Bool) -> Class
     fails DefinitionError {
+  claim if succeeds { @order(result)[0] == result and not parents.has(result) }
+  claim if succeeds { (old self).allows(@order(result), parents) }
+  claim if succeeds {
+    every class in @order(result)[1..] {
+      any parent in parents { (old self).order(parent).has(class) }
+    }
+  }
+
+  // A class with a new name is only refused if no order could satisfy it.
+  claim if fails and not (old @entries).has(name) {
+    every order: List<Class> { not (old self).allows(order, parents) }
+  }
+
+  claim if fails { identical(self, old self) }
+  claim every number in 0..old @entries.size {
+    @entries.value_at(number).order == (old @entries).value_at(number).order
+  }
+
   if @entries.has(name) { fail :name_taken(name) }
   if first_repeat(parents) is some(parent) { fail :repeated_parent(name, @name(parent)) }
 
@@ -35,7 +62,16 @@ pub fn Classes.add(edit self, name: Str, parents: [Class], is_mixin: Bool) -> Cl
   class
 }
 
+// The order keeps the parents as they were declared, and keeps each parent's own order.
+spec fn Classes.allows(self, order: [Class], parents: [Class]) -> Bool {
+  keeps(order, parents) and every parent in parents {
+    parent.number >= @entries.size or keeps(order, @entries.value_at(parent.number).order)
+  }
+}
+
 fn first_repeat(parents: [Class]) -> Class? {
+  claim if result is not none { not has_no_repeats(parents) }
+
   var seen = Set<Class>()
   for parent in parents {
     if not seen.add(parent) { return parent }

@@ -4,7 +4,7 @@ import ./bodies { Body, Expr }
 import ./classes { Class, Classes }
 import ./errors { DefinitionError, Problem }
 import ./layers { Layers, Request }
-import ./methods { Method, Methods, Role }
+import ./methods { Method, Methods, Role, is_in_order }
 import ./selectors { Selector, Selectors }
 
 pub data Definitions<Action: Owned> {
@@ -26,6 +26,8 @@ Step is Shown {
 
 pub fn Definitions.add_method(edit self, method: Method, take expr: Expr<Action>)
     fails DefinitionError {
+  claim if fails { identical(self, old self) }
+
   if @methods.has(method) { fail :method_exists("{@step(method)}") }
   arity = @selectors.arity(method.selector)
   may_call_next = method.role is :around | :primary
@@ -33,6 +35,8 @@ pub fn Definitions.add_method(edit self, method: Method, take expr: Expr<Action>
 }
 
 pub fn Definitions.chain(self, request: Request, class: Class, selector: Selector) -> List<Method> {
+  claim is_in_order(result, @classes.order(class))
+
   @methods.chain(@classes.order(class), selector, request)
 }
 

@@ -26,11 +26,16 @@ pub fn Layers.name(self, layer: Layer) -> Str { @names.key_at(layer.number) }
 // The layers that are on for one request, most specific first. A runtime has no current layers of
 // its own, so there's nothing to switch off when a request ends or fails.
 pub type Request { pub readonly layers: List<Layer> }
+  claim every j in 0..@layers.size {
+    every i in 0..j { @layers[i].number > @layers[j].number }
+  }
 
 Request is Equal
 
 // The order of the layers makes no difference, and nor do repeats.
 pub fn Request.new(layers: [Layer] = []) -> Request {
+  claim every layer: Layer { result.layers.has(layer) == layers.has(layer) }
+
   var active = layers.sorted_by(layer => -Int(layer.number))
   active.dedup()
   Request { layers: active }

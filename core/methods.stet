@@ -1,5 +1,8 @@
 // Decides which methods apply to a call, and in which order.
 
+part proofs/methods
+
+import ./c3 { has_no_repeats, keeps, rank }
 import ./classes { Class }
 import ./layers { Layer, Request }
 import ./selectors { Selector }
@@ -14,6 +17,7 @@ pub type Methods<Body: Owned> {
   // Most ancestors have no method for a selector, and this lets a search skip them.
   owners: Set<(Class, Selector)> = Set(),
 }
+  claim every method, _ in @bodies { @owners.has((method.class, method.selector)) }
 
 pub fn Methods.new() -> Methods<Body> { Methods {} }
 
@@ -29,11 +33,34 @@ pub fn Methods.add(edit self, method: Method, take body: Body) {
 // The methods that apply to an object with this class order, in the order that a call reaches them.
 // The time that it takes doesn't depend on how many other clients have layers.
 pub fn Methods.chain(self, order: [Class], selector: Selector, request: Request) -> List<Method> {
+  claim every method: Method {
+    result.has(method) == @applies(method, order, selector, request)
+  }
+
+  claim if has_no_repeats(order) { is_in_order(result, order) }
+
+  // No other client's code is ever in the chain.
+  claim every method in result {
+    if method.layer is some(layer) { request.layers.has(layer) }
+  }
+
   owners = order.filter(class => @owners.has((class, selector)))
-  @most_specific_first(:around, owners, selector, request)
-    + @most_specific_first(:before, owners, selector, request)
-    + @most_specific_first(:primary, owners, selector, request)
-    + @most_specific_first(:after, owners, selector, request).reversed()
+  arounds = @most_specific_first(:around, owners, selector, request)
+  befores = @most_specific_first(:before, owners, selector, request)
+  primaries = @most_specific_first(:primary, owners, selector, request)
+  afters = @most_specific_first(:after, owners, selector, request)
+  prove if has_no_repeats(order) {
+    is_in_order(arounds + befores + primaries + afters.reversed(), order)
+  } by {
+    filter_keeps_order(order, class => @owners.has((class, selector)))
+    holds_in_full_order(arounds, owners, order)
+    holds_in_full_order(befores, owners, order)
+    holds_in_full_order(primaries, owners, order)
+    holds_in_full_order(afters, owners, order)
+    roles_join_in_order(arounds, befores, primaries, afters, order)
+  }
+
+  arounds + befores + primaries + afters.reversed()
 }
 
 fn Methods.most_specific_first(
@@ -43,9 +70,35 @@ fn Methods.most_specific_first(
   selector: Selector,
   request: Request,
 ) -> List<Method> {
+  claim every method: Method {
+    result.has(method) == (method.role == role and @applies(method, order, selector, request))
+  }
+
+  claim if has_no_repeats(order) { is_most_specific_first(result, order) }
+
   var found = List<Method>()
-  for class in order {
-    for layer in request.layers {
+  for at, class in order {
+    invariant every method: Method {
+      found.has(method)
+        == (method.role == role and @applies(method, order[..at], selector, request))
+    }
+
+    invariant if has_no_repeats(order) { is_most_specific_first(found, order) }
+
+    for k, layer in request.layers {
+      invariant every method: Method {
+        found.has(method)
+          == (method.role == role
+            and (@applies(method, order[..at], selector, request)
+              or (@bodies.has(method)
+                and method.class == class
+                and method.selector == selector
+                and method.layer is some(own)
+                and request.layers[..k].has(own))))
+      }
+
+      invariant if has_no_repeats(order) { is_most_specific_first(found, order) }
+
       layered = Method { class, selector, role, layer }
       if @has(layered) { found.push(layered) }
     }
@@ -55,4 +108,46 @@ fn Methods.most_specific_first(
   }
 
   found
+}
+
+spec fn Methods.applies(
+  self,
+  method: Method,
+  order: [Class],
+  selector: Selector,
+  request: Request,
+) -> Bool {
+  is_on = if method.layer is some(layer) { request.layers.has(layer) } else { true }
+  @bodies.has(method) and method.selector == selector and order.has(method.class) and is_on
+}
+
+// The class decides first. Within one class, newer layers win, and the base product comes last.
+spec fn is_more_specific(a: Method, b: Method, order: [Class]) -> Bool {
+  if a.class == b.class {
+    layer_rank(a) > layer_rank(b)
+  } else {
+    rank(order, a.class) < rank(order, b.class)
+  }
+}
+
+spec fn layer_rank(method: Method) -> Int {
+  if method.layer is some(layer) { layer.number } else { -1 }
+}
+
+spec fn is_most_specific_first(methods: [Method], order: [Class]) -> Bool {
+  every j in 0..methods.size {
+    every i in 0..j { is_more_specific(methods[i], methods[j], order) }
+  }
+}
+
+// Roles go in the order that they're declared in, and only after methods are reversed.
+spec fn comes_before(a: Method, b: Method, order: [Class]) -> Bool {
+  if a.role != b.role { return Int(a.role) < Int(b.role) }
+  if a.role is :after { is_more_specific(b, a, order) } else { is_more_specific(a, b, order) }
+}
+
+pub spec fn is_in_order(chain: [Method], order: [Class]) -> Bool {
+  every j in 0..chain.size {
+    every i in 0..j { comes_before(chain[i], chain[j], order) }
+  }
 }
