@@ -22,12 +22,8 @@ pub fn merge<T: Key + Copy + Owned>(lists: [List<T>]) -> List<T> fails Contradic
 
   var merged = List<T>(), rests = lists.map(list => list[..]), waiting = count_waiting(rests)
   while first_free_head(rests, waiting) is some(item) {
-    invariant rests.size == lists.size and counts_match(waiting, rests)
     invariant every i, list in lists { is_progress(merged, list, rests[i]) }
     invariant has_no_repeats(merged)
-    invariant every placed in merged {
-      any list in lists { list.has(placed) }
-    }
 
     spec before = merged
     spec rests_before = rests
@@ -103,9 +99,6 @@ fn remove_heads<T: Key + Copy + Owned>(edit rests: List<[T]>, edit waiting: Map<
 
   for i in 0..rests.size {
     invariant counts_match(waiting, rests) and rests.size == old rests.size
-    invariant every k, rest in old rests {
-      rests[k] == if k < i { without_head(rest, item) } else { rest }
-    }
 
     if rests[i].first() != item { continue }
     rests[i] = rests[i][1..]

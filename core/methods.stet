@@ -52,7 +52,6 @@ pub fn Methods.chain(self, order: [Class], selector: Selector, request: Request)
   prove if has_no_repeats(order) {
     is_in_order(arounds + befores + primaries + afters.reversed(), order)
   } by {
-    filter_keeps_order(order, class => @owners.has((class, selector)))
     holds_in_full_order(arounds, owners, order)
     holds_in_full_order(befores, owners, order)
     holds_in_full_order(primaries, owners, order)

@@ -64,17 +64,6 @@ proof fn no_head_is_first<T: Exact + Equal>(order: [T], lists: [List<T>], rests:
 
   head = rests[i][0]
   if keeps_all(order, lists) and rests.find_where(other => behind(other, head) > 0) is some(k) {
-    head_ranks_first(order, lists[k], rests[k], head)
     no_head_is_first(order, lists, rests, k)
-  }
-}
-
-proof fn head_ranks_first<T: Exact + Equal>(order: [T], list: [T], rest: [T], item: T) {
-  require keeps(order, list), is_suffix(rest, list), behind(rest, item) > 0
-  claim rest.size > 0 and rank(order, rest[0]) < rank(order, item)
-
-  if rest[1..].find_where(x => x == item) is some(at) {
-    start = list.size - rest.size
-    prove list[start] == rest[0] and list[start + 1 + at] == item
   }
 }

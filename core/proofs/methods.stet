@@ -2,14 +2,6 @@
 
 part of methods
 
-proof fn filter_keeps_order(order: [Class], is_kept: fn(Class) -> Bool) {
-  require has_no_repeats(order)
-  decreases order.size
-  claim has_no_repeats(order.filter(is_kept)) and keeps(order, order.filter(is_kept))
-
-  if order.size > 0 { filter_keeps_order(order[..order.size - 1], is_kept) }
-}
-
 proof fn holds_in_full_order(methods: [Method], owners: [Class], order: [Class]) {
   require keeps(order, owners), is_most_specific_first(methods, owners)
   require every method in methods { owners.has(method.class) }
