@@ -123,3 +123,45 @@ test "an error names the method that it happened in" {
     expect error_text(edit runtime, a, run, [:object(Object { class, id: 2 })]) == text
   }
 }
+
+test "a host's failure is passed on as it is, even if it's one of the runtime's own types" {
+  var runtime = Runtime<Text>.new()
+  run = runtime.add_selector("run")
+  object = Object { class: runtime.add_class("a"), id: 1 }
+  runtime.add_method(object.class, run, :primary, :host("fail", []))
+  _ = runtime.send(
+    Request(),
+    object,
+    run,
+    [],
+    (_, _) => fail layered.Problem.overflow,
+  ) catch error {
+    expect error is layered.Problem(:overflow)
+    return
+  }
+
+  panic("the call succeeded")
+}
+
+test "a runaway recursion fails its own request, and the next one is served" {
+  var runtime = Runtime<Text>.new()
+  (forever, one) = (runtime.add_selector("forever"), runtime.add_selector("one"))
+  a = runtime.add_class("a")
+  runtime.add_method(a, forever, :primary, :send(:receiver, forever, []))
+  runtime.add_method(a, one, :primary, :int(1))
+  expect error_text(edit runtime, a, forever, [])
+    == "primary a.forever: sends are nested more than max_depth (1000000) deep"
+  expect traced(edit runtime, a, one, []) == "= 1"
+}
+
+test "a chain of 2000 mixins runs in one frame" {
+  var runtime = Runtime<Text>.new(max_depth: 0)
+  count = runtime.add_selector("count")
+  mixins = List.filled_by(2000, i => runtime.add_mixin("m{i}"))
+  for mixin in mixins {
+    runtime.add_method(mixin, count, :around, :add(:next, :int(1)))
+    runtime.add_method(mixin, count, :primary, :when(:has_next, :add(:next, :int(1)), :int(1)))
+  }
+
+  expect traced(edit runtime, runtime.add_class("a", mixins), count, []) == "= 4000"
+}

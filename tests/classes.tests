@@ -1,4 +1,4 @@
-import layered { Runtime }
+import layered { DefinitionError, Runtime }
 
 test "the mixins of a diamond come before the base that they share" {
   var runtime = Runtime<Text>.new()
@@ -15,7 +15,8 @@ test "the mixins of a diamond come before the base that they share" {
 test "a child keeps the order of each of its parents" {
   var runtime = Runtime<Text>.new()
   o = runtime.add_class("O")
-  [a, b, c, d, e] = ["A", "B", "C", "D", "E"].map(name => runtime.add_mixin(name, [o])) else return
+  [a, b, c, d, e] =
+    ["A", "B", "C", "D", "E"].map(name => runtime.add_mixin(name, [o])) else panic("there are five")
   k1 = runtime.add_class("K1", [a, b, c])
   k2 = runtime.add_class("K2", [d, b, e])
   k3 = runtime.add_class("K3", [d, a])
@@ -50,4 +51,13 @@ test "a name or a parent can't be given twice" {
   base = runtime.add_class("Base")
   expect runtime.add_mixin("Base") fails :name_taken("Base")
   expect runtime.add_class("Twin", [base, base]) fails :repeated_parent("Twin", "Base")
+}
+
+fn message(error: DefinitionError) -> Text { "{error}" }
+
+test message {
+  :name_taken("Base")                      => "the name Base is already taken"
+  :repeated_parent("Twin", "Base")         => "Twin names Base as a parent twice"
+  :contradictory_order("Both", ["X", "Y"]) => "Both has contradictory orders for X, Y"
+  :method_exists("after Order.total")      => "after Order.total is already defined"
 }
