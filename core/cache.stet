@@ -1,6 +1,5 @@
 // Keeps one linked chain for each class, selector and set of active layers.
 
-import hint
 import ./bytecode { Chain }
 import ./classes { Class }
 import ./definitions { Definitions }
@@ -54,8 +53,6 @@ fn Cache.add<Action: Owned + Copy>(
   definitions: Definitions<Action>,
   call: Call,
 ) -> ChainId fails Problem {
-  hint.no_inline()
-
   request = @layer_sets.key_at(call.layers.position)
   methods = definitions.callable_chain(request, call.class, call.selector)
   id = ChainId { position: u32(@chains.position(methods) else @chains.size) }
