@@ -36,6 +36,9 @@ pub fn Definitions.add_method(edit self, method: Method, take expr: Expr<Action>
 
 pub fn Definitions.chain(self, request: Request, class: Class, selector: Selector) -> List<Method> {
   claim is_in_order(result, @classes.order(class))
+  claim every method: Method {
+    result.has(method) == @methods.applies(method, @classes.order(class), selector, request)
+  }
 
   @methods.chain(@classes.order(class), selector, request)
 }

@@ -109,7 +109,7 @@ fn Methods.most_specific_first(
   found
 }
 
-spec fn Methods.applies(
+pub spec fn Methods.applies(
   self,
   method: Method,
   order: [Class],
