@@ -12,3 +12,15 @@
 4. A layer that's switched on for one request never affects another, even after an error.
 5. A call runs the chain that the host is shown for it, and never a stale one.
 6. Calling the next method is a jump, with no lookup and no new frame.
+
+## Other rules
+- A call with no primary method fails before any of its methods run, even if an around method applies. Its chain can still be listed.
+- A chain lists every method that applies, including those that won't run because an earlier one doesn't call the next.
+- Only around and primary methods may call the next method. Doing so when there's none fails the call, and `:has_next` says whether there is one.
+- The values of before and after methods are dropped. Arguments that a primary method passes to the next one don't reach the after methods.
+- An error ends the host's whole call. After methods don't run, no method can catch it, and what the host has already done stays done.
+- Nothing can be redefined or removed. A second class, layer or selector of one name is refused, as is a second method with the same class, selector, role and layer, or a parent that's named twice. Classes and mixins share their names.
+- A mixin may have any parents, including classes.
+- A condition has to be true or false, and arithmetic that overflows 64 bits fails the call.
+- A body may be 1,000 expressions deep, since it's compiled on the native stack. Sends may nest a million deep, which `Runtime.new(max_depth:)` changes. Loops have no limit.
+- Adding a method empties the cache. Otherwise it grows with each new class, selector and layer set that's called, until the host clears it.
