@@ -1,6 +1,6 @@
 // Builds random products, and serves random requests on both the runtime and the model.
 
-import layered { Class, Expr, Layer, Object, Request, Role, Runtime, Selector, Value }
+import layered { CacheSize, Class, Expr, Layer, Object, Request, Role, Runtime, Selector, Value }
 import random { Rng }
 import ./model { ClassInfo, Host, HostFailed, Method, Model, Run }
 
@@ -14,6 +14,9 @@ type World {
   classes: List<Class> = [],
   layers: List<Layer> = [],
   selectors: List<Selector> = [],
+  // The calls and the chains that the cache should have.
+  calls: Set<(List<Int>, Class, Selector)> = Set(),
+  chains: Set<List<Text>> = Set(),
 }
 
 fn World.new(seed: Int) -> World {
@@ -62,12 +65,13 @@ fn World.add_method(edit self) {
   @define(class, arity, role, layer, body)
 }
 
-// Each method first tells the host its name and its arguments.
+// Most methods first tell the host their name and their arguments.
 fn World.define(edit self, class: Class, arity: Int, role: Role, layer: Int, expr: Expr<Text>) {
   selector = @selectors[arity]
   name =
     "{role.name} {@model.classes[class].name}.s{arity}{if layer < 0 { "" } else { " in L{layer}" }}"
-  body = Expr<Text>.block([:host(name, List.filled_by(arity, i => :argument(u32(i)))), expr])
+  greeting = Expr<Text>.host(name, List.filled_by(arity, i => :argument(u32(i))))
+  body = if @rng.below(3) == 0 { expr } else { Expr<Text>.block([greeting, expr]) }
   if @model.methods.any(method => method.name == name) {
     expect @runtime.add_method(
       class,
@@ -79,8 +83,11 @@ fn World.define(edit self, class: Class, arity: Int, role: Role, layer: Int, exp
   } else {
     @runtime.add_method(class, selector, role, body, @layers.get(layer))
     @model.methods.push(Method { class, selector, role, layer, name, body })
+    @forget_calls()
   }
 }
+
+fn World.forget_calls(edit self) { (@calls, @chains) = (Set(), Set()) }
 
 type Context { arity: Int, may_call_next: Bool, variables: List<Text> = [] }
 
@@ -89,7 +96,7 @@ fn World.any_expr(edit self, context: Context, depth: Int) -> Expr<Text> {
   if depth == 0 { return @any_leaf(context) }
   a = @any_expr(context, @rng.below(depth))
   b = @any_expr(context, depth - 1)
-  match @rng.below(16) {
+  match @rng.below(19) {
     0 => :add(a, b)
     1 => :subtract(a, b)
     2 => :multiply(b, a)
@@ -119,6 +126,8 @@ fn World.any_expr(edit self, context: Context, depth: Int) -> Expr<Text> {
         copy [b][..arity],
       )
     }
+    16 => :when(@any_condition(context, depth - 1), b, :block([:host("skipped", []), a]))
+    17 => :when(:equal(:join([:text("n"), a]), :text("n1")), b, @any_leaf(context))
     else => b
   }
 }
@@ -143,16 +152,62 @@ fn World.any_leaf(edit self, context: Context) -> Expr<Text> {
     6..=20 if context.may_call_next => :when(:has_next, :next, :int(2))
     21..=55 if @rng.choice(context.variables) is some(name) => :get(name)
     21..=75 if context.arity > 0 => :argument(u32(@rng.below(context.arity)))
+    76..=85 => :host("field", [:receiver])
     else => :int(@rng.below(10) - 1)
+  }
+}
+
+// The integers are at the edges of 8, 16, 32 and 64 bits, or reach them when they're doubled.
+fn World.any_integer(edit self) -> Int {
+  if @rng.below(2) == 0 { return @rng.below(12) - 4 }
+  if @rng.below(4) == 0 { return [Int.min_value(), Int.max_value()][@rng.below(2)] }
+  edge = 1 << [7, 15, 31, 61, 62, 62][@rng.below(6)]
+  (edge + @rng.below(3) - 1) * [1, -1][@rng.below(2)]
+}
+
+fn World.any_value(edit self) -> Value {
+  match @rng.below(24) {
+    0 => :nil
+    1 => :bool(@rng.below(2) == 0)
+    2 => Value.of_text("t{@rng.below(2)}")
+    3 => :object(Object { class: @any_class(), id: @rng.below(2) })
+    else => :int(@any_integer())
+  }
+}
+
+// Arithmetic on two arguments, where it matters which step fails first, and what ran before it.
+fn World.any_formula(edit self, depth: Int) -> Expr<Text> {
+  if depth == 0 {
+    return match @rng.below(8) {
+      0..=2 => :int(@any_integer())
+      3..=4 => :argument(u32(@rng.below(2)))
+      5..=6 => :host("field", [:receiver])
+      else => :constant(@any_value())
+    }
+  }
+
+  var a = @any_formula(depth - 1), b = @any_formula(@rng.below(depth) * @rng.below(2))
+  if @rng.below(3) == 0 { swap(edit a, edit b) }
+  match @rng.below(14) {
+    0..=2 => :add(a, b)
+    3..=5 => :subtract(a, b)
+    6..=8 => :multiply(a, b)
+    9..=10 => :divide(a, b)
+    11 => :when(:less(a, b), @any_formula(0), @any_formula(depth - 1))
+    12 => :when(:equal(a, b), @any_formula(depth - 1), @any_formula(0))
+    else => [Expr<Text>.less(a, b), :equal(a, b), :block([a, b]), :join([a, b])][@rng.below(4)]
   }
 }
 
 fn World.serve_request(edit self) {
   layers = List.filled_by(@rng.below(4), _ => @rng.below(layer_count))
+  arguments = List.filled_by(@rng.below(3), _ => Value.int(@rng.below(5) + 1))
+  @compare(layers, @any_class(), arguments, fields: [:int(3), :int(-20), :int(1)])
+}
+
+fn World.compare(edit self, layers: [Int], class: Class, arguments: [Value], fields: [Value]) {
   request = Request(layers.map(number => @layers[number]))
-  (object, arity) = (Object { class: @any_class(), id: 1 }, @rng.below(3))
-  selector = @selectors[arity]
-  arguments = List.filled_by(arity, _ => Value.int(@rng.below(5) + 1))
+  (object, selector) = (Object { class, id: 1 }, @selectors[arguments.size])
 
   listed = @model.applicable(layers, object.class, selector, :around)
     + @model.applicable(layers, object.class, selector, :before)
@@ -161,24 +216,33 @@ fn World.serve_request(edit self) {
   expect @runtime.chain(request, object.class, selector).map(step => "{step}")
     == listed.map(method => method.name)
 
-  var host = Host { patience: if @rng.below(4) == 0 { @rng.below(8) } else { 200 } }
+  var host = Host { patience: if @rng.below(4) == 0 { @rng.below(8) } else { 200 }, fields }
   var run = Run { model: @model, layers, host }
   expected = ("= {run.send(object, selector, arguments)}") catch error {
     match error {
-      layered.Problem(problem) => "{problem}"
+      layered.Problem(problem) => {
+        if run.running is some(method) { "{method}: {problem}" } else { "{problem}" }
+      }
       HostFailed(_) => "host failed"
     }
   }
 
   actual = ("= {@runtime.send(request, object, selector, arguments, (action, values) => host.perform(action, values))}") catch error {
     match error {
-      layered.CallError(failure) => "{failure.problem}"
+      layered.CallError(failure) => "{failure}"
       HostFailed(_) => "host failed"
     }
   }
 
   expect host.log == run.host.log
   expect actual == expected
+
+  for (called, sent, chain) in run.calls {
+    @calls.add((Set.of(layers).keys().sorted(), called, sent))
+    @chains.add(chain)
+  }
+
+  expect @runtime.cache_size() == CacheSize { calls: @calls.size, chains: @chains.size }
 }
 
 test "the runtime agrees with the model while definitions and requests are mixed" (seed: Int) {
@@ -193,8 +257,23 @@ test "the runtime agrees with the model while definitions and requests are mixed
     match world.rng.below(100) {
       0..=4 => world.add_class()
       5..=39 => world.add_method()
-      40 => world.runtime.clear_cache()
+      40 => {
+        world.runtime.clear_cache()
+        world.forget_calls()
+      }
       else => world.serve_request()
+    }
+  }
+}
+
+test "arithmetic agrees with the model at the edges, and on values of the wrong kind" (seed: Int) {
+  var world = World.new(seed)
+  for _ in 0..20 {
+    world = World.new(world.rng.below(1 << 60))
+    world.define(world.classes[0], 2, :primary, -1, world.any_formula(1 + world.rng.below(4)))
+    for _ in 0..10 {
+      values = List.filled_by(5, _ => world.any_value())
+      world.compare([], world.classes[0], values[..2], fields: values[2..])
     }
   }
 }

@@ -52,17 +52,25 @@ pub fn Model.applicable(
 }
 
 // The host of both runtimes. It fails once its patience runs out, which also bounds a test's time.
-pub data Host { patience: Int, log: List<Text> = [] }
+pub data Host { patience: Int, fields: List<Value>, log: List<Text> = [] }
 pub data HostFailed {}
 
 pub fn Host.perform(edit self, action: Str, values: [Value]) -> Value {
   if @log.size == @patience { fail HostFailed {} }
   @log.push("{action} {values}")
-  :int(@log.size)
+  if action == "field" { @fields[@log.size % @fields.size] } else { :int(@log.size) }
 }
 
 // One call by the host.
-pub data Run { model: read Model, layers: List<Int>, host: Host }
+pub data Run {
+  model: read Model,
+  layers: List<Int>,
+  host: Host,
+  // After a failure, this is the method that it happened in.
+  running: Text? = none,
+  // Each call that had something to run, and the names of its methods.
+  calls: List<(Class, Selector, List<Text>)> = [],
+}
 
 type Call {
   receiver: Object,
@@ -90,18 +98,27 @@ pub fn Run.send(edit self, receiver: Object, selector: Selector, arguments: [Val
     fail Problem.no_primary_method(class.name, @model.selectors[selector])
   }
 
+  methods = call.arounds + call.befores + call.primaries + call.afters
+  @calls.push((receiver.class, selector, methods.map(method => method.name)))
   @enter(call, 0, arguments)
 }
 
 fn Run.enter(edit self, call: Call, depth: Int, arguments: [Value]) -> Value {
   var scope = Scope { depth, arguments }
-  if depth < call.arounds.size { return @value(call.arounds[depth].body, call, edit scope) }
+  if depth < call.arounds.size { return @run(call.arounds[depth], call, edit scope) }
   primary = call.primaries.get(depth - call.arounds.size) else fail Problem.no_next_method
-  if depth > call.arounds.size { return @value(primary.body, call, edit scope) }
+  if depth > call.arounds.size { return @run(primary, call, edit scope) }
 
-  for method in call.befores { _ = @value(method.body, call, edit scope) }
-  result = @value(primary.body, call, edit scope)
-  for method in reverse call.afters { _ = @value(method.body, call, edit scope) }
+  for method in call.befores { _ = @run(method, call, edit scope) }
+  result = @run(primary, call, edit scope)
+  for method in reverse call.afters { _ = @run(method, call, edit scope) }
+  result
+}
+
+fn Run.run(edit self, method: Method, call: Call, edit scope: Scope) -> Value {
+  caller = replace(edit @running, method.name)
+  result = @value(method.body, call, edit scope)
+  @running = caller
   result
 }
 
