@@ -43,13 +43,13 @@ pub fn Runtime.new(max_depth: Size = 1_000_000) -> Runtime<Action> {
 // Adds a class. Its parents are classes or mixins, most specific first.
 pub fn Runtime.add_class(edit self, name: Str, parents: [Class] = []) -> Class
     fails DefinitionError {
-  @definitions.classes.add(name, parents, is_mixin: false)
+  @definitions.add_class(name, parents, is_mixin: false)
 }
 
 // Adds a mixin, which is inherited as a class is, but has no objects of its own.
 pub fn Runtime.add_mixin(edit self, name: Str, parents: [Class] = []) -> Class
     fails DefinitionError {
-  @definitions.classes.add(name, parents, is_mixin: true)
+  @definitions.add_class(name, parents, is_mixin: true)
 }
 
 // Adds a layer, which is more specific than all of the layers that were added before it.
@@ -60,7 +60,7 @@ pub fn Runtime.add_layer(edit self, name: Str) -> Layer fails DefinitionError {
 // Adds a name for methods that take `arity` arguments, apart from their receiver.
 pub fn Runtime.add_selector(edit self, name: Str, arity: u32 = 0) -> Selector
     fails DefinitionError {
-  @definitions.selectors.add(name, arity)
+  @definitions.add_selector(name, arity)
 }
 
 // Adds a method to a class or a mixin. If it has a layer, only that layer's requests see it.

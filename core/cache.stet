@@ -4,9 +4,10 @@ import ./bytecode { Chain }
 import ./classes { Class }
 import ./definitions { Definitions }
 import ./errors { Problem }
+import ./index { Search }
 import ./layers { Request }
 import ./linker
-import ./methods { Method }
+import ./methods { MethodId }
 import ./selectors { Selector }
 
 // These are positions in the cache's tables, and last until it's cleared.
@@ -20,7 +21,8 @@ pub type Cache<Action: Owned> {
   layer_sets: Map<Request, LayerSetId> = Map(),
   calls: Map<Call, ChainId> = Map(),
   // Most layers leave most calls alone, so calls with the same methods share their bytecode.
-  chains: Map<List<Method>, Chain<Action>> = Map(),
+  chains: Map<List<MethodId>, Chain<Action>> = Map(),
+  search: Search = Search.new(),
 }
 
 // How many calls have a cached chain, and how many distinct chains those are.
@@ -54,11 +56,16 @@ fn Cache.add<Action: Owned + Copy>(
   call: Call,
 ) -> ChainId fails Problem {
   request = @layer_sets.key_at(call.layers.position)
-  methods = definitions.callable_chain(request, call.class, call.selector)
+  definitions.find_callable(edit @search, request, call.class, call.selector)
+  methods = @search.methods
   id = ChainId { position: u32(@chains.position(methods) else @chains.size) }
   if id.position == @chains.size {
     arity = definitions.selectors.arity(call.selector)
-    @chains[methods] = linker.link(methods, definitions.methods, arity)
+    @chains[methods] = linker.link(
+      methods.map(method => definitions.methods.method(method)),
+      definitions.methods,
+      arity,
+    )
   }
 
   @calls[call] = id

@@ -3,8 +3,9 @@
 import ./bodies { Body, Expr }
 import ./classes { Class, Classes }
 import ./errors { DefinitionError, Problem }
+import ./index { MethodIndex, Search }
 import ./layers { Layers, Request }
-import ./methods { Method, Methods, Role, is_in_order }
+import ./methods { Method, MethodId, Methods, Role, is_in_order }
 import ./selectors { Selector, Selectors }
 
 pub data Definitions<Action: Owned> {
@@ -12,6 +13,7 @@ pub data Definitions<Action: Owned> {
   layers: Layers = Layers.new(),
   selectors: Selectors = Selectors.new(),
   methods: Methods<Body<Action>> = Methods.new(),
+  index: MethodIndex = MethodIndex.new(),
 }
 
 // A method of a chain, by name. It prints as "before Audited.total in acme".
@@ -24,6 +26,22 @@ Step is Shown {
   }
 }
 
+pub fn Definitions.add_class(edit self, name: Str, parents: [Class], is_mixin: Bool) -> Class
+    fails DefinitionError {
+  claim if fails { identical(self, old self) }
+
+  class = @classes.add(name, parents, is_mixin)
+  @index.add_class(@classes.order(class))
+  class
+}
+
+pub fn Definitions.add_selector(edit self, name: Str, arity: u32) -> Selector
+    fails DefinitionError {
+  selector = @selectors.add(name, arity)
+  @index.add_selector()
+  selector
+}
+
 pub fn Definitions.add_method(edit self, method: Method, take expr: Expr<Action>)
     fails DefinitionError {
   claim if fails { identical(self, old self) }
@@ -32,6 +50,7 @@ pub fn Definitions.add_method(edit self, method: Method, take expr: Expr<Action>
   arity = @selectors.arity(method.selector)
   may_call_next = method.role is :around | :primary
   @methods.add(method, Body.new(expr, arity, may_call_next, @selectors))
+  @index.add_method(method, MethodId(@methods.count() - 1))
 }
 
 pub fn Definitions.chain(self, request: Request, class: Class, selector: Selector) -> List<Method> {
@@ -43,20 +62,19 @@ pub fn Definitions.chain(self, request: Request, class: Class, selector: Selecto
   @methods.chain(@classes.order(class), selector, request)
 }
 
-// The same as `chain`, but it fails if there's nothing for the call to run.
-pub fn Definitions.callable_chain(
+// Leaves the methods of `chain` in `search`, and fails if there's nothing for the call to run.
+pub fn Definitions.find_callable(
   self,
+  edit search: Search,
   request: Request,
   class: Class,
   selector: Selector,
-) -> List<Method> fails Problem {
+) fails Problem {
   if @classes.is_mixin(class) { fail :mixin_has_no_objects(@classes.name(class)) }
-  chain = @chain(request, class, selector)
-  if not chain.any(method => method.role is :primary) {
+  search.run(@index, @classes.order(class), selector, request.layers)
+  if not search.has_primary {
     fail :no_primary_method(@classes.name(class), @selectors.name(selector))
   }
-
-  chain
 }
 
 pub fn Definitions.step(self, method: Method) -> Step {

@@ -12,6 +12,9 @@ pub type Role = around | before | primary | after
 // Identifies a method. One with no layer is part of the base product, and is always on.
 pub data Method { class: Class, selector: Selector, role: Role, layer: Layer? }
 
+// Methods are numbered in the order that they were added.
+pub type MethodId = u32
+
 pub type Methods<Body: Owned> {
   bodies: Map<Method, Body> = Map(),
   // Most ancestors have no method for a selector, and this lets a search skip them.
@@ -22,6 +25,10 @@ pub type Methods<Body: Owned> {
 pub fn Methods.new() -> Methods<Body> { Methods {} }
 
 pub fn Methods.has(self, method: Method) -> Bool { @bodies.has(method) }
+
+pub fn Methods.count(self) -> Int { @bodies.size }
+
+pub fn Methods.method(self, id: MethodId) -> Method { @bodies.key_at(id) }
 
 pub fn Methods.body(self, method: Method) -> read Body { @bodies[method] }
 

@@ -3,7 +3,7 @@
 import ./errors { DefinitionError }
 
 // Refers to a selector of the runtime that returned it, or of a later copy of that runtime.
-pub type Selector { number: u32 }
+pub type Selector { pub readonly number: u32 }
 
 Selector is Equal
 

@@ -1,0 +1,147 @@
+// Finds a call's methods quickly. `Methods.chain` is the plain way to do that, and is what the host
+// is shown, so the two have to agree.
+
+import ./classes { Class }
+import ./layers { Layer }
+import ./methods { Method, MethodId }
+import ./selectors { Selector }
+
+// A set of classes that may seem to have others too, since distant classes share a bit.
+type Sketch<words> { bits: [u64; words] = [0; words] }
+
+inline fn Sketch.add(edit self, class: Class) {
+  @bits[class.number / 64 % words] |= u64(1) << (class.number % 64)
+}
+
+inline fn Sketch.may_have(self, class: Class) -> Bool {
+  (@bits[class.number / 64 % words] >> (class.number % 64)) & 1 == 1
+}
+
+inline fn Sketch.may_overlap(self, other: Sketch<words>) -> Bool {
+  var common: u64 = 0
+  for i in 0..words { common |= @bits[i] & other.bits[i] }
+  common != 0
+}
+
+// Layers that are this far apart share a sketch, which keeps a selector's list of them short.
+const layer_spread = 1024
+
+// The classes that have methods for one selector.
+type Owners {
+  base: Sketch<32> = Sketch {},
+  // For each layer, a position in `MethodIndex.layer_owners`.
+  layers: List<u32> = [],
+}
+
+// The layer is 0 for the base product, and otherwise one more than its number.
+type Site { selector: Selector, class: Class, layer: u32 }
+
+// For each role, one more than its method's id, or 0 if it has none.
+type Roles = [u32; 4]
+
+pub type MethodIndex {
+  sites: Map<Site, Roles> = Map(),
+  // These two are listed by class number and by selector number.
+  ancestors: List<Sketch<4>> = [],
+  owners: List<Owners> = [],
+  // The first stays empty.
+  layer_owners: List<Sketch<4>> = [Sketch {}],
+}
+
+pub fn MethodIndex.new() -> MethodIndex { MethodIndex {} }
+
+// Classes and selectors have to be added in the order of their numbers.
+pub fn MethodIndex.add_class(edit self, order: [Class]) {
+  var ancestors = Sketch<4> {}
+  for class in order { ancestors.add(class) }
+  @ancestors.push(ancestors)
+}
+
+pub fn MethodIndex.add_selector(edit self) { @owners.push(Owners {}) }
+
+pub fn MethodIndex.add_method(edit self, method: Method, id: MethodId) {
+  Method { class, selector, role, layer } = method
+  site = Site { selector, class, layer: layer.map(own => own.number + 1) else 0 }
+  @sites.get_or_insert(site, [0; 4])[Int(role)] = id + 1
+
+  edit owners = @owners[selector.number]
+  own = layer else return owners.base.add(class)
+  at = own.number % layer_spread
+  owners.layers.grow_to(at + 1, 0)
+  if owners.layers[at] == 0 {
+    owners.layers[at] = u32(@layer_owners.size)
+    @layer_owners.push(Sketch {})
+  }
+
+  @layer_owners[owners.layers[at]].add(class)
+}
+
+// If this is false, the call has the same methods with the layer on as with it off.
+pub inline fn MethodIndex.may_affect(self, layer: Layer, class: Class, selector: Selector) -> Bool {
+  @owners_in(layer, selector).may_overlap(@ancestors[class.number])
+}
+
+inline fn MethodIndex.owners_in(self, layer: Layer, selector: Selector) -> read Sketch<4> {
+  @layer_owners[@owners[selector.number].layers.get(layer.number % layer_spread) else 0]
+}
+
+// The lists are kept from one search to the next only to save allocating them.
+pub type Search {
+  candidates: List<Class> = [],
+  sites: List<Roles> = [],
+  pub readonly methods: List<MethodId> = [],
+  pub readonly has_primary: Bool = false,
+}
+
+pub fn Search.new() -> Search { Search {} }
+
+// Finds the methods that `Methods.chain` would. Which ancestors have a method is hard to predict,
+// so the loops store every item, and only count the ones that they keep.
+pub fn Search.run(
+  edit self,
+  index: MethodIndex,
+  order: [Class],
+  selector: Selector,
+  layers: [Layer],
+) {
+  base = index.owners[selector.number].base
+  var layered = Sketch<4> {}
+  for layer in layers {
+    for i, bits in index.owners_in(layer, selector).bits { layered.bits[i] |= bits }
+  }
+
+  @candidates.grow_to(order.size, order[0])
+  var count = 0
+  for class in order {
+    @candidates[count] = class
+    count += Int(base.may_have(class) | layered.may_have(class))
+  }
+
+  @sites.clear()
+  for class in @candidates[..count] {
+    if layered.may_have(class) {
+      for layer in layers {
+        site = Site { selector, class, layer: layer.number + 1 }
+        if index.sites.get(site) is some(roles) { @sites.push(roles) }
+      }
+    }
+
+    if index.sites.get(Site { selector, class, layer: 0 }) is some(roles) { @sites.push(roles) }
+  }
+
+  @methods.grow_to(@sites.size * 4, 0)
+  var ends = [0; 4], found = 0
+  for role in 0..4 {
+    for roles in @sites {
+      @methods[found] = roles[role]
+      found += Int(roles[role] != 0)
+    }
+
+    ends[role] = found
+  }
+
+  @methods.truncate(found)
+  for edit id in @methods { id -= 1 }
+  @methods[ends[2]..].reverse()
+  @has_primary = ends[2] > ends[1]
+}

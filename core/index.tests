@@ -1,0 +1,38 @@
+import random
+import ./definitions { Definitions }
+import ./layers { Request }
+import ./methods { Role }
+
+// The classes and layers that are used are far enough apart to share their sketches' bits.
+test "a search finds what the plain one does, and misses no layer that matters" (seed: Int) {
+  var rng = random.new(seed), definitions = Definitions<Text> {}, search = Search.new()
+  var classes = List<Class>(), layers = List<Layer>()
+  for number in 0..=2049 {
+    is_used = number % 1024 % 768 < 2
+    parents = if is_used { classes.filter(_ => rng.below(2) == 0).reversed() } else { [] }
+    class = definitions.add_class("C{number}", parents, is_mixin: false) catch _ {
+      definitions.add_class("C{number}", [], is_mixin: false)
+    }
+
+    if is_used { classes.push(class) }
+    layer = definitions.layers.add("L{number}")
+    if number % layer_spread < 2 { layers.push(layer) }
+  }
+
+  selectors = List.filled_by(3, i => definitions.add_selector("s{i}", 0))
+  for _ in 0..100 {
+    (class, selector) = (classes[rng.below(classes.size)], selectors[rng.below(3)])
+    request = Request(layers.filter(_ => rng.below(2) == 0))
+    search.run(definitions.index, definitions.classes.order(class), selector, request.layers)
+    plain = definitions.chain(request, class, selector)
+    expect search.methods.map(id => definitions.methods.method(id)) == plain
+    expect search.has_primary == plain.any(method => method.role is :primary)
+    expect plain
+      .filter_map(method => method.layer)
+      .all(layer => definitions.index.may_affect(layer, class, selector))
+
+    (role, layer) = (Role.all[rng.below(4)], layers.get(rng.below(layers.size * 2)))
+    method = Method { class: classes[rng.below(classes.size)], selector, role, layer }
+    if not definitions.methods.has(method) { definitions.add_method(method, :int(0)) }
+  }
+}
