@@ -28,11 +28,7 @@ pub type DefinitionError = errors.DefinitionError
 pub type CallError = machine.CallError
 pub type Problem = errors.Problem
 
-pub type Runtime<Action: Owned> {
-  definitions: Definitions<Action>,
-  cache: Cache<Action>,
-  machine: Machine,
-}
+pub type Runtime<Action: Owned> { definitions: Definitions<Action>, cache: Cache, machine: Machine }
 
 // `max_depth` limits how deeply methods' own sends may nest, so that a runaway recursion fails its
 // request and doesn't use up the memory of all the others.

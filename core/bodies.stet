@@ -44,22 +44,20 @@ pub type Expr<Action: Owned> =
   // Ends the host's whole call with an error that holds this value.
   | raise(Expr<Action>)
 
-// An expression that has passed the checks, so that linking it can't fail.
-pub type Body<Action: Owned> { pub readonly expr: Expr<Action>, pub readonly next_sites: Int }
-
-// Checking and linking both recurse, so a body's depth is limited by the native stack.
+// Checking and compiling both recurse, so a body's depth is limited by the native stack.
 pub const max_nesting = 1000
 
-// `may_call_next` is false for a before or an after method, which has no next method.
-pub fn Body.new(
-  take expr: Expr<Action>,
+// Refuses a body that couldn't be compiled, and otherwise counts the places where it calls the next
+// method. `may_call_next` is false for a before or an after method, which has no next method.
+pub fn check<Action: Owned>(
+  expr: Expr<Action>,
   arity: u32,
   may_call_next: Bool,
   selectors: Selectors,
-) -> Body<Action> fails DefinitionError {
+) -> Int fails DefinitionError {
   var checker = Checker { selectors, arity, may_call_next }
   checker.check(expr) catch TooDeep(_) { fail DefinitionError.nested_too_deeply(max_nesting) }
-  Body { expr, next_sites: checker.next_sites }
+  checker.next_sites
 }
 
 type Checker {

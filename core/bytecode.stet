@@ -1,5 +1,6 @@
 // A chain: all of a call's methods, joined into one flat run of register instructions.
 
+import ./archive { ActionId }
 import ./methods { Method }
 import ./selectors { Selector }
 import ./values { Value }
@@ -46,15 +47,15 @@ pub type Op =
   | raise(Register)
   | no_next_method
 
-pub data HostCall<Action: Owned> { action: Action, arity: u32 }
+pub data HostCall { action: ActionId, arity: u32 }
 
 // Says where a method's instructions begin.
 pub data Label { address: Address, method: Method }
 
-pub data Chain<Action: Owned> {
+pub data Chain {
   ops: List<Op> = [],
   constants: List<Value> = [],
-  host_calls: List<HostCall<Action>> = [],
+  host_calls: List<HostCall> = [],
   labels: List<Label> = [],
   frame_size: u32 = 0,
 }

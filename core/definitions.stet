@@ -1,6 +1,7 @@
 // Everything that the developers have defined. A call only reads this.
 
-import ./bodies { Body, Expr }
+import ./archive { Archive }
+import ./bodies { Expr }
 import ./classes { Class, Classes }
 import ./errors { DefinitionError, Problem }
 import ./index { MethodIndex, Search }
@@ -8,11 +9,15 @@ import ./layers { Layers, Request }
 import ./methods { Method, MethodId, Methods, Role, is_in_order }
 import ./selectors { Selector, Selectors }
 
+// Where a body is in the archive, and in how many places it calls the next method.
+pub data Body { start: Size, next_sites: Int }
+
 pub data Definitions<Action: Owned> {
   classes: Classes = Classes.new(),
   layers: Layers = Layers.new(),
   selectors: Selectors = Selectors.new(),
-  methods: Methods<Body<Action>> = Methods.new(),
+  methods: Methods<Body> = Methods.new(),
+  archive: Archive<Action> = Archive.new(),
   index: MethodIndex = MethodIndex.new(),
 }
 
@@ -49,7 +54,8 @@ pub fn Definitions.add_method(edit self, method: Method, take expr: Expr<Action>
   if @methods.has(method) { fail :method_exists("{@step(method)}") }
   arity = @selectors.arity(method.selector)
   may_call_next = method.role is :around | :primary
-  @methods.add(method, Body.new(expr, arity, may_call_next, @selectors))
+  next_sites = bodies.check(expr, arity, may_call_next, @selectors)
+  @methods.add(method, Body { start: @archive.add(expr), next_sites })
   @index.add_method(method, MethodId(@methods.count() - 1))
 }
 

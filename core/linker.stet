@@ -4,9 +4,10 @@
 // fixed here, and calling the next method needs only a jump. Before and after methods don't need
 // even that, since they're placed on either side of the first primary method.
 
-import ./bodies { Body, Expr }
+import ./archive { Tree }
 import ./bytecode { Address, Chain, HostCall, Label, Op, Operator, Register }
-import ./methods { Method, Methods, Role }
+import ./definitions { Definitions }
+import ./methods { Method, Role }
 import ./values { Value }
 
 // What a method and the next one agree on.
@@ -22,8 +23,8 @@ type Handoff {
 
 type Variable { name: Text, register: Register }
 
-type Linker<Action: Owned + Copy> {
-  chain: Chain<Action> = Chain {},
+type Linker {
+  chain: Chain = Chain {},
   arity: u32,
   free: Register = 0,
   // The rest describe the method that's being compiled.
@@ -35,23 +36,23 @@ type Linker<Action: Owned + Copy> {
 }
 
 // `applicable` is in the order that `Methods.chain` gives, and has a primary method.
-pub fn link<Action: Owned + Copy>(
+pub fn link<Action: Owned>(
   applicable: [Method],
-  methods: Methods<Body<Action>>,
+  definitions: Definitions<Action>,
   arity: u32,
-) -> Chain<Action> {
+) -> Chain {
   nested = applicable.filter(method => method.role is :around | :primary)
   first_primary =
     nested.find_where(method => method.role is :primary) else panic("a chain has a primary method")
 
   result = arity + 1
   var caller = Handoff { arguments: 1, result, free: result + 1, way_back: :finish(result) }
-  var linker = Linker<Action> { chain: Chain { frame_size: caller.free }, arity }
+  var linker = Linker { chain: Chain { frame_size: caller.free }, arity }
   for at, method in nested {
     for jump in caller.jumps { linker.land(jump) }
-    if at == first_primary { linker.add_all(:before, applicable, methods, caller) }
-    next = linker.add(method, methods.body(method), caller, has_next: at + 1 < nested.size)
-    if at == first_primary { linker.add_all(:after, applicable, methods, caller) }
+    if at == first_primary { linker.add_all(:before, applicable, definitions, caller) }
+    next = linker.add(method, definitions, caller, has_next: at + 1 < nested.size)
+    if at == first_primary { linker.add_all(:after, applicable, definitions, caller) }
     linker.emit(caller.way_back)
 
     // If this method never calls the next, the rest can't run.
@@ -61,28 +62,27 @@ pub fn link<Action: Owned + Copy>(
   linker.chain
 }
 
-fn Linker.add_all(
+fn Linker.add_all<Action: Owned>(
   edit self,
   role: Role,
   applicable: [Method],
-  methods: Methods<Body<Action>>,
+  definitions: Definitions<Action>,
   caller: Handoff,
 ) {
   for method in applicable {
-    if method.role == role {
-      _ = @add(method, methods.body(method), caller, has_next: false)
-    }
+    if method.role == role { _ = @add(method, definitions, caller, has_next: false) }
   }
 }
 
 // Returns how the method calls the next one, if it does.
-fn Linker.add(
+fn Linker.add<Action: Owned>(
   edit self,
   method: Method,
-  body: Body<Action>,
+  definitions: Definitions<Action>,
   caller: Handoff,
   has_next: Bool,
 ) -> Handoff? {
+  body = definitions.methods.body(method)
   @chain.labels.push(Label { address: @here(), method })
   (@arguments, @free, @has_next) = (caller.arguments, caller.free, has_next)
   if has_next and body.next_sites > 1 {
@@ -92,14 +92,15 @@ fn Linker.add(
     @next = Handoff { arguments, result, free: @free, way_back }
   }
 
-  @compile(body.expr, if method.role is :around | :primary { caller.result } else { none })
+  tree = definitions.archive.tree(body.start)
+  @compile(tree, if method.role is :around | :primary { caller.result } else { none })
   @next.take()
 }
 
-// allow(may-not-terminate): It walks a Body, which is at most `max_nesting` deep.
+// allow(may-not-terminate): It walks a body, which is at most `max_nesting` deep.
 // Leaves the expression's value in `target`, or drops it if that's none. The target may be a
 // variable that the expression reads, so it's only written once all the operands have been read.
-fn Linker.compile(edit self, expr: Expr<Action>, target: Register?) {
+fn Linker.compile(edit self, expr: Tree, target: Register?) {
   free_before = @free
   into = target else @reserve(1)
   match expr {
@@ -183,19 +184,13 @@ fn Linker.call_next(edit self, into: Register, arguments: Register) {
   @next = next
 }
 
-fn Linker.arithmetic(
-  edit self,
-  operator: Operator,
-  into: Register,
-  a: Expr<Action>,
-  b: Expr<Action>,
-) {
+fn Linker.arithmetic(edit self, operator: Operator, into: Register, a: Tree, b: Tree) {
   left = @left_operand(a, b)
   if small_int(b) is some(number) { return @emit(:arithmetic_int(operator, into, left, number)) }
   @emit(:arithmetic(operator, into, left, @operand(b)))
 }
 
-fn Linker.jump_unless(edit self, condition: Expr<Action>) -> Address {
+fn Linker.jump_unless(edit self, condition: Tree) -> Address {
   :less(a, b) = condition else return @emit_jump(:jump_unless(@operand(condition), 0))
   left = @left_operand(a, b)
   if small_int(b) is some(number) { return @emit_jump(:jump_unless_less_int(left, number, 0)) }
@@ -203,18 +198,18 @@ fn Linker.jump_unless(edit self, condition: Expr<Action>) -> Address {
 }
 
 // A variable has to be copied if the right operand might set it.
-fn Linker.left_operand(edit self, left: Expr<Action>, right: Expr<Action>) -> Register {
+fn Linker.left_operand(edit self, left: Tree, right: Tree) -> Register {
   is_simple = right is :constant(_) | :int(_) | :text(_) | :receiver | :argument(_) | :get(_)
   if left is :get(_) and not is_simple { @temporary(left) } else { @operand(left) }
 }
 
 // The expression's value, if it's an integer that fits in an instruction.
-fn small_int<Action: Owned>(expr: Expr<Action>) -> i32? {
+fn small_int(expr: Tree) -> i32? {
   if expr is :int(number) { i32.of(number) } else { none }
 }
 
 // Returns a register that holds the expression's value, and copies nothing that's already in one.
-fn Linker.operand(edit self, expr: Expr<Action>) -> Register {
+fn Linker.operand(edit self, expr: Tree) -> Register {
   match expr {
     :receiver => 0
     :argument(number) => @arguments + number
@@ -223,14 +218,14 @@ fn Linker.operand(edit self, expr: Expr<Action>) -> Register {
   }
 }
 
-fn Linker.temporary(edit self, expr: Expr<Action>) -> Register {
+fn Linker.temporary(edit self, expr: Tree) -> Register {
   register = @reserve(1)
   @compile(expr, register)
   register
 }
 
 // Evaluates the expressions into consecutive registers, and returns the first.
-fn Linker.row(edit self, exprs: [Expr<Action>]) -> Register {
+fn Linker.row(edit self, exprs: [Tree]) -> Register {
   first = @free
   for expr in exprs { _ = @temporary(expr) }
   first
@@ -238,7 +233,7 @@ fn Linker.row(edit self, exprs: [Expr<Action>]) -> Register {
 
 fn Linker.variable(self, name: Text) -> Register {
   @variables.last_where(variable => variable.name == name)?.register
-    else panic("a Body's variables are in scope")
+    else panic("a body's variables are in scope")
 }
 
 fn Linker.reserve(edit self, count: u32) -> Register {

@@ -4,7 +4,7 @@ import ./bytecode { Chain, Op, Register }
 import ./definitions { Definitions }
 import ./values { Value }
 
-pub fn text<Action: Owned + Shown>(chain: Chain<Action>, definitions: Definitions<Action>) -> Text {
+pub fn text<Action: Owned + Shown>(chain: Chain, definitions: Definitions<Action>) -> Text {
   var out = "", label = 0
   for address, op in chain.ops {
     // A before or an after method may have no instructions, so several can begin here.
@@ -21,7 +21,7 @@ pub fn text<Action: Owned + Shown>(chain: Chain<Action>, definitions: Definition
 
 fn instruction<Action: Owned + Shown>(
   op: Op,
-  chain: Chain<Action>,
+  chain: Chain,
   definitions: Definitions<Action>,
 ) -> Text {
   match op {
@@ -45,7 +45,7 @@ fn instruction<Action: Owned + Shown>(
     }
     :host(into, first, number) => {
       call = chain.host_calls[number]
-      "r{into} = host {call.action}({row(first, call.arity)})"
+      "r{into} = host {definitions.archive.actions[call.action]}({row(first, call.arity)})"
     }
     :finish(result) => "return r{result}"
     :raise(value) => "raise r{value}"

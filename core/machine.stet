@@ -39,7 +39,7 @@ pub fn Machine.new(max_depth: Size) -> Machine { Machine { max_depth } }
 pub fn Machine.send<Action: Owned + Copy, E>(
   edit self,
   definitions: Definitions<Action>,
-  edit cache: Cache<Action>,
+  edit cache: Cache,
   request: Request,
   receiver: Object,
   selector: Selector,
@@ -65,7 +65,7 @@ pub fn Machine.send<Action: Owned + Copy, E>(
   var chain = first, next_op: Address = 0, base: Size = 0
   {
     loop {
-      match @run(cache.chain(chain), base, edit next_op, host) {
+      match @run(cache.chain(chain), definitions.archive.actions, base, edit next_op, host) {
         :send(into, object, sent) => {
           class = @registers.class(base + object)
           if @callers.size >= @max_depth { fail Problem.too_deep(@max_depth) }
@@ -89,7 +89,8 @@ pub fn Machine.send<Action: Owned + Copy, E>(
 // Runs a chain, whose registers begin at `base`, until it sends a message or returns.
 inline fn Machine.run<Action: Owned, E>(
   edit self,
-  chain: Chain<Action>,
+  chain: Chain,
+  actions: [Action],
   base: Size,
   edit next_op: Address,
   host: fn(Action, [Value]) -> Value fails E,
@@ -133,7 +134,7 @@ inline fn Machine.run<Action: Owned, E>(
         call = chain.host_calls[number]
         @host_arguments.clear()
         for i in 0..call.arity { @host_arguments.push(registers.get(base + first + i)) }
-        registers.set(base + into, host(call.action, @host_arguments))
+        registers.set(base + into, host(actions[call.action], @host_arguments))
       }
       :send(into, object, selector) => return :send(into, object, selector)
       :finish(result) => return :finish(result)

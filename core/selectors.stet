@@ -7,6 +7,9 @@ pub type Selector { pub readonly number: u32 }
 
 Selector is Equal
 
+// Turns a selector's number back into the selector.
+pub inline fn numbered(number: Int) -> Selector { Selector { number: u32(number) } }
+
 // A selector's number is its position in the map.
 pub type Selectors { arities: Map<Text, u32> = Map() }
 
