@@ -113,7 +113,7 @@ pub fn Runtime.bytecode<Action: Owned + Copy + Shown>(
   selector: Selector,
 ) -> Text fails Problem {
   id = @cache.resolve(@definitions, @cache.layer_set(request), class, selector)
-  listing.text(@cache.chain(id), @definitions)
+  listing.text(@cache.chains.linked(id), @definitions)
 }
 
 pub fn Runtime.cache_size(self) -> CacheSize { @cache.size() }

@@ -1,28 +1,49 @@
-// Keeps one linked chain for each class, selector and set of active layers.
+// Finds the one chain of each class, selector and set of active layers.
+//
+// Few of a request's layers have anything to add to any one call. So a chain is filed under just
+// those that may, where every request that differs only in the others finds it too.
 
-import ./bytecode { Chain }
+import hint
+import ./chains { ChainId, Chains }
 import ./classes { Class }
 import ./definitions { Definitions }
 import ./errors { Problem }
 import ./index { Search }
-import ./layers { Request }
-import ./linker
-import ./methods { MethodId }
+import ./layers { Layer, Request }
 import ./selectors { Selector }
+import ./tables { Id, IdMap, IdSet }
 
-// These are positions in the cache's tables, and last until it's cleared.
-pub type LayerSetId { position: u32 }
-pub type ChainId { position: u32 }
+// A position in the cache's layer sets, which lasts until it's cleared.
+pub type LayerSetId = u32
 
-type Call { layers: LayerSetId, class: Class, selector: Selector }
+// A class and a selector, as one number.
+type CallId = Id
+
+// A selector's calls are numbered for this many classes at a time.
+const page_size = 64
+
+// This many of a set's layers, the most specific, are left out where they make no difference.
+const optional_layers = 4
+
+type LayerSet {
+  // For each choice of the optional layers, as a bit mask, the set that has just those of them.
+  subsets: [LayerSetId?; 1 << optional_layers] = [none; 1 << optional_layers],
+  chains: IdMap = IdMap.new(),
+  // The calls that were made with exactly these layers. Only `size` needs them.
+  calls: IdSet = IdSet.new(),
+}
 
 pub type Cache {
-  // Numbering the sets lets a method's own calls find their chains without hashing the layers.
-  layer_sets: Map<Request, LayerSetId> = Map(),
-  calls: Map<Call, ChainId> = Map(),
-  // Most layers leave most calls alone, so calls with the same methods share their bytecode.
-  chains: Map<List<MethodId>, Chain> = Map(),
+  layer_sets: Map<Request, LayerSet> = Map(),
+  last_layer_set: LayerSetId = 0,
+  // For each selector and page of classes, the first of its CallIds, or 0 if it has none yet.
+  pages: List<List<u32>> = [],
+  page_count: u32 = 0,
+  call_count: Int = 0,
+  // The latest call is only counted at the next one, once its slot has been fetched from memory.
+  uncounted: (LayerSetId, CallId)? = none,
   search: Search = Search.new(),
+  pub chains: Chains = Chains.new(),
 }
 
 // How many calls have a cached chain, and how many distinct chains those are.
@@ -30,15 +51,29 @@ pub data CacheSize { calls: Int, chains: Int }
 
 pub fn Cache.new() -> Cache { Cache {} }
 
-pub fn Cache.size(self) -> CacheSize { CacheSize { calls: @calls.size, chains: @chains.size } }
+pub fn Cache.is_empty(self) -> Bool { @layer_sets.is_empty() }
 
-pub fn Cache.layer_set(edit self, request: Request) -> LayerSetId {
-  @layer_sets.get_or_insert(request, LayerSetId { position: u32(@layer_sets.size) })
+pub fn Cache.size(self) -> CacheSize {
+  is_new = @uncounted is some((layers, call)) and not @layer_sets.value_at(layers).calls.has(call)
+  CacheSize { calls: @call_count + Int(is_new), chains: @chains.count() }
 }
 
-pub fn Cache.chain(self, id: ChainId) -> read Chain { @chains.value_at(id.position) }
+// A request usually makes several calls in a row, so the last set is tried first.
+pub inline fn Cache.layer_set(edit self, request: Request) -> LayerSetId {
+  if @is_empty() or @layer_sets.key_at(@last_layer_set) != request {
+    @last_layer_set = @find_or_add(request)
+  }
 
-// Finds a call's chain, and links it if this is the first such call.
+  @last_layer_set
+}
+
+fn Cache.find_or_add(edit self, request: Request) -> LayerSetId {
+  LayerSetId(
+    @layer_sets.position(request) else @layer_sets.position_or_insert(request, LayerSet {})
+  )
+}
+
+// Finds a call's chain, and links it if this is the first call to need it.
 pub inline fn Cache.resolve<Action: Owned>(
   edit self,
   definitions: Definitions<Action>,
@@ -46,22 +81,65 @@ pub inline fn Cache.resolve<Action: Owned>(
   class: Class,
   selector: Selector,
 ) -> ChainId fails Problem {
-  call = Call { layers, class, selector }
-  @calls.get(call) else @add(definitions, call)
-}
-
-fn Cache.add<Action: Owned>(edit self, definitions: Definitions<Action>, call: Call) -> ChainId
-    fails Problem {
-  request = @layer_sets.key_at(call.layers.position)
-  definitions.find_callable(edit @search, request, call.class, call.selector)
-  methods = @search.methods
-  id = ChainId { position: u32(@chains.position(methods) else @chains.size) }
-  if id.position == @chains.size {
-    arity = definitions.selectors.arity(call.selector)
-    @chains[methods] =
-      linker.link(methods.map(method => definitions.methods.method(method)), definitions, arity)
+  var choice = 0
+  for i, layer in @layer_sets.key_at(layers).layers.first_items(optional_layers) {
+    choice |= Int(definitions.index.may_affect(layer, class, selector)) << i
   }
 
-  @calls[call] = id
-  id
+  call = @call_id(class, selector)
+  subset = @layer_sets.value_at(layers).subsets[choice] else @add_subset(layers, choice)
+  chain = @layer_sets.value_at(subset).chains.get(call)
+    else @add_chain(definitions, subset, class, selector)
+  @count(layers, call)
+  chain
+}
+
+inline fn Cache.call_id(edit self, class: Class, selector: Selector) -> CallId {
+  page = class.number / page_size
+  var first = @pages.get(selector.number)?.get(page) else 0
+  if first == 0 { first = @add_page(selector, page) }
+  first + class.number % page_size
+}
+
+fn Cache.add_page(edit self, selector: Selector, page: u32) -> u32 {
+  hint.no_inline()
+  @pages.grow_to(selector.number + 1, [])
+  @pages[selector.number].grow_to(page + 1, 0)
+  @page_count += 1
+  @pages[selector.number][page] = @page_count * page_size
+  @page_count * page_size
+}
+
+fn Cache.add_subset(edit self, layers: LayerSetId, choice: Int) -> LayerSetId {
+  hint.no_inline()
+  var chosen = List<Layer>()
+  for i, layer in @layer_sets.key_at(layers).layers {
+    if i >= optional_layers or (choice >> i) & 1 == 1 { chosen.push(layer) }
+  }
+
+  subset = @find_or_add(Request(chosen))
+  @layer_sets.value_at(layers).subsets[choice] = subset
+  subset
+}
+
+fn Cache.add_chain<Action: Owned>(
+  edit self,
+  definitions: Definitions<Action>,
+  layers: LayerSetId,
+  class: Class,
+  selector: Selector,
+) -> ChainId fails Problem {
+  hint.no_inline()
+  definitions.find_callable(edit @search, @layer_sets.key_at(layers), class, selector)
+  chain = @chains.find_or_add(definitions, @search.methods)
+  call = @call_id(class, selector)
+  @layer_sets.value_at(layers).chains.add(call, chain)
+  chain
+}
+
+inline fn Cache.count(edit self, layers: LayerSetId, call: CallId) {
+  @layer_sets.value_at(layers).calls.prefetch(call)
+  if replace(edit @uncounted, (layers, call)) is some((earlier_layers, earlier)) {
+    @call_count += Int(@layer_sets.value_at(earlier_layers).calls.add(earlier))
+  }
 }

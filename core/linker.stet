@@ -36,11 +36,8 @@ type Linker {
 }
 
 // `applicable` is in the order that `Methods.chain` gives, and has a primary method.
-pub fn link<Action: Owned>(
-  applicable: [Method],
-  definitions: Definitions<Action>,
-  arity: u32,
-) -> Chain {
+pub fn link<Action: Owned>(applicable: [Method], definitions: Definitions<Action>) -> Chain {
+  arity = definitions.selectors.arity(applicable[0].selector)
   nested = applicable.filter(method => method.role is :around | :primary)
   first_primary =
     nested.find_where(method => method.role is :primary) else panic("a chain has a primary method")

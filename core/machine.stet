@@ -1,7 +1,8 @@
 // Runs chains.
 
 import ./bytecode { Address, Chain, Register }
-import ./cache { Cache, ChainId }
+import ./cache { Cache }
+import ./chains { ChainId }
 import ./definitions { Definitions, Step }
 import ./errors { Problem }
 import ./layers { Request }
@@ -58,21 +59,27 @@ pub fn Machine.send<Action: Owned + Copy, E>(
 
   // A call that failed has left its callers here.
   @callers.clear()
-  @registers.make_room(cache.chain(first).frame_size)
+  @registers.make_room(cache.chains.linked(first).frame_size)
   @registers.set_object(0, receiver)
   for i, argument in arguments { @registers.set(i + 1, argument) }
 
   var chain = first, next_op: Address = 0, base: Size = 0
   {
     loop {
-      match @run(cache.chain(chain), definitions.archive.actions, base, edit next_op, host) {
+      match @run(
+        cache.chains.linked(chain),
+        definitions.archive.actions,
+        base,
+        edit next_op,
+        host,
+      ) {
         :send(into, object, sent) => {
           class = @registers.class(base + object)
           if @callers.size >= @max_depth { fail Problem.too_deep(@max_depth) }
           callee = cache.resolve(definitions, layers, class, sent)
           @callers.push(Caller { chain, next_op, base, into })
           (chain, next_op, base) = (callee, 0, base + object)
-          @registers.make_room(base + cache.chain(chain).frame_size)
+          @registers.make_room(base + cache.chains.linked(chain).frame_size)
         }
         :finish(result) => {
           caller = @callers.pop() else return @registers.get(result)
@@ -82,7 +89,10 @@ pub fn Machine.send<Action: Owned + Copy, E>(
       }
     }
   } catch Problem(problem) {
-    fail CallError { problem, method: definitions.step(cache.chain(chain).method_at(next_op - 1)) }
+    fail CallError {
+      problem,
+      method: definitions.step(cache.chains.linked(chain).method_at(next_op - 1)),
+    }
   }
 }
 
