@@ -113,11 +113,11 @@ pub fn Runtime.bytecode<Action: Owned + Copy + Shown>(
   selector: Selector,
 ) -> Text fails Problem {
   id = @cache.resolve(@definitions, @cache.layer_set(request), class, selector)
-  listing.text(@cache.chains.linked(id), @definitions)
+  listing.text(@cache.chains.link_plainly(@definitions, id), @definitions)
 }
 
 pub fn Runtime.cache_size(self) -> CacheSize { @cache.size() }
 
 // Frees the cached chains. Nothing is dropped otherwise until a method is added, so a host whose
 // requests keep bringing new combinations of layers can call this when the cache grows too large.
-pub fn Runtime.clear_cache(edit self) { @cache = Cache.new() }
+pub fn Runtime.clear_cache(edit self) { @cache.clear() }

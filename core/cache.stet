@@ -51,7 +51,13 @@ pub data CacheSize { calls: Int, chains: Int }
 
 pub fn Cache.new() -> Cache { Cache {} }
 
-pub fn Cache.is_empty(self) -> Bool { @layer_sets.is_empty() }
+pub fn Cache.clear(edit self) {
+  if @is_empty() { return }
+  @chains.clear()
+  self = Cache { chains: replace(edit @chains, Chains.new()) }
+}
+
+fn Cache.is_empty(self) -> Bool { @layer_sets.is_empty() }
 
 pub fn Cache.size(self) -> CacheSize {
   is_new = @uncounted is some((layers, call)) and not @layer_sets.value_at(layers).calls.has(call)
@@ -73,7 +79,6 @@ fn Cache.find_or_add(edit self, request: Request) -> LayerSetId {
   )
 }
 
-// Finds a call's chain, and links it if this is the first call to need it.
 pub inline fn Cache.resolve<Action: Owned>(
   edit self,
   definitions: Definitions<Action>,
@@ -131,7 +136,7 @@ fn Cache.add_chain<Action: Owned>(
 ) -> ChainId fails Problem {
   hint.no_inline()
   definitions.find_callable(edit @search, @layer_sets.key_at(layers), class, selector)
-  chain = @chains.find_or_add(definitions, @search.methods)
+  chain = @chains.find_or_add(@search.methods)
   call = @call_id(class, selector)
   @layer_sets.value_at(layers).chains.add(call, chain)
   chain

@@ -1,5 +1,7 @@
 // Runs chains.
 
+part runner
+
 import ./bytecode { Address, Chain, Register }
 import ./cache { Cache }
 import ./chains { ChainId }
@@ -7,7 +9,9 @@ import ./definitions { Definitions, Step }
 import ./errors { Problem }
 import ./layers { Request }
 import ./operators { apply }
-import ./registers { Registers }
+import ./packed { Instruction }
+import ./packer { Pool }
+import ./registers { Registers, Slot }
 import ./selectors { Selector }
 import ./values { Object, Value }
 
@@ -21,10 +25,10 @@ CallError is Shown {
 }
 
 // A call that's waiting for a send to return, and the register that it wants the result in.
-type Caller { chain: ChainId, next_op: Address, base: Size, into: Register }
+type Caller { chain: ChainId, resume: Address, base: Size, into: Register }
 
-// Why a chain stopped.
-type Exit = send(Register, Register, Selector) | finish(Register)
+// Why a chain stopped. A send has its result's register, its frame's, and where to resume.
+type Exit = send(Register, Register, Selector, Address) | finish(Register)
 
 // The lists are kept between calls only to save allocating them. Bytecode writes each register
 // before it reads it, so what an earlier call left there is never seen.
@@ -59,55 +63,85 @@ pub fn Machine.send<Action: Owned + Copy, E>(
 
   // A call that failed has left its callers here.
   @callers.clear()
-  @registers.make_room(cache.chains.linked(first).frame_size)
-  @registers.set_object(0, receiver)
-  for i, argument in arguments { @registers.set(i + 1, argument) }
+  @registers.make_room(packed.first_argument + arguments.size)
+  @registers.set_object(packed.receiver_register, receiver)
+  for i, argument in arguments { @registers.set(packed.first_argument + i, argument) }
 
-  var chain = first, next_op: Address = 0, base: Size = 0
+  var chain = first, base: Size = 0, address = @enter(definitions, edit cache, first, 0)
+  actions = definitions.archive.actions[..]
   {
     loop {
-      match @run(
-        cache.chains.linked(chain),
-        definitions.archive.actions,
-        base,
-        edit next_op,
-        host,
-      ) {
-        :send(into, object, sent) => {
-          class = @registers.class(base + object)
+      exit = match cache.chains.linked(definitions, chain) {
+        :packed(start, _) => {
+          code = cache.chains.code[start..]
+          @run_packed(code, cache.chains.joiner.pool, actions, base, edit address, host)
+        }
+        :plain(number) =>
+          @run_plain(cache.chains.plain[number], definitions, base, edit address, host)
+        :not_yet => panic("it has just been linked")
+      }
+
+      match exit {
+        :send(into, frame, sent, resume) => {
+          class = @registers.class(base + frame + packed.receiver_register)
           if @callers.size >= @max_depth { fail Problem.too_deep(@max_depth) }
           callee = cache.resolve(definitions, layers, class, sent)
-          @callers.push(Caller { chain, next_op, base, into })
-          (chain, next_op, base) = (callee, 0, base + object)
-          @registers.make_room(base + cache.chains.linked(chain).frame_size)
+          @callers.push(Caller { chain, resume, base, into })
+          (chain, base) = (callee, base + frame)
+          address = @enter(definitions, edit cache, chain, base)
         }
         :finish(result) => {
           caller = @callers.pop() else return @registers.get(result)
           @registers.move(caller.base + caller.into, base + result)
-          (chain, next_op, base) = (caller.chain, caller.next_op, caller.base)
+          (chain, address, base) = (caller.chain, caller.resume, caller.base)
         }
       }
     }
   } catch Problem(problem) {
-    fail CallError {
-      problem,
-      method: definitions.step(cache.chains.linked(chain).method_at(next_op - 1)),
-    }
+    method = cache.chains.method_at(definitions, chain, address)
+    fail CallError { problem, method: definitions.step(method) }
   }
 }
 
-// Runs a chain, whose registers begin at `base`, until it sends a message or returns.
-inline fn Machine.run<Action: Owned, E>(
+// Sets up a chain's frame, which has its receiver and arguments, and returns where to start.
+inline fn Machine.enter<Action: Owned>(
+  edit self,
+  definitions: Definitions<Action>,
+  edit cache: Cache,
+  chain: ChainId,
+  base: Size,
+) -> Address {
+  match cache.chains.linked(definitions, chain) {
+    :packed(_, entry) => {
+      @registers.make_room(base + packed.frame_limit)
+      @registers.set_int(base + packed.zero_register, 0)
+      entry
+    }
+    :plain(number) => {
+      // There's one register more at each end, for the zeros of its own frame and its sends'.
+      @registers.make_room(base + cache.chains.plain[number].frame_size + 2)
+      0
+    }
+    :not_yet => panic("it has just been linked")
+  }
+}
+
+// Does what `run_packed` does, for a chain that was too large to pack. Its registers count from the
+// receiver's.
+fn Machine.run_plain<Action: Owned, E>(
   edit self,
   chain: Chain,
-  actions: [Action],
-  base: Size,
-  edit next_op: Address,
+  definitions: Definitions<Action>,
+  frame: Size,
+  edit address: Address,
   host: fn(Action, [Value]) -> Value fails E,
 ) -> Exit fails Problem | E {
   ops = chain.ops[..]
   edit registers = @registers
+  base = frame + packed.receiver_register
+  var next_op = address
   loop {
+    address = next_op
     op = ops[next_op]
     next_op += 1
     match op {
@@ -144,10 +178,16 @@ inline fn Machine.run<Action: Owned, E>(
         call = chain.host_calls[number]
         @host_arguments.clear()
         for i in 0..call.arity { @host_arguments.push(registers.get(base + first + i)) }
-        registers.set(base + into, host(actions[call.action], @host_arguments))
+        registers.set(base + into, host(definitions.archive.actions[call.action], @host_arguments))
       }
-      :send(into, object, selector) => return :send(into, object, selector)
-      :finish(result) => return :finish(result)
+      :send(into, object, selector) => {
+        for at in reverse base + object..=base + object + definitions.selectors.arity(selector) {
+          registers.move(at + 1, at)
+        }
+
+        return :send(into + 1, object + 1, selector, next_op)
+      }
+      :finish(result) => return :finish(result + 1)
       :raise(value) => fail Problem.raised(registers.get(base + value))
       :no_next_method => fail Problem.no_next_method
     }

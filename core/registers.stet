@@ -7,18 +7,37 @@ import ./classes
 import ./errors { Problem }
 import ./values { Object, Value }
 
-const nil_tag = 0
-const bool_tag = 1
-const int_tag = 2
+const int_tag = 0
+const nil_tag = 1
+const bool_tag = 2
 const text_tag = 3
 
 // An object's tag is this plus its class's number, and its word is its id.
 const object_tag = 4
 
-type Slot { tag: Int, word: Int }
+pub type Slot { tag: Int, pub readonly word: Int }
+
+// A text has to be stored as well.
+pub inline fn Slot.of(value: Value) -> Slot {
+  match value {
+    :int(number) => Slot.of_int(number)
+    :nil => Slot { tag: nil_tag, word: 0 }
+    :bool(truth) => Slot { tag: bool_tag, word: Int(truth) }
+    :object(object) => Slot { tag: object_tag + object.class.number, word: object.id }
+    :text(_) => Slot { tag: text_tag, word: 0 }
+  }
+}
+
+pub inline fn Slot.of_int(number: Int) -> Slot { Slot { tag: int_tag, word: number } }
+
+pub inline fn Slot.are_ints(a: Slot, b: Slot) -> Bool { a.tag | b.tag == int_tag }
+
+pub inline fn Slot.object(self) -> Object {
+  Object { class: classes.numbered(@tag - object_tag), id: @word }
+}
 
 // The lists are the same size. An item of `texts` means something only if its slot says so.
-pub type Registers { slots: List<Slot> = [], texts: List<Frozen<Text>?> = [] }
+pub data Registers { slots: List<Slot> = [], texts: List<Frozen<Text>?> = [] }
 
 pub fn Registers.new() -> Registers { Registers {} }
 
@@ -36,7 +55,7 @@ pub inline fn Registers.get(self, at: Int) -> Value {
     registers.nil_tag => :nil
     registers.bool_tag => :bool(word != 0)
     registers.text_tag => :text(@texts[at] else panic("a text is stored along with its tag"))
-    else => :object(Object { class: classes.numbered(@slots[at].tag - object_tag), id: word })
+    else => :object(@slots[at].object())
   }
 }
 
@@ -59,16 +78,8 @@ pub inline fn Registers.are_equal(self, a: Int, b: Int) -> Bool {
 }
 
 pub inline fn Registers.set(edit self, at: Int, value: Value) {
-  match value {
-    :int(number) => @set_int(at, number)
-    :nil => @store(at, nil_tag, 0)
-    :bool(truth) => @set_bool(at, truth)
-    :object(object) => @set_object(at, object)
-    :text(text) => {
-      @store(at, text_tag, 0)
-      @texts[at] = text
-    }
-  }
+  @slots[at] = Slot.of(value)
+  if value is :text(text) { @texts[at] = text }
 }
 
 pub inline fn Registers.set_int(edit self, at: Int, number: Int) { @store(at, int_tag, number) }

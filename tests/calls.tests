@@ -165,3 +165,21 @@ test "a chain of 2000 mixins runs in one frame" {
 
   expect traced(edit runtime, runtime.add_class("a", mixins), count, []) == "= 4000"
 }
+
+// Each method keeps its variables while the next one runs, so together they fill a packed frame.
+test "a chain gives the same answer on either side of the largest packed frame" {
+  (variable_count, method_count) =
+    each((1, each(247..=252)), (4, each(60..=64)), (each(60..=65), 4))
+  var runtime = Runtime<Text>.new()
+  count = runtime.add_selector("count", 1)
+  a = runtime.add_class("a")
+  runtime.add_method(a, count, :primary, :argument(0))
+  var body: Expr<Text> = :next
+  for i in 0..variable_count { body = :let("v{i}", :int(i + 1), :add(body, :get("v{i}"))) }
+  mixins = List.filled_by(method_count, i => runtime.add_mixin("m{i}"))
+  for mixin in mixins { runtime.add_method(mixin, count, :primary, body) }
+
+  b = runtime.add_class("b", mixins + [a].list())
+  sum = method_count * variable_count * (variable_count + 1) / 2
+  expect traced(edit runtime, b, count, [:int(7)]) == "= {sum + 7}"
+}

@@ -62,6 +62,13 @@ fn World.add_method(edit self) {
     body = :when(:has_next, :subtract(:next, body), :int(1))
   }
 
+  // A wide or a long body can't be packed, so chains of both forms get to send to each other.
+  match @rng.below(60) {
+    0 => body = :block([:join(List.filled(56 + @rng.below(12), :int(0))), body])
+    1 => body = :block(List.filled(240 + @rng.below(20), Expr<Text>.join([])) + [body].list())
+    else => {}
+  }
+
   @define(class, arity, role, layer, body)
 }
 

@@ -1,0 +1,98 @@
+// The packed form of the bytecode, which is what usually runs.
+//
+// A large product has far more code than a processor can learn the branches of, so choosing an
+// instruction costs more than carrying it out. A packed instruction therefore does several things
+// without a choice. It may ask the host about the receiver, then it usually works out
+//
+//     (a + b * factor + addend) / divisor
+//
+// and then it jumps. So no jump takes any time of its own, even one to the next method.
+
+// A frame starts with a register that's always 0, the receiver and the arguments.
+pub const zero_register = 0
+pub const receiver_register = 1
+pub const first_argument = 2
+pub const frame_limit = 256
+
+pub type Kind =
+  // The first four all work out the formula. They differ only where that goes wrong: a `move` may
+  // copy any value, `scale` checks b before a, and `subtract` may take away the lowest integer.
+  | move
+  | add
+  | subtract
+  | scale
+  // These go `extra` instructions ahead unless a + factor < b + addend, a == b + addend, or a.
+  | jump_unless_less
+  | jump_unless_equal
+  | jump_unless
+  | multiply
+  | divide
+  | less
+  | equal
+  // The parts are the `extra` registers from a on.
+  | join
+  // Copies a, and goes as many instructions ahead as b says.
+  | jump_back
+  | finish
+  | raise
+  | no_next_method
+  // The rest need the operand, for an integer, a constant, an action and a selector.
+  | load_int
+  | load
+  // The arguments are the `extra` registers from a on.
+  | host
+  // The receiver is b, and the new frame begins at a.
+  | send
+
+pub inline fn Kind.is_formula(self) -> Bool { Int(self) <= Int(Kind.scale) }
+
+pub data Instruction {
+  kind: Kind,
+  // A byte each for `into`, `a`, `b` and `read`, so that the linker can move them all at once.
+  registers: u32 = 0,
+  operand: u32 = 0,
+  next: u16 = 0,
+  factor: i16 = 0,
+  addend: i16 = 0,
+  extra: u8 = 0,
+}
+
+pub fn Instruction.new(kind: Kind, into: u8, a: u8 = 0, b: u8 = 0) -> Instruction {
+  Instruction { kind, registers: u32(into) | (u32(a) << 8) | (u32(b) << 16) }
+}
+
+pub inline fn Instruction.into(self) -> u8 { u8.wrap(@registers) }
+
+pub inline fn Instruction.a(self) -> u8 { u8.wrap(@registers >> 8) }
+
+pub inline fn Instruction.b(self) -> u8 { u8.wrap(@registers >> 16) }
+
+// Unless this is 0, it first gets the host's answer to the operand's action on the receiver.
+pub inline fn Instruction.read(self) -> u8 { u8(@registers >> 24) }
+
+// A method is packed once, as a template that fits into any chain. There, its registers count from
+// its first argument or its first local, and its result is left in that local.
+pub const argument_flag = 0x40
+pub const local_flag = 0x80
+pub const template_register_limit = 0x40
+
+// A jump's target is an instruction of the template, or one of these.
+pub const template_size_limit = 0x100
+pub const next_method = 0x100
+pub const way_back = 0x200
+
+pub data Template {
+  // Where its instructions are, among those of all the templates.
+  start: u32 = 0,
+  size: u16 = 0,
+  entry: u16 = 0,
+  local_count: u8 = 0,
+  // The rest say how it calls the next method, if it does.
+  calls_next: Bool = false,
+  next_arguments: u8 = argument_flag,
+  next_locals: u8 = local_flag,
+  resume: u16 = way_back,
+}
+
+// The method or the chain doesn't fit in packed instructions, so the plain ones have to run.
+pub data TooLarge {}

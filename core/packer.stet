@@ -1,0 +1,313 @@
+// Compiles one method into a template of packed instructions.
+
+import ./archive { Tree }
+import ./packed { Instruction, Kind, Template, TooLarge, zero_register }
+import ./values { Value }
+
+// What the templates' instructions refer to.
+pub data Pool { instructions: List<Instruction> = [], constants: List<Value> = [] }
+
+// A jump whose target isn't known yet.
+type LooseEnd = entry | resume | next(Int) | otherwise(Int)
+
+type Variable { name: Text, register: u8 }
+
+// A method that calls the next one from several places passes everything in these registers.
+type Handoff { link: u8, result: u8, arguments: u8 }
+
+type Packer {
+  template: Template,
+  instructions: List<Instruction> = [],
+  constants: List<Value> = [],
+  first_constant: Int,
+  has_next: Bool,
+  arity: Int,
+  handoff: Handoff? = none,
+  variables: List<Variable> = [],
+  free: u8 = packed.local_flag,
+  // These lead to whatever comes next.
+  loose_ends: List<LooseEnd> = [:entry],
+  loop_start: Int? = none,
+}
+
+// What a template depends on, apart from the method's body.
+pub data Setting { arity: Int, next_sites: Int, has_next: Bool, has_result: Bool }
+
+pub fn Pool.pack(edit self, body: Tree, setting: Setting) -> Template fails TooLarge {
+  if setting.arity > packed.template_register_limit { fail TooLarge {} }
+  var packer = Packer {
+    template: Template { start: u32(@instructions.size) },
+    first_constant: @constants.size,
+    has_next: setting.has_next,
+    arity: setting.arity,
+  }
+
+  template = packer.pack(body, setting)
+  @instructions.extend(packer.instructions)
+  @constants.append(take packer.constants)
+  template
+}
+
+fn Packer.pack(edit self, body: Tree, setting: Setting) -> Template fails TooLarge {
+  has_several_sites = @has_next and setting.next_sites > 1
+  if has_several_sites {
+    @handoff = Handoff { link: @reserve(1), result: @reserve(1), arguments: @reserve(@arity) }
+
+    // The next method comes back to the first instruction.
+    @loose_ends = [:resume]
+    @emit(Instruction(:jump_back, zero_register))
+    @loose_ends = [:entry]
+  }
+
+  @compile(body, if setting.has_result { packed.local_flag } else { none })
+  @tie_off(packed.way_back)
+  if @handoff is some(handoff) {
+    @instructions[0] = Instruction(:jump_back, handoff.result, @template.next_locals, handoff.link)
+  }
+
+  Template { ..@template, size: u16(@here()) }
+}
+
+// allow(may-not-terminate): It walks a body, which is at most `max_nesting` deep.
+// Leaves the expression's value in `target`, or drops it if that's none. The target may be a free
+// register, or a variable that the expression reads, so writing it is always the last step.
+fn Packer.compile(edit self, expr: Tree, target: u8?) fails TooLarge {
+  free_before = @free
+  into = target else @free
+  @make_room(1)
+  match expr {
+    :constant(value) => @load(target, value)
+    :int(number) => @load(target, :int(number))
+    :text(text) => @load(target, Value.of_text(text))
+    :has_next => @load(target, :bool(@has_next))
+    :receiver | :argument(_) | :get(_) => @move(target, @operand(expr))
+    :let(name, value, scope) => {
+      register = @temporary(value)
+      @variables.push(Variable { name, register })
+      @compile(scope, target)
+      @variables.pop()
+    }
+    :set(name, value) => {
+      @compile(value, @variable(name))
+      @load(target, :nil)
+    }
+    :add(a, b) => @emit(Instruction { ..@binary(:add, into, a, b), factor: 1 })
+    :subtract(a, b) => @emit(Instruction { ..@binary(:subtract, into, a, b), factor: -1 })
+    :multiply(a, b) => @emit(@binary(:multiply, into, a, b))
+    :divide(a, b) => @emit(@binary(:divide, into, a, b))
+    :less(a, b) => @emit(@binary(:less, into, a, b))
+    :equal(a, b) => @emit(@binary(:equal, into, a, b))
+    :join(parts) => @emit(@with_row(:join, into, parts))
+    :block(parts) => {
+      if parts.is_empty() { @load(target, :nil) }
+      for at, part in parts {
+        @compile(part, if at == parts.size - 1 { target } else { none })
+      }
+    }
+    :when(:has_next, if_true, if_false) => {
+      if @has_next { @compile(if_true, target) } else { @compile(if_false, target) }
+    }
+    :when(condition, if_true, if_false) => {
+      otherwise = @jump_unless(condition)
+      @compile(if_true, target)
+      ends = replace(edit @loose_ends, [otherwise])
+      @compile(if_false, target)
+      @loose_ends.append(ends)
+    }
+    :repeat(condition, body) => {
+      start = @here()
+      @loop_start = start
+      otherwise = @jump_unless(condition)
+      @compile(body, none)
+      @tie_off(start)
+      @loose_ends = [otherwise]
+      @load(target, :nil)
+    }
+    :next => @call_next(target, packed.argument_flag)
+    :next_with(arguments) => @call_next(target, @row(arguments))
+    :send(object, selector, arguments) => {
+      frame = @reserve(1)
+      receiver = if object is :receiver | :argument(_) {
+        @operand(object)
+      } else {
+        @temporary(object)
+      }
+
+      @free = frame
+      _ = @reserve(packed.first_argument)
+      _ = @row(arguments)
+      @emit(Instruction { ..Instruction(:send, into, frame, receiver), operand: selector.number })
+    }
+    :host(action, [:receiver]) => {
+      @emit(Instruction { kind: :add, registers: u32(into) << 24, operand: action })
+    }
+    :host(action, arguments) => {
+      @emit(Instruction { ..@with_row(:host, into, arguments), operand: action })
+    }
+    :raise(value) => @emit(Instruction(:raise, zero_register, @operand(value)))
+  }
+
+  @free = free_before
+}
+
+fn Packer.call_next(edit self, target: u8?, arguments: u8) fails TooLarge {
+  if not @has_next { return @emit(Instruction(:no_next_method, zero_register)) }
+  @make_room(1)
+  @template.calls_next = true
+  @template.next_locals = max(@template.next_locals, @free)
+  if @handoff is some(handoff) {
+    @template.next_arguments = handoff.arguments
+    for i in 0..@arity { @move(u8(handoff.arguments + i), u8(arguments + i)) }
+    @load(handoff.link, :int(@here() + 1))
+    @tie_off(packed.next_method)
+    return @emit(Instruction(:move, target else @free, handoff.result))
+  }
+
+  // A loop has to jump back to an instruction of its own.
+  if @loop_start == @here() { @emit(Instruction(:add, zero_register)) }
+  @template.next_arguments = arguments
+  @tie_off(packed.next_method)
+  @loose_ends = [:resume]
+  @move(target, @free)
+}
+
+// Returns the jump that's taken if the condition is false.
+fn Packer.jump_unless(edit self, condition: Tree) -> LooseEnd fails TooLarge {
+  free_before = @free
+  @emit(match condition {
+    :less(a, b) => @binary(:jump_unless_less, zero_register, a, b)
+    :equal(a, b) => @binary(:jump_unless_equal, zero_register, a, b)
+    else => Instruction(:jump_unless, zero_register, @operand(condition))
+  })
+
+  @free = free_before
+  :otherwise(@here() - 1)
+}
+
+// Evaluates the operands, and returns the instruction that's to follow.
+fn Packer.binary(edit self, kind: Kind, into: u8, a: Tree, b: Tree) -> Instruction fails TooLarge {
+  // A variable has to be copied if the right operand might set it.
+  left = if a is :get(name) and may_set(b, name) { @temporary(a) } else { @operand(a) }
+  Instruction(kind, into, left, @operand(b))
+}
+
+// allow(may-not-terminate): It walks a body, which is at most `max_nesting` deep.
+fn may_set(expr: Tree, variable: Str) -> Bool {
+  match expr {
+    :constant(_) | :int(_) | :text(_) | :receiver | :argument(_) | :get(_) | :next | :has_next =>
+      false
+    :set(name, value) => name == variable or may_set(value, variable)
+    :let(_, a, b)
+      | :add(a, b)
+      | :subtract(a, b)
+      | :multiply(a, b)
+      | :divide(a, b)
+      | :less(a, b)
+      | :equal(a, b)
+      | :repeat(a, b) => may_set(a, variable) or may_set(b, variable)
+    :when(a, b, c) => may_set(a, variable) or may_set(b, variable) or may_set(c, variable)
+    :join(parts) | :block(parts) | :next_with(parts) | :host(_, parts) => {
+      parts.any(part => may_set(part, variable))
+    }
+    :send(object, _, parts) =>
+      may_set(object, variable) or parts.any(part => may_set(part, variable))
+    :raise(value) => may_set(value, variable)
+  }
+}
+
+fn Packer.with_row(edit self, kind: Kind, into: u8, parts: [Tree]) -> Instruction fails TooLarge {
+  first = @row(parts)
+  Instruction { ..Instruction(kind, into, first), extra: u8(parts.size) }
+}
+
+// Returns a register that holds the expression's value, and copies nothing that's already in one.
+fn Packer.operand(edit self, expr: Tree) -> u8 fails TooLarge {
+  match expr {
+    :receiver => packed.receiver_register
+    :argument(number) => u8(packed.argument_flag + number)
+    :get(name) => @variable(name)
+    else => @temporary(expr)
+  }
+}
+
+fn Packer.temporary(edit self, expr: Tree) -> u8 fails TooLarge {
+  @compile(expr, @free)
+  @reserve(1)
+}
+
+// Evaluates the expressions into consecutive registers, and returns the first.
+fn Packer.row(edit self, exprs: [Tree]) -> u8 fails TooLarge {
+  first = @free
+  for expr in exprs { _ = @temporary(expr) }
+  first
+}
+
+fn Packer.variable(self, name: Text) -> u8 {
+  @variables.last_where(variable => variable.name == name)?.register
+    else panic("a body's variables are in scope")
+}
+
+fn Packer.reserve(edit self, count: Int) -> u8 fails TooLarge {
+  @make_room(count)
+  replace(edit @free, u8(@free + count))
+}
+
+// Checks that this many more registers can be used.
+fn Packer.make_room(edit self, count: Int) fails TooLarge {
+  needed = Int(@free) - packed.local_flag + count
+  if needed >= packed.template_register_limit { fail TooLarge {} }
+  @template.local_count = max(@template.local_count, u8(needed))
+}
+
+fn Packer.move(edit self, target: u8?, from: u8) fails TooLarge {
+  if target is some(into) and into != from { @emit(Instruction(:move, into, from)) }
+}
+
+fn Packer.load(edit self, target: u8?, take value: Value) fails TooLarge {
+  into = target else return
+  if value is :int(number) and i16.of(number) is some(addend) {
+    @emit(Instruction { ..Instruction(:add, into), addend })
+  } else if value is :int(number) and i32.of(number) is some(medium) {
+    @emit(Instruction { ..Instruction(:load_int, into), operand: u32.wrap(medium) })
+  } else {
+    @emit(Instruction {
+      ..Instruction(:load, into),
+      operand: u32(@first_constant + @constants.size),
+    })
+
+    @constants.push(value)
+  }
+}
+
+fn Packer.here(self) -> Int { @instructions.size }
+
+fn Packer.emit(edit self, instruction: Instruction) fails TooLarge {
+  address = @here()
+  if address >= packed.template_size_limit { fail TooLarge {} }
+  @instructions.push(instruction)
+  @land(address)
+  @loose_ends.push(:next(address))
+}
+
+// Sends the loose ends somewhere other than ahead. A condition's second jump can't go there itself.
+fn Packer.tie_off(edit self, target: Int) fails TooLarge {
+  others = @loose_ends.filter(end => end is not :otherwise(_))
+  if others.size < @loose_ends.size {
+    @loose_ends.retain(end => end is :otherwise(_))
+    @emit(Instruction(:add, zero_register))
+    @loose_ends.append(others)
+  }
+
+  @land(target)
+}
+
+fn Packer.land(edit self, target: Int) {
+  while @loose_ends.pop() is some(end) {
+    match end {
+      :entry => @template.entry = u16(target)
+      :resume => @template.resume = u16(target)
+      :next(address) => @instructions[address].next = u16(target)
+      :otherwise(address) => @instructions[address].extra = u8(target - address)
+    }
+  }
+}

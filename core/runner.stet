@@ -1,0 +1,118 @@
+// Runs packed instructions.
+
+part of machine
+
+// Runs a chain, whose frame begins at `base`, until it sends a message or returns. If it fails,
+// `address` is left at the instruction that did.
+inline fn Machine.run_packed<Action: Owned, E>(
+  edit self,
+  code: [Instruction],
+  pool: Pool,
+  actions: [Action],
+  base: Size,
+  edit address: Address,
+  host: fn(Action, [Value]) -> Value fails E,
+) -> Exit fails Problem | E {
+  edit registers = @registers
+  loop {
+    op = run_common(
+      code,
+      actions,
+      edit registers.slots[base..][..packed.frame_limit],
+      edit registers.texts[base..][..packed.frame_limit],
+      edit address,
+      host,
+    )
+    (into, a, b) = (base + op.into(), base + op.a(), base + op.b())
+    var next = Address(op.next)
+    match op.kind {
+      :move => registers.move(into, a)
+      :add | :subtract | :scale => registers.set_int(into, formula(op, registers, a, b))
+      :jump_unless_less => {
+        if registers.int(a) + op.factor >= registers.int(b) + op.addend {
+          next = address + op.extra
+        }
+      }
+      :jump_unless_equal => if not registers.are_equal(a, b) { next = address + op.extra }
+      :jump_unless => if not registers.bool(a) { next = address + op.extra }
+      :multiply => registers.set_int(into, apply(:multiply, registers.int(a), registers.int(b)))
+      :divide => registers.set_int(into, apply(:divide, registers.int(a), registers.int(b)))
+      :less => registers.set_bool(into, registers.int(a) < registers.int(b))
+      :equal => registers.set_bool(into, registers.are_equal(a, b))
+      :join => registers.set(into, joined(registers, a, op.extra))
+      :jump_back => {
+        next = address + Address(registers.int(b))
+        registers.move(into, a)
+      }
+      :finish => return :finish(op.a())
+      :raise => fail Problem.raised(registers.get(a))
+      :no_next_method => fail Problem.no_next_method
+      :load_int => registers.set_int(into, i32.wrap(op.operand))
+      :load => registers.set(into, pool.constants[op.operand])
+      :host => {
+        @host_arguments.clear()
+        for i in 0..op.extra { @host_arguments.push(registers.get(a + i)) }
+        registers.set(into, host(actions[op.operand], @host_arguments))
+      }
+      :send => {
+        registers.move(a + packed.receiver_register, b)
+        return :send(op.into(), op.a(), selectors.numbered(op.operand), next)
+      }
+    }
+
+    address = next
+  }
+}
+
+// Runs the common instructions while they have integers that fit, and returns the first other one,
+// once it has done its read.
+inline fn run_common<Action: Owned, E>(
+  code: [Instruction],
+  actions: [Action],
+  edit slots: [Slot],
+  edit texts: [Frozen<Text>?],
+  edit address: Address,
+  host: fn(Action, [Value]) -> Value fails E,
+) -> Instruction fails E {
+  require slots.size == packed.frame_limit, texts.size == packed.frame_limit
+
+  receiver = slots[packed.receiver_register].object()
+  loop {
+    op = code[address]
+    if op.read() != 0 {
+      answer = host(actions[op.operand], [:object(receiver)])
+      slots[op.read()] = Slot.of(answer)
+      if answer is :text(text) { texts[op.read()] = text }
+    }
+
+    (a, b) = (slots[op.a()], slots[op.b()])
+    if not Slot.are_ints(a, b) { return op }
+    if op.kind.is_formula() {
+      product = b.word.checked_mul(op.factor) else return op
+      sum = a.word.checked_add(product) else return op
+      total = sum.checked_add(op.addend) else return op
+      slots[op.into()] = Slot.of_int(total)
+      address = op.next
+    } else if op.kind is :jump_unless_less {
+      address = if a.word + op.factor < b.word + op.addend { op.next } else { address + op.extra }
+    } else if op.kind is :jump_unless_equal {
+      address = if a.word == b.word + op.addend { op.next } else { address + op.extra }
+    } else {
+      return op
+    }
+  }
+}
+
+// Works out the formula a step at a time, as the method was written, to find which step fails.
+fn formula(op: Instruction, registers: Registers, a: Int, b: Int) -> Int fails Problem {
+  sum = match op.kind {
+    :scale => {
+      product = apply(:multiply, registers.int(b), op.factor)
+      apply(:add, registers.int(a), product)
+    }
+    :subtract => apply(:subtract, registers.int(a), registers.int(b))
+    else => apply(:add, registers.int(a), registers.int(b))
+  }
+
+  apply(:add, sum, op.addend)
+}
