@@ -4,7 +4,7 @@
 // instruction costs more than carrying it out. A packed instruction therefore does several things
 // without a choice. It may ask the host about the receiver, then it usually works out
 //
-//     (a + b * factor + addend) / divisor
+//     a + b * factor + addend
 //
 // and then it jumps. So no jump takes any time of its own, even one to the next method.
 
@@ -57,9 +57,17 @@ pub data Instruction {
   extra: u8 = 0,
 }
 
-pub fn Instruction.new(kind: Kind, into: u8, a: u8 = 0, b: u8 = 0) -> Instruction {
-  Instruction { kind, registers: u32(into) | (u32(a) << 8) | (u32(b) << 16) }
+pub fn Instruction.new(kind: Kind, into: u8, a: u8 = 0, b: u8 = 0, read: u8 = 0) -> Instruction {
+  Instruction { kind, registers: u32(into) | (u32(a) << 8) | (u32(b) << 16) | (u32(read) << 24) }
 }
+
+pub fn Instruction.set_into(edit self, into: u8) { @registers = (@registers & 0xffff_ff00) | into }
+
+pub fn Instruction.set_a(edit self, a: u8) {
+  @registers = (@registers & 0xffff_00ff) | (u32(a) << 8)
+}
+
+pub fn Instruction.needs_operand(self) -> Bool { @read() != 0 or Int(@kind) >= Int(Kind.load_int) }
 
 pub inline fn Instruction.into(self) -> u8 { u8.wrap(@registers) }
 

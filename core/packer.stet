@@ -15,6 +15,9 @@ type Variable { name: Text, register: u8 }
 // A method that calls the next one from several places passes everything in these registers.
 type Handoff { link: u8, result: u8, arguments: u8 }
 
+// The steps of an instruction, in their order. It can take on a step that's later than its last.
+type Stage = read | product | sum | addend | finished
+
 type Packer {
   template: Template,
   instructions: List<Instruction> = [],
@@ -28,6 +31,8 @@ type Packer {
   // These lead to whatever comes next.
   loose_ends: List<LooseEnd> = [:entry],
   loop_start: Int? = none,
+  // How far the latest instruction has got.
+  stage: Stage = :finished,
 }
 
 // What a template depends on, apart from the method's body.
@@ -91,9 +96,9 @@ fn Packer.compile(edit self, expr: Tree, target: u8?) fails TooLarge {
       @compile(value, @variable(name))
       @load(target, :nil)
     }
-    :add(a, b) => @emit(Instruction { ..@binary(:add, into, a, b), factor: 1 })
-    :subtract(a, b) => @emit(Instruction { ..@binary(:subtract, into, a, b), factor: -1 })
-    :multiply(a, b) => @emit(@binary(:multiply, into, a, b))
+    :add(a, b) => @add(into, a, b)
+    :subtract(a, b) => @subtract(into, a, b)
+    :multiply(a, b) => @multiply(into, a, b)
     :divide(a, b) => @emit(@binary(:divide, into, a, b))
     :less(a, b) => @emit(@binary(:less, into, a, b))
     :equal(a, b) => @emit(@binary(:equal, into, a, b))
@@ -116,7 +121,7 @@ fn Packer.compile(edit self, expr: Tree, target: u8?) fails TooLarge {
     }
     :repeat(condition, body) => {
       start = @here()
-      @loop_start = start
+      (@loop_start, @stage) = (start, :finished)
       otherwise = @jump_unless(condition)
       @compile(body, none)
       @tie_off(start)
@@ -139,7 +144,7 @@ fn Packer.compile(edit self, expr: Tree, target: u8?) fails TooLarge {
       @emit(Instruction { ..Instruction(:send, into, frame, receiver), operand: selector.number })
     }
     :host(action, [:receiver]) => {
-      @emit(Instruction { kind: :add, registers: u32(into) << 24, operand: action })
+      @emit(Instruction { ..Instruction(:add, zero_register, read: into), operand: action }, :read)
     }
     :host(action, arguments) => {
       @emit(Instruction { ..@with_row(:host, into, arguments), operand: action })
@@ -158,7 +163,8 @@ fn Packer.call_next(edit self, target: u8?, arguments: u8) fails TooLarge {
   if @handoff is some(handoff) {
     @template.next_arguments = handoff.arguments
     for i in 0..@arity { @move(u8(handoff.arguments + i), u8(arguments + i)) }
-    @load(handoff.link, :int(@here() + 1))
+    @emit(Instruction(:add, handoff.link))
+    @latest().addend = i16(@here())
     @tie_off(packed.next_method)
     return @emit(Instruction(:move, target else @free, handoff.result))
   }
@@ -175,13 +181,110 @@ fn Packer.call_next(edit self, target: u8?, arguments: u8) fails TooLarge {
 fn Packer.jump_unless(edit self, condition: Tree) -> LooseEnd fails TooLarge {
   free_before = @free
   @emit(match condition {
-    :less(a, b) => @binary(:jump_unless_less, zero_register, a, b)
+    :less(a, b) => @comparison(:jump_unless_less, a, b)
+    :equal(a, b) if small_int(a) is not none => @comparison(:jump_unless_equal, b, a)
+    :equal(a, b) if small_int(b) is not none => @comparison(:jump_unless_equal, a, b)
     :equal(a, b) => @binary(:jump_unless_equal, zero_register, a, b)
     else => Instruction(:jump_unless, zero_register, @operand(condition))
   })
 
   @free = free_before
   :otherwise(@here() - 1)
+}
+
+fn Packer.comparison(edit self, kind: Kind, a: Tree, b: Tree) -> Instruction fails TooLarge {
+  if small_int(b) is some(addend) {
+    Instruction { ..Instruction(kind, zero_register, @operand(a)), addend }
+  } else if small_int(a) is some(factor) {
+    Instruction { ..Instruction(kind, zero_register, b: @operand(b)), factor }
+  } else {
+    @binary(kind, zero_register, a, b)
+  }
+}
+
+// The steps of a formula are the method's own, in their own order, so the same one fails first.
+fn Packer.add(edit self, into: u8, a: Tree, b: Tree) fails TooLarge {
+  if small_int(b) is some(addend) { return @add_constant(into, a, addend) }
+  if small_int(a) is some(addend) { return @add_constant(into, b, addend) }
+  sum = @binary(:add, into, a, b)
+  if @can_extend(b, sum.b(), :sum) { return @extend_product(into, sum.a()) }
+  if @can_extend(a, sum.a(), :sum) { return @extend_product(into, sum.b()) }
+  @emit(Instruction { ..sum, factor: 1 }, :sum)
+}
+
+fn Packer.subtract(edit self, into: u8, a: Tree, b: Tree) fails TooLarge {
+  if small_int(b) is some(number) and i16.of(-Int(number)) is some(addend) {
+    return @add_constant(into, a, addend)
+  }
+
+  // Unless the constant is negative, this overflows just when 0 - b + constant does.
+  if small_int(a) is some(addend) and addend >= 0 {
+    negation = Instruction(:subtract, into, b: @operand(b))
+    return @emit(Instruction { ..negation, factor: -1, addend }, :addend)
+  }
+
+  // A product and its negation fit alike unless they're 2^63, which needs a power of two.
+  difference = @binary(:subtract, into, a, b)
+  if @can_extend(b, difference.b(), :sum) and not Int(@latest().factor).abs().is_power_of_two() {
+    @latest().factor *= -1
+    return @extend_product(into, difference.a())
+  }
+
+  @emit(Instruction { ..difference, factor: -1 }, :sum)
+}
+
+fn Packer.multiply(edit self, into: u8, a: Tree, b: Tree) fails TooLarge {
+  if small_int(b) is some(factor) {
+    @emit(Instruction { ..Instruction(:scale, into, b: @operand(a)), factor }, :product)
+  } else if small_int(a) is some(factor) {
+    @emit(Instruction { ..Instruction(:scale, into, b: @operand(b)), factor }, :product)
+  } else {
+    @emit(@binary(:multiply, into, a, b))
+  }
+}
+
+fn Packer.extend_product(edit self, into: u8, other: u8) {
+  @latest().set_a(other)
+  @extend(into, :sum)
+}
+
+fn Packer.add_constant(edit self, into: u8, expr: Tree, addend: i16) fails TooLarge {
+  @start_or_extend(into, expr, :addend)
+  @latest().addend = addend
+}
+
+// Makes the latest instruction a formula that has the expression's value so far.
+fn Packer.start_or_extend(edit self, into: u8, expr: Tree, stage: Stage) fails TooLarge {
+  register = @operand(expr)
+  if @can_extend(expr, register, stage) {
+    @extend(into, stage)
+  } else {
+    @emit(Instruction(:add, into, register), stage)
+  }
+}
+
+// Whether the latest instruction is a formula that has just left the expression's value in the
+// register, where nothing else needs it, and can go on to this stage.
+fn Packer.can_extend(self, expr: Tree, register: u8, stage: Stage) -> Bool {
+  Int(Stage.read) < Int(@stage) < Int(stage)
+    and @is_straight()
+    and expr is not :get(_)
+    and @latest().into() == register
+}
+
+fn Packer.extend(edit self, into: u8, stage: Stage) {
+  @latest().set_into(into)
+  @stage = stage
+}
+
+// Whether what comes next always follows the latest instruction, and no other.
+fn Packer.is_straight(self) -> Bool { @loose_ends == [:next(@here() - 1)] }
+
+fn Packer.latest(self) -> edit Instruction { @instructions[@here() - 1] }
+
+// The expression's value, if it's an integer that fits in an instruction.
+fn small_int(expr: Tree) -> i16? {
+  if expr is :int(number) | :constant(:int(number)) { i16.of(number) } else { none }
 }
 
 // Evaluates the operands, and returns the instruction that's to follow.
@@ -281,7 +384,19 @@ fn Packer.load(edit self, target: u8?, take value: Value) fails TooLarge {
 
 fn Packer.here(self) -> Int { @instructions.size }
 
-fn Packer.emit(edit self, instruction: Instruction) fails TooLarge {
+fn Packer.emit(edit self, instruction: Instruction, stage: Stage = :finished) fails TooLarge {
+  follows_read = replace(edit @stage, stage) is :read and @is_straight()
+  if follows_read and not instruction.needs_operand() {
+    read = @latest()
+    @latest() = Instruction {
+      ..instruction,
+      registers: instruction.registers | read.registers,
+      operand: read.operand,
+    }
+
+    return
+  }
+
   address = @here()
   if address >= packed.template_size_limit { fail TooLarge {} }
   @instructions.push(instruction)

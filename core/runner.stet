@@ -33,6 +33,7 @@ inline fn Machine.run_packed<Action: Owned, E>(
           next = address + op.extra
         }
       }
+      // One of them isn't an integer, so the addend makes no difference.
       :jump_unless_equal => if not registers.are_equal(a, b) { next = address + op.extra }
       :jump_unless => if not registers.bool(a) { next = address + op.extra }
       :multiply => registers.set_int(into, apply(:multiply, registers.int(a), registers.int(b)))
