@@ -6,6 +6,7 @@ import ./bytecode { Address, Chain, Register }
 import ./cache { Cache }
 import ./chains { ChainId }
 import ./definitions { Definitions, Step }
+import ./divisors { Divisors }
 import ./errors { Problem }
 import ./layers { Request }
 import ./operators { apply }

@@ -4,7 +4,7 @@
 // instruction costs more than carrying it out. A packed instruction therefore does several things
 // without a choice. It may ask the host about the receiver, then it usually works out
 //
-//     a + b * factor + addend
+//     (a + b * factor + addend) / divisor
 //
 // and then it jumps. So no jump takes any time of its own, even one to the next method.
 
@@ -15,8 +15,9 @@ pub const first_argument = 2
 pub const frame_limit = 256
 
 pub type Kind =
-  // The first four all work out the formula. They differ only where that goes wrong: a `move` may
-  // copy any value, `scale` checks b before a, and `subtract` may take away the lowest integer.
+  // The first four all work out the formula, and `extra` is the number of the divisor. They differ
+  // only where that goes wrong: a `move` may copy any value, `scale` checks b before a, and
+  // `subtract` may take away the lowest integer.
   | move
   | add
   | subtract

@@ -1,11 +1,16 @@
 // Compiles one method into a template of packed instructions.
 
 import ./archive { Tree }
+import ./divisors { Divisors }
 import ./packed { Instruction, Kind, Template, TooLarge, zero_register }
 import ./values { Value }
 
 // What the templates' instructions refer to.
-pub data Pool { instructions: List<Instruction> = [], constants: List<Value> = [] }
+pub data Pool {
+  instructions: List<Instruction> = [],
+  constants: List<Value> = [],
+  divisors: Divisors = Divisors.new(),
+}
 
 // A jump whose target isn't known yet.
 type LooseEnd = entry | resume | next(Int) | otherwise(Int)
@@ -23,6 +28,7 @@ type Packer {
   instructions: List<Instruction> = [],
   constants: List<Value> = [],
   first_constant: Int,
+  divisors: Divisors,
   has_next: Bool,
   arity: Int,
   handoff: Handoff? = none,
@@ -43,6 +49,7 @@ pub fn Pool.pack(edit self, body: Tree, setting: Setting) -> Template fails TooL
   var packer = Packer {
     template: Template { start: u32(@instructions.size) },
     first_constant: @constants.size,
+    divisors: @divisors,
     has_next: setting.has_next,
     arity: setting.arity,
   }
@@ -50,6 +57,7 @@ pub fn Pool.pack(edit self, body: Tree, setting: Setting) -> Template fails TooL
   template = packer.pack(body, setting)
   @instructions.extend(packer.instructions)
   @constants.append(take packer.constants)
+  @divisors = take packer.divisors
   template
 }
 
@@ -99,7 +107,7 @@ fn Packer.compile(edit self, expr: Tree, target: u8?) fails TooLarge {
     :add(a, b) => @add(into, a, b)
     :subtract(a, b) => @subtract(into, a, b)
     :multiply(a, b) => @multiply(into, a, b)
-    :divide(a, b) => @emit(@binary(:divide, into, a, b))
+    :divide(a, b) => @divide(into, a, b)
     :less(a, b) => @emit(@binary(:less, into, a, b))
     :equal(a, b) => @emit(@binary(:equal, into, a, b))
     :join(parts) => @emit(@with_row(:join, into, parts))
@@ -240,6 +248,15 @@ fn Packer.multiply(edit self, into: u8, a: Tree, b: Tree) fails TooLarge {
     @emit(Instruction { ..Instruction(:scale, into, b: @operand(b)), factor }, :product)
   } else {
     @emit(@binary(:multiply, into, a, b))
+  }
+}
+
+fn Packer.divide(edit self, into: u8, a: Tree, b: Tree) fails TooLarge {
+  if b is :int(divisor) | :constant(:int(divisor)) and @divisors.number(divisor) is some(number) {
+    @start_or_extend(into, a, :finished)
+    @latest().extra = number
+  } else {
+    @emit(@binary(:divide, into, a, b))
   }
 }
 

@@ -17,6 +17,7 @@ inline fn Machine.run_packed<Action: Owned, E>(
   loop {
     op = run_common(
       code,
+      pool.divisors,
       actions,
       edit registers.slots[base..][..packed.frame_limit],
       edit registers.texts[base..][..packed.frame_limit],
@@ -27,7 +28,9 @@ inline fn Machine.run_packed<Action: Owned, E>(
     var next = Address(op.next)
     match op.kind {
       :move => registers.move(into, a)
-      :add | :subtract | :scale => registers.set_int(into, formula(op, registers, a, b))
+      :add | :subtract | :scale => {
+        registers.set_int(into, pool.divisors.get(op.extra).divide(formula(op, registers, a, b)))
+      }
       :jump_unless_less => {
         if registers.int(a) + op.factor >= registers.int(b) + op.addend {
           next = address + op.extra
@@ -69,6 +72,7 @@ inline fn Machine.run_packed<Action: Owned, E>(
 // once it has done its read.
 inline fn run_common<Action: Owned, E>(
   code: [Instruction],
+  divisors: Divisors,
   actions: [Action],
   edit slots: [Slot],
   edit texts: [Frozen<Text>?],
@@ -92,7 +96,7 @@ inline fn run_common<Action: Owned, E>(
       product = b.word.checked_mul(op.factor) else return op
       sum = a.word.checked_add(product) else return op
       total = sum.checked_add(op.addend) else return op
-      slots[op.into()] = Slot.of_int(total)
+      slots[op.into()] = Slot.of_int(divisors.get(op.extra).divide(total))
       address = op.next
     } else if op.kind is :jump_unless_less {
       address = if a.word + op.factor < b.word + op.addend { op.next } else { address + op.extra }
@@ -104,7 +108,7 @@ inline fn run_common<Action: Owned, E>(
   }
 }
 
-// Works out the formula a step at a time, as the method was written, to find which step fails.
+// Works out the dividend a step at a time, as the method was written, to find which step fails.
 fn formula(op: Instruction, registers: Registers, a: Int, b: Int) -> Int fails Problem {
   sum = match op.kind {
     :scale => {
