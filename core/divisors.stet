@@ -13,7 +13,7 @@ pub fn Divisor.new(divisor: Int) -> Divisor {
 
 // Rounds toward zero. The sums only wrap for the lowest integer divided by 1, where they cancel.
 pub inline fn Divisor.divide(self, number: Int) -> Int {
-  high = Int((i128(number) * i128(@multiplier)) >> 64)
+  high = Int.wrap((i128(number) * i128(@multiplier)) >> 64)
   ((number +% high) >> @shift) -% (number >> 63)
 }
 

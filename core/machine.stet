@@ -113,7 +113,8 @@ inline fn Machine.enter<Action: Owned>(
   base: Size,
 ) -> Address {
   match cache.chains.linked(definitions, chain) {
-    :packed(_, entry) => {
+    :packed(start, entry) => {
+      for line in 0..20 { cache.chains.code.prefetch(start + line * 4) }
       @registers.make_room(base + packed.frame_limit)
       @registers.set_int(base + packed.zero_register, 0)
       entry

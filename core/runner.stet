@@ -81,11 +81,11 @@ inline fn run_common<Action: Owned, E>(
 ) -> Instruction fails E {
   require slots.size == packed.frame_limit, texts.size == packed.frame_limit
 
-  receiver = slots[packed.receiver_register].object()
+  receiver = [Value.object(slots[packed.receiver_register].object())]
   loop {
     op = code[address]
     if op.read() != 0 {
-      answer = host(actions[op.operand], [:object(receiver)])
+      answer = host(actions[op.operand], receiver)
       slots[op.read()] = Slot.of(answer)
       if answer is :text(text) { texts[op.read()] = text }
     }
