@@ -58,7 +58,7 @@ pub fn Joiner.join<Action: Owned>(
     for instruction in @pool.instructions[template.start..][..template.size] {
       code.push(Instruction {
         ..instruction,
-        registers: placement.registers(instruction.registers),
+        registers: placement.registers(instruction.registers.load_le32(0)).le_bytes(),
         next: placement.address(instruction.next),
       })
     }

@@ -15,17 +15,18 @@ pub const first_argument = 2
 pub const frame_limit = 256
 
 pub type Kind =
-  // The first four all work out the formula, and `extra` is the number of the divisor. They differ
-  // only where that goes wrong: a `move` may copy any value, `scale` checks b before a, and
-  // `subtract` may take away the lowest integer.
+  // The first six all work out the formula, and `extra` is the number of the divisor. They differ
+  // where that goes wrong: a `move` may copy any value, `scale` checks b before a, and `subtract`
+  // may take away the lowest integer.
   | move
   | add
   | subtract
   | scale
-  // These go `extra` instructions ahead unless a + factor < b + addend, a == b + addend, or a.
-  | jump_unless_less
-  | jump_unless_equal
-  | jump_unless
+  // These skip their jump if the formula isn't positive, if it's zero, or if a is true. The first
+  // two compare a with b, or one of them with a constant.
+  | if_less
+  | if_equal
+  | if_true
   | multiply
   | divide
   | less
@@ -45,12 +46,29 @@ pub type Kind =
   // The receiver is b, and the new frame begins at a.
   | send
 
-pub inline fn Kind.is_formula(self) -> Bool { Int(self) <= Int(Kind.scale) }
+pub inline fn Kind.is_formula(self) -> Bool { Int(self) <= Int(Kind.if_equal) }
+
+const thresholds = [
+  u64.max_value(),
+  u64.max_value(),
+  u64.max_value(),
+  u64.max_value(),
+  (1 << 63) - 2,
+  u64.max_value() - 1,
+]
+
+// Whether a formula with this value skips its jump. One comparison serves for every kind, since
+// taking 1 away leaves 0 the largest unsigned number, and the negative ones just below it.
+pub inline fn Kind.skips_jump(self, value: Int) -> Bool {
+  require @is_formula()
+
+  u64.wrap(value) -% 1 > thresholds[Int(self)]
+}
 
 pub data Instruction {
   kind: Kind,
-  // A byte each for `into`, `a`, `b` and `read`, so that the linker can move them all at once.
-  registers: u32 = 0,
+  // These are `into`, `a`, `b` and `read`, which the joiner moves all at once.
+  registers: [u8; 4] = [0; 4],
   operand: u32 = 0,
   next: u16 = 0,
   factor: i16 = 0,
@@ -59,25 +77,19 @@ pub data Instruction {
 }
 
 pub fn Instruction.new(kind: Kind, into: u8, a: u8 = 0, b: u8 = 0, read: u8 = 0) -> Instruction {
-  Instruction { kind, registers: u32(into) | (u32(a) << 8) | (u32(b) << 16) | (u32(read) << 24) }
-}
-
-pub fn Instruction.set_into(edit self, into: u8) { @registers = (@registers & 0xffff_ff00) | into }
-
-pub fn Instruction.set_a(edit self, a: u8) {
-  @registers = (@registers & 0xffff_00ff) | (u32(a) << 8)
+  Instruction { kind, registers: [into, a, b, read] }
 }
 
 pub fn Instruction.needs_operand(self) -> Bool { @read() != 0 or Int(@kind) >= Int(Kind.load_int) }
 
-pub inline fn Instruction.into(self) -> u8 { u8.wrap(@registers) }
+pub inline fn Instruction.into(self) -> edit u8 { @registers[0] }
 
-pub inline fn Instruction.a(self) -> u8 { u8.wrap(@registers >> 8) }
+pub inline fn Instruction.a(self) -> edit u8 { @registers[1] }
 
-pub inline fn Instruction.b(self) -> u8 { u8.wrap(@registers >> 16) }
+pub inline fn Instruction.b(self) -> edit u8 { @registers[2] }
 
 // Unless this is 0, it first gets the host's answer to the operand's action on the receiver.
-pub inline fn Instruction.read(self) -> u8 { u8(@registers >> 24) }
+pub inline fn Instruction.read(self) -> edit u8 { @registers[3] }
 
 // A method is packed once, as a template that fits into any chain. There, its registers count from
 // its first argument or its first local, and its result is left in that local.

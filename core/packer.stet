@@ -12,8 +12,8 @@ pub data Pool {
   divisors: Divisors = Divisors.new(),
 }
 
-// A jump whose target isn't known yet.
-type LooseEnd = entry | resume | next(Int) | otherwise(Int)
+// A jump whose target isn't known yet. A condition that skips its jump goes on to what follows it.
+type LooseEnd = entry | resume | next(Int) | skip
 
 type Variable { name: Text, register: u8 }
 
@@ -123,6 +123,7 @@ fn Packer.compile(edit self, expr: Tree, target: u8?) fails TooLarge {
     :when(condition, if_true, if_false) => {
       otherwise = @jump_unless(condition)
       @compile(if_true, target)
+      @end_skip()
       ends = replace(edit @loose_ends, [otherwise])
       @compile(if_false, target)
       @loose_ends.append(ends)
@@ -189,24 +190,25 @@ fn Packer.call_next(edit self, target: u8?, arguments: u8) fails TooLarge {
 fn Packer.jump_unless(edit self, condition: Tree) -> LooseEnd fails TooLarge {
   free_before = @free
   @emit(match condition {
-    :less(a, b) => @comparison(:jump_unless_less, a, b)
-    :equal(a, b) if small_int(a) is not none => @comparison(:jump_unless_equal, b, a)
-    :equal(a, b) if small_int(b) is not none => @comparison(:jump_unless_equal, a, b)
-    :equal(a, b) => @binary(:jump_unless_equal, zero_register, a, b)
-    else => Instruction(:jump_unless, zero_register, @operand(condition))
+    :less(a, b) => @comparison(:if_less, a, b)
+    :equal(a, b) => @comparison(:if_equal, a, b)
+    else => Instruction(:if_true, zero_register, @operand(condition))
   })
 
   @free = free_before
-  :otherwise(@here() - 1)
+  @loose_ends = [:skip]
+  :next(@here() - 1)
 }
 
+// The formula is the left operand less the right one, plus 1 if it's `if_less`.
 fn Packer.comparison(edit self, kind: Kind, a: Tree, b: Tree) -> Instruction fails TooLarge {
-  if small_int(b) is some(addend) {
-    Instruction { ..Instruction(kind, zero_register, @operand(a)), addend }
-  } else if small_int(a) is some(factor) {
-    Instruction { ..Instruction(kind, zero_register, b: @operand(b)), factor }
+  margin = Int(kind is :if_less)
+  if small_int(b) is some(right) and i16.of(margin - right) is some(addend) {
+    Instruction { ..Instruction(kind, @free, @operand(a)), factor: -1, addend }
+  } else if small_int(a) is some(left) and i16.of(margin + left) is some(addend) {
+    Instruction { ..Instruction(kind, @free, b: @operand(b)), factor: -1, addend }
   } else {
-    @binary(kind, zero_register, a, b)
+    Instruction { ..@binary(kind, @free, a, b), factor: -1, addend: i16(margin) }
   }
 }
 
@@ -261,7 +263,7 @@ fn Packer.divide(edit self, into: u8, a: Tree, b: Tree) fails TooLarge {
 }
 
 fn Packer.extend_product(edit self, into: u8, other: u8) {
-  @latest().set_a(other)
+  @latest().a() = other
   @extend(into, :sum)
 }
 
@@ -290,7 +292,7 @@ fn Packer.can_extend(self, expr: Tree, register: u8, stage: Stage) -> Bool {
 }
 
 fn Packer.extend(edit self, into: u8, stage: Stage) {
-  @latest().set_into(into)
+  @latest().into() = into
   @stage = stage
 }
 
@@ -404,13 +406,9 @@ fn Packer.here(self) -> Int { @instructions.size }
 fn Packer.emit(edit self, instruction: Instruction, stage: Stage = :finished) fails TooLarge {
   follows_read = replace(edit @stage, stage) is :read and @is_straight()
   if follows_read and not instruction.needs_operand() {
-    read = @latest()
-    @latest() = Instruction {
-      ..instruction,
-      registers: instruction.registers | read.registers,
-      operand: read.operand,
-    }
-
+    (register, action) = (@latest().read(), @latest().operand)
+    @latest() = Instruction { ..instruction, operand: action }
+    @latest().read() = register
     return
   }
 
@@ -421,15 +419,14 @@ fn Packer.emit(edit self, instruction: Instruction, stage: Stage = :finished) fa
   @loose_ends.push(:next(address))
 }
 
-// Sends the loose ends somewhere other than ahead. A condition's second jump can't go there itself.
-fn Packer.tie_off(edit self, target: Int) fails TooLarge {
-  others = @loose_ends.filter(end => end is not :otherwise(_))
-  if others.size < @loose_ends.size {
-    @loose_ends.retain(end => end is :otherwise(_))
-    @emit(Instruction(:add, zero_register))
-    @loose_ends.append(others)
-  }
+// A skip can't go anywhere but ahead, so it may need an instruction that does nothing but jump.
+fn Packer.end_skip(edit self) fails TooLarge {
+  if @loose_ends.has(:skip) { @emit(Instruction(:add, zero_register)) }
+}
 
+// Sends the loose ends somewhere other than ahead.
+fn Packer.tie_off(edit self, target: Int) fails TooLarge {
+  @end_skip()
   @land(target)
 }
 
@@ -439,7 +436,7 @@ fn Packer.land(edit self, target: Int) {
       :entry => @template.entry = u16(target)
       :resume => @template.resume = u16(target)
       :next(address) => @instructions[address].next = u16(target)
-      :otherwise(address) => @instructions[address].extra = u8(target - address)
+      :skip => {}
     }
   }
 }

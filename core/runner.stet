@@ -31,14 +31,11 @@ inline fn Machine.run_packed<Action: Owned, E>(
       :add | :subtract | :scale => {
         registers.set_int(into, pool.divisors.get(op.extra).divide(formula(op, registers, a, b)))
       }
-      :jump_unless_less => {
-        if registers.int(a) + op.factor >= registers.int(b) + op.addend {
-          next = address + op.extra
-        }
+      :if_less => {
+        if i128(registers.int(a)) - registers.int(b) + op.addend <= 0 { next = address + 1 }
       }
-      // One of them isn't an integer, so the addend makes no difference.
-      :jump_unless_equal => if not registers.are_equal(a, b) { next = address + op.extra }
-      :jump_unless => if not registers.bool(a) { next = address + op.extra }
+      :if_equal => if is_equal(op, registers, a, b) { next = address + 1 }
+      :if_true => if registers.bool(a) { next = address + 1 }
       :multiply => registers.set_int(into, apply(:multiply, registers.int(a), registers.int(b)))
       :divide => registers.set_int(into, apply(:divide, registers.int(a), registers.int(b)))
       :less => registers.set_bool(into, registers.int(a) < registers.int(b))
@@ -91,21 +88,22 @@ inline fn run_common<Action: Owned, E>(
     }
 
     (a, b) = (slots[op.a()], slots[op.b()])
-    if not Slot.are_ints(a, b) { return op }
-    if op.kind.is_formula() {
-      product = b.word.checked_mul(op.factor) else return op
-      sum = a.word.checked_add(product) else return op
-      total = sum.checked_add(op.addend) else return op
+    if not op.kind.is_formula() or not Slot.are_ints(a, b) { return op }
+    product = b.word.checked_mul(op.factor) else return op
+    sum = a.word.checked_add(product) else return op
+    total = sum.checked_add(op.addend) else return op
+    if op.kind.skips_jump(total) {
+      address += 1
+    } else {
       slots[op.into()] = Slot.of_int(divisors.get(op.extra).divide(total))
       address = op.next
-    } else if op.kind is :jump_unless_less {
-      address = if a.word + op.factor < b.word + op.addend { op.next } else { address + op.extra }
-    } else if op.kind is :jump_unless_equal {
-      address = if a.word == b.word + op.addend { op.next } else { address + op.extra }
-    } else {
-      return op
     }
   }
+}
+
+// If there's a constant to compare with, then one of the registers is the zero.
+fn is_equal(op: Instruction, registers: Registers, a: Int, b: Int) -> Bool {
+  op.addend == 0 and registers.are_equal(a, b)
 }
 
 // Works out the dividend a step at a time, as the method was written, to find which step fails.
