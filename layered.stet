@@ -31,9 +31,14 @@ pub type Problem = errors.Problem
 pub type Runtime<Action: Owned> { definitions: Definitions<Action>, cache: Cache, machine: Machine }
 
 // `max_depth` limits how deeply methods' own sends may nest, so that a runaway recursion fails its
-// request and doesn't use up the memory of all the others.
-pub fn Runtime.new(max_depth: Size = 1_000_000) -> Runtime<Action> {
-  Runtime { definitions: Definitions {}, cache: Cache.new(), machine: Machine.new(max_depth) }
+// request and doesn't use up the memory of all the others. `code_bytes` is the most memory that
+// packed chains may take. Less only makes calls slower, since more chains have to be joined again.
+pub fn Runtime.new(max_depth: Size = 1_000_000, code_bytes: Size = 16 << 20) -> Runtime<Action> {
+  Runtime {
+    definitions: Definitions {},
+    cache: Cache.new(code_bytes),
+    machine: Machine.new(max_depth),
+  }
 }
 
 // Adds a class. Its parents are classes or mixins, most specific first.
@@ -71,7 +76,7 @@ pub fn Runtime.add_method(
   @definitions.add_method(Method { class, selector, role, layer }, body)
 
   // No other definition can change the chain of a call that was already possible.
-  @clear_cache()
+  @cache.clear()
 }
 
 // Finds a class or a mixin.
@@ -120,4 +125,7 @@ pub fn Runtime.cache_size(self) -> CacheSize { @cache.size() }
 
 // Frees the cached chains. Nothing is dropped otherwise until a method is added, so a host whose
 // requests keep bringing new combinations of layers can call this when the cache grows too large.
-pub fn Runtime.clear_cache(edit self) { @cache.clear() }
+pub fn Runtime.clear_cache(edit self) {
+  @cache.clear()
+  @cache.chains.free_ring()
+}

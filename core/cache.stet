@@ -43,25 +43,25 @@ pub type Cache {
   // The latest call is only counted at the next one, once its slot has been fetched from memory.
   uncounted: (LayerSetId, CallId)? = none,
   search: Search = Search.new(),
-  pub chains: Chains = Chains.new(),
+  pub chains: Chains,
 }
 
 // How many calls have a cached chain, and how many distinct chains those are.
 pub data CacheSize { calls: Int, chains: Int }
 
-pub fn Cache.new() -> Cache { Cache {} }
+pub fn Cache.new(code_bytes: Size) -> Cache { Cache { chains: Chains(code_bytes) } }
 
 pub fn Cache.clear(edit self) {
   if @is_empty() { return }
   @chains.clear()
-  self = Cache { chains: replace(edit @chains, Chains.new()) }
+  self = Cache { chains: replace(edit @chains, Chains(0)) }
 }
 
 fn Cache.is_empty(self) -> Bool { @layer_sets.is_empty() }
 
 pub fn Cache.size(self) -> CacheSize {
   is_new = @uncounted is some((layers, call)) and not @layer_sets.value_at(layers).calls.has(call)
-  CacheSize { calls: @call_count + Int(is_new), chains: @chains.count() }
+  CacheSize { calls: @call_count + Int(is_new), chains: @chains.count }
 }
 
 // A request usually makes several calls in a row, so the last set is tried first.

@@ -1,73 +1,136 @@
 // The distinct chains that calls have needed. Most layers leave most calls alone, and many classes
 // inherit the same methods, so calls with the same methods share their bytecode.
+//
+// Most chains seldom run, and joining one takes little longer than fetching it from memory. So the
+// packed code is kept in a ring, where the newest replaces the oldest, and is joined again if it's
+// needed again. A chain always comes out the same, so that's safe even while it waits for a send.
 
 import hint
 import ./bytecode { Chain }
 import ./definitions { Definitions }
-import ./joiner { Joiner }
+import ./joiner { Joiner, Plan }
 import ./linker
 import ./methods { Method, MethodId }
 import ./packed { Instruction }
 import ./tables { Id, IdMap }
 
-// Chains are numbered in the order that they were added.
+// Where a chain's record begins.
 pub type ChainId = u32
 
-// A packed chain starts somewhere in `Chains.code`, and a plain one is an item of `Chains.plain`.
-pub type Linked = not_yet | packed(u32, u16) | plain(u32)
+// A record is these words, and then the chain's methods, so that one fetch from memory gets it all.
+// The position counts all the instructions that the ring has ever had room for before the chain's.
+const low_position_word = 0
+const high_position_word = 1
+const entry_and_size_word = 2
+const method_count_word = 3
+const header_words = 4
+
+// A plain chain is never replaced. Its position is this plus its number.
+const plain_position = 1 << 62
+
+// Where a chain's instructions are. Unless it's packed, `start` is its number in `Chains.plain`.
+pub data Linked { is_packed: Bool, start: Int, entry: u16, size: u16 }
 
 pub type Chains {
   by_hash: IdMap = IdMap.new(),
-  // The chains' methods, end to end. Each chain's begin at its start, and end at the next one's.
-  methods: List<MethodId> = [],
-  starts: List<u32> = [0],
-  linked: List<Linked> = [],
-  pub readonly code: List<Instruction> = [],
+  records: List<u32> = [],
+  pub readonly count: Int = 0,
   pub readonly plain: List<Chain> = [],
   pub readonly joiner: Joiner = Joiner.new(),
+  // It grows until it has `ring_size` instructions, which is a power of two.
+  pub readonly ring: List<Instruction> = [],
+  ring_size: Size,
+  // The code from this position on is still there. A chain that has never run has position 0.
+  oldest: Int = 1,
 }
 
-pub fn Chains.new() -> Chains { Chains {} }
+pub fn Chains.new(code_bytes: Size) -> Chains {
+  Chains { ring_size: 1 << (max(code_bytes / packed.instruction_bytes, 1).bit_width() - 1) }
+}
 
-pub fn Chains.count(self) -> Int { @starts.size - 1 }
-
-pub fn Chains.methods_of(self, id: ChainId) -> [MethodId] { @methods[@starts[id]..@starts[id + 1]] }
-
+// Forgets the chains, but keeps the methods' templates and the ring's memory.
 pub fn Chains.clear(edit self) {
-  self = Chains { joiner: replace(edit @joiner, Joiner.new()) }
+  (@by_hash, @records, @count, @plain, @oldest) = (IdMap.new(), [], 0, [], 1)
+}
+
+pub fn Chains.free_ring(edit self) {
+  require @count == 0
+
+  @ring = []
+}
+
+fn Chains.methods_of(self, id: ChainId) -> [MethodId] { methods_in(@records, id) }
+
+inline fn methods_in(records: [u32], id: ChainId) -> [MethodId] {
+  records[id + header_words..][..records[id + method_count_word]]
 }
 
 pub fn Chains.find_or_add(edit self, methods: [MethodId]) -> ChainId {
   key = hash(methods)
   if @by_hash.find(key, id => @methods_of(id) == methods) is some(id) { return id }
 
-  id = ChainId(@count())
+  id = ChainId(@records.size)
   @by_hash.add(key, id)
-  @methods.extend(methods)
-  @starts.push(u32(@methods.size))
-  @linked.push(:not_yet)
+  @records.extend([0, 0, 0, u32(methods.size)])
+  @records.extend(methods)
+  @count += 1
   id
 }
 
-// Says where the chain's instructions are, and links them if this is the first time that it runs.
+fn hash(methods: [MethodId]) -> Id {
+  var mixed: u64 = 1
+  for id in methods {
+    mixed = (mixed.rotate_left(23) ^ id) *% 0x9e37_79b9_7f4a_7c15
+  }
+
+  max(u32(mixed >> 32), 1)
+}
+
+// Says where the chain's instructions are, and links them first if they aren't anywhere.
 pub inline fn Chains.linked<Action: Owned>(
   edit self,
   definitions: Definitions<Action>,
   id: ChainId,
 ) -> Linked {
-  if @linked[id] is :not_yet { @link(definitions, id) }
-  @linked[id]
+  if @position(id) < @oldest { @link(definitions, id) }
+  (position, word) = (@position(id), @records[id + entry_and_size_word])
+  is_packed = position < plain_position
+  Linked {
+    is_packed,
+    start: if is_packed { position & (@ring_size - 1) } else { position - plain_position },
+    entry: u16(word & 0xffff),
+    size: u16(word >> 16),
+  }
 }
+
+inline fn Chains.position(self, id: ChainId) -> Int {
+  Int.wrap(u64(@records[id + low_position_word]) | (u64(@records[id + high_position_word]) << 32))
+}
+
+fn Chains.set_position(edit self, id: ChainId, position: Int) {
+  @records[id + low_position_word] = u32(position & 0xffff_ffff)
+  @records[id + high_position_word] = u32(position >> 32)
+}
+
+// The position of the next instruction that's written.
+fn Chains.end(self) -> Int { @oldest + @ring_size - 1 }
 
 fn Chains.link<Action: Owned>(edit self, definitions: Definitions<Action>, id: ChainId) {
   hint.no_inline()
-  start = u32(@code.size)
-  entry = @joiner.join(definitions, @methods[@starts[id]..@starts[id + 1]], edit @code) catch _ {
-    @linked[id] = :plain(u32(@plain.size))
+  Plan { entry, size } = @joiner.plan(definitions, methods_in(@records, id), @ring_size) catch _ {
+    @set_position(id, plain_position + @plain.size)
     return @plain.push(@link_plainly(definitions, id))
   }
 
-  @linked[id] = :packed(start, entry)
+  // A chain has to be in one piece.
+  var position = @end()
+  if (position & (@ring_size - 1)) + size > @ring_size { position = position.round_up(@ring_size) }
+  start = position & (@ring_size - 1)
+  @ring.grow_to(start + size, Instruction { kind: :finish })
+  @joiner.write(edit @ring[start..][..size])
+  @oldest = position + size - @ring_size + 1
+  @set_position(id, position)
+  @records[id + entry_and_size_word] = (u32(size) << 16) | entry
 }
 
 pub fn Chains.link_plainly<Action: Owned>(
@@ -78,23 +141,18 @@ pub fn Chains.link_plainly<Action: Owned>(
   linker.link(@methods_of(id).map(method => definitions.methods.method(method)), definitions)
 }
 
-// The method that an instruction of a linked chain came from.
+// The method that an instruction of a chain that has run came from.
 pub fn Chains.method_at<Action: Owned>(
   edit self,
   definitions: Definitions<Action>,
   id: ChainId,
   address: u32,
 ) -> Method {
-  if @linked[id] is :plain(number) { return @plain[number].method_at(address) }
-  methods = @methods[@starts[id]..@starts[id + 1]]
-  definitions.methods.method(@joiner.method_at(definitions, methods, address))
-}
-
-fn hash(methods: [MethodId]) -> Id {
-  var mixed: u64 = 1
-  for id in methods {
-    mixed = (mixed.rotate_left(23) ^ id) *% 0x9e37_79b9_7f4a_7c15
+  position = @position(id)
+  if position >= plain_position { return @plain[position - plain_position].method_at(address) }
+  _ = @joiner.plan(definitions, methods_in(@records, id), @ring_size) catch _ {
+    panic("the chain was packed before")
   }
 
-  max(u32(mixed >> 32), 1)
+  definitions.methods.method(@joiner.method_at(address))
 }

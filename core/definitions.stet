@@ -83,10 +83,6 @@ pub fn Definitions.find_callable(
   }
 }
 
-pub fn Definitions.arity(self, id: MethodId) -> u32 {
-  @selectors.arity(@methods.method(id).selector)
-}
-
 pub fn Definitions.step(self, method: Method) -> Step {
   Step {
     role: method.role,

@@ -15,10 +15,13 @@ type Address = u16
 // Longer chains are planned by the plain linker, which doesn't recurse.
 const method_limit = 250
 
+// The first local follows the arguments, and is none if they're too many to pack.
+type Signature { role: Role, first_local: u8? }
+
 type Packing = not_yet | too_large | done(Template)
 
 // The registers of a method's first argument and first local, and where it goes when it's done.
-type Caller { arguments: u8, locals: Int, way_back: Address }
+type Caller { arguments: u8, locals: u8, way_back: Address }
 
 type Placement {
   method: MethodId,
@@ -35,76 +38,70 @@ pub type Joiner {
   pub readonly pool: Pool = Pool {},
   // These two are listed by method. A method has one template for when it has no next method, and
   // one for when it has. Each is made when it's first needed.
-  roles: List<Role> = [],
+  signatures: List<Signature> = [],
   packings: List<[Packing; 2]> = [],
   // The plan of the latest chain.
   placements: List<Placement> = [],
   size: Int = 0,
+  result: u8 = 0,
 }
+
+pub data Plan { entry: Address, size: u16 }
 
 pub fn Joiner.new() -> Joiner { Joiner {} }
 
-// Appends the chain to `code`, and returns the address that it's entered at.
-pub fn Joiner.join<Action: Owned>(
-  edit self,
-  definitions: Definitions<Action>,
-  methods: [MethodId],
-  edit code: List<Instruction>,
-) -> Address fails TooLarge {
-  entry = @plan(definitions, methods)
-  code.push(Instruction(:finish, packed.zero_register, u8(first_local(definitions, methods))))
+// Writes the chain that was planned last. Its first instruction is the one that finishes it.
+pub fn Joiner.write(self, edit code: [Instruction]) {
+  code[0] = Instruction(:finish, packed.zero_register, @result)
   for placement in @placements {
-    template = placement.template
-    for instruction in @pool.instructions[template.start..][..template.size] {
-      code.push(Instruction {
-        ..instruction,
-        registers: placement.registers(instruction.registers.load_le32(0)).le_bytes(),
-        next: placement.address(instruction.next),
-      })
-    }
+    template = @pool.instructions[placement.template.start..][..placement.template.size]
+    placement.write(template, edit code[placement.start..][..template.size])
   }
-
-  entry
 }
 
-// The method that an instruction of a packed chain came from.
-pub fn Joiner.method_at<Action: Owned>(
-  edit self,
-  definitions: Definitions<Action>,
-  methods: [MethodId],
-  address: Int,
-) -> MethodId {
-  _ = @plan(definitions, methods) catch _ { panic("the chain was packed before") }
+// The method that an instruction came from, in the chain that was planned last.
+pub fn Joiner.method_at(self, address: Int) -> MethodId {
   @placements[@placements.partition_point(placement => placement.start <= address) - 1].method
 }
 
-// The chain's first instruction is the one that finishes it.
-fn Joiner.plan<Action: Owned>(
+// Decides where each method's instructions and registers go.
+pub fn Joiner.plan<Action: Owned>(
   edit self,
   definitions: Definitions<Action>,
   methods: [MethodId],
-) -> Address fails TooLarge {
+  max_size: Int,
+) -> Plan fails TooLarge {
   if methods.size > method_limit { fail TooLarge {} }
-  for id in @roles.size..definitions.methods.count() {
-    @roles.push(definitions.methods.method(MethodId(id)).role)
+  for id in @signatures.size..definitions.methods.count() {
+    method = definitions.methods.method(MethodId(id))
+    arity = Int(definitions.selectors.arity(method.selector))
+    first_local = if arity <= packed.template_register_limit {
+      some(u8(packed.first_argument + arity))
+    } else {
+      none
+    }
+
+    @signatures.push(Signature { role: method.role, first_local })
     @packings.push([:not_yet, :not_yet])
   }
 
   var outline = Outline { methods, arounds_end: 0, befores_end: 0, primaries_end: 0 }
   for id in methods {
-    outline.arounds_end += Int(Int(@roles[id]) <= Int(Role.around))
-    outline.befores_end += Int(Int(@roles[id]) <= Int(Role.before))
-    outline.primaries_end += Int(Int(@roles[id]) <= Int(Role.primary))
+    @packings.prefetch(id)
+    role = Int(@signatures[id].role)
+    outline.arounds_end += Int(role <= Int(Role.around))
+    outline.befores_end += Int(role <= Int(Role.before))
+    outline.primaries_end += Int(role <= Int(Role.primary))
   }
 
   @placements.clear()
   @size = 1
-  locals = first_local(definitions, methods)
-  @nest(definitions, outline, 0, Caller { arguments: packed.first_argument, locals, way_back: 0 })
-}
-
-fn first_local<Action: Owned>(definitions: Definitions<Action>, methods: [MethodId]) -> Int {
-  packed.first_argument + Int(definitions.arity(methods[0]))
+  locals = @signatures[methods[0]].first_local else fail TooLarge {}
+  entry =
+    @nest(definitions, outline, 0, Caller { arguments: packed.first_argument, locals, way_back: 0 })
+  if @size > max_size { fail TooLarge {} }
+  @result = locals
+  Plan { entry, size: u16(@size) }
 }
 
 // allow(may-not-terminate): Each level places another method.
@@ -144,7 +141,8 @@ fn Joiner.place<Action: Owned>(
   has_next =
     (at < outline.arounds_end) | ((outline.befores_end <= at) & (at + 1 < outline.primaries_end))
   template = @template(definitions, method, has_next)
-  if caller.locals + template.local_count > packed.frame_limit { fail TooLarge {} }
+  for line in 0..4 { @pool.instructions.prefetch(template.start + line * 4) }
+  if Int(caller.locals) + template.local_count >= packed.frame_limit - 1 { fail TooLarge {} }
 
   number = @placements.size
   placement = Placement { method, template, caller, start: Address(@size) }
@@ -153,12 +151,12 @@ fn Joiner.place<Action: Owned>(
   if template.calls_next {
     @placements[number].next_method = @nest(definitions, outline, at + 1, Caller {
       arguments: u8(placement.registers(template.next_arguments)),
-      locals: placement.registers(template.next_locals),
-      way_back: placement.address(template.resume),
+      locals: u8(placement.registers(template.next_locals)),
+      way_back: address(placement.targets(), template.resume),
     })
   }
 
-  @placements[number].address(template.entry)
+  address(@placements[number].targets(), template.entry)
 }
 
 inline fn Joiner.template<Action: Owned>(
@@ -178,12 +176,13 @@ fn Joiner.pack<Action: Owned>(
   has_next: Bool,
 ) {
   hint.no_inline()
-  body = definitions.methods.body(definitions.methods.method(id))
+  method = definitions.methods.method(id)
+  body = definitions.methods.body(method)
   setting = Setting {
-    arity: definitions.arity(id),
+    arity: definitions.selectors.arity(method.selector),
     next_sites: body.next_sites,
     has_next,
-    has_result: @roles[id] is :around | :primary,
+    has_result: method.role is :around | :primary,
   }
 
   @packings[id][Int(has_next)] = (Packing.done(
@@ -193,14 +192,28 @@ fn Joiner.pack<Action: Owned>(
   }
 }
 
+inline fn Placement.write(self, template: [Instruction], edit placed: [Instruction]) {
+  require placed.size == template.size
+
+  targets = @targets()
+  for i, instruction in template {
+    edit copied = placed[i]
+    copied = instruction
+    copied.registers = @registers(instruction.registers.load_le32(0)).le_bytes()
+    copied.next = address(targets, instruction.next)
+  }
+}
+
 // Turns up to four of the template's registers, a byte each, into the chain's.
 inline fn Placement.registers(self, registers: u32) -> u32 {
   arguments = (registers / packed.argument_flag) & 0x0101_0101
   locals = (registers / packed.local_flag) & 0x0101_0101
-  (registers & 0x3f3f_3f3f) + arguments * @caller.arguments + locals * u8(@caller.locals)
+  (registers & 0x3f3f_3f3f) + arguments * @caller.arguments + locals * @caller.locals
 }
 
-// Turns the target of one of the template's jumps into an address.
-inline fn Placement.address(self, target: u16) -> Address {
-  [@start, @next_method, @caller.way_back][target >> 8] + (target & 0xff)
+// Where the template's own jumps count from, and where `next_method` and `way_back` lead.
+inline fn Placement.targets(self) -> [Address; 3] { [@start, @next_method, @caller.way_back] }
+
+inline fn address(targets: [Address; 3], target: u16) -> Address {
+  targets[target >> 8] + (target & 0xff)
 }

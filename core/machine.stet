@@ -4,7 +4,7 @@ part runner
 
 import ./bytecode { Address, Chain, Register }
 import ./cache { Cache }
-import ./chains { ChainId }
+import ./chains { ChainId, Linked }
 import ./definitions { Definitions, Step }
 import ./divisors { Divisors }
 import ./errors { Problem }
@@ -68,18 +68,16 @@ pub fn Machine.send<Action: Owned + Copy, E>(
   @registers.set_object(packed.receiver_register, receiver)
   for i, argument in arguments { @registers.set(packed.first_argument + i, argument) }
 
-  var chain = first, base: Size = 0, address = @enter(definitions, edit cache, first, 0)
+  var chain = first, base: Size = 0, linked = @enter(definitions, edit cache, first, 0)
+  var address: Address = linked.entry
   actions = definitions.archive.actions[..]
   {
     loop {
-      exit = match cache.chains.linked(definitions, chain) {
-        :packed(start, _) => {
-          code = cache.chains.code[start..]
-          @run_packed(code, cache.chains.joiner.pool, actions, base, edit address, host)
-        }
-        :plain(number) =>
-          @run_plain(cache.chains.plain[number], definitions, base, edit address, host)
-        :not_yet => panic("it has just been linked")
+      exit = if linked.is_packed {
+        code = cache.chains.ring[linked.start..][..linked.size]
+        @run_packed(code, cache.chains.joiner.pool, actions, base, edit address, host)
+      } else {
+        @run_plain(cache.chains.plain[linked.start], definitions, base, edit address, host)
       }
 
       match exit {
@@ -89,12 +87,14 @@ pub fn Machine.send<Action: Owned + Copy, E>(
           callee = cache.resolve(definitions, layers, class, sent)
           @callers.push(Caller { chain, resume, base, into })
           (chain, base) = (callee, base + frame)
-          address = @enter(definitions, edit cache, chain, base)
+          linked = @enter(definitions, edit cache, chain, base)
+          address = linked.entry
         }
         :finish(result) => {
           caller = @callers.pop() else return @registers.get(result)
           @registers.move(caller.base + caller.into, base + result)
           (chain, address, base) = (caller.chain, caller.resume, caller.base)
+          linked = cache.chains.linked(definitions, chain)
         }
       }
     }
@@ -104,28 +104,28 @@ pub fn Machine.send<Action: Owned + Copy, E>(
   }
 }
 
-// Sets up a chain's frame, which has its receiver and arguments, and returns where to start.
+// Sets up a chain's frame, which has its receiver and arguments.
 inline fn Machine.enter<Action: Owned>(
   edit self,
   definitions: Definitions<Action>,
   edit cache: Cache,
   chain: ChainId,
   base: Size,
-) -> Address {
-  match cache.chains.linked(definitions, chain) {
-    :packed(start, entry) => {
-      for line in 0..20 { cache.chains.code.prefetch(start + line * 4) }
-      @registers.make_room(base + packed.frame_limit)
-      @registers.set_int(base + packed.zero_register, 0)
-      entry
+) -> Linked {
+  linked = cache.chains.linked(definitions, chain)
+  if linked.is_packed {
+    for at in 0..linked.size by 16 {
+      for line in 0..4 { cache.chains.ring.prefetch(linked.start + at + line * 4) }
     }
-    :plain(number) => {
-      // There's one register more at each end, for the zeros of its own frame and its sends'.
-      @registers.make_room(base + cache.chains.plain[number].frame_size + 2)
-      0
-    }
-    :not_yet => panic("it has just been linked")
+
+    @registers.make_room(base + packed.frame_limit)
+    @registers.set_int(base + packed.zero_register, 0)
+  } else {
+    // There's one register more at each end, for the zeros of its own frame and its sends'.
+    @registers.make_room(base + cache.chains.plain[linked.start].frame_size + 2)
   }
+
+  linked
 }
 
 // Does what `run_packed` does, for a chain that was too large to pack. Its registers count from the

@@ -65,6 +65,8 @@ pub inline fn Kind.skips_jump(self, value: Int) -> Bool {
   u64.wrap(value) -% 1 > thresholds[Int(self)]
 }
 
+pub const instruction_bytes = 16
+
 pub data Instruction {
   kind: Kind,
   // These are `into`, `a`, `b` and `read`, which the joiner moves all at once.

@@ -45,7 +45,8 @@ type Packer {
 pub data Setting { arity: Int, next_sites: Int, has_next: Bool, has_result: Bool }
 
 pub fn Pool.pack(edit self, body: Tree, setting: Setting) -> Template fails TooLarge {
-  if setting.arity > packed.template_register_limit { fail TooLarge {} }
+  require setting.arity <= packed.template_register_limit
+
   var packer = Packer {
     template: Template { start: u32(@instructions.size) },
     first_constant: @constants.size,

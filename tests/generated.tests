@@ -9,7 +9,7 @@ const layer_count = 3
 // Selector number n takes n arguments, and sends only to those below it, so every call ends.
 type World {
   rng: Rng,
-  runtime: Runtime<Text> = Runtime.new(),
+  runtime: Runtime<Text>,
   model: Model = Model {},
   classes: List<Class> = [],
   layers: List<Layer> = [],
@@ -20,7 +20,10 @@ type World {
 }
 
 fn World.new(seed: Int) -> World {
-  var world = World { rng: random.new(seed) }
+  // With little room for code, a chain is often replaced while it waits for a send.
+  var rng = random.new(seed)
+  code_bytes = [0, 512, 1024, 2048, 1 << 13, 1 << 24][rng.below(6)]
+  var world = World { rng, runtime: Runtime.new(code_bytes: code_bytes) }
   for number in 0..layer_count { world.layers.push(world.runtime.add_layer("L{number}")) }
   for arity in 0..3 {
     world.selectors.push(world.runtime.add_selector("s{arity}", u32(arity)))
