@@ -17,21 +17,27 @@ pub inline fn Divisor.divide(self, number: Int) -> Int {
   ((number +% high) >> @shift) -% (number >> 63)
 }
 
+type Numbered { numbers: Map<Int, u8> = Map.of_pairs([(1, 0)]), divisors: [Divisor; 256] = [Divisor(1); 256] }
+
 // The divisors that instructions can name with a byte. Number 0 is 1.
 pub type Divisors {
   // It's shared so that the packer can work on a copy, which it seldom changes.
-  divisors: Frozen<Map<Int, Divisor>> = Frozen.of(Map.of_pairs([(1, Divisor(1))])),
+  numbered: Frozen<Numbered> = Frozen.of(Numbered {}),
 }
 
 pub fn Divisors.new() -> Divisors { Divisors {} }
 
-pub inline fn Divisors.get(self, number: u8) -> Divisor { @divisors.value_at(number) }
+pub inline fn Divisors.get(self, number: u8) -> Divisor { @numbered.divisors[number] }
 
 // Returns none if the divisor isn't positive, or there's no number left for it.
 pub fn Divisors.number(edit self, divisor: Int) -> u8? {
   if divisor <= 0 { return none }
-  if @divisors.position(divisor) is some(number) { return u8(number) }
-  number = try u8.of(@divisors.size)
-  @divisors.edit_value(divisors => divisors.set(divisor, Divisor(divisor)))
+  if @numbered.numbers.get(divisor) is some(number) { return number }
+  number = try u8.of(@numbered.numbers.size)
+  @numbered.edit_value(numbered => {
+    numbered.numbers[divisor] = number
+    numbered.divisors[number] = Divisor(divisor)
+  })
+
   number
 }
