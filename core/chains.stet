@@ -8,6 +8,7 @@
 import hint
 import ./bytecode { Chain }
 import ./definitions { Definitions }
+import ./index
 import ./joiner { Joiner, Plan }
 import ./linker
 import ./methods { Method, MethodId }
@@ -138,7 +139,8 @@ pub fn Chains.link_plainly<Action: Owned>(
   definitions: Definitions<Action>,
   id: ChainId,
 ) -> Chain {
-  linker.link(@methods_of(id).map(method => definitions.methods.method(method)), definitions)
+  methods = @methods_of(id).map(method => definitions.methods.method(method))
+  linker.link(index.listed(methods), definitions)
 }
 
 // The method that an instruction of a chain that has run came from.
@@ -154,5 +156,5 @@ pub fn Chains.method_at<Action: Owned>(
     panic("the chain was packed before")
   }
 
-  definitions.methods.method(@joiner.method_at(address))
+  definitions.methods.method(@methods_of(id)[@joiner.method_at(address)])
 }

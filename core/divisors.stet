@@ -17,7 +17,10 @@ pub inline fn Divisor.divide(self, number: Int) -> Int {
   ((number +% high) >> @shift) -% (number >> 63)
 }
 
-type Numbered { numbers: Map<Int, u8> = Map.of_pairs([(1, 0)]), divisors: [Divisor; 256] = [Divisor(1); 256] }
+type Numbered {
+  numbers: Map<Int, u8> = Map.of_pairs([(1, 0)]),
+  divisors: [Divisor; 256] = [Divisor(1); 256],
+}
 
 // The divisors that instructions can name with a byte. Number 0 is 1.
 pub type Divisors {

@@ -3,7 +3,7 @@
 
 import ./classes { Class }
 import ./layers { Layer }
-import ./methods { Method, MethodId }
+import ./methods { Method, MethodId, Role }
 import ./selectors { Selector }
 
 // A set of classes that may seem to have others too, since distant classes share a bit.
@@ -95,8 +95,17 @@ pub type Search {
 
 pub fn Search.new() -> Search { Search {} }
 
-// Finds the methods that `Methods.chain` would. Which ancestors have a method is hard to predict,
-// so the loops store every item, and only count the ones that they keep.
+// An after method runs once all that it wraps has, so the most specific is the outermost.
+const outermost_first = [Role.around, :after, :before, :primary]
+
+// Puts methods that a search found in the order of `Methods.chain`.
+pub fn listed(found: [Method]) -> List<Method> {
+  found.filter(method => method.role is not :after)
+    + found.filter(method => method.role is :after).reversed()
+}
+
+// Finds the methods that `Methods.chain` would, each ahead of those that it wraps. Which ancestors
+// have a method is hard to predict, so the loops store every item, and count the ones to keep.
 pub fn Search.run(
   edit self,
   index: MethodIndex,
@@ -130,18 +139,15 @@ pub fn Search.run(
   }
 
   @methods.grow_to(@sites.size * 4, 0)
-  var ends = [0; 4], found = 0
-  for role in 0..4 {
+  var found = 0
+  for role in outermost_first {
     for roles in @sites {
-      @methods[found] = roles[role]
-      found += Int(roles[role] != 0)
+      @methods[found] = roles[Int(role)]
+      found += Int(roles[Int(role)] != 0)
     }
-
-    ends[role] = found
   }
 
   @methods.truncate(found)
   for edit id in @methods { id -= 1 }
-  @methods[ends[2]..].reverse()
-  @has_primary = ends[2] > ends[1]
+  @has_primary = @sites.count(roles => roles[Int(Role.primary)] != 0) > 0
 }

@@ -1,7 +1,6 @@
 import random
 import ./definitions { Definitions }
 import ./layers { Request }
-import ./methods { Role }
 
 // The classes and layers that are used are far enough apart to share their sketches' bits.
 test "a search finds what the plain one does, and misses no layer that matters" (seed: Int) {
@@ -25,7 +24,7 @@ test "a search finds what the plain one does, and misses no layer that matters" 
     request = Request(layers.filter(_ => rng.below(2) == 0))
     search.run(definitions.index, definitions.classes.order(class), selector, request.layers)
     plain = definitions.chain(request, class, selector)
-    expect search.methods.map(id => definitions.methods.method(id)) == plain
+    expect listed(search.methods.map(id => definitions.methods.method(id))) == plain
     expect search.has_primary == plain.any(method => method.role is :primary)
     expect plain
       .filter_map(method => method.layer)

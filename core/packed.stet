@@ -110,6 +110,8 @@ pub data Template {
   size: u16 = 0,
   entry: u16 = 0,
   local_count: u8 = 0,
+  // The chain's register that follows the arguments.
+  first_local: u8,
   // The rest say how it calls the next method, if it does.
   calls_next: Bool = false,
   next_arguments: u8 = argument_flag,

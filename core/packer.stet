@@ -2,6 +2,7 @@
 
 import ./archive { Tree }
 import ./divisors { Divisors }
+import ./methods { Role }
 import ./packed { Instruction, Kind, Template, TooLarge, zero_register }
 import ./values { Value }
 
@@ -42,13 +43,15 @@ type Packer {
 }
 
 // What a template depends on, apart from the method's body.
-pub data Setting { arity: Int, next_sites: Int, has_next: Bool, has_result: Bool }
+pub data Setting { role: Role, arity: Int, next_sites: Int, has_next: Bool }
 
 pub fn Pool.pack(edit self, body: Tree, setting: Setting) -> Template fails TooLarge {
-  require setting.arity <= packed.template_register_limit
-
+  if setting.arity > packed.template_register_limit { fail TooLarge {} }
   var packer = Packer {
-    template: Template { start: u32(@instructions.size) },
+    template: Template {
+      start: u32(@instructions.size),
+      first_local: u8(packed.first_argument + setting.arity),
+    },
     first_constant: @constants.size,
     divisors: @divisors,
     has_next: setting.has_next,
@@ -73,7 +76,18 @@ fn Packer.pack(edit self, body: Tree, setting: Setting) -> Template fails TooLar
     @loose_ends = [:entry]
   }
 
-  @compile(body, if setting.has_result { packed.local_flag } else { none })
+  match setting.role {
+    :around | :primary => @compile(body, packed.local_flag)
+    :before => {
+      @compile(body, none)
+      @compile(:next, packed.local_flag)
+    }
+    :after => {
+      _ = @temporary(:next)
+      @compile(body, none)
+    }
+  }
+
   @tie_off(packed.way_back)
   if @handoff is some(handoff) {
     @instructions[0] = Instruction(:jump_back, handoff.result, @template.next_locals, handoff.link)
