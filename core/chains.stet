@@ -8,18 +8,18 @@
 import hint
 import ./bytecode { Chain }
 import ./definitions { Definitions }
+import ./encoding { chunk_bytes }
 import ./index
 import ./joiner { Joiner, Plan }
 import ./linker
 import ./methods { Method, MethodId }
-import ./packed { Instruction }
 import ./tables { Id, IdMap }
 
 // Where a chain's record begins.
 pub type ChainId = u32
 
 // A record is these words, and then the chain's methods, so that one fetch from memory gets it all.
-// The position counts all the instructions that the ring has ever had room for before the chain's.
+// The position counts all the bytes that the ring has ever had room for before the chain's.
 const low_position_word = 0
 const high_position_word = 1
 const entry_and_size_word = 2
@@ -38,20 +38,21 @@ pub type Chains {
   pub readonly count: Int = 0,
   pub readonly plain: List<Chain> = [],
   pub readonly joiner: Joiner = Joiner.new(),
-  // It grows until it has `ring_size` instructions, which is a power of two.
-  pub readonly ring: List<Instruction> = [],
+  // It grows until it has `ring_size` bytes, which is a power of two, and a chunk to spare.
+  pub readonly ring: List<u8> = [],
   ring_size: Size,
-  // The code from this position on is still there. A chain that has never run has position 0.
-  oldest: Int = 1,
+  // The position of the next chain. One that has never run has position 0, which is too old.
+  end: Int,
 }
 
 pub fn Chains.new(code_bytes: Size) -> Chains {
-  Chains { ring_size: 1 << (max(code_bytes / packed.instruction_bytes, 1).bit_width() - 1) }
+  ring_size = 1 << (max(code_bytes, 1).bit_width() - 1)
+  Chains { ring_size, end: ring_size }
 }
 
 // Forgets the chains, but keeps the methods' templates and the ring's memory.
 pub fn Chains.clear(edit self) {
-  (@by_hash, @records, @count, @plain, @oldest) = (IdMap.new(), [], 0, [], 1)
+  (@by_hash, @records, @count, @plain, @end) = (IdMap.new(), [], 0, [], @ring_size)
 }
 
 pub fn Chains.free_ring(edit self) {
@@ -93,7 +94,7 @@ pub inline fn Chains.linked<Action: Owned>(
   definitions: Definitions<Action>,
   id: ChainId,
 ) -> Linked {
-  if @position(id) < @oldest { @link(definitions, id) }
+  if @position(id) < @end + chunk_bytes - @ring_size { @link(definitions, id) }
   (position, word) = (@position(id), @records[id + entry_and_size_word])
   is_packed = position < plain_position
   Linked {
@@ -113,9 +114,6 @@ fn Chains.set_position(edit self, id: ChainId, position: Int) {
   @records[id + high_position_word] = u32(position >> 32)
 }
 
-// The position of the next instruction that's written.
-fn Chains.end(self) -> Int { @oldest + @ring_size - 1 }
-
 fn Chains.link<Action: Owned>(edit self, definitions: Definitions<Action>, id: ChainId) {
   hint.no_inline()
   Plan { entry, size } = @joiner.plan(definitions, methods_in(@records, id), @ring_size) catch _ {
@@ -124,12 +122,12 @@ fn Chains.link<Action: Owned>(edit self, definitions: Definitions<Action>, id: C
   }
 
   // A chain has to be in one piece.
-  var position = @end()
+  var position = @end
   if (position & (@ring_size - 1)) + size > @ring_size { position = position.round_up(@ring_size) }
   start = position & (@ring_size - 1)
-  @ring.grow_to(start + size, Instruction { kind: :finish })
-  @joiner.write(edit @ring[start..][..size])
-  @oldest = position + size - @ring_size + 1
+  @ring.grow_to(start + size + chunk_bytes, 0)
+  @joiner.write(edit @ring[start..])
+  @end = position + size
   @set_position(id, position)
   @records[id + entry_and_size_word] = (u32(size) << 16) | entry
 }

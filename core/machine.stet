@@ -7,10 +7,11 @@ import ./cache { Cache }
 import ./chains { ChainId, Linked }
 import ./definitions { Definitions, Step }
 import ./divisors { Divisors }
+import ./encoding { Encoded, instruction_bytes }
 import ./errors { Problem }
 import ./layers { Request }
 import ./operators { apply }
-import ./packed { Instruction }
+import ./packed
 import ./packer { Pool }
 import ./registers { Registers, Slot }
 import ./selectors { Selector }
@@ -114,10 +115,6 @@ inline fn Machine.enter<Action: Owned>(
 ) -> Linked {
   linked = cache.chains.linked(definitions, chain)
   if linked.is_packed {
-    for at in 0..linked.size by 16 {
-      for line in 0..4 { cache.chains.ring.prefetch(linked.start + at + line * 4) }
-    }
-
     @registers.make_room(base + packed.frame_limit)
     @registers.set_int(base + packed.zero_register, 0)
   } else {

@@ -46,52 +46,22 @@ pub type Kind =
   // The receiver is b, and the new frame begins at a.
   | send
 
-pub inline fn Kind.is_formula(self) -> Bool { Int(self) <= Int(Kind.if_equal) }
-
-const thresholds = [
-  u64.max_value(),
-  u64.max_value(),
-  u64.max_value(),
-  u64.max_value(),
-  (1 << 63) - 2,
-  u64.max_value() - 1,
-]
-
-// Whether a formula with this value skips its jump. One comparison serves for every kind, since
-// taking 1 away leaves 0 the largest unsigned number, and the negative ones just below it.
-pub inline fn Kind.skips_jump(self, value: Int) -> Bool {
-  require @is_formula()
-
-  u64.wrap(value) -% 1 > thresholds[Int(self)]
-}
-
-pub const instruction_bytes = 16
-
 pub data Instruction {
   kind: Kind,
-  // These are `into`, `a`, `b` and `read`, which the joiner moves all at once.
-  registers: [u8; 4] = [0; 4],
-  operand: u32 = 0,
+  into: u8 = zero_register,
+  a: u8 = zero_register,
+  b: u8 = zero_register,
+  // Unless it's 0, this register first gets the host's answer to the operand's action on the
+  // receiver.
+  read: u8 = 0,
   next: u16 = 0,
   factor: i16 = 0,
   addend: i16 = 0,
   extra: u8 = 0,
+  operand: u32 = 0,
 }
 
-pub fn Instruction.new(kind: Kind, into: u8, a: u8 = 0, b: u8 = 0, read: u8 = 0) -> Instruction {
-  Instruction { kind, registers: [into, a, b, read] }
-}
-
-pub fn Instruction.needs_operand(self) -> Bool { @read() != 0 or Int(@kind) >= Int(Kind.load_int) }
-
-pub inline fn Instruction.into(self) -> edit u8 { @registers[0] }
-
-pub inline fn Instruction.a(self) -> edit u8 { @registers[1] }
-
-pub inline fn Instruction.b(self) -> edit u8 { @registers[2] }
-
-// Unless this is 0, it first gets the host's answer to the operand's action on the receiver.
-pub inline fn Instruction.read(self) -> edit u8 { @registers[3] }
+pub fn Instruction.needs_operand(self) -> Bool { @read != 0 or Int(@kind) >= Int(Kind.load_int) }
 
 // A method is packed once, as a template that fits into any chain. There, its registers count from
 // its first argument or its first local, and its result is left in that local.
@@ -99,13 +69,15 @@ pub const argument_flag = 0x40
 pub const local_flag = 0x80
 pub const template_register_limit = 0x40
 
-// A jump's target is an instruction of the template, or one of these.
+// A jump's target is one of these, or an instruction of the template.
+pub const next_method = 0x40
+pub const way_back = 0x80
 pub const template_size_limit = 0x100
-pub const next_method = 0x100
-pub const way_back = 0x200
+
+pub fn target(instruction_number: u8) -> u16 { u16(instruction_number) << 8 }
 
 pub data Template {
-  // Where its instructions are, among those of all the templates.
+  // Where its instructions' bytes are, among those of all the templates.
   start: u32 = 0,
   size: u16 = 0,
   entry: u16 = 0,

@@ -2,13 +2,15 @@
 
 import ./archive { Tree }
 import ./divisors { Divisors }
+import ./encoding
 import ./methods { Role }
-import ./packed { Instruction, Kind, Template, TooLarge, zero_register }
+import ./packed { Instruction, Kind, Template, TooLarge }
 import ./values { Value }
 
 // What the templates' instructions refer to.
 pub data Pool {
-  instructions: List<Instruction> = [],
+  // It ends with padding, so that the last template can be copied in whole chunks.
+  code: List<u8> = List.filled(encoding.chunk_bytes, 0),
   constants: List<Value> = [],
   divisors: Divisors = Divisors.new(),
 }
@@ -49,7 +51,7 @@ pub fn Pool.pack(edit self, body: Tree, setting: Setting) -> Template fails TooL
   if setting.arity > packed.template_register_limit { fail TooLarge {} }
   var packer = Packer {
     template: Template {
-      start: u32(@instructions.size),
+      start: u32(@code.size - encoding.chunk_bytes),
       first_local: u8(packed.first_argument + setting.arity),
     },
     first_constant: @constants.size,
@@ -59,7 +61,11 @@ pub fn Pool.pack(edit self, body: Tree, setting: Setting) -> Template fails TooL
   }
 
   template = packer.pack(body, setting)
-  @instructions.extend(packer.instructions)
+  @code.grow_by(template.size, 0)
+  for i, instruction in packer.instructions {
+    encoding.encode(instruction, edit @code[template.start + i * encoding.instruction_bytes..])
+  }
+
   @constants.append(take packer.constants)
   @divisors = take packer.divisors
   template
@@ -72,7 +78,7 @@ fn Packer.pack(edit self, body: Tree, setting: Setting) -> Template fails TooLar
 
     // The next method comes back to the first instruction.
     @loose_ends = [:resume]
-    @emit(Instruction(:jump_back, zero_register))
+    @emit(Instruction { kind: :jump_back })
     @loose_ends = [:entry]
   }
 
@@ -90,10 +96,15 @@ fn Packer.pack(edit self, body: Tree, setting: Setting) -> Template fails TooLar
 
   @tie_off(packed.way_back)
   if @handoff is some(handoff) {
-    @instructions[0] = Instruction(:jump_back, handoff.result, @template.next_locals, handoff.link)
+    @instructions[0] = Instruction {
+      kind: :jump_back,
+      into: handoff.result,
+      a: @template.next_locals,
+      b: handoff.link,
+    }
   }
 
-  Template { ..@template, size: u16(@here()) }
+  Template { ..@template, size: u16(@here() * encoding.instruction_bytes) }
 }
 
 // allow(may-not-terminate): It walks a body, which is at most `max_nesting` deep.
@@ -148,7 +159,7 @@ fn Packer.compile(edit self, expr: Tree, target: u8?) fails TooLarge {
       (@loop_start, @stage) = (start, :finished)
       otherwise = @jump_unless(condition)
       @compile(body, none)
-      @tie_off(start)
+      @tie_off(packed.target(u8(start)))
       @loose_ends = [otherwise]
       @load(target, :nil)
     }
@@ -165,36 +176,36 @@ fn Packer.compile(edit self, expr: Tree, target: u8?) fails TooLarge {
       @free = frame
       _ = @reserve(packed.first_argument)
       _ = @row(arguments)
-      @emit(Instruction { ..Instruction(:send, into, frame, receiver), operand: selector.number })
+      @emit(Instruction { kind: :send, into, a: frame, b: receiver, operand: selector.number })
     }
     :host(action, [:receiver]) => {
-      @emit(Instruction { ..Instruction(:add, zero_register, read: into), operand: action }, :read)
+      @emit(Instruction { kind: :add, read: into, operand: action }, :read)
     }
     :host(action, arguments) => {
       @emit(Instruction { ..@with_row(:host, into, arguments), operand: action })
     }
-    :raise(value) => @emit(Instruction(:raise, zero_register, @operand(value)))
+    :raise(value) => @emit(Instruction { kind: :raise, a: @operand(value) })
   }
 
   @free = free_before
 }
 
 fn Packer.call_next(edit self, target: u8?, arguments: u8) fails TooLarge {
-  if not @has_next { return @emit(Instruction(:no_next_method, zero_register)) }
+  if not @has_next { return @emit(Instruction { kind: :no_next_method }) }
   @make_room(1)
   @template.calls_next = true
   @template.next_locals = max(@template.next_locals, @free)
   if @handoff is some(handoff) {
     @template.next_arguments = handoff.arguments
     for i in 0..@arity { @move(u8(handoff.arguments + i), u8(arguments + i)) }
-    @emit(Instruction(:add, handoff.link))
+    @emit(Instruction { kind: :add, into: handoff.link })
     @latest().addend = i16(@here())
     @tie_off(packed.next_method)
-    return @emit(Instruction(:move, target else @free, handoff.result))
+    return @emit(Instruction { kind: :move, into: target else @free, a: handoff.result })
   }
 
   // A loop has to jump back to an instruction of its own.
-  if @loop_start == @here() { @emit(Instruction(:add, zero_register)) }
+  if @loop_start == @here() { @emit(Instruction { kind: :add }) }
   @template.next_arguments = arguments
   @tie_off(packed.next_method)
   @loose_ends = [:resume]
@@ -207,7 +218,7 @@ fn Packer.jump_unless(edit self, condition: Tree) -> LooseEnd fails TooLarge {
   @emit(match condition {
     :less(a, b) => @comparison(:if_less, a, b)
     :equal(a, b) => @comparison(:if_equal, a, b)
-    else => Instruction(:if_true, zero_register, @operand(condition))
+    else => Instruction { kind: :if_true, a: @operand(condition) }
   })
 
   @free = free_before
@@ -219,9 +230,9 @@ fn Packer.jump_unless(edit self, condition: Tree) -> LooseEnd fails TooLarge {
 fn Packer.comparison(edit self, kind: Kind, a: Tree, b: Tree) -> Instruction fails TooLarge {
   margin = Int(kind is :if_less)
   if small_int(b) is some(right) and i16.of(margin - right) is some(addend) {
-    Instruction { ..Instruction(kind, @free, @operand(a)), factor: -1, addend }
+    Instruction { kind, into: @free, a: @operand(a), factor: -1, addend }
   } else if small_int(a) is some(left) and i16.of(margin + left) is some(addend) {
-    Instruction { ..Instruction(kind, @free, b: @operand(b)), factor: -1, addend }
+    Instruction { kind, into: @free, b: @operand(b), factor: -1, addend }
   } else {
     Instruction { ..@binary(kind, @free, a, b), factor: -1, addend: i16(margin) }
   }
@@ -232,8 +243,8 @@ fn Packer.add(edit self, into: u8, a: Tree, b: Tree) fails TooLarge {
   if small_int(b) is some(addend) { return @add_constant(into, a, addend) }
   if small_int(a) is some(addend) { return @add_constant(into, b, addend) }
   sum = @binary(:add, into, a, b)
-  if @can_extend(b, sum.b(), :sum) { return @extend_product(into, sum.a()) }
-  if @can_extend(a, sum.a(), :sum) { return @extend_product(into, sum.b()) }
+  if @can_extend(b, sum.b, :sum) { return @extend_product(into, sum.a) }
+  if @can_extend(a, sum.a, :sum) { return @extend_product(into, sum.b) }
   @emit(Instruction { ..sum, factor: 1 }, :sum)
 }
 
@@ -244,15 +255,14 @@ fn Packer.subtract(edit self, into: u8, a: Tree, b: Tree) fails TooLarge {
 
   // Unless the constant is negative, this overflows just when 0 - b + constant does.
   if small_int(a) is some(addend) and addend >= 0 {
-    negation = Instruction(:subtract, into, b: @operand(b))
-    return @emit(Instruction { ..negation, factor: -1, addend }, :addend)
+    return @emit(Instruction { kind: :subtract, into, b: @operand(b), factor: -1, addend }, :addend)
   }
 
   // A product and its negation fit alike unless they're 2^63, which needs a power of two.
   difference = @binary(:subtract, into, a, b)
-  if @can_extend(b, difference.b(), :sum) and not Int(@latest().factor).abs().is_power_of_two() {
+  if @can_extend(b, difference.b, :sum) and not Int(@latest().factor).abs().is_power_of_two() {
     @latest().factor *= -1
-    return @extend_product(into, difference.a())
+    return @extend_product(into, difference.a)
   }
 
   @emit(Instruction { ..difference, factor: -1 }, :sum)
@@ -260,9 +270,9 @@ fn Packer.subtract(edit self, into: u8, a: Tree, b: Tree) fails TooLarge {
 
 fn Packer.multiply(edit self, into: u8, a: Tree, b: Tree) fails TooLarge {
   if small_int(b) is some(factor) {
-    @emit(Instruction { ..Instruction(:scale, into, b: @operand(a)), factor }, :product)
+    @emit(Instruction { kind: :scale, into, b: @operand(a), factor }, :product)
   } else if small_int(a) is some(factor) {
-    @emit(Instruction { ..Instruction(:scale, into, b: @operand(b)), factor }, :product)
+    @emit(Instruction { kind: :scale, into, b: @operand(b), factor }, :product)
   } else {
     @emit(@binary(:multiply, into, a, b))
   }
@@ -278,7 +288,7 @@ fn Packer.divide(edit self, into: u8, a: Tree, b: Tree) fails TooLarge {
 }
 
 fn Packer.extend_product(edit self, into: u8, other: u8) {
-  @latest().a() = other
+  @latest().a = other
   @extend(into, :sum)
 }
 
@@ -293,7 +303,7 @@ fn Packer.start_or_extend(edit self, into: u8, expr: Tree, stage: Stage) fails T
   if @can_extend(expr, register, stage) {
     @extend(into, stage)
   } else {
-    @emit(Instruction(:add, into, register), stage)
+    @emit(Instruction { kind: :add, into, a: register }, stage)
   }
 }
 
@@ -303,11 +313,11 @@ fn Packer.can_extend(self, expr: Tree, register: u8, stage: Stage) -> Bool {
   Int(Stage.read) < Int(@stage) < Int(stage)
     and @is_straight()
     and expr is not :get(_)
-    and @latest().into() == register
+    and @latest().into == register
 }
 
 fn Packer.extend(edit self, into: u8, stage: Stage) {
-  @latest().into() = into
+  @latest().into = into
   @stage = stage
 }
 
@@ -325,7 +335,7 @@ fn small_int(expr: Tree) -> i16? {
 fn Packer.binary(edit self, kind: Kind, into: u8, a: Tree, b: Tree) -> Instruction fails TooLarge {
   // A variable has to be copied if the right operand might set it.
   left = if a is :get(name) and may_set(b, name) { @temporary(a) } else { @operand(a) }
-  Instruction(kind, into, left, @operand(b))
+  Instruction { kind, into, a: left, b: @operand(b) }
 }
 
 // allow(may-not-terminate): It walks a body, which is at most `max_nesting` deep.
@@ -353,8 +363,7 @@ fn may_set(expr: Tree, variable: Str) -> Bool {
 }
 
 fn Packer.with_row(edit self, kind: Kind, into: u8, parts: [Tree]) -> Instruction fails TooLarge {
-  first = @row(parts)
-  Instruction { ..Instruction(kind, into, first), extra: u8(parts.size) }
+  Instruction { kind, into, a: @row(parts), extra: u8(parts.size) }
 }
 
 // Returns a register that holds the expression's value, and copies nothing that's already in one.
@@ -397,20 +406,17 @@ fn Packer.make_room(edit self, count: Int) fails TooLarge {
 }
 
 fn Packer.move(edit self, target: u8?, from: u8) fails TooLarge {
-  if target is some(into) and into != from { @emit(Instruction(:move, into, from)) }
+  if target is some(into) and into != from { @emit(Instruction { kind: :move, into, a: from }) }
 }
 
 fn Packer.load(edit self, target: u8?, take value: Value) fails TooLarge {
   into = target else return
   if value is :int(number) and i16.of(number) is some(addend) {
-    @emit(Instruction { ..Instruction(:add, into), addend })
+    @emit(Instruction { kind: :add, into, addend })
   } else if value is :int(number) and i32.of(number) is some(medium) {
-    @emit(Instruction { ..Instruction(:load_int, into), operand: u32.wrap(medium) })
+    @emit(Instruction { kind: :load_int, into, operand: u32.wrap(medium) })
   } else {
-    @emit(Instruction {
-      ..Instruction(:load, into),
-      operand: u32(@first_constant + @constants.size),
-    })
+    @emit(Instruction { kind: :load, into, operand: u32(@first_constant + @constants.size) })
 
     @constants.push(value)
   }
@@ -421,36 +427,34 @@ fn Packer.here(self) -> Int { @instructions.size }
 fn Packer.emit(edit self, instruction: Instruction, stage: Stage = :finished) fails TooLarge {
   follows_read = replace(edit @stage, stage) is :read and @is_straight()
   if follows_read and not instruction.needs_operand() {
-    (register, action) = (@latest().read(), @latest().operand)
-    @latest() = Instruction { ..instruction, operand: action }
-    @latest().read() = register
+    @latest() = Instruction { ..instruction, read: @latest().read, operand: @latest().operand }
     return
   }
 
   address = @here()
   if address >= packed.template_size_limit { fail TooLarge {} }
   @instructions.push(instruction)
-  @land(address)
+  @land(packed.target(u8(address)))
   @loose_ends.push(:next(address))
 }
 
 // A skip can't go anywhere but ahead, so it may need an instruction that does nothing but jump.
 fn Packer.end_skip(edit self) fails TooLarge {
-  if @loose_ends.has(:skip) { @emit(Instruction(:add, zero_register)) }
+  if @loose_ends.has(:skip) { @emit(Instruction { kind: :add }) }
 }
 
 // Sends the loose ends somewhere other than ahead.
-fn Packer.tie_off(edit self, target: Int) fails TooLarge {
+fn Packer.tie_off(edit self, target: u16) fails TooLarge {
   @end_skip()
   @land(target)
 }
 
-fn Packer.land(edit self, target: Int) {
+fn Packer.land(edit self, target: u16) {
   while @loose_ends.pop() is some(end) {
     match end {
-      :entry => @template.entry = u16(target)
-      :resume => @template.resume = u16(target)
-      :next(address) => @instructions[address].next = u16(target)
+      :entry => @template.entry = target
+      :resume => @template.resume = target
+      :next(address) => @instructions[address].next = target
       :skip => {}
     }
   }

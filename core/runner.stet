@@ -6,7 +6,7 @@ part of machine
 // `address` is left at the instruction that did.
 inline fn Machine.run_packed<Action: Owned, E>(
   edit self,
-  code: [Instruction],
+  code: [u8],
   pool: Pool,
   actions: [Action],
   base: Size,
@@ -25,39 +25,41 @@ inline fn Machine.run_packed<Action: Owned, E>(
       host,
     )
     (into, a, b) = (base + op.into(), base + op.a(), base + op.b())
-    var next = Address(op.next)
-    match op.kind {
+    var next = Address(op.next())
+    match op.kind() {
       :move => registers.move(into, a)
       :add | :subtract | :scale => {
-        registers.set_int(into, pool.divisors.get(op.extra).divide(formula(op, registers, a, b)))
+        registers.set_int(into, pool.divisors.get(op.extra()).divide(formula(op, registers, a, b)))
       }
       :if_less => {
-        if i128(registers.int(a)) - registers.int(b) + op.addend <= 0 { next = address + 1 }
+        if i128(registers.int(a)) - registers.int(b) + op.addend() <= 0 {
+          next = address + instruction_bytes
+        }
       }
-      :if_equal => if is_equal(op, registers, a, b) { next = address + 1 }
-      :if_true => if registers.bool(a) { next = address + 1 }
+      :if_equal => if is_equal(op, registers, a, b) { next = address + instruction_bytes }
+      :if_true => if registers.bool(a) { next = address + instruction_bytes }
       :multiply => registers.set_int(into, apply(:multiply, registers.int(a), registers.int(b)))
       :divide => registers.set_int(into, apply(:divide, registers.int(a), registers.int(b)))
       :less => registers.set_bool(into, registers.int(a) < registers.int(b))
       :equal => registers.set_bool(into, registers.are_equal(a, b))
-      :join => registers.set(into, joined(registers, a, op.extra))
+      :join => registers.set(into, joined(registers, a, op.extra()))
       :jump_back => {
-        next = address + Address(registers.int(b))
+        next = address + Address(registers.int(b)) * instruction_bytes
         registers.move(into, a)
       }
       :finish => return :finish(op.a())
       :raise => fail Problem.raised(registers.get(a))
       :no_next_method => fail Problem.no_next_method
-      :load_int => registers.set_int(into, i32.wrap(op.operand))
-      :load => registers.set(into, pool.constants[op.operand])
+      :load_int => registers.set_int(into, i32.wrap(op.operand()))
+      :load => registers.set(into, pool.constants[op.operand()])
       :host => {
         @host_arguments.clear()
-        for i in 0..op.extra { @host_arguments.push(registers.get(a + i)) }
-        registers.set(into, host(actions[op.operand], @host_arguments))
+        for i in 0..op.extra() { @host_arguments.push(registers.get(a + i)) }
+        registers.set(into, host(actions[op.operand()], @host_arguments))
       }
       :send => {
         registers.move(a + packed.receiver_register, b)
-        return :send(op.into(), op.a(), selectors.numbered(op.operand), next)
+        return :send(op.into(), op.a(), selectors.numbered(op.operand()), next)
       }
     }
 
@@ -68,54 +70,54 @@ inline fn Machine.run_packed<Action: Owned, E>(
 // Runs the common instructions while they have integers that fit, and returns the first other one,
 // once it has done its read.
 inline fn run_common<Action: Owned, E>(
-  code: [Instruction],
+  code: [u8],
   divisors: Divisors,
   actions: [Action],
   edit slots: [Slot],
   edit texts: [Frozen<Text>?],
   edit address: Address,
   host: fn(Action, [Value]) -> Value fails E,
-) -> Instruction fails E {
+) -> Encoded fails E {
   require slots.size == packed.frame_limit, texts.size == packed.frame_limit
 
   receiver = [Value.object(slots[packed.receiver_register].object())]
   loop {
-    op = code[address]
+    op = Encoded.at(code, address)
     if op.read() != 0 {
-      answer = host(actions[op.operand], receiver)
+      answer = host(actions[op.operand()], receiver)
       slots[op.read()] = Slot.of(answer)
       if answer is :text(text) { texts[op.read()] = text }
     }
 
     (a, b) = (slots[op.a()], slots[op.b()])
-    if not op.kind.is_formula() or not Slot.are_ints(a, b) { return op }
-    product = b.word.checked_mul(op.factor) else return op
+    if not op.is_formula() or not Slot.are_ints(a, b) { return op }
+    product = b.word.checked_mul(op.factor()) else return op
     sum = a.word.checked_add(product) else return op
-    total = sum.checked_add(op.addend) else return op
-    if op.kind.skips_jump(total) {
-      address += 1
+    total = sum.checked_add(op.addend()) else return op
+    if op.skips_jump(total) {
+      address += instruction_bytes
     } else {
-      slots[op.into()] = Slot.of_int(divisors.get(op.extra).divide(total))
-      address = op.next
+      slots[op.into()] = Slot.of_int(divisors.get(op.extra()).divide(total))
+      address = op.next()
     }
   }
 }
 
 // If there's a constant to compare with, then one of the registers is the zero.
-fn is_equal(op: Instruction, registers: Registers, a: Int, b: Int) -> Bool {
-  op.addend == 0 and registers.are_equal(a, b)
+fn is_equal(op: Encoded, registers: Registers, a: Int, b: Int) -> Bool {
+  op.addend() == 0 and registers.are_equal(a, b)
 }
 
 // Works out the dividend a step at a time, as the method was written, to find which step fails.
-fn formula(op: Instruction, registers: Registers, a: Int, b: Int) -> Int fails Problem {
-  sum = match op.kind {
+fn formula(op: Encoded, registers: Registers, a: Int, b: Int) -> Int fails Problem {
+  sum = match op.kind() {
     :scale => {
-      product = apply(:multiply, registers.int(b), op.factor)
+      product = apply(:multiply, registers.int(b), op.factor())
       apply(:add, registers.int(a), product)
     }
     :subtract => apply(:subtract, registers.int(a), registers.int(b))
     else => apply(:add, registers.int(a), registers.int(b))
   }
 
-  apply(:add, sum, op.addend)
+  apply(:add, sum, op.addend())
 }

@@ -1,0 +1,145 @@
+// Packed instructions as bytes, which vector instructions can copy and fit into a chain.
+
+import arrays
+import ./packed { Instruction, Kind }
+
+pub const instruction_bytes = 16
+
+// The offset of an instruction in its chain.
+pub type Address = u16
+
+// The four registers come first.
+const next_at = 4
+const factor_at = 6
+const addend_at = 8
+const kind_at = 10
+const extra_at = 11
+const operand_at = 12
+
+pub inline fn encode(instruction: Instruction, edit code: [u8]) {
+  require code.size >= instruction_bytes
+
+  (code[0], code[1], code[2], code[3]) =
+    (instruction.into, instruction.a, instruction.b, instruction.read)
+  code.store_le16(next_at, instruction.next)
+  code.store_le16(factor_at, u16.wrap(instruction.factor))
+  code.store_le16(addend_at, u16.wrap(instruction.addend))
+  code[kind_at] = u8(Int(instruction.kind))
+  code[extra_at] = instruction.extra
+  code.store_le32(operand_at, instruction.operand)
+}
+
+// Reads an Instruction's fields where they lie.
+pub type Encoded { bytes: [u8] } where bytes.size == instruction_bytes
+
+pub inline fn Encoded.at(code: [u8], address: Size) -> Encoded {
+  require address <= code.size - instruction_bytes
+
+  Encoded { bytes: code[address..address + instruction_bytes] }
+}
+
+pub inline fn Encoded.into(self) -> u8 { @bytes[0] }
+
+pub inline fn Encoded.a(self) -> u8 { @bytes[1] }
+
+pub inline fn Encoded.b(self) -> u8 { @bytes[2] }
+
+pub inline fn Encoded.read(self) -> u8 { @bytes[3] }
+
+pub inline fn Encoded.next(self) -> Address { @bytes.load_le16(next_at) }
+
+pub inline fn Encoded.factor(self) -> i16 { i16.wrap(@bytes.load_le16(factor_at)) }
+
+pub inline fn Encoded.addend(self) -> i16 { i16.wrap(@bytes.load_le16(addend_at)) }
+
+pub inline fn Encoded.kind(self) -> Kind { Kind.all[@bytes[kind_at]] }
+
+pub inline fn Encoded.extra(self) -> u8 { @bytes[extra_at] }
+
+pub inline fn Encoded.operand(self) -> u32 { @bytes.load_le32(operand_at) }
+
+pub inline fn Encoded.is_formula(self) -> Bool { @bytes[kind_at] <= Int(Kind.if_equal) }
+
+const thresholds: List<u64> = List.filled_by(256, kind => match Kind.all.get(kind) {
+  some(:if_less) => (1 << 63) - 2
+  some(:if_equal) => u64.max_value() - 1
+  else => u64.max_value()
+})
+
+// Whether a formula with this value skips its jump. One comparison serves for every kind, since
+// taking 1 away leaves 0 the largest unsigned number, and the negative ones just below it.
+pub inline fn Encoded.skips_jump(self, value: Int) -> Bool {
+  u64.wrap(value) -% 1 > thresholds[@bytes[kind_at]]
+}
+
+// Where a template goes in a chain.
+pub data Placement {
+  start: Address,
+  // The registers of its first argument and its first local.
+  arguments: u8,
+  locals: u8,
+  way_back: Address,
+  next_method: Address = 0,
+}
+
+// Turns one of the template's registers into the chain's.
+pub inline fn Placement.register(self, register: u8) -> u8 {
+  (register & 0x3f) + ((register >> 6) & 1) * @arguments + (register >> 7) * @locals
+}
+
+// Turns the target of one of the template's jumps into an address.
+pub inline fn Placement.address(self, target: u16) -> Address {
+  [@start, @next_method, @way_back, 0][(target >> 6) & 3] + (target >> 8) * instruction_bytes
+}
+
+// A copy takes this many bytes at a time, so it reads and writes up to this far past the end.
+pub const chunk_bytes = 128
+
+const lanes = 16
+
+// For each pair of bytes in two instructions, the first value if they're registers, the second if
+// they're a jump's target, and otherwise the third.
+fn by_field(registers: u16, next: u16, others: u16) -> [u16; lanes] {
+  arrays.filled_by(lane => if lane % 8 < 2 {
+    registers
+  } else if lane % 8 == 2 {
+    next
+  } else {
+    others
+  })
+}
+
+const kept_bits = by_field(0x3f3f, 0, 0xffff)
+const offset_bits = by_field(0, 0x0ff0, 0)
+const flag_bits = by_field(0x0101, 1, 0)
+const next_bits = by_field(0, 0xffff, 0)
+
+// Copies a template, and does what `register` and `address` do to all of its instructions at once.
+// Both kinds of field have their flags in the same two bits, each of which adds its own amount.
+pub inline fn Placement.copy_template(self, template: [u8], size: Size, edit placed: [u8]) {
+  var first_amounts = [u16(0); lanes], second_amounts = [u16(0); lanes], starts = [u16(0); lanes]
+  (to_next, to_way_back) = (@next_method -% @start, @way_back -% @start)
+  for k in 0..lanes {
+    first_amounts[k] = (to_next & next_bits[k]) | (u16(@arguments) & ~next_bits[k])
+    second_amounts[k] = (to_way_back & next_bits[k]) | (u16(@locals) & ~next_bits[k])
+    starts[k] = @start & next_bits[k]
+  }
+
+  for chunk in 0..size by chunk_bytes {
+    from = template[chunk..][..chunk_bytes]
+    edit to = placed[chunk..][..chunk_bytes]
+    for row in 0..chunk_bytes / (lanes * 2) {
+      var words = [u16(0); lanes]
+      for k in 0..lanes { words[k] = from.load_le16((row * lanes + k) * 2) }
+      for k in 0..lanes {
+        words[k] = (words[k] & kept_bits[k])
+          +% ((words[k] >> 4) & offset_bits[k])
+          +% ((words[k] >> 6) & flag_bits[k]) *% first_amounts[k]
+          +% ((words[k] >> 7) & flag_bits[k]) *% second_amounts[k]
+          +% starts[k]
+      }
+
+      for k in 0..lanes { to.store_le16((row * lanes + k) * 2, words[k]) }
+    }
+  }
+}
