@@ -136,7 +136,7 @@ fn Cache.add_chain<Action: Owned>(
 ) -> ChainId fails Problem {
   hint.no_inline()
   definitions.find_callable(edit @search, @layer_sets.key_at(layers), class, selector)
-  chain = @chains.find_or_add(@search.methods)
+  chain = @chains.find_or_add(definitions, @search.methods)
   call = @call_id(class, selector)
   @layer_sets.value_at(layers).chains.add(call, chain)
   chain

@@ -13,13 +13,15 @@ import ./index
 import ./joiner { Joiner, Plan }
 import ./linker
 import ./methods { Method, MethodId }
+import ./packed { TooLarge }
 import ./tables { Id, IdMap }
+import ./templates { TemplateId, Templates }
 
 // Where a chain's record begins.
 pub type ChainId = u32
 
-// A record is these words, and then the chain's methods, so that one fetch from memory gets it all.
-// The position counts all the bytes that the ring has ever had room for before the chain's.
+// A record is these words, and then its methods' templates, so that one fetch from memory gets it
+// all. The position counts all the bytes that the ring has ever had room for before the chain's.
 const low_position_word = 0
 const high_position_word = 1
 const entry_and_size_word = 2
@@ -37,7 +39,10 @@ pub type Chains {
   records: List<u32> = [],
   pub readonly count: Int = 0,
   pub readonly plain: List<Chain> = [],
-  pub readonly joiner: Joiner = Joiner.new(),
+  pub readonly templates: Templates = Templates.new(),
+  joiner: Joiner = Joiner.new(),
+  // The templates of the chain that's being looked for.
+  wanted: List<TemplateId> = [],
   // It grows until it has `ring_size` bytes, which is a power of two, and a chunk to spare.
   pub readonly ring: List<u8> = [],
   ring_size: Size,
@@ -61,20 +66,35 @@ pub fn Chains.free_ring(edit self) {
   @ring = []
 }
 
-fn Chains.methods_of(self, id: ChainId) -> [MethodId] { methods_in(@records, id) }
+fn Chains.methods<Action: Owned>(
+  self,
+  definitions: Definitions<Action>,
+  id: ChainId,
+) -> List<Method> {
+  templates_in(@records, id)
+    .map(template => definitions.methods.method(@templates.method(template)))
+}
 
-inline fn methods_in(records: [u32], id: ChainId) -> [MethodId] {
+inline fn templates_in(records: [u32], id: ChainId) -> [TemplateId] {
   records[id + header_words..][..records[id + method_count_word]]
 }
 
-pub fn Chains.find_or_add(edit self, methods: [MethodId]) -> ChainId {
+pub fn Chains.find_or_add<Action: Owned>(
+  edit self,
+  definitions: Definitions<Action>,
+  methods: [MethodId],
+) -> ChainId {
   key = hash(methods)
-  if @by_hash.find(key, id => @methods_of(id) == methods) is some(id) { return id }
+  @by_hash.prefetch(key)
+  @wanted.clear()
+  @wanted.extend(methods)
+  @templates.look_up(definitions, edit @wanted)
+  if @by_hash.find(key, id => templates_in(@records, id) == @wanted) is some(id) { return id }
 
   id = ChainId(@records.size)
   @by_hash.add(key, id)
   @records.extend([0, 0, 0, u32(methods.size)])
-  @records.extend(methods)
+  @records.extend(@wanted)
   @count += 1
   id
 }
@@ -116,7 +136,7 @@ fn Chains.set_position(edit self, id: ChainId, position: Int) {
 
 fn Chains.link<Action: Owned>(edit self, definitions: Definitions<Action>, id: ChainId) {
   hint.no_inline()
-  Plan { entry, size } = @joiner.plan(definitions, methods_in(@records, id), @ring_size) catch _ {
+  Plan { entry, size } = @plan(definitions, id) catch _ {
     @set_position(id, plain_position + @plain.size)
     return @plain.push(@link_plainly(definitions, id))
   }
@@ -126,10 +146,18 @@ fn Chains.link<Action: Owned>(edit self, definitions: Definitions<Action>, id: C
   if (position & (@ring_size - 1)) + size > @ring_size { position = position.round_up(@ring_size) }
   start = position & (@ring_size - 1)
   @ring.grow_to(start + size + chunk_bytes, 0)
-  @joiner.write(edit @ring[start..])
+  @joiner.write(@templates, edit @ring[start..])
   @end = position + size
   @set_position(id, position)
   @records[id + entry_and_size_word] = (u32(size) << 16) | entry
+}
+
+inline fn Chains.plan<Action: Owned>(
+  edit self,
+  definitions: Definitions<Action>,
+  id: ChainId,
+) -> Plan fails TooLarge {
+  @joiner.plan(@templates, templates_in(@records, id), definitions.archive.actions, @ring_size)
 }
 
 pub fn Chains.link_plainly<Action: Owned>(
@@ -137,8 +165,7 @@ pub fn Chains.link_plainly<Action: Owned>(
   definitions: Definitions<Action>,
   id: ChainId,
 ) -> Chain {
-  methods = @methods_of(id).map(method => definitions.methods.method(method))
-  linker.link(index.listed(methods), definitions)
+  linker.link(index.listed(@methods(definitions, id)), definitions)
 }
 
 // The method that an instruction of a chain that has run came from.
@@ -150,9 +177,7 @@ pub fn Chains.method_at<Action: Owned>(
 ) -> Method {
   position = @position(id)
   if position >= plain_position { return @plain[position - plain_position].method_at(address) }
-  _ = @joiner.plan(definitions, methods_in(@records, id), @ring_size) catch _ {
-    panic("the chain was packed before")
-  }
+  _ = @plan(definitions, id) catch _ { panic("the chain was packed before") }
 
-  definitions.methods.method(@methods_of(id)[@joiner.method_at(address)])
+  @methods(definitions, id)[@joiner.method_at(address)]
 }

@@ -76,7 +76,7 @@ pub fn Machine.send<Action: Owned + Copy, E>(
     loop {
       exit = if linked.is_packed {
         code = cache.chains.ring[linked.start..][..linked.size]
-        @run_packed(code, cache.chains.joiner.pool, actions, base, edit address, host)
+        @run_packed(code, cache.chains.templates.pool, actions, base, edit address, host)
       } else {
         @run_plain(cache.chains.plain[linked.start], definitions, base, edit address, host)
       }

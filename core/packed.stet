@@ -77,8 +77,9 @@ pub const template_size_limit = 0x100
 pub fn target(instruction_number: u8) -> u16 { u16(instruction_number) << 8 }
 
 pub data Template {
-  // Where its instructions' bytes are, among those of all the templates.
-  start: u32 = 0,
+  // Its other actions are near this one, so the joiner can fetch them before they're needed.
+  first_action: u32 = 0,
+  // In bytes.
   size: u16 = 0,
   entry: u16 = 0,
   local_count: u8 = 0,

@@ -8,12 +8,7 @@ import ./packed { Instruction, Kind, Template, TooLarge }
 import ./values { Value }
 
 // What the templates' instructions refer to.
-pub data Pool {
-  // It ends with padding, so that the last template can be copied in whole chunks.
-  code: List<u8> = List.filled(encoding.chunk_bytes, 0),
-  constants: List<Value> = [],
-  divisors: Divisors = Divisors.new(),
-}
+pub data Pool { constants: List<Value> = [], divisors: Divisors = Divisors.new() }
 
 // A jump whose target isn't known yet. A condition that skips its jump goes on to what follows it.
 type LooseEnd = entry | resume | next(Int) | skip
@@ -47,13 +42,11 @@ type Packer {
 // What a template depends on, apart from the method's body.
 pub data Setting { role: Role, arity: Int, next_sites: Int, has_next: Bool }
 
-pub fn Pool.pack(edit self, body: Tree, setting: Setting) -> Template fails TooLarge {
+pub fn Pool.pack(edit self, body: Tree, setting: Setting) -> (Template, List<Instruction>)
+    fails TooLarge {
   if setting.arity > packed.template_register_limit { fail TooLarge {} }
   var packer = Packer {
-    template: Template {
-      start: u32(@code.size - encoding.chunk_bytes),
-      first_local: u8(packed.first_argument + setting.arity),
-    },
+    template: Template { first_local: u8(packed.first_argument + setting.arity) },
     first_constant: @constants.size,
     divisors: @divisors,
     has_next: setting.has_next,
@@ -61,14 +54,9 @@ pub fn Pool.pack(edit self, body: Tree, setting: Setting) -> Template fails TooL
   }
 
   template = packer.pack(body, setting)
-  @code.grow_by(template.size, 0)
-  for i, instruction in packer.instructions {
-    encoding.encode(instruction, edit @code[template.start + i * encoding.instruction_bytes..])
-  }
-
   @constants.append(take packer.constants)
   @divisors = take packer.divisors
-  template
+  (template, take packer.instructions)
 }
 
 fn Packer.pack(edit self, body: Tree, setting: Setting) -> Template fails TooLarge {
@@ -104,7 +92,9 @@ fn Packer.pack(edit self, body: Tree, setting: Setting) -> Template fails TooLar
     }
   }
 
-  Template { ..@template, size: u16(@here() * encoding.instruction_bytes) }
+  first_action =
+    @instructions.first_where(each => each.read != 0 or each.kind is :host)?.operand else 0
+  Template { ..@template, first_action, size: u16(@here() * encoding.instruction_bytes) }
 }
 
 // allow(may-not-terminate): It walks a body, which is at most `max_nesting` deep.

@@ -46,6 +46,8 @@ pub type IdMap { slots: List<Slot> = List.filled(4, Slot {}), count: Size = 0 }
 
 pub fn IdMap.new() -> IdMap { IdMap {} }
 
+pub inline fn IdMap.prefetch(self, id: Id) { @slots.prefetch(home(id, @slots.size)) }
+
 pub inline fn IdMap.get(self, id: Id) -> u32? { @find(id, _ => true) }
 
 // An id may have been added several times, as a hash is. This finds the value that's wanted.
