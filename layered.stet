@@ -33,7 +33,7 @@ pub type Runtime<Action: Owned> { definitions: Definitions<Action>, cache: Cache
 // `max_depth` limits how deeply methods' own sends may nest, so that a runaway recursion fails its
 // request and doesn't use up the memory of all the others. `code_bytes` is the most memory that
 // packed chains may take. Less only makes calls slower, since more chains have to be joined again.
-pub fn Runtime.new(max_depth: Size = 1_000_000, code_bytes: Size = 1 << 19) -> Runtime<Action> {
+pub fn Runtime.new(max_depth: Size = 1_000_000, code_bytes: Size = 256 << 10) -> Runtime<Action> {
   Runtime {
     definitions: Definitions {},
     cache: Cache.new(code_bytes),

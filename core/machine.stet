@@ -158,8 +158,7 @@ fn Machine.run_plain<Action: Owned, E>(
         registers.set_bool(base + into, registers.int(base + a) < registers.int(base + b))
       }
       :equal(into, a, b) => registers.set_bool(base + into, registers.are_equal(base + a, base + b))
-      :join(into, first, count) =>
-        registers.set(base + into, joined(registers, base + first, count))
+      :join(into, first, count) => registers.set(base + into, registers.joined(base + first, count))
       :jump(target) => next_op = target
       :jump_unless(condition, target) => if not registers.bool(base + condition) {
         next_op = target
@@ -191,10 +190,4 @@ fn Machine.run_plain<Action: Owned, E>(
       :no_next_method => fail Problem.no_next_method
     }
   }
-}
-
-fn joined(registers: Registers, first: Int, count: Int) -> Value {
-  var text = ""
-  for at in first..first + count { text.add("{registers.get(at)}") }
-  Value.of_text(text)
 }

@@ -77,6 +77,23 @@ pub inline fn Registers.are_equal(self, a: Int, b: Int) -> Bool {
   if @slots[a].tag == text_tag { @texts[a] == @texts[b] } else { @slots[a].word == @slots[b].word }
 }
 
+// Prints a row of registers into one text.
+pub fn Registers.joined(self, first: Int, count: Int) -> Value {
+  var text = ""
+  text.reserve(32)
+  for at in first..first + count {
+    if @slots[at].tag == int_tag {
+      text.add_int(@slots[at].word)
+    } else if @slots[at].tag == text_tag and @texts[at] is some(part) {
+      text.add(part.value)
+    } else {
+      text.add("{@get(at)}")
+    }
+  }
+
+  Value.of_text(text)
+}
+
 pub inline fn Registers.set(edit self, at: Int, value: Value) {
   @slots[at] = Slot.of(value)
   if value is :text(text) { @texts[at] = text }

@@ -42,7 +42,7 @@ inline fn Machine.run_packed<Action: Owned, E>(
       :divide => registers.set_int(into, apply(:divide, registers.int(a), registers.int(b)))
       :less => registers.set_bool(into, registers.int(a) < registers.int(b))
       :equal => registers.set_bool(into, registers.are_equal(a, b))
-      :join => registers.set(into, joined(registers, a, op.extra()))
+      :join => registers.set(into, registers.joined(a, op.extra()))
       :jump_back => {
         next = address + Address(registers.int(b)) * instruction_bytes
         registers.move(into, a)
