@@ -33,7 +33,14 @@ type LayerSet {
   calls: IdSet = IdSet.new(),
 }
 
+// The latest calls, each in a place that its hash picks. A small product needs nothing else.
+const recent_count = 256
+
+type Call { layers: LayerSetId, class: Class, selector: Selector }
+type Recent { call: Call, chain: ChainId }
+
 pub type Cache {
+  recent: [Recent?; recent_count] = [none; recent_count],
   layer_sets: Map<Request, LayerSet> = Map(),
   last_layer_set: LayerSetId = 0,
   // For each selector and page of classes, the first of its CallIds, or 0 if it has none yet.
@@ -86,6 +93,22 @@ pub inline fn Cache.resolve<Action: Owned>(
   class: Class,
   selector: Selector,
 ) -> ChainId fails Problem {
+  call = Call { layers, class, selector }
+  place = (class.number *% 37 +% selector.number *% 11 +% layers *% 101) % recent_count
+  if @recent[place] is some(recent) and recent.call == call { return recent.chain }
+  chain = @look_up(definitions, layers, class, selector)
+  @recent[place] = Recent { call, chain }
+  chain
+}
+
+fn Cache.look_up<Action: Owned>(
+  edit self,
+  definitions: Definitions<Action>,
+  layers: LayerSetId,
+  class: Class,
+  selector: Selector,
+) -> ChainId fails Problem {
+  hint.no_inline()
   var choice = 0
   for i, layer in @layer_sets.key_at(layers).layers.first_items(optional_layers) {
     choice |= Int(definitions.index.may_affect(layer, class, selector)) << i

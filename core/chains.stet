@@ -8,7 +8,7 @@
 import hint
 import ./bytecode { Chain }
 import ./definitions { Definitions }
-import ./encoding { chunk_bytes }
+import ./encoding { Address, chunk_bytes }
 import ./index
 import ./joiner { Joiner, Plan }
 import ./linker
@@ -31,20 +31,22 @@ const header_words = 4
 // A plain chain is never replaced. Its position is this plus its number.
 const plain_position = 1 << 62
 
-// Where a chain's instructions are. Unless it's packed, `start` is its number in `Chains.plain`.
-pub data Linked { is_packed: Bool, start: Int, entry: u16, size: u16 }
+// Where a chain's instructions were when it was linked.
+pub type Linked { pub readonly id: ChainId, pub readonly entry: Address, size: u16, position: Int }
+
+pub inline fn Linked.is_packed(self) -> Bool { @position < plain_position }
 
 pub type Chains {
   by_hash: IdMap = IdMap.new(),
   records: List<u32> = [],
   pub readonly count: Int = 0,
-  pub readonly plain: List<Chain> = [],
+  plain_chains: List<Chain> = [],
   pub readonly templates: Templates = Templates.new(),
   joiner: Joiner = Joiner.new(),
   // The templates of the chain that's being looked for.
   wanted: List<TemplateId> = [],
   // It grows until it has `ring_size` bytes, which is a power of two, and a chunk to spare.
-  pub readonly ring: List<u8> = [],
+  ring: List<u8> = [],
   ring_size: Size,
   // The position of the next chain. One that has never run has position 0, which is too old.
   end: Int,
@@ -57,7 +59,7 @@ pub fn Chains.new(code_bytes: Size) -> Chains {
 
 // Forgets the chains, but keeps the methods' templates and the ring's memory.
 pub fn Chains.clear(edit self) {
-  (@by_hash, @records, @count, @plain, @end) = (IdMap.new(), [], 0, [], @ring_size)
+  (@by_hash, @records, @count, @plain_chains, @end) = (IdMap.new(), [], 0, [], @ring_size)
 }
 
 pub fn Chains.free_ring(edit self) {
@@ -114,19 +116,32 @@ pub inline fn Chains.linked<Action: Owned>(
   definitions: Definitions<Action>,
   id: ChainId,
 ) -> Linked {
-  if @position(id) < @end + chunk_bytes - @ring_size { @link(definitions, id) }
-  (position, word) = (@position(id), @records[id + entry_and_size_word])
-  is_packed = position < plain_position
-  Linked {
-    is_packed,
-    start: if is_packed { position & (@ring_size - 1) } else { position - plain_position },
-    entry: u16(word & 0xffff),
-    size: u16(word >> 16),
-  }
+  linked = @last_linked(id)
+  if @still_has(linked) { return linked }
+  @link(definitions, id)
+  @last_linked(id)
 }
 
-inline fn Chains.position(self, id: ChainId) -> Int {
-  Int.wrap(u64(@records[id + low_position_word]) | (u64(@records[id + high_position_word]) << 32))
+pub inline fn Chains.still_has(self, linked: Linked) -> Bool {
+  linked.position >= @end + chunk_bytes - @ring_size
+}
+
+pub inline fn Chains.packed(self, linked: Linked) -> [u8] {
+  @ring[linked.position & (@ring_size - 1)..][..linked.size]
+}
+
+pub fn Chains.plain(self, linked: Linked) -> read Chain {
+  @plain_chains[linked.position - plain_position]
+}
+
+inline fn Chains.last_linked(self, id: ChainId) -> Linked {
+  header = @records[id..][..header_words]
+  Linked {
+    id,
+    entry: u16(header[entry_and_size_word] & 0xffff),
+    size: u16(header[entry_and_size_word] >> 16),
+    position: Int.wrap(u64(header[low_position_word]) | (u64(header[high_position_word]) << 32)),
+  }
 }
 
 fn Chains.set_position(edit self, id: ChainId, position: Int) {
@@ -137,8 +152,8 @@ fn Chains.set_position(edit self, id: ChainId, position: Int) {
 fn Chains.link<Action: Owned>(edit self, definitions: Definitions<Action>, id: ChainId) {
   hint.no_inline()
   Plan { entry, size } = @plan(definitions, id) catch _ {
-    @set_position(id, plain_position + @plain.size)
-    return @plain.push(@link_plainly(definitions, id))
+    @set_position(id, plain_position + @plain_chains.size)
+    return @plain_chains.push(@link_plainly(definitions, id))
   }
 
   // A chain has to be in one piece.
@@ -172,11 +187,11 @@ pub fn Chains.link_plainly<Action: Owned>(
 pub fn Chains.method_at<Action: Owned>(
   edit self,
   definitions: Definitions<Action>,
-  id: ChainId,
+  linked: Linked,
   address: u32,
 ) -> Method {
-  position = @position(id)
-  if position >= plain_position { return @plain[position - plain_position].method_at(address) }
+  if not linked.is_packed() { return @plain(linked).method_at(address) }
+  id = linked.id
   _ = @plan(definitions, id) catch _ { panic("the chain was packed before") }
 
   @methods(definitions, id)[@joiner.method_at(address)]

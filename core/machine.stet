@@ -27,7 +27,7 @@ CallError is Shown {
 }
 
 // A call that's waiting for a send to return, and the register that it wants the result in.
-type Caller { chain: ChainId, resume: Address, base: Size, into: Register }
+type Caller { chain: Linked, base: Size, resume: Address, into: Register }
 
 // Why a chain stopped. A send has its result's register, its frame's, and where to resume.
 type Exit = send(Register, Register, Selector, Address) | finish(Register)
@@ -69,16 +69,16 @@ pub fn Machine.send<Action: Owned + Copy, E>(
   @registers.set_object(packed.receiver_register, receiver)
   for i, argument in arguments { @registers.set(packed.first_argument + i, argument) }
 
-  var chain = first, base: Size = 0, linked = @enter(definitions, edit cache, first, 0)
-  var address: Address = linked.entry
+  var chain = @enter(definitions, edit cache, first, 0), base: Size = 0
+  var address: Address = chain.entry
   actions = definitions.archive.actions[..]
   {
     loop {
-      exit = if linked.is_packed {
-        code = cache.chains.ring[linked.start..][..linked.size]
+      exit = if chain.is_packed() {
+        code = cache.chains.packed(chain)
         @run_packed(code, cache.chains.templates.pool, actions, base, edit address, host)
       } else {
-        @run_plain(cache.chains.plain[linked.start], definitions, base, edit address, host)
+        @run_plain(cache.chains.plain(chain), definitions, base, edit address, host)
       }
 
       match exit {
@@ -87,15 +87,17 @@ pub fn Machine.send<Action: Owned + Copy, E>(
           if @callers.size >= @max_depth { fail Problem.too_deep(@max_depth) }
           callee = cache.resolve(definitions, layers, class, sent)
           @callers.push(Caller { chain, resume, base, into })
-          (chain, base) = (callee, base + frame)
-          linked = @enter(definitions, edit cache, chain, base)
-          address = linked.entry
+          base += frame
+          chain = @enter(definitions, edit cache, callee, base)
+          address = chain.entry
         }
         :finish(result) => {
           caller = @callers.pop() else return @registers.get(result)
           @registers.move(caller.base + caller.into, base + result)
           (chain, address, base) = (caller.chain, caller.resume, caller.base)
-          linked = cache.chains.linked(definitions, chain)
+          if not cache.chains.still_has(chain) {
+            chain = cache.chains.linked(definitions, chain.id)
+          }
         }
       }
     }
@@ -114,12 +116,12 @@ inline fn Machine.enter<Action: Owned>(
   base: Size,
 ) -> Linked {
   linked = cache.chains.linked(definitions, chain)
-  if linked.is_packed {
+  if linked.is_packed() {
     @registers.make_room(base + packed.frame_limit)
     @registers.set_int(base + packed.zero_register, 0)
   } else {
     // There's one register more at each end, for the zeros of its own frame and its sends'.
-    @registers.make_room(base + cache.chains.plain[linked.start].frame_size + 2)
+    @registers.make_room(base + cache.chains.plain(linked).frame_size + 2)
   }
 
   linked
