@@ -191,8 +191,6 @@ pub fn Chains.method_at<Action: Owned>(
   address: u32,
 ) -> Method {
   if not linked.is_packed() { return @plain(linked).method_at(address) }
-  id = linked.id
-  _ = @plan(definitions, id) catch _ { panic("the chain was packed before") }
-
-  @methods(definitions, id)[@joiner.method_at(address)]
+  _ = @plan(definitions, linked.id) catch _ { panic("the chain was packed before") }
+  @methods(definitions, linked.id)[@joiner.method_at(address)]
 }

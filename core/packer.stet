@@ -407,7 +407,6 @@ fn Packer.load(edit self, target: u8?, take value: Value) fails TooLarge {
     @emit(Instruction { kind: :load_int, into, operand: u32.wrap(medium) })
   } else {
     @emit(Instruction { kind: :load, into, operand: u32(@first_constant + @constants.size) })
-
     @constants.push(value)
   }
 }

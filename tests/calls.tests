@@ -183,3 +183,41 @@ test "a chain gives the same answer on either side of the largest packed frame" 
   sum = method_count * variable_count * (variable_count + 1) / 2
   expect traced(edit runtime, b, count, [:int(7)]) == "= {sum + 7}"
 }
+
+test "a selector may take more arguments than a packed frame has room for" {
+  arity = each(63, 64, 65, 300)
+  var runtime = Runtime<Text>.new()
+  (last, outer) = (runtime.add_selector("last", u32(arity)), runtime.add_selector("outer"))
+  a = runtime.add_class("a")
+  runtime.add_method(a, last, :primary, :subtract(:argument(u32(arity - 1)), :argument(1)))
+  runtime.add_method(a, last, :around, :add(:next, :argument(u32(arity - 1))))
+  runtime.add_method(
+    a,
+    outer,
+    :primary,
+    :send(:receiver, last, List.filled_by(arity, i => :int(i))),
+  )
+  expect traced(edit runtime, a, last, List.filled_by(arity, i => :int(i))) == "= {2 * arity - 3}"
+  expect traced(edit runtime, a, outer, []) == "= {2 * arity - 3}"
+}
+
+// Each chain is nearly as large as the ring, so a send replaces the code of all that wait for it.
+test "a chain whose code was replaced during a send carries on, and still names its errors" {
+  var runtime = Runtime<Text>.new(code_bytes: 1024)
+  selectors = List.filled_by(4, i => runtime.add_selector("s{i}", 1))
+  a = runtime.add_class("a")
+  for i, selector in selectors {
+    var body: Expr<Text> = if i == 3 {
+      :int(0)
+    } else {
+      :send(:receiver, selectors[i + 1], [:int(1)])
+    }
+
+    for _ in 0..40 { body = :add(body, :int(i + 1)) }
+    runtime.add_method(a, selector, :primary, body)
+    runtime.add_method(a, selector, :after, :divide(:int(1), :argument(0)))
+  }
+
+  expect traced(edit runtime, a, selectors[0], [:int(1)]) == "= 400"
+  expect error_text(edit runtime, a, selectors[0], [:int(0)]) == "after a.s0: division by zero"
+}

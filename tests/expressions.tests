@@ -96,3 +96,32 @@ test "values are equal only if they're of one kind, and come back as they went i
     }
   }
 }
+
+test "a product that overflows fails, even if taking it away would fit" {
+  half = Expr<Text>.add(:int((1 << 62) - 7), :argument(0))
+  expect outcome(:subtract(:argument(0), :multiply(half, :int(2))))
+    == "failed: the result doesn't fit in 64 bits"
+}
+
+test "the lowest integer can be taken away from a negative one, and compared" {
+  low = Expr<Text>.int(Int.min_value())
+  expect outcome(:subtract(:subtract(:int(0), :argument(0)), low)) == "9223372036854775801"
+  expect outcome(:subtract(:int(-1), low)) == "9223372036854775807"
+  expect outcome(:when(:less(low, :argument(0)), :int(1), :int(2))) == "1"
+  expect outcome(:when(:equal(low, low), :int(1), :int(2))) == "1"
+}
+
+test "a loop's condition may be the call of the next method" {
+  var runtime = Runtime<Text>.new()
+  class = runtime.add_class("Item")
+  selector = runtime.add_selector("run")
+  runtime.add_method(class, selector, :primary, :host("more", [:receiver]))
+  runtime.add_method(class, selector, :around, :repeat(:next, :block([])))
+  var asked = 0
+  result = runtime.send(Request(), Object { class, id: 1 }, selector, [], (_, _) => {
+    asked += 1
+    :bool(asked < 3)
+  })
+
+  expect result == :nil and asked == 3
+}

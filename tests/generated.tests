@@ -4,8 +4,6 @@ import layered { CacheSize, Class, Expr, Layer, Object, Request, Role, Runtime, 
 import random { Rng }
 import ./model { ClassInfo, Host, HostFailed, Method, Model, Run }
 
-const layer_count = 3
-
 // Selector number n takes n arguments, and sends only to those below it, so every call ends.
 type World {
   rng: Rng,
@@ -24,7 +22,12 @@ fn World.new(seed: Int) -> World {
   var rng = random.new(seed)
   code_bytes = [0, 512, 1024, 2048, 1 << 13, 1 << 24][rng.below(6)]
   var world = World { rng, runtime: Runtime.new(code_bytes: code_bytes) }
-  for number in 0..layer_count { world.layers.push(world.runtime.add_layer("L{number}")) }
+
+  // The cache treats a request's first four layers differently from the rest.
+  for number in 0..[3, 3, 7][world.rng.below(3)] {
+    world.layers.push(world.runtime.add_layer("L{number}"))
+  }
+
   for arity in 0..3 {
     world.selectors.push(world.runtime.add_selector("s{arity}", u32(arity)))
     world.model.selectors[world.selectors[arity]] = "s{arity}"
@@ -59,7 +62,7 @@ fn World.add_class(edit self) {
 
 fn World.add_method(edit self) {
   (class, arity, role) = (@any_class(), @rng.below(3), Role.all[@rng.below(4)])
-  layer = if @rng.below(2) == 0 { -1 } else { @rng.below(layer_count) }
+  layer = if @rng.below(2) == 0 { -1 } else { @rng.below(@layers.size) }
   var body: Expr<Text> = @any_expr(Context { arity, may_call_next: role is :around | :primary }, 3)
   if role is :around | :primary and @rng.below(2) == 0 {
     body = :when(:has_next, :subtract(:next, body), :int(1))
@@ -210,7 +213,8 @@ fn World.any_formula(edit self, depth: Int) -> Expr<Text> {
 }
 
 fn World.serve_request(edit self) {
-  layers = List.filled_by(@rng.below(4), _ => @rng.below(layer_count))
+  layers =
+    List.filled_by(@rng.below(@layers.size * @layers.size / 3 + 1), _ => @rng.below(@layers.size))
   arguments = List.filled_by(@rng.below(3), _ => Value.int(@rng.below(5) + 1))
   @compare(layers, @any_class(), arguments, fields: [:int(3), :int(-20), :int(1)])
 }
