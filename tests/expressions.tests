@@ -125,3 +125,20 @@ test "a loop's condition may be the call of the next method" {
 
   expect result == :nil and asked == 3
 }
+
+test "using a variable's new value leaves the variable as it was" {
+  twice: Expr<Text> = :multiply(:argument(0), :int(2))
+  expect outcome(:let("x", twice, :subtract(:add(:get("x"), :int(1)), :get("x")))) == "1"
+}
+
+test "a read just before a loop isn't repeated by it" {
+  count: Expr<Text> = :repeat(:less(:get("n"), :int(5)), :set("n", :add(:get("n"), :int(1))))
+  expect outcome(:let("n", :host("one", [:receiver]), :block([count, :get("n")]))) == "5"
+}
+
+test "a comparison with a constant is right where their difference overflows" {
+  low = Expr<Text>.add(:int(Int.min_value()), :int(0))
+  expect outcome(:when(:equal(low, :int(5)), :int(1), :int(2))) == "2"
+  expect outcome(:when(:less(low, :int(5)), :int(1), :int(2))) == "1"
+  expect outcome(:when(:less(:int(5), low), :int(1), :int(2))) == "2"
+}

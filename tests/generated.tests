@@ -188,26 +188,30 @@ fn World.any_value(edit self) -> Value {
   }
 }
 
-// Arithmetic on two arguments, where it matters which step fails first, and what ran before it.
+// Arithmetic on two arguments and x, where it matters which step fails first, and what ran before.
 fn World.any_formula(edit self, depth: Int) -> Expr<Text> {
   if depth == 0 {
-    return match @rng.below(8) {
+    return match @rng.below(10) {
       0..=2 => :int(@any_integer())
       3..=4 => :argument(u32(@rng.below(2)))
       5..=6 => :host("field", [:receiver])
+      7..=8 => :get("x")
       else => :constant(@any_value())
     }
   }
 
   var a = @any_formula(depth - 1), b = @any_formula(@rng.below(depth) * @rng.below(2))
   if @rng.below(3) == 0 { swap(edit a, edit b) }
-  match @rng.below(14) {
+  match @rng.below(18) {
     0..=2 => :add(a, b)
     3..=5 => :subtract(a, b)
     6..=8 => :multiply(a, b)
     9..=10 => :divide(a, b)
     11 => :when(:less(a, b), @any_formula(0), @any_formula(depth - 1))
     12 => :when(:equal(a, b), @any_formula(depth - 1), @any_formula(0))
+    13 => :let("x", a, :add(b, :get("x")))
+    14..=15 => :block([:set("x", a), b])
+    16 => :block([a, :repeat(:less(:host("count", []), :int(4)), :set("x", b)), :get("x")])
     else => [Expr<Text>.less(a, b), :equal(a, b), :block([a, b]), :join([a, b])][@rng.below(4)]
   }
 }
@@ -284,7 +288,8 @@ test "arithmetic agrees with the model at the edges, and on values of the wrong 
   var world = World.new(seed)
   for _ in 0..20 {
     world = World.new(world.rng.below(1 << 60))
-    world.define(world.classes[0], 2, :primary, -1, world.any_formula(1 + world.rng.below(4)))
+    body = Expr<Text>.let("x", world.any_formula(0), world.any_formula(1 + world.rng.below(4)))
+    world.define(world.classes[0], 2, :primary, -1, :let("x", :int(1), body))
     for _ in 0..10 {
       values = List.filled_by(5, _ => world.any_value())
       world.compare([], world.classes[0], values[..2], fields: values[2..])
