@@ -136,9 +136,43 @@ fn time_extreme_orders(count: Int) {
   })
 }
 
+// Each new method empties the cache, so every call here is the first of its kind.
+fn time_first_calls() {
+  var runtime = Runtime<Action>.new()
+  price = runtime.add_selector("price", 1)
+  item = runtime.add_class("Item")
+  runtime.add_method(item, price, :primary, :argument(0))
+  timed("a new layer and method, and a call of it", 100_000, () => {
+    var sum = 0
+    for i in 0..100_000 {
+      layer = runtime.add_layer("layer {i}")
+      runtime.add_method(item, price, :around, :add(:next, :int(i)), layer)
+      sum += call(edit runtime, Request([layer]), item, price, 1)
+    }
+
+    sum
+  })
+}
+
+// A method of more than 256 instructions runs as plain bytecode.
+fn time_long_method(length: Int) {
+  var runtime = Runtime<Action>.new(), body = Expr<Action>.argument(0)
+  price = runtime.add_selector("price", 1)
+  item = runtime.add_class("Item")
+  for _ in 0..length { body = :add(body, :argument(0)) }
+  runtime.add_method(item, price, :primary, body)
+  timed("each of a method's {length} additions", 100_000 * length, () => {
+    var sum = 0
+    for i in 0..100_000 { sum += call(edit runtime, Request(), item, price, i) }
+    sum
+  })
+}
+
 fn main() {
   for layer_count in [0, 1, 10, 100] { time_layers(layer_count) }
   time_sends()
+  time_first_calls()
+  for length in [200, 500] { time_long_method(length) }
   time_large_product()
   time_extreme_orders(10_000)
 }

@@ -36,7 +36,8 @@ inline fn Machine.run_packed<Action: Owned, E>(
           next = address + instruction_bytes
         }
       }
-      :if_equal => if is_equal(op, registers, a, b) { next = address + instruction_bytes }
+      // A constant can be ignored here, since its own register is the zero, and the other isn't 0.
+      :if_equal => if registers.are_equal(a, b) { next = address + instruction_bytes }
       :if_true => if registers.bool(a) { next = address + instruction_bytes }
       :multiply => registers.set_int(into, apply(:multiply, registers.int(a), registers.int(b)))
       :divide => registers.set_int(into, apply(:divide, registers.int(a), registers.int(b)))
@@ -101,11 +102,6 @@ inline fn run_common<Action: Owned, E>(
       address = op.next()
     }
   }
-}
-
-// If there's a constant to compare with, then one of the registers is the zero.
-fn is_equal(op: Encoded, registers: Registers, a: Int, b: Int) -> Bool {
-  op.addend() == 0 and registers.are_equal(a, b)
 }
 
 // Works out the dividend a step at a time, as the method was written, to find which step fails.
