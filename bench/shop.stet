@@ -2,7 +2,6 @@
 // The one argument is the number of requests. Times go to the log, so that the output of two builds
 // can be compared.
 
-import arrays
 import layered { CallError, Class, Expr, Layer, Object, Request, Role, Runtime, Selector, Value }
 import random { Rng }
 
@@ -274,10 +273,16 @@ type Host { records: List<Record>, reads: Int = 0, sends: Int = 0 }
 
 fn any_id(edit rng: Rng) -> Int { skewed(edit rng, class_count) * 4 + rng.below(4) }
 
+fn any_fields(edit rng: Rng) -> [i32; field_count] {
+  var fields = [i32(0); field_count]
+  for edit field in fields { field = i32(rng.below(1000)) }
+  fields
+}
+
 fn Host.new(classes: [Class], edit rng: Rng) -> Host {
   records = List.filled_by(object_count, id => Record {
     class: classes[id / 4],
-    fields: arrays.map([0; field_count], _ => i32(rng.below(1000))),
+    fields: any_fields(edit rng),
     related: [u32(any_id(edit rng)), u32(any_id(edit rng))],
   })
 

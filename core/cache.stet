@@ -3,7 +3,6 @@
 // Few of a request's layers have anything to add to any one call. So a chain is filed under just
 // those that may, where every request that differs only in the others finds it too.
 
-import hint
 import ./chains { ChainId, Chains }
 import ./classes { Class }
 import ./definitions { Definitions }
@@ -108,7 +107,6 @@ fn Cache.look_up<Action: Owned>(
   class: Class,
   selector: Selector,
 ) -> ChainId fails Problem {
-  hint.no_inline()
   var choice = 0
   for i, layer in @layer_sets.key_at(layers).layers.first_items(optional_layers) {
     choice |= Int(definitions.index.may_affect(layer, class, selector)) << i
@@ -130,7 +128,6 @@ inline fn Cache.call_id(edit self, class: Class, selector: Selector) -> CallId {
 }
 
 fn Cache.add_page(edit self, selector: Selector, page: u32) -> u32 {
-  hint.no_inline()
   @pages.grow_to(selector.number + 1, [])
   @pages[selector.number].grow_to(page + 1, 0)
   @page_count += 1
@@ -139,7 +136,6 @@ fn Cache.add_page(edit self, selector: Selector, page: u32) -> u32 {
 }
 
 fn Cache.add_subset(edit self, layers: LayerSetId, choice: Int) -> LayerSetId {
-  hint.no_inline()
   var chosen = List<Layer>()
   for i, layer in @layer_sets.key_at(layers).layers {
     if i >= optional_layers or (choice >> i) & 1 == 1 { chosen.push(layer) }
@@ -157,7 +153,6 @@ fn Cache.add_chain<Action: Owned>(
   class: Class,
   selector: Selector,
 ) -> ChainId fails Problem {
-  hint.no_inline()
   definitions.find_callable(edit @search, @layer_sets.key_at(layers), class, selector)
   chain = @chains.find_or_add(definitions, @search.methods)
   call = @call_id(class, selector)

@@ -5,7 +5,6 @@
 // packed code is kept in a ring, where the newest replaces the oldest, and is joined again if it's
 // needed again. A chain always comes out the same, so that's safe even while it waits for a send.
 
-import hint
 import ./bytecode { Chain }
 import ./definitions { Definitions }
 import ./encoding { Address, chunk_bytes }
@@ -150,7 +149,6 @@ fn Chains.set_position(edit self, id: ChainId, position: Int) {
 }
 
 fn Chains.link<Action: Owned>(edit self, definitions: Definitions<Action>, id: ChainId) {
-  hint.no_inline()
   Plan { entry, size } = @plan(definitions, id) catch _ {
     @set_position(id, plain_position + @plain_chains.size)
     return @plain_chains.push(@link_plainly(definitions, id))

@@ -1,6 +1,5 @@
 // Packed instructions as bytes, which vector instructions can copy and fit into a chain.
 
-import arrays
 import ./packed { Instruction, Kind }
 
 pub const instruction_bytes = 16
@@ -100,13 +99,12 @@ const lanes = 16
 // For each pair of bytes in two instructions, the first value if they're registers, the second if
 // they're a jump's target, and otherwise the third.
 fn by_field(registers: u16, next: u16, others: u16) -> [u16; lanes] {
-  arrays.filled_by(lane => if lane % 8 < 2 {
-    registers
-  } else if lane % 8 == 2 {
-    next
-  } else {
-    others
-  })
+  var words = [others; lanes]
+  for first in 0..lanes by instruction_bytes / 2 {
+    (words[first], words[first + 1], words[first + next_at / 2]) = (registers, registers, next)
+  }
+
+  words
 }
 
 const kept_bits = by_field(0x3f3f, 0, 0xffff)

@@ -1,6 +1,5 @@
 // Keeps the methods' templates. Each is made when it's first needed, and never changes.
 
-import hint
 import ./definitions { Definitions }
 import ./encoding { chunk_bytes, instruction_bytes }
 import ./methods { MethodId }
@@ -56,7 +55,6 @@ fn Templates.add<Action: Owned>(
   id: MethodId,
   has_next: Bool,
 ) {
-  hint.no_inline()
   start = @bytes.size - chunk_bytes
   @ids[id][Int(has_next)] = TemplateId(start)
   @bytes.grow_by(header_bytes, 0)
