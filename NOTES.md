@@ -4,6 +4,8 @@
 - **Which wins, a subclass or a layer?** SPEC.md doesn't say. Here the class comes first: a layer's method on a parent is less specific than the child's own method, so "a class always precedes its parents" holds under every layer. A client's change that has to wrap every subclass's primary method can be an around method.
 - **Which of two active layers wins?** SPEC.md speaks of a layer *set*, so the order in which a request names its layers doesn't matter. The layer that was added to the runtime later is the more specific.
 - **Can a layer change a class's parents?** Here it can't. A layer holds methods, on any class or mixin, so a class has one order for every client, and a contradiction is found when the class is added and never during a request.
+- **Must a cached chain keep its joined code?** Here the cache keeps each chain's list of compiled methods, and only the latest `code_bytes` of joined code. An older chain is joined again before it runs, so a call always runs flat code. On the shop's load that's most calls, and it's no slower than keeping all the code, which takes four times the memory.
+- **Does `cache_size()` have to count calls by their whole layer set?** It still does, so that its answers are the ones that it always gave. The cache no longer needs that count, which costs about 5% of the time and 12 MB on the shop's load.
 
 ## Rules that must always hold
 1. A class always comes before its parents, its parents stay in the order that I declared, and no parent's own order is changed.

@@ -38,14 +38,15 @@ demo/main.stet is a longer example, which also prints a chain's bytecode. Build 
 ## Calls
 | Call | What it does |
 |-|-|
+| `Runtime.new(max_depth, code_bytes)` | Makes a runtime. Both options have defaults. |
 | `add_class(name, parents)`, `add_mixin(name, parents)` | Adds one, or fails if its orders contradict each other. A mixin has no objects of its own. |
 | `add_layer(name)`, `add_selector(name, arity)` | Adds a layer, or a name for methods. |
 | `add_method(class, selector, role, body, layer)` | Adds an `:around`, `:before`, `:primary` or `:after` method. Leave out the layer for the base product. |
 | `find_class`, `find_layer`, `find_selector` | Finds one by its name. |
 | `Request(layers)` | Holds the layers that are on for one request. There's nothing to switch off afterward. |
 | `send(request, object, selector, arguments, host)` | Makes a call. It fails with a `CallError`, which names the method, or with the host's own failure. |
-| `linearization(class)`, `chain(request, class, selector)`, `bytecode(…)` | Lists a class's order, a call's methods, or its instructions. |
-| `cache_size()`, `clear_cache()` | Measures or frees the cached chains. |
+| `linearization(class)`, `chain(request, class, selector)`, `bytecode(…)` | Lists a class's order, a call's methods, or its plain bytecode. |
+| `cache_size()`, `clear_cache()` | Counts the cached calls and chains, or frees them. Each method's own compiled code is kept. |
 
 A body is an `Expr`, and core/bodies.stet lists its cases: variables, integer arithmetic, text, conditions, loops, `:next`, `:send`, `:raise`, and `:host` for anything else. A `Value` is nil, a bool, an integer, text, or an object, which is a class and an id that means something to you.
 
@@ -53,25 +54,45 @@ Around methods run first, and each decides whether to call the next. Inside the 
 
 A runtime makes one call at a time, so `host` can't call back into it. Any number of requests can take turns on it. To serve in parallel, copy it once it's built. A class, layer or selector is only for the runtime that returned it, and its later copies.
 
+## How a call runs
+1. The cache finds the call's chain, by its class, its selector and those of the request's layers that may affect it (core/cache.stet).
+2. Each method is compiled once, into a template of packed instructions. One of those can read from the host, multiply, add, divide and jump (core/packed.stet).
+3. A chain's templates are copied end to end, with their registers and jumps filled in (core/joiner.stet).
+4. The joined code goes in a ring of `code_bytes`, 256 KB by default, where the newest replaces the oldest. Joining a typical chain again costs about as much as fetching it from main memory, so a larger ring mostly helps if chains are long and calls run little of them.
+
+A chain that's too large to pack runs as the plain bytecode that `bytecode` prints, with the same results. That's one with over 64 KB of code or 255 registers, or with a method of over 256 instructions, 63 local values or 64 arguments.
+
 ## What's proved
 - A class comes first in its order, and each ancestor appears once. The declared order of its parents is kept, and so is each parent's own order. Adding a class changes no other class's order.
 - A class with a new name is refused only if no order could keep all of those. A refused class or method leaves the definitions as they were.
-- The methods chosen for a call are exactly those of the class and its ancestors that are in the base product or in one of the request's layers. They're ordered around, before, primary and after, each most specific first, except that after methods are reversed.
+- The methods that `chain` lists for a call are exactly those of the class and its ancestors that are in the base product or in one of the request's layers. They're ordered around, before, primary and after, each most specific first, except that after methods are reversed.
 
 ## What's only tested
 - Where several orders would do, the one that's chosen is C3's.
-- The cache, the linker and the machine: that a call runs the methods that were chosen for it, in that order, with the right result, and that nothing of one request reaches the next, even after an error. Random products and requests are compared with a plain interpreter that has no cache (tests/model.tests).
+- A call finds its methods by a faster search than `chain` does. The two are compared on random products (core/index.tests).
+- The cache, both forms of bytecode and the machine: that a call runs the methods that are listed for it, in that order, with the right result or error, and that nothing of one request reaches the next, even after an error. Random products and requests are compared with a plain interpreter that has no cache (tests/model.tests), and test/shop.sh compares a large product's answers with those of the runtime before it was tuned.
 - Calling the next method is one jump. A method that does so from several places also copies the arguments and the result, and keeps the way back in a register.
 
 Array bounds and the kinds of values are checked at run time.
 
 ## Speed
-These are the best times that bench/main.stet gave on one core of a shared Xeon. Other runs took up to two and a half times as long.
+bench/shop.stet builds a product of 2,500 classes and mixins, 308 layers and 36,600 methods, and serves a million requests. Those make 20 million calls and 43 million sends, and run about six methods in each. These times are from one core of a shared AMD EPYC, with the two builds running side by side. The machine's speed drifts by a factor of two.
 
-| | Time |
-|-|-:|
-| A cached call from the host | 12 ns |
-| Each around method that adds to the next one's result | 4 ns |
-| A method's own send, with its body, in fibonacci | 15 ns |
-| With 20,000 classes and mixins and 1,000 layers of 100 methods, the first call for a class and layer | 4 µs |
-| The same, cached, when a million calls are scattered over all of them | 0.3 µs |
+| | Now | Before tuning |
+|-|-:|-:|
+| Building the product | 0.07 s | 0.08 s |
+| Serving the requests | 77 s | 368 s |
+| Peak memory | 54 MB | 735 MB |
+
+bench/main.stet times smaller and odder loads, and these are the best of five runs. The tuning was for code that doesn't fit in the processor's caches, and several of these got slower.
+
+| | Now | Before tuning |
+|-|-:|-:|
+| A cached call from the host | 20 ns | 14 ns |
+| Each around method that adds to the next one's result | 3.5 ns | 5 ns |
+| A method's own send, with its body, in fibonacci | 30 ns | 17 ns |
+| An addition that waits for the one before it | 3 ns | 2 ns |
+| Adding a small method | 0.2 µs | 0.1 µs |
+| A new layer and method, and then a call of it | 1.2 µs | 0.5 µs |
+| With 20,000 classes and mixins and 1,000 layers of 100 methods, the first call for a class and layer | 1.8 µs | 5.8 µs |
+| The same, cached, when a million calls are scattered over all of them | 0.54 µs | 0.44 µs |

@@ -110,7 +110,8 @@ pub fn Runtime.chain(self, request: Request, class: Class, selector: Selector) -
   @definitions.chain(request, class, selector).map(method => @definitions.step(method))
 }
 
-// Prints the instructions that a call runs, under the names of the methods that they came from.
+// Prints a call's plain bytecode, under the names of the methods that it came from. What usually
+// runs is a packed form, which takes the same steps in fewer instructions.
 pub fn Runtime.bytecode<Action: Owned + Copy + Shown>(
   edit self,
   request: Request,

@@ -1,4 +1,6 @@
 // A chain: all of a call's methods, joined into one flat run of register instructions.
+//
+// This is the plain form, which the host is shown. It only runs if the chain is too large to pack.
 
 import ./archive { ActionId }
 import ./methods { Method }

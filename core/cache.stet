@@ -32,13 +32,13 @@ type LayerSet {
   calls: IdSet = IdSet.new(),
 }
 
-// The latest calls, each in a place that its hash picks. A small product needs nothing else.
 const recent_count = 256
 
 type Call { layers: LayerSetId, class: Class, selector: Selector }
 type Recent { call: Call, chain: ChainId }
 
 pub type Cache {
+  // The latest calls, each in a place that its hash picks. A small product needs nothing else.
   recent: [Recent?; recent_count] = [none; recent_count],
   layer_sets: Map<Request, LayerSet> = Map(),
   last_layer_set: LayerSetId = 0,

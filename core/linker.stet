@@ -1,4 +1,4 @@
-// Compiles a call's methods into one chain.
+// Compiles a call's methods into one chain of plain bytecode.
 //
 // Each method's registers lie above those that are in use where it's called, so they can all be
 // fixed here, and calling the next method needs only a jump. Before and after methods don't need
