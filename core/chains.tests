@@ -1,0 +1,49 @@
+import ./bodies { Expr }
+
+const method_count = 20
+
+// Each method is a primary method of a class of its own.
+fn product() -> Definitions<Text> {
+  var definitions = Definitions<Text> {}
+  selector = definitions.add_selector("price", 0)
+  for number in 0..method_count {
+    class = definitions.add_class("C{number}", [], is_mixin: false)
+    var body: Expr<Text> = :when(:has_next, :next, :int(0))
+    for _ in 0..=number % 5 { body = :add(body, :int(number + 1)) }
+    definitions.add_method(Method { class, selector, role: :primary, layer: none }, body)
+  }
+
+  definitions
+}
+
+// The methods whose bits are set.
+fn chosen(bits: Int) -> List<MethodId> {
+  var ids = List<MethodId>()
+  for id in 0..method_count {
+    if (bits >> id) & 1 == 1 { ids.push(MethodId(id)) }
+  }
+
+  ids
+}
+
+// They're searched for, so that the test still means something if the hash is changed.
+fn look_alikes() -> (List<MethodId>, List<MethodId>) {
+  var seen = Map<(Int, Id), Int>()
+  for bits in 1..1 << method_count {
+    ids = chosen(bits)
+    if seen.put((ids.size, hash(ids)), bits) is some(earlier) { return (chosen(earlier), ids) }
+  }
+
+  panic("a million lists are enough for two to share a hash of 32 bits")
+}
+
+test "two chains of one length and one hash aren't taken for each other" {
+  (definitions, (ours, theirs)) = (product(), look_alikes())
+  var chains = Chains(0)
+  for ids in [ours, theirs, ours, theirs] {
+    chain = chains.find_or_add(definitions, ids)
+    expect chains.methods(definitions, chain) == ids.map(id => definitions.methods.method(id))
+  }
+
+  expect chains.count == 2
+}
