@@ -15,7 +15,7 @@ import ./core/selectors
 import ./core/values
 
 pub type Class = classes.Class
-pub type Layer = layers.Layer
+pub type Layer = layers.LayerHandle
 pub type Selector = selectors.Selector
 pub type Role = methods.Role
 pub type Expr<Action: Owned> = bodies.Expr<Action>
@@ -27,6 +27,7 @@ pub type CacheSize = cache.CacheSize
 pub type DefinitionError = errors.DefinitionError
 pub type CallError = machine.CallError
 pub type Problem = errors.Problem
+pub type HandleKind = errors.HandleKind
 
 pub type Runtime<Action: Owned> { definitions: Definitions<Action>, cache: Cache, machine: Machine }
 
@@ -55,7 +56,8 @@ pub fn Runtime.add_mixin(edit self, name: Str, parents: [Class] = []) -> Class
 
 // Adds a layer, which is more specific than all of the layers that were added before it.
 pub fn Runtime.add_layer(edit self, name: Str) -> Layer fails DefinitionError {
-  @definitions.layers.add(name)
+  layer = @definitions.layers.add(name)
+  @definitions.layers.handle(layer)
 }
 
 // Adds a name for methods that take `arity` arguments, apart from their receiver.
@@ -73,7 +75,12 @@ pub fn Runtime.add_method(
   take body: Expr<Action>,
   layer: Layer? = none,
 ) fails DefinitionError {
-  @definitions.add_method(Method { class, selector, role, layer }, body)
+  var method = Method { class, selector, role, layer: none }
+  if layer is some(handle) {
+    method.layer = @definitions.layers.own(handle) else fail :foreign(:layer)
+  }
+
+  @definitions.add_method(method, body)
 
   // No other definition can change the chain of a call that was already possible.
   @cache.clear()
@@ -82,7 +89,9 @@ pub fn Runtime.add_method(
 // Finds a class or a mixin.
 pub fn Runtime.find_class(self, name: Str) -> Class? { @definitions.classes.find(name) }
 
-pub fn Runtime.find_layer(self, name: Str) -> Layer? { @definitions.layers.find(name) }
+pub fn Runtime.find_layer(self, name: Str) -> Layer? {
+  @definitions.layers.handle(try @definitions.layers.find(name))
+}
 
 pub fn Runtime.find_selector(self, name: Str) -> Selector? { @definitions.selectors.find(name) }
 
@@ -101,13 +110,16 @@ pub fn Runtime.send<Action: Owned + Copy, E>(
   arguments: [Value],
   host: fn(Action, [Value]) -> Value fails E,
 ) -> Value fails CallError | E {
-  @machine.send(@definitions, edit @cache, request, receiver, selector, arguments, host)
+  active = @definitions.layers.active(request) else fail CallError { problem: :foreign(:layer) }
+  @machine.send(@definitions, edit @cache, active, receiver, selector, arguments, host)
 }
 
 // Lists the methods that apply to a call: around, before, primary and then after methods, each in
 // the order that the call would reach them.
-pub fn Runtime.chain(self, request: Request, class: Class, selector: Selector) -> List<Step> {
-  @definitions.chain(request, class, selector).map(method => @definitions.step(method))
+pub fn Runtime.chain(self, request: Request, class: Class, selector: Selector) -> List<Step>
+    fails Problem {
+  active = @definitions.layers.active(request) else fail :foreign(:layer)
+  @definitions.chain(active, class, selector).map(method => @definitions.step(method))
 }
 
 // Prints a call's plain bytecode, under the names of the methods that it came from. What usually
@@ -118,7 +130,8 @@ pub fn Runtime.bytecode<Action: Owned + Copy + Shown>(
   class: Class,
   selector: Selector,
 ) -> Text fails Problem {
-  id = @cache.resolve(@definitions, @cache.layer_set(request), class, selector)
+  active = @definitions.layers.active(request) else fail :foreign(:layer)
+  id = @cache.resolve(@definitions, @cache.layer_set(active), class, selector)
   listing.text(@cache.chains.link_plainly(@definitions, id), @definitions)
 }
 

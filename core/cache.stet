@@ -8,7 +8,7 @@ import ./classes { Class }
 import ./definitions { Definitions }
 import ./errors { Problem }
 import ./index { Search }
-import ./layers { Layer, Request }
+import ./layers { Layer, ActiveLayers }
 import ./selectors { Selector }
 import ./tables { Id, IdMap, IdSet }
 
@@ -40,7 +40,7 @@ type Recent { call: Call, chain: ChainId }
 pub type Cache {
   // The latest calls, each in a place that its hash picks. A small product needs nothing else.
   recent: [Recent?; recent_count] = [none; recent_count],
-  layer_sets: Map<Request, LayerSet> = Map(),
+  layer_sets: Map<ActiveLayers, LayerSet> = Map(),
   last_layer_set: LayerSetId = 0,
   // For each selector and page of classes, the first of its CallIds, or 0 if it has none yet.
   pages: List<List<u32>> = [],
@@ -71,18 +71,16 @@ pub fn Cache.size(self) -> CacheSize {
 }
 
 // A request usually makes several calls in a row, so the last set is tried first.
-pub inline fn Cache.layer_set(edit self, request: Request) -> LayerSetId {
-  if @is_empty() or @layer_sets.key_at(@last_layer_set) != request {
-    @last_layer_set = @find_or_add(request)
+pub inline fn Cache.layer_set(edit self, active: ActiveLayers) -> LayerSetId {
+  if @is_empty() or @layer_sets.key_at(@last_layer_set) != active {
+    @last_layer_set = @find_or_add(active)
   }
 
   @last_layer_set
 }
 
-fn Cache.find_or_add(edit self, request: Request) -> LayerSetId {
-  LayerSetId(
-    @layer_sets.position(request) else @layer_sets.position_or_insert(request, LayerSet {})
-  )
+fn Cache.find_or_add(edit self, active: ActiveLayers) -> LayerSetId {
+  LayerSetId(@layer_sets.position(active) else @layer_sets.position_or_insert(active, LayerSet {}))
 }
 
 pub inline fn Cache.resolve<Action: Owned>(
@@ -141,7 +139,7 @@ fn Cache.add_subset(edit self, layers: LayerSetId, choice: Int) -> LayerSetId {
     if i >= optional_layers or (choice >> i) & 1 == 1 { chosen.push(layer) }
   }
 
-  subset = @find_or_add(Request(chosen))
+  subset = @find_or_add(ActiveLayers(chosen))
   @layer_sets.value_at(layers).subsets[choice] = subset
   subset
 }

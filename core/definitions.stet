@@ -5,7 +5,7 @@ import ./bodies { Expr }
 import ./classes { Class, Classes }
 import ./errors { DefinitionError, Problem }
 import ./index { MethodIndex, Search }
-import ./layers { Layers, Request }
+import ./layers { Layers, ActiveLayers }
 import ./methods { Method, MethodId, Methods, Role, is_in_order }
 import ./selectors { Selector, Selectors }
 
@@ -59,25 +59,30 @@ pub fn Definitions.add_method(edit self, method: Method, take expr: Expr<Action>
   @index.add_method(method, MethodId(@methods.count() - 1))
 }
 
-pub fn Definitions.chain(self, request: Request, class: Class, selector: Selector) -> List<Method> {
+pub fn Definitions.chain(
+  self,
+  active: ActiveLayers,
+  class: Class,
+  selector: Selector,
+) -> List<Method> {
   claim is_in_order(result, @classes.order(class))
   claim every method: Method {
-    result.has(method) == @methods.applies(method, @classes.order(class), selector, request)
+    result.has(method) == @methods.applies(method, @classes.order(class), selector, active)
   }
 
-  @methods.chain(@classes.order(class), selector, request)
+  @methods.chain(@classes.order(class), selector, active)
 }
 
 // Leaves the methods of `chain` in `search`, and fails if there's nothing for the call to run.
 pub fn Definitions.find_callable(
   self,
   edit search: Search,
-  request: Request,
+  active: ActiveLayers,
   class: Class,
   selector: Selector,
 ) fails Problem {
   if @classes.is_mixin(class) { fail :mixin_has_no_objects(@classes.name(class)) }
-  search.run(@index, @classes.order(class), selector, request.layers)
+  search.run(@index, @classes.order(class), selector, active.layers)
   if not search.has_primary {
     fail :no_primary_method(@classes.name(class), @selectors.name(selector))
   }

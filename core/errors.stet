@@ -2,6 +2,9 @@
 
 import ./values { Value }
 
+// What the host passed in, if it came from another runtime.
+pub type HandleKind = class | layer | selector
+
 pub type DefinitionError =
   | name_taken(Text)
   // The new class's name, and that of the parent.
@@ -17,6 +20,7 @@ pub type DefinitionError =
   | next_not_allowed
   // The deepest that a body may be.
   | nested_too_deeply(Int)
+  | foreign(HandleKind)
 
 DefinitionError is Shown {
   fn text(self) -> Text {
@@ -32,6 +36,7 @@ DefinitionError is Shown {
       :wrong_argument_count(wanted, given) => wrong_count(wanted, given)
       :next_not_allowed => "a before or an after method has no next method"
       :nested_too_deeply(limit) => "the body is more than {limit} expressions deep"
+      :foreign(kind) => foreign(kind)
     }
   }
 }
@@ -51,6 +56,7 @@ pub type Problem =
   | raised(Value)
   // The runtime's max_depth.
   | too_deep(Size)
+  | foreign(HandleKind)
 
 Problem is Shown {
   fn text(self) -> Text {
@@ -66,6 +72,7 @@ Problem is Shown {
       :division_by_zero => "division by zero"
       :raised(value) => "{value}"
       :too_deep(limit) => "sends are nested more than max_depth ({limit}) deep"
+      :foreign(kind) => foreign(kind)
     }
   }
 }
@@ -73,3 +80,5 @@ Problem is Shown {
 fn wrong_count(wanted: Int, given: Int) -> Text {
   "the selector takes {wanted.with_noun("argument", "arguments")}, and got {given}"
 }
+
+fn foreign(kind: HandleKind) -> Text { "the {kind.name} belongs to another runtime" }

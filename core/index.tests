@@ -1,6 +1,6 @@
 import random
 import ./definitions { Definitions }
-import ./layers { Request }
+import ./layers { ActiveLayers }
 
 // The classes and layers that are used are far enough apart to share their sketches' bits.
 test "a search finds what the plain one does, and misses no layer that matters" (seed: Int) {
@@ -21,9 +21,9 @@ test "a search finds what the plain one does, and misses no layer that matters" 
   selectors = List.filled_by(3, i => definitions.add_selector("s{i}", 0))
   for _ in 0..100 {
     (class, selector) = (classes[rng.below(classes.size)], selectors[rng.below(3)])
-    request = Request(layers.filter(_ => rng.below(2) == 0))
-    search.run(definitions.index, definitions.classes.order(class), selector, request.layers)
-    plain = definitions.chain(request, class, selector)
+    active = ActiveLayers(layers.filter(_ => rng.below(2) == 0))
+    search.run(definitions.index, definitions.classes.order(class), selector, active.layers)
+    plain = definitions.chain(active, class, selector)
     expect listed(search.methods.map(id => definitions.methods.method(id))) == plain
     expect search.has_primary == plain.any(method => method.role is :primary)
     expect plain

@@ -1,42 +1,83 @@
 // Layers, and the requests that they're switched on for.
 
 import ./errors { DefinitionError }
+import ./stamps { Stamp }
 
-// Refers to a layer of the runtime that returned it, or of a later copy of that runtime.
+// One of this runtime's layers.
 pub type Layer { pub readonly number: u32 }
 
 Layer is Equal
 
+// Refers to a layer of the runtime that returned it, or of a later copy of that runtime.
+pub type LayerHandle { pub readonly number: u32, stamp: Stamp }
+
+LayerHandle is Equal
+
 // A layer's number is its position in the map.
-pub type Layers { names: Map<Text, Layer> = Map() }
+pub type Layers { stamps: Map<Text, Stamp> = Map() }
 
 pub fn Layers.new() -> Layers { Layers {} }
 
 pub fn Layers.add(edit self, name: Str) -> Layer fails DefinitionError {
-  if @names.has(name) { fail :name_taken(name) }
-  layer = Layer { number: u32(@names.size) }
-  @names[name] = layer
+  if @stamps.has(name) { fail :name_taken(name) }
+  layer = Layer { number: u32(@stamps.size) }
+  @stamps[name] = stamps.of(name)
   layer
 }
 
-pub fn Layers.find(self, name: Str) -> Layer? { @names.get(name) }
+pub fn Layers.find(self, name: Str) -> Layer? { Layer { number: u32(try @stamps.position(name)) } }
 
-pub fn Layers.name(self, layer: Layer) -> Str { @names.key_at(layer.number) }
+pub fn Layers.name(self, layer: Layer) -> Str { @stamps.key_at(layer.number) }
+
+pub fn Layers.handle(self, layer: Layer) -> LayerHandle {
+  LayerHandle { number: layer.number, stamp: @stamps.value_at(layer.number) }
+}
+
+// It's none if the handle is another runtime's.
+pub inline fn Layers.own(self, handle: LayerHandle) -> Layer? {
+  if handle.number >= @stamps.size or @stamps.value_at(handle.number) != handle.stamp {
+    return none
+  }
+
+  Layer { number: handle.number }
+}
 
 // The layers that are on for one request, most specific first. A runtime has no current layers of
 // its own, so there's nothing to switch off when a request ends or fails.
-pub type Request { pub readonly layers: List<Layer> }
+pub type ActiveLayers { pub readonly layers: List<Layer> }
   claim every j in 0..@layers.size {
     every i in 0..j { @layers[i].number > @layers[j].number }
+  }
+
+ActiveLayers is Equal
+
+pub fn ActiveLayers.new(layers: [Layer]) -> ActiveLayers {
+  claim every layer: Layer { result.layers.has(layer) == layers.has(layer) }
+
+  var active = layers.sorted_by(layer => -Int(layer.number))
+  active.dedup()
+  ActiveLayers { layers: active }
+}
+
+// The layers that the host switches on for one request, most specific first.
+pub type Request { pub readonly layers: List<LayerHandle>, active: ActiveLayers }
+  claim every layer: Layer {
+    @active.layers.has(layer) == any handle in @layers { handle.number == layer.number }
   }
 
 Request is Equal
 
 // The order of the layers makes no difference, and nor do repeats.
-pub fn Request.new(layers: [Layer] = []) -> Request {
-  claim every layer: Layer { result.layers.has(layer) == layers.has(layer) }
+pub fn Request.new(layers: [LayerHandle] = []) -> Request {
+  claim every layer: LayerHandle { result.layers.has(layer) == layers.has(layer) }
 
-  var active = layers.sorted_by(layer => -Int(layer.number))
-  active.dedup()
-  Request { layers: active }
+  var handles = layers.sorted_by(handle => (-Int(handle.number), handle.stamp))
+  handles.dedup()
+  active = ActiveLayers(handles.map(handle => Layer { number: handle.number }))
+  Request { layers: handles, active }
+}
+
+// It's none if one of the request's layers is another runtime's.
+pub inline fn Layers.active(self, request: Request) -> read ActiveLayers? {
+  if request.layers.all(handle => @own(handle) is not none) { request.active } else { none }
 }

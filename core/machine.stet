@@ -9,7 +9,7 @@ import ./definitions { Definitions, Step }
 import ./divisors { Divisors }
 import ./encoding { Encoded, instruction_bytes }
 import ./errors { Problem }
-import ./layers { Request }
+import ./layers { ActiveLayers }
 import ./operators { apply }
 import ./packed
 import ./packer { Pool }
@@ -47,7 +47,7 @@ pub fn Machine.send<Action: Owned + Copy, E>(
   edit self,
   definitions: Definitions<Action>,
   edit cache: Cache,
-  request: Request,
+  active: ActiveLayers,
   receiver: Object,
   selector: Selector,
   arguments: [Value],
@@ -58,7 +58,7 @@ pub fn Machine.send<Action: Owned + Copy, E>(
     fail CallError { problem: :wrong_argument_count(arity, arguments.size) }
   }
 
-  layers = cache.layer_set(request)
+  layers = cache.layer_set(active)
   first = cache.resolve(definitions, layers, receiver.class, selector) catch problem {
     fail CallError { problem }
   }

@@ -4,7 +4,7 @@ part proofs/methods
 
 import ./c3 { has_no_repeats, keeps, rank }
 import ./classes { Class }
-import ./layers { Layer, Request }
+import ./layers { Layer, ActiveLayers }
 import ./selectors { Selector }
 
 pub type Role = around | before | primary | after
@@ -39,23 +39,28 @@ pub fn Methods.add(edit self, method: Method, take body: Body) {
 
 // The methods that apply to an object with this class order, in the order that a call reaches them.
 // The time that it takes doesn't depend on how many other clients have layers.
-pub fn Methods.chain(self, order: [Class], selector: Selector, request: Request) -> List<Method> {
+pub fn Methods.chain(
+  self,
+  order: [Class],
+  selector: Selector,
+  active: ActiveLayers,
+) -> List<Method> {
   claim every method: Method {
-    result.has(method) == @applies(method, order, selector, request)
+    result.has(method) == @applies(method, order, selector, active)
   }
 
   claim if has_no_repeats(order) { is_in_order(result, order) }
 
   // No other client's code is ever in the chain.
   claim every method in result {
-    if method.layer is some(layer) { request.layers.has(layer) }
+    if method.layer is some(layer) { active.layers.has(layer) }
   }
 
   owners = order.filter(class => @owners.has((class, selector)))
-  arounds = @most_specific_first(:around, owners, selector, request)
-  befores = @most_specific_first(:before, owners, selector, request)
-  primaries = @most_specific_first(:primary, owners, selector, request)
-  afters = @most_specific_first(:after, owners, selector, request)
+  arounds = @most_specific_first(:around, owners, selector, active)
+  befores = @most_specific_first(:before, owners, selector, active)
+  primaries = @most_specific_first(:primary, owners, selector, active)
+  afters = @most_specific_first(:after, owners, selector, active)
   prove if has_no_repeats(order) {
     is_in_order(arounds + befores + primaries + afters.reversed(), order)
   } by {
@@ -74,10 +79,10 @@ fn Methods.most_specific_first(
   role: Role,
   order: [Class],
   selector: Selector,
-  request: Request,
+  active: ActiveLayers,
 ) -> List<Method> {
   claim every method: Method {
-    result.has(method) == (method.role == role and @applies(method, order, selector, request))
+    result.has(method) == (method.role == role and @applies(method, order, selector, active))
   }
 
   claim if has_no_repeats(order) { is_most_specific_first(result, order) }
@@ -85,22 +90,21 @@ fn Methods.most_specific_first(
   var found = List<Method>()
   for at, class in order {
     invariant every method: Method {
-      found.has(method)
-        == (method.role == role and @applies(method, order[..at], selector, request))
+      found.has(method) == (method.role == role and @applies(method, order[..at], selector, active))
     }
 
     invariant if has_no_repeats(order) { is_most_specific_first(found, order) }
 
-    for k, layer in request.layers {
+    for k, layer in active.layers {
       invariant every method: Method {
         found.has(method)
           == (method.role == role
-            and (@applies(method, order[..at], selector, request)
+            and (@applies(method, order[..at], selector, active)
               or (@bodies.has(method)
                 and method.class == class
                 and method.selector == selector
                 and method.layer is some(own)
-                and request.layers[..k].has(own))))
+                and active.layers[..k].has(own))))
       }
 
       invariant if has_no_repeats(order) { is_most_specific_first(found, order) }
@@ -121,9 +125,9 @@ pub spec fn Methods.applies(
   method: Method,
   order: [Class],
   selector: Selector,
-  request: Request,
+  active: ActiveLayers,
 ) -> Bool {
-  is_on = if method.layer is some(layer) { request.layers.has(layer) } else { true }
+  is_on = if method.layer is some(layer) { active.layers.has(layer) } else { true }
   @bodies.has(method) and method.selector == selector and order.has(method.class) and is_on
 }
 
