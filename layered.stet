@@ -14,9 +14,9 @@ import ./core/methods { Method }
 import ./core/selectors
 import ./core/values
 
-pub type Class = classes.Class
+pub type Class = classes.ClassHandle
 pub type Layer = layers.LayerHandle
-pub type Selector = selectors.Selector
+pub type Selector = selectors.SelectorHandle
 pub type Role = methods.Role
 pub type Expr<Action: Owned> = bodies.Expr<Action>
 pub type Value = values.Value
@@ -45,13 +45,22 @@ pub fn Runtime.new(max_depth: Size = 1_000_000, code_bytes: Size = 256 << 10) ->
 // Adds a class. Its parents are classes or mixins, most specific first.
 pub fn Runtime.add_class(edit self, name: Str, parents: [Class] = []) -> Class
     fails DefinitionError {
-  @definitions.add_class(name, parents, is_mixin: false)
+  @define_class(name, parents, is_mixin: false)
 }
 
 // Adds a mixin, which is inherited as a class is, but has no objects of its own.
 pub fn Runtime.add_mixin(edit self, name: Str, parents: [Class] = []) -> Class
     fails DefinitionError {
-  @definitions.add_class(name, parents, is_mixin: true)
+  @define_class(name, parents, is_mixin: true)
+}
+
+fn Runtime.define_class(edit self, name: Str, parents: [Class], is_mixin: Bool) -> Class
+    fails DefinitionError {
+  own = parents.map(
+    parent => @definitions.classes.own(parent) else fail DefinitionError.foreign(:class)
+  )
+  class = @definitions.add_class(name, own, is_mixin)
+  @definitions.classes.handle(class)
 }
 
 // Adds a layer, which is more specific than all of the layers that were added before it.
@@ -63,7 +72,8 @@ pub fn Runtime.add_layer(edit self, name: Str) -> Layer fails DefinitionError {
 // Adds a name for methods that take `arity` arguments, apart from their receiver.
 pub fn Runtime.add_selector(edit self, name: Str, arity: u32 = 0) -> Selector
     fails DefinitionError {
-  @definitions.add_selector(name, arity)
+  selector = @definitions.add_selector(name, arity)
+  @definitions.selectors.handle(selector)
 }
 
 // Adds a method to a class or a mixin. If it has a layer, only that layer's requests see it.
@@ -75,7 +85,13 @@ pub fn Runtime.add_method(
   take body: Expr<Action>,
   layer: Layer? = none,
 ) fails DefinitionError {
-  var method = Method { class, selector, role, layer: none }
+  var method = Method {
+    class: @definitions.classes.own(class) else fail :foreign(:class),
+    selector: @definitions.selectors.own(selector) else fail :foreign(:selector),
+    role,
+    layer: none,
+  }
+
   if layer is some(handle) {
     method.layer = @definitions.layers.own(handle) else fail :foreign(:layer)
   }
@@ -87,17 +103,22 @@ pub fn Runtime.add_method(
 }
 
 // Finds a class or a mixin.
-pub fn Runtime.find_class(self, name: Str) -> Class? { @definitions.classes.find(name) }
+pub fn Runtime.find_class(self, name: Str) -> Class? {
+  @definitions.classes.handle(try @definitions.classes.find(name))
+}
 
 pub fn Runtime.find_layer(self, name: Str) -> Layer? {
   @definitions.layers.handle(try @definitions.layers.find(name))
 }
 
-pub fn Runtime.find_selector(self, name: Str) -> Selector? { @definitions.selectors.find(name) }
+pub fn Runtime.find_selector(self, name: Str) -> Selector? {
+  @definitions.selectors.handle(try @definitions.selectors.find(name))
+}
 
 // Names the class and all of its ancestors, most specific first.
-pub fn Runtime.linearization(self, class: Class) -> List<Text> {
-  @definitions.classes.order(class).map(ancestor => copy @definitions.classes.name(ancestor))
+pub fn Runtime.linearization(self, class: Class) -> List<Text> fails Problem {
+  own = @definitions.classes.own(class) else fail :foreign(:class)
+  @definitions.classes.order(own).map(ancestor => copy @definitions.classes.name(ancestor))
 }
 
 // Calls the receiver's methods for a selector, under the request's layers. `host` carries out their
@@ -110,16 +131,16 @@ pub fn Runtime.send<Action: Owned + Copy, E>(
   arguments: [Value],
   host: fn(Action, [Value]) -> Value fails E,
 ) -> Value fails CallError | E {
-  active = @definitions.layers.active(request) else fail CallError { problem: :foreign(:layer) }
-  @machine.send(@definitions, edit @cache, active, receiver, selector, arguments, host)
+  @machine.send(@definitions, edit @cache, request, receiver, selector, arguments, host)
 }
 
 // Lists the methods that apply to a call: around, before, primary and then after methods, each in
 // the order that the call would reach them.
 pub fn Runtime.chain(self, request: Request, class: Class, selector: Selector) -> List<Step>
     fails Problem {
+  (own_class, own_selector) = @own(class, selector)
   active = @definitions.layers.active(request) else fail :foreign(:layer)
-  @definitions.chain(active, class, selector).map(method => @definitions.step(method))
+  @definitions.chain(active, own_class, own_selector).map(method => @definitions.step(method))
 }
 
 // Prints a call's plain bytecode, under the names of the methods that it came from. What usually
@@ -130,9 +151,18 @@ pub fn Runtime.bytecode<Action: Owned + Copy + Shown>(
   class: Class,
   selector: Selector,
 ) -> Text fails Problem {
-  active = @definitions.layers.active(request) else fail :foreign(:layer)
-  id = @cache.resolve(@definitions, @cache.layer_set(active), class, selector)
+  (own_class, own_selector) = @own(class, selector)
+  set = @cache.layer_set(@definitions.layers, request) else fail :foreign(:layer)
+  id = @cache.resolve(@definitions, set, own_class, own_selector)
   listing.text(@cache.chains.link_plainly(@definitions, id), @definitions)
+}
+
+fn Runtime.own(self, class: Class, selector: Selector) -> (classes.Class, selectors.Selector)
+    fails Problem {
+  (
+    @definitions.classes.own(class) else fail :foreign(:class),
+    @definitions.selectors.own(selector) else fail :foreign(:selector),
+  )
 }
 
 pub fn Runtime.cache_size(self) -> CacheSize { @cache.size() }

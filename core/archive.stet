@@ -62,7 +62,7 @@ fn Archive.put(edit self, take expr: Expr<Action>) {
     :constant(:int(number)) => @put_number(:int_constant, number)
     :constant(:text(text)) => @put_text(:text, text.value)
     :constant(:object(object)) => {
-      @put_number(:object, object.class.number)
+      @put_number(:object, Int.wrap(classes.to_word(object.class)))
       leb128.put_signed(edit @bytes, object.id)
     }
     :int(number) => @put_number(:int, number)
@@ -97,7 +97,7 @@ fn Archive.put(edit self, take expr: Expr<Action>) {
     :has_next => @put_code(:has_next)
     :send(target, selector, arguments) => {
       @put_list(:send, arguments)
-      leb128.put_signed(edit @bytes, selector.number)
+      leb128.put_signed(edit @bytes, Int.wrap(selectors.to_word(selector)))
       @put(target)
     }
     :host(action, arguments) => {
@@ -150,7 +150,7 @@ fn Reader.tree(edit self) -> Tree {
     :nil => :constant(:nil)
     :bool => :constant(:bool(@number() != 0))
     :int_constant => :constant(:int(@number()))
-    :object => :constant(:object(Object { class: classes.numbered(@number()), id: @number() }))
+    :object => :constant(:object(Object { class: classes.from_word(@word()), id: @number() }))
     :int => :int(@number())
     :text => :text(@text())
     :receiver => :receiver
@@ -172,7 +172,7 @@ fn Reader.tree(edit self) -> Tree {
     :next_with => :next_with(@list())
     :has_next => :has_next
     :send => {
-      (arguments, selector) = (@list(), selectors.numbered(@number()))
+      (arguments, selector) = (@list(), selectors.from_word(@word()))
       :send(@tree(), selector, arguments)
     }
     :host => {
@@ -186,6 +186,8 @@ fn Reader.tree(edit self) -> Tree {
 fn Reader.number(edit self) -> Int {
   leb128.read_signed(@bytes, edit @at) else panic("a number was stored here")
 }
+
+fn Reader.word(edit self) -> u64 { u64.wrap(@number()) }
 
 fn Reader.text(edit self) -> Text {
   size = @number()

@@ -4,8 +4,13 @@ fn round_trip(tree: Tree) -> Tree {
   archive.tree(archive.add(tree))
 }
 
-test "every kind of expression comes back as it went in" (number: Int, text: Text, small: u32) {
-  object = Object { class: classes.numbered(small), id: number }
+test "every kind of expression comes back as it went in" (
+  number: Int,
+  text: Text,
+  small: u32,
+  word: u64,
+) {
+  object = Object { class: classes.from_word(word), id: number }
   constants: List<Tree> = [Value.nil, :bool(true), :bool(false), :int(number), :object(object)].map(
     value => Tree.constant(value)
   )
@@ -15,7 +20,7 @@ test "every kind of expression comes back as it went in" (number: Int, text: Tex
     :let(text, :receiver, :set(text, :get(text))),
     :when(:less(a, b), :equal(a, b), :repeat(:has_next, :next)),
     :add(:subtract(a, b), :multiply(:divide(a, b), :argument(small))),
-    :send(a, selectors.numbered(small), [b, :next_with([a, b])]),
+    :send(a, selectors.from_word(word), [b, :next_with([a, b])]),
     :raise(:host(0, [a, :block([])])),
   ])
 

@@ -1,7 +1,8 @@
 // The expressions that methods are written in, and the checks that a body passes before it's kept.
 
+import ./classes { Classes }
 import ./errors { DefinitionError }
-import ./selectors { Selector, Selectors }
+import ./selectors { SelectorHandle, Selectors }
 import ./values { Value }
 
 // Operands are evaluated from left to right. An Action is the host's own type for the things that
@@ -39,7 +40,7 @@ pub type Expr<Action: Owned> =
   | next_with(List<Expr<Action>>)
   | has_next
   // Makes a new call, on any object, under the same request's layers.
-  | send(Expr<Action>, Selector, List<Expr<Action>>)
+  | send(Expr<Action>, SelectorHandle, List<Expr<Action>>)
   | host(Action, List<Expr<Action>>)
   // Ends the host's whole call with an error that holds this value.
   | raise(Expr<Action>)
@@ -53,14 +54,16 @@ pub fn check<Action: Owned>(
   expr: Expr<Action>,
   arity: u32,
   may_call_next: Bool,
+  classes: Classes,
   selectors: Selectors,
 ) -> Int fails DefinitionError {
-  var checker = Checker { selectors, arity, may_call_next }
+  var checker = Checker { classes, selectors, arity, may_call_next }
   checker.check(expr) catch TooDeep(_) { fail DefinitionError.nested_too_deeply(max_nesting) }
   checker.next_sites
 }
 
 type Checker {
+  classes: read Classes,
   selectors: read Selectors,
   arity: u32,
   may_call_next: Bool,
@@ -72,6 +75,9 @@ fn Checker.check<Action: Owned>(edit self, expr: Expr<Action>) {
   max_depth max_nesting
 
   match expr {
+    :constant(:object(object)) => if @classes.own(object.class) is none {
+      fail DefinitionError.foreign(:class)
+    }
     :constant(_) | :int(_) | :text(_) | :receiver => {}
     :argument(number) => if number >= @arity { fail DefinitionError.no_such_argument(number) }
     :let(name, value, scope) => {
@@ -108,7 +114,8 @@ fn Checker.check<Action: Owned>(edit self, expr: Expr<Action>) {
       for argument in arguments { @check(argument) }
     }
     :has_next => if not @may_call_next { fail DefinitionError.next_not_allowed }
-    :send(target, selector, arguments) => {
+    :send(target, handle, arguments) => {
+      selector = @selectors.own(handle) else fail DefinitionError.foreign(:selector)
       check_count(arguments.size, @selectors.arity(selector))
       @check(target)
       for argument in arguments { @check(argument) }

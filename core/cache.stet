@@ -8,7 +8,7 @@ import ./classes { Class }
 import ./definitions { Definitions }
 import ./errors { Problem }
 import ./index { Search }
-import ./layers { Layer, ActiveLayers }
+import ./layers { ActiveLayers, LayerHandle, Layers, Request }
 import ./selectors { Selector }
 import ./tables { Id, IdMap, IdSet }
 
@@ -25,6 +25,7 @@ const page_size = 64
 const optional_layers = 4
 
 type LayerSet {
+  active: ActiveLayers,
   // For each choice of the optional layers, as a bit mask, the set that has just those of them.
   subsets: [LayerSetId?; 1 << optional_layers] = [none; 1 << optional_layers],
   chains: IdMap = IdMap.new(),
@@ -40,7 +41,7 @@ type Recent { call: Call, chain: ChainId }
 pub type Cache {
   // The latest calls, each in a place that its hash picks. A small product needs nothing else.
   recent: [Recent?; recent_count] = [none; recent_count],
-  layer_sets: Map<ActiveLayers, LayerSet> = Map(),
+  layer_sets: Map<Request, LayerSet> = Map(),
   last_layer_set: LayerSetId = 0,
   // For each selector and page of classes, the first of its CallIds, or 0 if it has none yet.
   pages: List<List<u32>> = [],
@@ -70,17 +71,20 @@ pub fn Cache.size(self) -> CacheSize {
   CacheSize { calls: @call_count + Int(is_new), chains: @chains.count }
 }
 
-// A request usually makes several calls in a row, so the last set is tried first.
-pub inline fn Cache.layer_set(edit self, active: ActiveLayers) -> LayerSetId {
-  if @is_empty() or @layer_sets.key_at(@last_layer_set) != active {
-    @last_layer_set = @find_or_add(active)
+// A request usually makes several calls in a row, so the last set is tried first. It's none if one
+// of the layers is another runtime's, which only has to be checked when a set is new.
+pub inline fn Cache.layer_set(edit self, known: Layers, request: Request) -> LayerSetId? {
+  if @is_empty() or @layer_sets.key_at(@last_layer_set) != request {
+    @last_layer_set = try @find_or_add(known, request)
   }
 
   @last_layer_set
 }
 
-fn Cache.find_or_add(edit self, active: ActiveLayers) -> LayerSetId {
-  LayerSetId(@layer_sets.position(active) else @layer_sets.position_or_insert(active, LayerSet {}))
+fn Cache.find_or_add(edit self, known: Layers, request: Request) -> LayerSetId? {
+  if @layer_sets.position(request) is some(position) { return LayerSetId(position) }
+  active = try known.active(request)
+  LayerSetId(@layer_sets.position_or_insert(request, LayerSet { active }))
 }
 
 pub inline fn Cache.resolve<Action: Owned>(
@@ -106,12 +110,13 @@ fn Cache.look_up<Action: Owned>(
   selector: Selector,
 ) -> ChainId fails Problem {
   var choice = 0
-  for i, layer in @layer_sets.key_at(layers).layers.first_items(optional_layers) {
+  for i, layer in @layer_sets.value_at(layers).active.layers.first_items(optional_layers) {
     choice |= Int(definitions.index.may_affect(layer, class, selector)) << i
   }
 
   call = @call_id(class, selector)
-  subset = @layer_sets.value_at(layers).subsets[choice] else @add_subset(layers, choice)
+  subset = @layer_sets.value_at(layers).subsets[choice]
+    else @add_subset(definitions.layers, layers, choice)
   chain = @layer_sets.value_at(subset).chains.get(call)
     else @add_chain(definitions, subset, class, selector)
   @count(layers, call)
@@ -133,13 +138,13 @@ fn Cache.add_page(edit self, selector: Selector, page: u32) -> u32 {
   @page_count * page_size
 }
 
-fn Cache.add_subset(edit self, layers: LayerSetId, choice: Int) -> LayerSetId {
-  var chosen = List<Layer>()
-  for i, layer in @layer_sets.key_at(layers).layers {
-    if i >= optional_layers or (choice >> i) & 1 == 1 { chosen.push(layer) }
+fn Cache.add_subset(edit self, known: Layers, layers: LayerSetId, choice: Int) -> LayerSetId {
+  var chosen = List<LayerHandle>()
+  for i, layer in @layer_sets.value_at(layers).active.layers {
+    if i >= optional_layers or (choice >> i) & 1 == 1 { chosen.push(known.handle(layer)) }
   }
 
-  subset = @find_or_add(ActiveLayers(chosen))
+  subset = @find_or_add(known, Request(chosen)) else panic("these are its own layers")
   @layer_sets.value_at(layers).subsets[choice] = subset
   subset
 }
@@ -151,7 +156,7 @@ fn Cache.add_chain<Action: Owned>(
   class: Class,
   selector: Selector,
 ) -> ChainId fails Problem {
-  definitions.find_callable(edit @search, @layer_sets.key_at(layers), class, selector)
+  definitions.find_callable(edit @search, @layer_sets.value_at(layers).active, class, selector)
   chain = @chains.find_or_add(definitions, @search.methods)
   call = @call_id(class, selector)
   @layer_sets.value_at(layers).chains.add(call, chain)

@@ -2,16 +2,26 @@
 
 import ./c3 { has_no_repeats, keeps }
 import ./errors { DefinitionError }
+import ./stamps { Stamp }
 
-// Refers to a class or a mixin of the runtime that returned it, or of a later copy of that runtime.
+// One of this runtime's classes or mixins.
 pub type Class { pub readonly number: u32 }
 
 Class is Equal
 
-// Turns a class's number back into the class.
-pub inline fn numbered(number: Int) -> Class { Class { number: u32(number) } }
+// Refers to a class or a mixin of the runtime that returned it, or of a later copy of that runtime.
+pub type ClassHandle { pub readonly number: u32, stamp: Stamp }
 
-type Entry { is_mixin: Bool, order: List<Class> }
+ClassHandle is Equal
+
+// A handle as one word, for a register or the archive.
+pub inline fn to_word(handle: ClassHandle) -> u64 { (u64(handle.number) << 32) | handle.stamp }
+
+pub inline fn from_word(word: u64) -> ClassHandle {
+  ClassHandle { number: u32(word >> 32), stamp: u32.wrap(word) }
+}
+
+type Entry { stamp: Stamp, is_mixin: Bool, order: List<Class> }
 
 // A class's number is its position in the map.
 pub type Classes { entries: Map<Text, Entry> = Map() }
@@ -58,7 +68,7 @@ pub fn Classes.add(edit self, name: Str, parents: [Class], is_mixin: Bool) -> Cl
   }
 
   class = Class { number: u32(@entries.size) }
-  @entries[name] = Entry { is_mixin, order: [class].list() + ancestors }
+  @entries[name] = Entry { stamp: stamps.of(name), is_mixin, order: [class].list() + ancestors }
   class
 }
 
@@ -85,6 +95,17 @@ pub fn Classes.find(self, name: Str) -> Class? {
 }
 
 pub fn Classes.name(self, class: Class) -> Str { @entries.key_at(class.number) }
+
+pub fn Classes.handle(self, class: Class) -> ClassHandle {
+  ClassHandle { number: class.number, stamp: @entries.value_at(class.number).stamp }
+}
+
+// It's none if the handle is another runtime's.
+pub inline fn Classes.own(self, handle: ClassHandle) -> Class? {
+  ClassHandle { number, stamp } = handle
+  if number >= @entries.size or @entries.value_at(number).stamp != stamp { return none }
+  Class { number }
+}
 
 pub fn Classes.is_mixin(self, class: Class) -> Bool { @entries.value_at(class.number).is_mixin }
 

@@ -5,7 +5,7 @@ import ./bodies { Expr }
 import ./classes { Class, Classes }
 import ./errors { DefinitionError, Problem }
 import ./index { MethodIndex, Search }
-import ./layers { Layers, ActiveLayers }
+import ./layers { ActiveLayers, Layers }
 import ./methods { Method, MethodId, Methods, Role, is_in_order }
 import ./selectors { Selector, Selectors }
 
@@ -54,7 +54,7 @@ pub fn Definitions.add_method(edit self, method: Method, take expr: Expr<Action>
   if @methods.has(method) { fail :method_exists("{@step(method)}") }
   arity = @selectors.arity(method.selector)
   may_call_next = method.role is :around | :primary
-  next_sites = bodies.check(expr, arity, may_call_next, @selectors)
+  next_sites = bodies.check(expr, arity, may_call_next, @classes, @selectors)
   @methods.add(method, Body { start: @archive.add(expr), next_sites })
   @index.add_method(method, MethodId(@methods.count() - 1))
 }

@@ -35,11 +35,9 @@ pub fn Layers.handle(self, layer: Layer) -> LayerHandle {
 
 // It's none if the handle is another runtime's.
 pub inline fn Layers.own(self, handle: LayerHandle) -> Layer? {
-  if handle.number >= @stamps.size or @stamps.value_at(handle.number) != handle.stamp {
-    return none
-  }
-
-  Layer { number: handle.number }
+  LayerHandle { number, stamp } = handle
+  if number >= @stamps.size or @stamps.value_at(number) != stamp { return none }
+  Layer { number }
 }
 
 // The layers that are on for one request, most specific first. A runtime has no current layers of
@@ -60,10 +58,7 @@ pub fn ActiveLayers.new(layers: [Layer]) -> ActiveLayers {
 }
 
 // The layers that the host switches on for one request, most specific first.
-pub type Request { pub readonly layers: List<LayerHandle>, active: ActiveLayers }
-  claim every layer: Layer {
-    @active.layers.has(layer) == any handle in @layers { handle.number == layer.number }
-  }
+pub type Request { pub readonly layers: List<LayerHandle> }
 
 Request is Equal
 
@@ -73,11 +68,19 @@ pub fn Request.new(layers: [LayerHandle] = []) -> Request {
 
   var handles = layers.sorted_by(handle => (-Int(handle.number), handle.stamp))
   handles.dedup()
-  active = ActiveLayers(handles.map(handle => Layer { number: handle.number }))
-  Request { layers: handles, active }
+  Request { layers: handles }
 }
 
 // It's none if one of the request's layers is another runtime's.
-pub inline fn Layers.active(self, request: Request) -> read ActiveLayers? {
-  if request.layers.all(handle => @own(handle) is not none) { request.active } else { none }
+pub fn Layers.active(self, request: Request) -> ActiveLayers? {
+  claim if result is some(active) { active.are_those_of(request) }
+
+  if request.layers.any(handle => @own(handle) is none) { return none }
+  ActiveLayers(request.layers.map(handle => Layer { number: handle.number }))
+}
+
+pub spec fn ActiveLayers.are_those_of(self, request: Request) -> Bool {
+  every layer: Layer {
+    @layers.has(layer) == any handle in request.layers { handle.number == layer.number }
+  }
 }

@@ -8,6 +8,7 @@ import ./archive { Tree }
 import ./bytecode { Address, Chain, HostCall, Label, Op, Operator, Register }
 import ./definitions { Definitions }
 import ./methods { Method, Role }
+import ./selectors
 import ./values { Value }
 
 // What a method and the next one agree on.
@@ -150,7 +151,7 @@ fn Linker.compile(edit self, expr: Tree, target: Register?) {
     :send(object, selector, arguments) => {
       first = @temporary(object)
       _ = @row(arguments)
-      @emit(:send(into, first, selector))
+      @emit(:send(into, first, selectors.numbered(selector.number)))
     }
     :host(action, arguments) => {
       first = @row(arguments)

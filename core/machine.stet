@@ -9,12 +9,12 @@ import ./definitions { Definitions, Step }
 import ./divisors { Divisors }
 import ./encoding { Encoded, instruction_bytes }
 import ./errors { Problem }
-import ./layers { ActiveLayers }
+import ./layers { Request }
 import ./operators { apply }
 import ./packed
 import ./packer { Pool }
 import ./registers { Registers, Slot }
-import ./selectors { Selector }
+import ./selectors { Selector, SelectorHandle }
 import ./values { Object, Value }
 
 // Why a call failed, and in which method. There's none if the call was refused before it began.
@@ -47,19 +47,22 @@ pub fn Machine.send<Action: Owned + Copy, E>(
   edit self,
   definitions: Definitions<Action>,
   edit cache: Cache,
-  active: ActiveLayers,
+  request: Request,
   receiver: Object,
-  selector: Selector,
+  handle: SelectorHandle,
   arguments: [Value],
   host: fn(Action, [Value]) -> Value fails E,
 ) -> Value fails CallError | E {
+  class = definitions.classes.own(receiver.class) else fail CallError { problem: :foreign(:class) }
+  selector = definitions.selectors.own(handle) else fail CallError { problem: :foreign(:selector) }
   arity = definitions.selectors.arity(selector)
   if arguments.size != arity {
     fail CallError { problem: :wrong_argument_count(arity, arguments.size) }
   }
 
-  layers = cache.layer_set(active)
-  first = cache.resolve(definitions, layers, receiver.class, selector) catch problem {
+  layers = cache.layer_set(definitions.layers, request)
+    else fail CallError { problem: :foreign(:layer) }
+  first = cache.resolve(definitions, layers, class, selector) catch problem {
     fail CallError { problem }
   }
 
@@ -83,9 +86,11 @@ pub fn Machine.send<Action: Owned + Copy, E>(
 
       match exit {
         :send(into, frame, sent, resume) => {
-          class = @registers.class(base + frame + packed.receiver_register)
+          // The object may be an argument or one of the host's answers, which nothing has checked.
+          unchecked = @registers.class(base + frame + packed.receiver_register)
+          target = definitions.classes.own(unchecked) else fail Problem.foreign(:class)
           if @callers.size >= @max_depth { fail Problem.too_deep(@max_depth) }
-          callee = cache.resolve(definitions, layers, class, sent)
+          callee = cache.resolve(definitions, layers, target, sent)
           @callers.push(Caller { chain, resume, base, into })
           base += frame
           chain = @enter(definitions, edit cache, callee, base)

@@ -12,10 +12,10 @@ const nil_tag = 1
 const bool_tag = 2
 const text_tag = 3
 
-// An object's tag is this plus its class's number, and its word is its id.
+// An object's tag is this plus its class's handle, and its word is its id.
 const object_tag = 4
 
-pub type Slot { tag: Int, pub readonly word: Int }
+pub type Slot { tag: u64, pub readonly word: Int }
 
 // A text has to be stored as well.
 pub inline fn Slot.of(value: Value) -> Slot {
@@ -23,7 +23,7 @@ pub inline fn Slot.of(value: Value) -> Slot {
     :int(number) => Slot.of_int(number)
     :nil => Slot { tag: nil_tag, word: 0 }
     :bool(truth) => Slot { tag: bool_tag, word: Int(truth) }
-    :object(object) => Slot { tag: object_tag + object.class.number, word: object.id }
+    :object(object) => Slot { tag: object_tag + classes.to_word(object.class), word: object.id }
     :text(_) => Slot { tag: text_tag, word: 0 }
   }
 }
@@ -33,7 +33,7 @@ pub inline fn Slot.of_int(number: Int) -> Slot { Slot { tag: int_tag, word: numb
 pub inline fn Slot.are_ints(a: Slot, b: Slot) -> Bool { a.tag | b.tag == int_tag }
 
 pub inline fn Slot.object(self) -> Object {
-  Object { class: classes.numbered(@tag - object_tag), id: @word }
+  Object { class: classes.from_word(@tag - object_tag), id: @word }
 }
 
 // The lists are the same size. An item of `texts` means something only if its slot says so.
@@ -67,9 +67,9 @@ pub inline fn Registers.bool(self, at: Int) -> Bool fails Problem {
   if @slots[at].tag == bool_tag { @slots[at].word != 0 } else { fail :not_a_bool(@get(at)) }
 }
 
-pub inline fn Registers.class(self, at: Int) -> classes.Class fails Problem {
+pub inline fn Registers.class(self, at: Int) -> classes.ClassHandle fails Problem {
   if @slots[at].tag < object_tag { fail :not_an_object(@get(at)) }
-  classes.numbered(@slots[at].tag - object_tag)
+  classes.from_word(@slots[at].tag - object_tag)
 }
 
 pub inline fn Registers.are_equal(self, a: Int, b: Int) -> Bool {
@@ -106,7 +106,7 @@ pub inline fn Registers.set_bool(edit self, at: Int, truth: Bool) {
 }
 
 pub inline fn Registers.set_object(edit self, at: Int, object: Object) {
-  @store(at, object_tag + object.class.number, object.id)
+  @store(at, object_tag + classes.to_word(object.class), object.id)
 }
 
 pub inline fn Registers.move(edit self, into: Int, from: Int) {
@@ -115,7 +115,7 @@ pub inline fn Registers.move(edit self, into: Int, from: Int) {
   if tag == text_tag { @texts[into] = @texts[from] }
 }
 
-inline fn Registers.store(edit self, at: Int, tag: Int, word: Int) {
+inline fn Registers.store(edit self, at: Int, tag: u64, word: Int) {
   edit slot = @slots[at]
   slot.tag = tag
   slot.word = word

@@ -1,32 +1,59 @@
 // Selectors, which are the names that methods are called by.
 
 import ./errors { DefinitionError }
+import ./stamps { Stamp }
 
-// Refers to a selector of the runtime that returned it, or of a later copy of that runtime.
+// One of this runtime's selectors.
 pub type Selector { pub readonly number: u32 }
 
 Selector is Equal
 
-// Turns a selector's number back into the selector.
+// Turns a selector's number back into the selector. It's for the selectors of a body, whose handles
+// were checked when it was added.
 pub inline fn numbered(number: Int) -> Selector { Selector { number: u32(number) } }
 
+// Refers to a selector of the runtime that returned it, or of a later copy of that runtime.
+pub type SelectorHandle { pub readonly number: u32, stamp: Stamp }
+
+SelectorHandle is Equal
+
+// A handle as one word, for the archive.
+pub fn to_word(handle: SelectorHandle) -> u64 { (u64(handle.number) << 32) | handle.stamp }
+
+pub fn from_word(word: u64) -> SelectorHandle {
+  SelectorHandle { number: u32(word >> 32), stamp: u32.wrap(word) }
+}
+
+type Entry { stamp: Stamp, arity: u32 }
+
 // A selector's number is its position in the map.
-pub type Selectors { arities: Map<Text, u32> = Map() }
+pub type Selectors { entries: Map<Text, Entry> = Map() }
 
 pub fn Selectors.new() -> Selectors { Selectors {} }
 
 pub fn Selectors.add(edit self, name: Str, arity: u32) -> Selector fails DefinitionError {
-  if @arities.has(name) { fail :name_taken(name) }
-  selector = Selector { number: u32(@arities.size) }
-  @arities[name] = arity
+  if @entries.has(name) { fail :name_taken(name) }
+  selector = Selector { number: u32(@entries.size) }
+  @entries[name] = Entry { stamp: stamps.of(name), arity }
   selector
 }
 
 pub fn Selectors.find(self, name: Str) -> Selector? {
-  Selector { number: u32(try @arities.position(name)) }
+  Selector { number: u32(try @entries.position(name)) }
 }
 
-pub fn Selectors.name(self, selector: Selector) -> Str { @arities.key_at(selector.number) }
+pub fn Selectors.name(self, selector: Selector) -> Str { @entries.key_at(selector.number) }
+
+pub fn Selectors.handle(self, selector: Selector) -> SelectorHandle {
+  SelectorHandle { number: selector.number, stamp: @entries.value_at(selector.number).stamp }
+}
+
+// It's none if the handle is another runtime's.
+pub inline fn Selectors.own(self, handle: SelectorHandle) -> Selector? {
+  SelectorHandle { number, stamp } = handle
+  if number >= @entries.size or @entries.value_at(number).stamp != stamp { return none }
+  Selector { number }
+}
 
 // How many arguments a call has, apart from its receiver.
-pub fn Selectors.arity(self, selector: Selector) -> u32 { @arities.value_at(selector.number) }
+pub fn Selectors.arity(self, selector: Selector) -> u32 { @entries.value_at(selector.number).arity }

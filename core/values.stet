@@ -1,9 +1,9 @@
 // The values that methods work on.
 
-import ./classes { Class }
+import ./classes { ClassHandle }
 
 // An object's state belongs to the host, which finds it by the id.
-pub data Object { class: Class, id: Int }
+pub data Object { class: ClassHandle, id: Int }
 
 // Text is shared, so that passing it along a chain doesn't copy it.
 pub type Value = nil | bool(Bool) | int(Int) | text(Frozen<Text>) | object(Object)

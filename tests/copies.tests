@@ -1,6 +1,6 @@
 // Copies of a runtime number what's added to them alike, and mustn't take each other's additions.
 
-import layered { CallError, Class, Object, Request, Runtime, Selector, Value }
+import layered { CallError, Class, Expr, Object, Request, Runtime, Selector, Value }
 
 data Product { runtime: Runtime<Text>, order: Class, price: Selector }
 
@@ -45,6 +45,70 @@ test "copies share the layers that they had, and those that they add alike" {
   globex = ours.add_client("globex", 90)
   expect theirs.add_client("globex", 90) == globex
   expect theirs.quote(Request([acme])) == :int(80) and theirs.quote(Request([globex])) == :int(90)
+}
+
+test "another copy's class is refused wherever a class is taken" {
+  var ours = Product.new(), theirs = copy ours
+  _ = ours.runtime.add_class("Refund", [ours.order])
+  added = ["Quote", "Credit"].map(name => theirs.runtime.add_class(name, [theirs.order]))
+  (foreign, price) = (added[each(0, 1)], ours.price)
+
+  edit runtime = ours.runtime
+  expect runtime.add_class("Child", [foreign]) fails :foreign(:class)
+  expect runtime.add_mixin("Child", [foreign]) fails :foreign(:class)
+  expect runtime.find_class("Child") is none
+  expect runtime.add_method(foreign, price, :primary, :int(0)) fails :foreign(:class)
+  expect runtime.linearization(foreign) fails :foreign(:class)
+  expect runtime.chain(Request(), foreign, price) fails :foreign(:class)
+  expect runtime.bytecode(Request(), foreign, price) fails :foreign(:class)
+
+  object = Object { class: foreign, id: 1 }
+  expect runtime.send(Request(), object, price, [], (_, _) => :nil) fails CallError {
+    problem: :foreign(:class),
+    method: none,
+  }
+
+  body = Expr<Text>.constant(:object(object))
+  expect runtime.add_method(ours.order, price, :after, body) fails :foreign(:class)
+}
+
+test "a method can pass on another copy's object, but can't send to it" {
+  var ours = Product.new(), theirs = copy ours
+  refund = Value.object(Object { class: ours.runtime.add_class("Refund", [ours.order]), id: 2 })
+  quote = Value.object(Object { class: theirs.runtime.add_class("Quote", [theirs.order]), id: 2 })
+
+  edit runtime = ours.runtime
+  (echo, ask) = (runtime.add_selector("echo", 1), runtime.add_selector("ask", 1))
+  source: Expr<Text> = each(:argument(0), :host("related", [:receiver]), :host("any", []))
+  runtime.add_method(ours.order, echo, :primary, source)
+  runtime.add_method(ours.order, ask, :primary, :send(source, ours.price, []))
+
+  order = Object { class: ours.order, id: 1 }
+  expect runtime.send(Request(), order, echo, [quote], (_, _) => quote) == quote
+  expect runtime.send(Request(), order, ask, [refund], (_, _) => refund) == :int(100)
+  expect runtime.send(Request(), order, ask, [quote], (_, _) => quote) fails CallError {
+    problem: :foreign(:class),
+    method: some(_),
+  }
+}
+
+test "another copy's selector is refused wherever a selector is taken" {
+  var ours = Product.new(), theirs = copy ours
+  ours.runtime.add_method(ours.order, ours.runtime.add_selector("cancel"), :primary, :int(0))
+  added = ["weight", "label"].map(name => theirs.runtime.add_selector(name))
+  (foreign, order) = (added[each(0, 1)], Object { class: ours.order, id: 1 })
+
+  edit runtime = ours.runtime
+  expect runtime.add_method(order.class, foreign, :after, :int(0)) fails :foreign(:selector)
+  expect runtime.chain(Request(), order.class, foreign) fails :foreign(:selector)
+  expect runtime.bytecode(Request(), order.class, foreign) fails :foreign(:selector)
+  expect runtime.send(Request(), order, foreign, [], (_, _) => :nil) fails CallError {
+    problem: :foreign(:selector),
+    method: none,
+  }
+
+  body = Expr<Text>.send(:receiver, foreign, [])
+  expect runtime.add_method(order.class, ours.price, :after, body) fails :foreign(:selector)
 }
 
 expect "{layered.Problem.foreign(:layer)}" == "the layer belongs to another runtime"
