@@ -5,30 +5,14 @@ import ./classes { Class }
 import ./layers { Layer }
 import ./methods { Method, MethodId, Role }
 import ./selectors { Selector }
-
-// A set of classes that may seem to have others too, since distant classes share a bit.
-type Sketch<words> { bits: [u64; words] = [0; words] }
-
-inline fn Sketch.add(edit self, class: Class) {
-  @bits[class.number / 64 % words] |= u64(1) << (class.number % 64)
-}
-
-inline fn Sketch.may_have(self, class: Class) -> Bool {
-  (@bits[class.number / 64 % words] >> (class.number % 64)) & 1 == 1
-}
-
-inline fn Sketch.may_overlap(self, other: Sketch<words>) -> Bool {
-  var common: u64 = 0
-  for i in 0..words { common |= @bits[i] & other.bits[i] }
-  common != 0
-}
+import ./sketches { Sketch }
 
 // Layers that are this far apart share a sketch, which keeps a selector's list of them short.
 const layer_spread = 1024
 
 // The classes that have methods for one selector.
 type Owners {
-  base: Sketch<32> = Sketch {},
+  base: Sketch<32> = Sketch.new(),
   // For each layer, a position in `MethodIndex.layer_owners`.
   layers: List<u32> = [],
 }
@@ -45,14 +29,14 @@ pub type MethodIndex {
   ancestors: List<Sketch<4>> = [],
   owners: List<Owners> = [],
   // The first stays empty.
-  layer_owners: List<Sketch<4>> = [Sketch {}],
+  layer_owners: List<Sketch<4>> = [Sketch.new()],
 }
 
 pub fn MethodIndex.new() -> MethodIndex { MethodIndex {} }
 
 // Classes and selectors have to be added in the order of their numbers.
 pub fn MethodIndex.add_class(edit self, order: [Class]) {
-  var ancestors = Sketch<4> {}
+  var ancestors = Sketch<4>.new()
   for class in order { ancestors.add(class) }
   @ancestors.push(ancestors)
 }
@@ -70,7 +54,7 @@ pub fn MethodIndex.add_method(edit self, method: Method, id: MethodId) {
   owners.layers.grow_to(at + 1, 0)
   if owners.layers[at] == 0 {
     owners.layers[at] = u32(@layer_owners.size)
-    @layer_owners.push(Sketch {})
+    @layer_owners.push(Sketch.new())
   }
 
   @layer_owners[owners.layers[at]].add(class)
@@ -114,10 +98,8 @@ pub fn Search.run(
   layers: [Layer],
 ) {
   base = index.owners[selector.number].base
-  var layered = Sketch<4> {}
-  for layer in layers {
-    for i, bits in index.owners_in(layer, selector).bits { layered.bits[i] |= bits }
-  }
+  var layered = Sketch<4>.new()
+  for layer in layers { layered.add_all(index.owners_in(layer, selector)) }
 
   @candidates.grow_to(order.size, order[0])
   var count = 0
