@@ -36,7 +36,7 @@ pub type Runtime<Action: Owned> { definitions: Definitions<Action>, cache: Cache
 // packed chains may take. Less only makes calls slower, since more chains have to be joined again.
 pub fn Runtime.new(max_depth: Size = 1_000_000, code_bytes: Size = 256 << 10) -> Runtime<Action> {
   Runtime {
-    definitions: Definitions {},
+    definitions: Definitions.new(),
     cache: Cache.new(code_bytes),
     machine: Machine.new(max_depth),
   }
@@ -65,7 +65,7 @@ fn Runtime.define_class(edit self, name: Str, parents: [Class], is_mixin: Bool) 
 
 // Adds a layer, which is more specific than all of the layers that were added before it.
 pub fn Runtime.add_layer(edit self, name: Str) -> Layer fails DefinitionError {
-  layer = @definitions.layers.add(name)
+  layer = @definitions.add_layer(name)
   @definitions.layers.handle(layer)
 }
 

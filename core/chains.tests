@@ -4,7 +4,7 @@ const method_count = 20
 
 // Each method is a primary method of a class of its own.
 fn product() -> Definitions<Text> {
-  var definitions = Definitions<Text> {}
+  var definitions = Definitions<Text>.new()
   selector = definitions.add_selector("price", 0)
   for number in 0..method_count {
     class = definitions.add_class("C{number}", [], is_mixin: false)

@@ -111,3 +111,8 @@ pub fn Classes.is_mixin(self, class: Class) -> Bool { @entries.value_at(class.nu
 
 // The class and all of its ancestors, most specific first.
 pub fn Classes.order(self, class: Class) -> [Class] { @entries.value_at(class.number).order }
+
+// They're listed by class number.
+pub spec fn Classes.orders(self) -> [List<Class>] {
+  @entries.entry_list().map(entry => entry.value.order)
+}

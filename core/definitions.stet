@@ -5,21 +5,25 @@ import ./bodies { Expr }
 import ./classes { Class, Classes }
 import ./errors { DefinitionError, Problem }
 import ./index { MethodIndex, Search }
-import ./layers { ActiveLayers, Layers }
+import ./layers { ActiveLayers, Layer, Layers }
 import ./methods { Method, MethodId, Methods, Role, is_in_order }
 import ./selectors { Selector, Selectors }
 
 // Where a body is in the archive, and in how many places it calls the next method.
 pub data Body { start: Size, next_sites: Int }
 
-pub data Definitions<Action: Owned> {
-  classes: Classes = Classes.new(),
-  layers: Layers = Layers.new(),
-  selectors: Selectors = Selectors.new(),
-  methods: Methods<Body> = Methods.new(),
-  archive: Archive<Action> = Archive.new(),
-  index: MethodIndex = MethodIndex.new(),
+pub type Definitions<Action: Owned> {
+  pub readonly classes: Classes = Classes.new(),
+  pub readonly layers: Layers = Layers.new(),
+  pub readonly selectors: Selectors = Selectors.new(),
+  pub readonly methods: Methods<Body> = Methods.new(),
+  pub readonly archive: Archive<Action> = Archive.new(),
+  pub readonly index: MethodIndex = MethodIndex.new(),
 }
+  // The index is never out of date.
+  claim @index.methods == @methods.all() and @index.orders == @classes.orders()
+
+pub fn Definitions.new() -> Definitions<Action> { Definitions {} }
 
 // A method of a chain, by name. It prints as "before Audited.total in acme".
 pub data Step { role: Role, class: Text, selector: Text, layer: Text? }
@@ -38,6 +42,10 @@ pub fn Definitions.add_class(edit self, name: Str, parents: [Class], is_mixin: B
   class = @classes.add(name, parents, is_mixin)
   @index.add_class(@classes.order(class))
   class
+}
+
+pub fn Definitions.add_layer(edit self, name: Str) -> Layer fails DefinitionError {
+  @layers.add(name)
 }
 
 pub fn Definitions.add_selector(edit self, name: Str, arity: u32) -> Selector

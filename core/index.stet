@@ -1,9 +1,11 @@
 // Finds a call's methods quickly. `Methods.chain` is the plain way to do that, and is what the host
 // is shown, so the two have to agree.
 
+part proofs/index
+
 import ./classes { Class }
 import ./layers { Layer }
-import ./methods { Method, MethodId, Role }
+import ./methods { Method, MethodId, Role, layer_rank }
 import ./selectors { Selector }
 import ./sketches { Sketch }
 
@@ -30,20 +32,43 @@ pub type MethodIndex {
   owners: List<Owners> = [],
   // The first stays empty.
   layer_owners: List<Sketch<4>> = [Sketch.new()],
+  // What it's an index of, by method id and by class number.
+  pub readonly methods: ProofOnly<List<Method>> = proof_only([]),
+  pub readonly orders: ProofOnly<List<List<Class>>> = proof_only([]),
 }
+  // The sites have all of the methods, and nothing else.
+  claim every id, method in @methods { is_filed(@sites, method, id) }
+  claim every site, roles in @sites { are_at(roles, site, @methods) }
+  // No sketch leaves out a class that belongs in it.
+  claim @layer_owners.size > 0
+  claim every owners in @owners {
+    every at in owners.layers { at < @layer_owners.size }
+  }
+  claim every method in @methods { is_sketched(@owners, @layer_owners, method) }
+  claim @ancestors.size == @orders.size
+  claim every number, order in @orders {
+    every class in order { @ancestors[number].has(class) }
+  }
 
 pub fn MethodIndex.new() -> MethodIndex { MethodIndex {} }
 
 // Classes and selectors have to be added in the order of their numbers.
 pub fn MethodIndex.add_class(edit self, order: [Class]) {
+  claim @orders == old @orders + [order] and @methods == old @methods
+
   var ancestors = Sketch<4>.new()
   for class in order { ancestors.add(class) }
   @ancestors.push(ancestors)
+  @orders = proof_only(@orders + [order])
 }
 
 pub fn MethodIndex.add_selector(edit self) { @owners.push(Owners {}) }
 
 pub fn MethodIndex.add_method(edit self, method: Method, id: MethodId) {
+  proved require id == @methods.size and not @methods.has(method)
+  claim @methods == old @methods + [method] and @orders == old @orders
+
+  @methods = proof_only(@methods + [method])
   Method { class, selector, role, layer } = method
   site = Site { selector, class, layer: layer.map(own => own.number + 1) else 0 }
   @sites.get_or_insert(site, [0; 4])[Int(role)] = id + 1
@@ -62,6 +87,15 @@ pub fn MethodIndex.add_method(edit self, method: Method, id: MethodId) {
 
 // If this is false, the call has the same methods with the layer on as with it off.
 pub inline fn MethodIndex.may_affect(self, layer: Layer, class: Class, selector: Selector) -> Bool {
+  claim class.number < @orders.size
+  claim every method in @methods {
+    if method.layer == layer
+        and method.selector == selector
+        and @orders[class.number].has(method.class) {
+      result
+    }
+  }
+
   @owners_in(layer, selector).may_overlap(@ancestors[class.number])
 }
 

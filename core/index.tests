@@ -4,7 +4,7 @@ import ./layers { ActiveLayers }
 
 // The classes and layers that are used are far enough apart to share their sketches' bits.
 test "a search finds what the plain one does, and misses no layer that matters" (seed: Int) {
-  var rng = random.new(seed), definitions = Definitions<Text> {}, search = Search.new()
+  var rng = random.new(seed), definitions = Definitions<Text>.new(), search = Search.new()
   var classes = List<Class>(), layers = List<Layer>()
   for number in 0..=2049 {
     is_used = number % 1024 % 768 < 2
@@ -14,7 +14,7 @@ test "a search finds what the plain one does, and misses no layer that matters" 
     }
 
     if is_used { classes.push(class) }
-    layer = definitions.layers.add("L{number}")
+    layer = definitions.add_layer("L{number}")
     if number % layer_spread < 2 { layers.push(layer) }
   }
 

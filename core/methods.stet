@@ -30,6 +30,9 @@ pub fn Methods.count(self) -> Int { @bodies.size }
 
 pub fn Methods.method(self, id: MethodId) -> Method { @bodies.key_at(id) }
 
+// They're listed by id.
+pub spec fn Methods.all(self) -> [Method] { @bodies.entry_list().map(entry => entry.key) }
+
 pub fn Methods.body(self, method: Method) -> read Body { @bodies[method] }
 
 pub fn Methods.add(edit self, method: Method, take body: Body) {
@@ -140,7 +143,7 @@ spec fn is_more_specific(a: Method, b: Method, order: [Class]) -> Bool {
   }
 }
 
-spec fn layer_rank(method: Method) -> Int {
+pub spec fn layer_rank(method: Method) -> Int {
   if method.layer is some(layer) { layer.number } else { -1 }
 }
 
