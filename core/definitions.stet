@@ -6,7 +6,7 @@ import ./classes { Class, Classes }
 import ./errors { DefinitionError, Problem }
 import ./index { MethodIndex, Search }
 import ./layers { ActiveLayers, Layer, Layers }
-import ./methods { Method, MethodId, Methods, Role, is_in_order }
+import ./methods { Method, MethodId, Methods, Role, is_chain, is_for, is_in_order }
 import ./selectors { Selector, Selectors }
 
 // Where a body is in the archive, and in how many places it calls the next method.
@@ -89,11 +89,40 @@ pub fn Definitions.find_callable(
   class: Class,
   selector: Selector,
 ) fails Problem {
+  claim if succeeds { @is_chain_of(search.methods, active, class, selector) }
+  claim succeeds == @is_callable(active, class, selector)
+
   if @classes.is_mixin(class) { fail :mixin_has_no_objects(@classes.name(class)) }
-  search.run(@index, @classes.order(class), selector, active.layers)
+  search.run(@index, @classes.order(class), selector, active)
   if not search.has_primary {
     fail :no_primary_method(@classes.name(class), @selectors.name(selector))
   }
+}
+
+// The ids are those of the call's methods and no others, each ahead of those that it wraps.
+pub spec fn Definitions.is_chain_of(
+  self,
+  ids: [MethodId],
+  active: ActiveLayers,
+  class: Class,
+  selector: Selector,
+) -> Bool {
+  @index.orders.get(class.number) is some(order)
+    and is_chain(ids, @index.methods, order, selector, active)
+}
+
+// The class isn't a mixin, and a primary method applies.
+pub spec fn Definitions.is_callable(
+  self,
+  active: ActiveLayers,
+  class: Class,
+  selector: Selector,
+) -> Bool {
+  @index.orders.get(class.number) is some(order)
+    and not @classes.is_mixin(class)
+    and any method in @index.methods {
+      method.role is :primary and is_for(method, order, selector, active)
+    }
 }
 
 pub fn Definitions.step(self, method: Method) -> Step {

@@ -3,9 +3,12 @@
 
 part proofs/index
 
+import ./c3 { has_no_repeats, keeps, rank }
 import ./classes { Class }
-import ./layers { Layer }
-import ./methods { Method, MethodId, Role, layer_rank }
+import ./layers { ActiveLayers, Layer }
+import ./methods {
+  Method, MethodId, Role, depth, is_chain, is_for, is_more_specific, is_nested, layer_rank, wraps,
+}
 import ./selectors { Selector }
 import ./sketches { Sketch }
 
@@ -113,7 +116,6 @@ pub type Search {
 
 pub fn Search.new() -> Search { Search {} }
 
-// An after method runs once all that it wraps has, so the most specific is the outermost.
 const outermost_first = [Role.around, :after, :before, :primary]
 
 // Puts methods that a search found in the order of `Methods.chain`.
@@ -129,41 +131,116 @@ pub fn Search.run(
   index: MethodIndex,
   order: [Class],
   selector: Selector,
-  layers: [Layer],
+  active: ActiveLayers,
 ) {
-  base = index.owners[selector.number].base
-  var layered = Sketch<4>.new()
-  for layer in layers { layered.add_all(index.owners_in(layer, selector)) }
+  proved require has_no_repeats(order)
 
-  @candidates.grow_to(order.size, order[0])
+  claim is_chain(@methods, index.methods, order, selector, active)
+  claim @has_primary == any id in @methods { index.methods[id].role is :primary }
+
+  layered = index.owners_in_any(active.layers, selector)
+  count = narrow(order, index.owners[selector.number].base, layered, edit @candidates)
+  index.find_sites(@candidates[..count], layered, selector, active, edit @sites)
+  proof sites_hold_in_full_order(
+    @sites,
+    index.methods,
+    @candidates[..count],
+    order,
+    selector,
+    active,
+  )
+  list_methods(@sites, edit @methods)
+  proof columns_make_a_chain(@sites, index.methods, order, selector, active)
+  @has_primary = @sites.count(roles => roles[Int(Role.primary)] != 0) > 0
+}
+
+inline fn MethodIndex.owners_in_any(self, layers: [Layer], selector: Selector) -> Sketch<4> {
+  claim has_owners(result, @methods, selector, layers)
+
+  var layered = Sketch<4>.new()
+  for at, layer in layers {
+    invariant has_owners(layered, @methods, selector, layers[..at])
+
+    layered.add_all(@owners_in(layer, selector))
+  }
+
+  layered
+}
+
+// Begins `candidates` with the classes that either sketch may have, and says how many those are.
+inline fn narrow(
+  order: [Class],
+  base: Sketch<32>,
+  layered: Sketch<4>,
+  edit candidates: List<Class>,
+) -> Int {
+  claim 0 <= result <= candidates.size
+  claim candidates[..result] == order.filter(class => base.has(class) or layered.has(class))
+
+  candidates.grow_to(order.size, order[0])
   var count = 0
-  for class in order {
-    @candidates[count] = class
+  for at, class in order {
+    invariant 0 <= count <= candidates.size
+    invariant candidates[..count] == order[..at].filter(each => base.has(each) or layered.has(each))
+
+    candidates[count] = class
     count += Int(base.may_have(class) | layered.may_have(class))
   }
 
-  @sites.clear()
-  for class in @candidates[..count] {
+  count
+}
+
+inline fn MethodIndex.find_sites(
+  self,
+  order: [Class],
+  layered: Sketch<4>,
+  selector: Selector,
+  active: ActiveLayers,
+  edit found: List<Roles>,
+) {
+  proved require has_no_repeats(order) and has_owners(layered, @methods, selector, active.layers)
+  claim are_sites_of(found, @methods, order, selector, active)
+
+  found.clear()
+  for at, class in order {
+    invariant are_sites_until(found, @methods, order, selector, active, at, above_layers)
+
+    spec var passed = above_layers
     if layered.may_have(class) {
-      for layer in layers {
+      for k, layer in active.layers {
+        invariant passed == if k == 0 { above_layers } else { Int(active.layers[k - 1].number) + 1 }
+        invariant are_sites_until(found, @methods, order, selector, active, at, passed)
+
         site = Site { selector, class, layer: layer.number + 1 }
-        if index.sites.get(site) is some(roles) { @sites.push(roles) }
+        proof next_site(self, found, order, active, at, passed, site)
+        if @sites.get(site) is some(roles) { found.push(roles) }
+        spec passed = Int(site.layer)
       }
     }
 
-    if index.sites.get(Site { selector, class, layer: 0 }) is some(roles) { @sites.push(roles) }
+    base = Site { selector, class, layer: 0 }
+    proof next_site(self, found, order, active, at, passed, base)
+    if @sites.get(base) is some(roles) { found.push(roles) }
+    proof next_class(found, @methods, order, selector, active, at)
   }
+}
 
-  @methods.grow_to(@sites.size * 4, 0)
+inline fn list_methods(sites: [Roles], edit ids: List<MethodId>) {
+  claim ids == columns(sites, 4)
+
+  ids.grow_to(sites.size * 4, 0)
   var found = 0
-  for role in outermost_first {
-    for roles in @sites {
-      @methods[found] = roles[Int(role)]
+  for done, role in outermost_first {
+    invariant 0 <= found <= ids.size and ids[..found] == columns(sites, done)
+
+    for at, roles in sites {
+      invariant 0 <= found <= ids.size
+        and ids[..found] == columns(sites, done) + column(sites[..at], role)
+
+      ids[found] = roles[Int(role)] -% 1
       found += Int(roles[Int(role)] != 0)
     }
   }
 
-  @methods.truncate(found)
-  for edit id in @methods { id -= 1 }
-  @has_primary = @sites.count(roles => roles[Int(Role.primary)] != 0) > 0
+  ids.truncate(found)
 }

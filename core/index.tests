@@ -22,7 +22,7 @@ test "a search finds what the plain one does, and misses no layer that matters" 
   for _ in 0..100 {
     (class, selector) = (classes[rng.below(classes.size)], selectors[rng.below(3)])
     active = ActiveLayers(layers.filter(_ => rng.below(2) == 0))
-    search.run(definitions.index, definitions.classes.order(class), selector, active.layers)
+    search.run(definitions.index, definitions.classes.order(class), selector, active)
     plain = definitions.chain(active, class, selector)
     expect listed(search.methods.map(id => definitions.methods.method(id))) == plain
     expect search.has_primary == plain.any(method => method.role is :primary)

@@ -130,12 +130,11 @@ pub spec fn Methods.applies(
   selector: Selector,
   active: ActiveLayers,
 ) -> Bool {
-  is_on = if method.layer is some(layer) { active.layers.has(layer) } else { true }
-  @bodies.has(method) and method.selector == selector and order.has(method.class) and is_on
+  @bodies.has(method) and is_for(method, order, selector, active)
 }
 
 // The class decides first. Within one class, newer layers win, and the base product comes last.
-spec fn is_more_specific(a: Method, b: Method, order: [Class]) -> Bool {
+pub spec fn is_more_specific(a: Method, b: Method, order: [Class]) -> Bool {
   if a.class == b.class {
     layer_rank(a) > layer_rank(b)
   } else {
@@ -162,5 +161,56 @@ spec fn comes_before(a: Method, b: Method, order: [Class]) -> Bool {
 pub spec fn is_in_order(chain: [Method], order: [Class]) -> Bool {
   every j in 0..chain.size {
     every i in 0..j { comes_before(chain[i], chain[j], order) }
+  }
+}
+
+// The method is one of the call's, if it exists.
+pub spec fn is_for(
+  method: Method,
+  order: [Class],
+  selector: Selector,
+  active: ActiveLayers,
+) -> Bool {
+  method.selector == selector and order.has(method.class) and is_on(method, active)
+}
+
+pub spec fn is_on(method: Method, active: ActiveLayers) -> Bool {
+  if method.layer is some(layer) { active.layers.has(layer) } else { true }
+}
+
+// An after method runs once all that it wraps has, so the most specific is the outermost.
+pub spec fn depth(role: Role) -> Int {
+  match role {
+    :around => 0
+    :after => 1
+    :before => 2
+    :primary => 3
+  }
+}
+
+pub spec fn wraps(a: Method, b: Method, order: [Class]) -> Bool {
+  if a.role == b.role { is_more_specific(a, b, order) } else { depth(a.role) < depth(b.role) }
+}
+
+// The ids are those of the call's methods and no others, each ahead of those that it wraps.
+pub spec fn is_chain(
+  ids: [MethodId],
+  all: [Method],
+  order: [Class],
+  selector: Selector,
+  active: ActiveLayers,
+) -> Bool {
+  opaque
+
+  (every id in ids { id < all.size and is_for(all[id], order, selector, active) })
+    and (every id: MethodId {
+      if id < all.size and is_for(all[id], order, selector, active) { ids.has(id) }
+    })
+    and is_nested(ids, all, order)
+}
+
+pub spec fn is_nested(ids: [MethodId], all: [Method], order: [Class]) -> Bool {
+  (every id in ids { id < all.size }) and every j in 0..ids.size {
+    every i in 0..j { wraps(all[ids[i]], all[ids[j]], order) }
   }
 }
