@@ -6,7 +6,9 @@ import ./classes { Class, Classes }
 import ./errors { DefinitionError, Problem }
 import ./index { MethodIndex, Search }
 import ./layers { ActiveLayers, Layer, Layers }
-import ./methods { Method, MethodId, Methods, Role, is_chain, is_for, is_in_order }
+import ./methods {
+  Method, MethodId, Methods, Role, as_listed, is_chain, is_for, is_in_order, with_ids,
+}
 import ./selectors { Selector, Selectors }
 
 // Where a body is in the archive, and in how many places it calls the next method.
@@ -76,6 +78,15 @@ pub fn Definitions.chain(
   claim is_in_order(result, @classes.order(class))
   claim every method: Method {
     result.has(method) == @methods.applies(method, @classes.order(class), selector, active)
+  }
+
+  // The host is shown the same methods that a call is given.
+  claim every ids: List<MethodId> {
+    if @is_chain_of(ids, active, class, selector) {
+      result == as_listed(with_ids(@index.methods, ids))
+    }
+  } by {
+    methods.one_listing(result, ids, @index.methods, @classes.order(class), selector, active)
   }
 
   @methods.chain(@classes.order(class), selector, active)

@@ -7,7 +7,8 @@ import ./c3 { has_no_repeats, keeps, rank }
 import ./classes { Class }
 import ./layers { ActiveLayers, Layer }
 import ./methods {
-  Method, MethodId, Role, depth, is_chain, is_for, is_more_specific, is_nested, layer_rank, wraps,
+  Method, MethodId, Role, as_listed, depth, is_chain, is_for, is_more_specific, is_nested,
+  layer_rank, wraps,
 }
 import ./selectors { Selector }
 import ./sketches { Sketch }
@@ -120,6 +121,8 @@ const outermost_first = [Role.around, :after, :before, :primary]
 
 // Puts methods that a search found in the order of `Methods.chain`.
 pub fn listed(found: [Method]) -> List<Method> {
+  claim result == as_listed(found)
+
   found.filter(method => method.role is not :after)
     + found.filter(method => method.role is :after).reversed()
 }

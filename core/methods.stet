@@ -214,3 +214,18 @@ pub spec fn is_nested(ids: [MethodId], all: [Method], order: [Class]) -> Bool {
     every i in 0..j { wraps(all[ids[i]], all[ids[j]], order) }
   }
 }
+
+// Moves the after methods to the end, and reverses them.
+pub spec fn as_listed(nested: [Method]) -> [Method] {
+  nested.filter(method => method.role is not :after)
+    + nested.filter(method => method.role is :after).reversed()
+}
+
+pub spec fn with_ids(all: [Method], ids: [MethodId]) -> [Method] {
+  claim if every id in ids { id < all.size } {
+    result.size == ids.size and every at, id in ids { result[at] == all[id] }
+  }
+
+  last = ids.last() else return []
+  with_ids(all, ids[..ids.size - 1]) + if last < all.size { [all[last]] } else { [] }
+}
