@@ -44,14 +44,32 @@ type Slot { id: u32 = 0, value: u32 = 0 }
 
 pub type IdMap { slots: List<Slot> = List.filled(4, Slot {}), count: Size = 0 }
 
-pub fn IdMap.new() -> IdMap { IdMap {} }
+pub fn IdMap.new() -> IdMap {
+  claim every id: Id {
+    every value: u32 { not result.has(id, value) }
+  }
+
+  IdMap {}
+}
+
+pub spec fn IdMap.has(self, id: Id, value: u32) -> Bool {
+  opaque
+
+  @slots.has(Slot { id, value })
+}
 
 pub inline fn IdMap.prefetch(self, id: Id) { @slots.prefetch(home(id, @slots.size)) }
 
-pub inline fn IdMap.get(self, id: Id) -> u32? { @find(id, _ => true) }
+pub inline fn IdMap.get(self, id: Id) -> u32? {
+  claim if result is some(value) { @has(id, value) }
+
+  @find(id, _ => true)
+}
 
 // An id may have been added several times, as a hash is. This finds the value that's wanted.
 pub inline fn IdMap.find(self, id: Id, is_wanted: fn(u32) -> Bool) -> u32? {
+  claim if result is some(value) { @has(id, value) and is_wanted(value) }
+
   var at = home(id, @slots.size)
   loop {
     slot = @slots[at]
@@ -62,15 +80,32 @@ pub inline fn IdMap.find(self, id: Id, is_wanted: fn(u32) -> Bool) -> u32? {
 }
 
 pub fn IdMap.add(edit self, id: Id, value: u32) {
+  claim every other: Id {
+    every stored: u32 {
+      @has(other, stored) == ((old self).has(other, stored) or (other == id and stored == value))
+    }
+  }
+
   @place(id, value)
   @count += 1
   if not is_crowded(@count, @slots.size) { return }
-  for slot in replace(edit @slots, List.filled(@slots.size * 2, Slot {})) {
+  crowded = replace(edit @slots, List.filled(@slots.size * 2, Slot {}))
+  for at, slot in crowded {
+    invariant every each: Slot {
+      if each.id != 0 { @slots.has(each) == crowded[..at].has(each) }
+    }
+
     if slot.id != 0 { @place(slot.id, slot.value) }
   }
 }
 
 inline fn IdMap.place(edit self, id: Id, value: u32) {
+  claim every slot: Slot {
+    if slot.id != 0 {
+      @slots.has(slot) == ((old @slots).has(slot) or slot == Slot { id, value })
+    }
+  }
+
   var at = home(id, @slots.size)
   while @slots[at].id != 0 { at = following(at, @slots.size) }
   @slots[at] = Slot { id, value }

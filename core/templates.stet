@@ -31,6 +31,15 @@ pub type Templates {
   bytes: List<u8> = List.filled(1 + chunk_bytes, 0),
   pub readonly pool: Pool = Pool {},
 }
+  // A template's header names its own method, so no two methods share a template.
+  claim @bytes.size > chunk_bytes
+  claim every method, pair in @ids {
+    every id in pair {
+      id == 0
+        or (id + header_bytes + chunk_bytes <= @bytes.size
+          and @bytes.load_le32(id + method_at) == method)
+    }
+  }
 
 pub fn Templates.new() -> Templates { Templates {} }
 
@@ -40,9 +49,15 @@ pub fn Templates.look_up<Action: Owned>(
   definitions: Definitions<Action>,
   edit chain: [u32],
 ) {
+  claim @are_for(chain, old chain) and @extends(old self)
+
   @ids.grow_to(definitions.methods.count(), [0, 0])
   last = chain.size - 1
   for at, edit item in chain {
+    invariant @extends(old self) and chain.size == old chain.size
+    invariant every i in 0..at { @is_for(chain[i], (old chain)[i], i < last) }
+    invariant every i in at..chain.size { chain[i] == (old chain)[i] }
+
     has_next = at < last
     if @ids[item][Int(has_next)] == 0 { @add(definitions, item, has_next) }
     item = @ids[item][Int(has_next)]
@@ -55,6 +70,9 @@ fn Templates.add<Action: Owned>(
   id: MethodId,
   has_next: Bool,
 ) {
+  proved require id < @ids.size and @ids[id][Int(has_next)] == 0
+  claim @extends(old self) and @ids.size == old @ids.size and @ids[id][Int(has_next)] != 0
+
   start = @bytes.size - chunk_bytes
   @ids[id][Int(has_next)] = TemplateId(start)
   @bytes.grow_by(header_bytes, 0)
@@ -85,7 +103,13 @@ fn Templates.add<Action: Owned>(
   }
 }
 
-pub fn Templates.method(self, id: TemplateId) -> MethodId { @bytes.load_le32(id + method_at) }
+pub fn Templates.method(self, id: TemplateId) -> MethodId {
+  claim every method: MethodId {
+    if @is_for(id, method, true) or @is_for(id, method, false) { result == method }
+  }
+
+  @bytes.load_le32(id + method_at)
+}
 
 // It's none if the method is too large to pack.
 pub inline fn Templates.get(self, id: TemplateId) -> Template? {
@@ -110,4 +134,20 @@ pub inline fn Templates.code(self, id: TemplateId) -> [u8] { @bytes[id + header_
 // Most templates fit in this many cache lines.
 pub inline fn Templates.prefetch(self, id: TemplateId) {
   for line in 0..4 { @bytes.prefetch(Int(id) + line * 64) }
+}
+
+// It's the template that was made from this method.
+pub spec fn Templates.is_for(self, id: TemplateId, method: MethodId, has_next: Bool) -> Bool {
+  id != 0 and method < @ids.size and @ids[method][Int(has_next)] == id
+}
+
+// Every method of a chain but the last has a next one.
+pub spec fn Templates.are_for(self, ids: [TemplateId], methods: [MethodId]) -> Bool {
+  ids.size == methods.size and every at, id in ids { @is_for(id, methods[at], at < ids.size - 1) }
+}
+
+pub spec fn Templates.extends(self, earlier: Templates) -> Bool {
+  @ids.size >= earlier.ids.size and every method, pair in earlier.ids {
+    every at, id in pair { id == 0 or @ids[method][at] == id }
+  }
 }
