@@ -3,6 +3,7 @@
 // Few of a request's layers have anything to add to any one call. So a chain is filed under just
 // those that may, where every request that differs only in the others finds it too.
 
+import ./call_ids { CallId, CallIds }
 import ./chains { ChainId, Chains }
 import ./classes { Class }
 import ./definitions { Definitions }
@@ -14,12 +15,6 @@ import ./tables { Id, IdMap, IdSet }
 
 // A position in the cache's layer sets, which lasts until it's cleared.
 pub type LayerSetId = u32
-
-// A class and a selector, as one number.
-type CallId = Id
-
-// A selector's calls are numbered for this many classes at a time.
-const page_size = 64
 
 // This many of a set's layers, the most specific, are left out where they make no difference.
 const optional_layers = 4
@@ -43,9 +38,7 @@ pub type Cache {
   recent: [Recent?; recent_count] = [none; recent_count],
   layer_sets: Map<Request, LayerSet> = Map(),
   last_layer_set: LayerSetId = 0,
-  // For each selector and page of classes, the first of its CallIds, or 0 if it has none yet.
-  pages: List<List<u32>> = [],
-  page_count: u32 = 0,
+  call_ids: CallIds = CallIds.new(),
   call_count: Int = 0,
   // The latest call is only counted at the next one, once its slot has been fetched from memory.
   uncounted: (LayerSetId, CallId)? = none,
@@ -114,28 +107,13 @@ fn Cache.look_up<Action: Owned>(
     choice |= Int(definitions.index.may_affect(layer, class, selector)) << i
   }
 
-  call = @call_id(class, selector)
+  call = @call_ids.get_or_add(class, selector)
   subset = @layer_sets.value_at(layers).subsets[choice]
     else @add_subset(definitions.layers, layers, choice)
   chain = @layer_sets.value_at(subset).chains.get(call)
     else @add_chain(definitions, subset, class, selector)
   @count(layers, call)
   chain
-}
-
-inline fn Cache.call_id(edit self, class: Class, selector: Selector) -> CallId {
-  page = class.number / page_size
-  var first = @pages.get(selector.number)?.get(page) else 0
-  if first == 0 { first = @add_page(selector, page) }
-  first + class.number % page_size
-}
-
-fn Cache.add_page(edit self, selector: Selector, page: u32) -> u32 {
-  @pages.grow_to(selector.number + 1, [])
-  @pages[selector.number].grow_to(page + 1, 0)
-  @page_count += 1
-  @pages[selector.number][page] = @page_count * page_size
-  @page_count * page_size
 }
 
 fn Cache.add_subset(edit self, known: Layers, layers: LayerSetId, choice: Int) -> LayerSetId {
@@ -158,7 +136,7 @@ fn Cache.add_chain<Action: Owned>(
 ) -> ChainId fails Problem {
   definitions.find_callable(edit @search, @layer_sets.value_at(layers).active, class, selector)
   chain = @chains.find_or_add(definitions, @search.methods)
-  call = @call_id(class, selector)
+  call = @call_ids.get_or_add(class, selector)
   @layer_sets.value_at(layers).chains.add(call, chain)
   chain
 }
