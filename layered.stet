@@ -30,6 +30,9 @@ pub type Problem = errors.Problem
 pub type HandleKind = errors.HandleKind
 
 pub type Runtime<Action: Owned> { definitions: Definitions<Action>, cache: Cache, machine: Machine }
+  // No chain in the cache is stale, or is filed under another request's layers, even after an
+  // error.
+  claim @cache.is_current(@definitions)
 
 // `max_depth` limits how deeply methods' own sends may nest, so that a runaway recursion fails its
 // request and doesn't use up the memory of all the others. `code_bytes` is the most memory that
@@ -152,7 +155,7 @@ pub fn Runtime.bytecode<Action: Owned + Copy + Shown>(
   selector: Selector,
 ) -> Text fails Problem {
   (own_class, own_selector) = @own(class, selector)
-  set = @cache.layer_set(@definitions.layers, request) else fail :foreign(:layer)
+  set = @cache.layer_set(@definitions, request) else fail :foreign(:layer)
   id = @cache.resolve(@definitions, set, own_class, own_selector)
   listing.text(@cache.chains.link_plainly(@definitions, id), @definitions)
 }

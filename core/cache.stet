@@ -3,13 +3,16 @@
 // Few of a request's layers have anything to add to any one call. So a chain is filed under just
 // those that may, where every request that differs only in the others finds it too.
 
+part proofs/cache
+
 import ./call_ids { CallId, CallIds }
 import ./chains { ChainId, Chains }
 import ./classes { Class }
 import ./definitions { Definitions }
 import ./errors { Problem }
-import ./index { Search }
-import ./layers { ActiveLayers, LayerHandle, Layers, Request }
+import ./index { MethodIndex, Search }
+import ./layers { ActiveLayers, Layer, LayerHandle, Layers, Request }
+import ./methods { MethodId, is_chain, is_for }
 import ./selectors { Selector }
 import ./tables { Id, IdMap, IdSet }
 
@@ -45,6 +48,9 @@ pub type Cache {
   search: Search = Search.new(),
   pub chains: Chains,
 }
+  claim every place in @recent {
+    if place is some(recent) { recent.call.layers < @layer_sets.size }
+  }
 
 // How many calls have a cached chain, and how many distinct chains those are.
 pub data CacheSize { calls: Int, chains: Int }
@@ -52,12 +58,14 @@ pub data CacheSize { calls: Int, chains: Int }
 pub fn Cache.new(code_bytes: Size) -> Cache { Cache { chains: Chains(code_bytes) } }
 
 pub fn Cache.clear(edit self) {
+  claim @is_empty()
+
   if @is_empty() { return }
   @chains.clear()
   self = Cache { chains: replace(edit @chains, Chains(0)) }
 }
 
-fn Cache.is_empty(self) -> Bool { @layer_sets.is_empty() }
+pub fn Cache.is_empty(self) -> Bool { @layer_sets.is_empty() }
 
 pub fn Cache.size(self) -> CacheSize {
   is_new = @uncounted is some((layers, call)) and not @layer_sets.value_at(layers).calls.has(call)
@@ -66,17 +74,37 @@ pub fn Cache.size(self) -> CacheSize {
 
 // A request usually makes several calls in a row, so the last set is tried first. It's none if one
 // of the layers is another runtime's, which only has to be checked when a set is new.
-pub inline fn Cache.layer_set(edit self, known: Layers, request: Request) -> LayerSetId? {
+pub inline fn Cache.layer_set<Action: Owned>(
+  edit self,
+  definitions: Definitions<Action>,
+  request: Request,
+) -> LayerSetId? {
+  proved require @is_current(definitions)
+
+  claim @is_current(definitions) and @extends(old self)
+  claim (result is not none) == definitions.layers.has_all(request)
+  claim if result is some(id) { @has_set(id) and @active(id).are_those_of(request) }
+
   if @is_empty() or @layer_sets.key_at(@last_layer_set) != request {
-    @last_layer_set = try @find_or_add(known, request)
+    @last_layer_set = try @find_or_add(definitions, request)
   }
 
   @last_layer_set
 }
 
-fn Cache.find_or_add(edit self, known: Layers, request: Request) -> LayerSetId? {
+fn Cache.find_or_add<Action: Owned>(
+  edit self,
+  definitions: Definitions<Action>,
+  request: Request,
+) -> LayerSetId? {
+  proved require @is_current(definitions)
+
+  claim @is_current(definitions) and @extends(old self)
+  claim (result is not none) == definitions.layers.has_all(request)
+  claim if result is some(id) { @has_set(id) and @active(id).are_those_of(request) }
+
   if @layer_sets.position(request) is some(position) { return LayerSetId(position) }
-  active = try known.active(request)
+  active = try definitions.layers.active(request)
   LayerSetId(@layer_sets.position_or_insert(request, LayerSet { active }))
 }
 
@@ -87,6 +115,14 @@ pub inline fn Cache.resolve<Action: Owned>(
   class: Class,
   selector: Selector,
 ) -> ChainId fails Problem {
+  proved require @is_current(definitions) and @has_set(layers)
+
+  claim @is_current(definitions) and @extends(old self)
+  claim succeeds == definitions.is_callable(@active(layers), class, selector)
+  claim if succeeds {
+    @is_chain_for(result, definitions, @active(layers), class, selector)
+  }
+
   call = Call { layers, class, selector }
   place = (class.number *% 37 +% selector.number *% 11 +% layers *% 101) % recent_count
   if @recent[place] is some(recent) and recent.call == call { return recent.chain }
@@ -102,29 +138,79 @@ fn Cache.look_up<Action: Owned>(
   class: Class,
   selector: Selector,
 ) -> ChainId fails Problem {
-  var choice = 0
-  for i, layer in @layer_sets.value_at(layers).active.layers.first_items(optional_layers) {
-    choice |= Int(definitions.index.may_affect(layer, class, selector)) << i
+  proved require @is_current(definitions) and @has_set(layers)
+
+  claim @is_current(definitions) and @extends(old self)
+  claim succeeds == definitions.is_callable(@active(layers), class, selector)
+  claim if succeeds {
+    @is_chain_for(result, definitions, @active(layers), class, selector)
   }
 
+  choice = choose(definitions.index, @layer_sets.value_at(layers).active, class, selector)
   call = @call_ids.get_or_add(class, selector)
-  subset = @layer_sets.value_at(layers).subsets[choice]
-    else @add_subset(definitions.layers, layers, choice)
+  subset =
+    @layer_sets.value_at(layers).subsets[choice] else @add_subset(definitions, layers, choice)
+  proof fewer_layers_do(definitions, @active(subset), @active(layers), choice, class, selector)
   chain = @layer_sets.value_at(subset).chains.get(call)
     else @add_chain(definitions, subset, class, selector)
   @count(layers, call)
   chain
 }
 
-fn Cache.add_subset(edit self, known: Layers, layers: LayerSetId, choice: Int) -> LayerSetId {
+// A bit for each of the optional layers that may affect the call.
+inline fn choose(
+  index: MethodIndex,
+  active: ActiveLayers,
+  class: Class,
+  selector: Selector,
+) -> Int {
+  claim misses_nothing(result, index, active.layers, class, selector)
+
+  var choice = 0
+  for i, layer in active.layers.first_items(optional_layers) {
+    invariant misses_nothing(choice, index, active.layers[..i], class, selector)
+
+    choice |= Int(index.may_affect(layer, class, selector)) << i
+  }
+
+  choice
+}
+
+fn Cache.add_subset<Action: Owned>(
+  edit self,
+  definitions: Definitions<Action>,
+  layers: LayerSetId,
+  choice: Int,
+) -> LayerSetId {
+  proved require @is_current(definitions) and @has_set(layers)
+
+  claim @is_current(definitions) and @extends(old self)
+  claim @has_set(result) and is_choice(@active(result), @active(layers), choice)
+
+  request = narrowed(definitions.layers, @layer_sets.value_at(layers).active, choice)
+  subset = @find_or_add(definitions, request) else panic("these are its own layers")
+  prove is_choice(@active(subset), @active(layers), choice)
+  @layer_sets.value_at(layers).subsets[choice] = subset
+  subset
+}
+
+// A request for the chosen layers, and those that aren't optional.
+fn narrowed(known: Layers, active: ActiveLayers, choice: Int) -> Request {
+  claim every subset: ActiveLayers {
+    if subset.are_those_of(result) { is_choice(subset, active, choice) }
+  }
+
   var chosen = List<LayerHandle>()
-  for i, layer in @layer_sets.value_at(layers).active.layers {
+  for i, layer in active.layers {
+    invariant every each: Layer {
+      (any handle in chosen { handle.number == each.number })
+        == is_chosen(each, active.layers[..i], choice)
+    }
+
     if i >= optional_layers or (choice >> i) & 1 == 1 { chosen.push(known.handle(layer)) }
   }
 
-  subset = @find_or_add(known, Request(chosen)) else panic("these are its own layers")
-  @layer_sets.value_at(layers).subsets[choice] = subset
-  subset
+  Request(chosen)
 }
 
 fn Cache.add_chain<Action: Owned>(
@@ -134,6 +220,14 @@ fn Cache.add_chain<Action: Owned>(
   class: Class,
   selector: Selector,
 ) -> ChainId fails Problem {
+  proved require @is_current(definitions) and @has_set(layers)
+
+  claim @is_current(definitions) and @extends(old self)
+  claim succeeds == definitions.is_callable(@active(layers), class, selector)
+  claim if succeeds {
+    @is_chain_for(result, definitions, @active(layers), class, selector)
+  }
+
   definitions.find_callable(edit @search, @layer_sets.value_at(layers).active, class, selector)
   chain = @chains.find_or_add(definitions, @search.methods)
   call = @call_ids.get_or_add(class, selector)
@@ -146,4 +240,41 @@ inline fn Cache.count(edit self, layers: LayerSetId, call: CallId) {
   if replace(edit @uncounted, (layers, call)) is some((earlier_layers, earlier)) {
     @call_count += Int(@layer_sets.value_at(earlier_layers).calls.add(earlier))
   }
+}
+
+pub spec fn Cache.has_set(self, id: LayerSetId) -> Bool { id < @layer_sets.size }
+
+pub spec fn Cache.active(self, id: LayerSetId) -> ActiveLayers {
+  require @has_set(id)
+
+  @layer_sets.value_at(id).active
+}
+
+// The chain has the methods that the definitions give this call now.
+pub spec fn Cache.is_chain_for<Action: Owned>(
+  self,
+  chain: ChainId,
+  definitions: Definitions<Action>,
+  active: ActiveLayers,
+  class: Class,
+  selector: Selector,
+) -> Bool {
+  @chains.members.get(chain) is some(ids) and definitions.resolves_to(ids, active, class, selector)
+}
+
+// Nothing that the cache remembers is stale, or is filed under the wrong call.
+pub spec fn Cache.is_current<Action: Owned>(self, definitions: Definitions<Action>) -> Bool {
+  @sets_are_right(definitions)
+    and @subsets_are_right()
+    and @chains_are_right(definitions)
+    and @recent_are_right(definitions)
+}
+
+// Every layer set and chain that there was still means what it did.
+pub spec fn Cache.extends(self, earlier: Cache) -> Bool {
+  @chains.extends(earlier.chains)
+    and @layer_sets.size >= earlier.layer_sets.size
+    and every id in 0..earlier.layer_sets.size {
+      @layer_sets.value_at(id).active == earlier.layer_sets.value_at(id).active
+    }
 }

@@ -11,7 +11,7 @@ import ./encoding { Address, chunk_bytes }
 import ./index
 import ./joiner { Joiner, Plan }
 import ./linker
-import ./methods { Method, MethodId }
+import ./methods { Method, MethodId, with_ids }
 import ./packed { TooLarge }
 import ./tables { Id, IdMap }
 import ./templates { TemplateId, Templates }
@@ -49,6 +49,40 @@ pub type Chains {
   ring_size: Size,
   // The position of the next chain. One that has never run has position 0, which is too old.
   end: Int,
+  // The methods that each chain was made from.
+  pub readonly members: ProofOnly<SpecMap<ChainId, List<MethodId>>> =
+    proof_only(SpecMap<ChainId, List<MethodId>>()),
+}
+  // Each record has its own methods' templates, and no two records overlap.
+  claim every id: ChainId {
+    if @members.get(id) is some(methods) { is_record(@records, id, @templates, methods) }
+  }
+  claim every id: ChainId {
+    every later: ChainId {
+      if @members.get(id) is some(methods) and @members.has(later) and id < later {
+        id + header_words + methods.size <= later
+      }
+    }
+  }
+  claim every key: Id {
+    every id: ChainId {
+      if @by_hash.has(key, id) { @members.has(id) }
+    }
+  }
+
+spec fn is_record(records: [u32], id: ChainId, templates: Templates, methods: [MethodId]) -> Bool {
+  id + header_words + methods.size <= records.size
+    and records[id + method_count_word] == methods.size
+    and every at, method in methods {
+      templates.is_for(records[id + header_words + at], method, at < methods.size - 1)
+    }
+}
+
+// Every chain that there was still has the methods that it had.
+pub spec fn Chains.extends(self, earlier: Chains) -> Bool {
+  every id: ChainId {
+    if earlier.members.has(id) { @members.get(id) == earlier.members.get(id) }
+  }
 }
 
 pub fn Chains.new(code_bytes: Size) -> Chains {
@@ -59,6 +93,7 @@ pub fn Chains.new(code_bytes: Size) -> Chains {
 // Forgets the chains, but keeps the methods' templates and the ring's memory.
 pub fn Chains.clear(edit self) {
   (@by_hash, @records, @count, @plain_chains, @end) = (IdMap.new(), [], 0, [], @ring_size)
+  @members = proof_only(SpecMap<ChainId, List<MethodId>>())
 }
 
 pub fn Chains.free_ring(edit self) {
@@ -72,6 +107,8 @@ fn Chains.methods<Action: Owned>(
   definitions: Definitions<Action>,
   id: ChainId,
 ) -> List<Method> {
+  claim if @members.get(id) is some(ids) { result == with_ids(definitions.index.methods, ids) }
+
   templates_in(@records, id)
     .map(template => definitions.methods.method(@templates.method(template)))
 }
@@ -85,6 +122,9 @@ pub fn Chains.find_or_add<Action: Owned>(
   definitions: Definitions<Action>,
   methods: [MethodId],
 ) -> ChainId {
+  // A chain is never taken for another, even one with the same hash.
+  claim @members.get(result) == methods and @extends(old self)
+
   key = hash(methods)
   @by_hash.prefetch(key)
   @wanted.clear()
@@ -97,6 +137,7 @@ pub fn Chains.find_or_add<Action: Owned>(
   @records.extend([0, 0, 0, u32(methods.size)])
   @records.extend(@wanted)
   @count += 1
+  @members = proof_only(@members.with_entry(id, methods))
   id
 }
 
@@ -115,6 +156,9 @@ pub inline fn Chains.linked<Action: Owned>(
   definitions: Definitions<Action>,
   id: ChainId,
 ) -> Linked {
+  proved require @members.has(id)
+  claim result.id == id
+
   linked = @last_linked(id)
   if @still_has(linked) { return linked }
   @link(definitions, id)
@@ -144,11 +188,15 @@ inline fn Chains.last_linked(self, id: ChainId) -> Linked {
 }
 
 fn Chains.set_position(edit self, id: ChainId, position: Int) {
+  proved require @members.has(id)
+
   @records[id + low_position_word] = u32(position & 0xffff_ffff)
   @records[id + high_position_word] = u32(position >> 32)
 }
 
 fn Chains.link<Action: Owned>(edit self, definitions: Definitions<Action>, id: ChainId) {
+  proved require @members.has(id)
+
   Plan { entry, size } = @plan(definitions, id) catch _ {
     @set_position(id, plain_position + @plain_chains.size)
     return @plain_chains.push(@link_plainly(definitions, id))

@@ -5,7 +5,7 @@ import ./bodies { Expr }
 import ./classes { Class, Classes }
 import ./errors { DefinitionError, Problem }
 import ./index { MethodIndex, Search }
-import ./layers { ActiveLayers, Layer, Layers }
+import ./layers { ActiveLayers, Layer, LayerHandle, Layers }
 import ./methods {
   Method, MethodId, Methods, Role, as_listed, is_chain, is_for, is_in_order, with_ids,
 }
@@ -40,6 +40,7 @@ Step is Shown {
 pub fn Definitions.add_class(edit self, name: Str, parents: [Class], is_mixin: Bool) -> Class
     fails DefinitionError {
   claim if fails { identical(self, old self) }
+  claim @keeps_calls_of(old self)
 
   class = @classes.add(name, parents, is_mixin)
   @index.add_class(@classes.order(class))
@@ -47,11 +48,17 @@ pub fn Definitions.add_class(edit self, name: Str, parents: [Class], is_mixin: B
 }
 
 pub fn Definitions.add_layer(edit self, name: Str) -> Layer fails DefinitionError {
+  claim if fails { identical(self, old self) }
+  claim @keeps_calls_of(old self)
+
   @layers.add(name)
 }
 
 pub fn Definitions.add_selector(edit self, name: Str, arity: u32) -> Selector
     fails DefinitionError {
+  claim if fails { identical(self, old self) }
+  claim @keeps_calls_of(old self)
+
   selector = @selectors.add(name, arity)
   @index.add_selector()
   selector
@@ -133,6 +140,37 @@ pub spec fn Definitions.is_callable(
     and not @classes.is_mixin(class)
     and any method in @index.methods {
       method.role is :primary and is_for(method, order, selector, active)
+    }
+}
+
+// The call can be made, and these are its methods.
+pub spec fn Definitions.resolves_to(
+  self,
+  ids: [MethodId],
+  active: ActiveLayers,
+  class: Class,
+  selector: Selector,
+) -> Bool {
+  opaque
+
+  @is_chain_of(ids, active, class, selector) and @is_callable(active, class, selector)
+}
+
+// Every call that was possible still is, and has the same methods.
+pub spec fn Definitions.keeps_calls_of(self, earlier: Definitions<Action>) -> Bool {
+  (every handle: LayerHandle {
+    if earlier.layers.has(handle) { @layers.has(handle) }
+  })
+    and every ids: List<MethodId> {
+      every active: ActiveLayers {
+        every class: Class {
+          every selector: Selector {
+            if earlier.resolves_to(ids, active, class, selector) {
+              @resolves_to(ids, active, class, selector)
+            }
+          }
+        }
+      }
     }
 }
 

@@ -91,16 +91,16 @@ pub fn MethodIndex.add_method(edit self, method: Method, id: MethodId) {
 
 // If this is false, the call has the same methods with the layer on as with it off.
 pub inline fn MethodIndex.may_affect(self, layer: Layer, class: Class, selector: Selector) -> Bool {
-  claim class.number < @orders.size
-  claim every method in @methods {
-    if method.layer == layer
-        and method.selector == selector
-        and @orders[class.number].has(method.class) {
-      result
-    }
-  }
+  claim if @affects(layer, class, selector) { result }
 
   @owners_in(layer, selector).may_overlap(@ancestors[class.number])
+}
+
+// The layer has a method for the selector, on the class or one of its ancestors.
+pub spec fn MethodIndex.affects(self, layer: Layer, class: Class, selector: Selector) -> Bool {
+  @orders.get(class.number) is some(order) and any method in @methods {
+    method.layer == layer and method.selector == selector and order.has(method.class)
+  }
 }
 
 inline fn MethodIndex.owners_in(self, layer: Layer, selector: Selector) -> read Sketch<4> {

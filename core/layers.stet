@@ -15,6 +15,7 @@ LayerHandle is Equal
 
 // A layer's number is its position in the map.
 pub type Layers { stamps: Map<Text, Stamp> = Map() }
+  claim every name, stamp in @stamps { stamp == stamps.of(name) }
 
 pub fn Layers.new() -> Layers { Layers {} }
 
@@ -73,10 +74,19 @@ pub fn Request.new(layers: [LayerHandle] = []) -> Request {
 
 // It's none if one of the request's layers is another runtime's.
 pub fn Layers.active(self, request: Request) -> ActiveLayers? {
+  claim (result is not none) == @has_all(request)
   claim if result is some(active) { active.are_those_of(request) }
 
   if request.layers.any(handle => @own(handle) is none) { return none }
   ActiveLayers(request.layers.map(handle => Layer { number: handle.number }))
+}
+
+pub spec fn Layers.has(self, handle: LayerHandle) -> Bool {
+  handle.number < @stamps.size and stamps.of(@stamps.key_at(handle.number)) == handle.stamp
+}
+
+pub spec fn Layers.has_all(self, request: Request) -> Bool {
+  every handle in request.layers { @has(handle) }
 }
 
 pub spec fn ActiveLayers.are_those_of(self, request: Request) -> Bool {

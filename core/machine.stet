@@ -4,12 +4,13 @@ part runner
 
 import ./bytecode { Address, Chain, Register }
 import ./cache { Cache }
-import ./chains { ChainId, Linked }
+import ./chains { ChainId, Chains, Linked }
+import ./classes { Class }
 import ./definitions { Definitions, Step }
 import ./divisors { Divisors }
 import ./encoding { Encoded, instruction_bytes }
 import ./errors { Problem }
-import ./layers { Request }
+import ./layers { ActiveLayers, Request }
 import ./operators { apply }
 import ./packed
 import ./packer { Pool }
@@ -53,6 +54,13 @@ pub fn Machine.send<Action: Owned + Copy, E>(
   arguments: [Value],
   host: fn(Action, [Value]) -> Value fails E,
 ) -> Value fails CallError | E {
+  proved require cache.is_current(definitions)
+  claim cache.is_current(definitions)
+
+  // No chain ever starts or resumes if it has another client's method, whatever earlier calls left.
+  claim before Chains.packed(chains, linked) { is_allowed(chains, linked.id, definitions, request) }
+  claim before Chains.plain(chains, linked) { is_allowed(chains, linked.id, definitions, request) }
+
   class = definitions.classes.own(receiver.class) else fail CallError { problem: :foreign(:class) }
   selector = definitions.selectors.own(handle) else fail CallError { problem: :foreign(:selector) }
   arity = definitions.selectors.arity(selector)
@@ -60,8 +68,7 @@ pub fn Machine.send<Action: Owned + Copy, E>(
     fail CallError { problem: :wrong_argument_count(arity, arguments.size) }
   }
 
-  layers = cache.layer_set(definitions.layers, request)
-    else fail CallError { problem: :foreign(:layer) }
+  layers = cache.layer_set(definitions, request) else fail CallError { problem: :foreign(:layer) }
   first = cache.resolve(definitions, layers, class, selector) catch problem {
     fail CallError { problem }
   }
@@ -72,11 +79,18 @@ pub fn Machine.send<Action: Owned + Copy, E>(
   @registers.set_object(packed.receiver_register, receiver)
   for i, argument in arguments { @registers.set(packed.first_argument + i, argument) }
 
-  var chain = @enter(definitions, edit cache, first, 0), base: Size = 0
-  var address: Address = chain.entry
+  var chain = @enter(definitions, edit cache, first, 0, proof_only((request, class, selector)))
+  var base: Size = 0, address: Address = chain.entry
   actions = definitions.archive.actions[..]
   {
     loop {
+      invariant cache.is_current(definitions)
+      invariant cache.has_set(layers) and cache.active(layers).are_those_of(request)
+      invariant is_allowed(cache.chains, chain.id, definitions, request)
+      invariant every caller in @callers {
+        is_allowed(cache.chains, caller.chain.id, definitions, request)
+      }
+
       exit = if chain.is_packed() {
         code = cache.chains.packed(chain)
         @run_packed(code, cache.chains.templates.pool, actions, base, edit address, host)
@@ -93,7 +107,7 @@ pub fn Machine.send<Action: Owned + Copy, E>(
           callee = cache.resolve(definitions, layers, target, sent)
           @callers.push(Caller { chain, resume, base, into })
           base += frame
-          chain = @enter(definitions, edit cache, callee, base)
+          chain = @enter(definitions, edit cache, callee, base, proof_only((request, target, sent)))
           address = chain.entry
         }
         :finish(result) => {
@@ -112,6 +126,23 @@ pub fn Machine.send<Action: Owned + Copy, E>(
   }
 }
 
+// Each of the chain's methods is in the base product or in one of the request's layers.
+spec fn is_allowed<Action: Owned>(
+  chains: Chains,
+  chain: ChainId,
+  definitions: Definitions<Action>,
+  request: Request,
+) -> Bool {
+  chains.members.get(chain) is some(ids) and every id in ids {
+    definitions.index.methods.get(id) is some(method)
+      and if method.layer is some(layer) {
+        any handle in request.layers { handle.number == layer.number }
+      } else {
+        true
+      }
+  }
+}
+
 // Sets up a chain's frame, which has its receiver and arguments.
 inline fn Machine.enter<Action: Owned>(
   edit self,
@@ -119,7 +150,15 @@ inline fn Machine.enter<Action: Owned>(
   edit cache: Cache,
   chain: ChainId,
   base: Size,
+  call: ProofOnly<(Request, Class, Selector)>,
 ) -> Linked {
+  // Each call, the host's or a method's, enters the chain that it has under the request's layers.
+  proved require any active: ActiveLayers {
+    active.are_those_of(call.0) and cache.is_chain_for(chain, definitions, active, call.1, call.2)
+  }
+
+  claim is_allowed(cache.chains, result.id, definitions, call.0)
+
   linked = cache.chains.linked(definitions, chain)
   if linked.is_packed() {
     @registers.make_room(base + packed.frame_limit)
