@@ -53,6 +53,7 @@ pub type Chains {
   pub readonly members: ProofOnly<SpecMap<ChainId, List<MethodId>>> =
     proof_only(SpecMap<ChainId, List<MethodId>>()),
 }
+  claim @ring_size.is_power_of_two() and @end >= @ring_size
   // Each record has its own methods' templates, and no two records overlap.
   claim every id: ChainId {
     if @members.get(id) is some(methods) { is_record(@records, id, @templates, methods) }
@@ -202,15 +203,46 @@ fn Chains.link<Action: Owned>(edit self, definitions: Definitions<Action>, id: C
     return @plain_chains.push(@link_plainly(definitions, id))
   }
 
+  position = @write_planned(size)
+  @set_position(id, position)
+  @records[id + entry_and_size_word] = (u32(size) << 16) | entry
+}
+
+// Puts the chain that was planned last in the ring, and returns its position.
+inline fn Chains.write_planned(edit self, size: u16) -> Int {
+  claim old @end <= result and result + size == @end
+
+  // It overwrites no byte of the code that `still_has` goes on vouching for.
+  claim every linked: Linked {
+    every position in linked.position..old @end {
+      at = position & (@ring_size - 1)
+      if @still_has(linked) and at < old @ring.size { @ring[at] == (old @ring)[at] } else { true }
+    }
+  }
+
   // A chain has to be in one piece.
   var position = @end
   if (position & (@ring_size - 1)) + size > @ring_size { position = position.round_up(@ring_size) }
   start = position & (@ring_size - 1)
-  @ring.grow_to(start + size + chunk_bytes, 0)
-  @joiner.write(@templates, edit @ring[start..])
+  room = Int(size) + chunk_bytes
+  prove every earlier in position + room - @ring_size..position {
+    not start <= earlier & (@ring_size - 1) < start + room
+  } by {
+    laps_are_apart(earlier, position, room, @ring_size)
+  }
+
+  @ring.grow_to(start + room, 0)
+  @joiner.write(@templates, edit @ring[start..start + room])
   @end = position + size
-  @set_position(id, position)
-  @records[id + entry_and_size_word] = (u32(size) << 16) | entry
+  position
+}
+
+proof fn laps_are_apart(earlier: Int, position: Int, room: Int, ring_size: Size) {
+  require ring_size.is_power_of_two(),
+    0 <= room,
+    0 <= earlier < position <= Int.max_value(),
+    position + room - ring_size <= earlier
+  claim not 0 <= (earlier & (ring_size - 1)) - (position & (ring_size - 1)) < room
 }
 
 inline fn Chains.plan<Action: Owned>(

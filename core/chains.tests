@@ -1,3 +1,4 @@
+import random
 import ./bodies { Expr }
 
 const method_count = 20
@@ -46,4 +47,23 @@ test "two chains of one length and one hash aren't taken for each other" {
   }
 
   expect chains.count == 2
+}
+
+test "code that the ring says it still has is never another chain's" (seed: Int) {
+  definitions = product()
+  var rng = random.new(seed), chains = Chains(each(512, 1024, 4096)), roomy = Chains(1 << 20)
+  var earlier = List<Linked>()
+  for _ in 0..60 {
+    ids = chosen(1 + rng.below(63))
+    id = chains.find_or_add(definitions, ids)
+    expect roomy.find_or_add(definitions, ids) == id
+
+    latest = chains.linked(definitions, id)
+    earlier.retain(linked => chains.still_has(linked))
+    earlier.push(latest)
+    for linked in earlier {
+      untouched = roomy.linked(definitions, linked.id)
+      expect linked.entry == untouched.entry and chains.packed(linked) == roomy.packed(untouched)
+    }
+  }
 }
