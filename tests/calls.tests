@@ -221,3 +221,18 @@ test "a chain whose code was replaced during a send carries on, and still names 
   expect traced(edit runtime, a, selectors[0], [:int(1)]) == "= 400"
   expect error_text(edit runtime, a, selectors[0], [:int(0)]) == "after a.s0: division by zero"
 }
+
+// With a max_depth of 0 a new frame would fail the call, and the cache counts each lookup's call.
+test "calling the next method takes no frame and no other chain, whether or not it's packed" {
+  var runtime = Runtime<Text>.new(max_depth: 0, code_bytes: each(0, 1 << 16))
+  sum = runtime.add_selector("sum", 1)
+  a = runtime.add_class("a")
+  b = runtime.add_class("b", [a])
+  runtime.add_method(a, sum, :primary, :argument(0))
+  runtime.add_method(a, sum, :before, :host("before", []))
+  runtime.add_method(a, sum, :after, :host("after", []))
+  runtime.add_method(b, sum, :primary, :add(:next, :next_with([:int(10)])))
+  runtime.add_method(b, sum, :around, :add(:next, :int(100)))
+  expect traced(edit runtime, b, sum, [:int(1)]) == "before after = 111"
+  expect runtime.cache_size() == layered.CacheSize { calls: 1, chains: 1 }
+}
