@@ -88,13 +88,33 @@ pub inline fn Placement.register(self, register: u8) -> u8 {
 
 // Turns the target of one of the template's jumps into an address.
 pub inline fn Placement.address(self, target: u16) -> Address {
+  claim result == @destination(target)
+
   [@start, @next_method, @way_back, 0][(target >> 6) & 3] + (target >> 8) * instruction_bytes
+}
+
+pub spec fn Placement.destination(self, target: u16) -> Int {
+  claim if target == packed.next_method { result == @next_method }
+  claim if target == packed.way_back { result == @way_back }
+  claim every number: u8 {
+    if target == packed.target(number) { result == @start + number * instruction_bytes }
+  }
+
+  offset = Int(target) / 256 * instruction_bytes
+  match Int(target) / 64 % 4 {
+    0 => @start + offset
+    1 => @next_method + offset
+    2 => @way_back + offset
+    else => offset
+  }
 }
 
 // A copy takes this many bytes at a time, so it reads and writes up to this far past the end.
 pub const chunk_bytes = 128
 
 const lanes = 16
+
+type Lanes = [u16; lanes]
 
 // For each pair of bytes in two instructions, the first value if they're registers, the second if
 // they're a jump's target, and otherwise the third.
@@ -115,29 +135,94 @@ const next_bits = by_field(0, 0xffff, 0)
 // Copies a template, and does what `register` and `address` do to all of its instructions at once.
 // Both kinds of field have their flags in the same two bits, each of which adds its own amount.
 pub inline fn Placement.copy_template(self, template: [u8], size: Size, edit placed: [u8]) {
+  claim every word in 0..size / 2 { @is_copied(template, placed, word) }
+
   var first_amounts = [u16(0); lanes], second_amounts = [u16(0); lanes], starts = [u16(0); lanes]
   (to_next, to_way_back) = (@next_method -% @start, @way_back -% @start)
   for k in 0..lanes {
+    invariant every lane in 0..k {
+      @has_amounts(lane, first_amounts[lane], second_amounts[lane], starts[lane])
+    }
+
     first_amounts[k] = (to_next & next_bits[k]) | (u16(@arguments) & ~next_bits[k])
     second_amounts[k] = (to_way_back & next_bits[k]) | (u16(@locals) & ~next_bits[k])
     starts[k] = @start & next_bits[k]
   }
 
-  for chunk in 0..size by chunk_bytes {
-    from = template[chunk..][..chunk_bytes]
-    edit to = placed[chunk..][..chunk_bytes]
-    for row in 0..chunk_bytes / (lanes * 2) {
-      var words = [u16(0); lanes]
-      for k in 0..lanes { words[k] = from.load_le16((row * lanes + k) * 2) }
-      for k in 0..lanes {
-        words[k] = (words[k] & kept_bits[k])
-          +% ((words[k] >> 4) & offset_bits[k])
-          +% ((words[k] >> 6) & flag_bits[k]) *% first_amounts[k]
-          +% ((words[k] >> 7) & flag_bits[k]) *% second_amounts[k]
-          +% starts[k]
-      }
+  var chunk = 0
+  while chunk < size {
+    invariant chunk >= 0 and chunk % chunk_bytes == 0
+    invariant every word in 0..chunk / 2 { @is_copied(template, placed, word) }
 
-      for k in 0..lanes { to.store_le16((row * lanes + k) * 2, words[k]) }
+    from = template[chunk..][..chunk_bytes]
+    @copy_chunk(from, first_amounts, second_amounts, starts, edit placed[chunk..][..chunk_bytes])
+    chunk += chunk_bytes
+  }
+}
+
+inline fn Placement.copy_chunk(
+  self,
+  from: [u8],
+  first_amounts: Lanes,
+  second_amounts: Lanes,
+  starts: Lanes,
+  edit to: [u8],
+) {
+  require from.size == chunk_bytes, to.size == chunk_bytes
+  proved require every k in 0..lanes {
+    @has_amounts(k, first_amounts[k], second_amounts[k], starts[k])
+  }
+
+  claim every word in 0..chunk_bytes / 2 { @is_copied(from, to, word) }
+
+  for row in 0..chunk_bytes / (lanes * 2) {
+    invariant every word in 0..row * lanes { @is_copied(from, to, word) }
+
+    var words = [u16(0); lanes]
+    for k in 0..lanes { words[k] = from.load_le16((row * lanes + k) * 2) }
+    spec original = words
+    for k in 0..lanes {
+      invariant every lane in 0..k { @is_placed(original[lane], words[lane], lane) }
+      invariant every lane in k..lanes { words[lane] == original[lane] }
+
+      words[k] = (words[k] & kept_bits[k])
+        +% ((words[k] >> 4) & offset_bits[k])
+        +% ((words[k] >> 6) & flag_bits[k]) *% first_amounts[k]
+        +% ((words[k] >> 7) & flag_bits[k]) *% second_amounts[k]
+        +% starts[k]
+      prove @is_placed(original[k], words[k], k) by { cases k }
+    }
+
+    for k in 0..lanes {
+      invariant every word in 0..row * lanes + k { @is_copied(from, to, word) }
+
+      to.store_le16((row * lanes + k) * 2, words[k])
     }
   }
+}
+
+// This pair of bytes is in both, and was placed as it should be.
+pub spec fn Placement.is_copied(self, template: [u8], placed: [u8], word: Int) -> Bool {
+  0 <= word
+    and word * 2 + 2 <= min(template.size, placed.size)
+    and @is_placed(template.load_le16(word * 2), placed.load_le16(word * 2), word % lanes)
+}
+
+// A jump goes to its target's destination, and the fields that follow it, such as the kind, are as
+// they were. It says nothing of the registers.
+spec fn Placement.is_placed(self, before: u16, after: u16, lane: Int) -> Bool {
+  opaque
+
+  offset = lane * 2 % instruction_bytes
+  has_both_flags = Int(before) / 64 % 4 == 3
+  if offset == next_at {
+    has_both_flags or after == @destination(before) % 0x1_0000
+  } else {
+    offset < next_at or after == before
+  }
+}
+
+spec fn Placement.has_amounts(self, lane: Int, first: u16, second: u16, start: u16) -> Bool {
+  if lane * 2 % instruction_bytes != next_at { return start == 0 }
+  first == @next_method -% @start and second == @way_back -% @start and start == @start
 }

@@ -12,6 +12,7 @@ type Part { template: TemplateId, size: u16, entry: u16, placement: Placement }
 
 // It has the plan of the latest chain, which ends with the last method that can run.
 pub type Joiner { parts: List<Part> = [] }
+  claim are_apart(@parts)
 
 pub data Plan { entry: Address, size: u16 }
 
@@ -25,13 +26,43 @@ pub fn Joiner.plan<Action: Owned>(
   actions: [Action],
   max_size: Int,
 ) -> Plan fails TooLarge {
+  // The chain begins at its first method, and has the others in their order.
+  claim if succeeds {
+    0 < @parts.size <= chain.size
+      and result.entry == @parts[0].entry_address()
+      and every at, part in @parts { part.template == chain[at] and part.is_from(templates) }
+  }
+
+  // Each method jumps straight to the one after it, which jumps straight back.
+  claim if succeeds {
+    @parts[0].placement.way_back == 0 and every at in 1..@parts.size {
+      @parts[at - 1].placement.next_method == @parts[at].entry_address()
+        and @parts[at].follows(@parts[at - 1], templates)
+    }
+  }
+
+  // A method is only left out if an earlier one never calls the next.
+  claim if succeeds and @parts.size < chain.size {
+    templates.get(chain[@parts.size - 1]) is some(last) and not last.calls_next
+  }
+
   for id in chain { templates.prefetch(id) }
 
   // The chain's first instruction is the one that finishes it.
   var size = instruction_bytes, way_back: Address = 0, arguments: u8 = packed.first_argument
   var locals = templates.get(chain[0])?.first_local else fail TooLarge {}
   @parts.clear()
-  for id in chain {
+  for done, id in chain {
+    invariant @parts.size == done and are_apart(@parts)
+    invariant every part in @parts { part.placement.start + part.size <= size }
+    invariant every at, part in @parts { part.template == chain[at] and part.is_from(templates) }
+    invariant every at in 1..done { @parts[at].follows(@parts[at - 1], templates) }
+    invariant if done == 0 {
+      way_back == 0
+    } else {
+      @parts[0].placement.way_back == 0 and @parts[done - 1].leads_to(size, way_back, templates)
+    }
+
     template = templates.get(id) else fail TooLarge {}
     actions.prefetch(template.first_action)
     if Int(locals) + template.local_count >= packed.frame_limit
@@ -48,8 +79,22 @@ pub fn Joiner.plan<Action: Owned>(
     way_back = placement.address(template.resume)
   }
 
+  spec placed = @parts
   var entry: Address = 0
-  for edit part in reverse @parts {
+  for left, edit part in reverse @parts {
+    invariant @parts.size == placed.size
+    invariant every at, each in @parts {
+      each == Part {
+        ..placed[at],
+        placement: Placement { ..placed[at].placement, next_method: each.placement.next_method },
+      }
+    }
+
+    invariant left == @parts.size or entry == @parts[left].entry_address()
+    invariant every at in left + 1..@parts.size {
+      @parts[at - 1].placement.next_method == @parts[at].entry_address()
+    }
+
     part.placement.next_method = entry
     entry = part.placement.address(part.entry)
   }
@@ -59,8 +104,13 @@ pub fn Joiner.plan<Action: Owned>(
 
 // Writes the chain that was planned last, and up to a chunk of rubbish after it.
 pub simd fn Joiner.write(self, templates: Templates, edit code: [u8]) {
+  // Every instruction keeps its kind and its operands, and jumps to where the plan says.
+  claim every part in @parts { part.is_written(templates, code) }
+
   encoding.encode(Instruction { kind: :finish, a: @parts[0].placement.locals }, edit code)
-  for part in @parts {
+  for done, part in @parts {
+    invariant every at in 0..done { @parts[at].is_written(templates, code) }
+
     edit placed = code[part.placement.start..]
     part.placement.copy_template(templates.code(part.template), part.size, edit placed)
   }
@@ -69,4 +119,41 @@ pub simd fn Joiner.write(self, templates: Templates, edit code: [u8]) {
 // Which of the methods an instruction came from, in the chain that was planned last.
 pub fn Joiner.method_at(self, address: Int) -> Int {
   @parts.partition_point(part => part.placement.start <= address) - 1
+}
+
+spec fn Part.is_from(self, templates: Templates) -> Bool {
+  templates.has(@template)
+    and templates.get(@template) is some(own)
+    and @size == own.size
+    and @entry == own.entry
+}
+
+spec fn Part.entry_address(self) -> Int { @placement.destination(@entry) }
+
+// It's placed just after its caller, and comes back to where that resumes.
+spec fn Part.follows(self, caller: Part, templates: Templates) -> Bool {
+  caller.leads_to(@placement.start, @placement.way_back, templates)
+}
+
+// It leaves out a template that would resume at the next method, which the packer never makes: that
+// takes two calls, and then the method resumes at its first instruction.
+spec fn Part.leads_to(self, start: Int, way_back: Int, templates: Templates) -> Bool {
+  start == @placement.start + @size
+    and templates.has(@template)
+    and templates.get(@template) is some(own)
+    and (own.resume & packed.next_method != 0 or way_back == @placement.destination(own.resume))
+}
+
+spec fn Part.is_written(self, templates: Templates, code: [u8]) -> Bool {
+  templates.has(@template) and @placement.start <= code.size and every word in 0..@size / 2 {
+    @placement.is_copied(templates.code(@template), code[@placement.start..], word)
+  }
+}
+
+spec fn are_apart(parts: [Part]) -> Bool {
+  every later in 0..parts.size {
+    every at in 0..later {
+      parts[at].placement.start + parts[at].size <= parts[later].placement.start
+    }
+  }
 }

@@ -181,6 +181,10 @@ fn Machine.run_plain<Action: Owned, E>(
   edit address: Address,
   host: fn(Action, [Value]) -> Value fails E,
 ) -> Exit fails Problem | E {
+  // Only a send instruction leads to a lookup and a new frame.
+  claim @callers == old @callers
+  claim if succeeds and result is :send(_, _, _, _) { chain.ops[address] is :send(_, _, _) }
+
   ops = chain.ops[..]
   edit registers = @registers
   base = frame + packed.receiver_register

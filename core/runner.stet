@@ -13,6 +13,10 @@ inline fn Machine.run_packed<Action: Owned, E>(
   edit address: Address,
   host: fn(Action, [Value]) -> Value fails E,
 ) -> Exit fails Problem | E {
+  // Only a send instruction leads to a lookup and a new frame.
+  claim @callers == old @callers
+  claim if succeeds and result is :send(_, _, _, _) { Encoded.at(code, address).kind() is :send }
+
   edit registers = @registers
   loop {
     op = run_common(

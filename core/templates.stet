@@ -136,6 +136,8 @@ pub inline fn Templates.prefetch(self, id: TemplateId) {
   for line in 0..4 { @bytes.prefetch(Int(id) + line * 64) }
 }
 
+pub spec fn Templates.has(self, id: TemplateId) -> Bool { id + header_bytes <= @bytes.size }
+
 // It's the template that was made from this method.
 pub spec fn Templates.is_for(self, id: TemplateId, method: MethodId, has_next: Bool) -> Bool {
   id != 0 and method < @ids.size and @ids[method][Int(has_next)] == id
