@@ -33,6 +33,8 @@ pub type Runtime<Action: Owned> { definitions: Definitions<Action>, cache: Cache
   // No chain in the cache is stale, or is filed under another request's layers, even after an
   // error.
   claim @cache.is_current(@definitions)
+  // A handle that it takes now is good for the rest of its life, and so for its later copies too.
+  claim every method { @definitions.keeps_handles_of((old self).definitions) }
 
 // `max_depth` limits how deeply methods' own sends may nest, so that a runaway recursion fails its
 // request and doesn't use up the memory of all the others. `code_bytes` is the most memory that
@@ -59,6 +61,12 @@ pub fn Runtime.add_mixin(edit self, name: Str, parents: [Class] = []) -> Class
 
 fn Runtime.define_class(edit self, name: Str, parents: [Class], is_mixin: Bool) -> Class
     fails DefinitionError {
+  claim if fails { identical(self, old self) }
+  claim if succeeds {
+    @definitions.classes.has(result)
+      and every parent in parents { (old @definitions).classes.has(parent) }
+  }
+
   own = parents.map(
     parent => @definitions.classes.own(parent) else fail DefinitionError.foreign(:class)
   )
@@ -68,6 +76,9 @@ fn Runtime.define_class(edit self, name: Str, parents: [Class], is_mixin: Bool) 
 
 // Adds a layer, which is more specific than all of the layers that were added before it.
 pub fn Runtime.add_layer(edit self, name: Str) -> Layer fails DefinitionError {
+  claim if fails { identical(self, old self) }
+  claim if succeeds { @definitions.layers.has(result) }
+
   layer = @definitions.add_layer(name)
   @definitions.layers.handle(layer)
 }
@@ -75,6 +86,9 @@ pub fn Runtime.add_layer(edit self, name: Str) -> Layer fails DefinitionError {
 // Adds a name for methods that take `arity` arguments, apart from their receiver.
 pub fn Runtime.add_selector(edit self, name: Str, arity: u32 = 0) -> Selector
     fails DefinitionError {
+  claim if fails { identical(self, old self) }
+  claim if succeeds { @definitions.selectors.has(result) }
+
   selector = @definitions.add_selector(name, arity)
   @definitions.selectors.handle(selector)
 }
@@ -88,6 +102,25 @@ pub fn Runtime.add_method(
   take body: Expr<Action>,
   layer: Layer? = none,
 ) fails DefinitionError {
+  claim if fails { identical(self, old self) }
+  claim if succeeds {
+    @definitions.classes.has(class) and @definitions.selectors.has(selector)
+  }
+
+  claim if succeeds and layer is some(handle) { @definitions.layers.has(handle) }
+
+  // It adds just this method, so a client's change never lands in another layer or the base
+  // product.
+  spec earlier = (old @definitions).methods.all()
+  claim if succeeds {
+    @definitions.methods.all().last() is some(added)
+      and @definitions.methods.all() == earlier + [added]
+      and added.class.number == class.number
+      and added.selector.number == selector.number
+      and added.role == role
+      and added.layer?.number == layer?.number
+  }
+
   var method = Method {
     class: @definitions.classes.own(class) else fail :foreign(:class),
     selector: @definitions.selectors.own(selector) else fail :foreign(:selector),
@@ -134,6 +167,8 @@ pub fn Runtime.send<Action: Owned + Copy, E>(
   arguments: [Value],
   host: fn(Action, [Value]) -> Value fails E,
 ) -> Value fails CallError | E {
+  claim if succeeds { @definitions.has_handles(request, receiver.class, selector) }
+
   @machine.send(@definitions, edit @cache, request, receiver, selector, arguments, host)
 }
 
@@ -141,6 +176,8 @@ pub fn Runtime.send<Action: Owned + Copy, E>(
 // the order that the call would reach them.
 pub fn Runtime.chain(self, request: Request, class: Class, selector: Selector) -> List<Step>
     fails Problem {
+  claim succeeds == @definitions.has_handles(request, class, selector)
+
   (own_class, own_selector) = @own(class, selector)
   active = @definitions.layers.active(request) else fail :foreign(:layer)
   @definitions.chain(active, own_class, own_selector).map(method => @definitions.step(method))

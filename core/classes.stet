@@ -15,7 +15,11 @@ pub type ClassHandle { pub readonly number: u32, stamp: Stamp }
 ClassHandle is Equal
 
 // A handle as one word, for a register or the archive.
-pub inline fn to_word(handle: ClassHandle) -> u64 { (u64(handle.number) << 32) | handle.stamp }
+pub inline fn to_word(handle: ClassHandle) -> u64 {
+  claim from_word(result) == handle
+
+  (u64(handle.number) << 32) | handle.stamp
+}
 
 pub inline fn from_word(word: u64) -> ClassHandle {
   ClassHandle { number: u32(word >> 32), stamp: u32.wrap(word) }
@@ -25,6 +29,7 @@ type Entry { stamp: Stamp, is_mixin: Bool, order: List<Class> }
 
 // A class's number is its position in the map.
 pub type Classes { entries: Map<Text, Entry> = Map() }
+  claim every name, entry in @entries { entry.stamp == stamps.of(name) }
   // A class comes first in its own order, and its ancestors are older than it is.
   claim every number in 0..@entries.size { is_order_of(number, @entries.value_at(number).order) }
 
@@ -40,6 +45,7 @@ pub fn Classes.new() -> Classes { Classes {} }
 // A parent has to exist before its child does, so there can be no cycles.
 pub fn Classes.add(edit self, name: Str, parents: [Class], is_mixin: Bool) -> Class
     fails DefinitionError {
+  claim if succeeds { @name(result) == name and @is_mixin(result) == is_mixin }
   claim if succeeds { @order(result)[0] == result and not parents.has(result) }
   claim if succeeds { (old self).allows(@order(result), parents) }
   claim if succeeds {
@@ -97,11 +103,19 @@ pub fn Classes.find(self, name: Str) -> Class? {
 pub fn Classes.name(self, class: Class) -> Str { @entries.key_at(class.number) }
 
 pub fn Classes.handle(self, class: Class) -> ClassHandle {
+  claim @has(result) and result.number == class.number
+
   ClassHandle { number: class.number, stamp: @entries.value_at(class.number).stamp }
+}
+
+pub spec fn Classes.has(self, handle: ClassHandle) -> Bool {
+  handle.number < @entries.size and stamps.of(@entries.key_at(handle.number)) == handle.stamp
 }
 
 // It's none if the handle is another runtime's.
 pub inline fn Classes.own(self, handle: ClassHandle) -> Class? {
+  claim result == if @has(handle) { some(Class { number: handle.number }) } else { none }
+
   ClassHandle { number, stamp } = handle
   if number >= @entries.size or @entries.value_at(number).stamp != stamp { return none }
   Class { number }

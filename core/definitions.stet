@@ -2,14 +2,14 @@
 
 import ./archive { Archive }
 import ./bodies { Expr }
-import ./classes { Class, Classes }
+import ./classes { Class, ClassHandle, Classes }
 import ./errors { DefinitionError, Problem }
 import ./index { MethodIndex, Search }
-import ./layers { ActiveLayers, Layer, LayerHandle, Layers }
+import ./layers { ActiveLayers, Layer, LayerHandle, Layers, Request }
 import ./methods {
   Method, MethodId, Methods, Role, as_listed, is_chain, is_for, is_in_order, with_ids,
 }
-import ./selectors { Selector, Selectors }
+import ./selectors { Selector, SelectorHandle, Selectors }
 
 // Where a body is in the archive, and in how many places it calls the next method.
 pub data Body { start: Size, next_sites: Int }
@@ -158,20 +158,34 @@ pub spec fn Definitions.resolves_to(
 
 // Every call that was possible still is, and has the same methods.
 pub spec fn Definitions.keeps_calls_of(self, earlier: Definitions<Action>) -> Bool {
-  (every handle: LayerHandle {
-    if earlier.layers.has(handle) { @layers.has(handle) }
-  })
-    and every ids: List<MethodId> {
-      every active: ActiveLayers {
-        every class: Class {
-          every selector: Selector {
-            if earlier.resolves_to(ids, active, class, selector) {
-              @resolves_to(ids, active, class, selector)
-            }
+  @keeps_handles_of(earlier) and every ids: List<MethodId> {
+    every active: ActiveLayers {
+      every class: Class {
+        every selector: Selector {
+          if earlier.resolves_to(ids, active, class, selector) {
+            @resolves_to(ids, active, class, selector)
           }
         }
       }
     }
+  }
+}
+
+pub spec fn Definitions.has_handles(
+  self,
+  request: Request,
+  class: ClassHandle,
+  selector: SelectorHandle,
+) -> Bool {
+  @layers.has_all(request) and @classes.has(class) and @selectors.has(selector)
+}
+
+pub spec fn Definitions.keeps_handles_of(self, earlier: Definitions<Action>) -> Bool {
+  (every handle: ClassHandle { not earlier.classes.has(handle) or @classes.has(handle) })
+    and (every handle: LayerHandle { not earlier.layers.has(handle) or @layers.has(handle) })
+    and (every handle: SelectorHandle {
+      not earlier.selectors.has(handle) or @selectors.has(handle)
+    })
 }
 
 pub fn Definitions.step(self, method: Method) -> Step {

@@ -35,3 +35,20 @@ test "a search finds what the plain one does, and misses no layer that matters" 
     if not definitions.methods.has(method) { definitions.add_method(method, :int(0)) }
   }
 }
+
+// Its claim would allow it always to say yes, and then no two clients would share a cached call.
+test "a layer doesn't affect another selector, or a class that's unrelated to its method's" {
+  var definitions = Definitions<Text>.new()
+  (price, label) = (definitions.add_selector("price", 0), definitions.add_selector("label", 0))
+  item = definitions.add_class("Item", [], is_mixin: false)
+  order = definitions.add_class("Order", [], is_mixin: false)
+  acme = definitions.add_layer("acme")
+  definitions.add_method(
+    Method { class: item, selector: price, role: :primary, layer: acme },
+    :int(0),
+  )
+
+  expect definitions.index.may_affect(acme, item, price)
+  expect not definitions.index.may_affect(acme, item, label)
+  expect not definitions.index.may_affect(acme, order, price)
+}

@@ -31,11 +31,15 @@ pub fn Layers.find(self, name: Str) -> Layer? { Layer { number: u32(try @stamps.
 pub fn Layers.name(self, layer: Layer) -> Str { @stamps.key_at(layer.number) }
 
 pub fn Layers.handle(self, layer: Layer) -> LayerHandle {
+  claim @has(result) and result.number == layer.number
+
   LayerHandle { number: layer.number, stamp: @stamps.value_at(layer.number) }
 }
 
 // It's none if the handle is another runtime's.
 pub inline fn Layers.own(self, handle: LayerHandle) -> Layer? {
+  claim result == if @has(handle) { some(Layer { number: handle.number }) } else { none }
+
   LayerHandle { number, stamp } = handle
   if number >= @stamps.size or @stamps.value_at(number) != stamp { return none }
   Layer { number }

@@ -56,6 +56,7 @@ pub fn Machine.send<Action: Owned + Copy, E>(
 ) -> Value fails CallError | E {
   proved require cache.is_current(definitions)
   claim cache.is_current(definitions)
+  claim if succeeds { definitions.has_handles(request, receiver.class, handle) }
 
   // No chain ever starts or resumes if it has another client's method, whatever earlier calls left.
   claim before Chains.packed(chains, linked) { is_allowed(chains, linked.id, definitions, request) }

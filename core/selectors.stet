@@ -18,7 +18,11 @@ pub type SelectorHandle { pub readonly number: u32, stamp: Stamp }
 SelectorHandle is Equal
 
 // A handle as one word, for the archive.
-pub fn to_word(handle: SelectorHandle) -> u64 { (u64(handle.number) << 32) | handle.stamp }
+pub fn to_word(handle: SelectorHandle) -> u64 {
+  claim from_word(result) == handle
+
+  (u64(handle.number) << 32) | handle.stamp
+}
 
 pub fn from_word(word: u64) -> SelectorHandle {
   SelectorHandle { number: u32(word >> 32), stamp: u32.wrap(word) }
@@ -28,6 +32,7 @@ type Entry { stamp: Stamp, arity: u32 }
 
 // A selector's number is its position in the map.
 pub type Selectors { entries: Map<Text, Entry> = Map() }
+  claim every name, entry in @entries { entry.stamp == stamps.of(name) }
 
 pub fn Selectors.new() -> Selectors { Selectors {} }
 
@@ -45,11 +50,19 @@ pub fn Selectors.find(self, name: Str) -> Selector? {
 pub fn Selectors.name(self, selector: Selector) -> Str { @entries.key_at(selector.number) }
 
 pub fn Selectors.handle(self, selector: Selector) -> SelectorHandle {
+  claim @has(result) and result.number == selector.number
+
   SelectorHandle { number: selector.number, stamp: @entries.value_at(selector.number).stamp }
+}
+
+pub spec fn Selectors.has(self, handle: SelectorHandle) -> Bool {
+  handle.number < @entries.size and stamps.of(@entries.key_at(handle.number)) == handle.stamp
 }
 
 // It's none if the handle is another runtime's.
 pub inline fn Selectors.own(self, handle: SelectorHandle) -> Selector? {
+  claim result == if @has(handle) { some(Selector { number: handle.number }) } else { none }
+
   SelectorHandle { number, stamp } = handle
   if number >= @entries.size or @entries.value_at(number).stamp != stamp { return none }
   Selector { number }
