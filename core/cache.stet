@@ -168,8 +168,6 @@ inline fn choose(
 
   var choice = 0
   for i, layer in active.layers.first_items(optional_layers) {
-    invariant misses_nothing(choice, index, active.layers[..i], class, selector)
-
     choice |= Int(index.may_affect(layer, class, selector)) << i
   }
 

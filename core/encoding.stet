@@ -140,10 +140,6 @@ pub inline fn Placement.copy_template(self, template: [u8], size: Size, edit pla
   var first_amounts = [u16(0); lanes], second_amounts = [u16(0); lanes], starts = [u16(0); lanes]
   (to_next, to_way_back) = (@next_method -% @start, @way_back -% @start)
   for k in 0..lanes {
-    invariant every lane in 0..k {
-      @has_amounts(lane, first_amounts[lane], second_amounts[lane], starts[lane])
-    }
-
     first_amounts[k] = (to_next & next_bits[k]) | (u16(@arguments) & ~next_bits[k])
     second_amounts[k] = (to_way_back & next_bits[k]) | (u16(@locals) & ~next_bits[k])
     starts[k] = @start & next_bits[k]
@@ -152,7 +148,6 @@ pub inline fn Placement.copy_template(self, template: [u8], size: Size, edit pla
   var chunk = 0
   while chunk < size {
     invariant chunk >= 0 and chunk % chunk_bytes == 0
-    invariant every word in 0..chunk / 2 { @is_copied(template, placed, word) }
 
     from = template[chunk..][..chunk_bytes]
     @copy_chunk(from, first_amounts, second_amounts, starts, edit placed[chunk..][..chunk_bytes])
@@ -190,14 +185,10 @@ inline fn Placement.copy_chunk(
         +% ((words[k] >> 6) & flag_bits[k]) *% first_amounts[k]
         +% ((words[k] >> 7) & flag_bits[k]) *% second_amounts[k]
         +% starts[k]
-      prove @is_placed(original[k], words[k], k) by { cases k }
+      prove @is_placed(original[k], words[k], k)
     }
 
-    for k in 0..lanes {
-      invariant every word in 0..row * lanes + k { @is_copied(from, to, word) }
-
-      to.store_le16((row * lanes + k) * 2, words[k])
-    }
+    for k in 0..lanes { to.store_le16((row * lanes + k) * 2, words[k]) }
   }
 }
 

@@ -1,5 +1,5 @@
 // Finds a call's methods quickly. `Methods.chain` is the plain way to do that, and is what the host
-// is shown, so the two have to agree.
+// is shown. `Definitions.chain` claims that the two agree.
 
 part proofs/index
 
@@ -161,11 +161,7 @@ inline fn MethodIndex.owners_in_any(self, layers: [Layer], selector: Selector) -
   claim has_owners(result, @methods, selector, layers)
 
   var layered = Sketch<4>.new()
-  for at, layer in layers {
-    invariant has_owners(layered, @methods, selector, layers[..at])
-
-    layered.add_all(@owners_in(layer, selector))
-  }
+  for layer in layers { layered.add_all(@owners_in(layer, selector)) }
 
   layered
 }
@@ -182,10 +178,7 @@ inline fn narrow(
 
   candidates.grow_to(order.size, order[0])
   var count = 0
-  for at, class in order {
-    invariant 0 <= count <= candidates.size
-    invariant candidates[..count] == order[..at].filter(each => base.has(each) or layered.has(each))
-
+  for class in order {
     candidates[count] = class
     count += Int(base.may_have(class) | layered.may_have(class))
   }
@@ -211,6 +204,7 @@ inline fn MethodIndex.find_sites(
     spec var passed = above_layers
     if layered.may_have(class) {
       for k, layer in active.layers {
+        // The layers come newest first, so no site that's on lies between the last one and this.
         invariant passed == if k == 0 { above_layers } else { Int(active.layers[k - 1].number) + 1 }
         invariant are_sites_until(found, @methods, order, selector, active, at, passed)
 
@@ -234,8 +228,6 @@ inline fn list_methods(sites: [Roles], edit ids: List<MethodId>) {
   ids.grow_to(sites.size * 4, 0)
   var found = 0
   for done, role in outermost_first {
-    invariant 0 <= found <= ids.size and ids[..found] == columns(sites, done)
-
     for at, roles in sites {
       invariant 0 <= found <= ids.size
         and ids[..found] == columns(sites, done) + column(sites[..at], role)

@@ -54,7 +54,6 @@ pub fn Joiner.plan<Action: Owned>(
   @parts.clear()
   for done, id in chain {
     invariant @parts.size == done and are_apart(@parts)
-    invariant every part in @parts { part.placement.start + part.size <= size }
     invariant every at, part in @parts { part.template == chain[at] and part.is_from(templates) }
     invariant every at in 1..done { @parts[at].follows(@parts[at - 1], templates) }
     invariant if done == 0 {
@@ -82,7 +81,6 @@ pub fn Joiner.plan<Action: Owned>(
   spec placed = @parts
   var entry: Address = 0
   for left, edit part in reverse @parts {
-    invariant @parts.size == placed.size
     invariant every at, each in @parts {
       each == Part {
         ..placed[at],
@@ -108,9 +106,7 @@ pub simd fn Joiner.write(self, templates: Templates, edit code: [u8]) {
   claim every part in @parts { part.is_written(templates, code) }
 
   encoding.encode(Instruction { kind: :finish, a: @parts[0].placement.locals }, edit code)
-  for done, part in @parts {
-    invariant every at in 0..done { @parts[at].is_written(templates, code) }
-
+  for part in @parts {
     edit placed = code[part.placement.start..]
     part.placement.copy_template(templates.code(part.template), part.size, edit placed)
   }

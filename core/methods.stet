@@ -64,6 +64,8 @@ pub fn Methods.chain(
   befores = @most_specific_first(:before, owners, selector, active)
   primaries = @most_specific_first(:primary, owners, selector, active)
   afters = @most_specific_first(:after, owners, selector, active)
+
+  // Each role's methods are in order, and so are the roles.
   prove if has_no_repeats(order) {
     is_in_order(arounds + befores + primaries + afters.reversed(), order)
   } by {

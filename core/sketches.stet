@@ -31,13 +31,7 @@ pub inline fn Sketch.may_overlap(self, other: Sketch<words>) -> Bool {
   }
 
   var common: u64 = 0
-  for i in 0..words {
-    invariant if common == 0 {
-      every k in 0..i { @bits[k] & other.bits[k] == 0 }
-    }
-
-    common |= @bits[i] & other.bits[i]
-  }
+  for i in 0..words { common |= @bits[i] & other.bits[i] }
 
   common != 0
 }

@@ -54,9 +54,7 @@ pub fn Templates.look_up<Action: Owned>(
   @ids.grow_to(definitions.methods.count(), [0, 0])
   last = chain.size - 1
   for at, edit item in chain {
-    invariant @extends(old self) and chain.size == old chain.size
     invariant every i in 0..at { @is_for(chain[i], (old chain)[i], i < last) }
-    invariant every i in at..chain.size { chain[i] == (old chain)[i] }
 
     has_next = at < last
     if @ids[item][Int(has_next)] == 0 { @add(definitions, item, has_next) }

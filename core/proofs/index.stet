@@ -121,8 +121,6 @@ proof fn next_site(
   } else {
     are_sites_until(found, index.methods, order, site.selector, active, at, site.layer)
   }
-
-  prove rank(order, site.class) == at
 }
 
 proof fn next_class(
@@ -209,7 +207,6 @@ proof fn first_columns(
     first_columns(sites, all, order, selector, active, count - 1)
     column_has_its_role(sites, all, order, selector, active, role)
     column_is_nested(sites, all, order, role)
-    nests_join(columns(sites, count - 1), column(sites, role), all, order)
   }
 }
 
@@ -240,13 +237,4 @@ proof fn column_is_nested(sites: [Roles], all: [Method], order: [Class], role: R
   claim is_nested(column(sites, role), all, order)
 
   if sites.size > 0 { column_is_nested(sites[..sites.size - 1], all, order, role) }
-}
-
-proof fn nests_join(outer: [MethodId], inner: [MethodId], all: [Method], order: [Class]) {
-  require is_nested(outer, all, order), is_nested(inner, all, order)
-  require every a in outer {
-    every b in inner { wraps(all[a], all[b], order) }
-  }
-
-  claim is_nested(outer + inner, all, order)
 }
