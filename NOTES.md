@@ -4,6 +4,7 @@
 - **Which wins, a subclass or a layer?** SPEC.md doesn't say. Here the class comes first: a layer's method on a parent is less specific than the child's own method, so "a class always precedes its parents" holds under every layer. A client's change that has to wrap every subclass's primary method can be an around method.
 - **Which of two active layers wins?** SPEC.md speaks of a layer *set*, so the order in which a request names its layers doesn't matter. The layer that was added to the runtime later is the more specific.
 - **Can a layer change a class's parents?** Here it can't. A layer holds methods, on any class or mixin, so a class has one order for every client, and a contradiction is found when the class is added and never during a request.
+- **When is another runtime's class, layer or selector the same as mine?** A runtime is a plain value with no identity, so here it's the same if it has the same number and the same name. Two copies that each add a layer called "acme" as their next one take each other's, even if they gave it different methods. Names are compared by a 32-bit checksum, so about one mix-up in four billion gets through, and names could be chosen to do so. To be stricter, the host would have to give each copy an id.
 - **Must a cached chain keep its joined code?** Here the cache keeps each chain's list of compiled methods, and only the latest `code_bytes` of joined code. An older chain is joined again before it runs, so a call always runs flat code. On the shop's load that's most calls, and it's no slower than keeping all the code, which takes four times the memory.
 - **Does `cache_size()` have to count calls by their whole layer set?** It still does, so that its answers are the ones that it always gave. The cache no longer needs that count, which costs about 5% of the time and 12 MB on the shop's load.
 
@@ -14,6 +15,7 @@
 4. A layer that's switched on for one request never affects another, even after an error.
 5. A call runs the chain that the host is shown for it, and never a stale one.
 6. Calling the next method is a jump, with no lookup and no new frame.
+7. A class, layer or selector of another runtime is refused, and isn't taken for one of another name.
 
 ## Other rules
 - A call with no primary method fails before any of its methods run, even if an around method applies. Its chain can still be listed.
@@ -22,6 +24,7 @@
 - The values of before and after methods are dropped. Arguments that a primary method passes to the next one don't reach the after methods.
 - An error ends the host's whole call. After methods don't run, no method can catch it, and what the host has already done stays done.
 - Nothing can be redefined or removed. A second class, layer or selector of one name is refused, as is a second method with the same class, selector, role and layer, or a parent that's named twice. Classes and mixins share their names.
+- An object of another runtime's class may be an argument or a host's answer, and can be passed on. Sending to it fails the call, and a body that has one as a constant is refused.
 - A mixin may have any parents, including classes.
 - A condition has to be true or false, and arithmetic that overflows 64 bits fails the call.
 - A body may be 1,000 expressions deep, since it's compiled on the native stack. Sends may nest a million deep, which `Runtime.new(max_depth:)` changes. Loops have no limit.

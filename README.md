@@ -45,14 +45,14 @@ demo/main.stet is a longer example, which also prints a chain's bytecode. Build 
 | `find_class`, `find_layer`, `find_selector` | Finds one by its name. |
 | `Request(layers)` | Holds the layers that are on for one request. There's nothing to switch off afterward. |
 | `send(request, object, selector, arguments, host)` | Makes a call. It fails with a `CallError`, which names the method, or with the host's own failure. |
-| `linearization(class)`, `chain(request, class, selector)`, `bytecode(…)` | Lists a class's order, a call's methods, or its plain bytecode. |
+| `linearization(class)`, `chain(request, class, selector)`, `bytecode(…)` | Lists a class's order, a call's methods, or its plain bytecode. They fail with a `Problem`. |
 | `cache_size()`, `clear_cache()` | Counts the cached calls and chains, or frees them. Each method's own compiled code is kept. |
 
 A body is an `Expr`, and core/bodies.stet lists its cases: variables, integer arithmetic, text, conditions, loops, `:next`, `:send`, `:raise`, and `:host` for anything else. A `Value` is nil, a bool, an integer, text, or an object, which is a class and an id that means something to you.
 
 Around methods run first, and each decides whether to call the next. Inside the last of them come the before methods, most specific first, the most specific primary method, which may call the next primary, and the after methods, in reverse. Specificity goes by the class's order. Within one class, the layer that was added last comes first, and the base product comes last.
 
-A runtime makes one call at a time, so `host` can't call back into it. Any number of requests can take turns on it. To serve in parallel, copy it once it's built. A class, layer or selector is only for the runtime that returned it, and its later copies.
+A runtime makes one call at a time, so `host` can't call back into it. Any number of requests can take turns on it. To serve in parallel, copy it once it's built. A class, layer or selector is for the runtime that returned it, and its later copies. Each has its number and a 32-bit checksum of its name, and a runtime that has no definition with both fails with `:foreign`. So two copies that each add a client refuse each other's, and copies that add the same names in the same order can share them.
 
 ## How a call runs
 1. The cache finds the call's chain, by its class, its selector and those of the request's layers that may affect it (core/cache.stet).
@@ -63,17 +63,37 @@ A runtime makes one call at a time, so `host` can't call back into it. Any numbe
 A chain that's too large to pack runs as the plain bytecode that `bytecode` prints, with the same results. That's one with over 64 KB of code or 255 registers, or with a method of over 256 instructions, 63 local values or 64 arguments.
 
 ## What's proved
+These are about calls that return or fail. Nothing is proved never to panic.
+
+**Definitions** (core/classes.stet, layered.stet)
 - A class comes first in its order, and each ancestor appears once. The declared order of its parents is kept, and so is each parent's own order. Adding a class changes no other class's order.
-- A class with a new name is refused only if no order could keep all of those. A refused class or method leaves the definitions as they were.
+- Once its parents have been found to be this runtime's, a class with a new name is refused only if no order could keep all of those.
+- A refused definition leaves the runtime as it was. An accepted method is added to just the class, selector, role and layer that were named.
+- A definition, a `chain` or a `send` succeeds only if the classes, layers and selector that it's given each match one of the runtime's own, by number and checksum. One that matches always will.
+
+**A call's methods** (core/methods.stet, core/index.stet, core/definitions.stet)
 - The methods that `chain` lists for a call are exactly those of the class and its ancestors that are in the base product or in one of the request's layers. They're ordered around, before, primary and after, each most specific first, except that after methods are reversed.
+- The faster search that `send` uses finds the same methods, and gives them the same order.
+
+**The cache** (core/cache.stet, core/chains.stet, core/machine.stet)
+- Each call, the host's or a method's, enters a chain with just the methods that its class, its selector and the request's layers have now. That holds after any earlier definitions, requests and errors, and however the cache's hashes collide.
+- The cache refuses a call only if its class is a mixin or it has no primary method.
+- No chain starts or resumes if it has a method of a layer that's off for this request.
+- Joining a chain overwrites no code that the ring still counts as there.
+
+**The next method** (core/joiner.stet, core/encoding.stet, core/runner.stet)
+- A packed chain is planned with its methods in order, and one is only left out if an earlier one's template says that it never calls the next. A template's jump to the next method lands on that method's entry, and a jump back lands where the caller's template says that it resumes. Copying changes no instruction's kind or constants.
+- In both forms of code, only a send instruction asks the machine for a lookup and a new frame.
 
 ## What's only tested
+The proofs stop at which methods a chain has, and at how their templates are joined. What the code does is only tested.
+- That a chain's code does what its methods' bodies say, in their order, with the right result or error. That covers both compilers, the registers that the joiner assigns, the record of where a chain's code is, and the machine, including that no value that one request left in a register reaches the next. Random products and requests are compared with a plain interpreter that has no cache (tests/model.tests), and test/shop.sh compares a large product's answers with those of the runtime before it was tuned. tests/crowds.tests and core/chains.tests fill the cache's tables and the ring.
+- That `:next` is compiled to a jump and not a send, and that its method resumes in the right place (core/joiner.tests for packed code, and tests/bytecode.tests for plain). The result may have to be copied. A method that calls the next from several places also copies the arguments, and keeps the way back in a register.
 - Where several orders would do, the one that's chosen is C3's.
-- A call finds its methods by a faster search than `chain` does. The two are compared on random products (core/index.tests).
-- The cache, both forms of bytecode and the machine: that a call runs the methods that are listed for it, in that order, with the right result or error, and that nothing of one request reaches the next, even after an error. Random products and requests are compared with a plain interpreter that has no cache (tests/model.tests), and test/shop.sh compares a large product's answers with those of the runtime before it was tuned.
-- Calling the next method is one jump. A method that does so from several places also copies the arguments and the result, and keeps the way back in a register.
+- That another runtime's class or selector is refused in a body, or in an object that a method sends to, and that similar names have different checksums (tests/copies.tests, core/stamps.tests).
+- That calls with the same methods share one chain, the counts of `cache_size()`, and the names that the listings print.
 
-Array bounds and the kinds of values are checked at run time.
+Array bounds and the kinds of values are checked at run time, and so is whose a class, layer or selector is.
 
 ## Speed
 bench/shop.stet builds a product of 2,500 classes and mixins, 308 layers and 36,600 methods, and serves a million requests. Those make 20 million calls and 43 million sends, and run about six methods in each. These times are from one core of a shared AMD EPYC, with the two builds running side by side. The machine's speed drifts by a factor of two.
@@ -96,3 +116,5 @@ bench/main.stet times smaller and odder loads, and these are the best of five ru
 | A new layer and method, and then a call of it | 1.2 µs | 0.5 µs |
 | With 20,000 classes and mixins and 1,000 layers of 100 methods, the first call for a class and layer | 1.8 µs | 5.8 µs |
 | The same, cached, when a million calls are scattered over all of them | 0.54 µs | 0.44 µs |
+
+The check for another runtime's classes, layers and selectors came after these tables. It made no difference to the shop's load. In bench/main.stet it adds up to a tenth to a cached call or a send, and about a fifth to adding a method.
