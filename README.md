@@ -63,7 +63,7 @@ A runtime makes one call at a time, so `host` can't call back into it. Any numbe
 A chain that's too large to pack runs as the plain bytecode that `bytecode` prints, with the same results. That's one with over 64 KB of code or 255 registers, or with a method of over 256 instructions, 63 local values or 64 arguments.
 
 ## What's proved
-These are about calls that return or fail. Nothing is proved never to panic.
+These are about calls that return or fail. Nothing is proved never to panic. Those about `send` are proved for this project's hosts, one of which can fail.
 
 **Definitions** (core/classes.stet, layered.stet)
 - A class comes first in its order, and each ancestor appears once. The declared order of its parents is kept, and so is each parent's own order. Adding a class changes no other class's order.
@@ -82,7 +82,7 @@ These are about calls that return or fail. Nothing is proved never to panic.
 - Joining a chain overwrites no code that the ring still counts as there.
 
 **The next method** (core/joiner.stet, core/encoding.stet, core/runner.stet)
-- A packed chain is planned with its methods in order, and one is only left out if an earlier one's template says that it never calls the next. A template's jump to the next method lands on that method's entry, and a jump back lands where the caller's template says that it resumes. Copying changes no instruction's kind or constants.
+- A packed chain is planned with its methods in order, and one is only left out if an earlier one's template says that it never calls the next. A template's jump to the next method lands on that method's entry, and a jump back lands where the caller's template says that it resumes, provided that isn't the next method again. Copying changes no instruction's kind or constants.
 - In both forms of code, only a send instruction asks the machine for a lookup and a new frame.
 
 ## What's only tested
