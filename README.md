@@ -117,4 +117,4 @@ bench/main.stet times smaller and odder loads, and these are the best of five ru
 | With 20,000 classes and mixins and 1,000 layers of 100 methods, the first call for a class and layer | 1.8 µs | 5.8 µs |
 | The same, cached, when a million calls are scattered over all of them | 0.54 µs | 0.44 µs |
 
-The check for another runtime's classes, layers and selectors came after these tables. It made no difference to the shop's load. In bench/main.stet it adds up to a tenth to a cached call or a send, and about a fifth to adding a method.
+The check for another runtime's classes, layers and selectors came after these tables. The shop's load takes the same time with it, and up to 5 MB more. In bench/main.stet it adds up to a tenth to a cached call or a send, and about a fifth to adding a method.
