@@ -216,6 +216,106 @@ fn World.any_formula(edit self, depth: Int) -> Expr<Text> {
   }
 }
 
+type Kind = int | bool | text | object
+
+fn World.any_kind(edit self) -> Kind { [Kind.int, :int, :bool, :text, :object][@rng.below(5)] }
+
+// A method's first argument is of the same kind as its result, and its second is an integer. Each
+// kind has a variable that's named after it.
+type Signature { arity: Int, may_call_next: Bool, result: Kind }
+
+// Any expression can turn up wherever its kind fits, such as a loop in a send's receiver, or the
+// next method as a loop's condition.
+fn World.any_of_kind(edit self, kind: Kind, signature: Signature, depth: Int) -> Expr<Text> {
+  if depth == 0 { return @leaf_of_kind(kind, signature) }
+  (other, shallower) = (@any_kind(), @rng.below(depth))
+  (own, side) =
+    (@any_of_kind(kind, signature, depth - 1), @any_of_kind(other, signature, shallower))
+  match @rng.below(12) {
+    0 | 1 => :let(other.name, side, own)
+    2 => :block([side, own])
+    3 => :block([:set(other.name, side), own])
+    4 => :when(
+      @any_of_kind(:bool, signature, shallower),
+      own,
+      @any_of_kind(kind, signature, shallower),
+    )
+    5 => {
+      // The host's patience ends a loop that nothing else does.
+      step = Expr<Text>.set("bool", :less(:host("count", [:receiver]), :int(9)))
+      body = Expr<Text>.block(if @rng.below(2) == 0 { [step, side] } else { [side, step] })
+      :block([:repeat(@any_of_kind(:bool, signature, shallower), body), own])
+    }
+    6 | 7 if kind == signature.result and signature.may_call_next => {
+      :next_with(@any_arguments(signature.arity, signature, shallower))
+    }
+    8 if kind == signature.result and signature.arity > 0 => {
+      arity = @rng.below(signature.arity)
+      receiver = @any_of_kind(:object, signature, shallower)
+      :send(receiver, @selectors[arity], @any_arguments(arity, signature, shallower))
+    }
+    else => match kind {
+      :int => {
+        var a = own, b = @any_of_kind(:int, signature, shallower)
+        if @rng.below(2) == 0 { swap(edit a, edit b) }
+        [Expr<Text>.add(a, b), :subtract(a, b), :multiply(a, b), :divide(a, :int(3))][@rng.below(4)]
+      }
+      :bool if other is :int and @rng.below(2) == 0 =>
+        :less(side, @any_of_kind(:int, signature, shallower))
+      :bool => :equal(side, @any_of_kind(other, signature, shallower))
+      :text => :join([side, :text(".")])
+      :object => own
+    }
+  }
+}
+
+fn World.any_arguments(
+  edit self,
+  arity: Int,
+  signature: Signature,
+  depth: Int,
+) -> List<Expr<Text>> {
+  [signature.result, :int][..arity].map(kind => @any_of_kind(kind, signature, depth))
+}
+
+fn World.leaf_of_kind(edit self, kind: Kind, signature: Signature) -> Expr<Text> {
+  match (@rng.below(6), kind) {
+    (0 | 1, _) => :get(kind.name)
+    (2, _) if kind == signature.result and signature.may_call_next => :next
+    (3, _) if kind == signature.result and signature.arity > 0 => :argument(0)
+    (3, :int) if signature.arity > 1 => :argument(1)
+    (3, :bool) if signature.may_call_next => :has_next
+    (3, :object) => :receiver
+    (4, _) if kind == signature.result => :host("field", [:receiver])
+    (4, :int) => :host("count", [:receiver])
+    else => :constant(@value_of_kind(kind))
+  }
+}
+
+fn World.value_of_kind(edit self, kind: Kind) -> Value {
+  match kind {
+    :int => :int(@rng.below(9) - 2)
+    :bool => :bool(@rng.below(3) == 0)
+    :text => Value.of_text("t{@rng.below(3)}")
+    :object => :object(Object { class: @classes[0], id: @rng.below(3) })
+  }
+}
+
+// The body ends by showing the host its variables, half of the time, in case one was overwritten.
+fn World.any_body(edit self, signature: Signature) -> Expr<Text> {
+  var body = @any_of_kind(signature.result, signature, @rng.below(5))
+  if @rng.below(2) == 0 {
+    shown = Expr<Text>.host("show", Kind.all.map(kind => Expr<Text>.get(kind.name)))
+    body = :let("result", body, :block([shown, :get("result")]))
+  }
+
+  for kind in Kind.all {
+    body = :let(kind.name, :constant(@value_of_kind(kind)), body)
+  }
+
+  body
+}
+
 fn World.serve_request(edit self) {
   layers =
     List.filled_by(@rng.below(@layers.size * @layers.size / 3 + 1), _ => @rng.below(@layers.size))
@@ -294,5 +394,28 @@ test "arithmetic agrees with the model at the edges, and on values of the wrong 
       values = List.filled_by(5, _ => world.any_value())
       world.compare([], world.classes[0], values[..2], fields: values[2..])
     }
+  }
+}
+
+test "values of every kind pass through every expression as they do in the model" (seed: Int) {
+  var world = World.new(seed)
+  (class, result) = (world.classes[0], world.any_kind())
+  for arity in 0..3 {
+    for layer in -1..2 {
+      for role in Role.all {
+        is_last = layer < 0 and role is :primary
+        if not is_last and world.rng.below(2) == 0 { continue }
+        may_call_next = role is :around | :primary and not is_last
+        body = world.any_body(Signature { arity, may_call_next, result })
+        world.define(class, arity, role, layer, body)
+      }
+    }
+  }
+
+  for _ in 0..20 {
+    layers = [0, 1].filter(_ => world.rng.below(2) == 0)
+    arguments = [world.value_of_kind(result), world.value_of_kind(:int)]
+    fields = List.filled_by(3, _ => world.value_of_kind(result))
+    world.compare(layers, class, arguments[..world.rng.below(3)], fields)
   }
 }
