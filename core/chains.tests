@@ -53,12 +53,16 @@ test "code that the ring says it still has is never another chain's" (seed: Int)
   definitions = product()
   var rng = random.new(seed), chains = Chains(each(512, 1024, 4096)), roomy = Chains(1 << 20)
   var earlier = List<Linked>()
+
+  // A busy runtime joins 4 GB of code in minutes, and then a position takes both of its words.
+  chains.end += each(0, (1 << 32) - 2 * chains.ring_size)
   for _ in 0..60 {
     ids = chosen(1 + rng.below(63))
     id = chains.find_or_add(definitions, ids)
     expect roomy.find_or_add(definitions, ids) == id
 
     latest = chains.linked(definitions, id)
+    expect chains.still_has(latest)
     earlier.retain(linked => chains.still_has(linked))
     earlier.push(latest)
     for linked in earlier {

@@ -184,6 +184,22 @@ test "a chain gives the same answer on either side of the largest packed frame" 
   expect traced(edit runtime, b, count, [:int(7)]) == "= {sum + 7}"
 }
 
+// Each method is one instruction of 16 bytes, and so are the primary method and the chain's finish.
+test "a chain gives the same answer on either side of 64 KB of packed code" {
+  var runtime = Runtime<Text>.new()
+  (a, count) = (runtime.add_class("a"), runtime.add_selector("count"))
+  runtime.add_method(a, count, :primary, :int(0))
+  layers = List.filled_by(4096, i => runtime.add_layer("L{i}"))
+  for layer in layers {
+    runtime.add_method(a, count, :around, :add(:next, :int(1)), layer)
+  }
+
+  object = Object { class: a, id: 1 }
+  for size in 4092..=4096 {
+    expect runtime.send(Request(layers[..size]), object, count, [], (_, _) => :nil) == :int(size)
+  }
+}
+
 test "a selector may take more arguments than a packed frame has room for" {
   arity = each(63, 64, 65, 300)
   var runtime = Runtime<Text>.new()

@@ -57,6 +57,31 @@ test "a left operand is read before the right one can change it" {
   expect outcome(:let("x", :int(1), sum)) == "11"
 }
 
+test "a variable is read before a later operand sets it, whatever expression that's inside" {
+  var runtime = Runtime<Text>.new(code_bytes: each(0, 1 << 16))
+  class = runtime.add_class("Item")
+  (run, who) = (runtime.add_selector("run", 1), runtime.add_selector("who", 1))
+  runtime.add_method(class, run, :primary, :int(0))
+  runtime.add_method(class, who, :primary, :receiver)
+
+  (set, one) = (Expr<Text>.block([:set("x", :int(0)), :int(1)]), Expr<Text>.int(1))
+  later: Expr<Text> = each(
+    each(:let("z", set, one), :let("z", one, set), :set("y", set)),
+    each(:add(set, one), :add(one, set), :join([one, set]), :host("any", [set]), :next_with([set])),
+    each(:when(:less(set, one), one, one), :when(:equal(one, one), set, one)),
+    each(:when(:less(one, one), one, set), :repeat(:less(set, one), one)),
+    :repeat(:equal(:get("x"), :receiver), set),
+    each(:send(:receiver, who, [set]), :send(:block([set, :receiver]), who, [one])),
+  )
+  is_unchanged: Expr<Text> = each(
+    :equal(:get("x"), :block([later, :receiver])),
+    :equal(:send(:get("x"), who, [later]), :receiver),
+  )
+  runtime.add_method(class, run, :around, :let("x", :receiver, :let("y", one, is_unchanged)))
+  expect runtime.send(Request(), Object { class, id: 1 }, run, [:nil], (_, _) => :nil)
+    == :bool(true)
+}
+
 test "a loop runs while its condition holds" {
   double: Expr<Text> = :set("n", :multiply(:get("n"), :int(2)))
   body: Expr<Text> = :block([:repeat(:less(:get("n"), :int(100)), double), :get("n")])
