@@ -33,6 +33,8 @@ pub type Runtime<Action: Owned> { definitions: Definitions<Action>, cache: Cache
   // No chain in the cache is stale, or is filed under another request's layers, even after an
   // error.
   claim @cache.is_current(@definitions)
+  // A call's memory doesn't outlive it, however it ends.
+  claim @machine.is_idle()
   // A handle that it takes now is good for the rest of its life, and so for its later copies too.
   claim every method { @definitions.keeps_handles_of((old self).definitions) }
 

@@ -42,7 +42,18 @@ pub type Machine {
   host_arguments: List<Value> = [],
 }
 
+// This many take about 2 MB. A call that needs more has to allocate them again.
+const kept_registers = 1 << 16
+
 pub fn Machine.new(max_depth: Size) -> Machine { Machine { max_depth } }
+
+// It has no call's texts or callers, and little room to spare.
+pub spec fn Machine.is_idle(self) -> Bool {
+  @registers.slots.size <= kept_registers
+    and (every text in @registers.texts { text is none })
+    and @callers.is_empty()
+    and @host_arguments.is_empty()
+}
 
 pub fn Machine.send<Action: Owned + Copy, E>(
   edit self,
