@@ -81,13 +81,16 @@ These are about calls that return or fail. Nothing is proved never to panic. Tho
 - No chain starts or resumes if it has a method of a layer that's off for this request.
 - Joining a chain overwrites no code that the ring still counts as there.
 
+**Memory** (core/machine.stet)
+- However a call ends, the machine is left with none of its texts, and at most 65,536 registers.
+
 **The next method** (core/joiner.stet, core/encoding.stet, core/runner.stet)
 - A packed chain is planned with its methods in order, and one is only left out if an earlier one's template says that it never calls the next. A template's jump to the next method lands on that method's entry, and a jump back lands where the caller's template says that it resumes, provided that isn't the next method again. Copying changes no instruction's kind or constants.
 - In both forms of code, only a send instruction asks the machine for a lookup and a new frame.
 
 ## What's only tested
 The proofs stop at which methods a chain has, and at how their templates are joined. What the code does is only tested.
-- That a chain's code does what its methods' bodies say, in their order, with the right result or error. That covers both compilers, the registers that the joiner assigns, the record of where a chain's code is, and the machine, including that no value that one request left in a register reaches the next. Random products and requests are compared with a plain interpreter that has no cache (tests/model.tests), and test/shop.sh compares a large product's answers with those of the runtime before it was tuned. tests/crowds.tests and core/chains.tests fill the cache's tables and the ring.
+- That a chain's code does what its methods' bodies say, in their order, with the right result or error. That covers both compilers, the registers that the joiner assigns, the record of where a chain's code is, and the machine, including that no number or object that one request left in a register reaches the next. Random products and requests are compared with a plain interpreter that has no cache (tests/model.tests), and test/shop.sh compares a large product's answers with those of the runtime before it was tuned. tests/crowds.tests and core/chains.tests fill the cache's tables and the ring.
 - That `:next` is compiled to a jump and not a send, and that its method resumes in the right place (core/joiner.tests for packed code, and tests/bytecode.tests for plain). The result may have to be copied. A method that calls the next from several places also copies the arguments, and keeps the way back in a register.
 - Where several orders would do, the one that's chosen is C3's.
 - That another runtime's class or selector is refused in a body, or in an object that a method sends to, and that similar names have different checksums (tests/copies.tests, core/stamps.tests).

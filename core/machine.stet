@@ -14,7 +14,7 @@ import ./layers { ActiveLayers, Request }
 import ./operators { apply }
 import ./packed
 import ./packer { Pool }
-import ./registers { Registers, Slot }
+import ./registers { Registers, Slot, store_text }
 import ./selectors { Selector, SelectorHandle }
 import ./values { Object, Value }
 
@@ -34,7 +34,7 @@ type Caller { chain: Linked, base: Size, resume: Address, into: Register }
 type Exit = send(Register, Register, Selector, Address) | finish(Register)
 
 // The lists are kept between calls only to save allocating them. Bytecode writes each register
-// before it reads it, so what an earlier call left there is never seen.
+// before it reads it, so a number or an object that an earlier call left there is never seen.
 pub type Machine {
   max_depth: Size,
   registers: Registers = Registers.new(),
@@ -65,9 +65,37 @@ pub fn Machine.send<Action: Owned + Copy, E>(
   arguments: [Value],
   host: fn(Action, [Value]) -> Value fails E,
 ) -> Value fails CallError | E {
-  proved require cache.is_current(definitions)
+  proved require cache.is_current(definitions) and @is_idle()
   claim cache.is_current(definitions)
   claim if succeeds { definitions.has_handles(request, receiver.class, handle) }
+  claim @is_idle()
+
+  // The call takes the lists, so they're freed unless it gives them back.
+  var busy = replace(edit self, Machine.new(@max_depth))
+  answer = busy.run(definitions, edit cache, request, receiver, handle, arguments, host)
+  if busy.registers.slots.size <= kept_registers {
+    busy.registers.texts.clear()
+    busy.host_arguments.clear()
+    self = busy
+  }
+
+  answer
+}
+
+fn Machine.run<Action: Owned + Copy, E>(
+  edit self,
+  definitions: Definitions<Action>,
+  edit cache: Cache,
+  request: Request,
+  receiver: Object,
+  handle: SelectorHandle,
+  arguments: [Value],
+  host: fn(Action, [Value]) -> Value fails E,
+) -> Value fails CallError | E {
+  proved require cache.is_current(definitions) and @callers.is_empty()
+  claim cache.is_current(definitions)
+  claim if succeeds { definitions.has_handles(request, receiver.class, handle) }
+  claim if succeeds { @callers.is_empty() }
 
   // No chain ever starts or resumes if it has another client's method, whatever earlier calls left.
   claim before Chains.packed(chains, linked) { is_allowed(chains, linked.id, definitions, request) }
@@ -85,8 +113,6 @@ pub fn Machine.send<Action: Owned + Copy, E>(
     fail CallError { problem }
   }
 
-  // A call that failed has left its callers here.
-  @callers.clear()
   @registers.make_room(packed.first_argument + arguments.size)
   @registers.set_object(packed.receiver_register, receiver)
   for i, argument in arguments { @registers.set(packed.first_argument + i, argument) }

@@ -36,16 +36,19 @@ pub inline fn Slot.object(self) -> Object {
   Object { class: classes.from_word(@tag - object_tag), id: @word }
 }
 
-// The lists are the same size. An item of `texts` means something only if its slot says so.
+// An item of `texts` means something only if its slot says so. That list only reaches as far as the
+// highest register that has held a text, so it's quick to empty.
 pub data Registers { slots: List<Slot> = [], texts: List<Frozen<Text>?> = [] }
 
 pub fn Registers.new() -> Registers { Registers {} }
 
 pub inline fn Registers.make_room(edit self, size: Int) {
-  if @slots.size < size {
-    @slots.grow_to(size, Slot { tag: nil_tag, word: 0 })
-    @texts.grow_to(size, none)
-  }
+  if @slots.size < size { @slots.grow_to(size, Slot { tag: nil_tag, word: 0 }) }
+}
+
+pub fn store_text(edit texts: List<Frozen<Text>?>, at: Int, take text: Frozen<Text>?) {
+  texts.grow_to(at + 1, none)
+  texts[at] = text
 }
 
 pub inline fn Registers.get(self, at: Int) -> Value {
@@ -96,7 +99,7 @@ pub fn Registers.joined(self, first: Int, count: Int) -> Value {
 
 pub inline fn Registers.set(edit self, at: Int, value: Value) {
   @slots[at] = Slot.of(value)
-  if value is :text(text) { @texts[at] = text }
+  if value is :text(text) { store_text(edit @texts, at, text) }
 }
 
 pub inline fn Registers.set_int(edit self, at: Int, number: Int) { @store(at, int_tag, number) }
@@ -112,7 +115,7 @@ pub inline fn Registers.set_object(edit self, at: Int, object: Object) {
 pub inline fn Registers.move(edit self, into: Int, from: Int) {
   tag = @slots[from].tag
   @store(into, tag, @slots[from].word)
-  if tag == text_tag { @texts[into] = @texts[from] }
+  if tag == text_tag { store_text(edit @texts, into, @texts[from]) }
 }
 
 inline fn Registers.store(edit self, at: Int, tag: u64, word: Int) {

@@ -24,7 +24,8 @@ inline fn Machine.run_packed<Action: Owned, E>(
       pool.divisors,
       actions,
       edit registers.slots[base..][..packed.frame_limit],
-      edit registers.texts[base..][..packed.frame_limit],
+      edit registers.texts,
+      base,
       edit address,
       host,
     )
@@ -79,11 +80,12 @@ inline fn run_common<Action: Owned, E>(
   divisors: Divisors,
   actions: [Action],
   edit slots: [Slot],
-  edit texts: [Frozen<Text>?],
+  edit texts: List<Frozen<Text>?>,
+  base: Size,
   edit address: Address,
   host: fn(Action, [Value]) -> Value fails E,
 ) -> Encoded fails E {
-  require slots.size == packed.frame_limit, texts.size == packed.frame_limit
+  require slots.size == packed.frame_limit
 
   receiver = [Value.object(slots[packed.receiver_register].object())]
   loop {
@@ -91,7 +93,7 @@ inline fn run_common<Action: Owned, E>(
     if op.read() != 0 {
       answer = host(actions[op.operand()], receiver)
       slots[op.read()] = Slot.of(answer)
-      if answer is :text(text) { texts[op.read()] = text }
+      if answer is :text(text) { store_text(edit texts, base + op.read(), text) }
     }
 
     (a, b) = (slots[op.a()], slots[op.b()])
