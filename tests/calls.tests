@@ -154,6 +154,19 @@ test "a runaway recursion fails its own request, and the next one is served" {
   expect traced(edit runtime, a, one, []) == "= 1"
 }
 
+// A million of these frames would take 16 GB.
+test "a runaway recursion with many values in hand fails before it fills the memory" {
+  var runtime = Runtime<Text>.new(), depth = 0
+  (a, forever) = (runtime.add_class("a"), runtime.add_selector("forever"))
+  deeper: List<Expr<Text>> = [:host("count", []), :send(:receiver, forever, [])]
+  runtime.add_method(a, forever, :primary, :join(List.filled(1000, Expr<Text>.int(0)) + deeper))
+  expect runtime.send(Request(), Object { class: a, id: 1 }, forever, [], (_, _) => {
+    depth += 1
+    expect depth < 20_000
+    :nil
+  }) fails CallError { method: some(_), .. }
+}
+
 test "a chain of 2000 mixins runs in one frame" {
   var runtime = Runtime<Text>.new(max_depth: 0)
   count = runtime.add_selector("count")
