@@ -38,14 +38,19 @@ pub type Runtime<Action: Owned> { definitions: Definitions<Action>, cache: Cache
   // A handle that it takes now is good for the rest of its life, and so for its later copies too.
   claim every method { @definitions.keeps_handles_of((old self).definitions) }
 
-// `max_depth` limits how deeply methods' own sends may nest, so that a runaway recursion fails its
-// request and doesn't use up the memory of all the others. `code_bytes` is the most memory that
+// `max_depth` limits how deeply methods' own sends may nest, and `max_registers` how many values
+// they may hold while they wait, at up to 24 bytes each. So a runaway recursion fails its request
+// before its frames use up the memory of all the others. `code_bytes` is the most memory that
 // packed chains may take. Less only makes calls slower, since more chains have to be joined again.
-pub fn Runtime.new(max_depth: Size = 1_000_000, code_bytes: Size = 256 << 10) -> Runtime<Action> {
+pub fn Runtime.new(
+  max_depth: Size = 1_000_000,
+  code_bytes: Size = 256 << 10,
+  max_registers: Size = 16_000_000,
+) -> Runtime<Action> {
   Runtime {
     definitions: Definitions.new(),
     cache: Cache.new(code_bytes),
-    machine: Machine.new(max_depth),
+    machine: Machine.new(max_depth, max_registers),
   }
 }
 

@@ -37,6 +37,7 @@ type Exit = send(Register, Register, Selector, Address) | finish(Register)
 // before it reads it, so a number or an object that an earlier call left there is never seen.
 pub type Machine {
   max_depth: Size,
+  max_registers: Size,
   registers: Registers = Registers.new(),
   callers: List<Caller> = [],
   host_arguments: List<Value> = [],
@@ -45,7 +46,9 @@ pub type Machine {
 // This many take about 2 MB. A call that needs more has to allocate them again.
 const kept_registers = 1 << 16
 
-pub fn Machine.new(max_depth: Size) -> Machine { Machine { max_depth } }
+pub fn Machine.new(max_depth: Size, max_registers: Size) -> Machine {
+  Machine { max_depth, max_registers }
+}
 
 // It has no call's texts or callers, and little room to spare.
 pub spec fn Machine.is_idle(self) -> Bool {
@@ -71,7 +74,7 @@ pub fn Machine.send<Action: Owned + Copy, E>(
   claim @is_idle()
 
   // The call takes the lists, so they're freed unless it gives them back.
-  var busy = replace(edit self, Machine.new(@max_depth))
+  var busy = replace(edit self, Machine.new(@max_depth, @max_registers))
   answer = busy.run(definitions, edit cache, request, receiver, handle, arguments, host)
   if busy.registers.slots.size <= kept_registers {
     busy.registers.texts.clear()
@@ -194,6 +197,9 @@ inline fn Machine.enter<Action: Owned>(
   proved require any active: ActiveLayers {
     active.are_those_of(call.0) and cache.is_chain_for(chain, definitions, active, call.1, call.2)
   }
+
+  // The calls that wait for it are within both limits.
+  proved require @callers.size <= @max_depth and base <= @max_registers
 
   claim is_allowed(cache.chains, result.id, definitions, call.0)
 

@@ -22,7 +22,7 @@ fn machine_after(depth: Int, ending: Ending, code_bytes: Size) -> Machine {
   )
   definitions.add_method(Method { class, selector, role: :primary, layer: none }, body)
 
-  var machine = Machine.new(max_depth: 1_000_000), printed = ""
+  var machine = Machine.new(max_depth: 1_000_000, max_registers: 1_000_000), printed = ""
   object = Object { class: definitions.classes.handle(class), id: 1 }
   arguments = [Value.int(depth), Value.of_text("a long invoice")]
   _ = machine.send(definitions, edit cache, Request(), object, handle, arguments, (_, given) => {
