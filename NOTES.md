@@ -7,6 +7,7 @@
 - **When is another runtime's class, layer or selector the same as mine?** A runtime is a plain value with no identity, so here it's the same if it has the same number and the same name. Two copies that each add a layer called "acme" as their next one take each other's, even if they gave it different methods. Names are compared by a 32-bit checksum, so about one mix-up in four billion gets through, and names could be chosen to do so. To be stricter, the host would have to give each copy an id.
 - **Must a cached chain keep its joined code?** Here the cache keeps each chain's list of compiled methods, and only the latest `code_bytes` of joined code. An older chain is joined again before it runs, so a call always runs flat code. On the shop's load that's most calls, and it's no slower than keeping all the code, which takes four times the memory.
 - **Does `cache_size()` have to count calls by their whole layer set?** It still does, so that its answers are the ones that it always gave. The cache no longer needs that count, which costs about 5% of the time and 12 MB on the shop's load.
+- **Should a method's loops and texts have limits?** Here they have none, since methods are the shop's own code. So a client's endless loop hangs its runtime, unless it asks the host for something and the host fails, and a text that keeps growing fills the process's memory. A budget of steps and bytes for each call would stop both, at a cost to every loop.
 
 ## Rules that must always hold
 1. A class always comes before its parents, its parents stay in the order that I declared, and no parent's own order is changed.
@@ -27,5 +28,5 @@
 - An object of another runtime's class may be an argument or a host's answer, and can be passed on. Sending to it fails the call, and a body that has one as a constant is refused.
 - A mixin may have any parents, including classes.
 - A condition has to be true or false, and arithmetic that overflows 64 bits fails the call.
-- A body may be 1,000 expressions deep, since it's compiled on the native stack. Sends may nest a million deep, which `Runtime.new(max_depth:)` changes. Loops have no limit.
+- A body may be 1,000 expressions deep, since it's compiled on the native stack. Sends may nest a million deep, and hold 16 million values while they wait, counting two for each send itself. `Runtime.new(max_depth:, max_registers:)` changes those.
 - Adding a method empties the cache. Otherwise it grows with each new class, selector and layer set that's called, until the host clears it.

@@ -38,7 +38,7 @@ demo/main.stet is a longer example, which also prints a chain's bytecode. Build 
 ## Calls
 | Call | What it does |
 |-|-|
-| `Runtime.new(max_depth, code_bytes)` | Makes a runtime. Both options have defaults. |
+| `Runtime.new(max_depth, code_bytes, max_registers)` | Makes a runtime. Each option has a default. The first and the last stop a runaway recursion. |
 | `add_class(name, parents)`, `add_mixin(name, parents)` | Adds one, or fails if its orders contradict each other. A mixin has no objects of its own. |
 | `add_layer(name)`, `add_selector(name, arity)` | Adds a layer, or a name for methods. |
 | `add_method(class, selector, role, body, layer)` | Adds an `:around`, `:before`, `:primary` or `:after` method. Leave out the layer for the base product. |
@@ -83,6 +83,7 @@ These are about calls that return or fail. Nothing is proved never to panic. Tho
 
 **Memory** (core/machine.stet)
 - However a call ends, the machine is left with none of its texts, and at most 65,536 registers.
+- No send gets a frame that's more than `max_depth` deep, or that begins past `max_registers`.
 
 **The next method** (core/joiner.stet, core/encoding.stet, core/runner.stet)
 - A packed chain is planned with its methods in order, and one is only left out if an earlier one's template says that it never calls the next. A template's jump to the next method lands on that method's entry, and a jump back lands where the caller's template says that it resumes, provided that isn't the next method again. Copying changes no instruction's kind or constants.

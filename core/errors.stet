@@ -56,6 +56,8 @@ pub type Problem =
   | raised(Value)
   // The runtime's max_depth.
   | too_deep(Size)
+  // The runtime's max_registers.
+  | too_many_registers(Size)
   | foreign(HandleKind)
 
 Problem is Shown {
@@ -72,6 +74,7 @@ Problem is Shown {
       :division_by_zero => "division by zero"
       :raised(value) => "{value}"
       :too_deep(limit) => "sends are nested more than max_depth ({limit}) deep"
+      :too_many_registers(limit) => "nested sends hold more than max_registers ({limit}) values"
       :foreign(kind) => foreign(kind)
     }
   }

@@ -145,6 +145,7 @@ fn Machine.run<Action: Owned + Copy, E>(
           unchecked = @registers.class(base + frame + packed.receiver_register)
           target = definitions.classes.own(unchecked) else fail Problem.foreign(:class)
           if @callers.size >= @max_depth { fail Problem.too_deep(@max_depth) }
+          if base + frame > @max_registers { fail Problem.too_many_registers(@max_registers) }
           callee = cache.resolve(definitions, layers, target, sent)
           @callers.push(Caller { chain, resume, base, into })
           base += frame

@@ -164,7 +164,18 @@ test "a runaway recursion with many values in hand fails before it fills the mem
     depth += 1
     expect depth < 20_000
     :nil
-  }) fails CallError { method: some(_), .. }
+  }) fails CallError { problem: :too_many_registers(16_000_000), method: some(_) }
+}
+
+// Each send waits with a zero, its receiver and its argument.
+test "waiting sends may hold max_registers values, and no more" {
+  var runtime = Runtime<Text>.new(max_registers: 300)
+  (a, count) = (runtime.add_class("a"), runtime.add_selector("count", 1))
+  rest = Expr<Text>.send(:receiver, count, [:subtract(:argument(0), :int(1))])
+  runtime.add_method(a, count, :primary, :when(:less(:int(0), :argument(0)), rest, :int(0)))
+  expect error_text(edit runtime, a, count, [:int(101)])
+    == "primary a.count: nested sends hold more than max_registers (300) values"
+  expect traced(edit runtime, a, count, [:int(100)]) == "= 0"
 }
 
 test "a chain of 2000 mixins runs in one frame" {
