@@ -38,6 +38,14 @@ test "one copy's client is never served as another copy's" {
   expect ours.quote(Request([acme])) == :int(80) and ours.quote(Request()) == :int(100)
 }
 
+test "two copies' clients are kept apart even if their names have the same CRC-32" {
+  var ours = Product.new(), theirs = copy ours
+  (own, foreign) = (ours.add_client("plumless", 80), theirs.add_client("buckeroo", 90))
+  expect ours.quote(Request([own])) == :int(80)
+  expect ours.quote(Request([foreign])) fails CallError { problem: :foreign(:layer), method: none }
+  expect ours.runtime.add_method(ours.order, ours.price, :after, :int(0), foreign) fails :foreign(_)
+}
+
 test "copies share the layers that they had, and those that they add alike" {
   var ours = Product.new()
   acme = ours.add_client("acme", 80)
