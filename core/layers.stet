@@ -9,7 +9,8 @@ pub type Layer { pub readonly number: u32 }
 Layer is Equal
 
 // Refers to a layer of the runtime that returned it, or of a later copy of that runtime.
-pub type LayerHandle { pub readonly number: u32, stamp: Stamp }
+pub type LayerHandle { pub readonly number: u32, name: Frozen<Text>, stamp: Stamp }
+  claim @stamp == stamps.of(@name.value)
 
 LayerHandle is Equal
 
@@ -33,14 +34,18 @@ pub fn Layers.name(self, layer: Layer) -> Str { @stamps.key_at(layer.number) }
 pub fn Layers.handle(self, layer: Layer) -> LayerHandle {
   claim @has(result) and result.number == layer.number
 
-  LayerHandle { number: layer.number, stamp: @stamps.value_at(layer.number) }
+  LayerHandle {
+    number: layer.number,
+    name: Frozen.of(copy @name(layer)),
+    stamp: @stamps.value_at(layer.number),
+  }
 }
 
 // It's none if the handle is another runtime's.
 pub inline fn Layers.own(self, handle: LayerHandle) -> Layer? {
   claim result == if @has(handle) { some(Layer { number: handle.number }) } else { none }
 
-  LayerHandle { number, stamp } = handle
+  LayerHandle { number, stamp, .. } = handle
   if number >= @stamps.size or @stamps.value_at(number) != stamp { return none }
   Layer { number }
 }
@@ -86,7 +91,7 @@ pub fn Layers.active(self, request: Request) -> ActiveLayers? {
 }
 
 pub spec fn Layers.has(self, handle: LayerHandle) -> Bool {
-  handle.number < @stamps.size and stamps.of(@stamps.key_at(handle.number)) == handle.stamp
+  handle.number < @stamps.size and @stamps.key_at(handle.number) == handle.name.value
 }
 
 pub spec fn Layers.has_all(self, request: Request) -> Bool {
