@@ -4,7 +4,8 @@
 - **Which wins, a subclass or a layer?** SPEC.md doesn't say. Here the class comes first: a layer's method on a parent is less specific than the child's own method, so "a class always precedes its parents" holds under every layer. A client's change that has to wrap every subclass's primary method can be an around method.
 - **Which of two active layers wins?** SPEC.md speaks of a layer *set*, so the order in which a request names its layers doesn't matter. The layer that was added to the runtime later is the more specific.
 - **Can a layer change a class's parents?** Here it can't. A layer holds methods, on any class or mixin, so a class has one order for every client, and a contradiction is found when the class is added and never during a request.
-- **When is another runtime's class, layer or selector the same as mine?** A runtime is a plain value with no identity, so here it's the same if it has the same number and the same name. Two copies that each add a layer called "acme" as their next one take each other's, even if they gave it different methods. Names are compared by a 32-bit checksum, so about one mix-up in four billion gets through, and names could be chosen to do so. To be stricter, the host would have to give each copy an id.
+- **When is another runtime's class, layer or selector the same as mine?** A runtime is a plain value with no identity, so here it's the same if it has the same number and the same name. Two copies that each add a layer called "acme" as their next one take each other's, even if they gave it different methods. To be stricter, the host would have to give each copy an id.
+- **Should classes and selectors be matched by their whole names, as layers are?** Here they're matched by a 32-bit checksum, so that an object fits in a register and a selector in a word. If one copy adds the class "plumless" where another adds "buckeroo", each runs its own methods on the other's objects. By chance that's one mix-up in four billion. Whole names would slow every send.
 - **Must a cached chain keep its joined code?** Here the cache keeps each chain's list of compiled methods, and only the latest `code_bytes` of joined code. An older chain is joined again before it runs, so a call always runs flat code. On the shop's load that's most calls, and it's no slower than keeping all the code, which takes four times the memory.
 - **Does `cache_size()` have to count calls by their whole layer set?** It still does, so that its answers are the ones that it always gave. The cache no longer needs that count, which costs about 5% of the time and 12 MB on the shop's load.
 - **Should a method's loops and texts have limits?** Here they have none, since methods are the shop's own code. So a client's endless loop hangs its runtime, unless it asks the host for something and the host fails, and a text that keeps growing fills the process's memory. A budget of steps and bytes for each call would stop both, at a cost to every loop.
@@ -16,7 +17,7 @@
 4. A layer that's switched on for one request never affects another, even after an error.
 5. A call runs the chain that the host is shown for it, and never a stale one.
 6. Calling the next method is a jump, with no lookup and no new frame.
-7. A class, layer or selector of another runtime is refused, and isn't taken for one of another name.
+7. Another runtime's layer is refused, and is never taken for one of another name. Nor is its class or selector, unless the names have the same checksum.
 
 ## Other rules
 - A call with no primary method fails before any of its methods run, even if an around method applies. Its chain can still be listed.

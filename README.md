@@ -52,7 +52,7 @@ A body is an `Expr`, and core/bodies.stet lists its cases: variables, integer ar
 
 Around methods run first, and each decides whether to call the next. Inside the last of them come the before methods, most specific first, the most specific primary method, which may call the next primary, and the after methods, in reverse. Specificity goes by the class's order. Within one class, the layer that was added last comes first, and the base product comes last.
 
-A runtime makes one call at a time, so `host` can't call back into it. Any number of requests can take turns on it. To serve in parallel, copy it once it's built. A class, layer or selector is for the runtime that returned it, and its later copies. Each has its number and a 32-bit checksum of its name, and a runtime that has no definition with both fails with `:foreign`. So two copies that each add a client refuse each other's, and copies that add the same names in the same order can share them.
+A runtime makes one call at a time, so `host` can't call back into it. Any number of requests can take turns on it. To serve in parallel, copy it once it's built. A class, layer or selector is for the runtime that returned it, and its later copies. A layer has its number and its name, and a class or a selector has its number and a 32-bit checksum of its name. A runtime that has no definition with both fails with `:foreign`. So two copies that each add a client refuse each other's, and copies that add the same names in the same order can share them.
 
 ## How a call runs
 1. The cache finds the call's chain, by its class, its selector and those of the request's layers that may affect it (core/cache.stet).
@@ -69,7 +69,7 @@ These are about calls that return or fail. Nothing is proved never to panic. Tho
 - A class comes first in its order, and each ancestor appears once. The declared order of its parents is kept, and so is each parent's own order. Adding a class changes no other class's order.
 - Once its parents have been found to be this runtime's, a class with a new name is refused only if no order could keep all of those.
 - A refused definition leaves the runtime as it was. An accepted method is added to just the class, selector, role and layer that were named.
-- A definition, a `chain` or a `send` succeeds only if the classes, layers and selector that it's given each match one of the runtime's own, by number and checksum. One that matches always will.
+- A definition, a `chain` or a `send` succeeds only if the classes, layers and selector that it's given each match one of the runtime's own: a layer by its number and whole name, and the others by number and checksum. One that matches always will.
 
 **A call's methods** (core/methods.stet, core/index.stet, core/definitions.stet)
 - The methods that `chain` lists for a call are exactly those of the class and its ancestors that are in the base product or in one of the request's layers. They're ordered around, before, primary and after, each most specific first, except that after methods are reversed.
@@ -121,4 +121,4 @@ bench/main.stet times smaller and odder loads, and these are the best of five ru
 | With 20,000 classes and mixins and 1,000 layers of 100 methods, the first call for a class and layer | 1.8 µs | 5.8 µs |
 | The same, cached, when a million calls are scattered over all of them | 0.54 µs | 0.44 µs |
 
-The check for another runtime's classes, layers and selectors came after these tables. The shop's load takes the same time with it, and up to 5 MB more. In bench/main.stet it adds up to a tenth to a cached call or a send, and about a fifth to adding a method.
+The check for another runtime's classes, layers and selectors came after these tables. The shop's load takes the same time with it, and up to 5 MB more. In bench/main.stet it adds up to a tenth to a cached call or a send, and about a fifth to adding a method. Each of a request's layers adds about 1 ns more to the host's call.

@@ -1,52 +1,47 @@
 // Layers, and the requests that they're switched on for.
 
 import ./errors { DefinitionError }
-import ./stamps { Stamp }
 
 // One of this runtime's layers.
 pub type Layer { pub readonly number: u32 }
 
 Layer is Equal
 
-// Refers to a layer of the runtime that returned it, or of a later copy of that runtime.
-pub type LayerHandle { pub readonly number: u32, name: Frozen<Text>, stamp: Stamp }
-  claim @stamp == stamps.of(@name.value)
+// Refers to a layer of the runtime that returned it, or of a later copy of that runtime. It has
+// the whole name, and not a stamp, so that no choice of names gets one client served as another.
+pub type LayerHandle { pub readonly number: u32, name: Frozen<Text> }
 
 LayerHandle is Equal
 
-// A layer's number is its position in the map.
-pub type Layers { stamps: Map<Text, Stamp> = Map() }
-  claim every name, stamp in @stamps { stamp == stamps.of(name) }
+// A layer's number is its position in the map, and its handles share the value there.
+pub type Layers { names: Map<Text, Frozen<Text>> = Map() }
+  claim every name, frozen in @names { frozen.value == name }
 
 pub fn Layers.new() -> Layers { Layers {} }
 
 pub fn Layers.add(edit self, name: Str) -> Layer fails DefinitionError {
-  if @stamps.has(name) { fail :name_taken(name) }
-  layer = Layer { number: u32(@stamps.size) }
-  @stamps[name] = stamps.of(name)
+  if @names.has(name) { fail :name_taken(name) }
+  layer = Layer { number: u32(@names.size) }
+  @names[name] = Frozen.of(copy name)
   layer
 }
 
-pub fn Layers.find(self, name: Str) -> Layer? { Layer { number: u32(try @stamps.position(name)) } }
+pub fn Layers.find(self, name: Str) -> Layer? { Layer { number: u32(try @names.position(name)) } }
 
-pub fn Layers.name(self, layer: Layer) -> Str { @stamps.key_at(layer.number) }
+pub fn Layers.name(self, layer: Layer) -> Str { @names.key_at(layer.number) }
 
 pub fn Layers.handle(self, layer: Layer) -> LayerHandle {
   claim @has(result) and result.number == layer.number
 
-  LayerHandle {
-    number: layer.number,
-    name: Frozen.of(copy @name(layer)),
-    stamp: @stamps.value_at(layer.number),
-  }
+  LayerHandle { number: layer.number, name: @names.value_at(layer.number) }
 }
 
 // It's none if the handle is another runtime's.
 pub inline fn Layers.own(self, handle: LayerHandle) -> Layer? {
   claim result == if @has(handle) { some(Layer { number: handle.number }) } else { none }
 
-  LayerHandle { number, stamp, .. } = handle
-  if number >= @stamps.size or @stamps.value_at(number) != stamp { return none }
+  LayerHandle { number, name } = handle
+  if number >= @names.size or @names.value_at(number) != name { return none }
   Layer { number }
 }
 
@@ -76,7 +71,7 @@ Request is Equal
 pub fn Request.new(layers: [LayerHandle] = []) -> Request {
   claim every layer: LayerHandle { result.layers.has(layer) == layers.has(layer) }
 
-  var handles = layers.sorted_by(handle => (-Int(handle.number), handle.stamp))
+  var handles = layers.sorted_by(handle => (-Int(handle.number), handle.name.value[..]))
   handles.dedup()
   Request { layers: handles }
 }
@@ -91,7 +86,7 @@ pub fn Layers.active(self, request: Request) -> ActiveLayers? {
 }
 
 pub spec fn Layers.has(self, handle: LayerHandle) -> Bool {
-  handle.number < @stamps.size and @stamps.key_at(handle.number) == handle.name.value
+  handle.number < @names.size and @names.key_at(handle.number) == handle.name.value
 }
 
 pub spec fn Layers.has_all(self, request: Request) -> Bool {

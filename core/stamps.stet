@@ -1,4 +1,4 @@
-// Tells whether a class, a layer or a selector that the host passes in is this runtime's.
+// Tells whether a class or a selector that the host passes in is this runtime's.
 //
 // A runtime is a plain value, and nothing tells two copies apart but what's added to them. So the
 // host holds a handle, which has a definition's number and the stamp of its name. A runtime takes
