@@ -28,7 +28,12 @@ pub fn from_word(word: u64) -> SelectorHandle {
   SelectorHandle { number: u32(word >> 32), stamp: u32.wrap(word) }
 }
 
-type Entry { stamp: Stamp, arity: u32 }
+// Each method of a chain may need a copy of the arguments, and registers are numbered in 32 bits.
+const max_arity = 65_535
+
+pub type Arity = u32 where it <= max_arity
+
+type Entry { stamp: Stamp, arity: Arity }
 
 // A selector's number is its position in the map.
 pub type Selectors { entries: Map<Text, Entry> = Map() }
@@ -69,4 +74,6 @@ pub inline fn Selectors.own(self, handle: SelectorHandle) -> Selector? {
 }
 
 // How many arguments a call has, apart from its receiver.
-pub fn Selectors.arity(self, selector: Selector) -> u32 { @entries.value_at(selector.number).arity }
+pub fn Selectors.arity(self, selector: Selector) -> Arity {
+  @entries.value_at(selector.number).arity
+}
