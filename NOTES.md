@@ -29,5 +29,5 @@
 - An object of another runtime's class may be an argument or a host's answer, and can be passed on. Sending to it fails the call, and a body that has one as a constant is refused.
 - A mixin may have any parents, including classes.
 - A condition has to be true or false, and arithmetic that overflows 64 bits fails the call.
-- A body may be 1,000 expressions deep, since it's compiled on the native stack. Sends may nest a million deep, and hold 16 million values while they wait, counting two for each send itself. `Runtime.new(max_depth:, max_registers:)` changes those.
+- A selector may take 65,535 arguments. A body may be 1,000 expressions deep, since it's compiled on the native stack. Sends may nest a million deep, and hold 16 million values while they wait, counting two for each send itself. `Runtime.new(max_depth:, max_registers:)` changes those.
 - Adding a method empties the cache. Otherwise it grows with each new class, selector and layer set that's called, until the host clears it.

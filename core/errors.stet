@@ -17,6 +17,8 @@ pub type DefinitionError =
   | no_such_variable(Text)
   // How many the selector takes, and how many were given.
   | wrong_argument_count(u32, Int)
+  // The most that a selector may take.
+  | too_many_arguments(u32)
   | next_not_allowed
   // The deepest that a body may be.
   | nested_too_deeply(Int)
@@ -34,6 +36,7 @@ DefinitionError is Shown {
       :no_such_argument(number) => "the method has no argument {number}"
       :no_such_variable(name) => "no variable named {name} is in scope"
       :wrong_argument_count(wanted, given) => wrong_count(wanted, given)
+      :too_many_arguments(limit) => "a selector can't take more than {limit} arguments"
       :next_not_allowed => "a before or an after method has no next method"
       :nested_too_deeply(limit) => "the body is more than {limit} expressions deep"
       :foreign(kind) => foreign(kind)

@@ -43,6 +43,7 @@ pub fn Selectors.new() -> Selectors { Selectors {} }
 
 pub fn Selectors.add(edit self, name: Str, arity: u32) -> Selector fails DefinitionError {
   if @entries.has(name) { fail :name_taken(name) }
+  if arity > max_arity { fail :too_many_arguments(max_arity) }
   selector = Selector { number: u32(@entries.size) }
   @entries[name] = Entry { stamp: stamps.of(name), arity }
   selector

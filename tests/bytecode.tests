@@ -101,7 +101,7 @@ test "a comparison is fused with its jump, and a small integer is part of its in
 
 test "a selector can't take so many arguments that its registers couldn't be numbered" {
   var runtime = Runtime<Text>.new()
-  expect runtime.add_selector("wide", each(u32.max_value(), 65_536)) fails _
+  expect runtime.add_selector("wide", each(u32.max_value(), 65_536)) fails :too_many_arguments(_)
   (wide, item) = (runtime.add_selector("wide", 65_535), runtime.add_class("Item"))
   runtime.add_method(item, wide, :primary, :argument(65_534))
   expect runtime.bytecode(Request(), item, wide).contains("r65536 = r65535")
