@@ -106,3 +106,11 @@ test "a selector can't take so many arguments that its registers couldn't be num
   runtime.add_method(item, wide, :primary, :argument(65_534))
   expect runtime.bytecode(Request(), item, wide).contains("r65536 = r65535")
 }
+
+test "a text's quotes and line breaks can't be taken for part of the listing" {
+  var runtime = Runtime<Text>.new()
+  (label, item) = (runtime.add_selector("label"), runtime.add_class("Item"))
+  runtime.add_method(item, label, :primary, :text("12\"\nafter Item.label"))
+  expect runtime.bytecode(Request(), item, label).lines()
+    == ["primary Item.label", `   0  r1 = "12\"\nafter Item.label"`, "   1  return r1"]
+}
