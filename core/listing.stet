@@ -1,5 +1,6 @@
 // Prints a chain's bytecode for people to read.
 
+import json
 import ./bytecode { Chain, Op, Register }
 import ./definitions { Definitions }
 import ./values { Value }
@@ -54,7 +55,7 @@ fn instruction<Action: Owned + Shown>(
 }
 
 fn literal(value: Value) -> Text {
-  if value is :text(_) { "\"{value}\"" } else { "{value}" }
+  if value is :text(text) { json.quote(text.value) } else { "{value}" }
 }
 
 fn row(first: Register, count: u32) -> Text {
