@@ -68,6 +68,7 @@ These are about calls that return or fail. Nothing is proved never to panic. Tho
 **Definitions** (core/classes.stet, layered.stet)
 - A class comes first in its order, and each ancestor appears once. The declared order of its parents is kept, and so is each parent's own order. Adding a class changes no other class's order.
 - Once its parents have been found to be this runtime's, a class with a new name is refused only if no order could keep all of those.
+- A layer with a new name is always accepted, and is newer than every other. `find_layer` finds just the layer of that name, and `find_class` and `find_selector` never find one of another name.
 - A refused definition leaves the runtime as it was. An accepted method is added to just the class, selector, role and layer that were named.
 - A definition, a `chain` or a `send` succeeds only if the classes, layers and selector that it's given each match one of the runtime's own: a layer by its number and whole name, and the others by number and checksum. One that matches always will.
 
@@ -95,7 +96,7 @@ The proofs stop at which methods a chain has, and at how their templates are joi
 - That `:next` is compiled to a jump and not a send, and that its method resumes in the right place (core/joiner.tests for packed code, and tests/bytecode.tests for plain). The result may have to be copied. A method that calls the next from several places also copies the arguments, and keeps the way back in a register.
 - Where several orders would do, the one that's chosen is C3's.
 - That another runtime's class or selector is refused in a body, or in an object that a method sends to, and that similar names have different checksums (tests/copies.tests, core/stamps.tests).
-- That calls with the same methods share one chain, the counts of `cache_size()`, and the names that the listings print.
+- That calls with the same methods share one chain, the counts of `cache_size()`, the names that the listings print, that `linearization` lists the proved order, and that `find_class` and `find_selector` miss nothing.
 
 Array bounds and the kinds of values are checked at run time, and so is whose a class, layer or selector is.
 

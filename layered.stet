@@ -74,6 +74,20 @@ fn Runtime.define_class(edit self, name: Str, parents: [Class], is_mixin: Bool) 
       and every parent in parents { (old @definitions).classes.has(parent) }
   }
 
+  // The order keeps the parents as the host declared them, and only a contradiction refuses them.
+  spec earlier = (old @definitions).classes
+  spec declared = parents.map(parent => classes.meant_by(parent))
+  claim if succeeds {
+    added = classes.meant_by(result)
+    @definitions.classes.name(added) == name
+      and @definitions.classes.is_mixin(added) == is_mixin
+      and earlier.allows(@definitions.classes.order(added), declared)
+  }
+
+  claim if fails and earlier.find(name) is none and parents.all(parent => earlier.has(parent)) {
+    every order: List<classes.Class> { not earlier.allows(order, declared) }
+  }
+
   own = parents.map(
     parent => @definitions.classes.own(parent) else fail DefinitionError.foreign(:class)
   )
@@ -84,7 +98,17 @@ fn Runtime.define_class(edit self, name: Str, parents: [Class], is_mixin: Bool) 
 // Adds a layer, which is more specific than all of the layers that were added before it.
 pub fn Runtime.add_layer(edit self, name: Str) -> Layer fails DefinitionError {
   claim if fails { identical(self, old self) }
-  claim if succeeds { @definitions.layers.has(result) }
+  claim succeeds == ((old self).find_layer(name) is none)
+  claim if succeeds {
+    @definitions.layers.has(result) and layers.is_named(result, name)
+  }
+
+  // A new client is never given an earlier one's layer.
+  claim if succeeds {
+    every other: Layer {
+      not (old @definitions).layers.has(other) or other.number < result.number
+    }
+  }
 
   layer = @definitions.add_layer(name)
   @definitions.layers.handle(layer)
@@ -147,14 +171,27 @@ pub fn Runtime.add_method(
 
 // Finds a class or a mixin.
 pub fn Runtime.find_class(self, name: Str) -> Class? {
+  claim if result is some(found) {
+    @definitions.classes.own(found) is some(class) and @definitions.classes.name(class) == name
+  }
+
   @definitions.classes.handle(try @definitions.classes.find(name))
 }
 
 pub fn Runtime.find_layer(self, name: Str) -> Layer? {
+  // A client's name finds its own layer, and nobody else's.
+  claim every layer: Layer {
+    (result == layer) == (@definitions.layers.has(layer) and layers.is_named(layer, name))
+  }
+
   @definitions.layers.handle(try @definitions.layers.find(name))
 }
 
 pub fn Runtime.find_selector(self, name: Str) -> Selector? {
+  claim if result is some(found) {
+    @definitions.selectors.own(found) is some(own) and @definitions.selectors.name(own) == name
+  }
+
   @definitions.selectors.handle(try @definitions.selectors.find(name))
 }
 
@@ -184,6 +221,20 @@ pub fn Runtime.send<Action: Owned + Copy, E>(
 pub fn Runtime.chain(self, request: Request, class: Class, selector: Selector) -> List<Step>
     fails Problem {
   claim succeeds == @definitions.has_handles(request, class, selector)
+
+  // The host is shown the methods that `send` would enter for this request.
+  claim if succeeds and @definitions.selectors.own(selector) is some(sent) {
+    any on: layers.ActiveLayers {
+      on.are_those_of(request) and every ids: List<methods.MethodId> {
+        if @definitions.is_chain_of(ids, on, classes.meant_by(class), sent) {
+          entered = methods.with_ids(@definitions.index.methods, ids)
+          result == methods.as_listed(entered).map(method => @definitions.step(method))
+        } else {
+          true
+        }
+      }
+    }
+  }
 
   (own_class, own_selector) = @own(class, selector)
   active = @definitions.layers.active(request) else fail :foreign(:layer)

@@ -14,6 +14,9 @@ pub type ClassHandle { pub readonly number: u32, stamp: Stamp }
 
 ClassHandle is Equal
 
+// What it means to a runtime that takes it.
+pub spec fn meant_by(handle: ClassHandle) -> Class { Class { number: handle.number } }
+
 // A handle as one word, for a register or the archive.
 pub inline fn to_word(handle: ClassHandle) -> u64 {
   claim from_word(result) == handle
@@ -79,7 +82,7 @@ pub fn Classes.add(edit self, name: Str, parents: [Class], is_mixin: Bool) -> Cl
 }
 
 // The order keeps the parents as they were declared, and keeps each parent's own order.
-spec fn Classes.allows(self, order: [Class], parents: [Class]) -> Bool {
+pub spec fn Classes.allows(self, order: [Class], parents: [Class]) -> Bool {
   keeps(order, parents) and every parent in parents {
     parent.number >= @entries.size or keeps(order, @entries.value_at(parent.number).order)
   }

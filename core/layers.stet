@@ -89,6 +89,8 @@ pub spec fn Layers.has(self, handle: LayerHandle) -> Bool {
   handle.number < @names.size and @names.key_at(handle.number) == handle.name.value
 }
 
+pub spec fn is_named(handle: LayerHandle, name: Str) -> Bool { handle.name.value == name }
+
 pub spec fn Layers.has_all(self, request: Request) -> Bool {
   every handle in request.layers { @has(handle) }
 }

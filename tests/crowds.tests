@@ -77,3 +77,17 @@ test "every set of nine layers runs all of its own methods, and no others" {
 
   expect_own_answers(edit runtime, calls)
 }
+
+test "each of a crowd of classes, layers and selectors is found by its own name" {
+  var runtime = Runtime<Text>.new()
+  names = List.filled_by(crowd, number => "Name {number}")
+  added = names.map(
+    name => (runtime.add_class(name), runtime.add_layer(name), runtime.add_selector(name))
+  )
+  for at, (class, layer, selector) in added {
+    expect runtime.find_class(names[at]) == class and runtime.find_layer(names[at]) == layer
+    expect runtime.find_selector(names[at]) == selector
+  }
+
+  expect runtime.find_layer("name 1") is none and runtime.find_selector("name 1") is none
+}
