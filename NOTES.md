@@ -7,7 +7,9 @@
 - **When is another runtime's class, layer or selector the same as mine?** A runtime is a plain value with no identity, so here it's the same if it has the same number and the same name. Two copies that each add a layer called "acme" as their next one take each other's, even if they gave it different methods. To be stricter, the host would have to give each copy an id.
 - **Should classes and selectors be matched by their whole names, as layers are?** Here they're matched by a 32-bit checksum, so that an object fits in a register and a selector in a word. If one copy adds the class "plumless" where another adds "buckeroo", each runs its own methods on the other's objects. By chance that's one mix-up in four billion. Whole names would slow every send.
 - **Must a cached chain keep its joined code?** Here the cache keeps each chain's list of compiled methods, and only the latest `code_bytes` of joined code. An older chain is joined again before it runs, so a call always runs flat code. On the shop's load that's most calls, and it's no slower than keeping all the code, which takes four times the memory.
+- **Should `code_bytes` cover chains that are too large to pack?** Here it doesn't, so one long method that many chains share is kept once for each. With 50,000 chains, a base method of 250 instructions takes 21 MB in all, and one of 260 takes 640 MB. They could be dropped as packed ones are, but each would then have to be compiled again.
 - **Does `cache_size()` have to count calls by their whole layer set?** It still does, so that its answers are the ones that it always gave. The cache no longer needs that count, which costs about 5% of the time and 12 MB on the shop's load.
+- **Should `cache_size()` count layer sets too?** Here it doesn't, and a call that has nothing to run still leaves its layer set in the cache. Half a million of those, each with a different set, take 190 MB while both counts stay at 0. `clear_cache()` frees them.
 - **Should a method's loops and texts have limits?** Here they have none, since methods are the shop's own code. So a client's endless loop hangs its runtime, unless it asks the host for something and the host fails, and a text that keeps growing fills the process's memory. A budget of steps and bytes for each call would stop both, at a cost to every loop.
 
 ## Rules that must always hold

@@ -60,7 +60,7 @@ A runtime makes one call at a time, so `host` can't call back into it. Any numbe
 3. A chain's templates are copied end to end, with their registers and jumps filled in (core/joiner.stet).
 4. The joined code goes in a ring of `code_bytes`, 256 KB by default, where the newest replaces the oldest. Joining a typical chain again costs about as much as fetching it from main memory, so a larger ring mostly helps if chains are long and calls run little of them.
 
-A chain that's too large to pack runs as the plain bytecode that `bytecode` prints, with the same results. That's one with over 64 KB of code or 255 registers, or with a method of over 256 instructions, 63 local values or 64 arguments.
+A chain that's too large to pack runs as the plain bytecode that `bytecode` prints, with the same results. That's one with over 64 KB of code or 255 registers, one that's larger than the ring, or one with a method of over 256 instructions, 63 local values or 64 arguments. Each such chain keeps its own code, outside the ring, until the cache is emptied.
 
 ## What's proved
 These are about calls that return or fail. Nothing is proved never to panic. Those about `send` are proved for this project's hosts, one of which can fail.

@@ -41,7 +41,8 @@ pub type Runtime<Action: Owned> { definitions: Definitions<Action>, cache: Cache
 // `max_depth` limits how deeply methods' own sends may nest, and `max_registers` how many values
 // they may hold while they wait, at up to 24 bytes each. So a runaway recursion fails its request
 // before its frames use up the memory of all the others. `code_bytes` is the most memory that
-// packed chains may take. Less only makes calls slower, since more chains have to be joined again.
+// packed chains may take. With less, more chains have to be joined again, and one that doesn't fit
+// is kept as plain bytecode, outside that limit.
 pub fn Runtime.new(
   max_depth: Size = 1_000_000,
   code_bytes: Size = 256 << 10,
