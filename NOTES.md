@@ -1,12 +1,7 @@
 # Notes
 
 ## Open questions
-- **Which wins, a subclass or a layer?** SPEC.md doesn't say. Here the class comes first: a layer's method on a parent is less specific than the child's own method, so "a class always precedes its parents" holds under every layer. A client's change that has to wrap every subclass's primary method can be an around method.
-- **Which of two active layers wins?** SPEC.md speaks of a layer *set*, so the order in which a request names its layers doesn't matter. The layer that was added to the runtime later is the more specific.
-- **Can a layer change a class's parents?** Here it can't. A layer holds methods, on any class or mixin, so a class has one order for every client, and a contradiction is found when the class is added and never during a request.
-- **When is another runtime's class, layer or selector the same as mine?** A runtime is a plain value with no identity, so here it's the same if it has the same number and the same name. Two copies that each add a layer called "acme" as their next one take each other's, even if they gave it different methods. To be stricter, the host would have to give each copy an id.
 - **Should classes and selectors be matched by their whole names, as layers are?** Here they're matched by a 32-bit checksum, so that an object fits in a register and a selector in a word. If one copy adds the class "plumless" where another adds "buckeroo", each runs its own methods on the other's objects. By chance that's one mix-up in four billion. Whole names would slow every send.
-- **Must a cached chain keep its joined code?** Here the cache keeps each chain's list of compiled methods, and only the latest `code_bytes` of joined code. An older chain is joined again before it runs, so a call always runs flat code. On the shop's load that's most calls, and it's no slower than keeping all the code, which takes four times the memory.
 - **Should `code_bytes` cover chains that are too large to pack?** Here it doesn't, so one long method that many chains share is kept once for each. With 50,000 chains, a base method of 250 instructions takes 21 MB in all, and one of 260 takes 640 MB. They could be dropped as packed ones are, but each would then have to be compiled again.
 - **Does `cache_size()` have to count calls by their whole layer set?** It still does, so that its answers are the ones that it always gave. The cache no longer needs that count, which costs about 5% of the time and 12 MB on the shop's load.
 - **Should `cache_size()` count layer sets too?** Here it doesn't, and a call that has nothing to run still leaves its layer set in the cache. Half a million of those, each with a different set, take 190 MB while both counts stay at 0. `clear_cache()` frees them.
@@ -22,6 +17,11 @@
 7. Another runtime's layer is refused, and is never taken for one of another name. Nor is its class or selector, unless the names have the same checksum.
 
 ## Other rules
+- A subclass's method beats a layer's method on its parent. A client's change that has to wrap every subclass's primary method can be an around method.
+- Of two active layers, the one that was added later wins, in whatever order the request names them.
+- A layer doesn't change a class's parents, so a class has one order for every client.
+- Copies that add the same name in the same place share that handle, even if they give it different methods.
+- A chain's joined code may be dropped and joined again.
 - A call with no primary method fails before any of its methods run, even if an around method applies. Its chain can still be listed.
 - A chain lists every method that applies, including those that won't run because an earlier one doesn't call the next.
 - Only around and primary methods may call the next method. Doing so when there's none fails the call, and `:has_next` says whether there is one.
