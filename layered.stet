@@ -8,6 +8,7 @@ import ./core/classes
 import ./core/definitions { Definitions }
 import ./core/errors
 import ./core/layers
+import ./core/limits { Limits }
 import ./core/listing
 import ./core/machine { Machine }
 import ./core/methods { Method }
@@ -47,11 +48,13 @@ pub fn Runtime.new(
   max_depth: Size = 1_000_000,
   code_bytes: Size = 256 << 10,
   max_registers: Size = 16_000_000,
+  max_steps: Size = 100_000_000,
+  max_text_bytes: Size = 1_000_000_000,
 ) -> Runtime<Action> {
   Runtime {
     definitions: Definitions.new(),
     cache: Cache.new(code_bytes),
-    machine: Machine.new(max_depth, max_registers),
+    machine: Machine.new(Limits { max_depth, max_registers, max_steps, max_text_bytes }),
   }
 }
 

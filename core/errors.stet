@@ -61,6 +61,10 @@ pub type Problem =
   | too_deep(Size)
   // The runtime's max_registers.
   | too_many_registers(Size)
+  // The runtime's max_steps.
+  | too_many_steps(Size)
+  // The runtime's max_text_bytes.
+  | too_much_text(Size)
   | foreign(HandleKind)
 
 Problem is Shown {
@@ -78,6 +82,8 @@ Problem is Shown {
       :raised(value) => "{value}"
       :too_deep(limit) => "sends are nested more than max_depth ({limit}) deep"
       :too_many_registers(limit) => "nested sends hold more than max_registers ({limit}) values"
+      :too_many_steps(limit) => "the call takes more than max_steps ({limit}) steps"
+      :too_much_text(limit) => "the call joins more than max_text_bytes ({limit}) bytes of text"
       :foreign(kind) => foreign(kind)
     }
   }

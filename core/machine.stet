@@ -11,6 +11,7 @@ import ./divisors { Divisors }
 import ./encoding { Encoded, instruction_bytes }
 import ./errors { Problem }
 import ./layers { ActiveLayers, Request }
+import ./limits { Limits }
 import ./operators { apply }
 import ./packed
 import ./packer { Pool }
@@ -36,8 +37,7 @@ type Exit = send(Register, Register, Selector, Address) | finish(Register)
 // The lists are kept between calls only to save allocating them. Bytecode writes each register
 // before it reads it, so a number or an object that an earlier call left there is never seen.
 pub type Machine {
-  max_depth: Size,
-  max_registers: Size,
+  limits: Limits,
   registers: Registers = Registers.new(),
   callers: List<Caller> = [],
   host_arguments: List<Value> = [],
@@ -46,9 +46,7 @@ pub type Machine {
 // This many take about 2 MB. A call that needs more has to allocate them again.
 const kept_registers = 1 << 16
 
-pub fn Machine.new(max_depth: Size, max_registers: Size) -> Machine {
-  Machine { max_depth, max_registers }
-}
+pub fn Machine.new(limits: Limits) -> Machine { Machine { limits } }
 
 // It has no call's texts or callers, and little room to spare.
 pub spec fn Machine.is_idle(self) -> Bool {
@@ -74,7 +72,7 @@ pub fn Machine.send<Action: Owned + Copy, E>(
   claim @is_idle()
 
   // The call takes the lists, so they're freed unless it gives them back.
-  var busy = replace(edit self, Machine.new(@max_depth, @max_registers))
+  var busy = replace(edit self, Machine.new(@limits))
   answer = busy.run(definitions, edit cache, request, receiver, handle, arguments, host)
   if busy.registers.slots.size <= kept_registers {
     busy.registers.texts.clear()
@@ -123,6 +121,7 @@ fn Machine.run<Action: Owned + Copy, E>(
   var chain = @enter(definitions, edit cache, first, 0, proof_only((request, class, selector)))
   var base: Size = 0, address: Address = chain.entry
   actions = definitions.archive.actions[..]
+  Limits { max_depth, max_registers, .. } = @limits
   {
     loop {
       invariant cache.is_current(definitions)
@@ -144,8 +143,8 @@ fn Machine.run<Action: Owned + Copy, E>(
           // The object may be an argument or one of the host's answers, which nothing has checked.
           unchecked = @registers.class(base + frame + packed.receiver_register)
           target = definitions.classes.own(unchecked) else fail Problem.foreign(:class)
-          if @callers.size >= @max_depth { fail Problem.too_deep(@max_depth) }
-          if base + frame > @max_registers { fail Problem.too_many_registers(@max_registers) }
+          if @callers.size >= max_depth { fail Problem.too_deep(max_depth) }
+          if base + frame > max_registers { fail Problem.too_many_registers(max_registers) }
           callee = cache.resolve(definitions, layers, target, sent)
           @callers.push(Caller { chain, resume, base, into })
           base += frame
@@ -200,7 +199,7 @@ inline fn Machine.enter<Action: Owned>(
   }
 
   // The calls that wait for it are within both limits.
-  proved require @callers.size <= @max_depth and base <= @max_registers
+  proved require @callers.size <= @limits.max_depth and base <= @limits.max_registers
 
   claim is_allowed(cache.chains, result.id, definitions, call.0)
 

@@ -7,6 +7,13 @@ type Ending = returns | raises | host_fails
 
 data HostFailed {}
 
+const roomy = Limits {
+  max_depth: 1_000_000,
+  max_registers: 1_000_000,
+  max_steps: 1_000_000,
+  max_text_bytes: 0,
+}
+
 // Makes a call that passes a text down through this many sends, and then to the host.
 fn machine_after(depth: Int, ending: Ending, code_bytes: Size) -> Machine {
   var definitions = Definitions<Text>.new(), cache = Cache.new(code_bytes)
@@ -22,7 +29,7 @@ fn machine_after(depth: Int, ending: Ending, code_bytes: Size) -> Machine {
   )
   definitions.add_method(Method { class, selector, role: :primary, layer: none }, body)
 
-  var machine = Machine.new(max_depth: 1_000_000, max_registers: 1_000_000), printed = ""
+  var machine = Machine.new(roomy), printed = ""
   object = Object { class: definitions.classes.handle(class), id: 1 }
   arguments = [Value.int(depth), Value.of_text("a long invoice")]
   _ = machine.send(definitions, edit cache, Request(), object, handle, arguments, (_, given) => {

@@ -1,0 +1,116 @@
+// A call is stopped at max_steps or max_text_bytes, whether its chains are packed or plain.
+
+import layered { CallError, Expr, Object, Request, Runtime, Selector, Value }
+
+// `run` takes one argument, and `one` gives 1. The host writes down what it's asked.
+data Product {
+  runtime: Runtime<Text>,
+  doc: Object,
+  run: Selector,
+  one: Selector,
+  asked: List<Text> = [],
+}
+
+fn Product.new(max_steps: Size = 1000, max_text_bytes: Size = 1000) -> Product {
+  var runtime = Runtime<Text>.new(
+    code_bytes: each(0, 256 << 10),
+    max_steps: max_steps,
+    max_text_bytes: max_text_bytes,
+  )
+  doc = Object { class: runtime.add_class("Doc"), id: -120 }
+  (run, one) = (runtime.add_selector("run", 1), runtime.add_selector("one"))
+  runtime.add_method(doc.class, one, :primary, :int(1))
+  Product { runtime, doc, run, one }
+}
+
+fn Product.define(edit self, body: Expr<Text>) {
+  @runtime.add_method(@doc.class, @run, :primary, body)
+}
+
+fn Product.call(edit self, argument: Value, request: Request = Request()) -> Value {
+  @asked.clear()
+  @runtime.send(request, @doc, @run, [argument], (action, _) => {
+    @asked.push(action)
+    :nil
+  })
+}
+
+fn Product.error(edit self, argument: Value) -> Text {
+  ("no error, but {@call(argument)}") catch error { "{error}" }
+}
+
+// Repeats the body as many times as the argument says.
+fn counted(body: Expr<Text>) -> Expr<Text> {
+  round = Expr<Text>.block([body, :set("i", :add(:get("i"), :int(1)))])
+  :let("i", :int(0), :repeat(:less(:get("i"), :argument(0)), round))
+}
+
+test "a loop may take max_steps rounds in each call, and the next round isn't begun" {
+  var product = Product.new(max_steps: 10)
+  product.define(counted(:host("round", [:receiver])))
+  product.runtime.add_method(product.doc.class, product.run, :after, :host("after", []))
+  rounds = List.filled(10, copy "round")
+  for _ in 0..2 {
+    expect product.call(:int(10)) == :nil and product.asked == rounds + [copy "after"]
+  }
+
+  expect product.call(:int(11)) fails CallError { problem: :too_many_steps(10), .. }
+  expect product.asked == rounds
+  expect product.call(:int(10)) == :nil
+}
+
+test "sends and loops draw on the same steps" {
+  var product = Product.new(max_steps: 10)
+  send = Expr<Text>.send(:receiver, product.one, [])
+  product.define(:block([counted(send), send, send]))
+  expect product.call(:int(4)) == :int(1)
+
+  product.runtime.add_method(product.doc.class, product.run, :after, send)
+  expect product.error(:int(4)) == "after Doc.run: the call takes more than max_steps (10) steps"
+}
+
+test "calling the next method isn't a step" {
+  var product = Product.new(max_steps: 0)
+  product.define(:int(100))
+  layers = List.filled_by(3, number => product.runtime.add_layer("L{number}"))
+  for layer in layers {
+    product.runtime.add_method(product.doc.class, product.run, :around, :add(:next, :int(1)), layer)
+  }
+
+  expect product.call(:nil, Request(layers)) == :int(103)
+}
+
+test "a join counts its bytes in each call, even if its text is dropped" {
+  var product = Product.new(max_text_bytes: 10)
+  product.define(:block([:join([:text("abc"), :int(12)]), :join([:text("é"), :argument(0)])]))
+  for _ in 0..2 {
+    expect product.call(Value.of_text("xyz")) == Value.of_text("éxyz")
+  }
+
+  expect product.call(Value.of_text("wxyz")) fails CallError { problem: :too_much_text(10), .. }
+  expect product.call(Value.of_text("xyz")) == Value.of_text("éxyz")
+}
+
+test "a text that isn't joined doesn't count" {
+  var product = Product.new(max_text_bytes: each(0, 10))
+  product.define(:block([:join([]), :text("a constant of some length"), :argument(0)]))
+  long = Value.of_text("x".repeat(1000))
+  expect product.call(long) == long
+}
+
+test "a value of any kind counts as many bytes as it prints as" {
+  var values: List<Value> = [:nil, :bool(true), :bool(false), :object(Product.new().doc)]
+  values.extend([:int(Int.min_value()), :int(Int.max_value())])
+  for power in List.filled_by(19, zeros => Int(10).pow(zeros)) {
+    values.extend([:int(power - 1), :int(power), :int(1 - power), :int(-power)])
+  }
+
+  value = each(values)
+  size = "{value}".size
+  var enough = Product.new(max_text_bytes: size), short = Product.new(max_text_bytes: size - 1)
+  enough.define(:join([:argument(0)]))
+  short.define(:join([:argument(0)]))
+  expect enough.call(value) == Value.of_text("{value}")
+  expect short.error(value)
+    == "primary Doc.run: the call joins more than max_text_bytes ({size - 1}) bytes of text"
+}
