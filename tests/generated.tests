@@ -8,7 +8,7 @@ import ./model { ClassInfo, Host, HostFailed, Method, Model, Run }
 type World {
   rng: Rng,
   runtime: Runtime<Text>,
-  model: Model = Model {},
+  model: Model,
   classes: List<Class> = [],
   layers: List<Layer> = [],
   selectors: List<Selector> = [],
@@ -17,11 +17,23 @@ type World {
   chains: Set<List<Text>> = Set(),
 }
 
-fn World.new(seed: Int) -> World {
+fn World.new(
+  seed: Int,
+  max_steps: Size = 1_000_000,
+  max_text_bytes: Size = 1_000_000_000,
+) -> World {
   // With little room for code, a chain is often replaced while it waits for a send.
   var rng = random.new(seed)
   code_bytes = [0, 512, 1024, 2048, 1 << 13, 1 << 24][rng.below(6)]
-  var world = World { rng, runtime: Runtime.new(code_bytes: code_bytes) }
+  var world = World {
+    rng,
+    runtime: Runtime.new(
+      code_bytes: code_bytes,
+      max_steps: max_steps,
+      max_text_bytes: max_text_bytes,
+    ),
+    model: Model { max_steps, max_text_bytes },
+  }
 
   // The cache treats a request's first four layers differently from the rest.
   for number in 0..[3, 3, 7][world.rng.below(3)] {
@@ -363,8 +375,7 @@ fn World.compare(edit self, layers: [Int], class: Class, arguments: [Value], fie
   expect @runtime.cache_size() == CacheSize { calls: @calls.size, chains: @chains.size }
 }
 
-test "the runtime agrees with the model while definitions and requests are mixed" (seed: Int) {
-  var world = World.new(seed)
+fn mix_definitions_and_requests(take world: World) {
   for arity in 0..3 {
     if world.rng.below(8) > 0 {
       world.define(world.classes[0], arity, :primary, -1, :int(arity))
@@ -384,6 +395,10 @@ test "the runtime agrees with the model while definitions and requests are mixed
   }
 }
 
+test "the runtime agrees with the model while definitions and requests are mixed" (seed: Int) {
+  mix_definitions_and_requests(World.new(seed))
+}
+
 test "arithmetic agrees with the model at the edges, and on values of the wrong kind" (seed: Int) {
   var world = World.new(seed)
   for _ in 0..20 {
@@ -397,8 +412,7 @@ test "arithmetic agrees with the model at the edges, and on values of the wrong 
   }
 }
 
-test "values of every kind pass through every expression as they do in the model" (seed: Int) {
-  var world = World.new(seed)
+fn pass_values_of_every_kind(take world: World) {
   (class, result) = (world.classes[0], world.any_kind())
   for arity in 0..3 {
     for layer in -1..2 {
@@ -418,4 +432,17 @@ test "values of every kind pass through every expression as they do in the model
     fields = List.filled_by(3, _ => world.value_of_kind(result))
     world.compare(layers, class, arguments[..world.rng.below(3)], fields)
   }
+}
+
+test "values of every kind pass through every expression as they do in the model" (seed: Int) {
+  pass_values_of_every_kind(World.new(seed))
+}
+
+test "a call stops at the very step or join that the model's does, and later calls agree too" (
+  seed: Int,
+) {
+  var rng = random.new(seed)
+  (max_steps, max_text_bytes) = (rng.below(1 << rng.below(8)), rng.below(1 << rng.below(10)))
+  mix_definitions_and_requests(World.new(seed, max_steps, max_text_bytes))
+  pass_values_of_every_kind(World.new(seed, max_steps, max_text_bytes))
 }

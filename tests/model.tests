@@ -19,6 +19,8 @@ pub data Model {
   classes: Map<Class, ClassInfo> = Map(),
   selectors: Map<Selector, Text> = Map(),
   methods: List<Method> = [],
+  max_steps: Size,
+  max_text_bytes: Size,
 }
 
 // The ancestors that these parents give a class, or none if their orders contradict each other.
@@ -70,6 +72,8 @@ pub data Run {
   running: Text? = none,
   // Each call that had something to run, and the names of its methods.
   calls: List<(Class, Selector, List<Text>)> = [],
+  steps: Int = 0,
+  text_bytes: Int = 0,
 }
 
 type Call {
@@ -146,13 +150,22 @@ fn Run.value(edit self, expr: Expr<Text>, call: Call, edit scope: Scope) -> Valu
       left = @value(a, call, edit scope)
       operate(expr, left, @value(b, call, edit scope))
     }
-    :join(parts) => Value.of_text(@values(parts, call, edit scope).map(value => "{value}").join(""))
+    :join(parts) => {
+      text = @values(parts, call, edit scope).map(value => "{value}").join("")
+      @text_bytes += text.size
+      if @text_bytes > @model.max_text_bytes { fail Problem.too_much_text(@model.max_text_bytes) }
+      Value.of_text(text)
+    }
     :block(parts) => @values(parts, call, edit scope).last() else :nil
     :when(condition, yes, no) => {
       @value(if truth(@value(condition, call, edit scope)) { yes } else { no }, call, edit scope)
     }
     :repeat(condition, body) => {
-      while truth(@value(condition, call, edit scope)) { _ = @value(body, call, edit scope) }
+      while truth(@value(condition, call, edit scope)) {
+        @step()
+        _ = @value(body, call, edit scope)
+      }
+
       :nil
     }
     :next => @enter(call, scope.depth + 1, scope.arguments)
@@ -164,6 +177,7 @@ fn Run.value(edit self, expr: Expr<Text>, call: Call, edit scope: Scope) -> Valu
     :send(to, selector, arguments) => {
       target = @value(to, call, edit scope)
       given = @values(arguments, call, edit scope)
+      @step()
       :object(object) = target else fail Problem.not_an_object(target)
       @send(object, selector, given)
     }
@@ -173,6 +187,11 @@ fn Run.value(edit self, expr: Expr<Text>, call: Call, edit scope: Scope) -> Valu
     }
     :raise(value) => fail Problem.raised(@value(value, call, edit scope))
   }
+}
+
+fn Run.step(edit self) {
+  @steps += 1
+  if @steps > @model.max_steps { fail Problem.too_many_steps(@model.max_steps) }
 }
 
 fn Run.values(edit self, exprs: [Expr<Text>], call: Call, edit scope: Scope) -> List<Value> {
