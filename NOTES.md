@@ -1,11 +1,11 @@
 # Notes
 
 ## Open questions
+- **Should work that isn't a step have a limit?** Here it has none, as the ticket defines a step. So 60 around methods that each call the next one twice still never return, and nor does a loop that compares two huge texts end soon. Counting each call of the next method after a method's first would stop the former.
 - **Should classes and selectors be matched by their whole names, as layers are?** Here they're matched by a 32-bit checksum, so that an object fits in a register and a selector in a word. If one copy adds the class "plumless" where another adds "buckeroo", each runs its own methods on the other's objects. By chance that's one mix-up in four billion. Whole names would slow every send.
 - **Should `code_bytes` cover chains that are too large to pack?** Here it doesn't, so one long method that many chains share is kept once for each. With 50,000 chains, a base method of 250 instructions takes 21 MB in all, and one of 260 takes 640 MB. They could be dropped as packed ones are, but each would then have to be compiled again.
 - **Does `cache_size()` have to count calls by their whole layer set?** It still does, so that its answers are the ones that it always gave. The cache no longer needs that count, which costs about 5% of the time and 12 MB on the shop's load.
 - **Should `cache_size()` count layer sets too?** Here it doesn't, and a call that has nothing to run still leaves its layer set in the cache. Half a million of those, each with a different set, take 190 MB while both counts stay at 0. `clear_cache()` frees them.
-- **Should a method's loops and texts have limits?** Here they have none, since methods are the shop's own code. So a client's endless loop hangs its runtime, unless it asks the host for something and the host fails, and a text that keeps growing fills the process's memory. A budget of steps and bytes for each call would stop both, at a cost to every loop.
 
 ## Rules that must always hold
 1. A class always comes before its parents, its parents stay in the order that I declared, and no parent's own order is changed.
@@ -15,6 +15,7 @@
 5. A call runs the chain that the host is shown for it, and never a stale one.
 6. Calling the next method is a jump, with no lookup and no new frame.
 7. Another runtime's layer is refused, and is never taken for one of another name. Nor is its class or selector, unless the names have the same checksum.
+8. No call takes more steps or joins more text than I allowed, and a stopped call changes no later request's answer.
 
 ## Other rules
 - A subclass's method beats a layer's method on its parent. A client's change that has to wrap every subclass's primary method can be an around method.
@@ -31,5 +32,6 @@
 - An object of another runtime's class may be an argument or a host's answer, and can be passed on. Sending to it fails the call, and a body that has one as a constant is refused.
 - A mixin may have any parents, including classes.
 - A condition has to be true or false, and arithmetic that overflows 64 bits fails the call.
+- A send takes its step once its receiver and arguments have been worked out. With no step left it fails with `:too_many_steps`, in the method that sends, whatever else is wrong with it.
 - A selector may take 65,535 arguments. A body may be 1,000 expressions deep, since it's compiled on the native stack. Sends may nest a million deep, and hold 16 million values while they wait, counting two for each send itself. `Runtime.new(max_depth:, max_registers:)` changes those.
 - Adding a method empties the cache. Otherwise it grows with each new class, selector and layer set that's called, until the host clears it.

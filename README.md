@@ -38,7 +38,7 @@ demo/main.stet is a longer example, which also prints a chain's bytecode. Build 
 ## Calls
 | Call | What it does |
 |-|-|
-| `Runtime.new(max_depth, code_bytes, max_registers)` | Makes a runtime. Each option has a default. The first and the last stop a runaway recursion. |
+| `Runtime.new(max_depth, code_bytes, max_registers, max_steps, max_text_bytes)` | Makes a runtime. Each option has a default. `max_depth` and `max_registers` stop a runaway recursion, and the last two a runaway loop or text. |
 | `add_class(name, parents)`, `add_mixin(name, parents)` | Adds one, or fails if its orders contradict each other. A mixin has no objects of its own. |
 | `add_layer(name)`, `add_selector(name, arity)` | Adds a layer, or a name for methods. |
 | `add_method(class, selector, role, body, layer)` | Adds an `:around`, `:before`, `:primary` or `:after` method. Leave out the layer for the base product. |
@@ -51,6 +51,8 @@ demo/main.stet is a longer example, which also prints a chain's bytecode. Build 
 A body is an `Expr`, and core/bodies.stet lists its cases: variables, integer arithmetic, text, conditions, loops, `:next`, `:send`, `:raise`, and `:host` for anything else. A `Value` is nil, a bool, an integer, text, or an object, which is a class and an id that means something to you.
 
 Around methods run first, and each decides whether to call the next. Inside the last of them come the before methods, most specific first, the most specific primary method, which may call the next primary, and the after methods, in reverse. Specificity goes by the class's order. Within one class, the layer that was added last comes first, and the base product comes last.
+
+Each call by the host, with all of its sends, may take `max_steps` steps (100 million) and join `max_text_bytes` bytes (a billion). A step is beginning a loop's body, or a send that a method makes. Calling the next method isn't one. Every join counts the bytes of the text that it makes, even if that's dropped, and no other text counts. The step or the join that would pass its limit isn't made, and the call fails with `:too_many_steps` or `:too_much_text`.
 
 A runtime makes one call at a time, so `host` can't call back into it. Any number of requests can take turns on it. To serve in parallel, copy it once it's built. A class, layer or selector is for the runtime that returned it, and its later copies. A layer has its number and its name, and a class or a selector has its number and a 32-bit checksum of its name. A runtime that has no definition with both fails with `:foreign`. So two copies that each add a client refuse each other's, and copies that add the same names in the same order can share them.
 

@@ -44,6 +44,10 @@ pub type Runtime<Action: Owned> { definitions: Definitions<Action>, cache: Cache
 // before its frames use up the memory of all the others. `code_bytes` is the most memory that
 // packed chains may take. With less, more chains have to be joined again, and one that doesn't fit
 // is kept as plain bytecode, outside that limit.
+//
+// `max_steps` and `max_text_bytes` stop a runaway loop or text. Each covers one call by the host,
+// with its sends. A step is beginning a loop's body, or a method's send, and each join counts the
+// bytes of the text that it makes.
 pub fn Runtime.new(
   max_depth: Size = 1_000_000,
   code_bytes: Size = 256 << 10,

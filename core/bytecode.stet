@@ -35,9 +35,10 @@ pub type Op =
   // The first part, and how many there are.
   | join(Register, Register, u32)
   | jump(Address)
-  | jump_unless(Register, Address)
-  | jump_unless_less(Register, Register, Address)
-  | jump_unless_less_int(Register, i32, Address)
+  // These end with how many steps they take if they don't jump, which is 1 for a loop's condition.
+  | jump_unless(Register, Address, u8)
+  | jump_unless_less(Register, Register, Address, u8)
+  | jump_unless_less_int(Register, i32, Address, u8)
   // A method that calls the next one from several places leaves the way back in a register.
   | jump_and_link(Register, Address)
   | jump_back(Register)

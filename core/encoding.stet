@@ -57,11 +57,19 @@ pub inline fn Encoded.extra(self) -> u8 { @bytes[extra_at] }
 
 pub inline fn Encoded.operand(self) -> u32 { @bytes.load_le32(operand_at) }
 
-pub inline fn Encoded.is_formula(self) -> Bool { @bytes[kind_at] <= Int(Kind.if_equal) }
+pub inline fn Encoded.is_formula(self) -> Bool { @bytes[kind_at] <= Int(Kind.while_equal) }
+
+const steps_by_kind: List<u8> = List.filled_by(256, kind => match Kind.all.get(kind) {
+  some(:while_less | :while_equal | :while_true) => 1
+  else => 0
+})
+
+// How many steps it takes by skipping its jump. A table saves a branch that's hard to predict.
+pub inline fn Encoded.steps(self) -> Size { steps_by_kind[@bytes[kind_at]] }
 
 const thresholds: List<u64> = List.filled_by(256, kind => match Kind.all.get(kind) {
-  some(:if_less) => (1 << 63) - 2
-  some(:if_equal) => u64.max_value() - 1
+  some(:if_less | :while_less) => (1 << 63) - 2
+  some(:if_equal | :while_equal) => u64.max_value() - 1
   else => u64.max_value()
 })
 

@@ -131,7 +131,7 @@ fn Linker.compile(edit self, expr: Tree, target: Register?) {
       }
     }
     :when(condition, if_true, if_false) => {
-      to_false = @jump_unless(condition)
+      to_false = @jump_unless(condition, steps: 0)
       @compile(if_true, target)
       to_end = @emit_jump(:jump(0))
       @land(to_false)
@@ -140,7 +140,7 @@ fn Linker.compile(edit self, expr: Tree, target: Register?) {
     }
     :repeat(condition, body) => {
       start = @here()
-      to_end = @jump_unless(condition)
+      to_end = @jump_unless(condition, steps: 1)
       @compile(body, none)
       @emit(:jump(start))
       @land(to_end)
@@ -188,11 +188,14 @@ fn Linker.arithmetic(edit self, operator: Operator, into: Register, a: Tree, b: 
   @emit(:arithmetic(operator, into, left, @operand(b)))
 }
 
-fn Linker.jump_unless(edit self, condition: Tree) -> Address {
-  :less(a, b) = condition else return @emit_jump(:jump_unless(@operand(condition), 0))
+fn Linker.jump_unless(edit self, condition: Tree, steps: u8) -> Address {
+  :less(a, b) = condition else return @emit_jump(:jump_unless(@operand(condition), 0, steps))
   left = @left_operand(a, b)
-  if small_int(b) is some(number) { return @emit_jump(:jump_unless_less_int(left, number, 0)) }
-  @emit_jump(:jump_unless_less(left, @operand(b), 0))
+  if small_int(b) is some(number) {
+    return @emit_jump(:jump_unless_less_int(left, number, 0, steps))
+  }
+
+  @emit_jump(:jump_unless_less(left, @operand(b), 0, steps))
 }
 
 // A variable has to be copied if the right operand might set it.
@@ -268,9 +271,9 @@ fn Linker.emit_jump(edit self, op: Op) -> Address {
 fn Linker.land(edit self, jump: Address) {
   @chain.ops[jump] = match @chain.ops[jump] {
     :jump(_) => :jump(@here())
-    :jump_unless(condition, _) => :jump_unless(condition, @here())
-    :jump_unless_less(a, b, _) => :jump_unless_less(a, b, @here())
-    :jump_unless_less_int(a, b, _) => :jump_unless_less_int(a, b, @here())
+    :jump_unless(condition, _, steps) => :jump_unless(condition, @here(), steps)
+    :jump_unless_less(a, b, _, steps) => :jump_unless_less(a, b, @here(), steps)
+    :jump_unless_less_int(a, b, _, steps) => :jump_unless_less_int(a, b, @here(), steps)
     :jump_and_link(link, _) => :jump_and_link(link, @here())
     else => panic("only a jump is landed")
   }

@@ -35,9 +35,9 @@ fn instruction<Action: Owned + Shown>(
     :equal(into, a, b) => "r{into} = r{a} == r{b}"
     :join(into, first, count) => "r{into} = join({row(first, count)})"
     :jump(target) => "jump {target}"
-    :jump_unless(condition, target) => "jump {target} unless r{condition}"
-    :jump_unless_less(a, b, target) => "jump {target} unless r{a} < r{b}"
-    :jump_unless_less_int(a, b, target) => "jump {target} unless r{a} < {b}"
+    :jump_unless(condition, target, _) => "jump {target} unless r{condition}"
+    :jump_unless_less(a, b, target, _) => "jump {target} unless r{a} < r{b}"
+    :jump_unless_less_int(a, b, target, _) => "jump {target} unless r{a} < {b}"
     :jump_and_link(link, target) => "jump {target}, with the way back in r{link}"
     :jump_back(link) => "jump back by r{link}"
     :send(into, first, selector) => {

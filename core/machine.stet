@@ -11,7 +11,7 @@ import ./divisors { Divisors }
 import ./encoding { Encoded, instruction_bytes }
 import ./errors { Problem }
 import ./layers { ActiveLayers, Request }
-import ./limits { Limits }
+import ./limits { Budget, Limits }
 import ./operators { apply }
 import ./packed
 import ./packer { Pool }
@@ -119,7 +119,7 @@ fn Machine.run<Action: Owned + Copy, E>(
   for i, argument in arguments { @registers.set(packed.first_argument + i, argument) }
 
   var chain = @enter(definitions, edit cache, first, 0, proof_only((request, class, selector)))
-  var base: Size = 0, address: Address = chain.entry
+  var base: Size = 0, address: Address = chain.entry, budget = Budget(@limits)
   actions = definitions.archive.actions[..]
   Limits { max_depth, max_registers, .. } = @limits
   {
@@ -133,13 +133,23 @@ fn Machine.run<Action: Owned + Copy, E>(
 
       exit = if chain.is_packed() {
         code = cache.chains.packed(chain)
-        @run_packed(code, cache.chains.templates.pool, actions, base, edit address, host)
+        @run_packed(
+          code,
+          cache.chains.templates.pool,
+          actions,
+          base,
+          edit address,
+          edit budget,
+          host,
+        )
       } else {
-        @run_plain(cache.chains.plain(chain), definitions, base, edit address, host)
+        @run_plain(cache.chains.plain(chain), definitions, base, edit address, edit budget, host)
       }
 
       match exit {
         :send(into, frame, sent, resume) => {
+          budget.take_steps(1)
+
           // The object may be an argument or one of the host's answers, which nothing has checked.
           unchecked = @registers.class(base + frame + packed.receiver_register)
           target = definitions.classes.own(unchecked) else fail Problem.foreign(:class)
@@ -223,6 +233,7 @@ fn Machine.run_plain<Action: Owned, E>(
   definitions: Definitions<Action>,
   frame: Size,
   edit address: Address,
+  edit budget: Budget,
   host: fn(Action, [Value]) -> Value fails E,
 ) -> Exit fails Problem | E {
   // Only a send instruction leads to a lookup and a new frame.
@@ -252,15 +263,20 @@ fn Machine.run_plain<Action: Owned, E>(
         registers.set_bool(base + into, registers.int(base + a) < registers.int(base + b))
       }
       :equal(into, a, b) => registers.set_bool(base + into, registers.are_equal(base + a, base + b))
-      :join(into, first, count) => registers.set(base + into, registers.joined(base + first, count))
+      :join(into, first, count) => {
+        registers.set(base + into, registers.joined(base + first, count, edit budget))
+      }
       :jump(target) => next_op = target
-      :jump_unless(condition, target) => if not registers.bool(base + condition) {
-        next_op = target
+      :jump_unless(condition, target, steps) => {
+        if registers.bool(base + condition) { budget.take_steps(steps) } else { next_op = target }
       }
-      :jump_unless_less(a, b, target) => {
-        if registers.int(base + a) >= registers.int(base + b) { next_op = target }
+      :jump_unless_less(a, b, target, steps) => {
+        is_less = registers.int(base + a) < registers.int(base + b)
+        if is_less { budget.take_steps(steps) } else { next_op = target }
       }
-      :jump_unless_less_int(a, b, target) => if registers.int(base + a) >= b { next_op = target }
+      :jump_unless_less_int(a, b, target, steps) => {
+        if registers.int(base + a) < b { budget.take_steps(steps) } else { next_op = target }
+      }
       :jump_and_link(link, target) => {
         registers.set_int(base + link, next_op)
         next_op = target

@@ -15,7 +15,7 @@ pub const first_argument = 2
 pub const frame_limit = 256
 
 pub type Kind =
-  // The first six all work out the formula, and `extra` is the number of the divisor. They differ
+  // The first eight all work out the formula, and `extra` is the number of the divisor. They differ
   // where that goes wrong: a `move` may copy any value, `scale` checks b before a, and `subtract`
   // may take away the lowest integer.
   | move
@@ -23,10 +23,14 @@ pub type Kind =
   | subtract
   | scale
   // These skip their jump if the formula isn't positive, if it's zero, or if a is true. The first
-  // two compare a with b, or one of them with a constant.
+  // four compare a with b, or one of them with a constant. A `while` is a loop's condition, so its
+  // skip begins the loop's body, and is a step.
   | if_less
   | if_equal
+  | while_less
+  | while_equal
   | if_true
+  | while_true
   | multiply
   | divide
   | less

@@ -137,7 +137,7 @@ fn Packer.compile(edit self, expr: Tree, target: u8?) fails TooLarge {
       if @has_next { @compile(if_true, target) } else { @compile(if_false, target) }
     }
     :when(condition, if_true, if_false) => {
-      otherwise = @jump_unless(condition)
+      otherwise = @jump_unless(condition, is_loop: false)
       @compile(if_true, target)
       @end_skip()
       ends = replace(edit @loose_ends, [otherwise])
@@ -147,7 +147,7 @@ fn Packer.compile(edit self, expr: Tree, target: u8?) fails TooLarge {
     :repeat(condition, body) => {
       start = @here()
       (@loop_start, @stage) = (start, :finished)
-      otherwise = @jump_unless(condition)
+      otherwise = @jump_unless(condition, is_loop: true)
       @compile(body, none)
       @tie_off(packed.target(u8(start)))
       @loose_ends = [otherwise]
@@ -203,12 +203,15 @@ fn Packer.call_next(edit self, target: u8?, arguments: u8) fails TooLarge {
 }
 
 // Returns the jump that's taken if the condition is false.
-fn Packer.jump_unless(edit self, condition: Tree) -> LooseEnd fails TooLarge {
+fn Packer.jump_unless(edit self, condition: Tree, is_loop: Bool) -> LooseEnd fails TooLarge {
   free_before = @free
   @emit(match condition {
-    :less(a, b) => @comparison(:if_less, a, b)
-    :equal(a, b) => @comparison(:if_equal, a, b)
-    else => Instruction { kind: :if_true, a: @operand(condition) }
+    :less(a, b) => @comparison(if is_loop { :while_less } else { :if_less }, a, b)
+    :equal(a, b) => @comparison(if is_loop { :while_equal } else { :if_equal }, a, b)
+    else => Instruction {
+      kind: if is_loop { :while_true } else { :if_true },
+      a: @operand(condition),
+    }
   })
 
   @free = free_before
@@ -216,9 +219,9 @@ fn Packer.jump_unless(edit self, condition: Tree) -> LooseEnd fails TooLarge {
   :next(@here() - 1)
 }
 
-// The formula is the left operand less the right one, plus 1 if it's `if_less`.
+// The formula is the left operand less the right one, plus 1 if it asks whether that's less.
 fn Packer.comparison(edit self, kind: Kind, a: Tree, b: Tree) -> Instruction fails TooLarge {
-  margin = Int(kind is :if_less)
+  margin = Int(kind is :if_less | :while_less)
   if small_int(b) is some(right) and i16.of(margin - right) is some(addend) {
     Instruction { kind, into: @free, a: @operand(a), factor: -1, addend }
   } else if small_int(a) is some(left) and i16.of(margin + left) is some(addend) {

@@ -5,6 +5,7 @@
 
 import ./classes
 import ./errors { Problem }
+import ./limits { Budget }
 import ./values { Object, Value }
 
 const int_tag = 0
@@ -80,10 +81,13 @@ pub inline fn Registers.are_equal(self, a: Int, b: Int) -> Bool {
   if @slots[a].tag == text_tag { @texts[a] == @texts[b] } else { @slots[a].word == @slots[b].word }
 }
 
-// Prints a row of registers into one text.
-pub fn Registers.joined(self, first: Int, count: Int) -> Value {
+// Prints a row of registers into one text, which is paid for before it takes any memory.
+pub fn Registers.joined(self, first: Int, count: Int, edit budget: Budget) -> Value fails Problem {
+  paid_before = budget.text_bytes
+  for at in first..first + count { budget.take_text(@printed_size(at)) }
+
   var text = ""
-  text.reserve(32)
+  text.reserve(budget.text_bytes - paid_before)
   for at in first..first + count {
     if @slots[at].tag == int_tag {
       text.add_int(@slots[at].word)
@@ -95,6 +99,20 @@ pub fn Registers.joined(self, first: Int, count: Int) -> Value {
   }
 
   Value.of_text(text)
+}
+
+fn Registers.printed_size(self, at: Int) -> Size {
+  match @get(at) {
+    :int(number) => decimal_size(number)
+    :text(text) => text.value.size
+    other => "{other}".size
+  }
+}
+
+fn decimal_size(number: Int) -> Size {
+  var size = 1 + Int(number < 0), rest = number / 10
+  while rest != 0 { (size, rest) = (size + 1, rest / 10) }
+  size
 }
 
 pub inline fn Registers.set(edit self, at: Int, value: Value) {

@@ -11,6 +11,7 @@ inline fn Machine.run_packed<Action: Owned, E>(
   actions: [Action],
   base: Size,
   edit address: Address,
+  edit budget: Budget,
   host: fn(Action, [Value]) -> Value fails E,
 ) -> Exit fails Problem | E {
   // Only a send instruction leads to a lookup and a new frame.
@@ -27,6 +28,7 @@ inline fn Machine.run_packed<Action: Owned, E>(
       edit registers.texts,
       base,
       edit address,
+      edit budget,
       host,
     )
     (into, a, b) = (base + op.into(), base + op.a(), base + op.b())
@@ -36,19 +38,17 @@ inline fn Machine.run_packed<Action: Owned, E>(
       :add | :subtract | :scale => {
         registers.set_int(into, pool.divisors.get(op.extra()).divide(formula(op, registers, a, b)))
       }
-      :if_less => {
-        if i128(registers.int(a)) - registers.int(b) + op.addend() <= 0 {
+      :if_less | :if_equal | :if_true | :while_less | :while_equal | :while_true => {
+        if holds(op, registers, a, b) {
+          budget.take_steps(op.steps())
           next = address + instruction_bytes
         }
       }
-      // A constant can be ignored here, since its own register is the zero, and the other isn't 0.
-      :if_equal => if registers.are_equal(a, b) { next = address + instruction_bytes }
-      :if_true => if registers.bool(a) { next = address + instruction_bytes }
       :multiply => registers.set_int(into, apply(:multiply, registers.int(a), registers.int(b)))
       :divide => registers.set_int(into, apply(:divide, registers.int(a), registers.int(b)))
       :less => registers.set_bool(into, registers.int(a) < registers.int(b))
       :equal => registers.set_bool(into, registers.are_equal(a, b))
-      :join => registers.set(into, registers.joined(a, op.extra()))
+      :join => registers.set(into, registers.joined(a, op.extra(), edit budget))
       :jump_back => {
         next = address + Address(registers.int(b)) * instruction_bytes
         registers.move(into, a)
@@ -83,8 +83,9 @@ inline fn run_common<Action: Owned, E>(
   edit texts: List<Frozen<Text>?>,
   base: Size,
   edit address: Address,
+  edit budget: Budget,
   host: fn(Action, [Value]) -> Value fails E,
-) -> Encoded fails E {
+) -> Encoded fails Problem | E {
   require slots.size == packed.frame_limit
 
   receiver = [Value.object(slots[packed.receiver_register].object())]
@@ -102,11 +103,21 @@ inline fn run_common<Action: Owned, E>(
     sum = a.word.checked_add(product) else return op
     total = sum.checked_add(op.addend()) else return op
     if op.skips_jump(total) {
+      budget.take_steps(op.steps())
       address += instruction_bytes
     } else {
       slots[op.into()] = Slot.of_int(divisors.get(op.extra()).divide(total))
       address = op.next()
     }
+  }
+}
+
+inline fn holds(condition: Encoded, registers: Registers, a: Int, b: Int) -> Bool fails Problem {
+  match condition.kind() {
+    :if_less | :while_less => i128(registers.int(a)) - registers.int(b) + condition.addend() <= 0
+    // A constant can be ignored here, since its own register is the zero, and the other isn't 0.
+    :if_equal | :while_equal => registers.are_equal(a, b)
+    else => registers.bool(a)
   }
 }
 

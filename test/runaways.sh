@@ -1,0 +1,17 @@
+#!/bin/sh
+# The default limits are too high to reach in an unoptimized test. Each loop runs packed and plain.
+set -eu
+
+folder=$(mktemp -d)
+trap 'rm -rf "$folder"' EXIT
+stet build bench/runaways.stet -o "$folder/runaways"
+"$folder/runaways" > "$folder/output"
+cat > "$folder/once" <<'END'
+around Doc.total in acme: the call takes more than max_steps (100000000) steps
+100
+around Doc.total in acme: the call joins more than max_text_bytes (1000000000) bytes of text
+100
+around Doc.total in acme: the call joins more than max_text_bytes (1000000000) bytes of text
+100
+END
+cat "$folder/once" "$folder/once" | diff - "$folder/output"
