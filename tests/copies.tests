@@ -4,8 +4,8 @@ import layered { CallError, Class, Expr, Object, Request, Runtime, Selector, Val
 
 data Product { runtime: Runtime<Text>, order: Class, price: Selector }
 
-fn Product.new() -> Product {
-  var runtime = Runtime<Text>.new()
+fn Product.new(code_bytes: Size = 256 << 10) -> Product {
+  var runtime = Runtime<Text>.new(code_bytes: code_bytes)
   (order, price) = (runtime.add_class("Order"), runtime.add_selector("price"))
   runtime.add_method(order, price, :primary, :int(100))
   Product { runtime, order, price }
@@ -117,6 +117,70 @@ test "another copy's selector is refused wherever a selector is taken" {
 
   body = Expr<Text>.send(:receiver, foreign, [])
   expect runtime.add_method(order.class, ours.price, :after, body) fails :foreign(:selector)
+}
+
+// "plumless" and "buckeroo" have the same CRC-32.
+test "another copy's class isn't taken for ours, even if their names have the same checksum" {
+  var ours = Product.new(code_bytes: each(0, 256 << 10)), theirs = copy ours
+  own = Object { class: ours.runtime.add_class("plumless", [ours.order]), id: 2 }
+  foreign = Object { class: theirs.runtime.add_class("buckeroo", [theirs.order]), id: 2 }
+  (price, given) = (ours.price, Value.object(foreign))
+
+  edit runtime = ours.runtime
+  runtime.add_method(own.class, price, :primary, :int(50))
+  expect runtime.send(Request(), own, price, [], (_, _) => :nil) == :int(50)
+  expect runtime.send(Request(), foreign, price, [], (_, _) => :nil) fails CallError {
+    problem: :foreign(:class),
+    method: none,
+  }
+
+  source: Expr<Text> = each(:argument(0), :host("related", [:receiver]), :host("any", []))
+  (ask, same) = (runtime.add_selector("ask", 1), runtime.add_selector("same", 1))
+  echo = runtime.add_selector("echo", 1)
+  runtime.add_method(own.class, ask, :primary, :send(source, price, []))
+  runtime.add_method(own.class, same, :primary, :equal(source, :receiver))
+  runtime.add_method(own.class, echo, :primary, source)
+  expect runtime.send(Request(), own, ask, [given], (_, _) => given) fails CallError {
+    problem: :foreign(:class),
+    method: some(_),
+  }
+
+  expect runtime.send(Request(), own, same, [given], (_, _) => given) == :bool(false)
+  :object(back) = runtime.send(Request(), own, echo, [given], (_, _) => given) else {
+    panic("it returns the object")
+  }
+
+  expect back == foreign and back != own
+  expect theirs.runtime.send(Request(), back, price, [], (_, _) => :nil) == :int(100)
+
+  expect runtime.chain(Request(), foreign.class, price) fails :foreign(:class)
+  expect runtime.bytecode(Request(), foreign.class, price) fails :foreign(:class)
+  expect runtime.linearization(foreign.class) fails :foreign(:class)
+  expect runtime.add_method(foreign.class, price, :after, :int(0)) fails :foreign(:class)
+  expect runtime.add_class("Child", [foreign.class]) fails :foreign(:class)
+  expect runtime.add_method(own.class, price, :after, :constant(given)) fails :foreign(:class)
+}
+
+test "another copy's selector is only taken for ours if it has the very same name" {
+  var ours = Product.new(), theirs = copy ours, third = copy ours
+  (own, foreign) = (ours.runtime.add_selector("plumless"), theirs.runtime.add_selector("buckeroo"))
+  order = Object { class: ours.order, id: 1 }
+
+  edit runtime = ours.runtime
+  runtime.add_method(order.class, own, :primary, :int(9))
+  expect runtime.send(Request(), order, foreign, [], (_, _) => :nil) fails CallError {
+    problem: :foreign(:selector),
+    method: none,
+  }
+
+  expect runtime.chain(Request(), order.class, foreign) fails :foreign(:selector)
+  expect runtime.bytecode(Request(), order.class, foreign) fails :foreign(:selector)
+  expect runtime.add_method(order.class, foreign, :after, :int(0)) fails :foreign(:selector)
+  body = Expr<Text>.send(:receiver, foreign, [])
+  expect runtime.add_method(order.class, ours.price, :after, body) fails :foreign(:selector)
+
+  alike = third.runtime.add_selector("plumless")
+  expect runtime.send(Request(), order, alike, [], (_, _) => :nil) == :int(9)
 }
 
 expect "{layered.Problem.foreign(:layer)}" == "the layer belongs to another runtime"
