@@ -124,6 +124,13 @@ pub inline fn Classes.own(self, handle: ClassHandle) -> Class? {
   Class { number }
 }
 
+// No two runtimes take one handle for classes of different names.
+pub proof fn names_agree(ours: Classes, theirs: Classes, handle: ClassHandle) {
+  claim if ours.own(handle) is some(our) and theirs.own(handle) is some(their) {
+    our == their and ours.name(our) == theirs.name(their)
+  }
+}
+
 pub fn Classes.is_mixin(self, class: Class) -> Bool { @entries.value_at(class.number).is_mixin }
 
 // The class and all of its ancestors, most specific first.

@@ -45,6 +45,13 @@ pub inline fn Layers.own(self, handle: LayerHandle) -> Layer? {
   Layer { number }
 }
 
+// No two runtimes take one handle for layers of different names.
+pub proof fn names_agree(ours: Layers, theirs: Layers, handle: LayerHandle) {
+  claim if ours.own(handle) is some(our) and theirs.own(handle) is some(their) {
+    our == their and ours.name(our) == theirs.name(their)
+  }
+}
+
 // The layers that are on for one request, most specific first. A runtime has no current layers of
 // its own, so there's nothing to switch off when a request ends or fails.
 pub type ActiveLayers { pub readonly layers: List<Layer> }

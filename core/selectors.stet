@@ -74,6 +74,13 @@ pub inline fn Selectors.own(self, handle: SelectorHandle) -> Selector? {
   Selector { number }
 }
 
+// No two runtimes take one handle for selectors of different names.
+pub proof fn names_agree(ours: Selectors, theirs: Selectors, handle: SelectorHandle) {
+  claim if ours.own(handle) is some(our) and theirs.own(handle) is some(their) {
+    our == their and ours.name(our) == theirs.name(their)
+  }
+}
+
 // How many arguments a call has, apart from its receiver.
 pub fn Selectors.arity(self, selector: Selector) -> Arity {
   @entries.value_at(selector.number).arity

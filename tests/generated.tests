@@ -10,6 +10,8 @@ type World {
   runtime: Runtime<Text>,
   model: Model,
   classes: List<Class> = [],
+  // Other runtimes' classes, for the objects that the host gives.
+  other_classes: List<Class> = [],
   layers: List<Layer> = [],
   selectors: List<Selector> = [],
   // The calls and the chains that the cache should have.
@@ -313,6 +315,14 @@ fn World.value_of_kind(edit self, kind: Kind) -> Value {
   }
 }
 
+fn World.given_value(edit self, kind: Kind) -> Value {
+  if kind is :object and @rng.choice(@other_classes) is some(class) {
+    return :object(Object { class, id: @rng.below(2) })
+  }
+
+  @value_of_kind(kind)
+}
+
 // The body ends by showing the host its variables, half of the time, in case one was overwritten.
 fn World.any_body(edit self, signature: Signature) -> Expr<Text> {
   var body = @any_of_kind(signature.result, signature, @rng.below(5))
@@ -412,8 +422,8 @@ test "arithmetic agrees with the model at the edges, and on values of the wrong 
   }
 }
 
-fn pass_values_of_every_kind(take world: World) {
-  (class, result) = (world.classes[0], world.any_kind())
+fn pass_values(take world: World, result: Kind) {
+  class = world.classes[0]
   for arity in 0..3 {
     for layer in -1..2 {
       for role in Role.all {
@@ -428,14 +438,16 @@ fn pass_values_of_every_kind(take world: World) {
 
   for _ in 0..20 {
     layers = [0, 1].filter(_ => world.rng.below(2) == 0)
-    arguments = [world.value_of_kind(result), world.value_of_kind(:int)]
-    fields = List.filled_by(3, _ => world.value_of_kind(result))
+    arguments = [world.given_value(result), world.value_of_kind(:int)]
+    fields = List.filled_by(3, _ => world.given_value(result))
     world.compare(layers, class, arguments[..world.rng.below(3)], fields)
   }
 }
 
 test "values of every kind pass through every expression as they do in the model" (seed: Int) {
-  pass_values_of_every_kind(World.new(seed))
+  var world = World.new(seed)
+  result = world.any_kind()
+  pass_values(world, result)
 }
 
 test "a call stops at the very step or join that the model's does, and later calls agree too" (
@@ -444,5 +456,18 @@ test "a call stops at the very step or join that the model's does, and later cal
   var rng = random.new(seed)
   (max_steps, max_text_bytes) = (rng.below(1 << rng.below(8)), rng.below(1 << rng.below(10)))
   mix_definitions_and_requests(World.new(seed, max_steps, max_text_bytes))
-  pass_values_of_every_kind(World.new(seed, max_steps, max_text_bytes))
+  pass_values(World.new(seed, max_steps, max_text_bytes), Kind.all[rng.below(4)])
+}
+
+// The other runtimes' classes have the number of the first of ours, or one that we don't have yet.
+test "other runtimes' objects are passed on, compared and refused as they are in the model" (
+  seed: Int,
+) {
+  var world = World.new(seed)
+  for names in [["C0", "C1"], ["C0.", "C1"], ["c0", "C1."]] {
+    var other = Runtime<Text>.new()
+    for name in names { world.other_classes.push(other.add_class(name)) }
+  }
+
+  pass_values(world, :object)
 }

@@ -88,7 +88,7 @@ type Call {
 type Scope { depth: Int, arguments: List<Value>, variables: List<(Text, Value)> = [] }
 
 pub fn Run.send(edit self, receiver: Object, selector: Selector, arguments: [Value]) -> Value {
-  class = @model.classes[receiver.class]
+  class = @model.classes.get(receiver.class) else fail Problem.foreign(:class)
   if class.is_mixin { fail Problem.mixin_has_no_objects(class.name) }
   call = Call {
     receiver,
