@@ -2,7 +2,6 @@
 
 ## Open questions
 - **Should work that isn't a step have a limit?** Here it has none, as the ticket defines a step. So 60 around methods that each call the next one twice still never return, and nor does a loop that compares two huge texts end soon. Counting each call of the next method after a method's first would stop the former.
-- **Should classes and selectors be matched by their whole names, as layers are?** Here they're matched by a 32-bit checksum, so that an object fits in a register and a selector in a word. If one copy adds the class "plumless" where another adds "buckeroo", each runs its own methods on the other's objects. By chance that's one mix-up in four billion. Whole names would slow every send.
 - **Should `code_bytes` cover chains that are too large to pack?** Here it doesn't, so one long method that many chains share is kept once for each. With 50,000 chains, a base method of 250 instructions takes 21 MB in all, and one of 260 takes 640 MB. They could be dropped as packed ones are, but each would then have to be compiled again.
 - **Does `cache_size()` have to count calls by their whole layer set?** It still does, so that its answers are the ones that it always gave. The cache no longer needs that count, which costs about 5% of the time and 12 MB on the shop's load.
 - **Should `cache_size()` count layer sets too?** Here it doesn't, and a call that has nothing to run still leaves its layer set in the cache. Half a million of those, each with a different set, take 190 MB while both counts stay at 0. `clear_cache()` frees them.
@@ -14,7 +13,7 @@
 4. A layer that's switched on for one request never affects another, even after an error.
 5. A call runs the chain that the host is shown for it, and never a stale one.
 6. Calling the next method is a jump, with no lookup and no new frame.
-7. Another runtime's layer is refused, and is never taken for one of another name. Nor is its class or selector, unless the names have the same checksum.
+7. Another runtime's class, layer or selector is never taken for one of another name. It's mine only if it has the same number and the very same name, wherever it's given.
 8. No call takes more steps or joins more text than I allowed, and a stopped call changes no later request's answer.
 
 ## Other rules
@@ -29,7 +28,7 @@
 - The values of before and after methods are dropped. Arguments that a primary method passes to the next one don't reach the after methods.
 - An error ends the host's whole call. After methods don't run, no method can catch it, and what the host has already done stays done.
 - Nothing can be redefined or removed. A second class, layer or selector of one name is refused, as is a second method with the same class, selector, role and layer, or a parent that's named twice. Classes and mixins share their names.
-- An object of another runtime's class may be an argument or a host's answer, and can be passed on. Sending to it fails the call, and a body that has one as a constant is refused.
+- An object of another runtime's class may be an argument or a host's answer, and can be passed on and returned unchanged. It's equal to none of this runtime's. Sending to it fails the call, and a body that has one as a constant is refused.
 - A mixin may have any parents, including classes.
 - A condition has to be true or false, and arithmetic that overflows 64 bits fails the call.
 - A send takes its step once its receiver and arguments have been worked out. With no step left it fails with `:too_many_steps`, in the method that sends, whatever else is wrong with it.

@@ -54,7 +54,7 @@ Around methods run first, and each decides whether to call the next. Inside the 
 
 Each call by the host, with all of its sends, may take `max_steps` steps (100 million) and join `max_text_bytes` bytes (a billion). A step is beginning a loop's body, or a send that a method makes. Calling the next method isn't one. Every join counts the bytes of the text that it makes, even if that's dropped, and no other text counts. The step or the join that would pass its limit isn't made, and the call fails with `:too_many_steps` or `:too_much_text`.
 
-A runtime makes one call at a time, so `host` can't call back into it. Any number of requests can take turns on it. To serve in parallel, copy it once it's built. A class, layer or selector is for the runtime that returned it, and its later copies. A layer has its number and its name, and a class or a selector has its number and a 32-bit checksum of its name. A runtime that has no definition with both fails with `:foreign`. So two copies that each add a client refuse each other's, and copies that add the same names in the same order can share them.
+A runtime makes one call at a time, so `host` can't call back into it. Any number of requests can take turns on it. To serve in parallel, copy it once it's built. A class, layer or selector is for the runtime that returned it, and its later copies. Each has its number and its whole name, and a runtime that has no definition with both fails with `:foreign`. So two copies that each add a client refuse each other's, and copies that add the same names in the same order can share them.
 
 ## How a call runs
 1. The cache finds the call's chain, by its class, its selector and those of the request's layers that may affect it (core/cache.stet).
@@ -72,7 +72,8 @@ These are about calls that return or fail. Nothing is proved never to panic. Tho
 - Once its parents have been found to be this runtime's, a class with a new name is refused only if no order could keep all of those.
 - A layer with a new name is always accepted, and is newer than every other. `find_layer` finds just the layer of that name, and `find_class` and `find_selector` never find one of another name.
 - A refused definition leaves the runtime as it was. An accepted method is added to just the class, selector, role and layer that were named.
-- A definition, a `chain` or a `send` succeeds only if the classes, layers and selector that it's given each match one of the runtime's own: a layer by its number and whole name, and the others by number and checksum. One that matches always will.
+- A definition, a `chain` or a `send` succeeds only if the classes, layers and selector that it's given each match one of the runtime's own, by number and whole name. One that matches always will, and no two runtimes take one handle for different names.
+- A value that's put in a register reads back unchanged, and an object is only marked there as one that can be sent to if its class matches in that way.
 
 **A call's methods** (core/methods.stet, core/index.stet, core/definitions.stet)
 - The methods that `chain` lists for a call are exactly those of the class and its ancestors that are in the base product or in one of the request's layers. They're ordered around, before, primary and after, each most specific first, except that after methods are reversed.
@@ -97,7 +98,7 @@ The proofs stop at which methods a chain has, and at how their templates are joi
 - That a chain's code does what its methods' bodies say, in their order, with the right result or error. That covers both compilers, the registers that the joiner assigns, the record of where a chain's code is, and the machine, including that no number or object that one request left in a register reaches the next. Random products and requests are compared with a plain interpreter that has no cache (tests/model.tests), and test/shop.sh compares a large product's answers with those of the runtime before it was tuned. tests/crowds.tests and core/chains.tests fill the cache's tables and the ring.
 - That `:next` is compiled to a jump and not a send, and that its method resumes in the right place (core/joiner.tests for packed code, and tests/bytecode.tests for plain). The result may have to be copied. A method that calls the next from several places also copies the arguments, and keeps the way back in a register.
 - Where several orders would do, the one that's chosen is C3's.
-- That another runtime's class or selector is refused in a body, or in an object that a method sends to, and that similar names have different checksums (tests/copies.tests, core/stamps.tests).
+- That another runtime's class or selector is refused in a body, and that its objects stay apart from ours as methods copy them, compare them and send to them (tests/copies.tests, tests/generated.tests).
 - That calls with the same methods share one chain, the counts of `cache_size()`, the names that the listings print, that `linearization` lists the proved order, and that `find_class` and `find_selector` miss nothing.
 
 Array bounds and the kinds of values are checked at run time, and so is whose a class, layer or selector is.

@@ -262,7 +262,8 @@ fn Writer.send(edit self) -> Expr<Action> {
   var sent = @selector
   while tier(sent) <= tier(@selector) { sent = skewed(edit @rng, selector_count) }
   other = Expr<Action>.host(:related(u8(@rng.below(2))), [:receiver])
-  :send(other, @selectors[sent], List.filled_by(arity(sent), _ => @leaf().expr))
+  arguments = List.filled_by(arity(sent), _ => @leaf().expr)
+  :send(other, @selectors[sent], arguments)
 }
 
 // The host's own objects. One that's past the end has been deleted.

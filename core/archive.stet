@@ -3,8 +3,7 @@
 
 import leb128
 import ./bodies { Expr }
-import ./classes
-import ./selectors
+import ./selectors { SelectorHandle }
 import ./values { Object, Value }
 
 // A position in `Archive.actions`.
@@ -13,7 +12,13 @@ pub type ActionId = u32
 // A body that refers to its actions, so that what compiles it needn't know their type.
 pub type Tree = Expr<ActionId>
 
-pub type Archive<Action: Owned> { bytes: List<u8> = [], pub readonly actions: List<Action> = [] }
+// The bytes refer to the other lists by position.
+pub type Archive<Action: Owned> {
+  bytes: List<u8> = [],
+  objects: List<Object> = [],
+  selectors: List<SelectorHandle> = [],
+  pub readonly actions: List<Action> = [],
+}
 
 pub fn Archive.new() -> Archive<Action> { Archive {} }
 
@@ -62,8 +67,8 @@ fn Archive.put(edit self, take expr: Expr<Action>) {
     :constant(:int(number)) => @put_number(:int_constant, number)
     :constant(:text(text)) => @put_text(:text, text.value)
     :constant(:object(object)) => {
-      @put_number(:object, Int.wrap(classes.to_word(object.class)))
-      leb128.put_signed(edit @bytes, object.id)
+      @put_number(:object, @objects.size)
+      @objects.push(object)
     }
     :int(number) => @put_number(:int, number)
     :text(text) => @put_text(:text, text)
@@ -97,7 +102,8 @@ fn Archive.put(edit self, take expr: Expr<Action>) {
     :has_next => @put_code(:has_next)
     :send(target, selector, arguments) => {
       @put_list(:send, arguments)
-      leb128.put_signed(edit @bytes, Int.wrap(selectors.to_word(selector)))
+      leb128.put_signed(edit @bytes, @selectors.size)
+      @selectors.push(selector)
       @put(target)
     }
     :host(action, arguments) => {
@@ -137,11 +143,11 @@ fn Archive.put_list(edit self, code: Code, take parts: List<Expr<Action>>) {
 
 // A constant text comes back as a `:text`.
 pub fn Archive.tree(self, start: Size) -> Tree {
-  var reader = Reader { bytes: @bytes, at: start }
+  var reader = Reader { bytes: @bytes, objects: @objects, selectors: @selectors, at: start }
   reader.tree()
 }
 
-type Reader { bytes: [u8], at: Int }
+type Reader { bytes: [u8], objects: [Object], selectors: [SelectorHandle], at: Int }
 
 // allow(may-not-terminate): It reads what `Archive.put` wrote.
 fn Reader.tree(edit self) -> Tree {
@@ -150,7 +156,10 @@ fn Reader.tree(edit self) -> Tree {
     :nil => :constant(:nil)
     :bool => :constant(:bool(@number() != 0))
     :int_constant => :constant(:int(@number()))
-    :object => :constant(:object(Object { class: classes.from_word(@word()), id: @number() }))
+    :object => {
+      position = @number()
+      :constant(:object(@objects[position]))
+    }
     :int => :int(@number())
     :text => :text(@text())
     :receiver => :receiver
@@ -172,8 +181,8 @@ fn Reader.tree(edit self) -> Tree {
     :next_with => :next_with(@list())
     :has_next => :has_next
     :send => {
-      (arguments, selector) = (@list(), selectors.from_word(@word()))
-      :send(@tree(), selector, arguments)
+      (arguments, position, target) = (@list(), @number(), @tree())
+      :send(target, @selectors[position], arguments)
     }
     :host => {
       arguments = @list()
@@ -186,8 +195,6 @@ fn Reader.tree(edit self) -> Tree {
 fn Reader.number(edit self) -> Int {
   leb128.read_signed(@bytes, edit @at) else panic("a number was stored here")
 }
-
-fn Reader.word(edit self) -> u64 { u64.wrap(@number()) }
 
 fn Reader.text(edit self) -> Text {
   size = @number()

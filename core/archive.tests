@@ -8,9 +8,9 @@ test "every kind of expression comes back as it went in" (
   number: Int,
   text: Text,
   small: u32,
-  word: u64,
+  object: Object,
+  selector: SelectorHandle,
 ) {
-  object = Object { class: classes.from_word(word), id: number }
   constants: List<Tree> = [Value.nil, :bool(true), :bool(false), :int(number), :object(object)].map(
     value => Tree.constant(value)
   )
@@ -20,7 +20,7 @@ test "every kind of expression comes back as it went in" (
     :let(text, :receiver, :set(text, :get(text))),
     :when(:less(a, b), :equal(a, b), :repeat(:has_next, :next)),
     :add(:subtract(a, b), :multiply(:divide(a, b), :argument(small))),
-    :send(a, selectors.from_word(word), [b, :next_with([a, b])]),
+    :send(a, selector, [b, :next_with([a, b])]),
     :raise(:host(0, [a, :block([])])),
   ])
 

@@ -2,7 +2,6 @@
 
 import ./c3 { has_no_repeats, keeps }
 import ./errors { DefinitionError }
-import ./stamps { Stamp }
 
 // One of this runtime's classes or mixins.
 pub type Class { pub readonly number: u32 }
@@ -10,29 +9,32 @@ pub type Class { pub readonly number: u32 }
 Class is Equal
 
 // Refers to a class or a mixin of the runtime that returned it, or of a later copy of that runtime.
-pub type ClassHandle { pub readonly number: u32, stamp: Stamp }
+// A runtime is a plain value, and nothing tells two copies apart but what's added to them, so a
+// handle has the whole name as well as the number.
+pub type ClassHandle { pub readonly number: u32, name: Frozen<Text> }
 
 ClassHandle is Equal
 
 // What it means to a runtime that takes it.
 pub spec fn meant_by(handle: ClassHandle) -> Class { Class { number: handle.number } }
 
-// A handle as one word, for a register or the archive.
-pub inline fn to_word(handle: ClassHandle) -> u64 {
-  claim from_word(result) == handle
+// Turns a class's number back into the class. It's for an object in a register, whose handle was
+// checked when it was put there.
+pub inline fn numbered(number: u32) -> Class { Class { number } }
 
-  (u64(handle.number) << 32) | handle.stamp
+// A register keeps another runtime's handle in two parts.
+pub fn name_in(handle: ClassHandle) -> Frozen<Text> { handle.name }
+
+pub fn from_parts(number: u32, take name: Frozen<Text>) -> ClassHandle {
+  ClassHandle { number, name }
 }
 
-pub inline fn from_word(word: u64) -> ClassHandle {
-  ClassHandle { number: u32(word >> 32), stamp: u32.wrap(word) }
-}
-
-type Entry { stamp: Stamp, is_mixin: Bool, order: List<Class> }
+// The class's handles share its `name`.
+type Entry { name: Frozen<Text>, is_mixin: Bool, order: List<Class> }
 
 // A class's number is its position in the map.
 pub type Classes { entries: Map<Text, Entry> = Map() }
-  claim every name, entry in @entries { entry.stamp == stamps.of(name) }
+  claim every name, entry in @entries { entry.name.value == name }
   // A class comes first in its own order, and its ancestors are older than it is.
   claim every number in 0..@entries.size { is_order_of(number, @entries.value_at(number).order) }
 
@@ -77,7 +79,7 @@ pub fn Classes.add(edit self, name: Str, parents: [Class], is_mixin: Bool) -> Cl
   }
 
   class = Class { number: u32(@entries.size) }
-  @entries[name] = Entry { stamp: stamps.of(name), is_mixin, order: [class].list() + ancestors }
+  @entries[name] = Entry { name: Frozen.of(copy name), is_mixin, order: [class].list() + ancestors }
   class
 }
 
@@ -105,22 +107,22 @@ pub fn Classes.find(self, name: Str) -> Class? {
 
 pub fn Classes.name(self, class: Class) -> Str { @entries.key_at(class.number) }
 
-pub fn Classes.handle(self, class: Class) -> ClassHandle {
+pub inline fn Classes.handle(self, class: Class) -> ClassHandle {
   claim @has(result) and result.number == class.number
 
-  ClassHandle { number: class.number, stamp: @entries.value_at(class.number).stamp }
+  ClassHandle { number: class.number, name: @entries.value_at(class.number).name }
 }
 
 pub spec fn Classes.has(self, handle: ClassHandle) -> Bool {
-  handle.number < @entries.size and stamps.of(@entries.key_at(handle.number)) == handle.stamp
+  handle.number < @entries.size and @entries.key_at(handle.number) == handle.name.value
 }
 
 // It's none if the handle is another runtime's.
 pub inline fn Classes.own(self, handle: ClassHandle) -> Class? {
   claim result == if @has(handle) { some(Class { number: handle.number }) } else { none }
 
-  ClassHandle { number, stamp } = handle
-  if number >= @entries.size or @entries.value_at(number).stamp != stamp { return none }
+  ClassHandle { number, name } = handle
+  if number >= @entries.size or @entries.value_at(number).name != name { return none }
   Class { number }
 }
 

@@ -7,8 +7,7 @@ pub type Layer { pub readonly number: u32 }
 
 Layer is Equal
 
-// Refers to a layer of the runtime that returned it, or of a later copy of that runtime. It has
-// the whole name, and not a stamp, so that no choice of names gets one client served as another.
+// Refers to a layer of the runtime that returned it, or of a later copy of that runtime.
 pub type LayerHandle { pub readonly number: u32, name: Frozen<Text> }
 
 LayerHandle is Equal

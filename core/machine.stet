@@ -5,7 +5,7 @@ part runner
 import ./bytecode { Address, Chain, Register }
 import ./cache { Cache }
 import ./chains { ChainId, Chains, Linked }
-import ./classes { Class }
+import ./classes { Class, Classes }
 import ./definitions { Definitions, Step }
 import ./divisors { Divisors }
 import ./encoding { Encoded, instruction_bytes }
@@ -15,7 +15,7 @@ import ./limits { Budget, Limits }
 import ./operators { apply }
 import ./packed
 import ./packer { Pool }
-import ./registers { Registers, Slot, store_text }
+import ./registers { Registers, Slot, WrongKind }
 import ./selectors { Selector, SelectorHandle }
 import ./values { Object, Value }
 
@@ -102,7 +102,8 @@ fn Machine.run<Action: Owned + Copy, E>(
   claim before Chains.packed(chains, linked) { is_allowed(chains, linked.id, definitions, request) }
   claim before Chains.plain(chains, linked) { is_allowed(chains, linked.id, definitions, request) }
 
-  class = definitions.classes.own(receiver.class) else fail CallError { problem: :foreign(:class) }
+  known = definitions.classes
+  class = known.own(receiver.class) else fail CallError { problem: :foreign(:class) }
   selector = definitions.selectors.own(handle) else fail CallError { problem: :foreign(:selector) }
   arity = definitions.selectors.arity(selector)
   if arguments.size != arity {
@@ -115,8 +116,8 @@ fn Machine.run<Action: Owned + Copy, E>(
   }
 
   @registers.make_room(packed.first_argument + arguments.size)
-  @registers.set_object(packed.receiver_register, receiver)
-  for i, argument in arguments { @registers.set(packed.first_argument + i, argument) }
+  @registers.set_object(packed.receiver_register, class, receiver.id)
+  for i, argument in arguments { @registers.set(packed.first_argument + i, argument, known) }
 
   var chain = @enter(definitions, edit cache, first, 0, proof_only((request, class, selector)))
   var base: Size = 0, address: Address = chain.entry, budget = Budget(@limits)
@@ -131,28 +132,30 @@ fn Machine.run<Action: Owned + Copy, E>(
         is_allowed(cache.chains, caller.chain.id, definitions, request)
       }
 
-      exit = if chain.is_packed() {
-        code = cache.chains.packed(chain)
-        @run_packed(
-          code,
-          cache.chains.templates.pool,
-          actions,
-          base,
-          edit address,
-          edit budget,
-          host,
-        )
-      } else {
-        @run_plain(cache.chains.plain(chain), definitions, base, edit address, edit budget, host)
+      exit = {
+        if chain.is_packed() {
+          code = cache.chains.packed(chain)
+          @run_packed(
+            code,
+            cache.chains.templates.pool,
+            actions,
+            known,
+            base,
+            edit address,
+            edit budget,
+            host,
+          )
+        } else {
+          @run_plain(cache.chains.plain(chain), definitions, base, edit address, edit budget, host)
+        }
+      } catch WrongKind(wrong) {
+        fail @registers.problem(wrong, known)
       }
 
       match exit {
         :send(into, frame, sent, resume) => {
           budget.take_steps(1)
-
-          // The object may be an argument or one of the host's answers, which nothing has checked.
-          unchecked = @registers.class(base + frame + packed.receiver_register)
-          target = definitions.classes.own(unchecked) else fail Problem.foreign(:class)
+          target = @registers.class(base + frame + packed.receiver_register, known)
           if @callers.size >= max_depth { fail Problem.too_deep(max_depth) }
           if base + frame > max_registers { fail Problem.too_many_registers(max_registers) }
           callee = cache.resolve(definitions, layers, target, sent)
@@ -162,7 +165,7 @@ fn Machine.run<Action: Owned + Copy, E>(
           address = chain.entry
         }
         :finish(result) => {
-          caller = @callers.pop() else return @registers.get(result)
+          caller = @callers.pop() else return @registers.get(result, known)
           @registers.move(caller.base + caller.into, base + result)
           (chain, address, base) = (caller.chain, caller.resume, caller.base)
           if not cache.chains.still_has(chain) {
@@ -235,12 +238,13 @@ fn Machine.run_plain<Action: Owned, E>(
   edit address: Address,
   edit budget: Budget,
   host: fn(Action, [Value]) -> Value fails E,
-) -> Exit fails Problem | E {
+) -> Exit fails Problem | WrongKind | E {
   // Only a send instruction leads to a lookup and a new frame.
   claim @callers == old @callers
   claim if succeeds and result is :send(_, _, _, _) { chain.ops[address] is :send(_, _, _) }
 
   ops = chain.ops[..]
+  known = definitions.classes
   edit registers = @registers
   base = frame + packed.receiver_register
   var next_op = address
@@ -250,7 +254,7 @@ fn Machine.run_plain<Action: Owned, E>(
     next_op += 1
     match op {
       :move(into, from) => registers.move(base + into, base + from)
-      :load(into, constant) => registers.set(base + into, chain.constants[constant])
+      :load(into, constant) => registers.set(base + into, chain.constants[constant], known)
       :load_int(into, number) => registers.set_int(base + into, number)
       :arithmetic(operator, into, a, b) => {
         result = apply(operator, registers.int(base + a), registers.int(base + b))
@@ -264,7 +268,7 @@ fn Machine.run_plain<Action: Owned, E>(
       }
       :equal(into, a, b) => registers.set_bool(base + into, registers.are_equal(base + a, base + b))
       :join(into, first, count) => {
-        registers.set(base + into, registers.joined(base + first, count, edit budget))
+        registers.set(base + into, registers.joined(base + first, count, known, edit budget), known)
       }
       :jump(target) => next_op = target
       :jump_unless(condition, target, steps) => {
@@ -285,8 +289,9 @@ fn Machine.run_plain<Action: Owned, E>(
       :host(into, first, number) => {
         call = chain.host_calls[number]
         @host_arguments.clear()
-        for i in 0..call.arity { @host_arguments.push(registers.get(base + first + i)) }
-        registers.set(base + into, host(definitions.archive.actions[call.action], @host_arguments))
+        for i in 0..call.arity { @host_arguments.push(registers.get(base + first + i, known)) }
+        answer = host(definitions.archive.actions[call.action], @host_arguments)
+        registers.set(base + into, answer, known)
       }
       :send(into, object, selector) => {
         for at in reverse base + object..=base + object + definitions.selectors.arity(selector) {
@@ -296,7 +301,7 @@ fn Machine.run_plain<Action: Owned, E>(
         return :send(into + 1, object + 1, selector, next_op)
       }
       :finish(result) => return :finish(result + 1)
-      :raise(value) => fail Problem.raised(registers.get(base + value))
+      :raise(value) => fail Problem.raised(registers.get(base + value, known))
       :no_next_method => fail Problem.no_next_method
     }
   }

@@ -9,11 +9,12 @@ inline fn Machine.run_packed<Action: Owned, E>(
   code: [u8],
   pool: Pool,
   actions: [Action],
+  known: Classes,
   base: Size,
   edit address: Address,
   edit budget: Budget,
   host: fn(Action, [Value]) -> Value fails E,
-) -> Exit fails Problem | E {
+) -> Exit fails Problem | WrongKind | E {
   // Only a send instruction leads to a lookup and a new frame.
   claim @callers == old @callers
   claim if succeeds and result is :send(_, _, _, _) { Encoded.at(code, address).kind() is :send }
@@ -24,6 +25,7 @@ inline fn Machine.run_packed<Action: Owned, E>(
       code,
       pool.divisors,
       actions,
+      known,
       edit registers.slots[base..][..packed.frame_limit],
       edit registers.texts,
       base,
@@ -48,20 +50,20 @@ inline fn Machine.run_packed<Action: Owned, E>(
       :divide => registers.set_int(into, apply(:divide, registers.int(a), registers.int(b)))
       :less => registers.set_bool(into, registers.int(a) < registers.int(b))
       :equal => registers.set_bool(into, registers.are_equal(a, b))
-      :join => registers.set(into, registers.joined(a, op.extra(), edit budget))
+      :join => registers.set(into, registers.joined(a, op.extra(), known, edit budget), known)
       :jump_back => {
         next = address + Address(registers.int(b)) * instruction_bytes
         registers.move(into, a)
       }
       :finish => return :finish(op.a())
-      :raise => fail Problem.raised(registers.get(a))
+      :raise => fail Problem.raised(registers.get(a, known))
       :no_next_method => fail Problem.no_next_method
       :load_int => registers.set_int(into, i32.wrap(op.operand()))
-      :load => registers.set(into, pool.constants[op.operand()])
+      :load => registers.set(into, pool.constants[op.operand()], known)
       :host => {
         @host_arguments.clear()
-        for i in 0..op.extra() { @host_arguments.push(registers.get(a + i)) }
-        registers.set(into, host(actions[op.operand()], @host_arguments))
+        for i in 0..op.extra() { @host_arguments.push(registers.get(a + i, known)) }
+        registers.set(into, host(actions[op.operand()], @host_arguments), known)
       }
       :send => {
         registers.move(a + packed.receiver_register, b)
@@ -79,6 +81,7 @@ inline fn run_common<Action: Owned, E>(
   code: [u8],
   divisors: Divisors,
   actions: [Action],
+  known: Classes,
   edit slots: [Slot],
   edit texts: List<Frozen<Text>?>,
   base: Size,
@@ -88,13 +91,12 @@ inline fn run_common<Action: Owned, E>(
 ) -> Encoded fails Problem | E {
   require slots.size == packed.frame_limit
 
-  receiver = [Value.object(slots[packed.receiver_register].object())]
+  receiver = [Value.object(slots[packed.receiver_register].object(known))]
   loop {
     op = Encoded.at(code, address)
     if op.read() != 0 {
       answer = host(actions[op.operand()], receiver)
-      slots[op.read()] = Slot.of(answer)
-      if answer is :text(text) { store_text(edit texts, base + op.read(), text) }
+      slots[op.read()].set(answer, known, edit texts, base + op.read())
     }
 
     (a, b) = (slots[op.a()], slots[op.b()])
@@ -112,7 +114,7 @@ inline fn run_common<Action: Owned, E>(
   }
 }
 
-inline fn holds(condition: Encoded, registers: Registers, a: Int, b: Int) -> Bool fails Problem {
+inline fn holds(condition: Encoded, registers: Registers, a: Int, b: Int) -> Bool fails WrongKind {
   match condition.kind() {
     :if_less | :while_less => i128(registers.int(a)) - registers.int(b) + condition.addend() <= 0
     // A constant can be ignored here, since its own register is the zero, and the other isn't 0.
@@ -122,7 +124,7 @@ inline fn holds(condition: Encoded, registers: Registers, a: Int, b: Int) -> Boo
 }
 
 // Works out the dividend a step at a time, as the method was written, to find which step fails.
-fn formula(op: Encoded, registers: Registers, a: Int, b: Int) -> Int fails Problem {
+fn formula(op: Encoded, registers: Registers, a: Int, b: Int) -> Int fails Problem | WrongKind {
   sum = match op.kind() {
     :scale => {
       product = apply(:multiply, registers.int(b), op.factor())

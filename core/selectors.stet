@@ -1,7 +1,6 @@
 // Selectors, which are the names that methods are called by.
 
 import ./errors { DefinitionError }
-import ./stamps { Stamp }
 
 // One of this runtime's selectors.
 pub type Selector { pub readonly number: u32 }
@@ -13,31 +12,21 @@ Selector is Equal
 pub inline fn numbered(number: Int) -> Selector { Selector { number: u32(number) } }
 
 // Refers to a selector of the runtime that returned it, or of a later copy of that runtime.
-pub type SelectorHandle { pub readonly number: u32, stamp: Stamp }
+pub type SelectorHandle { pub readonly number: u32, name: Frozen<Text> }
 
 SelectorHandle is Equal
-
-// A handle as one word, for the archive.
-pub fn to_word(handle: SelectorHandle) -> u64 {
-  claim from_word(result) == handle
-
-  (u64(handle.number) << 32) | handle.stamp
-}
-
-pub fn from_word(word: u64) -> SelectorHandle {
-  SelectorHandle { number: u32(word >> 32), stamp: u32.wrap(word) }
-}
 
 // Each method of a chain may need a copy of the arguments, and registers are numbered in 32 bits.
 const max_arity = 65_535
 
 pub type Arity = u32 where it <= max_arity
 
-type Entry { stamp: Stamp, arity: Arity }
+// The selector's handles share its `name`.
+type Entry { name: Frozen<Text>, arity: Arity }
 
 // A selector's number is its position in the map.
 pub type Selectors { entries: Map<Text, Entry> = Map() }
-  claim every name, entry in @entries { entry.stamp == stamps.of(name) }
+  claim every name, entry in @entries { entry.name.value == name }
 
 pub fn Selectors.new() -> Selectors { Selectors {} }
 
@@ -45,7 +34,7 @@ pub fn Selectors.add(edit self, name: Str, arity: u32) -> Selector fails Definit
   if @entries.has(name) { fail :name_taken(name) }
   if arity > max_arity { fail :too_many_arguments(max_arity) }
   selector = Selector { number: u32(@entries.size) }
-  @entries[name] = Entry { stamp: stamps.of(name), arity }
+  @entries[name] = Entry { name: Frozen.of(copy name), arity }
   selector
 }
 
@@ -58,19 +47,19 @@ pub fn Selectors.name(self, selector: Selector) -> Str { @entries.key_at(selecto
 pub fn Selectors.handle(self, selector: Selector) -> SelectorHandle {
   claim @has(result) and result.number == selector.number
 
-  SelectorHandle { number: selector.number, stamp: @entries.value_at(selector.number).stamp }
+  SelectorHandle { number: selector.number, name: @entries.value_at(selector.number).name }
 }
 
 pub spec fn Selectors.has(self, handle: SelectorHandle) -> Bool {
-  handle.number < @entries.size and stamps.of(@entries.key_at(handle.number)) == handle.stamp
+  handle.number < @entries.size and @entries.key_at(handle.number) == handle.name.value
 }
 
 // It's none if the handle is another runtime's.
 pub inline fn Selectors.own(self, handle: SelectorHandle) -> Selector? {
   claim result == if @has(handle) { some(Selector { number: handle.number }) } else { none }
 
-  SelectorHandle { number, stamp } = handle
-  if number >= @entries.size or @entries.value_at(number).stamp != stamp { return none }
+  SelectorHandle { number, name } = handle
+  if number >= @entries.size or @entries.value_at(number).name != name { return none }
   Selector { number }
 }
 

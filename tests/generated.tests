@@ -266,7 +266,8 @@ fn World.any_of_kind(edit self, kind: Kind, signature: Signature, depth: Int) ->
     8 if kind == signature.result and signature.arity > 0 => {
       arity = @rng.below(signature.arity)
       receiver = @any_of_kind(:object, signature, shallower)
-      :send(receiver, @selectors[arity], @any_arguments(arity, signature, shallower))
+      arguments = @any_arguments(arity, signature, shallower)
+      :send(receiver, @selectors[arity], arguments)
     }
     else => match kind {
       :int => {
