@@ -1,4 +1,4 @@
-import layered { CacheSize, Request, Runtime }
+import layered { CacheSize, CallError, Object, Request, Runtime }
 
 test "a call is cached once for each class and layer set, and equal chains are shared" {
   var runtime = Runtime<Text>.new()
@@ -37,4 +37,30 @@ test "a method that's added to a parent reaches a child's cached call" {
   expect not runtime.bytecode(Request(), book, price).contains("after Item.price")
   runtime.add_method(item, price, :after, :host("log", []))
   expect runtime.bytecode(Request(), book, price).contains("after Item.price")
+}
+
+test "calls with nothing to run show in the cache's size" {
+  var runtime = Runtime<Text>.new()
+  empty = runtime.cache_size()
+  (doc, total) = (Object { class: runtime.add_class("Doc"), id: 1 }, runtime.add_selector("total"))
+  layers = List.filled_by(100, number => runtime.add_layer("L{number}"))
+  sizes = List.filled_by(2, _ => {
+    for at, layer in layers {
+      for earlier in layers[..at] {
+        expect runtime.send(
+          Request([earlier, layer]),
+          doc,
+          total,
+          [],
+          (_, _) => :nil,
+        ) fails CallError { problem: :no_primary_method("Doc", "total"), .. }
+      }
+    }
+
+    runtime.cache_size()
+  })
+
+  expect sizes[0] != empty and sizes[1] == sizes[0]
+  runtime.clear_cache()
+  expect runtime.cache_size() == empty
 }
