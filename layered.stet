@@ -271,7 +271,12 @@ fn Runtime.own(self, class: Class, selector: Selector) -> (classes.Class, select
   )
 }
 
-pub fn Runtime.cache_size(self) -> CacheSize { @cache.size() }
+pub fn Runtime.cache_size(self) -> CacheSize {
+  // The host is never told that the cache is empty while clearing it would free something.
+  claim if result == Cache.new(0).size() { @cache.is_empty() }
+
+  @cache.size()
+}
 
 // Frees the cached chains. Nothing is dropped otherwise until a method is added, so a host whose
 // requests keep bringing new combinations of layers can call this when the cache grows too large.
