@@ -2,9 +2,8 @@
 
 ## Open questions
 - **Should work that isn't a step have a limit?** Here it has none, as the ticket defines a step. So 60 around methods that each call the next one twice still never return, and nor does a loop that compares two huge texts end soon. Counting each call of the next method after a method's first would stop the former.
+- **May the shop's checksum change, so that `calls` can be cheaper?** The ticket lets `calls` count only what the cache really holds, but asks for the same checksum, which covers that count. So `calls` still counts each class, selector and whole layer set, for about 5% of the shop's time and 12 MB.
 - **Should `code_bytes` cover chains that are too large to pack?** Here it doesn't, so one long method that many chains share is kept once for each. With 50,000 chains, a base method of 250 instructions takes 21 MB in all, and one of 260 takes 640 MB. They could be dropped as packed ones are, but each would then have to be compiled again.
-- **Does `cache_size()` have to count calls by their whole layer set?** It still does, so that its answers are the ones that it always gave. The cache no longer needs that count, which costs about 5% of the time and 12 MB on the shop's load.
-- **Should `cache_size()` count layer sets too?** Here it doesn't, and a call that has nothing to run still leaves its layer set in the cache. Half a million of those, each with a different set, take 190 MB while both counts stay at 0. `clear_cache()` frees them.
 
 ## Rules that must always hold
 1. A class always comes before its parents, its parents stay in the order that I declared, and no parent's own order is changed.
@@ -33,4 +32,5 @@
 - A condition has to be true or false, and arithmetic that overflows 64 bits fails the call.
 - A send takes its step once its receiver and arguments have been worked out. With no step left it fails with `:too_many_steps`, in the method that sends, whatever else is wrong with it.
 - A selector may take 65,535 arguments. A body may be 1,000 expressions deep, since it's compiled on the native stack. Sends may nest a million deep, and hold 16 million values while they wait, counting two for each send itself. `Runtime.new(max_depth:, max_registers:)` changes those.
+- `layer_sets` counts each request's set, whether its calls failed or not, and the smaller sets that the cache files chains under. So it can be more than the number of sets that were used.
 - Adding a method empties the cache. Otherwise it grows with each new class, selector and layer set that's called, until the host clears it.

@@ -46,7 +46,7 @@ demo/main.stet is a longer example, which also prints a chain's bytecode. Build 
 | `Request(layers)` | Holds the layers that are on for one request. There's nothing to switch off afterward. |
 | `send(request, object, selector, arguments, host)` | Makes a call. It fails with a `CallError`, which names the method, or with the host's own failure. |
 | `linearization(class)`, `chain(request, class, selector)`, `bytecode(…)` | Lists a class's order, a call's methods, or its plain bytecode. They fail with a `Problem`. |
-| `cache_size()`, `clear_cache()` | Counts the cached calls and chains, or frees them. Each method's own compiled code is kept. |
+| `cache_size()`, `clear_cache()` | Counts the cached `calls`, `chains` and `layer_sets`, or frees them. Each method's own compiled code is kept. |
 
 A body is an `Expr`, and core/bodies.stet lists its cases: variables, integer arithmetic, text, conditions, loops, `:next`, `:send`, `:raise`, and `:host` for anything else. A `Value` is nil, a bool, an integer, text, or an object, which is a class and an id that means something to you.
 
@@ -81,6 +81,7 @@ These are about calls that return or fail. Nothing is proved never to panic. Tho
 
 **The cache** (core/cache.stet, core/chains.stet, core/machine.stet)
 - Each call, the host's or a method's, enters a chain with just the methods that its class, its selector and the request's layers have now. That holds after any earlier definitions, requests and errors, and however the cache's hashes collide.
+- `cache_size()` never gives three zeros while the cache holds a layer set.
 - The cache refuses a call only if its class is a mixin or it has no primary method.
 - No chain starts or resumes if it has a method of a layer that's off for this request.
 - Joining a chain overwrites no code that the ring still counts as there.

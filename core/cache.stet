@@ -52,8 +52,10 @@ pub type Cache {
     if place is some(recent) { recent.call.layers < @layer_sets.size }
   }
 
-// How many calls have a cached chain, and how many distinct chains those are.
-pub data CacheSize { calls: Int, chains: Int }
+// How many calls have a cached chain, how many distinct chains those are, and how many sets of
+// layers the cache holds. Those are the requests' own, even if their calls failed, and the smaller
+// ones that chains are filed under.
+pub data CacheSize { calls: Int, chains: Int, layer_sets: Int }
 
 pub fn Cache.new(code_bytes: Size) -> Cache { Cache { chains: Chains(code_bytes) } }
 
@@ -69,7 +71,11 @@ pub fn Cache.is_empty(self) -> Bool { @layer_sets.is_empty() }
 
 pub fn Cache.size(self) -> CacheSize {
   is_new = @uncounted is some((layers, call)) and not @layer_sets.value_at(layers).calls.has(call)
-  CacheSize { calls: @call_count + Int(is_new), chains: @chains.count }
+  CacheSize {
+    calls: @call_count + Int(is_new),
+    chains: @chains.count,
+    layer_sets: @layer_sets.size,
+  }
 }
 
 // A request usually makes several calls in a row, so the last set is tried first. It's none if one

@@ -12,18 +12,20 @@ test "a call is cached once for each class and layer set, and equal chains are s
 
   plain = runtime.bytecode(Request(), item, price)
   expect runtime.bytecode(Request(), item, price) == plain
-  expect runtime.cache_size() == CacheSize { calls: 1, chains: 1 }
+  expect runtime.cache_size() == CacheSize { calls: 1, chains: 1, layer_sets: 1 }
 
   expect runtime.bytecode(Request(), book, price) == plain
   expect runtime.bytecode(Request([idle]), item, price) == plain
-  expect runtime.cache_size() == CacheSize { calls: 3, chains: 1 }
+  expect runtime.cache_size() == CacheSize { calls: 3, chains: 1, layer_sets: 2 }
 
   custom = runtime.bytecode(Request([acme, idle]), item, price)
   expect custom != plain and runtime.bytecode(Request([idle, acme, idle]), item, price) == custom
-  expect runtime.cache_size() == CacheSize { calls: 4, chains: 2 }
+
+  // That chain is filed under acme alone, which is a set too.
+  expect runtime.cache_size() == CacheSize { calls: 4, chains: 2, layer_sets: 4 }
 
   runtime.clear_cache()
-  expect runtime.cache_size() == CacheSize { calls: 0, chains: 0 }
+  expect runtime.cache_size() == CacheSize { calls: 0, chains: 0, layer_sets: 0 }
   expect runtime.bytecode(Request([acme]), item, price) == custom
   expect runtime.bytecode(Request(), item, price) == plain
 }
@@ -41,7 +43,6 @@ test "a method that's added to a parent reaches a child's cached call" {
 
 test "calls with nothing to run show in the cache's size" {
   var runtime = Runtime<Text>.new()
-  empty = runtime.cache_size()
   (doc, total) = (Object { class: runtime.add_class("Doc"), id: 1 }, runtime.add_selector("total"))
   layers = List.filled_by(100, number => runtime.add_layer("L{number}"))
   sizes = List.filled_by(2, _ => {
@@ -60,7 +61,7 @@ test "calls with nothing to run show in the cache's size" {
     runtime.cache_size()
   })
 
-  expect sizes[0] != empty and sizes[1] == sizes[0]
+  expect sizes[0].layer_sets >= 4950 and sizes[1] == sizes[0]
   runtime.clear_cache()
-  expect runtime.cache_size() == empty
+  expect runtime.cache_size() == CacheSize { calls: 0, chains: 0, layer_sets: 0 }
 }

@@ -274,5 +274,5 @@ test "calling the next method takes no frame and no other chain, whether or not 
   runtime.add_method(b, sum, :primary, :add(:next, :next_with([:int(10)])))
   runtime.add_method(b, sum, :around, :add(:next, :int(100)))
   expect traced(edit runtime, b, sum, [:int(1)]) == "before after = 111"
-  expect runtime.cache_size() == layered.CacheSize { calls: 1, chains: 1 }
+  expect runtime.cache_size() == layered.CacheSize { calls: 1, chains: 1, layer_sets: 1 }
 }

@@ -1,6 +1,6 @@
 // Builds random products, and serves random requests on both the runtime and the model.
 
-import layered { CacheSize, Class, Expr, Layer, Object, Request, Role, Runtime, Selector, Value }
+import layered { Class, Expr, Layer, Object, Request, Role, Runtime, Selector, Value }
 import random { Rng }
 import ./model { ClassInfo, Host, HostFailed, Method, Model, Run }
 
@@ -14,9 +14,10 @@ type World {
   other_classes: List<Class> = [],
   layers: List<Layer> = [],
   selectors: List<Selector> = [],
-  // The calls and the chains that the cache should have.
+  // The calls, the chains and the layer sets that the cache should have.
   calls: Set<(List<Int>, Class, Selector)> = Set(),
   chains: Set<List<Text>> = Set(),
+  layer_sets: Set<List<Int>> = Set(),
 }
 
 fn World.new(
@@ -114,7 +115,7 @@ fn World.define(edit self, class: Class, arity: Int, role: Role, layer: Int, exp
   }
 }
 
-fn World.forget_calls(edit self) { (@calls, @chains) = (Set(), Set()) }
+fn World.forget_calls(edit self) { (@calls, @chains, @layer_sets) = (Set(), Set(), Set()) }
 
 type Context { arity: Int, may_call_next: Bool, variables: List<Text> = [] }
 
@@ -378,12 +379,18 @@ fn World.compare(edit self, layers: [Int], class: Class, arguments: [Value], fie
   expect host.log == run.host.log
   expect actual == expected
 
+  layer_set = Set.of(layers).keys().sorted()
+  @layer_sets.add(layer_set)
   for (called, sent, chain) in run.calls {
-    @calls.add((Set.of(layers).keys().sorted(), called, sent))
+    @calls.add((layer_set, called, sent))
     @chains.add(chain)
   }
 
-  expect @runtime.cache_size() == CacheSize { calls: @calls.size, chains: @chains.size }
+  size = @runtime.cache_size()
+  expect size.calls == @calls.size and size.chains == @chains.size
+
+  // The cache may hold parts of the requests' sets as well.
+  expect size.layer_sets >= @layer_sets.size
 }
 
 fn mix_definitions_and_requests(take world: World) {
