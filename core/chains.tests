@@ -71,3 +71,45 @@ test "code that the ring says it still has is never another chain's" (seed: Int)
     }
   }
 }
+
+// The least memory that each chain's plain code can take, for those that have theirs, largest
+// first.
+fn Chains.plain_sizes(self) -> List<Int> {
+  var sizes = List<Int>(), id: ChainId = 0
+  while id < @records.size {
+    linked = @last_linked(id)
+    if not linked.is_packed() and @still_has(linked) {
+      chain = @plain(linked)
+      sizes.push(chain.ops.size * 16 + chain.constants.sum(value => "{value}".size))
+    }
+
+    id += header_words + @records[id + method_count_word]
+  }
+
+  sizes.sorted().reversed()
+}
+
+// It may have 16 chains besides, and the ring has a chunk to spare.
+fn Chains.is_within(self, code_bytes: Size) -> Bool {
+  sizes = @plain_sizes()
+  max(@ring.size - chunk_bytes, 0) + sizes.sum() - sizes.first_items(16).sum() <= code_bytes
+}
+
+fn additions(first: Expr<Text>, count: Int) -> Expr<Text> {
+  var body = first
+  for _ in 0..count { body = :add(body, :int(1)) }
+  body
+}
+
+test "chains that share a method that's too long to pack stay within code_bytes" {
+  var definitions = product(), chains = Chains(1 << 16)
+  class = definitions.add_class("Long", [], is_mixin: false)
+  selector = definitions.selectors.find("price") else panic("the product has it")
+  method = Method { class, selector, role: :primary, layer: none }
+  definitions.add_method(method, additions(:int(0), 300))
+  for bits in 1..=100 {
+    id = chains.find_or_add(definitions, chosen(bits) + [MethodId(method_count)].list())
+    expect not chains.linked(definitions, id).is_packed()
+    expect chains.is_within(1 << 16)
+  }
+}
