@@ -1,5 +1,11 @@
 import random
 import ./bodies { Expr }
+import ./cache { Cache }
+import ./layers { Request }
+import ./limits { Limits }
+import ./machine { Machine }
+import ./selectors
+import ./values { Object }
 
 const method_count = 20
 
@@ -111,5 +117,64 @@ test "chains that share a method that's too long to pack stay within code_bytes"
     id = chains.find_or_add(definitions, chosen(bits) + [MethodId(method_count)].list())
     expect not chains.linked(definitions, id).is_packed()
     expect chains.is_within(1 << 16)
+  }
+}
+
+const selector_count = 60
+
+// Each selector's method is short, long, or long with a large text. It may send to any selector,
+// and then it asks the host for a divisor.
+fn tangled_product(edit rng: random.Rng) -> Definitions<Text> {
+  var definitions = Definitions<Text>.new()
+  class = definitions.add_class("Doc", [], is_mixin: false)
+  added = List.filled_by(selector_count, number => definitions.add_selector("s{number}", 0))
+  for number, selector in added {
+    var body: Expr<Text> = :divide(:int(number), :host("divisor", []))
+    for _ in 0..rng.below(3) {
+      sent = definitions.selectors.handle(added[rng.below(selector_count)])
+      body = :add(:send(:receiver, sent, []), body)
+    }
+
+    if rng.below(8) == 0 {
+      body = :block([:host("print", [:text("x".repeat(20_000))]), body])
+    }
+
+    body = additions(body, [10, 200, 260][rng.below(3)])
+    definitions.add_method(Method { class, selector, role: :primary, layer: none }, body)
+  }
+
+  definitions
+}
+
+data HostFailed {}
+
+// The call may return, run out of steps, divide by zero or be failed by its host.
+fn outcome(definitions: Definitions<Text>, edit cache: Cache, seed: Int) -> Text {
+  var rng = random.new(seed)
+  limits = Limits { max_depth: 100, max_registers: 1 << 20, max_steps: 60, max_text_bytes: 0 }
+  class = definitions.classes.find("Doc") else panic("the product has it")
+  doc = Object { class: definitions.classes.handle(class), id: 1 }
+  selector = definitions.selectors.handle(selectors.numbered(rng.below(selector_count)))
+  var machine = Machine.new(limits)
+  answer = machine.send(definitions, edit cache, Request(), doc, selector, [], (_, _) => {
+    if rng.below(40) == 0 { fail HostFailed {} }
+    :int(rng.below(40))
+  }) catch error {
+    return "{error}"
+  }
+
+  "{answer}"
+}
+
+test "however calls end, they leave their code within code_bytes and their answers alike" (
+  seed: Int,
+) {
+  var rng = random.new(seed)
+  (definitions, code_bytes) = (tangled_product(edit rng), rng.below(1 << (10 + rng.below(10))))
+  var cache = Cache.new(code_bytes), roomy = Cache.new(1 << 30)
+  for _ in 0..30 {
+    call = rng.below(1 << 60)
+    expect outcome(definitions, edit cache, call) == outcome(definitions, edit roomy, call)
+    expect cache.chains.is_within(code_bytes)
   }
 }
