@@ -3,7 +3,6 @@
 ## Open questions
 - **Should work that isn't a step have a limit?** Here it has none, as the ticket defines a step. So 60 around methods that each call the next one twice still never return, and nor does a loop that compares two huge texts end soon. Counting each call of the next method after a method's first would stop the former.
 - **May the shop's checksum change, so that `calls` can be cheaper?** The ticket lets `calls` count only what the cache really holds, but asks for the same checksum, which covers that count. So `calls` still counts each class, selector and whole layer set, for about 5% of the shop's time and 12 MB.
-- **Should `code_bytes` cover chains that are too large to pack?** Here it doesn't, so one long method that many chains share is kept once for each. With 50,000 chains, a base method of 250 instructions takes 21 MB in all, and one of 260 takes 640 MB. They could be dropped as packed ones are, but each would then have to be compiled again.
 
 ## Rules that must always hold
 1. A class always comes before its parents, its parents stay in the order that I declared, and no parent's own order is changed.
@@ -14,6 +13,7 @@
 6. Calling the next method is a jump, with no lookup and no new frame.
 7. Another runtime's class, layer or selector is never taken for one of another name. It's mine only if it has the same number and the very same name, wherever it's given.
 8. No call takes more steps or joins more text than I allowed, and a stopped call changes no later request's answer.
+9. Cached code, packed or not, stays within `code_bytes`. Outside it are only each method's own code, the chains that a call is running or waiting in, and 16 others.
 
 ## Other rules
 - A subclass's method beats a layer's method on its parent. A client's change that has to wrap every subclass's primary method can be an around method.

@@ -60,9 +60,11 @@ A runtime makes one call at a time, so `host` can't call back into it. Any numbe
 1. The cache finds the call's chain, by its class, its selector and those of the request's layers that may affect it (core/cache.stet).
 2. Each method is compiled once, into a template of packed instructions. One of those can read from the host, multiply, add, divide and jump (core/packed.stet).
 3. A chain's templates are copied end to end, with their registers and jumps filled in (core/joiner.stet).
-4. The joined code goes in a ring of `code_bytes`, 256 KB by default, where the newest replaces the oldest. Joining a typical chain again costs about as much as fetching it from main memory, so a larger ring mostly helps if chains are long and calls run little of them.
+4. The joined code goes in a ring, where the newest replaces the oldest. It grows up to the largest power of two within `code_bytes`, which is 256 KB by default. Joining a typical chain again costs about as much as fetching it from main memory, so a larger ring mostly helps if chains are long and calls run little of them.
 
-A chain that's too large to pack runs as the plain bytecode that `bytecode` prints, with the same results. That's one with over 64 KB of code or 255 registers, one that's larger than the ring, or one with a method of over 256 instructions, 63 local values or 64 arguments. Each such chain keeps its own code, outside the ring, until the cache is emptied.
+A chain that's too large to pack runs as the plain bytecode that `bytecode` prints, with the same results. That's one with over 64 KB of code or 255 registers, one that's larger than the ring, or one with a method of over 256 instructions, 63 local values or 64 arguments.
+
+Plain chains take the part of `code_bytes` that the ring isn't using, and the oldest are dropped (core/plain_chains.stet). The latest 16, and those that a call is waiting in, are kept outside the limit whatever their size, so repeating a call of up to 16 of them soon compiles nothing. Compiling one again takes about 30 times as long as running all of it, so once that happens, a ring of 128 KB or more is halved to make room. If many long chains are in use, raise `code_bytes`: each instruction takes 16 bytes.
 
 ## What's proved
 These are about calls that return or fail. Nothing is proved never to panic. Those about `send` are proved for this project's hosts, one of which can fail.
@@ -86,8 +88,9 @@ These are about calls that return or fail. Nothing is proved never to panic. Tho
 - No chain starts or resumes if it has a method of a layer that's off for this request.
 - Joining a chain overwrites no code that the ring still counts as there.
 
-**Memory** (core/machine.stet)
+**Memory and limits** (core/machine.stet)
 - However a call ends, the machine is left with none of its texts, and at most 65,536 registers.
+- The ring, less 128 spare bytes, and the plain chains fit in `code_bytes` together, apart from 16 plain chains and those that are marked as waited in. One that's marked so is never dropped. A plain chain's size is an estimate from its instructions and texts (core/chains.stet, core/plain_chains.stet).
 - No send gets a frame that's more than `max_depth` deep, or that begins past `max_registers`.
 
 **The next method** (core/joiner.stet, core/encoding.stet, core/runner.stet)
@@ -98,6 +101,7 @@ These are about calls that return or fail. Nothing is proved never to panic. Tho
 The proofs stop at which methods a chain has, and at how their templates are joined. What the code does is only tested.
 - That a chain's code does what its methods' bodies say, in their order, with the right result or error. That covers both compilers, the registers that the joiner assigns, the record of where a chain's code is, and the machine, including that no number or object that one request left in a register reaches the next. Random products and requests are compared with a plain interpreter that has no cache (tests/model.tests), and test/shop.sh compares a large product's answers with those of the runtime before it was tuned. tests/crowds.tests and core/chains.tests fill the cache's tables and the ring.
 - That `:next` is compiled to a jump and not a send, and that its method resumes in the right place (core/joiner.tests for packed code, and tests/bytecode.tests for plain). The result may have to be copied. A method that calls the next from several places also copies the arguments, and keeps the way back in a register.
+- That a chain is marked as waited in for just as long as it is, however the call ends, and that a large enough `code_bytes` keeps every chain (core/chains.tests). The memory that they really take was measured by hand, as below.
 - Where several orders would do, the one that's chosen is C3's.
 - That another runtime's class or selector is refused in a body, and that its objects stay apart from ours as methods copy them, compare them and send to them (tests/copies.tests, tests/generated.tests).
 - That calls with the same methods share one chain, the counts of `cache_size()`, the names that the listings print, that `linearization` lists the proved order, and that `find_class` and `find_selector` miss nothing.
@@ -127,3 +131,5 @@ bench/main.stet times smaller and odder loads, and these are the best of five ru
 | The same, cached, when a million calls are scattered over all of them | 0.54 µs | 0.44 µs |
 
 The check for another runtime's classes, layers and selectors came after these tables. The shop's load takes the same time with it, and up to 5 MB more. In bench/main.stet it adds up to a tenth to a cached call or a send, and about a fifth to adding a method. Each of a request's layers adds about 1 ns more to the host's call.
+
+bench/long_chains.stet calls 50,000 chains that share one long method. With the defaults it takes 7 MB for a method of 300 additions, and 8 MB for 900. With a `code_bytes` of 100 million it takes 100 MB more.

@@ -42,8 +42,8 @@ pub type Runtime<Action: Owned> { definitions: Definitions<Action>, cache: Cache
 // `max_depth` limits how deeply methods' own sends may nest, and `max_registers` how many values
 // they may hold while they wait, at up to 24 bytes each. So a runaway recursion fails its request
 // before its frames use up the memory of all the others. `code_bytes` is the most memory that
-// packed chains may take. With less, more chains have to be joined again, and one that doesn't fit
-// is kept as plain bytecode, outside that limit.
+// chains' code may take, apart from those that a call is in and 16 others. With less, more chains
+// have to be joined again.
 //
 // `max_steps` and `max_text_bytes` stop a runaway loop or text. Each covers one call by the host,
 // with its sends. A step is beginning a loop's body, or a method's send, and each join counts the

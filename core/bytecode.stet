@@ -67,3 +67,16 @@ pub data Chain {
 pub fn Chain.method_at(self, address: Address) -> Method {
   @labels[@labels.partition_point(label => label.address <= address) - 1].method
 }
+
+// The memory that it takes, if its lists have no room to spare. It has its own copy of each text.
+pub fn Chain.bytes(self) -> Size {
+  texts = @constants.sum(value => if value is :text(text) { 48 + text.value.size } else { 0 })
+  192 + 16 * @ops.size + 32 * @constants.size + texts + 8 * @host_calls.size + 24 * @labels.size
+}
+
+pub fn Chain.shrink_to_fit(edit self) {
+  @ops.shrink_to_fit()
+  @constants.shrink_to_fit()
+  @host_calls.shrink_to_fit()
+  @labels.shrink_to_fit()
+}

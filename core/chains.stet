@@ -4,6 +4,7 @@
 // Most chains seldom run, and joining one takes little longer than fetching it from memory. So the
 // packed code is kept in a ring, where the newest replaces the oldest, and is joined again if it's
 // needed again. A chain always comes out the same, so that's safe even while it waits for a send.
+// Chains that are too large to pack get the part of `code_bytes` that the ring isn't using.
 
 import ./bytecode { Chain }
 import ./definitions { Definitions }
@@ -13,6 +14,7 @@ import ./joiner { Joiner, Plan }
 import ./linker
 import ./methods { Method, MethodId, with_ids }
 import ./packed { TooLarge }
+import ./plain_chains { PlainChains }
 import ./tables { Id, IdMap }
 import ./templates { TemplateId, Templates }
 
@@ -27,7 +29,7 @@ const entry_and_size_word = 2
 const method_count_word = 3
 const header_words = 4
 
-// A plain chain is never replaced. Its position is this plus its number.
+// A plain chain's position is this plus its number, whether or not it has its code.
 const plain_position = 1 << 62
 
 // Where a chain's instructions were when it was linked.
@@ -35,11 +37,14 @@ pub type Linked { pub readonly id: ChainId, pub readonly entry: Address, size: u
 
 pub inline fn Linked.is_packed(self) -> Bool { @position < plain_position }
 
+inline fn Linked.plain_number(self) -> Size { @position - plain_position }
+
 pub type Chains {
   by_hash: IdMap = IdMap.new(),
   records: List<u32> = [],
   pub readonly count: Int = 0,
-  plain_chains: List<Chain> = [],
+  code_bytes: Size,
+  plain_chains: PlainChains = PlainChains.new(),
   pub readonly templates: Templates = Templates.new(),
   joiner: Joiner = Joiner.new(),
   // The templates of the chain that's being looked for.
@@ -54,6 +59,9 @@ pub type Chains {
     proof_only(SpecMap<ChainId, List<MethodId>>()),
 }
   claim @ring_size.is_power_of_two() and @end >= @ring_size
+  // Packed and plain code fit in `code_bytes` together, apart from the spares and those waited in.
+  claim @ring_size <= max(@code_bytes, 1) and @ring.size <= @ring_size + chunk_bytes
+  claim min(@ring.size, @code_bytes) + @plain_chains.older_bytes <= @code_bytes
   // Each record has its own methods' templates, and no two records overlap.
   claim every id: ChainId {
     if @members.get(id) is some(methods) { is_record(@records, id, @templates, methods) }
@@ -87,13 +95,17 @@ pub spec fn Chains.extends(self, earlier: Chains) -> Bool {
 }
 
 pub fn Chains.new(code_bytes: Size) -> Chains {
-  ring_size = 1 << (max(code_bytes, 1).bit_width() - 1)
-  Chains { ring_size, end: ring_size }
+  ring_size = largest_ring(code_bytes)
+  Chains { code_bytes, ring_size, end: ring_size }
 }
+
+fn largest_ring(code_bytes: Size) -> Size { 1 << (max(code_bytes, 1).bit_width() - 1) }
 
 // Forgets the chains, but keeps the methods' templates and the ring's memory.
 pub fn Chains.clear(edit self) {
-  (@by_hash, @records, @count, @plain_chains, @end) = (IdMap.new(), [], 0, [], @ring_size)
+  @ring_size = largest_ring(@code_bytes)
+  (@by_hash, @records, @count, @end) = (IdMap.new(), [], 0, @ring_size)
+  @plain_chains = PlainChains.new()
   @members = proof_only(SpecMap<ChainId, List<MethodId>>())
 }
 
@@ -158,7 +170,7 @@ pub inline fn Chains.linked<Action: Owned>(
   id: ChainId,
 ) -> Linked {
   proved require @members.has(id)
-  claim result.id == id
+  claim result.id == id and identical(@members, old @members)
 
   linked = @last_linked(id)
   if @still_has(linked) { return linked }
@@ -167,6 +179,7 @@ pub inline fn Chains.linked<Action: Owned>(
 }
 
 pub inline fn Chains.still_has(self, linked: Linked) -> Bool {
+  if not linked.is_packed() { return @plain_chains.has(linked.plain_number()) }
   linked.position >= @end + chunk_bytes - @ring_size
 }
 
@@ -174,9 +187,22 @@ pub inline fn Chains.packed(self, linked: Linked) -> [u8] {
   @ring[linked.position & (@ring_size - 1)..][..linked.size]
 }
 
-pub fn Chains.plain(self, linked: Linked) -> read Chain {
-  @plain_chains[linked.position - plain_position]
+pub fn Chains.plain(self, linked: Linked) -> read Chain { @plain_chains.get(linked.plain_number()) }
+
+// A plain chain keeps its code while it waits for a send, and a packed one is quick to join again.
+pub inline fn Chains.begin_wait(edit self, linked: Linked) {
+  claim identical(@members, old @members)
+
+  if not linked.is_packed() { @plain_chains.begin_wait(linked.plain_number()) }
 }
+
+pub inline fn Chains.end_wait(edit self, linked: Linked) {
+  claim identical(@members, old @members)
+
+  if not linked.is_packed() { @plain_chains.end_wait(linked.plain_number(), @plain_room()) }
+}
+
+inline fn Chains.plain_room(self) -> Size { @code_bytes - min(@ring.size, @code_bytes) }
 
 inline fn Chains.last_linked(self, id: ChainId) -> Linked {
   header = @records[id..][..header_words]
@@ -197,10 +223,18 @@ fn Chains.set_position(edit self, id: ChainId, position: Int) {
 
 fn Chains.link<Action: Owned>(edit self, definitions: Definitions<Action>, id: ChainId) {
   proved require @members.has(id)
+  claim identical(@members, old @members)
+
+  earlier = @last_linked(id)
+  if not earlier.is_packed() {
+    @halve_ring()
+    return @keep_plain(definitions, id, earlier.plain_number())
+  }
 
   Plan { entry, size } = @plan(definitions, id) catch _ {
-    @set_position(id, plain_position + @plain_chains.size)
-    return @plain_chains.push(@link_plainly(definitions, id))
+    number = @plain_chains.add()
+    @set_position(id, plain_position + number)
+    return @keep_plain(definitions, id, number)
   }
 
   position = @write_planned(size)
@@ -208,15 +242,38 @@ fn Chains.link<Action: Owned>(edit self, definitions: Definitions<Action>, id: C
   @records[id + entry_and_size_word] = (u32(size) << 16) | entry
 }
 
+fn Chains.keep_plain<Action: Owned>(
+  edit self,
+  definitions: Definitions<Action>,
+  id: ChainId,
+  number: Size,
+) {
+  var chain = @link_plainly(definitions, id)
+  chain.shrink_to_fit()
+  @plain_chains.keep(number, chain, @plain_room())
+}
+
+// Once plain chains are being compiled again, the ring leaves them half of `code_bytes`. It stays
+// large enough for any packed chain, since one that waits has to come out the same.
+fn Chains.halve_ring(edit self) {
+  if @ring_size <= @code_bytes / 2 or @ring_size / 2 < Address.max_value() { return }
+  (@ring, @ring_size, @end) = ([], @ring_size / 2, @end + @ring_size)
+}
+
 // Puts the chain that was planned last in the ring, and returns its position.
 inline fn Chains.write_planned(edit self, size: u16) -> Int {
+  proved require size <= @ring_size
   claim old @end <= result and result + size == @end
 
   // It overwrites no byte of the code that `still_has` goes on vouching for.
   claim every linked: Linked {
     every position in linked.position..old @end {
       at = position & (@ring_size - 1)
-      if @still_has(linked) and at < old @ring.size { @ring[at] == (old @ring)[at] } else { true }
+      if linked.is_packed() and @still_has(linked) and at < old @ring.size {
+        @ring[at] == (old @ring)[at]
+      } else {
+        true
+      }
     }
   }
 
@@ -231,7 +288,11 @@ inline fn Chains.write_planned(edit self, size: u16) -> Int {
     laps_are_apart(earlier, position, room, @ring_size)
   }
 
-  @ring.grow_to(start + room, 0)
+  if @ring.size < start + room {
+    @plain_chains.fit(@code_bytes - min(start + room, @code_bytes))
+    @ring.grow_to(start + room, 0)
+  }
+
   @joiner.write(@templates, edit @ring[start..start + room])
   @end = position + size
   position

@@ -107,16 +107,62 @@ fn additions(first: Expr<Text>, count: Int) -> Expr<Text> {
   body
 }
 
-test "chains that share a method that's too long to pack stay within code_bytes" {
-  var definitions = product(), chains = Chains(1 << 16)
+// Its last method has 300 additions, which take about 5 KB as plain code.
+fn long_product() -> Definitions<Text> {
+  var definitions = product()
   class = definitions.add_class("Long", [], is_mixin: false)
   selector = definitions.selectors.find("price") else panic("the product has it")
   method = Method { class, selector, role: :primary, layer: none }
   definitions.add_method(method, additions(:int(0), 300))
+  definitions
+}
+
+fn Chains.link_long(edit self, definitions: Definitions<Text>, bits: Int) -> Linked {
+  @linked(definitions, @find_or_add(definitions, chosen(bits) + [MethodId(method_count)].list()))
+}
+
+test "chains that share a method that's too long to pack stay within code_bytes" {
+  definitions = long_product()
+  var chains = Chains(1 << 16)
   for bits in 1..=100 {
-    id = chains.find_or_add(definitions, chosen(bits) + [MethodId(method_count)].list())
-    expect not chains.linked(definitions, id).is_packed()
+    expect not chains.link_long(definitions, bits).is_packed()
     expect chains.is_within(1 << 16)
+  }
+}
+
+test "a few plain chains are kept with no room at all, and every one is with enough" {
+  (definitions, (code_bytes, count)) = (long_product(), each((0, 16), (1 << 20, 150)))
+  var chains = Chains(code_bytes)
+  all = List.filled_by(count, bits => chains.link_long(definitions, bits))
+  expect all.all(linked => chains.still_has(linked))
+}
+
+test "plain chains that keep being needed get their room back from a full ring" {
+  (definitions, code_bytes) = (long_product(), 256 << 10)
+  var chains = Chains(code_bytes), packed_chains = List<Linked>()
+  for _ in 0..2 {
+    for bits in 1..1500 {
+      packed_chains.push(chains.linked(definitions, chains.find_or_add(definitions, chosen(bits))))
+    }
+
+    for bits in 0..30 { _ = chains.link_long(definitions, bits) }
+    expect chains.is_within(code_bytes)
+  }
+
+  expect chains.plain_sizes().size == 30
+
+  // The ring vouches for none of the code that it gave up.
+  var roomy = Chains(1 << 24)
+  for bits in 1..1500 { _ = roomy.find_or_add(definitions, chosen(bits)) }
+  for earlier in packed_chains {
+    linked = if chains.still_has(earlier) {
+      earlier
+    } else {
+      chains.linked(definitions, earlier.id)
+    }
+
+    untouched = roomy.linked(definitions, linked.id)
+    expect chains.packed(linked) == roomy.packed(untouched)
   }
 }
 

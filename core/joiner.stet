@@ -33,6 +33,8 @@ pub fn Joiner.plan<Action: Owned>(
       and every at, part in @parts { part.template == chain[at] and part.is_from(templates) }
   }
 
+  claim if succeeds { result.size <= max_size }
+
   // Each method jumps straight to the one after it, which jumps straight back.
   claim if succeeds {
     @parts[0].placement.way_back == 0 and every at in 1..@parts.size {

@@ -73,7 +73,19 @@ pub fn Machine.send<Action: Owned + Copy, E>(
 
   // The call takes the lists, so they're freed unless it gives them back.
   var busy = replace(edit self, Machine.new(@limits))
-  answer = busy.run(definitions, edit cache, request, receiver, handle, arguments, host)
+  answer = busy.run(
+    definitions,
+    edit cache,
+    request,
+    receiver,
+    handle,
+    arguments,
+    host,
+  ) catch error {
+    for caller in reverse busy.callers { cache.chains.end_wait(caller.chain) }
+    fail error
+  }
+
   if busy.registers.slots.size <= kept_registers {
     busy.registers.texts.clear()
     busy.host_arguments.clear()
@@ -160,6 +172,7 @@ fn Machine.run<Action: Owned + Copy, E>(
           if base + frame > max_registers { fail Problem.too_many_registers(max_registers) }
           callee = cache.resolve(definitions, layers, target, sent)
           @callers.push(Caller { chain, resume, base, into })
+          cache.chains.begin_wait(chain)
           base += frame
           chain = @enter(definitions, edit cache, callee, base, proof_only((request, target, sent)))
           address = chain.entry
@@ -168,7 +181,8 @@ fn Machine.run<Action: Owned + Copy, E>(
           caller = @callers.pop() else return @registers.get(result, known)
           @registers.move(caller.base + caller.into, base + result)
           (chain, address, base) = (caller.chain, caller.resume, caller.base)
-          if not cache.chains.still_has(chain) {
+          cache.chains.end_wait(chain)
+          if chain.is_packed() and not cache.chains.still_has(chain) {
             chain = cache.chains.linked(definitions, chain.id)
           }
         }
