@@ -92,6 +92,7 @@ These are about calls that return or fail. Nothing is proved never to panic. Tho
 - However a call ends, the machine is left with none of its texts, and at most 65,536 registers.
 - The ring, less 128 spare bytes, and the plain chains fit in `code_bytes` together, apart from 16 plain chains and those that are marked as waited in. One that's marked so is never dropped. A plain chain's size is an estimate from its instructions and texts (core/chains.stet, core/plain_chains.stet).
 - No send gets a frame that's more than `max_depth` deep, or that begins past `max_registers`.
+- A call's methods make no more than `max_steps` sends. Its counts of steps and of bytes never go down or pass their limits, and each is only refused if it would pass one (core/limits.stet). A join counts exactly the bytes of the text that it makes (core/registers.stet).
 
 **The next method** (core/joiner.stet, core/encoding.stet, core/runner.stet)
 - A packed chain is planned with its methods in order, and one is only left out if an earlier one's template says that it never calls the next. A template's jump to the next method lands on that method's entry, and a jump back lands where the caller's template says that it resumes, provided that isn't the next method again. Copying changes no instruction's kind or constants.
@@ -102,6 +103,7 @@ The proofs stop at which methods a chain has, and at how their templates are joi
 - That a chain's code does what its methods' bodies say, in their order, with the right result or error. That covers both compilers, the registers that the joiner assigns, the record of where a chain's code is, and the machine, including that no number or object that one request left in a register reaches the next. Random products and requests are compared with a plain interpreter that has no cache (tests/model.tests), and test/shop.sh compares a large product's answers with those of the runtime before it was tuned. tests/crowds.tests and core/chains.tests fill the cache's tables and the ring.
 - That `:next` is compiled to a jump and not a send, and that its method resumes in the right place (core/joiner.tests for packed code, and tests/bytecode.tests for plain). The result may have to be copied. A method that calls the next from several places also copies the arguments, and keeps the way back in a register.
 - That a chain is marked as waited in for just as long as it is, however the call ends, and that a large enough `code_bytes` keeps every chain (core/chains.tests). The memory that they really take was measured by hand, as below.
+- That each round of a loop counts one step, that a call stops at just the step or the join that would pass its limit, and that later calls' answers are unchanged (tests/limits.tests, tests/generated.tests, test/runaways.sh).
 - Where several orders would do, the one that's chosen is C3's.
 - That another runtime's class or selector is refused in a body, and that its objects stay apart from ours as methods copy them, compare them and send to them (tests/copies.tests, tests/generated.tests).
 - That calls with the same methods share one chain, the counts of `cache_size()`, the names that the listings print, that `linearization` lists the proved order, and that `find_class` and `find_selector` miss nothing.

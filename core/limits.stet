@@ -30,3 +30,8 @@ pub inline fn Budget.take_text(edit self, bytes: Size) fails Problem {
   if @text_bytes + bytes > @limits.max_text_bytes { fail :too_much_text(@limits.max_text_bytes) }
   @text_bytes += bytes
 }
+
+// Nothing that was used is given back.
+pub spec fn Budget.follows(self, earlier: Budget) -> Bool {
+  @limits == earlier.limits and @steps >= earlier.steps and @text_bytes >= earlier.text_bytes
+}

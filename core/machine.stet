@@ -110,6 +110,9 @@ fn Machine.run<Action: Owned + Copy, E>(
   claim if succeeds { definitions.has_handles(request, receiver.class, handle) }
   claim if succeeds { @callers.is_empty() }
 
+  // Each call but the host's own is a step.
+  claim Machine.enter.calls.size <= @limits.max_steps + 1
+
   // No chain ever starts or resumes if it has another client's method, whatever earlier calls left.
   claim before Chains.packed(chains, linked) { is_allowed(chains, linked.id, definitions, request) }
   claim before Chains.plain(chains, linked) { is_allowed(chains, linked.id, definitions, request) }
@@ -137,6 +140,7 @@ fn Machine.run<Action: Owned + Copy, E>(
   Limits { max_depth, max_registers, .. } = @limits
   {
     loop {
+      invariant budget.limits == old @limits and Machine.enter.calls.size <= budget.steps + 1
       invariant cache.is_current(definitions)
       invariant cache.has_set(layers) and cache.active(layers).are_those_of(request)
       invariant is_allowed(cache.chains, chain.id, definitions, request)
@@ -254,7 +258,7 @@ fn Machine.run_plain<Action: Owned, E>(
   host: fn(Action, [Value]) -> Value fails E,
 ) -> Exit fails Problem | WrongKind | E {
   // Only a send instruction leads to a lookup and a new frame.
-  claim @callers == old @callers
+  claim @callers == old @callers and budget.follows(old budget)
   claim if succeeds and result is :send(_, _, _, _) { chain.ops[address] is :send(_, _, _) }
 
   ops = chain.ops[..]

@@ -132,12 +132,22 @@ pub inline fn Registers.are_equal(self, a: Int, b: Int) -> Bool {
 // Prints a row of registers into one text, which is paid for before it takes any memory.
 pub fn Registers.joined(self, first: Int, count: Int, known: Classes, edit budget: Budget) -> Value
     fails Problem {
+  claim if succeeds {
+    result is :text(text) and budget.text_bytes == old budget.text_bytes + text.value.size
+  }
+
   paid_before = budget.text_bytes
-  for at in first..first + count { budget.take_text(@printed_size(at, known)) }
+  for at in first..first + count {
+    invariant budget.text_bytes == paid_before + @row_size(first, at)
+
+    budget.take_text(@printed_size(at, known))
+  }
 
   var text = ""
   text.reserve(budget.text_bytes - paid_before)
   for at in first..first + count {
+    invariant text.size == @row_size(first, at)
+
     if @slots[at].tag == int_tag {
       text.add_int(@slots[at].word)
     } else if @slots[at].tag == text_tag and @texts[at] is some(part) {
@@ -150,6 +160,24 @@ pub fn Registers.joined(self, first: Int, count: Int, known: Classes, edit budge
   Value.of_text(text)
 }
 
+spec fn Registers.row_size(self, first: Int, end: Int) -> Int {
+  decreases max(end - first, 0)
+
+  if end <= first { return 0 }
+  @row_size(first, end - 1) + @size_at(end - 1)
+}
+
+spec fn Registers.size_at(self, at: Int) -> Int {
+  Slot { tag, word } = @slots.get(at) else return 0
+  match tag {
+    registers.int_tag => signed_decimal(word).size
+    registers.nil_tag => 3
+    registers.bool_tag => if word != 0 { 4 } else { 5 }
+    registers.text_tag => if @texts.get(at) is some(some(text)) { text.value.size } else { 0 }
+    else => 1 + signed_decimal(word).size
+  }
+}
+
 fn Registers.printed_size(self, at: Int, known: Classes) -> Size {
   match @get(at, known) {
     :int(number) => decimal_size(number)
@@ -159,8 +187,16 @@ fn Registers.printed_size(self, at: Int, known: Classes) -> Size {
 }
 
 fn decimal_size(number: Int) -> Size {
+  claim result == signed_decimal(number).size
+
   var size = 1 + Int(number < 0), rest = number / 10
-  while rest != 0 { (size, rest) = (size + 1, rest / 10) }
+  while rest != 0 {
+    invariant signed_decimal(number).size
+      == size + if rest == 0 { 0 } else { decimal(rest.abs()).size }
+
+    (size, rest) = (size + 1, rest / 10)
+  }
+
   size
 }
 

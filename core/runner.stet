@@ -16,7 +16,7 @@ inline fn Machine.run_packed<Action: Owned, E>(
   host: fn(Action, [Value]) -> Value fails E,
 ) -> Exit fails Problem | WrongKind | E {
   // Only a send instruction leads to a lookup and a new frame.
-  claim @callers == old @callers
+  claim @callers == old @callers and budget.follows(old budget)
   claim if succeeds and result is :send(_, _, _, _) { Encoded.at(code, address).kind() is :send }
 
   edit registers = @registers
