@@ -199,6 +199,7 @@ inline fn MethodIndex.find_sites(
 
   found.clear()
   for at, class in order {
+    // It has found the sites of the classes before this one.
     invariant are_sites_until(found, @methods, order, selector, active, at, above_layers)
 
     spec var passed = above_layers
@@ -206,6 +207,8 @@ inline fn MethodIndex.find_sites(
       for k, layer in active.layers {
         // The layers come newest first, so no site that's on lies between the last one and this.
         invariant passed == if k == 0 { above_layers } else { Int(active.layers[k - 1].number) + 1 }
+
+        // It has also found this class's sites in the layers that it has passed.
         invariant are_sites_until(found, @methods, order, selector, active, at, passed)
 
         site = Site { selector, class, layer: layer.number + 1 }

@@ -69,6 +69,7 @@ pub fn Methods.chain(
   prove if has_no_repeats(order) {
     is_in_order(arounds + befores + primaries + afters.reversed(), order)
   } by {
+    // Each role's methods are in order by themselves, so the four are in order when they're joined.
     holds_in_full_order(arounds, owners, order)
     holds_in_full_order(befores, owners, order)
     holds_in_full_order(primaries, owners, order)

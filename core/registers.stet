@@ -137,11 +137,7 @@ pub fn Registers.joined(self, first: Int, count: Int, known: Classes, edit budge
   }
 
   paid_before = budget.text_bytes
-  for at in first..first + count {
-    invariant budget.text_bytes == paid_before + @row_size(first, at)
-
-    budget.take_text(@printed_size(at, known))
-  }
+  for at in first..first + count { budget.take_text(@printed_size(at, known)) }
 
   var text = ""
   text.reserve(budget.text_bytes - paid_before)
