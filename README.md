@@ -132,6 +132,6 @@ bench/main.stet times smaller and odder loads, and these are the best of five ru
 | With 20,000 classes and mixins and 1,000 layers of 100 methods, the first call for a class and layer | 1.8 µs | 5.8 µs |
 | The same, cached, when a million calls are scattered over all of them | 0.54 µs | 0.44 µs |
 
-The check for another runtime's classes, layers and selectors came after these tables. The shop's load takes the same time with it, and up to 5 MB more. In bench/main.stet it adds up to a tenth to a cached call or a send, and about a fifth to adding a method. Each of a request's layers adds about 1 ns more to the host's call.
+The check for another runtime's classes, layers and selectors came after these tables, and so did the limits on steps and text. With them the shop's load takes up to 4% longer, and 62 MB. Checking whole names makes a cached call from the host take 30 to 40 ns, and each of a request's layers adds about 1 ns. A method's own send costs what it did.
 
 bench/long_chains.stet calls 50,000 chains that share one long method. With the defaults it takes 7 MB for a method of 300 additions, and 8 MB for 900. With a `code_bytes` of 100 million it takes 100 MB more.
