@@ -1,14 +1,13 @@
 # Notes
 
 ## Open questions
-- **Should work that isn't a step have a limit?** Here it has none, as the ticket defines a step. So 60 around methods that each call the next one twice still never return, and nor does a loop that compares two huge texts end soon. Counting each call of the next method after a method's first would stop the former.
-- **May the shop's checksum change, so that `calls` can be cheaper?** The ticket lets `calls` count only what the cache really holds, but asks for the same checksum, which covers that count. So `calls` still counts each class, selector and whole layer set, for about 5% of the shop's time and 12 MB.
+None.
 
 ## Rules that must always hold
-1. A class always comes before its parents, its parents stay in the order that I declared, and no parent's own order is changed.
-2. A class is refused if its orders contradict each other, and a refused definition changes nothing.
+1. Under any request, a class comes before its parents and each ancestor appears once. Its declared parents keep their order, and so does each parent's own order under that request. A call that has no such order never runs.
+2. Every class has an order in the base product and under each layer alone. A definition that would break that is refused, and a refused definition changes nothing.
 3. Before methods run most specific first, after methods run in reverse, and around methods wrap them all.
-4. A layer that's switched on for one request never affects another, even after an error.
+4. A layer that's switched on for one request never affects another, even after an error. Its mixins change no order, chain or answer of a request that lacks it, even after a clash.
 5. A call runs the chain that the host is shown for it, and never a stale one.
 6. Calling the next method is a jump, with no lookup and no new frame.
 7. Another runtime's class, layer or selector is never taken for one of another name. It's mine only if it has the same number and the very same name, wherever it's given.
@@ -18,7 +17,10 @@
 ## Other rules
 - A subclass's method beats a layer's method on its parent. A client's change that has to wrap every subclass's primary method can be an around method.
 - Of two active layers, the one that was added later wins, in whatever order the request names them.
-- A layer doesn't change a class's parents, so a class has one order for every client.
+- A layer's mixin is a parent, so the class's own methods are more specific than the mixin's.
+- Whether a mixin is skipped is decided afresh for each request. One that's skipped still counts as put on, so putting it on again is refused.
+- A new class is refused for its name, a repeated parent or its base order before any layer is tried. If several layers would leave it with no order, the error names the oldest.
+- A clash is reported ahead of a missing primary method. A call on a mixin, or its bytecode, fails because a mixin has no objects, even if the layers clash on it.
 - Copies that add the same name in the same place share that handle, even if they give it different methods.
 - A chain's joined code may be dropped and joined again.
 - A call with no primary method fails before any of its methods run, even if an around method applies. Its chain can still be listed.
@@ -30,7 +32,9 @@
 - An object of another runtime's class may be an argument or a host's answer, and can be passed on and returned unchanged. It's equal to none of this runtime's. Sending to it fails the call, and a body that has one as a constant is refused.
 - A mixin may have any parents, including classes.
 - A condition has to be true or false, and arithmetic that overflows 64 bits fails the call.
+- Work that isn't a step has no limit.
 - A send takes its step once its receiver and arguments have been worked out. With no step left it fails with `:too_many_steps`, in the method that sends, whatever else is wrong with it.
 - A selector may take 65,535 arguments. A body may be 1,000 expressions deep, since it's compiled on the native stack. Sends may nest a million deep, and hold 16 million values while they wait, counting two for each send itself. `Runtime.new(max_depth:, max_registers:)` changes those.
+- `calls` counts each class, selector and whole layer set that was called, even where they share an entry.
 - `layer_sets` counts each request's set, whether its calls failed or not, and the smaller sets that the cache files chains under. So it can be more than the number of sets that were used.
-- Adding a method empties the cache. Otherwise it grows with each new class, selector and layer set that's called, until the host clears it.
+- Adding a method or putting a mixin on a class empties the cache. Otherwise it grows with each new class, selector and layer set that's called, until the host clears it. That also frees the orders that were kept for calls.
