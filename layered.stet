@@ -12,6 +12,7 @@ import ./core/limits { Limits }
 import ./core/listing
 import ./core/machine { Machine }
 import ./core/methods { Method }
+import ./core/mixins { Put }
 import ./core/selectors
 import ./core/values
 
@@ -173,7 +174,24 @@ pub fn Runtime.add_method(
 
   @definitions.add_method(method, body)
 
-  // No other definition can change the chain of a call that was already possible.
+  // Only this and `put_mixin` can change the chain of a call that was already possible.
+  @cache.clear()
+}
+
+// Makes the mixin a parent of the class, which may be a mixin too, in requests with the layer. It
+// goes ahead of the declared parents, older layers' mixins and this layer's earlier ones, and is
+// skipped if it's already one of those or of their ancestors.
+pub fn Runtime.put_mixin(edit self, class: Class, mixin: Class, layer: Layer)
+    fails DefinitionError {
+  claim if fails { identical(self, old self) }
+
+  put = Put {
+    class: @definitions.classes.own(class) else fail :foreign(:class),
+    mixin: @definitions.classes.own(mixin) else fail :foreign(:class),
+    layer: @definitions.layers.own(layer) else fail :foreign(:layer),
+  }
+
+  @definitions.put_mixin(put)
   @cache.clear()
 }
 
@@ -203,10 +221,12 @@ pub fn Runtime.find_selector(self, name: Str) -> Selector? {
   @definitions.selectors.handle(try @definitions.selectors.find(name))
 }
 
-// Names the class and all of its ancestors, most specific first.
-pub fn Runtime.linearization(self, class: Class) -> List<Text> fails Problem {
+// Names the class and all of its ancestors, most specific first, under the request's layers.
+pub fn Runtime.linearization(self, class: Class, request: Request = Request()) -> List<Text>
+    fails Problem {
   own = @definitions.classes.own(class) else fail :foreign(:class)
-  @definitions.classes.order(own).map(ancestor => copy @definitions.classes.name(ancestor))
+  active = @definitions.layers.active(request) else fail :foreign(:layer)
+  @definitions.order(active, own).map(ancestor => copy @definitions.classes.name(ancestor))
 }
 
 // Calls the receiver's methods for a selector, under the request's layers. `host` carries out their

@@ -30,7 +30,7 @@ pub fn from_parts(number: u32, take name: Frozen<Text>) -> ClassHandle {
 }
 
 // The class's handles share its `name`.
-type Entry { name: Frozen<Text>, is_mixin: Bool, order: List<Class> }
+type Entry { name: Frozen<Text>, is_mixin: Bool, parents: List<Class>, order: List<Class> }
 
 // A class's number is its position in the map.
 pub type Classes { entries: Map<Text, Entry> = Map() }
@@ -79,7 +79,8 @@ pub fn Classes.add(edit self, name: Str, parents: [Class], is_mixin: Bool) -> Cl
   }
 
   class = Class { number: u32(@entries.size) }
-  @entries[name] = Entry { name: Frozen.of(copy name), is_mixin, order: [class].list() + ancestors }
+  order = [class].list() + ancestors
+  @entries[name] = Entry { name: Frozen.of(copy name), is_mixin, parents, order }
   class
 }
 
@@ -135,7 +136,9 @@ pub proof fn names_agree(ours: Classes, theirs: Classes, handle: ClassHandle) {
 
 pub fn Classes.is_mixin(self, class: Class) -> Bool { @entries.value_at(class.number).is_mixin }
 
-// The class and all of its ancestors, most specific first.
+pub fn Classes.parents(self, class: Class) -> [Class] { @entries.value_at(class.number).parents }
+
+// The class and all of its ancestors in the base product, most specific first.
 pub fn Classes.order(self, class: Class) -> [Class] { @entries.value_at(class.number).order }
 
 // They're listed by class number.

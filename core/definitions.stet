@@ -4,11 +4,14 @@ import ./archive { Archive }
 import ./bodies { Expr }
 import ./classes { Class, ClassHandle, Classes }
 import ./errors { DefinitionError, Problem }
+import ./hierarchy { Hierarchy }
 import ./index { MethodIndex, Search }
 import ./layers { ActiveLayers, Layer, LayerHandle, Layers, Request }
 import ./methods {
   Method, MethodId, Methods, Role, as_listed, is_chain, is_for, is_in_order, with_ids,
 }
+import ./mixins { Mixins, Put }
+import ./orders { Orders }
 import ./selectors { Selector, SelectorHandle, Selectors }
 
 // Where a body is in the archive, and in how many places it calls the next method.
@@ -17,6 +20,7 @@ pub data Body { start: Size, next_sites: Int }
 pub type Definitions<Action: Owned> {
   pub readonly classes: Classes = Classes.new(),
   pub readonly layers: Layers = Layers.new(),
+  pub readonly mixins: Mixins = Mixins.new(),
   pub readonly selectors: Selectors = Selectors.new(),
   pub readonly methods: Methods<Body> = Methods.new(),
   pub readonly archive: Archive<Action> = Archive.new(),
@@ -74,6 +78,33 @@ pub fn Definitions.add_method(edit self, method: Method, take expr: Expr<Action>
   next_sites = bodies.check(expr, arity, may_call_next, @classes, @selectors)
   @methods.add(method, Body { start: @archive.add(expr), next_sites })
   @index.add_method(method, MethodId(@methods.count() - 1))
+}
+
+pub fn Definitions.put_mixin(edit self, put: Put) fails DefinitionError {
+  claim if fails { identical(self, old self) }
+
+  Put { class, mixin, layer } = put
+  if not @classes.is_mixin(mixin) { fail :not_a_mixin(@classes.name(mixin)) }
+  if @mixins.on(class, layer).has(mixin) {
+    fail :mixin_exists(@classes.name(class), @classes.name(mixin), @layers.name(layer))
+  }
+
+  @mixins.add(put)
+}
+
+pub inline fn Definitions.under(self, on: [Layer]) -> Hierarchy {
+  Hierarchy { classes: @classes, mixins: @mixins, layers: on }
+}
+
+// The class and all of its ancestors under these layers, most specific first.
+pub fn Definitions.order(self, active: ActiveLayers, class: Class) -> List<Class> fails Problem {
+  var known = Orders.new()
+  known.find(@under(active.layers), class) catch _ { fail @clash(active, class) }
+}
+
+fn Definitions.clash(self, active: ActiveLayers, class: Class) -> Problem {
+  clashing = @under(active.layers).layers_that_mix(class)
+  :layers_clash(@classes.name(class), clashing.map(layer => copy @layers.name(layer)))
 }
 
 pub fn Definitions.chain(

@@ -11,6 +11,10 @@ pub type DefinitionError =
   | repeated_parent(Text, Text)
   // The new class's name, and those of the ancestors that can't be put in order.
   | contradictory_order(Text, List<Text>)
+  // The class that was given as a layer's mixin.
+  | not_a_mixin(Text)
+  // The names of the class, the mixin and the layer.
+  | mixin_exists(Text, Text, Text)
   // The method, as its step prints.
   | method_exists(Text)
   | no_such_argument(u32)
@@ -32,6 +36,8 @@ DefinitionError is Shown {
       :contradictory_order(class, ancestors) => {
         "{class} has contradictory orders for {ancestors.join(", ")}"
       }
+      :not_a_mixin(class) => "{class} is a class, and not a mixin"
+      :mixin_exists(class, mixin, layer) => "{layer} already puts {mixin} on {class}"
       :method_exists(method) => "{method} is already defined"
       :no_such_argument(number) => "the method has no argument {number}"
       :no_such_variable(name) => "no variable named {name} is in scope"
@@ -46,6 +52,9 @@ DefinitionError is Shown {
 
 pub type Problem =
   | mixin_has_no_objects(Text)
+  // The class that has no order, and the request's layers that put a mixin on it or on an ancestor,
+  // newest first.
+  | layers_clash(Text, List<Text>)
   // The names of the class and of the selector.
   | no_primary_method(Text, Text)
   // How many the selector takes, and how many were given.
@@ -71,6 +80,7 @@ Problem is Shown {
   fn text(self) -> Text {
     match self {
       :mixin_has_no_objects(mixin) => "{mixin} is a mixin, and has no objects of its own"
+      :layers_clash(class, layers) => "{class} has no order under the layers {layers.join(", ")}"
       :no_primary_method(class, selector) => "{class} has no primary method for {selector}"
       :wrong_argument_count(wanted, given) => wrong_count(wanted, given)
       :no_next_method => "there's no next method"

@@ -1,0 +1,170 @@
+// Layers that put mixins on classes.
+
+import layered { Class, DefinitionError, Layer, Problem, Request, Runtime, Selector }
+
+data Product { runtime: Runtime<Text>, total: Selector }
+
+fn Product.new() -> Product {
+  var runtime = Runtime<Text>.new()
+  total = runtime.add_selector("total")
+  document = runtime.add_class("Document")
+  runtime.add_method(document, total, :primary, :int(100))
+  invoice = runtime.add_class("Invoice", [document])
+  _ = runtime.add_class("Quote", [document])
+  _ = runtime.add_class("Credit", [invoice])
+
+  loyalty = runtime.add_mixin("Loyalty")
+  runtime.add_method(loyalty, total, :around, :divide(:multiply(:next, :int(9)), :int(10)))
+  rush = runtime.add_mixin("Rush")
+  runtime.add_method(rush, total, :around, :add(:next, :int(20)))
+  audited = runtime.add_mixin("Audited")
+  runtime.add_method(audited, total, :before, :host("open", []))
+  runtime.add_method(audited, total, :after, :host("close", []))
+  taxed = runtime.add_mixin("Taxed", [document])
+  runtime.add_method(taxed, total, :primary, :multiply(:next, :int(2)))
+
+  for name in ["eu", "acme", "globex"] { _ = runtime.add_layer(name) }
+  Product { runtime, total }
+}
+
+fn Product.class(self, name: Str) -> Class { @runtime.find_class(name) else panic("no such class") }
+
+fn Product.layer(self, name: Str) -> Layer { @runtime.find_layer(name) else panic("no such layer") }
+
+fn Product.request(self, layers: Str) -> Request {
+  Request(layers.words().map(name => @layer(name)))
+}
+
+fn Product.add_class(edit self, name: Str, parents: Str) {
+  handles = parents.words().map(parent => @class(parent))
+  _ = @runtime.add_class(name, handles)
+}
+
+fn Product.add_mixin(edit self, name: Str, parents: Str) {
+  handles = parents.words().map(parent => @class(parent))
+  _ = @runtime.add_mixin(name, handles)
+}
+
+fn Product.put(edit self, layer: Str, mixin: Str, on: Str) {
+  (class, added, client) = (@class(on), @class(mixin), @layer(layer))
+  @runtime.put_mixin(class, added, client)
+}
+
+fn Product.order(self, class: Str, layers: Str) -> Text {
+  @runtime.linearization(@class(class), @request(layers)).join(" ")
+}
+
+test "the latest mixin goes first, and subclasses get it too" {
+  var product = Product.new()
+  product.put("acme", "Loyalty", on: "Invoice")
+  product.put("acme", "Rush", on: "Invoice")
+  expect product.order("Credit", "acme") == "Credit Invoice Rush Loyalty Document"
+
+  product.add_class("Refund", "Credit")
+  expect product.order("Refund", "acme") == "Refund Credit Invoice Rush Loyalty Document"
+  expect product.order("Quote", "acme") == "Quote Document"
+  expect product.order("Credit", each("globex", "")) == "Credit Invoice Document"
+  expect product.runtime.linearization(product.class("Credit")) == ["Credit", "Invoice", "Document"]
+}
+
+test "a newer layer's mixin goes first, whichever was put on first" {
+  var product = Product.new()
+  product.put("acme", "Loyalty", on: "Invoice")
+  product.put("eu", "Rush", on: "Invoice")
+  both = each("eu acme", "acme eu")
+  expect product.order("Invoice", both) == "Invoice Loyalty Rush Document"
+}
+
+test "a mixin brings its ancestors, including those that another layer puts on it" {
+  var product = Product.new()
+  product.put("acme", "Taxed", on: "Invoice")
+  product.put("eu", "Rush", on: "Taxed")
+  expect product.order("Invoice", "eu acme") == "Invoice Taxed Rush Document"
+}
+
+test "a mixin that's already an ancestor under the request is skipped" {
+  var product = Product.new()
+  product.put("eu", "Audited", on: "Document")
+  product.put("acme", "Audited", on: "Invoice")
+  expect product.order("Invoice", "acme") == "Invoice Audited Document"
+  expect product.order("Invoice", "eu acme") == "Invoice Document Audited"
+}
+
+test "a mixin that's already a parent, or an earlier mixin's ancestor, is accepted and skipped" {
+  var product = Product.new()
+  product.add_class("Slow", "Quote Rush")
+  product.put("acme", "Rush", on: "Slow")
+  expect product.order("Slow", "acme") == "Slow Quote Document Rush"
+  expect product.put("acme", "Rush", on: "Slow") fails :mixin_exists("Slow", "Rush", "acme")
+
+  product.add_mixin("Gold", "Loyalty")
+  product.put("eu", "Gold", on: "Invoice")
+  product.put("eu", "Rush", on: "Invoice")
+  product.put("acme", each("Gold", "Loyalty"), on: "Invoice")
+  expect product.order("Invoice", "eu acme") == "Invoice Rush Gold Loyalty Document"
+}
+
+test "a class can't be put on, and nor can one layer's mixin twice" {
+  var product = Product.new()
+  expect product.put("acme", "Quote", on: "Invoice") fails :not_a_mixin("Quote")
+  product.put("acme", "Rush", on: "Quote")
+  expect product.put("acme", "Rush", on: "Quote") fails :mixin_exists("Quote", "Rush", "acme")
+  product.put("eu", "Rush", on: "Quote")
+  expect product.order("Quote", "eu acme") == "Quote Rush Document"
+}
+
+test "another runtime's class, mixin or layer is refused" {
+  var ours = Product.new(), theirs = copy ours
+  _ = (ours.runtime.add_mixin("Ours"), ours.runtime.add_layer("ours"))
+  (mixin, layer) = (theirs.runtime.add_mixin("Theirs"), theirs.runtime.add_layer("theirs"))
+  (invoice, rush, acme) = (ours.class("Invoice"), ours.class("Rush"), ours.layer("acme"))
+  expect ours.runtime.put_mixin(mixin, rush, acme) fails :foreign(:class)
+  expect ours.runtime.put_mixin(invoice, mixin, acme) fails :foreign(:class)
+  expect ours.runtime.put_mixin(invoice, rush, layer) fails :foreign(:layer)
+  expect ours.runtime.linearization(invoice, Request([layer])) fails :foreign(:layer)
+  expect ours.order("Invoice", "acme ours") == "Invoice Document"
+}
+
+fn Product.with_gold_and_silver() -> Product {
+  var product = Product.new()
+  product.add_mixin("Gold", "Loyalty Rush")
+  product.add_mixin("Silver", "Rush Loyalty")
+  product.put("acme", "Gold", on: "Invoice")
+  product.put("globex", "Silver", on: "Invoice")
+  product.put("eu", "Rush", on: "Quote")
+  product
+}
+
+const all_three = "eu acme globex"
+
+test "layers that contradict each other fail just the classes that they clash on" {
+  var product = Product.with_gold_and_silver()
+  expect product.order("Credit", all_three) fails :layers_clash("Credit", ["globex", "acme"])
+  expect product.order("Quote", all_three) == "Quote Rush Document"
+}
+
+test "a clash also names a layer whose mixin is skipped" {
+  var product = Product.with_gold_and_silver()
+  product.put("eu", "Rush", on: each("Credit", "Gold"))
+  expect product.order("Credit", all_three) fails :layers_clash("Credit", ["globex", "acme", "eu"])
+}
+
+test "layers clash if together they make a mixin its own ancestor" {
+  var product = Product.new()
+  product.put("acme", "Rush", on: "Loyalty")
+  product.put("globex", "Loyalty", on: "Rush")
+  product.put("eu", "Loyalty", on: "Invoice")
+  expect product.order("Invoice", all_three) fails :layers_clash("Invoice", [
+    "globex", "acme", "eu",
+  ])
+}
+
+expect "{Problem.layers_clash("Credit", ["globex", "acme"])}"
+  == "Credit has no order under the layers globex, acme"
+
+fn message(error: DefinitionError) -> Text { "{error}" }
+
+test message {
+  :not_a_mixin("Quote")                  => "Quote is a class, and not a mixin"
+  :mixin_exists("Quote", "Rush", "acme") => "acme already puts Rush on Quote"
+}
