@@ -30,7 +30,13 @@ pub fn from_parts(number: u32, take name: Frozen<Text>) -> ClassHandle {
 }
 
 // The class's handles share its `name`.
-type Entry { name: Frozen<Text>, is_mixin: Bool, parents: List<Class>, order: List<Class> }
+type Entry {
+  name: Frozen<Text>,
+  is_mixin: Bool,
+  parents: List<Class>,
+  children: List<Class> = [],
+  order: List<Class>,
+}
 
 // A class's number is its position in the map.
 pub type Classes { entries: Map<Text, Entry> = Map() }
@@ -69,19 +75,26 @@ pub fn Classes.add(edit self, name: Str, parents: [Class], is_mixin: Bool) -> Cl
     @entries.value_at(number).order == (old @entries).value_at(number).order
   }
 
+  ancestors = @ancestors_for(name, parents)
+  class = Class { number: u32(@entries.size) }
+  for parent in parents { @entries.value_at(parent.number).children.push(class) }
+
+  order = [class].list() + ancestors
+  @entries[name] = Entry { name: Frozen.of(copy name), is_mixin, parents, order }
+  class
+}
+
+// The ancestors that a new class would have in the base product. It fails as `add` would.
+pub fn Classes.ancestors_for(self, name: Str, parents: [Class]) -> List<Class>
+    fails DefinitionError {
   if @entries.has(name) { fail :name_taken(name) }
   if first_repeat(parents) is some(parent) { fail :repeated_parent(name, @name(parent)) }
 
   var lists = parents.map(parent => copy @order(parent))
   lists.push(copy parents)
-  ancestors = c3.merge(lists) catch contradiction {
+  c3.merge(lists) catch contradiction {
     fail :contradictory_order(name, contradiction.items.map(class => copy @name(class)))
   }
-
-  class = Class { number: u32(@entries.size) }
-  order = [class].list() + ancestors
-  @entries[name] = Entry { name: Frozen.of(copy name), is_mixin, parents, order }
-  class
 }
 
 // The order keeps the parents as they were declared, and keeps each parent's own order.
@@ -137,6 +150,8 @@ pub proof fn names_agree(ours: Classes, theirs: Classes, handle: ClassHandle) {
 pub fn Classes.is_mixin(self, class: Class) -> Bool { @entries.value_at(class.number).is_mixin }
 
 pub fn Classes.parents(self, class: Class) -> [Class] { @entries.value_at(class.number).parents }
+
+pub fn Classes.children(self, class: Class) -> [Class] { @entries.value_at(class.number).children }
 
 // The class and all of its ancestors in the base product, most specific first.
 pub fn Classes.order(self, class: Class) -> [Class] { @entries.value_at(class.number).order }

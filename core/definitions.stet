@@ -4,7 +4,7 @@ import ./archive { Archive }
 import ./bodies { Expr }
 import ./classes { Class, ClassHandle, Classes }
 import ./errors { DefinitionError, Problem }
-import ./hierarchy { Hierarchy }
+import ./hierarchy { Hierarchy, ancestors_from, reachable }
 import ./index { MethodIndex, Search }
 import ./layers { ActiveLayers, Layer, LayerHandle, Layers, Request }
 import ./methods {
@@ -46,9 +46,33 @@ pub fn Definitions.add_class(edit self, name: Str, parents: [Class], is_mixin: B
   claim if fails { identical(self, old self) }
   claim @keeps_calls_of(old self)
 
+  if @layer_against(parents) is some(layer) {
+    _ = @classes.ancestors_for(name, parents)  // A fault in the base product is reported first.
+    fail :contradictory_under(name, @layers.name(layer))
+  }
+
   class = @classes.add(name, parents, is_mixin)
   @index.add_class(@classes.order(class))
   class
+}
+
+// The oldest layer whose mixins would leave a new class with these parents no order.
+fn Definitions.layer_against(self, parents: [Class]) -> Layer? {
+  // An only parent has an order under every layer, and there's nothing for that to contradict.
+  if parents.size < 2 { return none }
+
+  ancestors = Set.of(parents.flat_map(parent => copy @classes.order(parent)))
+  mixing = Set.of(ancestors.keys().flat_map(ancestor => @mixins.layers_on(ancestor)))
+  mixing.keys().filter(layer => not @can_join(parents, layer)).min_by(layer => layer.number)
+}
+
+fn Definitions.can_join(self, parents: [Class], layer: Layer) -> Bool {
+  var known = Orders.new()
+  parent_orders = parents.map(parent => known.find(@under([layer]), parent) catch _ {
+    panic("it has an order under each layer")
+  })
+
+  ancestors_from(parent_orders, declared: parents.size) is not none
 }
 
 pub fn Definitions.add_layer(edit self, name: Str) -> Layer fails DefinitionError {
@@ -89,7 +113,28 @@ pub fn Definitions.put_mixin(edit self, put: Put) fails DefinitionError {
     fail :mixin_exists(@classes.name(class), @classes.name(mixin), @layers.name(layer))
   }
 
+  @check_orders(put)
   @mixins.add(put)
+}
+
+// Only the class's order can change, and those of its descendants under the layer.
+fn Definitions.check_orders(self, put: Put) fails DefinitionError {
+  alone = [put.layer]
+  proposal = Hierarchy { ..@under(alone), proposed: put }
+  var known = Orders.new()
+  for class in reachable(put.class, each => @children_under(put.layer, each)) {
+    _ = known.find(proposal, class) catch fault {
+      layer = @layers.name(put.layer)
+      match fault {
+        :own_ancestor(culprit) => fail :own_ancestor(@classes.name(culprit), layer)
+        :contradictory(culprit) => fail :contradictory_under(@classes.name(culprit), layer)
+      }
+    }
+  }
+}
+
+fn Definitions.children_under(self, layer: Layer, class: Class) -> List<Class> {
+  copy @classes.children(class) + @mixins.classes_with(class, layer)
 }
 
 pub inline fn Definitions.under(self, on: [Layer]) -> Hierarchy {

@@ -11,6 +11,10 @@ pub type DefinitionError =
   | repeated_parent(Text, Text)
   // The new class's name, and those of the ancestors that can't be put in order.
   | contradictory_order(Text, List<Text>)
+  // The names of a class that would have contradictory orders, and of the layer that it's under.
+  | contradictory_under(Text, Text)
+  // The names of a class that would be its own ancestor, and of the layer that it's under.
+  | own_ancestor(Text, Text)
   // The class that was given as a layer's mixin.
   | not_a_mixin(Text)
   // The names of the class, the mixin and the layer.
@@ -36,6 +40,8 @@ DefinitionError is Shown {
       :contradictory_order(class, ancestors) => {
         "{class} has contradictory orders for {ancestors.join(", ")}"
       }
+      :contradictory_under(class, layer) => "{class} would have contradictory orders under {layer}"
+      :own_ancestor(class, layer) => "{class} would be its own ancestor under {layer}"
       :not_a_mixin(class) => "{class} is a class, and not a mixin"
       :mixin_exists(class, mixin, layer) => "{layer} already puts {mixin} on {class}"
       :method_exists(method) => "{method} is already defined"

@@ -3,10 +3,16 @@
 import ./c3
 import ./classes { Class, Classes }
 import ./layers { Layer }
-import ./mixins { Mixins }
+import ./mixins { Mixins, Put }
 
-// The layers are listed newest first.
-pub data Hierarchy { classes: read Classes, mixins: read Mixins, layers: [Layer] }
+pub data Hierarchy {
+  classes: read Classes,
+  mixins: read Mixins,
+  // They're listed newest first.
+  layers: [Layer],
+  // A mixin that counts as put on last, so that it can be tried before anything is changed.
+  proposed: Put? = none,
+}
 
 // The class's declared parents, and then the mixins that are put on it, oldest first. That includes
 // those that are skipped, which are its ancestors anyway.
@@ -16,6 +22,7 @@ pub fn Hierarchy.links(self, class: Class) -> List<Class> {
     for layer in reverse @layers { links.extend(@mixins.on(class, layer)) }
   }
 
+  if @proposed is some(put) and put.class == class { links.push(put.mixin) }
   links
 }
 
@@ -25,6 +32,7 @@ pub fn Hierarchy.is_mixed(self, class: Class) -> Bool {
 }
 
 inline fn Hierarchy.puts_mixin_on(self, class: Class) -> Bool {
+  if @proposed?.class == class { return true }
   @mixins.has_any_on(class) and @layers.any(layer => not @mixins.on(class, layer).is_empty())
 }
 
@@ -34,7 +42,8 @@ pub fn Hierarchy.layers_that_mix(self, class: Class) -> List<Layer> {
   @layers.filter(layer => ancestors.any(ancestor => not @mixins.on(ancestor, layer).is_empty()))
 }
 
-fn reachable(start: Class, neighbors: fn(Class) -> List<Class>) -> Set<Class> {
+// The start, its neighbors, theirs, and so on. The start comes first.
+pub fn reachable(start: Class, neighbors: fn(Class) -> List<Class>) -> Set<Class> {
   var found = Set.of([start]), waiting: List<Class> = [start]
   while waiting.pop() is some(class) {
     for neighbor in neighbors(class) {

@@ -113,6 +113,55 @@ test "a class can't be put on, and nor can one layer's mixin twice" {
   expect product.order("Quote", "eu acme") == "Quote Rush Document"
 }
 
+test "a layer can't make a class its own ancestor" {
+  var product = Product.new()
+  expect product.put("acme", "Taxed", on: "Document") fails :own_ancestor("Document", "acme")
+  expect product.put("acme", "Rush", on: "Rush") fails :own_ancestor("Rush", "acme")
+  product.put("acme", "Rush", on: "Loyalty")
+  expect product.put("acme", "Loyalty", on: "Rush") fails :own_ancestor("Rush", "acme")
+  expect product.order("Taxed", "acme") == "Taxed Document"
+  expect product.order("Loyalty", "acme") == "Loyalty Rush"
+}
+
+test "a mixin is refused if a subclass's order would contradict it" {
+  var product = Product.new()
+  product.add_class("Express", "Rush Invoice")
+  for _ in 0..2 {
+    expect product.put("acme", "Rush", on: "Invoice") fails :contradictory_under("Express", "acme")
+  }
+
+  expect product.order("Invoice", "acme") == "Invoice Document"
+}
+
+test "a mixin is refused for a class that only descends from its class under the layer" {
+  var product = Product.new()
+  product.add_class("Express", "Rush Invoice")
+  product.put("acme", "Loyalty", on: "Invoice")
+  expect product.put("acme", "Rush", on: "Loyalty") fails :contradictory_under("Express", "acme")
+  product.put("eu", "Rush", on: "Loyalty")
+}
+
+test "a new class or mixin needs an order under each layer" {
+  var product = Product.new()
+  product.put("globex", "Rush", on: "Quote")
+  product.put("acme", "Rush", on: "Quote")
+  expect product.add_class("Fast", "Rush Quote") fails :contradictory_under("Fast", "acme")
+  expect product.add_mixin("Fast", "Rush Quote") fails :contradictory_under("Fast", "acme")
+  expect product.runtime.find_class("Fast") is none
+
+  product.add_class("Fast", "Quote Rush")
+  expect product.order("Fast", "") == "Fast Quote Document Rush"
+  expect product.order("Fast", "acme") == "Fast Quote Rush Document"
+}
+
+test "a new class's fault in the base product isn't blamed on a layer" {
+  var product = Product.new()
+  product.put("acme", "Rush", on: "Quote")
+  expect product.add_class("Credit", "Rush Quote") fails :name_taken("Credit")
+  expect product.add_class("Twin", "Quote Quote") fails :repeated_parent("Twin", "Quote")
+  expect product.add_class("Odd", "Document Quote") fails :contradictory_order("Odd", _)
+}
+
 test "another runtime's class, mixin or layer is refused" {
   var ours = Product.new(), theirs = copy ours
   _ = (ours.runtime.add_mixin("Ours"), ours.runtime.add_layer("ours"))
@@ -165,6 +214,8 @@ expect "{Problem.layers_clash("Credit", ["globex", "acme"])}"
 fn message(error: DefinitionError) -> Text { "{error}" }
 
 test message {
+  :contradictory_under("Fast", "acme")   => "Fast would have contradictory orders under acme"
+  :own_ancestor("Rush", "acme")          => "Rush would be its own ancestor under acme"
   :not_a_mixin("Quote")                  => "Quote is a class, and not a mixin"
   :mixin_exists("Quote", "Rush", "acme") => "acme already puts Rush on Quote"
 }
