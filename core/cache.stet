@@ -13,6 +13,8 @@ import ./errors { Problem }
 import ./index { MethodIndex, Search }
 import ./layers { ActiveLayers, Layer, LayerHandle, Layers, Request }
 import ./methods { MethodId, is_chain, is_for }
+import ./mixins { Reach }
+import ./orders { OrderCache }
 import ./selectors { Selector }
 import ./tables { Id, IdMap, IdSet }
 
@@ -24,6 +26,7 @@ const optional_layers = 4
 
 type LayerSet {
   active: ActiveLayers,
+  reach: Reach,
   // For each choice of the optional layers, as a bit mask, the set that has just those of them.
   subsets: [LayerSetId?; 1 << optional_layers] = [none; 1 << optional_layers],
   chains: IdMap = IdMap.new(),
@@ -46,6 +49,7 @@ pub type Cache {
   // The latest call is only counted at the next one, once its slot has been fetched from memory.
   uncounted: (LayerSetId, CallId)? = none,
   search: Search = Search.new(),
+  orders: OrderCache = OrderCache.new(),
   pub chains: Chains,
 }
   claim every place in @recent {
@@ -111,7 +115,8 @@ fn Cache.find_or_add<Action: Owned>(
 
   if @layer_sets.position(request) is some(position) { return LayerSetId(position) }
   active = try definitions.layers.active(request)
-  LayerSetId(@layer_sets.position_or_insert(request, LayerSet { active }))
+  reach = definitions.mixins.reach(active.layers)
+  LayerSetId(@layer_sets.position_or_insert(request, LayerSet { active, reach }))
 }
 
 pub inline fn Cache.resolve<Action: Owned>(
@@ -152,7 +157,7 @@ fn Cache.look_up<Action: Owned>(
     @is_chain_for(result, definitions, @active(layers), class, selector)
   }
 
-  choice = choose(definitions.index, @layer_sets.value_at(layers).active, class, selector)
+  choice = @layer_sets.value_at(layers).choose(definitions, class, selector)
   call = @call_ids.get_or_add(class, selector)
   subset =
     @layer_sets.value_at(layers).subsets[choice] else @add_subset(definitions, layers, choice)
@@ -164,7 +169,34 @@ fn Cache.look_up<Action: Owned>(
 }
 
 // A bit for each of the optional layers that may affect the call.
-inline fn choose(
+inline fn LayerSet.choose<Action: Owned>(
+  self,
+  definitions: Definitions<Action>,
+  class: Class,
+  selector: Selector,
+) -> Int {
+  choice = choose_for_base(definitions.index, @active, class, selector)
+  if not definitions.index.may_inherit(class, from: @reach.targets) { return choice }
+  choice | @choose_for_mixins(definitions, selector)
+}
+
+// Those that have mixins, or may have a method on a class that the set's mixins bring.
+fn LayerSet.choose_for_mixins<Action: Owned>(
+  self,
+  definitions: Definitions<Action>,
+  selector: Selector,
+) -> Int {
+  var choice = 0
+  for i, layer in @active.layers.first_items(optional_layers) {
+    has_method = definitions.index.may_define(layer, selector, on: @reach.brought)
+    choice |= Int(has_method or definitions.mixins.has_any_in(layer)) << i
+  }
+
+  choice
+}
+
+// Those that may have a method on a class of the base order.
+inline fn choose_for_base(
   index: MethodIndex,
   active: ActiveLayers,
   class: Class,
@@ -232,7 +264,13 @@ fn Cache.add_chain<Action: Owned>(
     @is_chain_for(result, definitions, @active(layers), class, selector)
   }
 
-  definitions.find_callable(edit @search, @layer_sets.value_at(layers).active, class, selector)
+  definitions.find_callable(
+    edit @search,
+    edit @orders,
+    @layer_sets.value_at(layers).active,
+    class,
+    selector,
+  )
   chain = @chains.find_or_add(definitions, @search.methods)
   call = @call_ids.get_or_add(class, selector)
   @layer_sets.value_at(layers).chains.add(call, chain)

@@ -11,7 +11,7 @@ import ./methods {
   Method, MethodId, Methods, Role, as_listed, is_chain, is_for, is_in_order, with_ids,
 }
 import ./mixins { Mixins, Put }
-import ./orders { Orders }
+import ./orders { OrderCache, Orders }
 import ./selectors { Selector, SelectorHandle, Selectors }
 
 // Where a body is in the archive, and in how many places it calls the next method.
@@ -114,7 +114,7 @@ pub fn Definitions.put_mixin(edit self, put: Put) fails DefinitionError {
   }
 
   @check_orders(put)
-  @mixins.add(put)
+  @mixins.add(put, brought: @classes.order(mixin))
 }
 
 // Only the class's order can change, and those of its descendants under the layer.
@@ -157,28 +157,31 @@ pub fn Definitions.chain(
   active: ActiveLayers,
   class: Class,
   selector: Selector,
-) -> List<Method> {
-  claim is_in_order(result, @classes.order(class))
-  claim every method: Method {
-    result.has(method) == @methods.applies(method, @classes.order(class), selector, active)
+) -> List<Method> fails Problem {
+  claim if succeeds { is_in_order(result, @order(active, class)) }
+  claim if succeeds {
+    every method: Method {
+      result.has(method) == @methods.applies(method, @order(active, class), selector, active)
+    }
   }
 
   // The host is shown the same methods that a call is given.
   claim every ids: List<MethodId> {
-    if @is_chain_of(ids, active, class, selector) {
+    if succeeds and @is_chain_of(ids, active, class, selector) {
       result == as_listed(with_ids(@index.methods, ids))
     }
   } by {
-    methods.one_listing(result, ids, @index.methods, @classes.order(class), selector, active)
+    methods.one_listing(result, ids, @index.methods, @order(active, class), selector, active)
   }
 
-  @methods.chain(@classes.order(class), selector, active)
+  @methods.chain(@order(active, class), selector, active)
 }
 
 // Leaves the methods of `chain` in `search`, and fails if there's nothing for the call to run.
 pub fn Definitions.find_callable(
   self,
   edit search: Search,
+  edit known: OrderCache,
   active: ActiveLayers,
   class: Class,
   selector: Selector,
@@ -187,7 +190,13 @@ pub fn Definitions.find_callable(
   claim succeeds == @is_callable(active, class, selector)
 
   if @classes.is_mixin(class) { fail :mixin_has_no_objects(@classes.name(class)) }
-  search.run(@index, @classes.order(class), selector, active)
+  if @under(active.layers).is_mixed(class) {
+    order = known.find(@under(active.layers), class) catch _ { fail @clash(active, class) }
+    search.run(@index, order, selector, active)
+  } else {
+    search.run(@index, @classes.order(class), selector, active)
+  }
+
   if not search.has_primary {
     fail :no_primary_method(@classes.name(class), @selectors.name(selector))
   }

@@ -89,7 +89,7 @@ pub fn MethodIndex.add_method(edit self, method: Method, id: MethodId) {
   @layer_owners[owners.layers[at]].add(class)
 }
 
-// If this is false, the call has the same methods with the layer on as with it off.
+// If this is false, the layer has no method for the call on any class of its base order.
 pub inline fn MethodIndex.may_affect(self, layer: Layer, class: Class, selector: Selector) -> Bool {
   claim if @affects(layer, class, selector) { result }
 
@@ -101,6 +101,21 @@ pub spec fn MethodIndex.affects(self, layer: Layer, class: Class, selector: Sele
   @orders.get(class.number) is some(order) and any method in @methods {
     method.layer == layer and method.selector == selector and order.has(method.class)
   }
+}
+
+// If this is false, none of the classes is in the class's base order.
+pub inline fn MethodIndex.may_inherit(self, class: Class, from: Sketch<4>) -> Bool {
+  from.may_overlap(@ancestors[class.number])
+}
+
+// If this is false, the layer has no method for the selector on any of the classes.
+pub inline fn MethodIndex.may_define(
+  self,
+  layer: Layer,
+  selector: Selector,
+  on: Sketch<4>,
+) -> Bool {
+  @owners_in(layer, selector).may_overlap(on)
 }
 
 inline fn MethodIndex.owners_in(self, layer: Layer, selector: Selector) -> read Sketch<4> {

@@ -2,6 +2,7 @@
 
 import ./classes { Class }
 import ./hierarchy { Hierarchy, ancestors_from }
+import ./layers { Layer }
 
 // The class is the one at fault, which may be an ancestor of the one that was asked for.
 pub type NoOrder = own_ancestor(Class) | contradictory(Class)
@@ -47,4 +48,16 @@ fn Orders.get_first(self, hierarchy: Hierarchy, wanted: [Class]) -> List<List<Cl
   for class in wanted { orders.push(@get(hierarchy, class) else break) }
 
   orders
+}
+
+// The orders that calls have needed. They're filed under just those of a request's layers that have
+// mixins, so requests that differ in the others share them.
+pub type OrderCache { by_layers: Map<List<Layer>, Orders> = Map() }
+
+pub fn OrderCache.new() -> OrderCache { OrderCache {} }
+
+pub fn OrderCache.find(edit self, hierarchy: Hierarchy, class: Class) -> List<Class> fails NoOrder {
+  mixing = hierarchy.layers.filter(layer => hierarchy.mixins.has_any_in(layer))
+  edit known = @by_layers.get_or_insert(mixing, Orders.new())
+  known.find(Hierarchy { ..hierarchy, layers: mixing }, class)
 }

@@ -1,8 +1,12 @@
 // Layers that put mixins on classes.
 
-import layered { Class, DefinitionError, Layer, Problem, Request, Runtime, Selector }
+import layered {
+  CacheSize, CallError, Class, DefinitionError, Expr, Layer, Object, Problem, Request, Role,
+  Runtime, Selector,
+}
 
-data Product { runtime: Runtime<Text>, total: Selector }
+// `told` is what the latest call told the host.
+data Product { runtime: Runtime<Text>, selector: Selector, told: List<Text> = [] }
 
 fn Product.new() -> Product {
   var runtime = Runtime<Text>.new()
@@ -24,7 +28,7 @@ fn Product.new() -> Product {
   runtime.add_method(taxed, total, :primary, :multiply(:next, :int(2)))
 
   for name in ["eu", "acme", "globex"] { _ = runtime.add_layer(name) }
-  Product { runtime, total }
+  Product { runtime, selector: total }
 }
 
 fn Product.class(self, name: Str) -> Class { @runtime.find_class(name) else panic("no such class") }
@@ -54,16 +58,63 @@ fn Product.order(self, class: Str, layers: Str) -> Text {
   @runtime.linearization(@class(class), @request(layers)).join(" ")
 }
 
+fn Product.add_method(edit self, class: Str, role: Role, body: Expr<Text>, layer: Str = "") {
+  (owner, client) = (@class(class), @runtime.find_layer(layer))
+  @runtime.add_method(owner, @selector, role, body, client)
+}
+
+fn Product.send(edit self, class: Str, selector: Selector, layers: Str) -> Int {
+  (request, object) = (@request(layers), Object { class: @class(class), id: 1 })
+  @told.clear()
+  answer = @runtime.send(request, object, selector, [], (action, _) => {
+    @told.push(action)
+    :nil
+  })
+
+  if answer is :int(number) { number } else { panic("every method here gives an integer") }
+}
+
+fn Product.total(edit self, class: Str, layers: Str) -> Int { @send(class, @selector, layers) }
+
+fn Product.chain(self, class: Str, layers: Str) -> List<Text> {
+  @runtime.chain(@request(layers), @class(class), @selector).map(step => "{step}")
+}
+
+fn Product.bytecode(edit self, class: Str, layers: Str) -> Text {
+  (request, receiver) = (@request(layers), @class(class))
+  @runtime.bytecode(request, receiver, @selector)
+}
+
+// Gives Quote a method that sends `total` to a Credit.
+fn Product.add_refund(edit self) -> Selector {
+  (quote, credit) = (@class("Quote"), Object { class: @class("Credit"), id: 2 })
+  refund = @runtime.add_selector("refund")
+  @runtime.add_method(quote, refund, :primary, :send(:constant(:object(credit)), @selector, []))
+  refund
+}
+
 test "the latest mixin goes first, and subclasses get it too" {
   var product = Product.new()
+  expect product.total("Credit", "acme") == 100
   product.put("acme", "Loyalty", on: "Invoice")
+  expect product.total("Credit", "acme") == 90
   product.put("acme", "Rush", on: "Invoice")
+  expect product.total("Credit", "acme") == 110
   expect product.order("Credit", "acme") == "Credit Invoice Rush Loyalty Document"
+  chain = product.chain("Credit", "acme")
+  expect chain == ["around Rush.total", "around Loyalty.total", "primary Document.total"]
 
   product.add_class("Refund", "Credit")
+  expect product.total("Refund", "acme") == 110
   expect product.order("Refund", "acme") == "Refund Credit Invoice Rush Loyalty Document"
+  refund = product.add_refund()
+  expect product.send("Quote", refund, "acme") == 110
+
+  expect product.total("Quote", "acme") == 100
   expect product.order("Quote", "acme") == "Quote Document"
-  expect product.order("Credit", each("globex", "")) == "Credit Invoice Document"
+  others = each("globex", "")
+  expect product.total("Credit", others) == 100
+  expect product.order("Credit", others) == "Credit Invoice Document"
   expect product.runtime.linearization(product.class("Credit")) == ["Credit", "Invoice", "Document"]
 }
 
@@ -73,12 +124,23 @@ test "a newer layer's mixin goes first, whichever was put on first" {
   product.put("eu", "Rush", on: "Invoice")
   both = each("eu acme", "acme eu")
   expect product.order("Invoice", both) == "Invoice Loyalty Rush Document"
+  expect product.total("Invoice", both) == 108
+
+  // A third layer's method on a mixin only applies where the mixin does.
+  product.add_method("Rush", :around, :add(:next, :int(1)), "globex")
+  expect product.total("Invoice", "globex") == 100
+  expect product.total("Invoice", "eu") == 120
+  expect product.total("Invoice", "eu globex") == 121
 }
 
 test "a mixin brings its ancestors, including those that another layer puts on it" {
   var product = Product.new()
   product.put("acme", "Taxed", on: "Invoice")
+  product.add_method("Invoice", :primary, :add(:next, :int(5)))
+  expect product.total("Invoice", "acme") == 205
   product.put("eu", "Rush", on: "Taxed")
+  expect product.total("Invoice", "eu") == 105
+  expect product.total("Invoice", "eu acme") == 225
   expect product.order("Invoice", "eu acme") == "Invoice Taxed Rush Document"
 }
 
@@ -88,6 +150,10 @@ test "a mixin that's already an ancestor under the request is skipped" {
   product.put("acme", "Audited", on: "Invoice")
   expect product.order("Invoice", "acme") == "Invoice Audited Document"
   expect product.order("Invoice", "eu acme") == "Invoice Document Audited"
+  for layers in ["acme", "eu acme"] {
+    expect product.total("Invoice", layers) == 100
+    expect product.told == ["open", "close"]
+  }
 }
 
 test "a mixin that's already a parent, or an earlier mixin's ancestor, is accepted and skipped" {
@@ -131,6 +197,7 @@ test "a mixin is refused if a subclass's order would contradict it" {
   }
 
   expect product.order("Invoice", "acme") == "Invoice Document"
+  expect product.total("Invoice", "acme") == 100
 }
 
 test "a mixin is refused for a class that only descends from its class under the layer" {
@@ -152,6 +219,7 @@ test "a new class or mixin needs an order under each layer" {
   product.add_class("Fast", "Quote Rush")
   expect product.order("Fast", "") == "Fast Quote Document Rush"
   expect product.order("Fast", "acme") == "Fast Quote Rush Document"
+  expect product.total("Fast", each("", "acme")) == 120
 }
 
 test "a new class's fault in the base product isn't blamed on a layer" {
@@ -188,8 +256,26 @@ const all_three = "eu acme globex"
 
 test "layers that contradict each other fail just the classes that they clash on" {
   var product = Product.with_gold_and_silver()
-  expect product.order("Credit", all_three) fails :layers_clash("Credit", ["globex", "acme"])
-  expect product.order("Quote", all_three) == "Quote Rush Document"
+  refund = product.add_refund()
+  product.add_method("Credit", :around, :block([:host("ran", []), :next]))
+  for _ in 0..2 {
+    expect product.total("Credit", all_three) fails CallError {
+      problem: :layers_clash("Credit", ["globex", "acme"]),
+      method: none,
+    }
+
+    expect product.told.is_empty()
+    expect product.order("Credit", all_three) fails :layers_clash("Credit", ["globex", "acme"])
+    expect product.chain("Credit", all_three) fails :layers_clash("Credit", ["globex", "acme"])
+    expect product.bytecode("Credit", all_three) fails :layers_clash("Credit", ["globex", "acme"])
+    expect product.order("Quote", all_three) == "Quote Rush Document"
+    expect product.total("Quote", all_three) == 120
+
+    outcome = ("{product.send("Quote", refund, all_three)}") catch error { "{error}" }
+    expect outcome == "primary Quote.refund: Credit has no order under the layers globex, acme"
+    expect product.total("Credit", "acme") == 108
+    expect product.total("Credit", "globex") == 110
+  }
 }
 
 test "a clash also names a layer whose mixin is skipped" {
@@ -203,9 +289,34 @@ test "layers clash if together they make a mixin its own ancestor" {
   product.put("acme", "Rush", on: "Loyalty")
   product.put("globex", "Loyalty", on: "Rush")
   product.put("eu", "Loyalty", on: "Invoice")
+  expect product.total("Invoice", "acme globex") == 100
+  expect product.total("Invoice", "eu acme") == 108
+  expect product.total("Invoice", all_three) fails CallError {
+    problem: :layers_clash("Invoice", ["globex", "acme", "eu"]),
+    method: none,
+  }
+
   expect product.order("Invoice", all_three) fails :layers_clash("Invoice", [
     "globex", "acme", "eu",
   ])
+}
+
+test "a layer's mixin gives the bytecode that a declared parent would" {
+  var product = Product.new()
+  product.add_class("Declared", "Audited Taxed Document")
+  product.put("acme", "Taxed", on: "Invoice")
+  product.put("acme", "Audited", on: "Invoice")
+  declared = product.bytecode("Declared", "")
+  expect product.bytecode("Invoice", "acme") == declared
+}
+
+test "requests that differ in a layer that adds nothing share a mixed class's cached call" {
+  var product = Product.new()
+  product.put("eu", "Rush", on: "Document")
+  for layers in ["eu acme", "eu globex"] { expect product.total("Credit", layers) == 120 }
+
+  // The chain is filed under eu alone, which is the third set.
+  expect product.runtime.cache_size() == CacheSize { calls: 2, chains: 1, layer_sets: 3 }
 }
 
 expect "{Problem.layers_clash("Credit", ["globex", "acme"])}"
