@@ -2,7 +2,7 @@
 
 import layered { Class, Expr, Layer, Object, Request, Role, Runtime, Selector, Value }
 import random { Rng }
-import ./model { ClassInfo, Host, HostFailed, Method, Model, Run }
+import ./model { ClassInfo, Host, HostFailed, Method, Model, Put, Run }
 
 // Selector number n takes n arguments, and sends only to those below it, so every call ends.
 type World {
@@ -57,10 +57,24 @@ fn World.any_class(edit self) -> Class { @classes[@rng.below(@classes.size)] }
 fn World.add_class(edit self) {
   var parents = List<Class>()
   for _ in 0..min(@classes.size, 1 + @rng.below(3)) { parents.push_unique(@any_class()) }
-  (name, is_mixin) = ("C{@classes.size}", not @classes.is_empty() and @rng.below(5) == 0)
-  ancestors = @model.ancestors(parents) else {
+  @define_class(parents, is_mixin: not @classes.is_empty() and @rng.below(5) == 0)
+}
+
+fn World.define_class(edit self, parents: [Class], is_mixin: Bool) {
+  name = "C{@classes.size}"
+  if @model.ancestors([], parents) is none {
     expect @runtime.add_class(name, parents) fails :contradictory_order(_, _)
     return
+  }
+
+  for layer in 0..@layers.size {
+    if @model.ancestors([layer], parents) is not none { continue }
+    _ = @runtime.add_class(name, parents) catch error {
+      expect error == :contradictory_under(name, "L{layer}")
+      return
+    }
+
+    panic("{name} was accepted with no order under L{layer}")
   }
 
   class = if is_mixin {
@@ -70,9 +84,46 @@ fn World.add_class(edit self) {
   }
 
   @classes.push(class)
-  @model.classes[class] = ClassInfo { name, is_mixin, order: [class].list() + ancestors }
-  expect @runtime.linearization(class)
-    == @model.classes[class].order.map(each => @model.classes[each].name)
+  @model.classes[class] = ClassInfo { name, is_mixin, parents }
+  expect @runtime.linearization(class) == @model.order([], class).map(order => @names(order))
+}
+
+fn World.names(self, classes: [Class]) -> List<Text> {
+  classes.map(class => @model.classes[class].name)
+}
+
+fn World.put_mixin(edit self) {
+  put = Put { class: @any_class(), mixin: @any_class(), layer: @rng.below(@layers.size) }
+  reasons = @reasons_against(put)
+  @runtime.put_mixin(put.class, put.mixin, @layers[put.layer]) catch error {
+    expect reasons.has(error)
+    return
+  }
+
+  expect reasons.is_empty()
+  @model.puts.push(put)
+  @forget_calls()
+}
+
+// A refusal may name any class that would be left with no order.
+fn World.reasons_against(self, put: Put) -> List<layered.DefinitionError> {
+  (mixin, layer) = (@model.classes[put.mixin], "L{put.layer}")
+  if not mixin.is_mixin { return [:not_a_mixin(mixin.name)] }
+  if @model.puts.has(put) {
+    return [:mixin_exists(@model.classes[put.class].name, mixin.name, layer)]
+  }
+
+  changed = Model { ..@model, methods: [], puts: @model.puts + [put] }
+  var reasons = List<layered.DefinitionError>()
+  for class, info in changed.classes {
+    if changed.above([put.layer], class).has(class) {
+      reasons.push(:own_ancestor(info.name, layer))
+    } else if changed.order([put.layer], class) is none {
+      reasons.push(:contradictory_under(info.name, layer))
+    }
+  }
+
+  reasons
 }
 
 fn World.add_method(edit self) {
@@ -347,16 +398,31 @@ fn World.serve_request(edit self) {
   @compare(layers, @any_class(), arguments, fields: [:int(3), :int(-20), :int(1)])
 }
 
+fn World.compare_listings(self, layers: [Int], class: Class, selector: Selector) {
+  request = Request(layers.map(number => @layers[number]))
+  shown_order = @runtime.linearization(class, request) catch problem { ["{problem}"] }
+  shown_chain = (@runtime.chain(request, class, selector).map(step => "{step}")) catch problem {
+    ["{problem}"]
+  }
+
+  order = @model.order(layers, class) else {
+    expect shown_order == ["{@model.clash(layers, class)}"] and shown_chain == shown_order
+    return
+  }
+
+  listed = @model.applicable(layers, order, selector, :around)
+    + @model.applicable(layers, order, selector, :before)
+    + @model.applicable(layers, order, selector, :primary)
+    + @model.applicable(layers, order, selector, :after).reversed()
+  expect shown_order == @names(order)
+  expect shown_chain == listed.map(method => method.name)
+}
+
 fn World.compare(edit self, layers: [Int], class: Class, arguments: [Value], fields: [Value]) {
   request = Request(layers.map(number => @layers[number]))
   (object, selector) = (Object { class, id: 1 }, @selectors[arguments.size])
 
-  listed = @model.applicable(layers, object.class, selector, :around)
-    + @model.applicable(layers, object.class, selector, :before)
-    + @model.applicable(layers, object.class, selector, :primary)
-    + @model.applicable(layers, object.class, selector, :after).reversed()
-  expect @runtime.chain(request, object.class, selector).map(step => "{step}")
-    == listed.map(method => method.name)
+  @compare_listings(layers, class, selector)
 
   var host = Host { patience: if @rng.below(4) == 0 { @rng.below(8) } else { 200 }, fields }
   var run = Run { model: @model, layers, host }
@@ -415,6 +481,28 @@ fn mix_definitions_and_requests(take world: World) {
 
 test "the runtime agrees with the model while definitions and requests are mixed" (seed: Int) {
   mix_definitions_and_requests(World.new(seed))
+}
+
+// Most of the classes are mixins with few parents, so that layers often skip, contradict or clash.
+test "the runtime agrees with the model while layers put mixins on classes" (seed: Int) {
+  var world = World.new(seed)
+  for arity in 0..3 {
+    world.define(world.classes[0], arity, :primary, -1, :int(arity))
+  }
+
+  for turn in 0..120 {
+    match if turn < 6 { 0 } else { world.rng.below(100) } {
+      0..=2 => {
+        is_mixin = world.rng.below(3) > 0
+        parents = List.filled_by(world.rng.below(5) / 2 + Int(not is_mixin), _ => world.any_class())
+        world.define_class(Set.of(parents).keys(), is_mixin)
+      }
+      3..=5 => world.add_class()
+      6..=29 => world.put_mixin()
+      30..=44 => world.add_method()
+      else => world.serve_request()
+    }
+  }
 }
 
 test "arithmetic agrees with the model at the edges, and on values of the wrong kind" (seed: Int) {

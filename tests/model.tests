@@ -13,19 +13,58 @@ pub data Method {
   body: Expr<Text>,
 }
 
-pub data ClassInfo { name: Text, is_mixin: Bool, order: List<Class> }
+pub data ClassInfo { name: Text, is_mixin: Bool, parents: List<Class> }
+pub data Put { class: Class, mixin: Class, layer: Int }
 
 pub data Model {
   classes: Map<Class, ClassInfo> = Map(),
   selectors: Map<Selector, Text> = Map(),
   methods: List<Method> = [],
+  puts: List<Put> = [],
   max_steps: Size,
   max_text_bytes: Size,
 }
 
+// The oldest layer's come first.
+fn Model.puts_on(self, layers: [Int], class: Class) -> List<Put> {
+  @puts.filter(put => put.class == class and layers.has(put.layer)).sorted_by(put => put.layer)
+}
+
+// All of the class's ancestors under these layers, in no order. It may be one of them.
+pub fn Model.above(self, layers: [Int], class: Class) -> Set<Class> {
+  var found = Set<Class>(), waiting: List<Class> = [class]
+  while waiting.pop() is some(lower) {
+    for higher in @classes[lower].parents + @puts_on(layers, lower).map(put => put.mixin) {
+      if found.add(higher) { waiting.push(higher) }
+    }
+  }
+
+  found
+}
+
+pub fn Model.order(self, layers: [Int], class: Class) -> List<Class>? {
+  if @above(layers, class).has(class) { return none }
+  var parents = copy @classes[class].parents
+  for Put { mixin, .. } in @puts_on(layers, class) {
+    is_skipped = parents.any(parent => parent == mixin or @above(layers, parent).has(mixin))
+    if not is_skipped { parents.insert(0, mixin) }
+  }
+
+  [class].list() + try @ancestors(layers, parents)
+}
+
+pub fn Model.clash(self, layers: [Int], class: Class) -> Problem {
+  above = @above(layers, class)
+  near = @puts.filter(put => layers.has(put.layer) and (put.class == class or above.has(put.class)))
+  newest_first = Set.of(near.map(put => put.layer)).keys().sorted().reversed()
+  :layers_clash(@classes[class].name, newest_first.map(layer => "L{layer}"))
+}
+
 // The ancestors that these parents give a class, or none if their orders contradict each other.
-pub fn Model.ancestors(self, parents: [Class]) -> List<Class>? {
-  var lists = parents.map(parent => @classes[parent].order), order = List<Class>()
+pub fn Model.ancestors(self, layers: [Int], parents: [Class]) -> List<Class>? {
+  var lists = List<List<Class>>(), order = List<Class>()
+  for parent in parents { lists.push(try @order(layers, parent)) }
+
   lists.push(copy parents)
   loop {
     heads = lists.filter_map(list => list.first())
@@ -40,11 +79,10 @@ pub fn Model.ancestors(self, parents: [Class]) -> List<Class>? {
 pub fn Model.applicable(
   self,
   layers: [Int],
-  class: Class,
+  order: [Class],
   selector: Selector,
   role: Role,
 ) -> List<Method> {
-  order = @classes[class].order
   @methods
     .filter(
       method => method.selector == selector and method.role == role and order.has(method.class)
@@ -90,12 +128,13 @@ type Scope { depth: Int, arguments: List<Value>, variables: List<(Text, Value)> 
 pub fn Run.send(edit self, receiver: Object, selector: Selector, arguments: [Value]) -> Value {
   class = @model.classes.get(receiver.class) else fail Problem.foreign(:class)
   if class.is_mixin { fail Problem.mixin_has_no_objects(class.name) }
+  order = @model.order(@layers, receiver.class) else fail @model.clash(@layers, receiver.class)
   call = Call {
     receiver,
-    arounds: @model.applicable(@layers, receiver.class, selector, :around),
-    befores: @model.applicable(@layers, receiver.class, selector, :before),
-    primaries: @model.applicable(@layers, receiver.class, selector, :primary),
-    afters: @model.applicable(@layers, receiver.class, selector, :after),
+    arounds: @model.applicable(@layers, order, selector, :around),
+    befores: @model.applicable(@layers, order, selector, :before),
+    primaries: @model.applicable(@layers, order, selector, :primary),
+    afters: @model.applicable(@layers, order, selector, :after),
   }
 
   if call.primaries.is_empty() {

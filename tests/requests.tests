@@ -76,6 +76,29 @@ test "clients that share a runtime each see only their own layer" with Server = 
   })
 }
 
+fn Shop.with_mixins() -> Shop {
+  var shop = Shop.new()
+  for number in 0..3 {
+    mixin = shop.runtime.add_mixin("Fee {number}")
+    shop.runtime.add_method(mixin, shop.total, :around, :add(:next, :int(1000 * (number + 1))))
+    shop.runtime.put_mixin(shop.order.class, mixin, shop.clients[number])
+  }
+
+  shop
+}
+
+test "clients that share a runtime each see only their own mixin" with Server = Shop.with_mixins() {
+  simulate(only: [], () => {
+    _ = tasks.map([0, 1, 2], client => {
+      expect Server.handle(client, 0) == "division by zero"
+      _ = tasks.yield_now()
+      expect Server.handle(client, 1) == "{100 + 1001 * (client + 1)}"
+      _ = tasks.yield_now()
+      expect Server.handle(none, 1) == "100"
+    })
+  })
+}
+
 test "a copy of a runtime has its own cache, and takes the same requests" {
   var shop = Shop.new()
   expect shop.serve(0, 1) == "101"
