@@ -1,0 +1,62 @@
+// Has 300 layers each put a mixin on the parent of 2,500 classes, and calls every class under each.
+
+import layered { Class, Layer, Object, Request, Runtime, Selector, Value }
+
+type Product {
+  runtime: Runtime<Text>,
+  document: Class,
+  selector: Selector,
+  classes: List<Class> = [],
+  layers: List<Layer> = [],
+}
+
+fn Product.new() -> Product {
+  var runtime = Runtime<Text>.new()
+  (document, selector) = (runtime.add_class("Document"), runtime.add_selector("total"))
+  runtime.add_method(document, selector, :primary, :int(100))
+  Product { runtime, document, selector }
+}
+
+fn Product.add_classes(edit self) {
+  for number in 1..=2500 {
+    class = @runtime.add_class("C{number}", [@document])
+    @runtime.add_method(class, @selector, :primary, :add(:next, :int(number)))
+    @classes.push(class)
+  }
+}
+
+fn Product.put_mixins(edit self) {
+  for number in 1..=300 {
+    (mixin, layer) = (@runtime.add_mixin("M{number}"), @runtime.add_layer("L{number}"))
+    @runtime.add_method(mixin, @selector, :around, :subtract(:next, :int(number)))
+    @runtime.put_mixin(@document, mixin, layer)
+    @layers.push(layer)
+  }
+}
+
+fn Product.total(edit self, request: Request, at: Size) -> Value {
+  @runtime.send(request, Object { class: @classes[at], id: 1 }, @selector, [], (_, _) => :nil)
+}
+
+fn main() {
+  for has_classes_first in [true, false] {
+    start = Clock.monotonic()
+    var product = Product.new(), right = 0
+    if has_classes_first { product.add_classes() }
+    product.put_mixins()
+    if not has_classes_first { product.add_classes() }
+    built = Clock.monotonic()
+
+    for layer in 0..product.layers.size {
+      request = Request([product.layers[layer]])
+      for class in 0..product.classes.size {
+        right += Int(product.total(request, class) == :int(100 + class - layer))
+      }
+    }
+
+    last = product.total(Request(product.layers), product.classes.size - 1)
+    Console.print("{right} answers were right, and under every layer the last class gave {last}")
+    Log.line("built in {built - start}, and served in {Clock.monotonic() - built}")
+    if Clock.monotonic() - start >= 10s { Console.print("too slow") }
+  }
+}

@@ -1,0 +1,12 @@
+#!/bin/sh
+# Makes 750,001 calls under layers' mixins, with the classes added before the mixins and then after.
+set -eu
+
+folder=$(mktemp -d)
+trap 'rm -rf "$folder"' EXIT
+stet build bench/mixins.stet -o "$folder/mixins"
+"$folder/mixins" > "$folder/output"
+diff - "$folder/output" <<'END'
+750000 answers were right, and under every layer the last class gave -42550
+750000 answers were right, and under every layer the last class gave -42550
+END
