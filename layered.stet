@@ -13,6 +13,7 @@ import ./core/listing
 import ./core/machine { Machine }
 import ./core/methods { Method }
 import ./core/mixins { Put }
+import ./core/refusals
 import ./core/selectors
 import ./core/values
 
@@ -83,7 +84,8 @@ fn Runtime.define_class(edit self, name: Str, parents: [Class], is_mixin: Bool) 
       and every parent in parents { (old @definitions).classes.has(parent) }
   }
 
-  // The order keeps the parents as the host declared them, and only a contradiction refuses them.
+  // The order keeps the parents as the host declared them, and only a contradiction refuses them,
+  // either in the base product or under one layer.
   spec earlier = (old @definitions).classes
   spec declared = parents.map(parent => classes.meant_by(parent))
   claim if succeeds {
@@ -94,7 +96,10 @@ fn Runtime.define_class(edit self, name: Str, parents: [Class], is_mixin: Bool) 
   }
 
   claim if fails and earlier.find(name) is none and parents.all(parent => earlier.has(parent)) {
-    every order: List<classes.Class> { not earlier.allows(order, declared) }
+    (every order: List<classes.Class> { not earlier.allows(order, declared) })
+      or any layer: layers.Layer {
+        not refusals.alone(earlier, (old @definitions).mixins, layer).can_order(declared)
+      }
   }
 
   own = parents.map(
@@ -185,6 +190,23 @@ pub fn Runtime.put_mixin(edit self, class: Class, mixin: Class, layer: Layer)
     fails DefinitionError {
   claim if fails { identical(self, old self) }
 
+  // It adds just this mixin, and is only refused for a reason that it should be.
+  spec earlier = old @definitions
+  spec meant = Put {
+    class: classes.meant_by(class),
+    mixin: classes.meant_by(mixin),
+    layer: layers.meant_by(layer),
+  }
+
+  claim if succeeds { @definitions.mixins.is_after(earlier.mixins, meant) }
+  claim identical(@definitions.classes, earlier.classes)
+    and identical(@definitions.methods, earlier.methods)
+  claim succeeds
+    == (earlier.classes.has(class)
+      and earlier.classes.has(mixin)
+      and earlier.layers.has(layer)
+      and earlier.may_put(meant))
+
   put = Put {
     class: @definitions.classes.own(class) else fail :foreign(:class),
     mixin: @definitions.classes.own(mixin) else fail :foreign(:class),
@@ -224,6 +246,10 @@ pub fn Runtime.find_selector(self, name: Str) -> Selector? {
 // Names the class and all of its ancestors, most specific first, under the request's layers.
 pub fn Runtime.linearization(self, class: Class, request: Request = Request()) -> List<Text>
     fails Problem {
+  claim if succeeds {
+    @definitions.classes.has(class) and @definitions.layers.has_all(request)
+  }
+
   own = @definitions.classes.own(class) else fail :foreign(:class)
   active = @definitions.layers.active(request) else fail :foreign(:layer)
   @definitions.order(active, own).map(ancestor => copy @definitions.classes.name(ancestor))
@@ -248,7 +274,13 @@ pub fn Runtime.send<Action: Owned + Copy, E>(
 // the order that the call would reach them.
 pub fn Runtime.chain(self, request: Request, class: Class, selector: Selector) -> List<Step>
     fails Problem {
-  claim succeeds == @definitions.has_handles(request, class, selector)
+  claim if succeeds { @definitions.has_handles(request, class, selector) }
+  claim if @definitions.has_handles(request, class, selector) {
+    any on: layers.ActiveLayers {
+      on.are_those_of(request)
+        and succeeds == (@definitions.order_of(on, classes.meant_by(class)) is not none)
+    }
+  }
 
   // The host is shown the methods that `send` would enter for this request.
   claim if succeeds and @definitions.selectors.own(selector) is some(sent) {

@@ -10,6 +10,7 @@ import ./chains { ChainId, Chains }
 import ./classes { Class }
 import ./definitions { Definitions }
 import ./errors { Problem }
+import ./hierarchy
 import ./index { MethodIndex, Search }
 import ./layers { ActiveLayers, Layer, LayerHandle, Layers, Request }
 import ./methods { MethodId, is_chain, is_for }
@@ -55,6 +56,8 @@ pub type Cache {
   claim every place in @recent {
     if place is some(recent) { recent.call.layers < @layer_sets.size }
   }
+  // So clearing it leaves no order behind.
+  claim if @layer_sets.is_empty() { @orders.is_empty() }
 
 // How many calls have a cached chain, how many distinct chains those are, and how many sets of
 // layers the cache holds. Those are the requests' own, even if their calls failed, and the smaller
@@ -175,8 +178,15 @@ inline fn LayerSet.choose<Action: Owned>(
   class: Class,
   selector: Selector,
 ) -> Int {
+  proved require definitions.mixins.are_within(@reach, @active.layers)
+  claim is_enough(result, definitions, @active, class, selector)
+
   choice = choose_for_base(definitions.index, @active, class, selector)
-  if not definitions.index.may_inherit(class, from: @reach.targets) { return choice }
+  if not definitions.index.may_inherit(class, from: @reach.targets) {
+    prove not definitions.under(@active.layers).is_mixed(class)
+    return choice
+  }
+
   choice | @choose_for_mixins(definitions, selector)
 }
 
@@ -186,6 +196,9 @@ fn LayerSet.choose_for_mixins<Action: Owned>(
   definitions: Definitions<Action>,
   selector: Selector,
 ) -> Int {
+  proved require definitions.mixins.are_within(@reach, @active.layers)
+  claim misses_no_mixin(result, definitions, @active.layers, selector)
+
   var choice = 0
   for i, layer in @active.layers.first_items(optional_layers) {
     has_method = definitions.index.may_define(layer, selector, on: @reach.brought)
@@ -310,6 +323,7 @@ pub spec fn Cache.is_current<Action: Owned>(self, definitions: Definitions<Actio
     and @subsets_are_right()
     and @chains_are_right(definitions)
     and @recent_are_right(definitions)
+    and @orders.is_current(definitions.classes, definitions.mixins)
 }
 
 // Every layer set and chain that there was still means what it did.

@@ -2,9 +2,10 @@
 
 import ./archive { Archive }
 import ./bodies { Expr }
+import ./c3
 import ./classes { Class, ClassHandle, Classes }
 import ./errors { DefinitionError, Problem }
-import ./hierarchy { Hierarchy, ancestors_from, reachable }
+import ./hierarchy { Hierarchy }
 import ./index { MethodIndex, Search }
 import ./layers { ActiveLayers, Layer, LayerHandle, Layers, Request }
 import ./methods {
@@ -12,6 +13,7 @@ import ./methods {
 }
 import ./mixins { Mixins, Put }
 import ./orders { OrderCache, Orders }
+import ./refusals
 import ./selectors { Selector, SelectorHandle, Selectors }
 
 // Where a body is in the archive, and in how many places it calls the next method.
@@ -28,6 +30,8 @@ pub type Definitions<Action: Owned> {
 }
   // The index is never out of date.
   claim @index.methods == @methods.all() and @index.orders == @classes.orders()
+  // Every class has an order under each layer alone.
+  claim @mixins.are_among(@classes) and refusals.all_have_orders(@classes, @mixins)
 
 pub fn Definitions.new() -> Definitions<Action> { Definitions {} }
 
@@ -46,33 +50,30 @@ pub fn Definitions.add_class(edit self, name: Str, parents: [Class], is_mixin: B
   claim if fails { identical(self, old self) }
   claim @keeps_calls_of(old self)
 
-  if @layer_against(parents) is some(layer) {
+  claim if succeeds {
+    @classes.name(result) == name
+      and @classes.is_mixin(result) == is_mixin
+      and @classes.parents(result) == parents
+      and (old @classes).allows(@classes.order(result), parents)
+  }
+
+  if refusals.layer_against(@classes, @mixins, parents) is some(layer) {
     _ = @classes.ancestors_for(name, parents)  // A fault in the base product is reported first.
     fail :contradictory_under(name, @layers.name(layer))
   }
 
   class = @classes.add(name, parents, is_mixin)
   @index.add_class(@classes.order(class))
+  proof refusals.new_class_keeps_orders(old @classes, @classes, @mixins, class)
+  prove every on: List<Layer> {
+    Hierarchy { classes: @classes, mixins: @mixins, layers: on }.keeps_orders_of(
+      (old self).under(on)
+    )
+  } by {
+    refusals.new_class_changes_no_order(old @classes, @classes, @mixins, on)
+  }
+
   class
-}
-
-// The oldest layer whose mixins would leave a new class with these parents no order.
-fn Definitions.layer_against(self, parents: [Class]) -> Layer? {
-  // An only parent has an order under every layer, and there's nothing for that to contradict.
-  if parents.size < 2 { return none }
-
-  ancestors = Set.of(parents.flat_map(parent => copy @classes.order(parent)))
-  mixing = Set.of(ancestors.keys().flat_map(ancestor => @mixins.layers_on(ancestor)))
-  mixing.keys().filter(layer => not @can_join(parents, layer)).min_by(layer => layer.number)
-}
-
-fn Definitions.can_join(self, parents: [Class], layer: Layer) -> Bool {
-  var known = Orders.new()
-  parent_orders = parents.map(parent => known.find(@under([layer]), parent) catch _ {
-    panic("it has an order under each layer")
-  })
-
-  ancestors_from(parent_orders, declared: parents.size) is not none
 }
 
 pub fn Definitions.add_layer(edit self, name: Str) -> Layer fails DefinitionError {
@@ -106,6 +107,9 @@ pub fn Definitions.add_method(edit self, method: Method, take expr: Expr<Action>
 
 pub fn Definitions.put_mixin(edit self, put: Put) fails DefinitionError {
   claim if fails { identical(self, old self) }
+  claim identical(self, Definitions { ..old self, mixins: @mixins })
+  claim if succeeds { @mixins.is_after(old @mixins, put) }
+  claim succeeds == (old self).may_put(put)
 
   Put { class, mixin, layer } = put
   if not @classes.is_mixin(mixin) { fail :not_a_mixin(@classes.name(mixin)) }
@@ -113,28 +117,23 @@ pub fn Definitions.put_mixin(edit self, put: Put) fails DefinitionError {
     fail :mixin_exists(@classes.name(class), @classes.name(mixin), @layers.name(layer))
   }
 
-  @check_orders(put)
-  @mixins.add(put, brought: @classes.order(mixin))
-}
-
-// Only the class's order can change, and those of its descendants under the layer.
-fn Definitions.check_orders(self, put: Put) fails DefinitionError {
-  alone = [put.layer]
-  proposal = Hierarchy { ..@under(alone), proposed: put }
-  var known = Orders.new()
-  for class in reachable(put.class, each => @children_under(put.layer, each)) {
-    _ = known.find(proposal, class) catch fault {
-      layer = @layers.name(put.layer)
-      match fault {
-        :own_ancestor(culprit) => fail :own_ancestor(@classes.name(culprit), layer)
-        :contradictory(culprit) => fail :contradictory_under(@classes.name(culprit), layer)
-      }
+  refusals.check_put(@classes, @mixins, put) catch fault {
+    match fault {
+      :own_ancestor(culprit) => fail :own_ancestor(@classes.name(culprit), @layers.name(layer))
+      :contradictory(culprit) =>
+        fail :contradictory_under(@classes.name(culprit), @layers.name(layer))
     }
   }
+
+  @mixins.add(put, brought: @classes.order(mixin))
+  proof refusals.put_keeps_orders(@classes, old @mixins, @mixins, put)
 }
 
-fn Definitions.children_under(self, layer: Layer, class: Class) -> List<Class> {
-  copy @classes.children(class) + @mixins.classes_with(class, layer)
+// It's a mixin, it isn't there already, and every class would keep an order under the layer.
+pub spec fn Definitions.may_put(self, put: Put) -> Bool {
+  @classes.is_mixin(put.mixin)
+    and not @mixins.on(put.class, put.layer).has(put.mixin)
+    and refusals.leaves_orders(@classes, @mixins, put)
 }
 
 pub inline fn Definitions.under(self, on: [Layer]) -> Hierarchy {
@@ -143,6 +142,13 @@ pub inline fn Definitions.under(self, on: [Layer]) -> Hierarchy {
 
 // The class and all of its ancestors under these layers, most specific first.
 pub fn Definitions.order(self, active: ActiveLayers, class: Class) -> List<Class> fails Problem {
+  claim if succeeds {
+    @order_of(active, class) == result and c3.has_no_repeats(result)
+  } else {
+    @order_of(active, class) is none
+  }
+
+  proof hierarchy.order_is_consistent(@under(active.layers), class)
   var known = Orders.new()
   known.find(@under(active.layers), class) catch _ { fail @clash(active, class) }
 }
@@ -158,23 +164,33 @@ pub fn Definitions.chain(
   class: Class,
   selector: Selector,
 ) -> List<Method> fails Problem {
-  claim if succeeds { is_in_order(result, @order(active, class)) }
-  claim if succeeds {
-    every method: Method {
-      result.has(method) == @methods.applies(method, @order(active, class), selector, active)
+  claim succeeds == (@order_of(active, class) is not none)
+  claim if succeeds and @order_of(active, class) is some(own) {
+    is_in_order(result, own) and every method: Method {
+      result.has(method) == @methods.applies(method, own, selector, active)
     }
   }
 
   // The host is shown the same methods that a call is given.
-  claim every ids: List<MethodId> {
-    if succeeds and @is_chain_of(ids, active, class, selector) {
-      result == as_listed(with_ids(@index.methods, ids))
+  claim if succeeds {
+    every ids: List<MethodId> {
+      if @is_chain_of(ids, active, class, selector) {
+        result == as_listed(with_ids(@index.methods, ids))
+      }
     }
-  } by {
-    methods.one_listing(result, ids, @index.methods, @order(active, class), selector, active)
   }
 
-  @methods.chain(@order(active, class), selector, active)
+  order = @order(active, class)
+  chain = @methods.chain(order, selector, active)
+  prove every ids: List<MethodId> {
+    if @is_chain_of(ids, active, class, selector) {
+      chain == as_listed(with_ids(@index.methods, ids))
+    }
+  } by {
+    methods.one_listing(chain, ids, @index.methods, order, selector, active)
+  }
+
+  chain
 }
 
 // Leaves the methods of `chain` in `search`, and fails if there's nothing for the call to run.
@@ -186,12 +202,16 @@ pub fn Definitions.find_callable(
   class: Class,
   selector: Selector,
 ) fails Problem {
+  proved require known.is_current(@classes, @mixins)
+
+  claim known.is_current(@classes, @mixins)
   claim if succeeds { @is_chain_of(search.methods, active, class, selector) }
   claim succeeds == @is_callable(active, class, selector)
 
   if @classes.is_mixin(class) { fail :mixin_has_no_objects(@classes.name(class)) }
   if @under(active.layers).is_mixed(class) {
     order = known.find(@under(active.layers), class) catch _ { fail @clash(active, class) }
+    proof hierarchy.order_is_consistent(@under(active.layers), class)
     search.run(@index, order, selector, active)
   } else {
     search.run(@index, @classes.order(class), selector, active)
@@ -202,6 +222,10 @@ pub fn Definitions.find_callable(
   }
 }
 
+pub spec fn Definitions.order_of(self, active: ActiveLayers, class: Class) -> List<Class>? {
+  @under(active.layers).order(class)
+}
+
 // The ids are those of the call's methods and no others, each ahead of those that it wraps.
 pub spec fn Definitions.is_chain_of(
   self,
@@ -210,8 +234,7 @@ pub spec fn Definitions.is_chain_of(
   class: Class,
   selector: Selector,
 ) -> Bool {
-  @index.orders.get(class.number) is some(order)
-    and is_chain(ids, @index.methods, order, selector, active)
+  @order_of(active, class) is some(order) and is_chain(ids, @index.methods, order, selector, active)
 }
 
 // The class isn't a mixin, and a primary method applies.
@@ -221,7 +244,7 @@ pub spec fn Definitions.is_callable(
   class: Class,
   selector: Selector,
 ) -> Bool {
-  @index.orders.get(class.number) is some(order)
+  @order_of(active, class) is some(order)
     and not @classes.is_mixin(class)
     and any method in @index.methods {
       method.role is :primary and is_for(method, order, selector, active)
@@ -243,17 +266,20 @@ pub spec fn Definitions.resolves_to(
 
 // Every call that was possible still is, and has the same methods.
 pub spec fn Definitions.keeps_calls_of(self, earlier: Definitions<Action>) -> Bool {
-  @keeps_handles_of(earlier) and every ids: List<MethodId> {
-    every active: ActiveLayers {
-      every class: Class {
-        every selector: Selector {
-          if earlier.resolves_to(ids, active, class, selector) {
-            @resolves_to(ids, active, class, selector)
+  @keeps_handles_of(earlier)
+    and identical(@mixins, earlier.mixins)
+    and (every on: List<Layer> { @under(on).keeps_orders_of(earlier.under(on)) })
+    and every ids: List<MethodId> {
+      every active: ActiveLayers {
+        every class: Class {
+          every selector: Selector {
+            if earlier.resolves_to(ids, active, class, selector) {
+              @resolves_to(ids, active, class, selector)
+            }
           }
         }
       }
     }
-  }
 }
 
 pub spec fn Definitions.has_handles(

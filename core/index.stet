@@ -105,6 +105,9 @@ pub spec fn MethodIndex.affects(self, layer: Layer, class: Class, selector: Sele
 
 // If this is false, none of the classes is in the class's base order.
 pub inline fn MethodIndex.may_inherit(self, class: Class, from: Sketch<4>) -> Bool {
+  claim @orders.get(class.number) is some(order)
+    and every ancestor in order { result or not from.has(ancestor) }
+
   from.may_overlap(@ancestors[class.number])
 }
 
@@ -115,6 +118,10 @@ pub inline fn MethodIndex.may_define(
   selector: Selector,
   on: Sketch<4>,
 ) -> Bool {
+  claim every method in @methods {
+    if method.layer == layer and method.selector == selector and on.has(method.class) { result }
+  }
+
   @owners_in(layer, selector).may_overlap(on)
 }
 

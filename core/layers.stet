@@ -12,6 +12,9 @@ pub type LayerHandle { pub readonly number: u32, name: Frozen<Text> }
 
 LayerHandle is Equal
 
+// What it means to a runtime that takes it.
+pub spec fn meant_by(handle: LayerHandle) -> Layer { Layer { number: handle.number } }
+
 // A layer's number is its position in the map, and its handles share the value there.
 pub type Layers { names: Map<Text, Frozen<Text>> = Map() }
   claim every name, frozen in @names { frozen.value == name }

@@ -1,6 +1,6 @@
 // The mixins that layers put on classes.
 
-import ./classes { Class }
+import ./classes { Class, Classes }
 import ./layers { Layer }
 import ./sketches { Sketch }
 
@@ -18,11 +18,32 @@ pub type Mixins {
   // It only has the layers that put a mixin on something.
   reaches: Map<Layer, Reach> = Map(),
 }
+  // The other two tables miss no mixin that's put on.
+  claim every class: Class {
+    every layer: Layer {
+      if @by_class.get(class.number)?.get(layer) is some(put) {
+        every mixin in put {
+          @by_mixin.get((mixin, layer)) is some(takers)
+            and takers.has(class)
+            and @reaches.get(layer) is some(reach)
+            and reach.targets.has(class)
+        }
+      }
+    }
+  }
 
 pub fn Mixins.new() -> Mixins { Mixins {} }
 
 // `brought` is the mixin's order in the base product.
 pub fn Mixins.add(edit self, put: Put, brought: [Class]) {
+  claim @is_after(old self, put)
+  claim every ancestor in brought { @brings(put.layer, ancestor) }
+  claim every each: Layer {
+    every ancestor: Class {
+      not (old self).brings(each, ancestor) or @brings(each, ancestor)
+    }
+  }
+
   Put { class, mixin, layer } = put
   @by_class.grow_to(class.number + 1, Map())
   @by_class[class.number].get_or_insert(layer, []).push(mixin)
@@ -43,10 +64,14 @@ pub fn Mixins.classes_with(self, mixin: Class, layer: Layer) -> [Class] {
   @by_mixin.get((mixin, layer)) else return []
 }
 
-// The layers that put a mixin on the class.
-pub fn Mixins.layers_on(self, class: Class) -> List<Layer> {
-  by_layer = @by_class.get(class.number) else return []
-  by_layer.keys()
+// Adds the layers that put a mixin on the class to `found`.
+pub inline fn Mixins.add_layers_on(self, class: Class, edit found: Set<Layer>) {
+  claim every layer: Layer {
+    if (old found).has(layer) or not @on(class, layer).is_empty() { found.has(layer) }
+  }
+
+  by_layer = @by_class.get(class.number) else return
+  for layer, _ in by_layer { found.add(layer) }
 }
 
 // Whether any layer at all puts a mixin on the class.
@@ -57,12 +82,94 @@ pub inline fn Mixins.has_any_on(self, class: Class) -> Bool {
 pub fn Mixins.has_any_in(self, layer: Layer) -> Bool { @reaches.has(layer) }
 
 pub fn Mixins.reach(self, on: [Layer]) -> Reach {
+  claim @are_within(result, on)
+
   var all = Reach {}
-  for layer in on {
+  for at, layer in on {
+    invariant @are_within(all, on[..at])
+
     reach = @reaches.get(layer) else continue
     all.targets.add_all(reach.targets)
     all.brought.add_all(reach.brought)
   }
 
   all
+}
+
+// The mixins that these layers put on the class, starting with the last layer's.
+pub spec fn Mixins.under(self, class: Class, on: [Layer]) -> [Class] {
+  claim every mixin: Class {
+    result.has(mixin) == any layer in on { @on(class, layer).has(mixin) }
+  }
+
+  claim result.is_empty() == every layer in on { @on(class, layer).is_empty() }
+
+  oldest = on.last() else return []
+  @on(class, oldest) + @under(class, on[..on.size - 1])
+}
+
+// It differs in just this mixin, which comes after the others of its class and layer.
+pub spec fn Mixins.is_after(self, earlier: Mixins, put: Put) -> Bool {
+  every class: Class {
+    every layer: Layer {
+      if class == put.class and layer == put.layer {
+        @on(class, layer) == earlier.on(class, layer) + [put.mixin]
+      } else {
+        @on(class, layer) == earlier.on(class, layer)
+      }
+    }
+  }
+}
+
+pub spec fn Mixins.brings(self, layer: Layer, class: Class) -> Bool {
+  @reaches.get(layer) is some(reach) and reach.brought.has(class)
+}
+
+// The mixins and their classes are all known, and no layer's reach misses a mixin's ancestor.
+pub spec fn Mixins.are_among(self, known: Classes) -> Bool {
+  opaque
+
+  every class: Class {
+    every layer: Layer {
+      every mixin in @on(class, layer) {
+        known.includes(class)
+          and known.includes(mixin)
+          and every ancestor in known.order(mixin) { @brings(layer, ancestor) }
+      }
+    }
+  }
+}
+
+pub spec fn Mixins.are_within(self, all: Reach, on: [Layer]) -> Bool {
+  opaque
+
+  every layer in on {
+    if @reaches.get(layer) is some(own) {
+      all.targets.covers(own.targets) and all.brought.covers(own.brought)
+    }
+  }
+}
+
+pub proof fn idle_layers_add_none(put: Mixins, class: Class, on: [Layer]) {
+  claim put.under(class, on) == put.under(class, on.filter(layer => put.has_any_in(layer)))
+
+  if on.last() is some(oldest) {
+    idle_layers_add_none(put, class, on[..on.size - 1])
+    prove put.has_any_in(oldest) or put.on(class, oldest).first() is none
+  }
+}
+
+pub proof fn other_layers_are_unchanged(
+  before: Mixins,
+  after: Mixins,
+  put: Put,
+  class: Class,
+  on: [Layer],
+) {
+  require after.is_after(before, put), not on.has(put.layer)
+  claim after.under(class, on) == before.under(class, on)
+
+  if on.size > 0 {
+    other_layers_are_unchanged(before, after, put, class, on[..on.size - 1])
+  }
 }

@@ -67,3 +67,22 @@ proof fn no_head_is_first<T: Exact + Equal>(order: [T], lists: [List<T>], rests:
     no_head_is_first(order, lists, rests, k)
   }
 }
+
+pub proof fn keeping_is_transitive<T: Exact + Equal>(order: [T], middle: [T], list: [T]) {
+  require keeps(order, middle), keeps(middle, list)
+  claim keeps(order, list)
+}
+
+pub proof fn rank_grows<T: Exact + Equal>(order: [T], list: [T], at: Int) {
+  require keeps(order, list), 0 <= at < list.size
+  claim rank(order, list[0]) + at <= rank(order, list[at])
+
+  if at > 0 { rank_grows(order, list, at - 1) }
+}
+
+pub proof fn tail_is_kept<T: Exact + Equal>(order: [T]) {
+  require order.size > 0, has_no_repeats(order)
+  claim keeps(order, order) and keeps(order, order[1..])
+
+  prove every at, item in order { rank(order, item) == at }
+}

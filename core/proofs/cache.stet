@@ -4,7 +4,9 @@ part of cache
 
 spec fn Cache.sets_are_right<Action: Owned>(self, definitions: Definitions<Action>) -> Bool {
   every request, set in @layer_sets {
-    definitions.layers.has_all(request) and set.active.are_those_of(request)
+    definitions.layers.has_all(request)
+      and set.active.are_those_of(request)
+      and definitions.mixins.are_within(set.reach, set.active.layers)
   }
 }
 
@@ -67,7 +69,7 @@ spec fn is_choice(subset: ActiveLayers, active: ActiveLayers, choice: Int) -> Bo
   }
 }
 
-// No layer that the choice leaves out has a method for the call.
+// No layer that the choice leaves out has a method for the call in the base order.
 spec fn misses_nothing(
   choice: Int,
   index: MethodIndex,
@@ -80,6 +82,70 @@ spec fn misses_nothing(
   }
 }
 
+// No layer that the choice leaves out has a mixin, or a method on a class that any mixin brings.
+spec fn misses_no_mixin<Action: Owned>(
+  choice: Int,
+  definitions: Definitions<Action>,
+  layers: [Layer],
+  selector: Selector,
+) -> Bool {
+  every at, layer in layers {
+    if definitions.mixins.has_any_in(layer)
+        or adds_to_mixins(definitions, layer, layers, selector) {
+      keeps_place(choice, at)
+    }
+  }
+}
+
+spec fn adds_to_mixins<Action: Owned>(
+  definitions: Definitions<Action>,
+  layer: Layer,
+  layers: [Layer],
+  selector: Selector,
+) -> Bool {
+  any method in definitions.index.methods {
+    method.layer == layer
+      and method.selector == selector
+      and any other in layers { definitions.mixins.brings(other, method.class) }
+  }
+}
+
+spec fn is_enough<Action: Owned>(
+  choice: Int,
+  definitions: Definitions<Action>,
+  active: ActiveLayers,
+  class: Class,
+  selector: Selector,
+) -> Bool {
+  opaque
+
+  definitions.classes.includes(class)
+    and misses_nothing(choice, definitions.index, active.layers, class, selector)
+    and (not definitions.under(active.layers).is_mixed(class)
+      or misses_no_mixin(choice, definitions, active.layers, selector))
+}
+
+proof fn fewer_layers_keep_the_order<Action: Owned>(
+  definitions: Definitions<Action>,
+  subset: ActiveLayers,
+  active: ActiveLayers,
+  class: Class,
+) {
+  require every layer in subset.layers { active.layers.has(layer) }
+  require every layer in active.layers {
+    subset.layers.has(layer) or not definitions.mixins.has_any_in(layer)
+  }
+
+  claim definitions.order_of(subset, class) == definitions.order_of(active, class)
+
+  (known, puts) = (definitions.classes, definitions.mixins)
+  ours = subset.layers.filter(layer => puts.has_any_in(layer))
+  theirs = active.layers.filter(layer => puts.has_any_in(layer))
+  same_members_sorted(ours, theirs, (a, b) => a.number > b.number)
+  hierarchy.idle_layers_change_no_order(known, puts, subset.layers, ours)
+  hierarchy.idle_layers_change_no_order(known, puts, active.layers, ours)
+}
+
 proof fn fewer_layers_do<Action: Owned>(
   definitions: Definitions<Action>,
   subset: ActiveLayers,
@@ -89,7 +155,7 @@ proof fn fewer_layers_do<Action: Owned>(
   selector: Selector,
 ) {
   require is_choice(subset, active, choice)
-  require misses_nothing(choice, definitions.index, active.layers, class, selector)
+  require is_enough(choice, definitions, active, class, selector)
 
   claim definitions.is_callable(subset, class, selector)
     == definitions.is_callable(active, class, selector)
@@ -99,7 +165,17 @@ proof fn fewer_layers_do<Action: Owned>(
     }
   }
 
-  if definitions.index.orders.get(class.number) is some(order) {
+  prove every layer in subset.layers { active.layers.has(layer) }
+
+  if definitions.under(active.layers).is_mixed(class) {
+    fewer_layers_keep_the_order(definitions, subset, active, class)
+    hierarchy.new_ancestors_are_brought(definitions.under(active.layers), class)
+  } else {
+    prove not definitions.under(subset.layers).is_mixed(class)
+  }
+
+  prove definitions.order_of(subset, class) == definitions.order_of(active, class)
+  if definitions.order_of(active, class) is some(order) {
     prove every method in definitions.index.methods {
       is_for(method, order, selector, subset) == is_for(method, order, selector, active)
     }

@@ -1,0 +1,166 @@
+// Why the checks are enough for every class to keep an order under each layer alone.
+
+part of refusals
+
+spec fn trying(known: Classes, puts: Mixins, put: Put) -> Hierarchy {
+  Hierarchy { classes: known, mixins: puts, layers: [put.layer], proposed: put }
+}
+
+spec fn has_layers_on(found: Set<Layer>, puts: Mixins, targets: [Class]) -> Bool {
+  every class in targets {
+    every layer: Layer { puts.on(class, layer).is_empty() or found.has(layer) }
+  }
+}
+
+spec fn orders_of(view: Hierarchy, parents: [Class]) -> [List<Class>] {
+  parents.map(parent => view.order(parent) else [])
+}
+
+// The next class would get an order from these parents.
+spec fn are_joined(view: Hierarchy, parents: [Class]) -> Bool {
+  parents.size <= Size.max_items()
+    and order_from(view.classes.next(), orders_of(view, parents), parents.size) is not none
+}
+
+proof fn fitting_is_allowing(view: Hierarchy, parents: [Class], lists: [List<Class>]) {
+  require lists.size == parents.size, every at, order in lists { view.order(parents[at]) == order }
+
+  claim are_orders(lists)
+  claim every ancestors: List<Class> { fits(ancestors, lists) == view.allows(ancestors, parents) }
+
+  prove every at, order in lists {
+    order.size > 0 and order[0] == parents[at] and c3.has_no_repeats(order)
+  } by {
+    hierarchy.order_is_consistent(view, parents[at])
+  }
+}
+
+spec fn has_children_of(
+  found: Set<Class>,
+  known: Classes,
+  puts: Mixins,
+  layer: Layer,
+  class: Class,
+) -> Bool {
+  known.includes(class)
+    and (every child in known.children(class) { found.has(child) })
+    and every taker in puts.classes_with(class, layer) { found.has(taker) }
+}
+
+proof fn others_keep_their_orders(known: Classes, puts: Mixins, put: Put, below: Set<Class>) {
+  require puts.are_among(known), all_have_orders(known, puts), below.has(put.class)
+  require every class in below { has_children_of(below, known, puts, put.layer, class) }
+
+  claim every class: Class {
+    if known.includes(class) and not below.has(class) {
+      trying(known, puts, put).order(class) is not none
+    }
+  } by {
+    hierarchy.orders_agree(
+      alone(known, puts, put.layer),
+      trying(known, puts, put),
+      class,
+      each => known.includes(each) and not below.has(each),
+    )
+  }
+}
+
+// A layer's mixin changes no order of a request that lacks the layer.
+pub proof fn put_stays_in_its_layer(
+  known: Classes,
+  before: Mixins,
+  after: Mixins,
+  put: Put,
+  on: [Layer],
+) {
+  require before.are_among(known), after.is_after(before, put), not on.has(put.layer)
+
+  spec earlier = Hierarchy { classes: known, mixins: before, layers: on }
+  spec later = Hierarchy { classes: known, mixins: after, layers: on }
+  claim every class: Class { later.order(class) == earlier.order(class) }
+
+  prove every class: Class { after.under(class, on) == before.under(class, on) } by {
+    mixins.other_layers_are_unchanged(before, after, put, class, on)
+  }
+
+  hierarchy.same_links_same_orders(earlier, later)
+}
+
+pub proof fn put_keeps_orders(known: Classes, before: Mixins, after: Mixins, put: Put) {
+  require before.are_among(known), after.are_among(known), after.is_after(before, put)
+  require all_have_orders(known, before), leaves_orders(known, before, put)
+  claim all_have_orders(known, after)
+
+  prove every layer: Layer {
+    every class: Class {
+      if known.includes(class) { alone(known, after, layer).order(class) is not none }
+    }
+  } by {
+    if layer == put.layer {
+      prove every each: Class {
+        after.under(each, [layer]) == after.on(each, layer)
+          and before.under(each, [layer]) == before.on(each, layer)
+      }
+
+      hierarchy.same_links_same_orders(alone(known, after, layer), trying(known, before, put))
+    } else {
+      put_stays_in_its_layer(known, before, after, put, [layer])
+    }
+  }
+}
+
+pub proof fn new_class_changes_no_order(
+  before: Classes,
+  after: Classes,
+  puts: Mixins,
+  on: [Layer],
+) {
+  require puts.are_among(before), after.extends(before)
+
+  spec earlier = Hierarchy { classes: before, mixins: puts, layers: on }
+  spec later = Hierarchy { classes: after, mixins: puts, layers: on }
+  claim every class: Class {
+    if before.includes(class) { later.order(class) == earlier.order(class) }
+  }
+
+  hierarchy.same_links_same_orders(earlier, later)
+}
+
+pub proof fn new_class_keeps_orders(before: Classes, after: Classes, puts: Mixins, added: Class) {
+  require puts.are_among(before), all_have_orders(before, puts), after.extends(before)
+  require added == before.next(), not before.includes(added)
+  require every class: Class {
+    after.includes(class) == (class == added or before.includes(class))
+  }
+
+  require suit_every_layer(before, puts, after.parents(added))
+  claim puts.are_among(after) and all_have_orders(after, puts)
+
+  prove every layer: Layer {
+    every class: Class {
+      if after.includes(class) { alone(after, puts, layer).order(class) is not none }
+    }
+  } by {
+    new_class_changes_no_order(before, after, puts, [layer])
+    (earlier, later, parents) =
+      (alone(before, puts, layer), alone(after, puts, layer), after.parents(added))
+    prove every parent in parents {
+      before.includes(parent)
+        and earlier.order(parent) is not none
+        and later.order(parent) == earlier.order(parent)
+    }
+
+    prove puts.on(added, layer).first() is none
+    if later.is_mixed(added) {
+      prove any parent in parents { earlier.is_mixed(parent) }
+      lists = orders_of(earlier, parents)
+      hierarchy.order_follows_links(later, added, lists)
+      if parents.size == 1 {
+        // An order has no repeats, so it's short enough to have a class put in front.
+        fitting_is_allowing(later, parents, lists)
+        pigeonhole_in_range(lists[0], ancestor => Int(ancestor.number), 0, 1 << 32)
+        prove order_from(added, lists, 1) is not none
+      }
+    }
+  }
+}

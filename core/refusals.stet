@@ -1,0 +1,149 @@
+// Finds the definitions that would leave a class with no order under one layer alone.
+
+part proofs/refusals
+
+import ./c3 { keeps }
+import ./classes { Class, Classes }
+import ./hierarchy { Hierarchy, are_orders, fits, order_from }
+import ./layers { Layer }
+import ./mixins { Mixins, Put }
+import ./orders { NoOrder, Orders }
+
+pub spec fn alone(known: Classes, puts: Mixins, layer: Layer) -> Hierarchy {
+  Hierarchy { classes: known, mixins: puts, layers: [layer] }
+}
+
+pub spec fn all_have_orders(known: Classes, puts: Mixins) -> Bool {
+  opaque
+
+  every layer: Layer {
+    every class: Class {
+      if known.includes(class) { alone(known, puts, layer).order(class) is not none }
+    }
+  }
+}
+
+// The oldest layer whose mixins would leave a new class with these parents no order.
+pub fn layer_against(known: Classes, puts: Mixins, parents: [Class]) -> Layer? {
+  claim if result is some(layer) { not alone(known, puts, layer).can_order(parents) }
+  claim if result is none { suit_every_layer(known, puts, parents) }
+
+  // An only parent has an order under every layer, and there's nothing for that to contradict.
+  if parents.size < 2 { return none }
+
+  layers_above(known, puts, parents)
+    .filter(
+      layer => not can_join(Hierarchy { classes: known, mixins: puts, layers: [layer] }, parents)
+    )
+    .min_by(layer => layer.number)
+}
+
+// The layers that put a mixin on any class of the parents' base orders.
+fn layers_above(known: Classes, puts: Mixins, parents: [Class]) -> List<Layer> {
+  claim every layer: Layer {
+    every parent in parents {
+      if alone(known, puts, layer).is_mixed(parent) { result.has(layer) }
+    }
+  }
+
+  var found = Set<Layer>()
+  for done, parent in parents {
+    invariant every earlier in parents[..done] {
+      known.includes(earlier) and has_layers_on(found, puts, known.order(earlier))
+    }
+
+    order = known.order(parent)
+    spec before = found
+    for at, ancestor in order {
+      invariant has_layers_on(found, puts, order[..at])
+        and every layer in before { found.has(layer) }
+
+      puts.add_layers_on(ancestor, edit found)
+    }
+  }
+
+  found.keys()
+}
+
+fn can_join(view: Hierarchy, parents: [Class]) -> Bool {
+  claim if result { are_joined(view, parents) } else { not view.can_order(parents) }
+
+  var found = Orders.new(), parent_orders = List<List<Class>>()
+  for done, parent in parents {
+    invariant found.are_of(view) and parent_orders.size == done
+    invariant every at, order in parent_orders { view.order(parents[at]) == order }
+
+    parent_orders.push(found.find(view, parent) catch _ {
+      panic("it has an order under each layer")
+    })
+  }
+
+  proof fitting_is_allowing(view, parents, parent_orders)
+  prove parent_orders == orders_of(view, parents)
+  order_from(view.classes.next(), parent_orders, declared: parents.size) is not none
+}
+
+// Only the class's order can change, and those of its descendants under the layer.
+pub fn check_put(known: Classes, puts: Mixins, put: Put) fails NoOrder {
+  proved require puts.are_among(known) and all_have_orders(known, puts)
+  claim if succeeds { known.includes(put.class) }
+  claim succeeds == leaves_orders(known, puts, put)
+
+  only = [put.layer]
+  proposal = Hierarchy { classes: known, mixins: puts, layers: only, proposed: put }
+  below = descendants(known, puts, put.layer, put.class)
+  var found = Orders.new()
+  for class in below {
+    invariant found.are_of(proposal)
+    invariant every done in below { _rest.has(done) or proposal.order(done) is not none }
+
+    _ = found.find(proposal, class)
+  }
+
+  proof others_keep_their_orders(known, puts, put, below)
+}
+
+// The class and all that descend from it under the layer. It comes first, so that it's the one
+// that's named if it would be its own ancestor.
+fn descendants(known: Classes, puts: Mixins, layer: Layer, top: Class) -> Set<Class> {
+  claim result.has(top)
+    and every class in result { has_children_of(result, known, puts, layer, class) }
+
+  var found = Set.of([top]), waiting: List<Class> = [top]
+  while waiting.pop() is some(class) {
+    invariant found.has(top) and every each in found {
+      waiting.has(each) or has_children_of(found, known, puts, layer, each)
+    }
+
+    spec was_found = found
+    spec was_waiting = waiting
+    children = copy known.children(class) + puts.classes_with(class, layer)
+    for at, child in children {
+      invariant every each: Class {
+        found.has(each) == (was_found.has(each) or children[..at].has(each))
+      }
+
+      invariant every each in found { was_found.has(each) or waiting.has(each) }
+      invariant every each in was_waiting { waiting.has(each) }
+
+      if found.add(child) { waiting.push(child) }
+    }
+  }
+
+  found
+}
+
+// Every class would still have an order under the layer.
+pub spec fn leaves_orders(known: Classes, puts: Mixins, put: Put) -> Bool {
+  every class: Class {
+    if known.includes(class) { trying(known, puts, put).order(class) is not none }
+  }
+}
+
+// Each layer that changes one of several parents' orders lets them be joined.
+pub spec fn suit_every_layer(known: Classes, puts: Mixins, parents: [Class]) -> Bool {
+  parents.size < 2 or every layer: Layer {
+    view = alone(known, puts, layer)
+    are_joined(view, parents) or every parent in parents { not view.is_mixed(parent) }
+  }
+}
