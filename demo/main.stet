@@ -1,4 +1,4 @@
-// One billing product, with additions for two clients.
+// One billing product, with additions for three clients.
 
 import layered { Expr, Object, Request, Runtime, Selector, Value }
 
@@ -44,6 +44,12 @@ fn build_product() -> Product {
     globex,
   )
 
+  // Hooli has the shop's Rush mixin on every document, which adds 20.
+  rush = runtime.add_mixin("Rush")
+  runtime.add_method(rush, total, :around, :add(:next, :int(20)))
+  hooli = runtime.add_layer("hooli")
+  runtime.put_mixin(document, rush, hooli)
+
   Product { runtime, invoice, total }
 }
 
@@ -61,9 +67,13 @@ fn perform(action: Action, arguments: [Value]) -> Value {
   }
 }
 
+fn Product.request(self, client: Str) -> Request {
+  if @runtime.find_layer(client) is some(layer) { Request([layer]) } else { Request() }
+}
+
 fn Product.serve(edit self, client: Str, id: Int) {
   Console.print("{client} asks for the total of #{id}")
-  request = if @runtime.find_layer(client) is some(layer) { Request([layer]) } else { Request() }
+  request = @request(client)
   invoice = Object { class: @invoice, id }
   total = @runtime.send(request, invoice, @total, [], perform) catch error {
     return Console.print("  failed in {error}")
@@ -74,12 +84,15 @@ fn Product.serve(edit self, client: Str, id: Int) {
 
 fn main() {
   var product = build_product()
-  Console.print("Invoice's order: {product.runtime.linearization(product.invoice).join(", ")}\n")
+  Console.print("Invoice's order: {product.runtime.linearization(product.invoice).join(", ")}")
+  for_hooli = product.runtime.linearization(product.invoice, product.request("hooli"))
+  Console.print("Under hooli: {for_hooli.join(", ")}\n")
   product.serve("acme", 0)
   product.serve("globex", 1)
   product.serve("initech", 1)
+  product.serve("hooli", 1)
 
-  acme = Request([product.runtime.find_layer("acme") else panic("the product has this layer")])
+  acme = product.request("acme")
   Console.print("\nAcme's chain:")
   for step in product.runtime.chain(acme, product.invoice, product.total) {
     Console.print("  {step}")

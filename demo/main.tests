@@ -6,6 +6,7 @@ test "each client gets its own total, and Globex's refusal doesn't reach the nex
   expect code == 0
   expect stdout.out.utf8_lossy().starts_with("""
     Invoice's order: Invoice, Audited, Taxed, Document
+    Under hooli: Invoice, Audited, Taxed, Document, Rush
 
     acme asks for the total of #0
       opened #0
@@ -17,6 +18,10 @@ test "each client gets its own total, and Globex's refusal doesn't reach the nex
       opened #1
       closed #1
       total 1080
+    hooli asks for the total of #1
+      opened #1
+      closed #1
+      total 1100
 
     Acme's chain:
       around Invoice.total in acme
