@@ -162,6 +162,9 @@ fn Cache.look_up<Action: Owned>(
 
   choice = @layer_sets.value_at(layers).choose(definitions, class, selector)
   call = @call_ids.get_or_add(class, selector)
+
+  // A new id changes nothing that's filed. Without this step the proof only just passes.
+  prove @is_current(definitions)
   subset =
     @layer_sets.value_at(layers).subsets[choice] else @add_subset(definitions, layers, choice)
   proof fewer_layers_do(definitions, @active(subset), @active(layers), choice, class, selector)

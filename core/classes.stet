@@ -103,11 +103,7 @@ pub fn Classes.add(edit self, name: Str, parents: [Class], is_mixin: Bool) -> Cl
   spec tail = ancestors
   order = [class].list() + ancestors
   prove has_no_repeats(order) and order[1..] == tail
-  proof c3.tail_is_kept(order)
   proof c3.keeping_is_transitive(order, tail, parents)
-  prove every parent in parents { keeps(order, @entries.value_at(parent.number).order) } by {
-    c3.keeping_is_transitive(order, tail, @entries.value_at(parent.number).order)
-  }
 
   @entries[name] = Entry { name: Frozen.of(copy name), is_mixin, parents, order }
   class
@@ -239,12 +235,9 @@ pub proof fn keeps_ancestor(known: Classes, class: Class, ancestor: Class) {
   decreases class.number
   claim known.includes(ancestor) and keeps(known.order(class), known.order(ancestor))
 
-  if ancestor == class {
-    c3.tail_is_kept(known.order(class))
-  } else if known.parents(class).first_where(each => known.order(each).has(ancestor))
-      is some(parent) {
+  if ancestor == class { return }
+  if known.parents(class).first_where(each => known.order(each).has(ancestor)) is some(parent) {
     keeps_ancestor(known, parent, ancestor)
-    c3.keeping_is_transitive(known.order(class), known.order(parent), known.order(ancestor))
   }
 }
 

@@ -86,12 +86,6 @@ fn parents_orders(orders: [List<Class>], declared: Size) -> List<List<Class>> {
 
   var kept = copy orders[..declared]
   for at in declared..orders.size {
-    invariant every order in kept { orders.has(order) }
-    invariant declared <= kept.size and kept[kept.size - declared..] == orders[..declared]
-    invariant every order in orders[..at] {
-      order.size == 0 or any earlier in kept { earlier.has(order[0]) }
-    }
-
     order = orders[at]
     if not kept.any(earlier => earlier.has(order[0])) { kept.insert(0, order) }
   }
@@ -117,7 +111,8 @@ fn ancestors_from(orders: [List<Class>]) -> List<Class>? {
   c3.merge(lists) catch _ { return none }
 }
 
-// The class's order under these layers. No order is deep enough to reach this limit.
+// The class's order under these layers, or none if they contradict each other or make a cycle on it
+// or above it. Only a cycle can reach this depth, as `order_follows_links` shows.
 pub spec fn Hierarchy.order(self, class: Class) -> List<Class>? {
   opaque
 

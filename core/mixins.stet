@@ -85,9 +85,7 @@ pub fn Mixins.reach(self, on: [Layer]) -> Reach {
   claim @are_within(result, on)
 
   var all = Reach {}
-  for at, layer in on {
-    invariant @are_within(all, on[..at])
-
+  for layer in on {
     reach = @reaches.get(layer) else continue
     all.targets.add_all(reach.targets)
     all.brought.add_all(reach.brought)

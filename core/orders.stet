@@ -33,7 +33,7 @@ pub fn Orders.find(edit self, hierarchy: Hierarchy, class: Class) -> List<Class>
       hierarchy.classes.includes(each) and hierarchy.is_mixed(each)
     }
 
-    invariant if hierarchy.order(class) is not none { get_shorter(hierarchy, path) }
+    invariant if hierarchy.order(class) is not none { orders_shrink(hierarchy, path) }
 
     last = path[path.size - 1]
     links = hierarchy.links(last)
@@ -88,7 +88,7 @@ pub spec fn Orders.are_of(self, hierarchy: Hierarchy) -> Bool {
 }
 
 // Each class has an order, which is shorter than those before it.
-spec fn get_shorter(hierarchy: Hierarchy, path: [Class]) -> Bool {
+spec fn orders_shrink(hierarchy: Hierarchy, path: [Class]) -> Bool {
   every j, class in path {
     hierarchy.order(class) is some(order) and every i in 0..j {
       hierarchy.order(path[i]) is some(earlier) and order.size < earlier.size

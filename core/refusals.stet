@@ -71,7 +71,6 @@ fn can_join(view: Hierarchy, parents: [Class]) -> Bool {
   var found = Orders.new(), parent_orders = List<List<Class>>()
   for done, parent in parents {
     invariant found.are_of(view) and parent_orders.size == done
-    invariant every at, order in parent_orders { view.order(parents[at]) == order }
 
     parent_orders.push(found.find(view, parent) catch _ {
       panic("it has an order under each layer")
@@ -79,7 +78,6 @@ fn can_join(view: Hierarchy, parents: [Class]) -> Bool {
   }
 
   proof fitting_is_allowing(view, parents, parent_orders)
-  prove parent_orders == orders_of(view, parents)
   order_from(view.classes.next(), parent_orders, declared: parents.size) is not none
 }
 
@@ -94,7 +92,6 @@ pub fn check_put(known: Classes, puts: Mixins, put: Put) fails NoOrder {
   below = descendants(known, puts, put.layer, put.class)
   var found = Orders.new()
   for class in below {
-    invariant found.are_of(proposal)
     invariant every done in below { _rest.has(done) or proposal.order(done) is not none }
 
     _ = found.find(proposal, class)

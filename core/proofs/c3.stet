@@ -83,6 +83,4 @@ pub proof fn rank_grows<T: Exact + Equal>(order: [T], list: [T], at: Int) {
 pub proof fn tail_is_kept<T: Exact + Equal>(order: [T]) {
   require order.size > 0, has_no_repeats(order)
   claim keeps(order, order) and keeps(order, order[1..])
-
-  prove every at, item in order { rank(order, item) == at }
 }

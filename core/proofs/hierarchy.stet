@@ -27,9 +27,6 @@ proof fn deeper_is_the_same(view: Hierarchy, class: Class, depth: Int, deeper: I
     } by {
       deeper_is_the_same(view, link, depth - 1, deeper - 1)
     }
-
-    prove links.map(link => view.order_within(link, deeper - 1) else [])
-      == links.map(link => view.order_within(link, depth - 1) else [])
   }
 }
 
@@ -141,7 +138,6 @@ pub proof fn links_have_shorter_orders(view: Hierarchy, class: Class) {
     prove every link in view.links_of(class) {
       view.order(link) is some(own) and own.size < order.size
     } by {
-      order_is_consistent(view, link)
       own = view.order(link) else []
       prove own.size > 0 and keeps(order, own) and rank(order, own[0]) > 0
       c3.rank_grows(order, own, own.size - 1)
@@ -154,7 +150,6 @@ proof fn size_is_deep_enough(view: Hierarchy, class: Class, depth: Int) {
   decreases depth
   claim view.order_within(class, depth) == view.order(class)
 
-  order_is_consistent(view, class)
   links_have_shorter_orders(view, class)
   if view.is_mixed(class) {
     links = view.links_of(class)
@@ -179,7 +174,6 @@ pub proof fn order_follows_links(view: Hierarchy, class: Class, orders: [List<Cl
 
   links = view.links_of(class)
   prove every link in links { view.order_within(link, (1 << 60) - 1) == view.order(link) } by {
-    order_is_consistent(view, link)
     size_is_deep_enough(view, link, (1 << 60) - 1)
   }
 

@@ -97,11 +97,6 @@ pub proof fn put_keeps_orders(known: Classes, before: Mixins, after: Mixins, put
     }
   } by {
     if layer == put.layer {
-      prove every each: Class {
-        after.under(each, [layer]) == after.on(each, layer)
-          and before.under(each, [layer]) == before.on(each, layer)
-      }
-
       hierarchy.same_links_same_orders(alone(known, after, layer), trying(known, before, put))
     } else {
       put_stays_in_its_layer(known, before, after, put, [layer])
