@@ -39,13 +39,14 @@ demo/main.stet is a longer example, which also prints a chain's bytecode. Build 
 | Call | What it does |
 |-|-|
 | `Runtime.new(max_depth, code_bytes, max_registers, max_steps, max_text_bytes)` | Makes a runtime. Each option has a default. `max_depth` and `max_registers` stop a runaway recursion, and the last two a runaway loop or text. |
-| `add_class(name, parents)`, `add_mixin(name, parents)` | Adds one, or fails if its orders contradict each other. A mixin has no objects of its own. |
+| `add_class(name, parents)`, `add_mixin(name, parents)` | Adds one, or fails if its orders contradict each other, in the base product or under any one layer. A mixin has no objects of its own. |
 | `add_layer(name)`, `add_selector(name, arity)` | Adds a layer, or a name for methods. |
 | `add_method(class, selector, role, body, layer)` | Adds an `:around`, `:before`, `:primary` or `:after` method. Leave out the layer for the base product. |
+| `put_mixin(class, mixin, layer)` | Makes the mixin a parent of the class, in requests with that layer. See below. |
 | `find_class`, `find_layer`, `find_selector` | Finds one by its name. |
 | `Request(layers)` | Holds the layers that are on for one request. There's nothing to switch off afterward. |
 | `send(request, object, selector, arguments, host)` | Makes a call. It fails with a `CallError`, which names the method, or with the host's own failure. |
-| `linearization(class)`, `chain(request, class, selector)`, `bytecode(…)` | Lists a class's order, a call's methods, or its plain bytecode. They fail with a `Problem`. |
+| `linearization(class, request)`, `chain(request, class, selector)`, `bytecode(…)` | Lists a class's order, a call's methods, or its plain bytecode. Leave out `linearization`'s request for the base product's order. They fail with a `Problem`. |
 | `cache_size()`, `clear_cache()` | Counts the cached `calls`, `chains` and `layer_sets`, or frees them. Each method's own compiled code is kept. |
 
 A body is an `Expr`, and core/bodies.stet lists its cases: variables, integer arithmetic, text, conditions, loops, `:next`, `:send`, `:raise`, and `:host` for anything else. A `Value` is nil, a bool, an integer, text, or an object, which is a class and an id that means something to you.
@@ -54,10 +55,26 @@ Around methods run first, and each decides whether to call the next. Inside the 
 
 Each call by the host, with all of its sends, may take `max_steps` steps (100 million) and join `max_text_bytes` bytes (a billion). A step is beginning a loop's body, or a send that a method makes. Calling the next method isn't one. Every join counts the bytes of the text that it makes, even if that's dropped, and no other text counts. The step or the join that would pass its limit isn't made, and the call fails with `:too_many_steps` or `:too_much_text`.
 
+**Work that isn't a step has no limit.** So 60 around methods that each call the next one twice never return, and a loop that compares two huge texts may run for a very long time.
+
 A runtime makes one call at a time, so `host` can't call back into it. Any number of requests can take turns on it. To serve in parallel, copy it once it's built. A class, layer or selector is for the runtime that returned it, and its later copies. Each has its number and its whole name, and a runtime that has no definition with both fails with `:foreign`. So two copies that each add a client refuse each other's, and copies that add the same names in the same order can share them.
 
+## A layer's mixins
+This gives Acme's invoices a mixin, in the example above. Their total is then 105, and other clients' are unchanged.
+```stet
+rush = runtime.add_mixin("Rush")
+runtime.add_method(rush, total, :around, :add(:next, :int(20)))
+runtime.put_mixin(invoice, rush, acme)
+order = runtime.linearization(invoice, Request([acme]))  // Invoice, Rush, Shipped, Document
+```
+Under a request, a class starts with its declared parents. Its layers' mixins are taken oldest layer first, and within a layer in the order that they were put on. Each goes in front, so the latest wins, but one is skipped if it's already a parent so far, or an ancestor of one under this request. The order is then the one that the class would have if it and its ancestors had been declared with those parents, and calls, sends and listings all follow it. So subclasses get the mixin too, even later ones, and a mixin brings its own ancestors. A mixin can be put on a mixin.
+
+Every class keeps an order under each layer alone. A mixin or a new class that would break that is refused with `:contradictory_under` or `:own_ancestor`, which name a class and the layer. `put_mixin` also fails with `:not_a_mixin`, `:mixin_exists` or `:foreign`.
+
+Layers that are each fine alone may together leave a class with no order. Under such a request, calls and listings of that class and its descendants fail with `:layers_clash`, before any of the call's methods run. It names the class that was asked for, and the request's layers that put a mixin on it or on an ancestor, newest first. Other classes still work.
+
 ## How a call runs
-1. The cache finds the call's chain, by its class, its selector and those of the request's layers that may affect it (core/cache.stet).
+1. The cache finds the call's chain, by its class, its selector and those of the request's layers that may affect it (core/cache.stet). An order that layers' mixins change is worked out when a call first needs it, and kept until the cache is cleared (core/orders.stet).
 2. Each method is compiled once, into a template of packed instructions. One of those can read from the host, multiply, add, divide and jump (core/packed.stet).
 3. A chain's templates are copied end to end, with their registers and jumps filled in (core/joiner.stet).
 4. The joined code goes in a ring, where the newest replaces the oldest. It grows up to the largest power of two within `code_bytes`, which is 256 KB by default. Joining a typical chain again costs about as much as fetching it from main memory, so a larger ring mostly helps if chains are long and calls run little of them.
@@ -71,20 +88,27 @@ These are about calls that return or fail. Nothing is proved never to panic. Tho
 
 **Definitions** (core/classes.stet, layered.stet)
 - A class comes first in its order, and each ancestor appears once. The declared order of its parents is kept, and so is each parent's own order. Adding a class changes no other class's order.
-- Once its parents have been found to be this runtime's, a class with a new name is refused only if no order could keep all of those.
+- Once its parents have been found to be this runtime's, a class with a new name is refused only if no order could keep all of those, in the base product or under some one layer.
 - A layer with a new name is always accepted, and is newer than every other. `find_layer` finds just the layer of that name, and `find_class` and `find_selector` never find one of another name.
 - A refused definition leaves the runtime as it was. An accepted method is added to just the class, selector, role and layer that were named.
-- A definition, a `chain` or a `send` succeeds only if the classes, layers and selector that it's given each match one of the runtime's own, by number and whole name. One that matches always will, and no two runtimes take one handle for different names.
+- A definition, a `linearization`, a `chain` or a `send` succeeds only if the classes, layers and selector that it's given each match one of the runtime's own, by number and whole name. One that matches always will, and no two runtimes take one handle for different names.
 - A value that's put in a register reads back unchanged, and an object is only marked there as one that can be sent to if its class matches in that way.
 
+**Layers' mixins** (core/hierarchy.stet, core/orders.stet, core/refusals.stet)
+- Under any request where a class has an order, it comes first and each ancestor appears once. Its declared parents keep their order, and each ancestor's own order under that request is kept. Its ancestors are just its parents, the mixins that the request's layers put on it, and theirs. A call whose class has no order never runs.
+- Putting a mixin on changes no order of a request that lacks the layer, and so no such call's methods.
+- Every class has an order under each layer alone, after any definitions.
+- `put_mixin` succeeds just when its handles are this runtime's, it's given a mixin that the layer hasn't put there already, and every class would keep an order under the layer. It adds just that one.
+- The orders that are kept for calls are never stale or another request's, and clearing the cache leaves none.
+
 **A call's methods** (core/methods.stet, core/index.stet, core/definitions.stet)
-- The methods that `chain` lists for a call are exactly those of the class and its ancestors that are in the base product or in one of the request's layers. They're ordered around, before, primary and after, each most specific first, except that after methods are reversed.
+- The methods that `chain` lists for a call are exactly those of the class and its ancestors under the request that are in the base product or in one of the request's layers. They're ordered around, before, primary and after, each most specific first, except that after methods are reversed.
 - The faster search that `send` uses finds the same methods, and gives them the same order.
 
 **The cache** (core/cache.stet, core/chains.stet, core/machine.stet)
 - Each call, the host's or a method's, enters a chain with just the methods that its class, its selector and the request's layers have now. That holds after any earlier definitions, requests and errors, and however the cache's hashes collide.
 - `cache_size()` never gives three zeros while the cache holds a layer set.
-- The cache refuses a call only if its class is a mixin or it has no primary method.
+- The cache refuses a call only if its class is a mixin or has no order under the request, or it has no primary method.
 - No chain starts or resumes if it has a method of a layer that's off for this request.
 - Joining a chain overwrites no code that the ring still counts as there.
 
@@ -105,6 +129,7 @@ The proofs stop at which methods a chain has, and at how their templates are joi
 - That a chain is marked as waited in for just as long as it is, however the call ends, and that a large enough `code_bytes` keeps every chain (core/chains.tests). The memory that they really take was measured by hand, as below.
 - That each round of a loop counts one step, that a call stops at just the step or the join that would pass its limit, and that later calls' answers are unchanged (tests/limits.tests, tests/generated.tests, test/runaways.sh).
 - Where several orders would do, the one that's chosen is C3's.
+- Where a layer's mixin goes among the parents, and when it's skipped. So just which layers clash, or contradict an order, is only tested too, as are the names in those errors (tests/mixins.tests, and random products against the model).
 - That another runtime's class or selector is refused in a body, and that its objects stay apart from ours as methods copy them, compare them and send to them (tests/copies.tests, tests/generated.tests).
 - That calls with the same methods share one chain, the counts of `cache_size()`, the names that the listings print, that `linearization` lists the proved order, and that `find_class` and `find_selector` miss nothing.
 
@@ -135,3 +160,7 @@ bench/main.stet times smaller and odder loads, and these are the best of five ru
 The check for another runtime's classes, layers and selectors came after these tables, and so did the limits on steps and text. With them the shop's load takes up to 4% longer, and 62 MB. Checking whole names makes a cached call from the host take 30 to 40 ns, and each of a request's layers adds about 1 ns. A method's own send costs what it did.
 
 bench/long_chains.stet calls 50,000 chains that share one long method. With the defaults it takes 7 MB for a method of 300 additions, and 8 MB for 900. With a `code_bytes` of 100 million it takes 100 MB more.
+
+Layers' mixins cost the shop's load, which has none, about 2% more time. A repeated call takes at most a tenth longer than it would with the mixin declared as a parent. bench/mixins.stet has 300 layers each put a mixin above 2,500 classes, and building that and making its 750,001 calls takes 0.5 s and 130 MB.
+
+`put_mixin` works out the order of each descendant under its layer. A new class with several parents has its ancestors' orders worked out under each layer that changes them, so it's quicker to add such classes before the mixins are put on. With 2,500 of them, 11 deep, and 300 layers' mixins on their root, that takes 0.6 s against 4 s.
