@@ -60,10 +60,10 @@ Each call by the host, with all of its sends, may take `max_steps` steps (100 mi
 A runtime makes one call at a time, so `host` can't call back into it. Any number of requests can take turns on it. To serve in parallel, copy it once it's built. A class, layer or selector is for the runtime that returned it, and its later copies. Each has its number and its whole name, and a runtime that has no definition with both fails with `:foreign`. So two copies that each add a client refuse each other's, and copies that add the same names in the same order can share them.
 
 ## A layer's mixins
-This gives Acme's invoices a mixin, in the example above. Their total is then 105, and other clients' are unchanged.
+This gives Acme's invoices a mixin, in the example above. Their total is then 115, and other clients' are unchanged.
 ```stet
 rush = runtime.add_mixin("Rush")
-runtime.add_method(rush, total, :around, :add(:next, :int(20)))
+runtime.add_method(rush, total, :around, :add(:next, :int(30)))
 runtime.put_mixin(invoice, rush, acme)
 order = runtime.linearization(invoice, Request([acme]))  // Invoice, Rush, Shipped, Document
 ```
