@@ -163,14 +163,19 @@ fn Cache.look_up<Action: Owned>(
   choice = @layer_sets.value_at(layers).choose(definitions, class, selector)
   call = @call_ids.get_or_add(class, selector)
 
-  // A new id changes nothing that's filed. Without this step the proof only just passes.
+  // A new id changes nothing that's filed.
   prove @is_current(definitions)
   subset =
     @layer_sets.value_at(layers).subsets[choice] else @add_subset(definitions, layers, choice)
   proof fewer_layers_do(definitions, @active(subset), @active(layers), choice, class, selector)
   chain = @layer_sets.value_at(subset).chains.get(call)
     else @add_chain(definitions, subset, class, selector)
+
+  // Nor does counting the call.
+  prove @is_current(definitions)
   @count(layers, call)
+  prove @sets_are_right(definitions) and @subsets_are_right()  // The sets are as they were.
+  prove @chains_are_right(definitions)                         // So are their chains.
   chain
 }
 
