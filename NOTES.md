@@ -1,7 +1,7 @@
 # Notes
 
 ## Open questions
-None.
+- Should a mixin come off even if that leaves a class with no order under its layer? It can, since the mixin may be what settles an order, or what keeps a later mixin skipped. The ticket lists no such refusal, but rule 2 calls for one, so it's refused with `:contradictory_under`. Taking the layer's later mixins off first usually helps. But classes that were added since can make two mixins each need the other, and no definition takes both off at once.
 
 ## Rules that must always hold
 1. Under any request, a class comes before its parents and each ancestor appears once. Its declared parents keep their order, and so does each parent's own order under that request. A call that has no such order never runs.
@@ -13,12 +13,15 @@ None.
 7. Another runtime's class, layer or selector is never taken for one of another name. It's mine only if it has the same number and the very same name, wherever it's given.
 8. No call takes more steps or joins more text than I allowed, and a stopped call changes no later request's answer.
 9. Cached code, packed or not, stays within `code_bytes`. Outside it are only each method's own code, the chains that a call is running or waiting in, and 16 others.
+10. Once a mixin has been taken off, orders, chains, bytecode, calls, errors and later definitions are as if it had never been put on there. One that has just been put on can always be taken off, which leaves every order, chain and answer as it was.
+11. Taking a mixin off changes nothing for a request that lacks the layer, or for an earlier copy of the runtime.
 
 ## Other rules
 - A subclass's method beats a layer's method on its parent. A client's change that has to wrap every subclass's primary method can be an around method.
 - Of two active layers, the one that was added later wins, in whatever order the request names them.
 - A layer's mixin is a parent, so the class's own methods are more specific than the mixin's.
-- Whether a mixin is skipped is decided afresh for each request. One that's skipped still counts as put on, so putting it on again is refused.
+- Whether a mixin is skipped is decided afresh for each request. One that's skipped still counts as put on, so putting it on again is refused, and it can be taken off.
+- Only a mixin that the layer has put on that very class can be taken off. Anything else of this runtime's, even a class that's given as the mixin, is refused with the error that names all three.
 - A new class is refused for its name, a repeated parent or its base order before any layer is tried. If several layers would leave it with no order, the error names the oldest.
 - A clash is reported ahead of a missing primary method. A call on a mixin, or its bytecode, fails because a mixin has no objects, even if the layers clash on it.
 - Copies that add the same name in the same place share that handle, even if they give it different methods.
@@ -28,7 +31,7 @@ None.
 - Only around and primary methods may call the next method. Doing so when there's none fails the call, and `:has_next` says whether there is one.
 - The values of before and after methods are dropped. Arguments that a primary method passes to the next one don't reach the after methods.
 - An error ends the host's whole call. After methods don't run, no method can catch it, and what the host has already done stays done.
-- Nothing can be redefined or removed. A second class, layer or selector of one name is refused, as is a second method with the same class, selector, role and layer, or a parent that's named twice. Classes and mixins share their names.
+- Nothing can be redefined or removed, except that a layer's mixin can be taken off a class. A second class, layer or selector of one name is refused, as is a second method with the same class, selector, role and layer, or a parent that's named twice. Classes and mixins share their names.
 - An object of another runtime's class may be an argument or a host's answer, and can be passed on and returned unchanged. It's equal to none of this runtime's. Sending to it fails the call, and a body that has one as a constant is refused.
 - A mixin may have any parents, including classes.
 - A condition has to be true or false, and arithmetic that overflows 64 bits fails the call.
@@ -37,4 +40,4 @@ None.
 - A selector may take 65,535 arguments. A body may be 1,000 expressions deep, since it's compiled on the native stack. Sends may nest a million deep, and hold 16 million values while they wait, counting two for each send itself. `Runtime.new(max_depth:, max_registers:)` changes those.
 - `calls` counts each class, selector and whole layer set that was called, even where they share an entry.
 - `layer_sets` counts each request's set, whether its calls failed or not, and the smaller sets that the cache files chains under. So it can be more than the number of sets that were used.
-- Adding a method or putting a mixin on a class empties the cache. Otherwise it grows with each new class, selector and layer set that's called, until the host clears it. That also frees the orders that were kept for calls.
+- Adding a method, putting a mixin on a class or taking one off empties the cache. Otherwise it grows with each new class, selector and layer set that's called, until the host clears it. That also frees the orders that were kept for calls.
