@@ -11,8 +11,8 @@ import ./layers { ActiveLayers, Layer, LayerHandle, Layers, Request }
 import ./methods {
   Method, MethodId, Methods, Role, as_listed, is_chain, is_for, is_in_order, with_ids,
 }
-import ./mixins { Mixins, Put }
-import ./orders { OrderCache, Orders }
+import ./mixins { Mixins, Proposal, Put }
+import ./orders { NoOrder, OrderCache, Orders }
 import ./refusals
 import ./selectors { Selector, SelectorHandle, Selectors }
 
@@ -117,23 +117,30 @@ pub fn Definitions.put_mixin(edit self, put: Put) fails DefinitionError {
     fail :mixin_exists(@classes.name(class), @classes.name(mixin), @layers.name(layer))
   }
 
-  refusals.check_put(@classes, @mixins, put) catch fault {
-    match fault {
-      :own_ancestor(culprit) => fail :own_ancestor(@classes.name(culprit), @layers.name(layer))
-      :contradictory(culprit) =>
-        fail :contradictory_under(@classes.name(culprit), @layers.name(layer))
-    }
-  }
-
+  proposal = Proposal { class, layer, mixins: copy @mixins.on(class, layer) + [mixin] }
+  refusals.check_proposal(@classes, @mixins, proposal) catch fault { fail @refusal(fault, layer) }
   @mixins.add(put, brought: @classes.order(mixin))
-  proof refusals.put_keeps_orders(@classes, old @mixins, @mixins, put)
+  proof refusals.proposal_keeps_orders(@classes, old @mixins, @mixins, proposal)
+}
+
+fn Definitions.refusal(self, fault: NoOrder, layer: Layer) -> DefinitionError {
+  match fault {
+    :own_ancestor(culprit) => :own_ancestor(@classes.name(culprit), @layers.name(layer))
+    :contradictory(culprit) => :contradictory_under(@classes.name(culprit), @layers.name(layer))
+  }
 }
 
 // It's a mixin, it isn't there already, and every class would keep an order under the layer.
 pub spec fn Definitions.may_put(self, put: Put) -> Bool {
   @classes.is_mixin(put.mixin)
     and not @mixins.on(put.class, put.layer).has(put.mixin)
-    and refusals.leaves_orders(@classes, @mixins, put)
+    and @may_have(put.class, put.layer, @mixins.on(put.class, put.layer) + [put.mixin])
+}
+
+// Every class would keep an order under the layer, if these were its mixins on this class.
+pub spec fn Definitions.may_have(self, class: Class, layer: Layer, wanted: [Class]) -> Bool {
+  wanted.size <= Size.max_items()
+    and refusals.leaves_orders(@classes, @mixins, Proposal { class, layer, mixins: wanted })
 }
 
 pub inline fn Definitions.under(self, on: [Layer]) -> Hierarchy {

@@ -5,15 +5,15 @@ part proofs/hierarchy
 import ./c3 { has_no_repeats, keeps, keeps_all, rank }
 import ./classes { Class, Classes }
 import ./layers { Layer }
-import ./mixins { Mixins, Put }
+import ./mixins { Mixins, Proposal }
 
 pub data Hierarchy {
   classes: read Classes,
   mixins: read Mixins,
   // They're listed newest first.
   layers: [Layer],
-  // A mixin that counts as put on last, so that it can be tried before anything is changed.
-  proposed: Put? = none,
+  // It stands in for its class's mixins, so that it can be tried before anything is changed.
+  proposed: Proposal? = none,
 }
 
 // The class's declared parents, and then the mixins that are put on it, oldest first. That includes
@@ -22,7 +22,9 @@ pub fn Hierarchy.links(self, class: Class) -> List<Class> {
   claim result == @links_of(class)
 
   var links = copy @classes.parents(class)
-  if @mixins.has_any_on(class) {
+  if @proposed is some(proposal) and proposal.class == class {
+    links.extend(proposal.mixins)
+  } else if @mixins.has_any_on(class) {
     for at, layer in reverse @layers {
       invariant links + @mixins.under(class, @layers[..at])
         == @classes.parents(class) + @mixins.under(class, @layers)
@@ -31,7 +33,6 @@ pub fn Hierarchy.links(self, class: Class) -> List<Class> {
     }
   }
 
-  if @proposed is some(put) and put.class == class { links.push(put.mixin) }
   links
 }
 
@@ -41,7 +42,10 @@ pub fn Hierarchy.is_mixed(self, class: Class) -> Bool {
 }
 
 inline fn Hierarchy.puts_mixin_on(self, class: Class) -> Bool {
-  if @proposed?.class == class { return true }
+  if @proposed is some(proposal) and proposal.class == class {
+    return not proposal.mixins.is_empty()
+  }
+
   @mixins.has_any_on(class) and @layers.any(layer => not @mixins.on(class, layer).is_empty())
 }
 
@@ -124,8 +128,11 @@ pub spec fn Hierarchy.order(self, class: Class) -> List<Class>? {
 
 pub spec fn Hierarchy.links_of(self, class: Class) -> [Class] {
   if not @classes.includes(class) { return [] }
-  accepted = @classes.parents(class) + @mixins.under(class, @layers)
-  if @proposed is some(put) and put.class == class { accepted + [put.mixin] } else { accepted }
+  if @proposed is some(proposal) and proposal.class == class {
+    @classes.parents(class) + proposal.mixins
+  } else {
+    @classes.parents(class) + @mixins.under(class, @layers)
+  }
 }
 
 // The ancestors keep the parents' order, and each parent's own order under these layers.

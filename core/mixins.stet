@@ -7,6 +7,9 @@ import ./sketches { Sketch }
 // In requests with the layer, the mixin is a parent of the class.
 pub data Put { class: Class, mixin: Class, layer: Layer }
 
+// All of the mixins that a layer would have on a class after a definition, oldest first.
+pub data Proposal { class: Class, layer: Layer, mixins: List<Class> }
+
 // The classes that some layers put mixins on, and those mixins with their declared ancestors.
 pub data Reach { targets: Sketch<4> = Sketch.new(), brought: Sketch<4> = Sketch.new() }
 
@@ -119,6 +122,19 @@ pub spec fn Mixins.is_after(self, earlier: Mixins, put: Put) -> Bool {
   }
 }
 
+// It has the proposal's mixins, and differs in nothing else.
+pub spec fn Mixins.carries_out(self, earlier: Mixins, proposal: Proposal) -> Bool {
+  every class: Class {
+    every layer: Layer {
+      if class == proposal.class and layer == proposal.layer {
+        @on(class, layer) == proposal.mixins
+      } else {
+        @on(class, layer) == earlier.on(class, layer)
+      }
+    }
+  }
+}
+
 pub spec fn Mixins.brings(self, layer: Layer, class: Class) -> Bool {
   @reaches.get(layer) is some(reach) and reach.brought.has(class)
 }
@@ -160,14 +176,14 @@ pub proof fn idle_layers_add_none(put: Mixins, class: Class, on: [Layer]) {
 pub proof fn other_layers_are_unchanged(
   before: Mixins,
   after: Mixins,
-  put: Put,
+  proposal: Proposal,
   class: Class,
   on: [Layer],
 ) {
-  require after.is_after(before, put), not on.has(put.layer)
+  require after.carries_out(before, proposal), not on.has(proposal.layer)
   claim after.under(class, on) == before.under(class, on)
 
   if on.size > 0 {
-    other_layers_are_unchanged(before, after, put, class, on[..on.size - 1])
+    other_layers_are_unchanged(before, after, proposal, class, on[..on.size - 1])
   }
 }

@@ -6,7 +6,7 @@ import ./c3 { keeps }
 import ./classes { Class, Classes }
 import ./hierarchy { Hierarchy, are_orders, fits, order_from }
 import ./layers { Layer }
-import ./mixins { Mixins, Put }
+import ./mixins { Mixins, Proposal }
 import ./orders { NoOrder, Orders }
 
 pub spec fn alone(known: Classes, puts: Mixins, layer: Layer) -> Hierarchy {
@@ -82,22 +82,22 @@ fn can_join(view: Hierarchy, parents: [Class]) -> Bool {
 }
 
 // Only the class's order can change, and those of its descendants under the layer.
-pub fn check_put(known: Classes, puts: Mixins, put: Put) fails NoOrder {
+pub fn check_proposal(known: Classes, puts: Mixins, proposal: Proposal) fails NoOrder {
   proved require puts.are_among(known) and all_have_orders(known, puts)
-  claim if succeeds { known.includes(put.class) }
-  claim succeeds == leaves_orders(known, puts, put)
+  claim if succeeds { known.includes(proposal.class) }
+  claim succeeds == leaves_orders(known, puts, proposal)
 
-  only = [put.layer]
-  proposal = Hierarchy { classes: known, mixins: puts, layers: only, proposed: put }
-  below = descendants(known, puts, put.layer, put.class)
+  only = [proposal.layer]
+  view = Hierarchy { classes: known, mixins: puts, layers: only, proposed: proposal }
+  below = descendants(known, puts, proposal.layer, proposal.class)
   var found = Orders.new()
   for class in below {
-    invariant every done in below { _rest.has(done) or proposal.order(done) is not none }
+    invariant every done in below { _rest.has(done) or view.order(done) is not none }
 
-    _ = found.find(proposal, class)
+    _ = found.find(view, class)
   }
 
-  proof others_keep_their_orders(known, puts, put, below)
+  proof others_keep_their_orders(known, puts, proposal, below)
 }
 
 // The class and all that descend from it under the layer. It comes first, so that it's the one
@@ -131,9 +131,9 @@ fn descendants(known: Classes, puts: Mixins, layer: Layer, top: Class) -> Set<Cl
 }
 
 // Every class would still have an order under the layer.
-pub spec fn leaves_orders(known: Classes, puts: Mixins, put: Put) -> Bool {
+pub spec fn leaves_orders(known: Classes, puts: Mixins, proposal: Proposal) -> Bool {
   every class: Class {
-    if known.includes(class) { trying(known, puts, put).order(class) is not none }
+    if known.includes(class) { trying(known, puts, proposal).order(class) is not none }
   }
 }
 

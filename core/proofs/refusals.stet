@@ -2,8 +2,8 @@
 
 part of refusals
 
-spec fn trying(known: Classes, puts: Mixins, put: Put) -> Hierarchy {
-  Hierarchy { classes: known, mixins: puts, layers: [put.layer], proposed: put }
+spec fn trying(known: Classes, puts: Mixins, proposal: Proposal) -> Hierarchy {
+  Hierarchy { classes: known, mixins: puts, layers: [proposal.layer], proposed: proposal }
 }
 
 spec fn has_layers_on(found: Set<Layer>, puts: Mixins, targets: [Class]) -> Bool {
@@ -47,48 +47,58 @@ spec fn has_children_of(
     and every taker in puts.classes_with(class, layer) { found.has(taker) }
 }
 
-proof fn others_keep_their_orders(known: Classes, puts: Mixins, put: Put, below: Set<Class>) {
-  require puts.are_among(known), all_have_orders(known, puts), below.has(put.class)
-  require every class in below { has_children_of(below, known, puts, put.layer, class) }
+proof fn others_keep_their_orders(
+  known: Classes,
+  puts: Mixins,
+  proposal: Proposal,
+  below: Set<Class>,
+) {
+  require puts.are_among(known), all_have_orders(known, puts), below.has(proposal.class)
+  require every class in below { has_children_of(below, known, puts, proposal.layer, class) }
 
   claim every class: Class {
     if known.includes(class) and not below.has(class) {
-      trying(known, puts, put).order(class) is not none
+      trying(known, puts, proposal).order(class) is not none
     }
   } by {
     hierarchy.orders_agree(
-      alone(known, puts, put.layer),
-      trying(known, puts, put),
+      alone(known, puts, proposal.layer),
+      trying(known, puts, proposal),
       class,
       each => known.includes(each) and not below.has(each),
     )
   }
 }
 
-// A layer's mixin changes no order of a request that lacks the layer.
-pub proof fn put_stays_in_its_layer(
+// Changing a layer's mixins changes no order of a request that lacks the layer.
+pub proof fn proposal_stays_in_its_layer(
   known: Classes,
   before: Mixins,
   after: Mixins,
-  put: Put,
+  proposal: Proposal,
   on: [Layer],
 ) {
-  require before.are_among(known), after.is_after(before, put), not on.has(put.layer)
+  require before.are_among(known), after.carries_out(before, proposal), not on.has(proposal.layer)
 
   spec earlier = Hierarchy { classes: known, mixins: before, layers: on }
   spec later = Hierarchy { classes: known, mixins: after, layers: on }
   claim every class: Class { later.order(class) == earlier.order(class) }
 
   prove every class: Class { after.under(class, on) == before.under(class, on) } by {
-    mixins.other_layers_are_unchanged(before, after, put, class, on)
+    mixins.other_layers_are_unchanged(before, after, proposal, class, on)
   }
 
   hierarchy.same_links_same_orders(earlier, later)
 }
 
-pub proof fn put_keeps_orders(known: Classes, before: Mixins, after: Mixins, put: Put) {
-  require before.are_among(known), after.are_among(known), after.is_after(before, put)
-  require all_have_orders(known, before), leaves_orders(known, before, put)
+pub proof fn proposal_keeps_orders(
+  known: Classes,
+  before: Mixins,
+  after: Mixins,
+  proposal: Proposal,
+) {
+  require before.are_among(known), after.are_among(known), after.carries_out(before, proposal)
+  require all_have_orders(known, before), leaves_orders(known, before, proposal)
   claim all_have_orders(known, after)
 
   prove every layer: Layer {
@@ -96,10 +106,10 @@ pub proof fn put_keeps_orders(known: Classes, before: Mixins, after: Mixins, put
       if known.includes(class) { alone(known, after, layer).order(class) is not none }
     }
   } by {
-    if layer == put.layer {
-      hierarchy.same_links_same_orders(alone(known, after, layer), trying(known, before, put))
+    if layer == proposal.layer {
+      hierarchy.same_links_same_orders(alone(known, after, layer), trying(known, before, proposal))
     } else {
-      put_stays_in_its_layer(known, before, after, put, [layer])
+      proposal_stays_in_its_layer(known, before, after, proposal, [layer])
     }
   }
 }
@@ -151,7 +161,7 @@ pub proof fn new_class_keeps_orders(before: Classes, after: Classes, puts: Mixin
       lists = orders_of(earlier, parents)
       hierarchy.order_follows_links(later, added, lists)
       if parents.size == 1 {
-        // An order has no repeats, so it's short enough to have a class put in front.
+        // An order has no repeats, so it's short enough to have a class proposal in front.
         fitting_is_allowing(later, parents, lists)
         pigeonhole_in_range(lists[0], ancestor => Int(ancestor.number), 0, 1 << 32)
         prove order_from(added, lists, 1) is not none
