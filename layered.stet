@@ -179,7 +179,7 @@ pub fn Runtime.add_method(
 
   @definitions.add_method(method, body)
 
-  // Only this and `put_mixin` can change the chain of a call that was already possible.
+  // Only this and a change to a layer's mixins can change the chain of a call that was possible.
   @cache.clear()
 }
 
@@ -207,14 +207,28 @@ pub fn Runtime.put_mixin(edit self, class: Class, mixin: Class, layer: Layer)
       and earlier.layers.has(layer)
       and earlier.may_put(meant))
 
-  put = Put {
+  put = @own_put(class, mixin, layer)
+  @definitions.put_mixin(put)
+  @cache.clear()
+}
+
+// Takes off a mixin that the layer put on this very class, and leaves things as if it never had.
+// It's refused if that would leave a class with no order under the layer.
+pub fn Runtime.take_off_mixin(edit self, class: Class, mixin: Class, layer: Layer)
+    fails DefinitionError {
+  claim if fails { identical(self, old self) }
+
+  put = @own_put(class, mixin, layer)
+  @definitions.take_off_mixin(put)
+  @cache.clear()
+}
+
+fn Runtime.own_put(self, class: Class, mixin: Class, layer: Layer) -> Put fails DefinitionError {
+  Put {
     class: @definitions.classes.own(class) else fail :foreign(:class),
     mixin: @definitions.classes.own(mixin) else fail :foreign(:class),
     layer: @definitions.layers.own(layer) else fail :foreign(:layer),
   }
-
-  @definitions.put_mixin(put)
-  @cache.clear()
 }
 
 // Finds a class or a mixin.

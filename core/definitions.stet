@@ -113,7 +113,7 @@ pub fn Definitions.put_mixin(edit self, put: Put) fails DefinitionError {
 
   Put { class, mixin, layer } = put
   if not @classes.is_mixin(mixin) { fail :not_a_mixin(@classes.name(mixin)) }
-  if @mixins.on(class, layer).has(mixin) {
+  if @mixins.has(put) {
     fail :mixin_exists(@classes.name(class), @classes.name(mixin), @layers.name(layer))
   }
 
@@ -121,6 +121,22 @@ pub fn Definitions.put_mixin(edit self, put: Put) fails DefinitionError {
   refusals.check_proposal(@classes, @mixins, proposal) catch fault { fail @refusal(fault, layer) }
   @mixins.add(put, brought: @classes.order(mixin))
   proof refusals.proposal_keeps_orders(@classes, old @mixins, @mixins, proposal)
+}
+
+pub fn Definitions.take_off_mixin(edit self, put: Put) fails DefinitionError {
+  claim if fails { identical(self, old self) }
+
+  Put { class, mixin, layer } = put
+  if not @mixins.has(put) {
+    fail :mixin_not_on(@classes.name(class), @classes.name(mixin), @layers.name(layer))
+  }
+
+  // Fewer mixins can contradict an order too. This one may be what settles the order of two
+  // ancestors, or what keeps a later mixin skipped.
+  others = @mixins.on(class, layer).filter(other => other != mixin)
+  proposal = Proposal { class, layer, mixins: others }
+  refusals.check_proposal(@classes, @mixins, proposal) catch fault { fail @refusal(fault, layer) }
+  @mixins.remove(put)
 }
 
 fn Definitions.refusal(self, fault: NoOrder, layer: Layer) -> DefinitionError {

@@ -19,6 +19,8 @@ pub type DefinitionError =
   | not_a_mixin(Text)
   // The names of the class, the mixin and the layer.
   | mixin_exists(Text, Text, Text)
+  // The names of the class, the mixin and the layer.
+  | mixin_not_on(Text, Text, Text)
   // The method, as its step prints.
   | method_exists(Text)
   | no_such_argument(u32)
@@ -44,6 +46,7 @@ DefinitionError is Shown {
       :own_ancestor(class, layer) => "{class} would be its own ancestor under {layer}"
       :not_a_mixin(class) => "{class} is a class, and not a mixin"
       :mixin_exists(class, mixin, layer) => "{layer} already puts {mixin} on {class}"
+      :mixin_not_on(class, mixin, layer) => "{layer} doesn't put {mixin} on {class}"
       :method_exists(method) => "{method} is already defined"
       :no_such_argument(number) => "the method has no argument {number}"
       :no_such_variable(name) => "no variable named {name} is in scope"

@@ -13,23 +13,30 @@ pub data Proposal { class: Class, layer: Layer, mixins: List<Class> }
 // The classes that some layers put mixins on, and those mixins with their declared ancestors.
 pub data Reach { targets: Sketch<4> = Sketch.new(), brought: Sketch<4> = Sketch.new() }
 
+type InLayer {
+  // The classes that each mixin is on, and the turn at which it was put on each. That keeps their
+  // order when one is removed, without moving all of the others.
+  by_mixin: Map<Class, Map<Class, Int>> = Map(),
+  turns: Int = 0,
+  // A sketch can't lose a class, so this also covers the mixins that have been taken off.
+  reach: Reach = Reach {},
+}
+
 pub type Mixins {
   // It's listed by class number, and ends at the last class that has any.
   by_class: List<Map<Layer, List<Class>>> = [],
-  // The classes that each mixin is put on in each layer.
-  by_mixin: Map<(Class, Layer), List<Class>> = Map(),
-  // It only has the layers that put a mixin on something.
-  reaches: Map<Layer, Reach> = Map(),
+  // It only has the layers that have a mixin on something.
+  by_layer: Map<Layer, InLayer> = Map(),
 }
-  // The other two tables miss no mixin that's put on.
+  // The other table misses no mixin that's put on.
   claim every class: Class {
     every layer: Layer {
       if @by_class.get(class.number)?.get(layer) is some(put) {
         every mixin in put {
-          @by_mixin.get((mixin, layer)) is some(takers)
+          @by_layer.get(layer) is some(own)
+            and own.by_mixin.get(mixin) is some(takers)
             and takers.has(class)
-            and @reaches.get(layer) is some(reach)
-            and reach.targets.has(class)
+            and own.reach.targets.has(class)
         }
       }
     }
@@ -50,12 +57,30 @@ pub fn Mixins.add(edit self, put: Put, brought: [Class]) {
   Put { class, mixin, layer } = put
   @by_class.grow_to(class.number + 1, Map())
   @by_class[class.number].get_or_insert(layer, []).push(mixin)
-  @by_mixin.get_or_insert((mixin, layer), []).push(class)
 
-  edit reach = @reaches.get_or_insert(layer, Reach {})
-  reach.targets.add(class)
-  for ancestor in brought { reach.brought.add(ancestor) }
+  edit own = @by_layer.get_or_insert(layer, InLayer {})
+  own.turns += 1
+  own.by_mixin.get_or_insert(mixin, Map()).put(class, own.turns)
+  own.reach.targets.add(class)
+  for ancestor in brought { own.reach.brought.add(ancestor) }
 }
+
+// It leaves no empty entries, since calls are quicker for a class or a layer that has none.
+pub fn Mixins.remove(edit self, put: Put) {
+  proved require @has(put)
+
+  Put { class, mixin, layer } = put
+  edit on_class = @by_class[class.number]
+  on_class[layer].retain(other => other != mixin)
+  if on_class[layer].is_empty() { on_class.swap_remove(layer) }
+
+  edit by_mixin = @by_layer[layer].by_mixin
+  by_mixin[mixin].swap_remove(class)
+  if by_mixin[mixin].is_empty() { by_mixin.swap_remove(mixin) }
+  if by_mixin.is_empty() { @by_layer.swap_remove(layer) }
+}
+
+pub fn Mixins.has(self, put: Put) -> Bool { @on(put.class, put.layer).has(put.mixin) }
 
 // They're in the order that they were put on.
 pub fn Mixins.on(self, class: Class, layer: Layer) -> [Class] {
@@ -63,8 +88,11 @@ pub fn Mixins.on(self, class: Class, layer: Layer) -> [Class] {
   by_layer.get(layer) else return []
 }
 
-pub fn Mixins.classes_with(self, mixin: Class, layer: Layer) -> [Class] {
-  @by_mixin.get((mixin, layer)) else return []
+// They're in the order that it was put on them, which decides the class that a refusal names.
+pub fn Mixins.classes_with(self, mixin: Class, layer: Layer) -> List<Class> {
+  own = @by_layer.get(layer) else return []
+  takers = own.by_mixin.get(mixin) else return []
+  takers.entry_list().sorted_by(taker => taker.value).map(taker => taker.key)
 }
 
 // Adds the layers that put a mixin on the class to `found`.
@@ -82,16 +110,16 @@ pub inline fn Mixins.has_any_on(self, class: Class) -> Bool {
   @by_class.get(class.number) is some(by_layer) and not by_layer.is_empty()
 }
 
-pub fn Mixins.has_any_in(self, layer: Layer) -> Bool { @reaches.has(layer) }
+pub fn Mixins.has_any_in(self, layer: Layer) -> Bool { @by_layer.has(layer) }
 
 pub fn Mixins.reach(self, on: [Layer]) -> Reach {
   claim @are_within(result, on)
 
   var all = Reach {}
   for layer in on {
-    reach = @reaches.get(layer) else continue
-    all.targets.add_all(reach.targets)
-    all.brought.add_all(reach.brought)
+    own = @by_layer.get(layer) else continue
+    all.targets.add_all(own.reach.targets)
+    all.brought.add_all(own.reach.brought)
   }
 
   all
@@ -136,7 +164,7 @@ pub spec fn Mixins.carries_out(self, earlier: Mixins, proposal: Proposal) -> Boo
 }
 
 pub spec fn Mixins.brings(self, layer: Layer, class: Class) -> Bool {
-  @reaches.get(layer) is some(reach) and reach.brought.has(class)
+  @by_layer.get(layer) is some(own) and own.reach.brought.has(class)
 }
 
 // The mixins and their classes are all known, and no layer's reach misses a mixin's ancestor.
@@ -158,8 +186,8 @@ pub spec fn Mixins.are_within(self, all: Reach, on: [Layer]) -> Bool {
   opaque
 
   every layer in on {
-    if @reaches.get(layer) is some(own) {
-      all.targets.covers(own.targets) and all.brought.covers(own.brought)
+    if @by_layer.get(layer) is some(own) {
+      all.targets.covers(own.reach.targets) and all.brought.covers(own.reach.brought)
     }
   }
 }

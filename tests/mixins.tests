@@ -1,4 +1,4 @@
-// Layers that put mixins on classes.
+// Layers that put mixins on classes, and take them off.
 
 import layered {
   CacheSize, CallError, Class, DefinitionError, Expr, Layer, Object, Problem, Request, Role,
@@ -52,6 +52,11 @@ fn Product.add_mixin(edit self, name: Str, parents: Str) {
 fn Product.put(edit self, layer: Str, mixin: Str, on: Str) {
   (class, added, client) = (@class(on), @class(mixin), @layer(layer))
   @runtime.put_mixin(class, added, client)
+}
+
+fn Product.take_off(edit self, layer: Str, mixin: Str, from: Str) {
+  (class, removed, client) = (@class(from), @class(mixin), @layer(layer))
+  @runtime.take_off_mixin(class, removed, client)
 }
 
 fn Product.order(self, class: Str, layers: Str) -> Text {
@@ -242,10 +247,15 @@ test "another runtime's class, mixin or layer is refused" {
   expect ours.order("Invoice", "acme ours") == "Invoice Document"
 }
 
-fn Product.with_gold_and_silver() -> Product {
+fn Product.with_tiers() -> Product {
   var product = Product.new()
   product.add_mixin("Gold", "Loyalty Rush")
   product.add_mixin("Silver", "Rush Loyalty")
+  product
+}
+
+fn Product.with_gold_and_silver() -> Product {
+  var product = Product.with_tiers()
   product.put("acme", "Gold", on: "Invoice")
   product.put("globex", "Silver", on: "Invoice")
   product.put("eu", "Rush", on: "Quote")
@@ -319,6 +329,209 @@ test "requests that differ in a layer that adds nothing share a mixed class's ca
   expect product.runtime.cache_size() == CacheSize { calls: 2, chains: 1, layer_sets: 3 }
 }
 
+test "a mixin that's taken off stays on in an earlier copy, and is the latest if it's put back" {
+  var product = Product.new()
+  product.put("acme", "Loyalty", on: "Invoice")
+  product.put("acme", "Rush", on: "Invoice")
+  expect product.total("Credit", "acme") == 110
+  var earlier = copy product
+
+  product.take_off("acme", "Loyalty", from: "Invoice")
+  expect product.total("Credit", "acme") == 120
+  expect product.order("Credit", "acme") == "Credit Invoice Rush Document"
+  expect product.chain("Credit", "acme") == ["around Rush.total", "primary Document.total"]
+  expect earlier.total("Credit", "acme") == 110
+  expect earlier.order("Credit", "acme") == "Credit Invoice Rush Loyalty Document"
+
+  product.put("acme", "Loyalty", on: "Invoice")
+  expect product.total("Credit", "acme") == 108
+  expect product.order("Credit", "acme") == "Credit Invoice Loyalty Rush Document"
+  for mixin in ["Rush", "Loyalty"] { product.take_off("acme", mixin, from: "Invoice") }
+
+  expect product.total("Credit", "acme") == 100
+}
+
+test "the layer's other mixins keep their order, and give the bytecode that they would alone" {
+  var product = Product.new(), plain = Product.new()
+  mixins = ["Loyalty", "Rush", "Audited", "Taxed"]
+  removed = mixins[each(0..4)]
+  for mixin in mixins {
+    product.put("acme", mixin, on: "Invoice")
+    if mixin != removed { plain.put("acme", mixin, on: "Invoice") }
+  }
+
+  expect product.bytecode("Credit", "acme") != plain.bytecode("Credit", "acme")
+  product.take_off("acme", removed, from: "Invoice")
+  expect product.order("Credit", "acme") == plain.order("Credit", "acme")
+  expect product.bytecode("Credit", "acme") == plain.bytecode("Credit", "acme")
+}
+
+test "a mixin that's taken off stays on other classes and in other layers, with its methods" {
+  var product = Product.new()
+  product.put("acme", "Rush", on: "Invoice")
+  product.put("acme", "Rush", on: "Quote")
+  product.put("globex", "Rush", on: "Invoice")
+  product.add_method("Rush", :around, :add(:next, :int(1)), "acme")
+  product.take_off("acme", "Rush", from: "Invoice")
+  expect product.total("Invoice", "acme") == 100
+  expect product.total("Invoice", "globex") == 120
+  expect product.total("Invoice", "acme globex") == 121
+  expect product.total("Quote", "acme") == 121
+}
+
+test "a mixin can be taken off a mixin" {
+  var product = Product.new()
+  product.put("acme", "Rush", on: "Loyalty")
+  product.put(each("eu", "acme"), "Loyalty", on: "Invoice")
+  expect product.total("Credit", "eu acme") == 108
+  product.take_off("acme", "Rush", from: "Loyalty")
+  expect product.total("Credit", "eu acme") == 90
+}
+
+test "only a mixin that the layer has on that very class can be taken off" {
+  var product = Product.with_tiers()
+  product.add_class("Express", "Rush Quote")
+  product.put("acme", "Gold", on: "Invoice")
+  refused = [
+    ("acme", "Gold", "Credit"),
+    ("acme", "Rush", "Invoice"),
+    ("acme", "Rush", "Express"),
+    ("globex", "Gold", "Invoice"),
+    ("acme", "Document", "Invoice"),
+  ]
+
+  for (layer, mixin, class) in refused {
+    expect product.refusal(layer, mixin, from: class) == :mixin_not_on(class, mixin, layer)
+  }
+
+  expect product.total("Credit", "acme") == 108
+  expect product.total("Express", "acme") == 120
+  product.take_off("acme", "Gold", from: "Invoice")
+  expect product.take_off("acme", "Gold", "Invoice") fails :mixin_not_on("Invoice", "Gold", "acme")
+  expect product.order("Credit", "acme") == "Credit Invoice Document"
+}
+
+fn Product.refusal(edit self, layer: Str, mixin: Str, from: Str) -> DefinitionError {
+  @take_off(layer, mixin, from) catch error { return error }
+  panic("{layer} took {mixin} off {from}")
+}
+
+test "another runtime's class, mixin or layer takes nothing off, even if its number is ours" {
+  var ours = Product.with_tiers(), theirs = Runtime<Text>.new()
+  ours.put("acme", "Gold", on: "Invoice")
+  (invoice, gold, acme) = (ours.class("Invoice"), ours.class("Gold"), ours.layer("acme"))
+  mixins = List.filled_by(gold.number + 1, number => theirs.add_mixin("M{number}"))
+  (_, hooli) = (theirs.add_layer("eu"), theirs.add_layer("hooli"))
+  expect ours.runtime.take_off_mixin(mixins[invoice.number], gold, acme) fails :foreign(:class)
+  expect ours.runtime.take_off_mixin(invoice, mixins[gold.number], acme) fails :foreign(:class)
+  expect ours.runtime.take_off_mixin(invoice, gold, hooli) fails :foreign(:layer)
+  expect ours.total("Credit", "acme") == 108
+}
+
+test "a mixin that's skipped can be taken off, and so can the one that it's skipped for" {
+  var product = Product.with_tiers()
+  product.put("acme", "Gold", on: "Invoice")
+  product.put("acme", "Rush", on: "Invoice")
+  product.take_off("acme", "Rush", from: "Invoice")
+  expect product.total("Invoice", "acme") == 108
+  expect product.order("Invoice", "acme") == "Invoice Gold Loyalty Rush Document"
+
+  product.put("acme", "Rush", on: "Invoice")
+  product.take_off("acme", "Gold", from: "Invoice")
+  expect product.order("Invoice", "acme") == "Invoice Rush Document"
+}
+
+test "taking a mixin off ends its clash with another layer's" {
+  var product = Product.with_gold_and_silver()
+  expect product.total("Credit", "acme globex") fails CallError {
+    problem: :layers_clash("Credit", ["globex", "acme"]),
+    method: none,
+  }
+
+  product.take_off("globex", "Silver", from: "Invoice")
+  expect product.total("Credit", "acme globex") == 108
+  expect product.total("Credit", "globex") == 100
+
+  // A later clash isn't blamed on it.
+  product.put("eu", "Silver", on: "Invoice")
+  expect product.order("Credit", all_three) fails :layers_clash("Credit", ["acme", "eu"])
+}
+
+test "a class that a mixin ruled out is accepted once that's taken off" {
+  var product = Product.new()
+  product.put("acme", "Rush", on: "Quote")
+  expect product.add_class("Fast", "Rush Quote") fails :contradictory_under("Fast", "acme")
+  product.take_off("acme", "Rush", from: "Quote")
+  product.add_class("Fast", "Rush Quote")
+  layers = each("", "acme")
+  expect product.order("Fast", layers) == "Fast Rush Quote Document"
+  expect product.total("Fast", layers) == 120
+}
+
+test "a later refusal names the class that it would have if the mixin had never been put on" {
+  var product = Product.new()
+  for class in ["A", "B", "C", "D"] {
+    product.add_class(class, "")
+    product.add_class("Fast{class}", "Rush {class}")
+  }
+
+  was_put_on = each(false, true)
+  if was_put_on { product.put("acme", "Loyalty", on: "A") }
+  for class in ["B", "D", "C"] { product.put("acme", "Loyalty", on: class) }
+
+  if was_put_on { product.take_off("acme", "Loyalty", from: "A") }
+  expect product.put("acme", "Rush", on: "Loyalty") fails :contradictory_under("FastC", "acme")
+}
+
+test "a mixin can't be taken off while a class would have no order without it" {
+  var product = Product.with_tiers()
+  product.add_class("Member", "Invoice Gold")
+
+  // Without Gold the other two aren't skipped, and Rush goes ahead of Loyalty.
+  for mixin in ["Gold", "Loyalty", "Rush"] { product.put("acme", mixin, on: "Invoice") }
+
+  for _ in 0..2 {
+    expect product.take_off("acme", "Gold", "Invoice") fails :contradictory_under("Member", "acme")
+    expect product.order("Invoice", "acme") == "Invoice Gold Loyalty Rush Document"
+    expect product.total("Member", "acme") == 108
+  }
+
+  product.take_off("acme", "Rush", from: "Invoice")
+  product.take_off("acme", "Gold", from: "Invoice")
+  expect product.order("Invoice", "acme") == "Invoice Loyalty Document"
+}
+
+test "later classes can make each of two mixins need the other, though neither is skipped" {
+  var product = Product.with_tiers()
+  product.add_mixin("Loyal", "Loyalty")
+  product.add_mixin("Rushed", "Rush")
+  for name in ["Paper", "Post"] { product.add_mixin(name, "") }
+
+  product.put("acme", "Loyalty", on: "Paper")
+  product.put("acme", "Rush", on: "Post")
+  product.add_class("Letter", "Loyal Rushed Paper Post")
+  product.add_class("Parcel", "Rushed Loyal Post Paper")
+  product.add_class("Card", "Letter Gold")
+  product.add_class("Crate", "Parcel Silver")
+  expect product.take_off("acme", "Rush", "Post") fails :contradictory_under("Card", "acme")
+  expect product.take_off("acme", "Loyalty", "Paper") fails :contradictory_under("Crate", "acme")
+
+  // A third mixin can hold Letter's order while they come off.
+  product.put("acme", "Gold", on: "Letter")
+  product.take_off("acme", "Rush", from: "Post")
+  product.take_off("acme", "Loyalty", from: "Paper")
+  product.take_off("acme", "Gold", from: "Letter")
+  expect product.order("Card", "acme") == product.order("Card", "")
+}
+
+test "a layer whose last mixin is taken off shares the base product's cached calls again" {
+  var product = Product.new(), plain = Product.new()
+  product.put("acme", "Rush", on: "Invoice")
+  product.take_off("acme", "Rush", from: "Invoice")
+  expect product.total("Credit", "acme") == plain.total("Credit", "acme")
+  expect product.runtime.cache_size() == plain.runtime.cache_size()
+}
+
 expect "{Problem.layers_clash("Credit", ["globex", "acme"])}"
   == "Credit has no order under the layers globex, acme"
 
@@ -329,4 +542,5 @@ test message {
   :own_ancestor("Rush", "acme")          => "Rush would be its own ancestor under acme"
   :not_a_mixin("Quote")                  => "Quote is a class, and not a mixin"
   :mixin_exists("Quote", "Rush", "acme") => "acme already puts Rush on Quote"
+  :mixin_not_on("Quote", "Rush", "acme") => "acme doesn't put Rush on Quote"
 }
