@@ -60,6 +60,12 @@ fn World.add_class(edit self) {
   @define_class(parents, is_mixin: not @classes.is_empty() and @rng.below(5) == 0)
 }
 
+fn World.add_likely_mixin(edit self) {
+  is_mixin = @rng.below(3) > 0
+  parents = List.filled_by(@rng.below(5) / 2 + Int(not is_mixin), _ => @any_class())
+  @define_class(Set.of(parents).keys(), is_mixin)
+}
+
 fn World.define_class(edit self, parents: [Class], is_mixin: Bool) {
   name = "C{@classes.size}"
   if @model.ancestors([], parents) is none {
@@ -92,8 +98,11 @@ fn World.names(self, classes: [Class]) -> List<Text> {
   classes.map(class => @model.classes[class].name)
 }
 
-fn World.put_mixin(edit self) {
-  put = Put { class: @any_class(), mixin: @any_class(), layer: @rng.below(@layers.size) }
+fn World.any_put(edit self) -> Put {
+  Put { class: @any_class(), mixin: @any_class(), layer: @rng.below(@layers.size) }
+}
+
+fn World.put_mixin(edit self, put: Put) {
   reasons = @reasons_against(put)
   @runtime.put_mixin(put.class, put.mixin, @layers[put.layer]) catch error {
     expect reasons.has(error)
@@ -105,7 +114,6 @@ fn World.put_mixin(edit self) {
   @forget_calls()
 }
 
-// A refusal may name any class that would be left with no order.
 fn World.reasons_against(self, put: Put) -> List<layered.DefinitionError> {
   (mixin, layer) = (@model.classes[put.mixin], "L{put.layer}")
   if not mixin.is_mixin { return [:not_a_mixin(mixin.name)] }
@@ -113,17 +121,40 @@ fn World.reasons_against(self, put: Put) -> List<layered.DefinitionError> {
     return [:mixin_exists(@model.classes[put.class].name, mixin.name, layer)]
   }
 
-  changed = Model { ..@model, methods: [], puts: @model.puts + [put] }
+  @faults_under(put.layer, @model.puts + [put])
+}
+
+// A refusal may name any class that these mixins would leave with no order.
+fn World.faults_under(self, layer: Int, puts: [Put]) -> List<layered.DefinitionError> {
+  changed = Model { ..@model, methods: [], puts }
   var reasons = List<layered.DefinitionError>()
   for class, info in changed.classes {
-    if changed.above([put.layer], class).has(class) {
-      reasons.push(:own_ancestor(info.name, layer))
-    } else if changed.order([put.layer], class) is none {
-      reasons.push(:contradictory_under(info.name, layer))
+    if changed.above([layer], class).has(class) {
+      reasons.push(:own_ancestor(info.name, "L{layer}"))
+    } else if changed.order([layer], class) is none {
+      reasons.push(:contradictory_under(info.name, "L{layer}"))
     }
   }
 
   reasons
+}
+
+fn World.take_off_mixin(edit self, put: Put) {
+  others = @model.puts.filter(other => other != put)
+  reasons: List<layered.DefinitionError> = if @model.puts.has(put) {
+    @faults_under(put.layer, others)
+  } else {
+    [:mixin_not_on(@model.classes[put.class].name, @model.classes[put.mixin].name, "L{put.layer}")]
+  }
+
+  @runtime.take_off_mixin(put.class, put.mixin, @layers[put.layer]) catch error {
+    expect reasons.has(error)
+    return
+  }
+
+  expect reasons.is_empty()
+  @model.puts = others
+  @forget_calls()
 }
 
 fn World.add_method(edit self) {
@@ -492,14 +523,33 @@ test "the runtime agrees with the model while layers put mixins on classes" (see
 
   for turn in 0..120 {
     match if turn < 6 { 0 } else { world.rng.below(100) } {
-      0..=2 => {
-        is_mixin = world.rng.below(3) > 0
-        parents = List.filled_by(world.rng.below(5) / 2 + Int(not is_mixin), _ => world.any_class())
-        world.define_class(Set.of(parents).keys(), is_mixin)
-      }
+      0..=2 => world.add_likely_mixin()
       3..=5 => world.add_class()
-      6..=29 => world.put_mixin()
+      6..=29 => world.put_mixin(world.any_put())
       30..=44 => world.add_method()
+      else => world.serve_request()
+    }
+  }
+}
+
+// One layer gets most of the mixins, so that classes come to need some of them.
+test "the runtime agrees with the model while mixins are put on and taken off" (seed: Int) {
+  var world = World.new(seed)
+  for arity in 0..3 {
+    world.define(world.classes[0], arity, :primary, -1, :int(arity))
+  }
+
+  for _ in 0..6 { world.add_likely_mixin() }
+
+  for _ in 0..120 {
+    var put = world.any_put()
+    if world.rng.below(4) > 0 { put.layer = 1 }
+    match world.rng.below(100) {
+      0..=3 => world.add_class()
+      4..=48 => world.put_mixin(put)
+      49..=52 => world.take_off_mixin(put)
+      53..=62 => world.take_off_mixin(world.rng.choice(world.model.puts) else put)
+      63..=74 => world.add_method()
       else => world.serve_request()
     }
   }
