@@ -1,4 +1,5 @@
 // Has 300 layers each put a mixin on the parent of 2,500 classes, and calls every class under each.
+// Then it takes the mixins off again.
 
 import layered { Class, Layer, Object, Request, Runtime, Selector, Value }
 
@@ -8,6 +9,7 @@ type Product {
   selector: Selector,
   classes: List<Class> = [],
   layers: List<Layer> = [],
+  mixins: List<Class> = [],
 }
 
 fn Product.new() -> Product {
@@ -31,7 +33,37 @@ fn Product.put_mixins(edit self) {
     @runtime.add_method(mixin, @selector, :around, :subtract(:next, :int(number)))
     @runtime.put_mixin(@document, mixin, layer)
     @layers.push(layer)
+    @mixins.push(mixin)
   }
+}
+
+fn Product.take_off_all_but_one(edit self) {
+  start = Clock.monotonic()
+  for at in 1..@layers.size { @runtime.take_off_mixin(@document, @mixins[at], @layers[at]) }
+
+  Log.line("took them off in {Clock.monotonic() - start}")
+  last = @total(Request(@layers), @classes.size - 1)
+  Console.print("with only the first mixin left on, it gave {last}")
+}
+
+// Taking a mixin off one class mustn't cost more for all of the others that have it.
+fn share_one_mixin() {
+  var product = Product.new()
+  edit runtime = product.runtime
+  (mixin, layer) = (runtime.add_mixin("M"), runtime.add_layer("L"))
+  classes = List.filled_by(200_000, number => runtime.add_class("C{number}", [product.document]))
+
+  start = Clock.monotonic()
+  for class in classes { runtime.put_mixin(class, mixin, layer) }
+
+  middle = Clock.monotonic()
+  for class in classes[1..] { runtime.take_off_mixin(class, mixin, layer) }
+
+  (putting, taking) = (middle - start, Clock.monotonic() - middle)
+  left = classes.count(class => runtime.linearization(class, Request([layer])).has("M"))
+  Console.print("{left} of {classes.size} classes kept a shared mixin")
+  Log.line("put it on in {putting}, and took it off in {taking}")
+  if taking >= putting * 10 + 2s { Console.print("too slow") }
 }
 
 fn Product.total(edit self, request: Request, at: Size) -> Value {
@@ -58,5 +90,8 @@ fn main() {
     Console.print("{right} answers were right, and under every layer the last class gave {last}")
     Log.line("built in {built - start}, and served in {Clock.monotonic() - built}")
     if Clock.monotonic() - start >= 10s { Console.print("too slow") }
+    product.take_off_all_but_one()
   }
+
+  share_one_mixin()
 }
