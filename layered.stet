@@ -192,12 +192,7 @@ pub fn Runtime.put_mixin(edit self, class: Class, mixin: Class, layer: Layer)
 
   // It adds just this mixin, and is only refused for a reason that it should be.
   spec earlier = old @definitions
-  spec meant = Put {
-    class: classes.meant_by(class),
-    mixin: classes.meant_by(mixin),
-    layer: layers.meant_by(layer),
-  }
-
+  spec meant = put_meant_by(class, mixin, layer)
   claim if succeeds { @definitions.mixins.is_after(earlier.mixins, meant) }
   claim identical(@definitions.classes, earlier.classes)
     and identical(@definitions.methods, earlier.methods)
@@ -218,6 +213,25 @@ pub fn Runtime.take_off_mixin(edit self, class: Class, mixin: Class, layer: Laye
     fails DefinitionError {
   claim if fails { identical(self, old self) }
 
+  // It removes just this mixin, and is only refused for a reason that it should be.
+  spec earlier = old @definitions
+  spec meant = put_meant_by(class, mixin, layer)
+  claim if succeeds { @definitions.mixins.is_without(earlier.mixins, meant) }
+  claim identical(@definitions.classes, earlier.classes)
+    and identical(@definitions.methods, earlier.methods)
+  claim succeeds
+    == (earlier.classes.has(class)
+      and earlier.classes.has(mixin)
+      and earlier.layers.has(layer)
+      and earlier.may_take_off(meant))
+
+  // Another client's requests never notice.
+  claim every on: layers.ActiveLayers {
+    if not on.layers.has(meant.layer) { @definitions.agrees_with(earlier, on) }
+  } by {
+    definitions.same_mixins_same_calls(earlier, @definitions, on)
+  }
+
   put = @own_put(class, mixin, layer)
   @definitions.take_off_mixin(put)
   @cache.clear()
@@ -228,6 +242,14 @@ fn Runtime.own_put(self, class: Class, mixin: Class, layer: Layer) -> Put fails 
     class: @definitions.classes.own(class) else fail :foreign(:class),
     mixin: @definitions.classes.own(mixin) else fail :foreign(:class),
     layer: @definitions.layers.own(layer) else fail :foreign(:layer),
+  }
+}
+
+spec fn put_meant_by(class: Class, mixin: Class, layer: Layer) -> Put {
+  Put {
+    class: classes.meant_by(class),
+    mixin: classes.meant_by(mixin),
+    layer: layers.meant_by(layer),
   }
 }
 

@@ -125,6 +125,9 @@ pub fn Definitions.put_mixin(edit self, put: Put) fails DefinitionError {
 
 pub fn Definitions.take_off_mixin(edit self, put: Put) fails DefinitionError {
   claim if fails { identical(self, old self) }
+  claim identical(self, Definitions { ..old self, mixins: @mixins })
+  claim if succeeds { @mixins.is_without(old @mixins, put) }
+  claim succeeds == (old self).may_take_off(put)
 
   Put { class, mixin, layer } = put
   if not @mixins.has(put) {
@@ -137,6 +140,7 @@ pub fn Definitions.take_off_mixin(edit self, put: Put) fails DefinitionError {
   proposal = Proposal { class, layer, mixins: others }
   refusals.check_proposal(@classes, @mixins, proposal) catch fault { fail @refusal(fault, layer) }
   @mixins.remove(put)
+  proof refusals.proposal_keeps_orders(@classes, old @mixins, @mixins, proposal)
 }
 
 fn Definitions.refusal(self, fault: NoOrder, layer: Layer) -> DefinitionError {
@@ -151,6 +155,13 @@ pub spec fn Definitions.may_put(self, put: Put) -> Bool {
   @classes.is_mixin(put.mixin)
     and not @mixins.on(put.class, put.layer).has(put.mixin)
     and @may_have(put.class, put.layer, @mixins.on(put.class, put.layer) + [put.mixin])
+}
+
+// It's there, and every class would keep an order under the layer without it.
+pub spec fn Definitions.may_take_off(self, put: Put) -> Bool {
+  present = @mixins.on(put.class, put.layer)
+  present.has(put.mixin)
+    and @may_have(put.class, put.layer, present.filter(mixin => mixin != put.mixin))
 }
 
 // Every class would keep an order under the layer, if these were its mixins on this class.
@@ -305,6 +316,23 @@ pub spec fn Definitions.keeps_calls_of(self, earlier: Definitions<Action>) -> Bo
     }
 }
 
+// Under these layers, both give each class the same order, and each call the same methods.
+pub spec fn Definitions.agrees_with(
+  self,
+  other: Definitions<Action>,
+  active: ActiveLayers,
+) -> Bool {
+  every class: Class {
+    @order_of(active, class) == other.order_of(active, class) and every selector: Selector {
+      @is_callable(active, class, selector) == other.is_callable(active, class, selector)
+        and every ids: List<MethodId> {
+          @is_chain_of(ids, active, class, selector)
+            == other.is_chain_of(ids, active, class, selector)
+        }
+    }
+  }
+}
+
 pub spec fn Definitions.has_handles(
   self,
   request: Request,
@@ -329,4 +357,21 @@ pub fn Definitions.step(self, method: Method) -> Step {
     selector: @selectors.name(method.selector),
     layer: method.layer.map(layer => copy @layers.name(layer)),
   }
+}
+
+pub proof fn same_mixins_same_calls<Action: Owned>(
+  before: Definitions<Action>,
+  after: Definitions<Action>,
+  active: ActiveLayers,
+) {
+  require identical(after.classes, before.classes), identical(after.index, before.index)
+  require every class: Class {
+    every layer in active.layers {
+      after.mixins.on(class, layer) == before.mixins.on(class, layer)
+    }
+  }
+
+  claim after.agrees_with(before, active)
+
+  hierarchy.same_mixins_same_orders(before.classes, before.mixins, after.mixins, active.layers)
 }

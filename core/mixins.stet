@@ -69,6 +69,13 @@ pub fn Mixins.add(edit self, put: Put, brought: [Class]) {
 pub fn Mixins.remove(edit self, put: Put) {
   proved require @has(put)
 
+  claim @is_without(old self, put)
+  claim every each: Layer {
+    every ancestor: Class {
+      if @has_any_in(each) and (old self).brings(each, ancestor) { @brings(each, ancestor) }
+    }
+  }
+
   Put { class, mixin, layer } = put
   edit on_class = @by_class[class.number]
   on_class[layer].retain(other => other != mixin)
@@ -90,6 +97,10 @@ pub fn Mixins.on(self, class: Class, layer: Layer) -> [Class] {
 
 // They're in the order that it was put on them, which decides the class that a refusal names.
 pub fn Mixins.classes_with(self, mixin: Class, layer: Layer) -> List<Class> {
+  claim every class: Class {
+    if @on(class, layer).has(mixin) { result.has(class) }
+  }
+
   own = @by_layer.get(layer) else return []
   takers = own.by_mixin.get(mixin) else return []
   takers.entry_list().sorted_by(taker => taker.value).map(taker => taker.key)
@@ -150,6 +161,19 @@ pub spec fn Mixins.is_after(self, earlier: Mixins, put: Put) -> Bool {
   }
 }
 
+// It differs in just this mixin, and the others of its class and layer keep their order.
+pub spec fn Mixins.is_without(self, earlier: Mixins, put: Put) -> Bool {
+  every class: Class {
+    every layer: Layer {
+      if class == put.class and layer == put.layer {
+        @on(class, layer) == earlier.on(class, layer).filter(mixin => mixin != put.mixin)
+      } else {
+        @on(class, layer) == earlier.on(class, layer)
+      }
+    }
+  }
+}
+
 // It has the proposal's mixins, and differs in nothing else.
 pub spec fn Mixins.carries_out(self, earlier: Mixins, proposal: Proposal) -> Bool {
   every class: Class {
@@ -201,17 +225,9 @@ pub proof fn idle_layers_add_none(put: Mixins, class: Class, on: [Layer]) {
   }
 }
 
-pub proof fn other_layers_are_unchanged(
-  before: Mixins,
-  after: Mixins,
-  proposal: Proposal,
-  class: Class,
-  on: [Layer],
-) {
-  require after.carries_out(before, proposal), not on.has(proposal.layer)
-  claim after.under(class, on) == before.under(class, on)
+pub proof fn same_under(ours: Mixins, theirs: Mixins, class: Class, on: [Layer]) {
+  require every layer in on { ours.on(class, layer) == theirs.on(class, layer) }
+  claim ours.under(class, on) == theirs.under(class, on)
 
-  if on.size > 0 {
-    other_layers_are_unchanged(before, after, proposal, class, on[..on.size - 1])
-  }
+  if on.size > 0 { same_under(ours, theirs, class, on[..on.size - 1]) }
 }

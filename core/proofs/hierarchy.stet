@@ -291,6 +291,24 @@ pub proof fn same_links_same_orders(ours: Hierarchy, theirs: Hierarchy) {
   }
 }
 
+// A request's orders depend only on the mixins that its layers have on now, however they came to.
+pub proof fn same_mixins_same_orders(known: Classes, before: Mixins, after: Mixins, on: [Layer]) {
+  require before.are_among(known)
+  require every class: Class {
+    every layer in on { after.on(class, layer) == before.on(class, layer) }
+  }
+
+  spec earlier = Hierarchy { classes: known, mixins: before, layers: on }
+  spec later = Hierarchy { classes: known, mixins: after, layers: on }
+  claim every class: Class { later.order(class) == earlier.order(class) }
+
+  prove every class: Class { after.under(class, on) == before.under(class, on) } by {
+    mixins.same_under(after, before, class, on)
+  }
+
+  same_links_same_orders(earlier, later)
+}
+
 pub proof fn idle_layers_change_no_order(
   known: Classes,
   put: Mixins,

@@ -44,7 +44,7 @@ spec fn has_children_of(
 ) -> Bool {
   known.includes(class)
     and (every child in known.children(class) { found.has(child) })
-    and every taker in puts.classes_with(class, layer) { found.has(taker) }
+    and every taker: Class { not puts.on(taker, layer).has(class) or found.has(taker) }
 }
 
 proof fn others_keep_their_orders(
@@ -84,11 +84,7 @@ pub proof fn proposal_stays_in_its_layer(
   spec later = Hierarchy { classes: known, mixins: after, layers: on }
   claim every class: Class { later.order(class) == earlier.order(class) }
 
-  prove every class: Class { after.under(class, on) == before.under(class, on) } by {
-    mixins.other_layers_are_unchanged(before, after, proposal, class, on)
-  }
-
-  hierarchy.same_links_same_orders(earlier, later)
+  hierarchy.same_mixins_same_orders(known, before, after, on)
 }
 
 pub proof fn proposal_keeps_orders(
@@ -112,6 +108,18 @@ pub proof fn proposal_keeps_orders(
       proposal_stays_in_its_layer(known, before, after, proposal, [layer])
     }
   }
+}
+
+pub proof fn going_back_leaves_orders(
+  known: Classes,
+  before: Mixins,
+  after: Mixins,
+  undo: Proposal,
+) {
+  require before.are_among(known), all_have_orders(known, before), before.carries_out(after, undo)
+  claim leaves_orders(known, after, undo)
+
+  hierarchy.same_links_same_orders(alone(known, before, undo.layer), trying(known, after, undo))
 }
 
 pub proof fn new_class_changes_no_order(
