@@ -69,11 +69,13 @@ pub fn Methods.chain(
   prove if has_no_repeats(order) {
     is_in_order(arounds + befores + primaries + afters.reversed(), order)
   } by {
-    // Each role's methods are in order by themselves, so the four are in order when they're joined.
+    // Each role's methods are in order by themselves.
     holds_in_full_order(arounds, owners, order)
-    holds_in_full_order(befores, owners, order)
+    holds_in_full_order(befores, owners, order)  // These go the same way as the arounds.
     holds_in_full_order(primaries, owners, order)
     holds_in_full_order(afters, owners, order)
+
+    // So the four are in order when they're joined.
     roles_join_in_order(arounds, befores, primaries, afters, order)
   }
 
@@ -95,10 +97,12 @@ fn Methods.most_specific_first(
 
   var found = List<Method>()
   for at, class in order {
+    // It has just the methods of the classes so far.
     invariant every method: Method {
       found.has(method) == (method.role == role and @applies(method, order[..at], selector, active))
     }
 
+    // They're in those classes' order.
     invariant if has_no_repeats(order) { is_most_specific_first(found, order) }
 
     for k, layer in active.layers {

@@ -139,7 +139,6 @@ pub proof fn links_have_shorter_orders(view: Hierarchy, class: Class) {
       view.order(link) is some(own) and own.size < order.size
     } by {
       own = view.order(link) else []
-      prove own.size > 0 and keeps(order, own) and rank(order, own[0]) > 0
       c3.rank_grows(order, own, own.size - 1)
     }
   }
@@ -176,8 +175,6 @@ pub proof fn order_follows_links(view: Hierarchy, class: Class, orders: [List<Cl
   prove every link in links { view.order_within(link, (1 << 60) - 1) == view.order(link) } by {
     size_is_deep_enough(view, link, (1 << 60) - 1)
   }
-
-  prove links.map(link => view.order_within(link, (1 << 60) - 1) else []) == orders
 }
 
 // A set of classes that has each one's links has each one's whole order.
@@ -256,6 +253,8 @@ proof fn agree_within(
   } by {
     prove ours.puts_mixin_on(ancestor)
       == (ours.links_of(ancestor).size > ours.classes.parents(ancestor).size)
+
+    // The same goes for theirs, which has the same links.
     prove theirs.puts_mixin_on(ancestor)
       == (theirs.links_of(ancestor).size > theirs.classes.parents(ancestor).size)
   }
@@ -303,7 +302,7 @@ pub proof fn same_mixins_same_orders(known: Classes, before: Mixins, after: Mixi
   claim every class: Class { later.order(class) == earlier.order(class) }
 
   prove every class: Class { after.under(class, on) == before.under(class, on) } by {
-    mixins.same_under(after, before, class, on)
+    mixins.same_under(after, before, class, on)  // This goes a layer at a time.
   }
 
   same_links_same_orders(earlier, later)
