@@ -43,6 +43,7 @@ demo/main.stet is a longer example, which also prints a chain's bytecode. Build 
 | `add_layer(name)`, `add_selector(name, arity)` | Adds a layer, or a name for methods. |
 | `add_method(class, selector, role, body, layer)` | Adds an `:around`, `:before`, `:primary` or `:after` method. Leave out the layer for the base product. |
 | `put_mixin(class, mixin, layer)` | Makes the mixin a parent of the class, in requests with that layer. See below. |
+| `take_off_mixin(class, mixin, layer)` | Takes off a mixin that the layer put on that class. Nothing else can be removed. |
 | `find_class`, `find_layer`, `find_selector` | Finds one by its name. |
 | `Request(layers)` | Holds the layers that are on for one request. There's nothing to switch off afterward. |
 | `send(request, object, selector, arguments, host)` | Makes a call. It fails with a `CallError`, which names the method, or with the host's own failure. |
@@ -73,6 +74,18 @@ Every class keeps an order under each layer alone. A mixin or a new class that w
 
 Layers that are each fine alone may together leave a class with no order. Under such a request, calls and listings of that class and its descendants fail with `:layers_clash`, before any of the call's methods run. It names the class that was asked for, and the request's layers that put a mixin on it or on an ancestor, newest first. Other classes still work.
 
+### Taking one off
+When Acme no longer wants Rush, this brings its invoices' total back to 85.
+```stet
+runtime.take_off_mixin(invoice, rush, acme)
+restored = runtime.linearization(invoice, Request([acme]))  // Invoice, Shipped, Document
+```
+Orders, chains, bytecode, calls, errors and later definitions are then as if it had never been put on there. The layer's other mixins stay in their order, and so does the same mixin on other classes and in other layers. No method is removed, and every class, layer, selector and request is still good. If it's put on again, it counts as the latest. Taking one off empties the cache.
+
+It fails with `:foreign`, or with `:mixin_not_on` if the layer doesn't have that mixin on that very class. One that's being skipped does count as on.
+
+**It also fails with `:contradictory_under` if a class would have no order without the mixin.** Say that Gold has the parents Loyalty and Rush, Member has Invoice and Gold, and Acme puts Gold, Loyalty and then Rush on Invoice. The last two are skipped. Without Gold they wouldn't be, so Invoice would have Rush ahead of Loyalty, and Member no order. Take Rush off first, and then Gold can come off.
+
 ## How a call runs
 1. The cache finds the call's chain, by its class, its selector and those of the request's layers that may affect it (core/cache.stet). An order that layers' mixins change is worked out when a call first needs it, and kept until the cache is cleared (core/orders.stet).
 2. Each method is compiled once, into a template of packed instructions. One of those can read from the host, multiply, add, divide and jump (core/packed.stet).
@@ -94,11 +107,14 @@ These are about calls that return or fail. Nothing is proved never to panic. Tho
 - A definition, a `linearization`, a `chain` or a `send` succeeds only if the classes, layers and selector that it's given each match one of the runtime's own, by number and whole name. One that matches always will, and no two runtimes take one handle for different names.
 - A value that's put in a register reads back unchanged, and an object is only marked there as one that can be sent to if its class matches in that way.
 
-**Layers' mixins** (core/hierarchy.stet, core/orders.stet, core/refusals.stet)
+**Layers' mixins** (core/hierarchy.stet, core/orders.stet, core/refusals.stet, layered.stet, proved.stet)
 - Under any request where a class has an order, it comes first and each ancestor appears once. Its declared parents keep their order, and each ancestor's own order under that request is kept. Its ancestors are just its parents, the mixins that the request's layers put on it, and theirs. A call whose class has no order never runs.
 - Putting a mixin on changes no order of a request that lacks the layer, and so no such call's methods.
 - Every class has an order under each layer alone, after any definitions.
 - `put_mixin` succeeds just when its handles are this runtime's, it's given a mixin that the layer hasn't put there already, and every class would keep an order under the layer. It adds just that one.
+- `take_off_mixin` succeeds just when its handles are this runtime's, the layer has that mixin on that class, and every class would keep an order under the layer without it. It removes just that one, the others keep their order, and no class, method or handle is lost.
+- Taking a mixin off changes no order of a request that lacks the layer, and no such call's methods.
+- A mixin that has just been put on can always be taken off, and every order and every call's methods are then as they were. They depend on which mixins are on now, and in what order, and not on any that were taken off.
 - The orders that are kept for calls are never stale or another request's, and clearing the cache leaves none.
 
 **A call's methods** (core/methods.stet, core/index.stet, core/definitions.stet)
@@ -130,6 +146,7 @@ The proofs stop at which methods a chain has, and at how their templates are joi
 - That each round of a loop counts one step, that a call stops at just the step or the join that would pass its limit, and that later calls' answers are unchanged (tests/limits.tests, tests/generated.tests, test/runaways.sh).
 - Where several orders would do, the one that's chosen is C3's.
 - Where a layer's mixin goes among the parents, and when it's skipped. So just which layers clash, or contradict an order, is only tested too, as are the names in those errors (tests/mixins.tests, and random products against the model).
+- That answers, bytecode and errors after a mixin is taken off are as if it had never been put on, and that an earlier copy of the runtime keeps it (tests/mixins.tests, tests/generated.tests).
 - That another runtime's class or selector is refused in a body, and that its objects stay apart from ours as methods copy them, compare them and send to them (tests/copies.tests, tests/generated.tests).
 - That calls with the same methods share one chain, the counts of `cache_size()`, the names that the listings print, that `linearization` lists the proved order, and that `find_class` and `find_selector` miss nothing.
 
@@ -164,3 +181,5 @@ bench/long_chains.stet calls 50,000 chains that share one long method. With the 
 Layers' mixins cost the shop's load, which has none, about 2% more time. A repeated call takes at most a tenth longer than it would with the mixin declared as a parent. bench/mixins.stet has 300 layers each put a mixin above 2,500 classes, and building that and making its 750,001 calls takes 0.5 s and 130 MB.
 
 `put_mixin` works out the order of each descendant under its layer. A new class with several parents has its ancestors' orders worked out under each layer that changes them, so it's quicker to add such classes before the mixins are put on. With 2,500 of them, 11 deep, and 300 layers' mixins on their root, that takes 0.6 s against 4 s.
+
+`take_off_mixin` works out the same orders, and takes as long or less. Putting bench/mixins.stet's 300 mixins on takes 0.09 s, and taking them off 0.04 s. While a layer still has other mixins, the cache goes on filing calls of the class under that layer, so it may share fewer entries than if the mixin had never been on.
