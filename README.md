@@ -99,22 +99,25 @@ Plain chains take the part of `code_bytes` that the ring isn't using, and the ol
 ## What's proved
 These are about calls that return or fail. Nothing is proved never to panic. Those about `send` are proved for this project's hosts, one of which can fail.
 
+A layer that's on for one request must never affect another. The proved part of that is which order and which methods each call gets. That its answer or error is unaffected is only tested, and REVIEWS.md has a known bug: other clients' earlier requests can make a call run out of `max_registers`.
+
 **Definitions** (core/classes.stet, layered.stet)
 - A class comes first in its order, and each ancestor appears once. The declared order of its parents is kept, and so is each parent's own order. Adding a class changes no other class's order.
-- Once its parents have been found to be this runtime's, a class with a new name is refused only if no order could keep all of those, in the base product or under some one layer.
+- A class with a new name and this runtime's parents is refused only if no order could meet that rule, either in the base product or under a single layer.
 - A layer with a new name is always accepted, and is newer than every other. `find_layer` finds just the layer of that name, and `find_class` and `find_selector` never find one of another name.
 - A refused definition leaves the runtime as it was. An accepted method is added to just the class, selector, role and layer that were named.
-- A definition, a `linearization`, a `chain` or a `send` succeeds only if the classes, layers and selector that it's given each match one of the runtime's own, by number and whole name. One that matches always will, and no two runtimes take one handle for different names.
-- A value that's put in a register reads back unchanged, and an object is only marked there as one that can be sent to if its class matches in that way.
+- A definition, a `linearization`, a `chain` or a `send` succeeds only if the classes, layers and selector that it's given each match one of the runtime's own, by number and whole name. Such a handle stays good for the runtime's whole life, and never stands for a different name in another runtime.
+- A value that's put in a register reads back unchanged. An object there is marked as able to receive a send only if its class is this runtime's.
 
 **Layers' mixins** (core/hierarchy.stet, core/orders.stet, core/refusals.stet, layered.stet, proved.stet)
+
+Here, a class "has an order" if the runtime's own merge finds one. Where that merge places a layer's mixins, and which it skips, is only tested. So when layers clash, or a mixin is refused for contradicting an order, it isn't proved that no order would have done.
 - Under any request where a class has an order, it comes first and each ancestor appears once. Its declared parents keep their order, and each ancestor's own order under that request is kept. Its ancestors are just its parents, the mixins that the request's layers put on it, and theirs. A call whose class has no order never runs.
-- Putting a mixin on changes no order of a request that lacks the layer, and so no such call's methods.
+- Putting a mixin on or taking one off changes no order, and no call's methods, for a request that lacks the layer.
 - Every class has an order under each layer alone, after any definitions.
 - `put_mixin` succeeds just when its handles are this runtime's, it's given a mixin that the layer hasn't put there already, and every class would keep an order under the layer. It adds just that one.
 - `take_off_mixin` succeeds just when its handles are this runtime's, the layer has that mixin on that class, and every class would keep an order under the layer without it. It removes just that one, the others keep their order, and no class, method or handle is lost.
-- Taking a mixin off changes no order of a request that lacks the layer, and no such call's methods.
-- A mixin that has just been put on can always be taken off, and every order and every call's methods are then as they were. They depend on which mixins are on now, and in what order, and not on any that were taken off.
+- A mixin that has just been put on can always be taken off, and every order and every call's methods are then as they were. Orders and methods depend on which mixins are on now, and in what order, and not on any that were taken off.
 - The orders that are kept for calls are never stale or another request's, and clearing the cache leaves none.
 
 **A call's methods** (core/methods.stet, core/index.stet, core/definitions.stet)
@@ -129,10 +132,12 @@ These are about calls that return or fail. Nothing is proved never to panic. Tho
 - Joining a chain overwrites no code that the ring still counts as there.
 
 **Memory and limits** (core/machine.stet)
+
+It's only tested that the limits here are the ones that you gave `Runtime.new`.
 - However a call ends, the machine is left with none of its texts, and at most 65,536 registers.
 - The ring, less 128 spare bytes, and the plain chains fit in `code_bytes` together, apart from 16 plain chains and those that are marked as waited in. One that's marked so is never dropped. A plain chain's size is an estimate from its instructions and texts (core/chains.stet, core/plain_chains.stet).
-- No send gets a frame that's more than `max_depth` deep, or that begins past `max_registers`.
-- A call's methods make no more than `max_steps` sends. Its counts of steps and of bytes never go down or pass their limits, and each is only refused if it would pass one (core/limits.stet). A join counts exactly the bytes of the text that it makes (core/registers.stet).
+- No send gets a frame that's more than `max_depth` deep, or that begins past `max_registers`. Nothing is proved about how many registers a method takes, and it's only tested that a send within both limits goes ahead.
+- A call's methods make no more than `max_steps` sends. Its counts of steps and of bytes never go down or pass their limits, and adding to a count is only refused if that would pass its limit (core/limits.stet). A join counts exactly the bytes of the text that it makes (core/registers.stet).
 
 **The next method** (core/joiner.stet, core/encoding.stet, core/runner.stet)
 - A packed chain is planned with its methods in order, and one is only left out if an earlier one's template says that it never calls the next. A template's jump to the next method lands on that method's entry, and a jump back lands where the caller's template says that it resumes, provided that isn't the next method again. Copying changes no instruction's kind or constants.
@@ -145,7 +150,7 @@ The proofs stop at which methods a chain has, and at how their templates are joi
 - That a chain is marked as waited in for just as long as it is, however the call ends, and that a large enough `code_bytes` keeps every chain (core/chains.tests). The memory that they really take was measured by hand, as below.
 - That each round of a loop counts one step, that a call stops at just the step or the join that would pass its limit, and that later calls' answers are unchanged (tests/limits.tests, tests/generated.tests, test/runaways.sh).
 - Where several orders would do, the one that's chosen is C3's.
-- Where a layer's mixin goes among the parents, and when it's skipped. So just which layers clash, or contradict an order, is only tested too, as are the names in those errors (tests/mixins.tests, and random products against the model).
+- Where a layer's mixin goes among the parents, when it's skipped, which layers clash or contradict an order, and the names in those errors (tests/mixins.tests, and random products against the model).
 - That answers, bytecode and errors after a mixin is taken off are as if it had never been put on, and that an earlier copy of the runtime keeps it (tests/mixins.tests, tests/generated.tests).
 - That another runtime's class or selector is refused in a body, and that its objects stay apart from ours as methods copy them, compare them and send to them (tests/copies.tests, tests/generated.tests).
 - That calls with the same methods share one chain, the counts of `cache_size()`, the names that the listings print, that `linearization` lists the proved order, and that `find_class` and `find_selector` miss nothing.
