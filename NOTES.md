@@ -15,6 +15,7 @@
 9. Cached code, packed or not, stays within `code_bytes`. Outside it are only each method's own code, the chains that a call is running or waiting in, and 16 others.
 10. Once a mixin has been taken off, orders, chains, bytecode, calls, errors and later definitions are as if it had never been put on there. One that has just been put on can always be taken off, which leaves every order, chain and answer as it was.
 11. Taking a mixin off changes nothing for a request that lacks the layer, or for an earlier copy of the runtime.
+12. A program that uses the package as README.md shows can be released.
 
 ## Other rules
 - A subclass's method beats a layer's method on its parent. A client's change that has to wrap every subclass's primary method can be an around method.

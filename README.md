@@ -97,7 +97,7 @@ A chain that's too large to pack runs as the plain bytecode that `bytecode` prin
 Plain chains take the part of `code_bytes` that the ring isn't using, and the oldest are dropped (core/plain_chains.stet). The latest 16, and those that a call is waiting in, are kept outside the limit whatever their size, so repeating a call of up to 16 of them soon compiles nothing. Compiling one again takes about 30 times as long as running all of it, so once that happens, a ring of 128 KB or more is halved to make room. If many long chains are in use, raise `code_bytes`: each instruction takes 16 bytes.
 
 ## What's proved
-These are about calls that return or fail. Nothing is proved never to panic. Those about `send` are proved for this project's hosts, one of which can fail.
+These are about calls that return or fail. Nothing is proved never to panic. Those about `send` are proved for this project's hosts, one of which can fail. Your program's `stet release` proves the ones that it reaches again, for your own host, which takes about a minute the first time. test/release.sh releases two such programs.
 
 A layer that's on for one request must never affect another. The proved part of that is which order and which methods each call gets. That its answer or error is unaffected is only tested, and REVIEWS.md has a known bug: other clients' earlier requests can make a call run out of `max_registers`.
 

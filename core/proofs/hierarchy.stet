@@ -292,7 +292,7 @@ pub proof fn same_links_same_orders(ours: Hierarchy, theirs: Hierarchy) {
 
 // A request's orders depend only on the mixins that its layers have on now, however they came to.
 pub proof fn same_mixins_same_orders(known: Classes, before: Mixins, after: Mixins, on: [Layer]) {
-  require before.are_among(known)
+  require before.are_among(known), on.size <= Size.max_items()
   require every class: Class {
     every layer in on { after.on(class, layer) == before.on(class, layer) }
   }

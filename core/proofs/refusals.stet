@@ -79,6 +79,7 @@ pub proof fn proposal_stays_in_its_layer(
   on: [Layer],
 ) {
   require before.are_among(known), after.carries_out(before, proposal), not on.has(proposal.layer)
+  require on.size <= Size.max_items()
 
   spec earlier = Hierarchy { classes: known, mixins: before, layers: on }
   spec later = Hierarchy { classes: known, mixins: after, layers: on }
@@ -128,7 +129,7 @@ pub proof fn new_class_changes_no_order(
   puts: Mixins,
   on: [Layer],
 ) {
-  require puts.are_among(before), after.extends(before)
+  require puts.are_among(before), after.extends(before), on.size <= Size.max_items()
 
   spec earlier = Hierarchy { classes: before, mixins: puts, layers: on }
   spec later = Hierarchy { classes: after, mixins: puts, layers: on }
