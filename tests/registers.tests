@@ -1,0 +1,73 @@
+// What a call counts against max_registers depends only on the methods that it runs.
+
+import layered { Expr, Layer, Object, Request, Runtime, Selector, Value }
+
+// Each client's `g` divides by a rate of its own, and the base product's `f` never calls it.
+data Product {
+  runtime: Runtime<Text>,
+  object: Object,
+  f: Selector,
+  g: Selector,
+  clients: List<Layer>,
+}
+
+// `f(0)` is 0, and otherwise `f(n)` sends `f(n - 1)` and puts that through some rounds.
+fn Product.new(
+  take runtime: Runtime<Text>,
+  rounds: Int,
+  round: fn(Expr<Text>) -> Expr<Text>,
+) -> Product {
+  class = runtime.add_class("C")
+  (f, g) = (runtime.add_selector("f", 1), runtime.add_selector("g", 1))
+  clients = List.filled_by(300, i => runtime.add_layer("L{i}"))
+  for i, client in clients {
+    runtime.add_method(class, g, :primary, :divide(:argument(0), :int(1000 + i)), client)
+  }
+
+  var body = Expr<Text>.send(:receiver, f, [:subtract(:argument(0), :int(1))])
+  for _ in 0..rounds { body = round(body) }
+  runtime.add_method(class, f, :primary, :when(:less(:argument(0), :int(1)), :int(0), body))
+  Product { runtime, object: Object { class, id: 1 }, f, g, clients }
+}
+
+// Its `f` is only short enough to pack while there's a number left for its divisor.
+fn halving(take runtime: Runtime<Text>) -> Product {
+  Product.new(runtime, 90, body => :divide(:add(body, :int(100)), :int(2)))
+}
+
+fn Product.serve_clients(edit self, count: Int, argument: Value) {
+  for client in @clients[..count] {
+    _ = @runtime.send(Request([client]), @object, @g, [argument], (_, _) => :nil) catch _ {
+      expect argument == :nil
+    }
+  }
+}
+
+fn Product.answer(edit self, n: Int) -> Text {
+  ("{@runtime.send(Request(), @object, @f, [:int(n)], (_, _) => :nil)}") catch error { "{error}" }
+}
+
+test "other clients' requests don't make a deep call fail" {
+  var product = halving(Runtime.new())
+  product.serve_clients(each(0, 254, 255, 300), :int(5000))
+  expect product.answer(100_000) == "99"
+  product.runtime.clear_cache()
+  expect product.answer(100_000) == "99"
+}
+
+// Each send waits with two values for itself, and its argument.
+test "the deepest call that succeeds is the same after any requests, and with any code_bytes" {
+  var product = halving(Runtime.new(code_bytes: each(0, 40_000_000), max_registers: 10_000))
+  product.serve_clients(each(0, 300), each(Value.int(5000), :nil))
+  for n in [60, 3000, 3333] { expect product.answer(n) == "99" }
+  for n in [3334, 6000] {
+    expect product.answer(n)
+      == "primary C.f: nested sends hold more than max_registers (10000) values"
+  }
+}
+
+test "arithmetic that waits for a send takes no registers" {
+  runtime = if each(true, false) { Runtime<Text>.new() } else { Runtime<Text>.new(code_bytes: 0) }
+  var product = Product.new(runtime, 20, body => :add(body, :int(1)))
+  expect product.answer(900_000) == "18000000"
+}
