@@ -18,12 +18,17 @@ type World {
   calls: Set<(List<Int>, Class, Selector)> = Set(),
   chains: Set<List<Text>> = Set(),
   layer_sets: Set<List<Int>> = Set(),
+  usage: Usage = Usage {},
 }
+
+// What the latest call needed, by the model's count.
+data Usage { registers: Size = 0 }
 
 fn World.new(
   seed: Int,
   max_steps: Size = 1_000_000,
   max_text_bytes: Size = 1_000_000_000,
+  max_registers: Size = 1_000_000,
 ) -> World {
   // With little room for code, a chain is often replaced while it waits for a send.
   var rng = random.new(seed)
@@ -32,10 +37,11 @@ fn World.new(
     rng,
     runtime: Runtime.new(
       code_bytes: code_bytes,
+      max_registers: max_registers,
       max_steps: max_steps,
       max_text_bytes: max_text_bytes,
     ),
-    model: Model { max_steps, max_text_bytes },
+    model: Model { max_registers, max_steps, max_text_bytes },
   }
 
   // The cache treats a request's first four layers differently from the rest.
@@ -475,6 +481,7 @@ fn World.compare(edit self, layers: [Int], class: Class, arguments: [Value], fie
 
   expect host.log == run.host.log
   expect actual == expected
+  @usage = Usage { registers: run.most_held }
 
   layer_set = Set.of(layers).keys().sorted()
   @layer_sets.add(layer_set)
@@ -603,6 +610,80 @@ test "a call stops at the very step or join that the model's does, and later cal
   (max_steps, max_text_bytes) = (rng.below(1 << rng.below(8)), rng.below(1 << rng.below(10)))
   mix_definitions_and_requests(World.new(seed, max_steps, max_text_bytes))
   pass_values(World.new(seed, max_steps, max_text_bytes), Kind.all[rng.below(4)])
+}
+
+// Buries an integer expression inside others, each of which may hold values while it's worked out.
+fn World.bury(edit self, take expr: Expr<Text>, may_call_next: Bool) -> Expr<Text> {
+  for _ in 0..@rng.below(5) {
+    other = [
+      Expr<Text>.int([3, -3, 40_000, 1 << 33][@rng.below(4)]),
+      :constant(:int(2)),
+      :argument(u32(@rng.below(2))),
+      :get("x"),
+      :host("count", [:receiver]),
+      :multiply(:get("x"), :int(3)),
+    ][@rng.below(6)]
+    (a, b) = if @rng.below(3) == 0 { (expr, other) } else { (other, expr) }
+    condition = [
+      Expr<Text>.less(a, b),
+      :equal(a, b),
+      :equal(:text("t"), expr),
+      :block([:less(a, b)]),
+    ][@rng.below(4)]
+    again = Expr<Text>.block([:set("i", :add(:get("i"), :int(1))), :less(:get("i"), :int(3))])
+    expr = match @rng.below(18) {
+      0 => :add(a, b)
+      1 => :subtract(a, b)
+      2 => :multiply(a, b)
+      3 => :divide(a, b)
+      4 | 5 => :when(condition, :int(1), :int(2))
+      6 => :when(:less(other, :host("field", [])), a, b)
+      7 => :let("x", a, b)
+      8 => :block([:set("x", a), b])
+      9 => :host("show", [a, :join([:int(1), b])])
+      10 => :send(:receiver, @selectors[1], [expr])
+      11 => :send(:block([a, :receiver]), @selectors[1], [b])
+      12 => :let("i", :int(0), :block([:repeat(:block([a, again]), b), :int(1)]))
+      13 if may_call_next => :next_with([a, b])
+      14 if may_call_next => :when(:has_next, expr, :let("x", other, :next_with([other, other])))
+      15 if may_call_next => :when(:less(other, :host("field", [])), :next, expr)
+      else => :add(:get("x"), expr)
+    }
+  }
+
+  expr
+}
+
+// Makes one call of a chain whose methods each bury a send or a call of the next method. The
+// product depends only on the seed.
+fn call_buried(take world: World) -> Usage {
+  class = world.classes[0]
+  send = Expr<Text>.send(:receiver, world.selectors[0], [])
+  world.define(class, 0, :primary, -1, :int(1))
+  world.define(class, 1, :primary, -1, [send, :argument(0)][world.rng.below(2)])
+  for layer in -1..2 {
+    for role in Role.all {
+      is_last = layer < 0 and role is :primary
+      if not is_last and world.rng.below(4) > 0 { continue }
+      calls_next = role is :around | :primary and not is_last
+      body = world.bury(if calls_next { :next } else { send }, calls_next)
+      world.define(class, 2, role, layer, :let("x", :int(5), body))
+    }
+  }
+
+  world.compare([0, 1], class, [:int(7), :int(-9)], fields: [:int(3), :int(-20), :int(50)])
+  world.usage
+}
+
+test "a call needs just the registers that the model counts, however it's compiled" (seed: Int) {
+  var rng = random.new(seed)
+  for _ in 0..10 {
+    product = rng.below(1 << 60)
+    needed = call_buried(World.new(product)).registers
+    for limit in [needed, max(needed - 1, 0), rng.below(needed + 1)] {
+      _ = call_buried(World.new(product, max_registers: limit))
+    }
+  }
 }
 
 // The other runtimes' classes have the number of the first of ours, or one that we don't have yet.

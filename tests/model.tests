@@ -21,6 +21,7 @@ pub data Model {
   selectors: Map<Selector, Text> = Map(),
   methods: List<Method> = [],
   puts: List<Put> = [],
+  max_registers: Size,
   max_steps: Size,
   max_text_bytes: Size,
 }
@@ -112,6 +113,9 @@ pub data Run {
   calls: List<(Class, Selector, List<Text>)> = [],
   steps: Int = 0,
   text_bytes: Int = 0,
+  // How many values the running methods hold, and the most that they've held at a send.
+  held: Int = 0,
+  most_held: Int = 0,
 }
 
 type Call {
@@ -123,7 +127,13 @@ type Call {
 }
 
 // `depth` counts the around and primary methods that are outside this one.
-type Scope { depth: Int, arguments: List<Value>, variables: List<(Text, Value)> = [] }
+type Scope {
+  depth: Int,
+  arguments: List<Value>,
+  variables: List<(Text, Value)> = [],
+  // What's held whenever the next method runs, if this one calls it from several places.
+  held_for_next: Int? = none,
+}
 
 pub fn Run.send(edit self, receiver: Object, selector: Selector, arguments: [Value]) -> Value {
   class = @model.classes.get(receiver.class) else fail Problem.foreign(:class)
@@ -143,6 +153,7 @@ pub fn Run.send(edit self, receiver: Object, selector: Selector, arguments: [Val
 
   methods = call.arounds + call.befores + call.primaries + call.afters
   @calls.push((receiver.class, selector, methods.map(method => method.name)))
+  @held += 2 + arguments.size
   @enter(call, 0, arguments)
 }
 
@@ -154,18 +165,85 @@ fn Run.enter(edit self, call: Call, depth: Int, arguments: [Value]) -> Value {
 
   for method in call.befores { _ = @run(method, call, edit scope) }
   result = @run(primary, call, edit scope)
+  @held += 1
   for method in reverse call.afters { _ = @run(method, call, edit scope) }
   result
 }
 
 fn Run.run(edit self, method: Method, call: Call, edit scope: Scope) -> Value {
   caller = replace(edit @running, method.name)
+  held_before = @held
+  sites = next_sites(method.body, call.has_next(scope.depth))
+  if sites.size > 1 and call.has_next(scope.depth) {
+    @held += 2 + scope.arguments.size
+    scope.held_for_next = @held + (sites.filter_map(site => site.held).max() else 0)
+  }
+
   result = @value(method.body, call, edit scope)
-  @running = caller
+  (@running, @held) = (caller, held_before)
   result
 }
 
+fn Call.has_next(self, depth: Int) -> Bool { depth + 1 < @arounds.size + @primaries.size }
+
+// A place that calls the next method, and what's held there unless `:has_next` rules it out.
+type Site { held: Int? }
+
+fn next_sites(expr: Expr<Text>, has_next: Bool) -> List<Site> {
+  var sites = List<Site>()
+  if expr is :next { sites.push(Site { held: 0 }) }
+  if expr is :next_with(arguments) { sites.push(Site { held: arguments.size }) }
+  for at, (waiting, part) in parts_of(expr) {
+    is_ruled_out = expr is :when(:has_next, _, _) and at == 1 + Int(has_next)
+    for site in next_sites(part, has_next) {
+      sites.push(Site {
+        held: if is_ruled_out { none } else { site.held.map(own => waiting + own) },
+      })
+    }
+  }
+
+  sites
+}
+
+// Each part, after the number of values that the expression holds while that's worked out.
+fn parts_of(expr: Expr<Text>) -> List<(Int, Expr<Text>)> {
+  match expr {
+    :constant(_) | :int(_) | :text(_) | :receiver | :argument(_) | :get(_) | :next | :has_next => []
+    :set(_, a) | :raise(a) => [(0, a)]
+    :let(_, a, b) => [(0, a), (1, b)]
+    :add(a, b) | :subtract(a, b) | :multiply(a, b) | :divide(a, b) | :less(a, b) | :equal(a, b) => {
+      [(0, a), (Int(is_held(a, b)), b)]
+    }
+    :repeat(a, b) => [(0, a), (0, b)]
+    :when(a, b, c) => [(0, a), (0, b), (0, c)]
+    :block(parts) => parts.map(part => (0, part))
+    :join(parts) | :next_with(parts) | :host(_, parts) =>
+      List.filled_by(parts.size, i => (i, parts[i]))
+    :send(to, _, parts) => [(1, to)].list() + List.filled_by(parts.size, i => (2 + i, parts[i]))
+  }
+}
+
+fn is_held(left: Expr<Text>, right: Expr<Text>) -> Bool {
+  match left {
+    :constant(_) | :int(_) | :text(_) | :receiver | :argument(_) => false
+    :get(name) => sets(right, name)
+    else => true
+  }
+}
+
+fn sets(expr: Expr<Text>, name: Str) -> Bool {
+  (expr is :set(target, _) and target == name) or parts_of(expr).any(part => sets(part.1, name))
+}
+
+// What an expression holds is let go once it has its value.
 fn Run.value(edit self, expr: Expr<Text>, call: Call, edit scope: Scope) -> Value {
+  held_before = @held
+  result = @evaluate(expr, call, edit scope)
+  @held = held_before
+  result
+}
+
+fn Run.evaluate(edit self, expr: Expr<Text>, call: Call, edit scope: Scope) -> Value {
   match expr {
     :constant(value) => value
     :int(number) => :int(number)
@@ -175,6 +253,7 @@ fn Run.value(edit self, expr: Expr<Text>, call: Call, edit scope: Scope) -> Valu
     :let(name, first, inner) => {
       value = @value(first, call, edit scope)
       scope.variables.push((name, value))
+      @held += 1
       result = @value(inner, call, edit scope)
       scope.variables.pop()
       result
@@ -187,6 +266,7 @@ fn Run.value(edit self, expr: Expr<Text>, call: Call, edit scope: Scope) -> Valu
     }
     :add(a, b) | :subtract(a, b) | :multiply(a, b) | :divide(a, b) | :less(a, b) | :equal(a, b) => {
       left = @value(a, call, edit scope)
+      @held += Int(is_held(a, b))
       operate(expr, left, @value(b, call, edit scope))
     }
     :join(parts) => {
@@ -195,7 +275,11 @@ fn Run.value(edit self, expr: Expr<Text>, call: Call, edit scope: Scope) -> Valu
       if @text_bytes > @model.max_text_bytes { fail Problem.too_much_text(@model.max_text_bytes) }
       Value.of_text(text)
     }
-    :block(parts) => @values(parts, call, edit scope).last() else :nil
+    :block(parts) => {
+      var last = Value.nil
+      for part in parts { last = @value(part, call, edit scope) }
+      last
+    }
     :when(condition, yes, no) => {
       @value(if truth(@value(condition, call, edit scope)) { yes } else { no }, call, edit scope)
     }
@@ -207,17 +291,22 @@ fn Run.value(edit self, expr: Expr<Text>, call: Call, edit scope: Scope) -> Valu
 
       :nil
     }
-    :next => @enter(call, scope.depth + 1, scope.arguments)
+    :next => @call_next(call, scope, scope.arguments)
     :next_with(arguments) => {
       given = @values(arguments, call, edit scope)
-      @enter(call, scope.depth + 1, given)
+      @call_next(call, scope, given)
     }
-    :has_next => :bool(scope.depth + 1 < call.arounds.size + call.primaries.size)
+    :has_next => :bool(call.has_next(scope.depth))
     :send(to, selector, arguments) => {
+      @held += 1
       target = @value(to, call, edit scope)
+      @held += 1
       given = @values(arguments, call, edit scope)
       @step()
       :object(object) = target else fail Problem.not_an_object(target)
+      @held -= 2 + given.size
+      @most_held = max(@most_held, @held)
+      if @held > @model.max_registers { fail Problem.too_many_registers(@model.max_registers) }
       @send(object, selector, given)
     }
     :host(action, arguments) => {
@@ -228,6 +317,11 @@ fn Run.value(edit self, expr: Expr<Text>, call: Call, edit scope: Scope) -> Valu
   }
 }
 
+fn Run.call_next(edit self, call: Call, scope: Scope, arguments: [Value]) -> Value {
+  @held = scope.held_for_next else @held
+  @enter(call, scope.depth + 1, arguments)
+}
+
 fn Run.step(edit self) {
   @steps += 1
   if @steps > @model.max_steps { fail Problem.too_many_steps(@model.max_steps) }
@@ -235,7 +329,11 @@ fn Run.step(edit self) {
 
 fn Run.values(edit self, exprs: [Expr<Text>], call: Call, edit scope: Scope) -> List<Value> {
   var values = List<Value>()
-  for expr in exprs { values.push(@value(expr, call, edit scope)) }
+  for expr in exprs {
+    values.push(@value(expr, call, edit scope))
+    @held += 1
+  }
+
   values
 }
 
