@@ -16,6 +16,7 @@
 10. Once a mixin has been taken off, orders, chains, bytecode, calls, errors and later definitions are as if it had never been put on there. One that has just been put on can always be taken off, which leaves every order, chain and answer as it was.
 11. Taking a mixin off changes nothing for a request that lacks the layer, or for an earlier copy of the runtime.
 12. A program that uses the package as README.md shows can be released.
+13. A call's answer or error is the same whatever requests came before it, and whatever `code_bytes` is.
 
 ## Other rules
 - A subclass's method beats a layer's method on its parent. A client's change that has to wrap every subclass's primary method can be an around method.
@@ -38,7 +39,8 @@
 - A condition has to be true or false, and arithmetic that overflows 64 bits fails the call.
 - Work that isn't a step has no limit.
 - A send takes its step once its receiver and arguments have been worked out. With no step left it fails with `:too_many_steps`, in the method that sends, whatever else is wrong with it.
-- A selector may take 65,535 arguments. A body may be 1,000 expressions deep, since it's compiled on the native stack. Sends may nest a million deep, and hold 16 million values while they wait, counting two for each send itself. `Runtime.new(max_depth:, max_registers:)` changes those.
+- A selector may take 65,535 arguments. A body may be 1,000 expressions deep, since it's compiled on the native stack. Sends may nest a million deep, and hold 16 million values while they wait. `Runtime.new(max_depth:, max_registers:)` changes those.
+- A call of the next method in the branch that a `:when(:has_next, …)` rules out still makes one of a method's several places, but what it would hold isn't counted against `max_registers`.
 - `calls` counts each class, selector and whole layer set that was called, even where they share an entry.
 - `layer_sets` counts each request's set, whether its calls failed or not, and the smaller sets that the cache files chains under. So it can be more than the number of sets that were used.
 - Adding a method, putting a mixin on a class or taking one off empties the cache. Otherwise it grows with each new class, selector and layer set that's called, until the host clears it. That also frees the orders that were kept for calls.

@@ -60,6 +60,17 @@ Each call by the host, with all of its sends, may take `max_steps` steps (100 mi
 
 A runtime makes one call at a time, so `host` can't call back into it. Any number of requests can take turns on it. To serve in parallel, copy it once it's built. A class, layer or selector is for the runtime that returned it, and its later copies. Each has its number and its whole name, and a runtime that has no definition with both fails with `:foreign`. So two copies that each add a client refuse each other's, and copies that add the same names in the same order can share them.
 
+### What `max_registers` counts
+A send fails with `:too_many_registers` if the calls that would wait for it hold more than `max_registers` values (16 million) between them. That depends only on the methods that they're running, and never on earlier requests or `code_bytes`. Each of those calls counts two, and one for each argument. Each method that's under way in it adds:
+- One for each variable in scope.
+- One for the left operand of arithmetic or a comparison, while the right one is worked out. A constant, the receiver or an argument adds nothing, and nor does a variable, unless the right operand has a `:set` of that name.
+- One for each part of a join, or argument of a `:host`, `:send` or `:next_with`, while the later ones are worked out. Those of `:next_with` are held until the next method returns.
+- One for another send while its receiver is worked out, or two while its arguments are.
+- One for the call's result, if it's an after method.
+- Two, and one for each argument, if it has a next method and calls it from several places. While the next method runs, it holds as many as it would at the place where it holds most.
+
+So `f(n) = 1 + f(n - 1)` counts three for each send, however much arithmetic waits for the result.
+
 ## A layer's mixins
 This gives Acme's invoices a mixin, in the example above. Their total is then 115, and other clients' are unchanged.
 ```stet
@@ -99,7 +110,7 @@ Plain chains take the part of `code_bytes` that the ring isn't using, and the ol
 ## What's proved
 These are about calls that return or fail. Nothing is proved never to panic. Those about `send` are proved for this project's hosts, one of which can fail. Your program's `stet release` proves the ones that it reaches again, for your own host, which takes about a minute the first time. test/release.sh releases two such programs.
 
-A layer that's on for one request must never affect another. The proved part of that is which order and which methods each call gets. That its answer or error is unaffected is only tested, and REVIEWS.md has a known bug: other clients' earlier requests can make a call run out of `max_registers`.
+A layer that's on for one request must never affect another. The proved part of that is which order and which methods each call gets. That its answer or error is unaffected is only tested.
 
 **Definitions** (core/classes.stet, layered.stet)
 - A class comes first in its order, and each ancestor appears once. The declared order of its parents is kept, and so is each parent's own order. Adding a class changes no other class's order.
@@ -149,6 +160,7 @@ The proofs stop at which methods a chain has, and at how their templates are joi
 - That `:next` is compiled to a jump and not a send, and that its method resumes in the right place (core/joiner.tests for packed code, and tests/bytecode.tests for plain). The result may have to be copied. A method that calls the next from several places also copies the arguments, and keeps the way back in a register.
 - That a chain is marked as waited in for just as long as it is, however the call ends, and that a large enough `code_bytes` keeps every chain (core/chains.tests). The memory that they really take was measured by hand, as below.
 - That each round of a loop counts one step, that a call stops at just the step or the join that would pass its limit, and that later calls' answers are unchanged (tests/limits.tests, tests/generated.tests, test/runaways.sh).
+- That a send counts just the values that are listed above against `max_registers`, in both forms of code and after any requests (tests/registers.tests, and random chains against the model).
 - Where several orders would do, the one that's chosen is C3's.
 - Where a layer's mixin goes among the parents, when it's skipped, which layers clash or contradict an order, and the names in those errors (tests/mixins.tests, and random products against the model).
 - That answers, bytecode and errors after a mixin is taken off are as if it had never been put on, and that an earlier copy of the runtime keeps it (tests/mixins.tests, tests/generated.tests).

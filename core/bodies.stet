@@ -136,3 +136,31 @@ fn Checker.add_next_site(edit self) {
 fn check_count(given: Int, arity: u32) {
   if given != arity { fail DefinitionError.wrong_argument_count(arity, given) }
 }
+
+pub fn is_constant<Action: Owned>(expr: Expr<Action>) -> Bool {
+  expr is :constant(_) | :int(_) | :text(_)
+}
+
+// allow(may-not-terminate): It walks a body, which is at most `max_nesting` deep.
+pub fn may_set<Action: Owned>(expr: Expr<Action>, variable: Str) -> Bool {
+  match expr {
+    :constant(_) | :int(_) | :text(_) | :receiver | :argument(_) | :get(_) | :next | :has_next =>
+      false
+    :set(name, value) => name == variable or may_set(value, variable)
+    :let(_, a, b)
+      | :add(a, b)
+      | :subtract(a, b)
+      | :multiply(a, b)
+      | :divide(a, b)
+      | :less(a, b)
+      | :equal(a, b)
+      | :repeat(a, b) => may_set(a, variable) or may_set(b, variable)
+    :when(a, b, c) => may_set(a, variable) or may_set(b, variable) or may_set(c, variable)
+    :join(parts) | :block(parts) | :next_with(parts) | :host(_, parts) => {
+      parts.any(part => may_set(part, variable))
+    }
+    :send(object, _, parts) =>
+      may_set(object, variable) or parts.any(part => may_set(part, variable))
+    :raise(value) => may_set(value, variable)
+  }
+}

@@ -42,7 +42,7 @@ pub type Op =
   // A method that calls the next one from several places leaves the way back in a register.
   | jump_and_link(Register, Address)
   | jump_back(Register)
-  // The receiver, which the arguments follow. The new call's frame begins there.
+  // The receiver, which the arguments follow. The new call's frame begins just before it.
   | send(Register, Register, Selector)
   // The first argument, and a position in the chain's host calls.
   | host(Register, Register, u32)

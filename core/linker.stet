@@ -3,8 +3,13 @@
 // Each method's registers lie above those that are in use where it's called, so they can all be
 // fixed here, and calling the next method needs only a jump. Before and after methods don't need
 // even that, since they're placed on either side of the first primary method.
+//
+// The registers that are in use at a send count against `max_registers`, and whether a chain is
+// packed depends on the cache. So this and the packer both hold just the values that README.md
+// lists.
 
 import ./archive { Tree }
+import ./bodies { is_constant }
 import ./bytecode { Address, Chain, HostCall, Label, Op, Operator, Register }
 import ./definitions { Definitions }
 import ./methods { Method, Role }
@@ -44,13 +49,22 @@ pub fn link<Action: Owned>(applicable: [Method], definitions: Definitions<Action
     nested.find_where(method => method.role is :primary) else panic("a chain has a primary method")
 
   result = arity + 1
-  var caller = Handoff { arguments: 1, result, free: result + 1, way_back: :finish(result) }
-  var linker = Linker { chain: Chain { frame_size: caller.free }, arity }
+  var caller = Handoff { arguments: 1, result, free: result, way_back: :finish(result) }
+  var linker = Linker { arity }
   for at, method in nested {
     for jump in caller.jumps { linker.land(jump) }
     if at == first_primary { linker.add_all(:before, applicable, definitions, caller) }
-    next = linker.add(method, definitions, caller, has_next: at + 1 < nested.size)
-    if at == first_primary { linker.add_all(:after, applicable, definitions, caller) }
+
+    // The caller may want the result in an argument's register, which after methods can still read.
+    runs_afters = at == first_primary and applicable.any(each => each.role is :after)
+    kept = if runs_afters { caller.free } else { caller.result }
+    next = linker.add(method, definitions, caller, kept, has_next: at + 1 < nested.size)
+    if runs_afters {
+      caller.free += 1
+      linker.add_all(:after, applicable, definitions, caller)
+      linker.move(caller.result, kept)
+    }
+
     linker.emit(caller.way_back)
 
     // If this method never calls the next, the rest can't run.
@@ -68,7 +82,7 @@ fn Linker.add_all<Action: Owned>(
   caller: Handoff,
 ) {
   for method in applicable {
-    if method.role == role { _ = @add(method, definitions, caller, has_next: false) }
+    if method.role == role { _ = @add(method, definitions, caller, none, has_next: false) }
   }
 }
 
@@ -78,6 +92,7 @@ fn Linker.add<Action: Owned>(
   method: Method,
   definitions: Definitions<Action>,
   caller: Handoff,
+  target: Register?,
   has_next: Bool,
 ) -> Handoff? {
   body = definitions.methods.body(method)
@@ -90,23 +105,23 @@ fn Linker.add<Action: Owned>(
     @next = Handoff { arguments, result, free: @free, way_back }
   }
 
-  tree = definitions.archive.tree(body.start)
-  @compile(tree, if method.role is :around | :primary { caller.result } else { none })
+  @compile(definitions.archive.tree(body.start), target)
   @next.take()
 }
 
 // allow(may-not-terminate): It walks a body, which is at most `max_nesting` deep.
-// Leaves the expression's value in `target`, or drops it if that's none. The target may be a
-// variable that the expression reads, so it's only written once all the operands have been read.
+// Leaves the expression's value in `target`, or drops it if that's none. The target may be a free
+// register, or a variable that the expression reads, so writing it is always the last step.
 fn Linker.compile(edit self, expr: Tree, target: Register?) {
   free_before = @free
-  into = target else @reserve(1)
+  into = target else @free
+  @make_room(1)
   match expr {
     :constant(value) => @load(into, value)
     :int(number) => @load(into, :int(number))
     :text(text) => @load(into, Value.of_text(text))
     :has_next => @load(into, :bool(@has_next))
-    :receiver | :argument(_) | :get(_) => @emit(:move(into, @operand(expr)))
+    :receiver | :argument(_) | :get(_) => @move(into, @operand(expr))
     :let(name, value, scope) => {
       register = @temporary(value)
       @variables.push(Variable { name, register })
@@ -121,14 +136,19 @@ fn Linker.compile(edit self, expr: Tree, target: Register?) {
     :subtract(a, b) => @arithmetic(:subtract, into, a, b)
     :multiply(a, b) => @arithmetic(:multiply, into, a, b)
     :divide(a, b) => @arithmetic(:divide, into, a, b)
-    :less(a, b) => @emit(:less(into, @left_operand(a, b), @operand(b)))
-    :equal(a, b) => @emit(:equal(into, @left_operand(a, b), @operand(b)))
+    :less(a, b) | :equal(a, b) => {
+      (left, right) = @operands(a, b)
+      @emit(if expr is :less(_, _) { :less(into, left, right) } else { :equal(into, left, right) })
+    }
     :join(parts) => @emit(:join(into, @row(parts), u32(parts.size)))
     :block(parts) => {
       if parts.is_empty() { @load_nil(target) }
       for at, part in parts {
         @compile(part, if at == parts.size - 1 { target } else { none })
       }
+    }
+    :when(:has_next, if_true, if_false) => {
+      if @has_next { @compile(if_true, target) } else { @compile(if_false, target) }
     }
     :when(condition, if_true, if_false) => {
       to_false = @jump_unless(condition, steps: 0)
@@ -149,6 +169,7 @@ fn Linker.compile(edit self, expr: Tree, target: Register?) {
     :next => @call_next(into, @arguments)
     :next_with(arguments) => @call_next(into, @row(arguments))
     :send(object, selector, arguments) => {
+      _ = @reserve(1)  // The new frame begins with a packed chain's zero.
       first = @temporary(object)
       _ = @row(arguments)
       @emit(:send(into, first, selectors.numbered(selector.number)))
@@ -172,9 +193,9 @@ fn Linker.call_next(edit self, into: Register, arguments: Register) {
     else Handoff { arguments, result: into, free: @free, way_back: :jump(@here() + 1) }
   next.free = max(next.free, @free)
   if next.way_back is :jump_back(link) {
-    for i in 0..@arity { @emit(:move(next.arguments + i, arguments + i)) }
+    for i in 0..@arity { @move(next.arguments + i, arguments + i) }
     next.jumps.push(@emit_jump(:jump_and_link(link, 0)))
-    @emit(:move(into, next.result))
+    @move(into, next.result)
   } else {
     next.jumps.push(@emit_jump(:jump(0)))
   }
@@ -183,25 +204,36 @@ fn Linker.call_next(edit self, into: Register, arguments: Register) {
 }
 
 fn Linker.arithmetic(edit self, operator: Operator, into: Register, a: Tree, b: Tree) {
-  left = @left_operand(a, b)
-  if small_int(b) is some(number) { return @emit(:arithmetic_int(operator, into, left, number)) }
-  @emit(:arithmetic(operator, into, left, @operand(b)))
+  if small_int(b) is some(number) {
+    return @emit(:arithmetic_int(operator, into, @operand(a), number))
+  }
+
+  (left, right) = @operands(a, b)
+  @emit(:arithmetic(operator, into, left, right))
 }
 
 fn Linker.jump_unless(edit self, condition: Tree, steps: u8) -> Address {
-  :less(a, b) = condition else return @emit_jump(:jump_unless(@operand(condition), 0, steps))
-  left = @left_operand(a, b)
-  if small_int(b) is some(number) {
-    return @emit_jump(:jump_unless_less_int(left, number, 0, steps))
-  }
+  free_before = @free
+  jump = @emit_jump(match condition {
+    :less(a, b) if small_int(b) is some(number) =>
+      :jump_unless_less_int(@operand(a), number, 0, steps)
+    :less(a, b) => {
+      (left, right) = @operands(a, b)
+      :jump_unless_less(left, right, 0, steps)
+    }
+    else => :jump_unless(@operand(condition), 0, steps)
+  })
 
-  @emit_jump(:jump_unless_less(left, @operand(b), 0, steps))
+  @free = free_before
+  jump
 }
 
-// A variable has to be copied if the right operand might set it.
-fn Linker.left_operand(edit self, left: Tree, right: Tree) -> Register {
-  is_simple = right is :constant(_) | :int(_) | :text(_) | :receiver | :argument(_) | :get(_)
-  if left is :get(_) and not is_simple { @temporary(left) } else { @operand(left) }
+fn Linker.operands(edit self, a: Tree, b: Tree) -> (Register, Register) {
+  if not is_constant(a) { return (@operand(a), @operand(b)) }
+
+  // A constant is loaded last, so that it holds no register during a send.
+  right = @operand(b)
+  (@operand(a), right)
 }
 
 // The expression's value, if it's an integer that fits in an instruction.
@@ -220,9 +252,8 @@ fn Linker.operand(edit self, expr: Tree) -> Register {
 }
 
 fn Linker.temporary(edit self, expr: Tree) -> Register {
-  register = @reserve(1)
-  @compile(expr, register)
-  register
+  @compile(expr, @free)
+  @reserve(1)
 }
 
 // Evaluates the expressions into consecutive registers, and returns the first.
@@ -238,10 +269,16 @@ fn Linker.variable(self, name: Text) -> Register {
 }
 
 fn Linker.reserve(edit self, count: u32) -> Register {
-  first = @free
-  @free += count
-  @chain.frame_size = max(@chain.frame_size, @free)
-  first
+  @make_room(count)
+  replace(edit @free, @free + count)
+}
+
+fn Linker.make_room(edit self, count: u32) {
+  @chain.frame_size = max(@chain.frame_size, @free + count)
+}
+
+fn Linker.move(edit self, into: Register, from: Register) {
+  if into != from { @emit(:move(into, from)) }
 }
 
 fn Linker.load(edit self, into: Register, take value: Value) {

@@ -239,8 +239,8 @@ inline fn Machine.enter<Action: Owned>(
     @registers.make_room(base + packed.frame_limit)
     @registers.set_int(base + packed.zero_register, 0)
   } else {
-    // There's one register more at each end, for the zeros of its own frame and its sends'.
-    @registers.make_room(base + cache.chains.plain(linked).frame_size + 2)
+    // Its own registers begin at the receiver's.
+    @registers.make_room(base + packed.receiver_register + cache.chains.plain(linked).frame_size)
   }
 
   linked
@@ -311,13 +311,7 @@ fn Machine.run_plain<Action: Owned, E>(
         answer = host(definitions.archive.actions[call.action], @host_arguments)
         registers.set(base + into, answer, known)
       }
-      :send(into, object, selector) => {
-        for at in reverse base + object..=base + object + definitions.selectors.arity(selector) {
-          registers.move(at + 1, at)
-        }
-
-        return :send(into + 1, object + 1, selector, next_op)
-      }
+      :send(into, object, selector) => return :send(into + 1, object, selector, next_op)
       :finish(result) => return :finish(result + 1)
       :raise(value) => fail Problem.raised(registers.get(base + value, known))
       :no_next_method => fail Problem.no_next_method

@@ -1,6 +1,9 @@
 // Compiles one method into a template of packed instructions.
+//
+// At each send it has to hold just as many registers as the linker does. See linker.stet.
 
 import ./archive { Tree }
+import ./bodies { is_constant }
 import ./divisors { Divisors }
 import ./encoding
 import ./methods { Role }
@@ -326,33 +329,13 @@ fn small_int(expr: Tree) -> i16? {
 
 // Evaluates the operands, and returns the instruction that's to follow.
 fn Packer.binary(edit self, kind: Kind, into: u8, a: Tree, b: Tree) -> Instruction fails TooLarge {
-  // A variable has to be copied if the right operand might set it.
-  left = if a is :get(name) and may_set(b, name) { @temporary(a) } else { @operand(a) }
-  Instruction { kind, into, a: left, b: @operand(b) }
-}
-
-// allow(may-not-terminate): It walks a body, which is at most `max_nesting` deep.
-fn may_set(expr: Tree, variable: Str) -> Bool {
-  match expr {
-    :constant(_) | :int(_) | :text(_) | :receiver | :argument(_) | :get(_) | :next | :has_next =>
-      false
-    :set(name, value) => name == variable or may_set(value, variable)
-    :let(_, a, b)
-      | :add(a, b)
-      | :subtract(a, b)
-      | :multiply(a, b)
-      | :divide(a, b)
-      | :less(a, b)
-      | :equal(a, b)
-      | :repeat(a, b) => may_set(a, variable) or may_set(b, variable)
-    :when(a, b, c) => may_set(a, variable) or may_set(b, variable) or may_set(c, variable)
-    :join(parts) | :block(parts) | :next_with(parts) | :host(_, parts) => {
-      parts.any(part => may_set(part, variable))
-    }
-    :send(object, _, parts) =>
-      may_set(object, variable) or parts.any(part => may_set(part, variable))
-    :raise(value) => may_set(value, variable)
+  if not is_constant(a) {
+    return Instruction { kind, into, a: @operand(a), b: @operand(b) }
   }
+
+  // A constant is loaded last, so that it holds no register during a send.
+  right = @operand(b)
+  Instruction { kind, into, a: @operand(a), b: right }
 }
 
 fn Packer.with_row(edit self, kind: Kind, into: u8, parts: [Tree]) -> Instruction fails TooLarge {

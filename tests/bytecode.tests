@@ -13,21 +13,22 @@ test "calling the next method is one jump, and coming back is another" {
   runtime.add_method(item, price, :around, :next_with([:int(5)]), acme)
   expect runtime.bytecode(Request([acme]), book, price) == """
     around Item.price in acme
-       0  r3 = 5
+       0  r2 = 5
        1  jump 3
        2  return r2
     before Item.price
-       3  r5 = r0
-       4  r4 = host check(r5)
+       3  r3 = r0
+       4  r3 = host check(r3)
     primary Book.price
-       5  jump 9
-       6  r2 = r4 + r3
+       5  jump 10
+       6  r3 = r3 + r2
     after Item.price
        7  r4 = host log()
-       8  jump 2
+       8  r2 = r3
+       9  jump 2
     primary Item.price
-       9  r4 = r3 * r3
-      10  jump 6
+      10  r3 = r2 * r2
+      11  jump 6
 
     """
 }
@@ -40,15 +41,15 @@ test "a method that calls the next one twice leaves the way back in a register" 
   runtime.add_method(item, label, :around, :join([:next, :next]))
   expect runtime.bytecode(Request(), item, label) == """
     around Item.label
-       0  jump 6, with the way back in r3
-       1  r4 = r2
-       2  jump 6, with the way back in r3
-       3  r5 = r2
-       4  r1 = join(r4, r5)
+       0  jump 6, with the way back in r2
+       1  r3 = r1
+       2  jump 6, with the way back in r2
+       3  r4 = r1
+       4  r1 = join(r3, r4)
        5  return r1
     primary Item.label
-       6  r2 = "tea"
-       7  jump back by r3
+       6  r1 = "tea"
+       7  jump back by r2
 
     """
 }
@@ -80,20 +81,20 @@ test "a comparison is fused with its jump, and a small integer is part of its in
   expect runtime.bytecode(Request(), item, price) == """
     primary Item.price
        0  jump 7 unless r1 < 2
-       1  r3 = r1 == r1
-       2  jump 5 unless r3
+       1  r2 = r1 == r1
+       2  jump 5 unless r2
        3  fail, with no next method
        4  jump 1
        5  r2 = nil
        6  jump 15
-       7  r3 = 1099511627776
-       8  jump 13 unless r1 < r3
-       9  r4 = r0
-      10  r5 = r1 - 1
-      11  r2 = r4.price(r5)
+       7  r2 = 1099511627776
+       8  jump 13 unless r1 < r2
+       9  r3 = r0
+      10  r4 = r1 - 1
+      11  r2 = r3.price(r4)
       12  jump 15
-      13  r4 = r1 < r1
-      14  raise r4
+      13  r2 = r1 < r1
+      14  raise r2
       15  return r2
 
     """
