@@ -27,16 +27,23 @@ fn Product.define(edit self, body: Expr<Text>) {
   @runtime.add_method(@doc.class, @run, :primary, body)
 }
 
+// Adds the layers L1, L2 and so on, each with this around method, and returns a request for them.
+fn Product.wrap(edit self, count: Int, body: Expr<Text>) -> Request {
+  layers = List.filled_by(count, i => @runtime.add_layer("L{i + 1}"))
+  for layer in layers { @runtime.add_method(@doc.class, @run, :around, body, layer) }
+  Request(layers)
+}
+
 fn Product.call(edit self, argument: Value, request: Request = Request()) -> Value {
   @asked.clear()
   @runtime.send(request, @doc, @run, [argument], (action, _) => {
     @asked.push(action)
-    :nil
+    if action == "one" { :int(1) } else { :nil }
   })
 }
 
-fn Product.error(edit self, argument: Value) -> Text {
-  ("no error, but {@call(argument)}") catch error { "{error}" }
+fn Product.error(edit self, argument: Value, request: Request = Request()) -> Text {
+  ("no error, but {@call(argument, request)}") catch error { "{error}" }
 }
 
 // Repeats the body as many times as the argument says.
@@ -69,7 +76,7 @@ test "sends and loops draw on the same steps" {
   expect product.error(:int(4)) == "after Doc.run: the call takes more than max_steps (10) steps"
 }
 
-test "calling the next method isn't a step" {
+test "a method's first call of the next one isn't a step" {
   var product = Product.new(max_steps: 0)
   product.define(:int(100))
   layers = List.filled_by(3, number => product.runtime.add_layer("L{number}"))
@@ -78,6 +85,52 @@ test "calling the next method isn't a step" {
   }
 
   expect product.call(:nil, Request(layers)) == :int(103)
+}
+
+// The primary method asks the host, which answers 1. It's the same when the call is made again.
+fn wrapped_outcome(layer_count: Int, around: Expr<Text>, max_steps: Size) -> Text {
+  var product = Product.new(max_steps)
+  product.define(:host("one", []))
+  request = product.wrap(layer_count, around)
+  outcomes = List.filled_by(2, _ => {
+    ending = ("{product.call(:int(4), request)}") catch error {
+      expect error.problem == :too_many_steps(max_steps)
+      "stopped in {error.method else panic("it names a method")}"
+    }
+
+    "{ending}, asked {product.asked.size}"
+  })
+
+  expect outcomes[0] == outcomes[1]
+  outcomes[0]
+}
+
+test "each further call of the next method is a step of the method that makes it" {
+  twice = Expr<Text>.add(:next, each(Expr<Text>.next, :next_with([:int(9)])))
+  expect wrapped_outcome(3, twice, max_steps: 7) == "8, asked 8"
+  expect wrapped_outcome(3, twice, max_steps: 6) == "stopped in around Doc.run in L1, asked 7"
+  expect wrapped_outcome(3, twice, max_steps: 3) == "stopped in around Doc.run in L3, asked 4"
+}
+
+test "calling the next method once is free, from whichever of several places" {
+  either = Expr<Text>.add(:when(:less(:argument(0), :int(each(0, 9))), :next, :next), :int(1))
+  expect wrapped_outcome(3, either, max_steps: 0) == "4, asked 1"
+}
+
+test "a loop that calls the next method takes a step for each round, and each call but the first" {
+  rounds = counted(:set("sum", :add(:get("sum"), :next)))
+  summing = Expr<Text>.let("sum", :int(0), :block([rounds, :get("sum")]))
+  expect wrapped_outcome(1, summing, max_steps: 7) == "4, asked 4"
+  expect wrapped_outcome(1, summing, max_steps: 6) == "stopped in around Doc.run in L1, asked 3"
+}
+
+test "a further call of the next method takes its step once its arguments are worked out" {
+  var product = Product.new(max_steps: 0)
+  product.define(:host("one", []))
+  request = product.wrap(1, :add(:next, :next_with([:host("argument", [:receiver])])))
+  expect product.error(:nil, request)
+    == "around Doc.run in L1: the call takes more than max_steps (0) steps"
+  expect product.asked == ["one", "argument"]
 }
 
 test "a join counts its bytes in each call, even if its text is dropped" {
