@@ -22,7 +22,7 @@ type World {
 }
 
 // What the latest call needed, by the model's count.
-data Usage { registers: Size = 0 }
+data Usage { registers: Size = 0, steps: Size = 0 }
 
 fn World.new(
   seed: Int,
@@ -481,7 +481,7 @@ fn World.compare(edit self, layers: [Int], class: Class, arguments: [Value], fie
 
   expect host.log == run.host.log
   expect actual == expected
-  @usage = Usage { registers: run.most_held }
+  @usage = Usage { registers: run.most_held, steps: run.steps }
 
   layer_set = Set.of(layers).keys().sorted()
   @layer_sets.add(layer_set)
@@ -682,6 +682,19 @@ test "a call needs just the registers that the model counts, however it's compil
     needed = call_buried(World.new(product)).registers
     for limit in [needed, max(needed - 1, 0), rng.below(needed + 1)] {
       _ = call_buried(World.new(product, max_registers: limit))
+    }
+  }
+}
+
+test "a call needs just the steps that the model counts, wherever it calls the next method" (
+  seed: Int,
+) {
+  var rng = random.new(seed)
+  for _ in 0..10 {
+    product = rng.below(1 << 60)
+    needed = call_buried(World.new(product)).steps
+    for limit in [needed, max(needed - 1, 0), rng.below(needed + 1)] {
+      _ = call_buried(World.new(product, max_steps: limit))
     }
   }
 }

@@ -133,6 +133,7 @@ type Scope {
   variables: List<(Text, Value)> = [],
   // What's held whenever the next method runs, if this one calls it from several places.
   held_for_next: Int? = none,
+  has_called_next: Bool = false,
 }
 
 pub fn Run.send(edit self, receiver: Object, selector: Selector, arguments: [Value]) -> Value {
@@ -291,10 +292,10 @@ fn Run.evaluate(edit self, expr: Expr<Text>, call: Call, edit scope: Scope) -> V
 
       :nil
     }
-    :next => @call_next(call, scope, scope.arguments)
+    :next => @call_next(call, edit scope, scope.arguments)
     :next_with(arguments) => {
       given = @values(arguments, call, edit scope)
-      @call_next(call, scope, given)
+      @call_next(call, edit scope, given)
     }
     :has_next => :bool(call.has_next(scope.depth))
     :send(to, selector, arguments) => {
@@ -317,7 +318,9 @@ fn Run.evaluate(edit self, expr: Expr<Text>, call: Call, edit scope: Scope) -> V
   }
 }
 
-fn Run.call_next(edit self, call: Call, scope: Scope, arguments: [Value]) -> Value {
+fn Run.call_next(edit self, call: Call, edit scope: Scope, arguments: [Value]) -> Value {
+  if scope.has_called_next { @step() }
+  scope.has_called_next = true
   @held = scope.held_for_next else @held
   @enter(call, scope.depth + 1, arguments)
 }
