@@ -11,7 +11,7 @@
 5. A call runs the chain that the host is shown for it, and never a stale one.
 6. Calling the next method is a jump, with no lookup and no new frame.
 7. Another runtime's class, layer or selector is never taken for one of another name. It's mine only if it has the same number and the very same name, wherever it's given.
-8. No call takes more steps or joins more text than I allowed, and a stopped call changes no later request's answer.
+8. No call takes more steps than I allowed, counting each repeated call of the next method, or joins more text. A stopped call changes no later request's answer.
 9. Cached code, packed or not, stays within `code_bytes`. Outside it are only each method's own code, the chains that a call is running or waiting in, and 16 others.
 10. Once a mixin has been taken off, orders, chains, bytecode, calls, errors and later definitions are as if it had never been put on there. One that has just been put on can always be taken off, which leaves every order, chain and answer as it was.
 11. Taking a mixin off changes nothing for a request that lacks the layer, or for an earlier copy of the runtime.
@@ -39,6 +39,7 @@
 - A condition has to be true or false, and arithmetic that overflows 64 bits fails the call.
 - Work that isn't a step has no limit.
 - A send takes its step once its receiver and arguments have been worked out. With no step left it fails with `:too_many_steps`, in the method that sends, whatever else is wrong with it.
+- A repeated call of the next method takes its step once its arguments have been worked out. With no step left the next method isn't entered, and the error names the method that called it.
 - A selector may take 65,535 arguments. A body may be 1,000 expressions deep, since it's compiled on the native stack. Sends may nest a million deep, and hold 16 million values while they wait. `Runtime.new(max_depth:, max_registers:)` changes those.
 - A call of the next method in the branch that a `:when(:has_next, …)` rules out still makes one of a method's several places, but what it would hold isn't counted against `max_registers`.
 - `calls` counts each class, selector and whole layer set that was called, even where they share an entry.

@@ -54,9 +54,9 @@ A body is an `Expr`, and core/bodies.stet lists its cases: variables, integer ar
 
 Around methods run first, and each decides whether to call the next. Inside the last of them come the before methods, most specific first, the most specific primary method, which may call the next primary, and the after methods, in reverse. Specificity goes by the class's order. Within one class, the layer that was added last comes first, and the base product comes last.
 
-Each call by the host, with all of its sends, may take `max_steps` steps (100 million) and join `max_text_bytes` bytes (a billion). A step is beginning a loop's body, or a send that a method makes. Calling the next method isn't one. Every join counts the bytes of the text that it makes, even if that's dropped, and no other text counts. The step or the join that would pass its limit isn't made, and the call fails with `:too_many_steps` or `:too_much_text`.
+Each call by the host, with all of its sends, may take `max_steps` steps (100 million) and join `max_text_bytes` bytes (a billion). A step is beginning a loop's body, a send that a method makes, or a repeated call of the next method. Each time that a method runs, its first call of the next is free, and each further one is a step, with the same arguments or with others. Every join counts the bytes of the text that it makes, even if that's dropped, and no other text counts. The step or the join that would pass its limit isn't made, and the call fails with `:too_many_steps` or `:too_much_text`.
 
-**Work that isn't a step has no limit.** So 60 around methods that each call the next one twice never return, and a loop that compares two huge texts may run for a very long time.
+**Work that isn't a step has no limit.** So a loop that has a huge body, asks a slow host or compares two huge texts may run for a very long time.
 
 A runtime makes one call at a time, so `host` can't call back into it. Any number of requests can take turns on it. To serve in parallel, copy it once it's built. A class, layer or selector is for the runtime that returned it, and its later copies. Each has its number and its whole name, and a runtime that has no definition with both fails with `:foreign`. So two copies that each add a client refuse each other's, and copies that add the same names in the same order can share them.
 
@@ -67,6 +67,7 @@ A send fails with `:too_many_registers` if the calls that would wait for it hold
 - One for each part of a join, or argument of a `:host`, `:send` or `:next_with`, while the later ones are worked out. Those of `:next_with` are held until the next method returns.
 - One for another send while its receiver is worked out, or two while its arguments are.
 - One for the call's result, if it's an after method.
+- One if it has a next method and calls it from just one place, which is in a loop.
 - Two, and one for each argument, if it has a next method and calls it from several places. While the next method runs, it holds as many as it would at the place where it holds most.
 
 So `f(n) = 1 + f(n - 1)` counts three for each send, however much arithmetic waits for the result.
@@ -159,7 +160,7 @@ The proofs stop at which methods a chain has, and at how their templates are joi
 - That a chain's code does what its methods' bodies say, in their order, with the right result or error. That covers both compilers, the registers that the joiner assigns, the record of where a chain's code is, and the machine, including that no number or object that one request left in a register reaches the next. Random products and requests are compared with a plain interpreter that has no cache (tests/model.tests), and test/shop.sh compares a large product's answers with those of the runtime before it was tuned. tests/crowds.tests and core/chains.tests fill the cache's tables and the ring.
 - That `:next` is compiled to a jump and not a send, and that its method resumes in the right place (core/joiner.tests for packed code, and tests/bytecode.tests for plain). The result may have to be copied. A method that calls the next from several places also copies the arguments, and keeps the way back in a register.
 - That a chain is marked as waited in for just as long as it is, however the call ends, and that a large enough `code_bytes` keeps every chain (core/chains.tests). The memory that they really take was measured by hand, as below.
-- That each round of a loop counts one step, that a call stops at just the step or the join that would pass its limit, and that later calls' answers are unchanged (tests/limits.tests, tests/generated.tests, test/runaways.sh).
+- That each round of a loop and each repeated call of the next method counts one step, that a call stops at just the step or the join that would pass its limit, and that later calls' answers are unchanged (tests/limits.tests, tests/generated.tests, test/runaways.sh).
 - That a send counts just the values that are listed above against `max_registers`, in both forms of code and after any requests (tests/registers.tests, and random chains against the model).
 - Where several orders would do, the one that's chosen is C3's.
 - Where a layer's mixin goes among the parents, when it's skipped, which layers clash or contradict an order, and the names in those errors (tests/mixins.tests, and random products against the model).

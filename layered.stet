@@ -48,7 +48,8 @@ pub type Runtime<Action: Owned> { definitions: Definitions<Action>, cache: Cache
 // have to be joined again.
 //
 // `max_steps` and `max_text_bytes` stop a runaway loop or text. Each covers one call by the host,
-// with its sends. A step is beginning a loop's body, or a method's send, and each join counts the
+// with its sends. A step is beginning a loop's body, a method's send, or a call of the next method
+// that isn't the first since its caller began. Each join counts the
 // bytes of the text that it makes.
 pub fn Runtime.new(
   max_depth: Size = 1_000_000,

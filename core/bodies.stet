@@ -48,7 +48,10 @@ pub type Expr<Action: Owned> =
 // Checking and compiling both recurse, so a body's depth is limited by the native stack.
 pub const max_nesting = 1000
 
-// Refuses a body that couldn't be compiled, and otherwise counts the places where it calls the next
+// How a body may call the next method each time that it runs.
+pub type NextCalls = at_most_once | from_a_loop | from_several_places
+
+// Refuses a body that couldn't be compiled, and otherwise says how it calls the next
 // method. `may_call_next` is false for a before or an after method, which has no next method.
 pub fn check<Action: Owned>(
   expr: Expr<Action>,
@@ -56,10 +59,11 @@ pub fn check<Action: Owned>(
   may_call_next: Bool,
   classes: Classes,
   selectors: Selectors,
-) -> Int fails DefinitionError {
+) -> NextCalls fails DefinitionError {
   var checker = Checker { classes, selectors, arity, may_call_next }
   checker.check(expr) catch TooDeep(_) { fail DefinitionError.nested_too_deeply(max_nesting) }
-  checker.next_sites
+  if checker.next_sites > 1 { return :from_several_places }
+  if checker.calls_next_in_loop { :from_a_loop } else { :at_most_once }
 }
 
 type Checker {
@@ -68,7 +72,9 @@ type Checker {
   arity: u32,
   may_call_next: Bool,
   variables: List<Text> = [],
+  loop_depth: Size = 0,
   next_sites: Int = 0,
+  calls_next_in_loop: Bool = false,
 }
 
 fn Checker.check<Action: Owned>(edit self, expr: Expr<Action>) {
@@ -91,15 +97,15 @@ fn Checker.check<Action: Owned>(edit self, expr: Expr<Action>) {
       @check_variable(name)
       @check(value)
     }
-    :add(a, b)
-        | :subtract(a, b)
-        | :multiply(a, b)
-        | :divide(a, b)
-        | :less(a, b)
-        | :equal(a, b)
-        | :repeat(a, b) => {
+    :add(a, b) | :subtract(a, b) | :multiply(a, b) | :divide(a, b) | :less(a, b) | :equal(a, b) => {
       @check(a)
       @check(b)
+    }
+    :repeat(condition, body) => {
+      @loop_depth += 1
+      @check(condition)
+      @check(body)
+      @loop_depth -= 1
     }
     :join(parts) | :block(parts) | :host(_, parts) => for part in parts { @check(part) }
     :when(condition, if_true, if_false) => {
@@ -131,6 +137,7 @@ fn Checker.check_variable(self, name: Text) {
 fn Checker.add_next_site(edit self) {
   if not @may_call_next { fail DefinitionError.next_not_allowed }
   @next_sites += 1
+  if @loop_depth > 0 { @calls_next_in_loop = true }
 }
 
 fn check_count(given: Int, arity: u32) {

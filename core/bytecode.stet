@@ -39,6 +39,9 @@ pub type Op =
   | jump_unless(Register, Address, u8)
   | jump_unless_less(Register, Register, Address, u8)
   | jump_unless_less_int(Register, i32, Address, u8)
+  // Comes before a call of the next method that may not be the method's first. It sets the register
+  // to 1, and is a step unless that was 0.
+  | count_next(Register)
   // A method that calls the next one from several places leaves the way back in a register.
   | jump_and_link(Register, Address)
   | jump_back(Register)

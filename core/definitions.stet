@@ -1,7 +1,7 @@
 // Everything that the developers have defined. A call only reads this.
 
 import ./archive { Archive }
-import ./bodies { Expr }
+import ./bodies { Expr, NextCalls }
 import ./c3
 import ./classes { Class, ClassHandle, Classes }
 import ./errors { DefinitionError, Problem }
@@ -16,8 +16,8 @@ import ./orders { NoOrder, OrderCache, Orders }
 import ./refusals
 import ./selectors { Selector, SelectorHandle, Selectors }
 
-// Where a body is in the archive, and in how many places it calls the next method.
-pub data Body { start: Size, next_sites: Int }
+// Where a body is in the archive, and how it calls the next method.
+pub data Body { start: Size, next_calls: NextCalls }
 
 pub type Definitions<Action: Owned> {
   pub readonly classes: Classes = Classes.new(),
@@ -100,8 +100,8 @@ pub fn Definitions.add_method(edit self, method: Method, take expr: Expr<Action>
   if @methods.has(method) { fail :method_exists("{@step(method)}") }
   arity = @selectors.arity(method.selector)
   may_call_next = method.role is :around | :primary
-  next_sites = bodies.check(expr, arity, may_call_next, @classes, @selectors)
-  @methods.add(method, Body { start: @archive.add(expr), next_sites })
+  next_calls = bodies.check(expr, arity, may_call_next, @classes, @selectors)
+  @methods.add(method, Body { start: @archive.add(expr), next_calls })
   @index.add_method(method, MethodId(@methods.count() - 1))
 }
 

@@ -63,8 +63,9 @@ test "each of a long chain's methods comes straight back to the one that called 
     == List.filled_by(1001, i => "m{1000 - i} add")
 }
 
+// The method begins by noting that it hasn't called the next one yet.
 test "each of several calls copies its argument and its result, and still only jumps" {
-  call: List<Text> = ["m0 move", "m0 add", "m1 load", "m0 jump_back", "m0 move"]
+  call: List<Text> = ["m0 move", "m0 count_next", "m1 load", "m0 jump_back", "m0 move"]
   expect path([(:around, :join([:next, :next])), (:primary, :text("tea"))])
-    == call + call + ["m0 join"]
+    == [copy "m0 add"].list() + call + call + ["m0 join"]
 }

@@ -39,6 +39,9 @@ type Linker {
   has_next: Bool = false,
   // It's none until the method's call of the next one is reached, unless it has several.
   next: Handoff? = none,
+  // If it may call the next method again, this register is 0 until the first call, and then
+  // positive.
+  called: Register? = none,
 }
 
 // `applicable` is in the order that `Methods.chain` gives, and has a primary method.
@@ -98,11 +101,14 @@ fn Linker.add<Action: Owned>(
   body = definitions.methods.body(method)
   @chain.labels.push(Label { address: @here(), method })
   (@arguments, @free, @has_next) = (caller.arguments, caller.free, has_next)
-  if has_next and body.next_sites > 1 {
-    arguments = @reserve(@arity)
-    result = @reserve(1)
-    way_back = Op.jump_back(@reserve(1))
-    @next = Handoff { arguments, result, free: @free, way_back }
+  @called = if has_next and body.next_calls is not :at_most_once { @reserve(1) } else { none }
+  if @called is some(called) {
+    @load(called, :int(0))
+    if body.next_calls is :from_several_places {
+      // A way back is positive, so the two can share a register.
+      (result, arguments) = (@reserve(1), @reserve(@arity))
+      @next = Handoff { arguments, result, free: @free, way_back: :jump_back(called) }
+    }
   }
 
   @compile(definitions.archive.tree(body.start), target)
@@ -187,6 +193,7 @@ fn Linker.compile(edit self, expr: Tree, target: Register?) {
 
 fn Linker.call_next(edit self, into: Register, arguments: Register) {
   if not @has_next { return @emit(:no_next_method) }
+  if @called is some(called) { @emit(:count_next(called)) }
 
   // A method's only call lends its own registers to the next method, which jumps straight back.
   var next = @next.take()

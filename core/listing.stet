@@ -38,6 +38,7 @@ fn instruction<Action: Owned + Shown>(
     :jump_unless(condition, target, _) => "jump {target} unless r{condition}"
     :jump_unless_less(a, b, target, _) => "jump {target} unless r{a} < r{b}"
     :jump_unless_less_int(a, b, target, _) => "jump {target} unless r{a} < {b}"
+    :count_next(called) => "r{called} = 1, which is a step unless it was 0"
     :jump_and_link(link, target) => "jump {target}, with the way back in r{link}"
     :jump_back(link) => "jump back by r{link}"
     :send(into, first, selector) => {

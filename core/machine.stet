@@ -299,6 +299,10 @@ fn Machine.run_plain<Action: Owned, E>(
       :jump_unless_less_int(a, b, target, steps) => {
         if registers.int(base + a) < b { budget.take_steps(steps) } else { next_op = target }
       }
+      :count_next(called) => {
+        budget.take_steps(Int(registers.int(base + called) != 0))
+        registers.set_int(base + called, 1)
+      }
       :jump_and_link(link, target) => {
         registers.set_int(base + link, next_op)
         next_op = target

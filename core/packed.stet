@@ -37,6 +37,9 @@ pub type Kind =
   | equal
   // The parts are the `extra` registers from a on.
   | join
+  // Comes before a call of the next method that may not be the method's first. It sets its register
+  // to the addend, and is a step unless that register was 0.
+  | count_next
   // Copies a, and goes as many instructions ahead as b says.
   | jump_back
   | finish

@@ -3,7 +3,7 @@
 // At each send it has to hold just as many registers as the linker does. See linker.stet.
 
 import ./archive { Tree }
-import ./bodies { is_constant }
+import ./bodies { NextCalls, is_constant }
 import ./divisors { Divisors }
 import ./encoding
 import ./methods { Role }
@@ -33,17 +33,19 @@ type Packer {
   has_next: Bool,
   arity: Int,
   handoff: Handoff? = none,
+  // If it may call the next method again, this register is 0 until the first call, and then
+  // positive.
+  called: u8? = none,
   variables: List<Variable> = [],
   free: u8 = packed.local_flag,
   // These lead to whatever comes next.
   loose_ends: List<LooseEnd> = [:entry],
-  loop_start: Int? = none,
   // How far the latest instruction has got.
   stage: Stage = :finished,
 }
 
 // What a template depends on, apart from the method's body.
-pub data Setting { role: Role, arity: Int, next_sites: Int, has_next: Bool }
+pub data Setting { role: Role, arity: Int, next_calls: NextCalls, has_next: Bool }
 
 pub fn Pool.pack(edit self, body: Tree, setting: Setting) -> (Template, List<Instruction>)
     fails TooLarge {
@@ -63,14 +65,20 @@ pub fn Pool.pack(edit self, body: Tree, setting: Setting) -> (Template, List<Ins
 }
 
 fn Packer.pack(edit self, body: Tree, setting: Setting) -> Template fails TooLarge {
-  has_several_sites = @has_next and setting.next_sites > 1
-  if has_several_sites {
-    @handoff = Handoff { link: @reserve(1), result: @reserve(1), arguments: @reserve(@arity) }
+  if @has_next and setting.next_calls is not :at_most_once {
+    called = @reserve(1)
+    @called = called
+    if setting.next_calls is :from_several_places {
+      // A way back is positive, so the two can share a register.
+      @handoff = Handoff { link: called, result: @reserve(1), arguments: @reserve(@arity) }
 
-    // The next method comes back to the first instruction.
-    @loose_ends = [:resume]
-    @emit(Instruction { kind: :jump_back })
-    @loose_ends = [:entry]
+      // The next method comes back to the first instruction.
+      @loose_ends = [:resume]
+      @emit(Instruction { kind: :jump_back })
+      @loose_ends = [:entry]
+    }
+
+    @load(called, :int(0))
   }
 
   match setting.role {
@@ -149,7 +157,7 @@ fn Packer.compile(edit self, expr: Tree, target: u8?) fails TooLarge {
     }
     :repeat(condition, body) => {
       start = @here()
-      (@loop_start, @stage) = (start, :finished)
+      @stage = :finished
       otherwise = @jump_unless(condition, is_loop: true)
       @compile(body, none)
       @tie_off(packed.target(u8(start)))
@@ -191,14 +199,13 @@ fn Packer.call_next(edit self, target: u8?, arguments: u8) fails TooLarge {
   if @handoff is some(handoff) {
     @template.next_arguments = handoff.arguments
     for i in 0..@arity { @move(u8(handoff.arguments + i), u8(arguments + i)) }
-    @emit(Instruction { kind: :add, into: handoff.link })
+    @emit(Instruction { kind: :count_next, into: handoff.link })
     @latest().addend = i16(@here())
     @tie_off(packed.next_method)
     return @emit(Instruction { kind: :move, into: target else @free, a: handoff.result })
   }
 
-  // A loop has to jump back to an instruction of its own.
-  if @loop_start == @here() { @emit(Instruction { kind: :add }) }
+  if @called is some(into) { @emit(Instruction { kind: :count_next, into, addend: 1 }) }
   @template.next_arguments = arguments
   @tie_off(packed.next_method)
   @loose_ends = [:resume]

@@ -51,6 +51,10 @@ inline fn Machine.run_packed<Action: Owned, E>(
       :less => registers.set_bool(into, registers.int(a) < registers.int(b))
       :equal => registers.set_bool(into, registers.are_equal(a, b))
       :join => registers.set(into, registers.joined(a, op.extra(), known, edit budget), known)
+      :count_next => {
+        budget.take_steps(Int(registers.int(into) != 0))
+        registers.set_int(into, op.addend())
+      }
       :jump_back => {
         next = address + Address(registers.int(b)) * instruction_bytes
         registers.move(into, a)

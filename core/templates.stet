@@ -79,7 +79,7 @@ fn Templates.add<Action: Owned>(
   method = definitions.methods.method(id)
   body = definitions.methods.body(method)
   arity = definitions.selectors.arity(method.selector)
-  setting = Setting { role: method.role, arity, next_sites: body.next_sites, has_next }
+  setting = Setting { role: method.role, arity, next_calls: body.next_calls, has_next }
   (template, instructions) = @pool.pack(definitions.archive.tree(body.start), setting) catch _ {
     @bytes[start + is_too_large_at] = 1
     return

@@ -1,5 +1,5 @@
 #!/bin/sh
-# The default limits are too high to reach in an unoptimized test. Each loop runs packed and plain.
+# The default limits are too high to reach in an unoptimized test. Each call runs packed and plain.
 set -eu
 
 folder=$(mktemp -d)
@@ -12,6 +12,8 @@ around Doc.total in acme: the call takes more than max_steps (100000000) steps
 around Doc.total in acme: the call joins more than max_text_bytes (1000000000) bytes of text
 100
 around Doc.total in acme: the call joins more than max_text_bytes (1000000000) bytes of text
+100
+around Doc.total in L1: the call takes more than max_steps (100000000) steps
 100
 END
 cat "$folder/once" "$folder/once" | diff - "$folder/output"

@@ -41,15 +41,18 @@ test "a method that calls the next one twice leaves the way back in a register" 
   runtime.add_method(item, label, :around, :join([:next, :next]))
   expect runtime.bytecode(Request(), item, label) == """
     around Item.label
-       0  jump 6, with the way back in r2
-       1  r3 = r1
-       2  jump 6, with the way back in r2
-       3  r4 = r1
-       4  r1 = join(r3, r4)
-       5  return r1
+       0  r1 = 0
+       1  r1 = 1, which is a step unless it was 0
+       2  jump 9, with the way back in r1
+       3  r3 = r2
+       4  r1 = 1, which is a step unless it was 0
+       5  jump 9, with the way back in r1
+       6  r4 = r2
+       7  r1 = join(r3, r4)
+       8  return r1
     primary Item.label
-       6  r1 = "tea"
-       7  jump back by r2
+       9  r2 = "tea"
+      10  jump back by r1
 
     """
 }

@@ -178,6 +178,8 @@ fn Run.run(edit self, method: Method, call: Call, edit scope: Scope) -> Value {
   if sites.size > 1 and call.has_next(scope.depth) {
     @held += 2 + scope.arguments.size
     scope.held_for_next = @held + (sites.filter_map(site => site.held).max() else 0)
+  } else if sites.any(site => site.is_in_loop) and call.has_next(scope.depth) {
+    @held += 1
   }
 
   result = @value(method.body, call, edit scope)
@@ -188,7 +190,7 @@ fn Run.run(edit self, method: Method, call: Call, edit scope: Scope) -> Value {
 fn Call.has_next(self, depth: Int) -> Bool { depth + 1 < @arounds.size + @primaries.size }
 
 // A place that calls the next method, and what's held there unless `:has_next` rules it out.
-type Site { held: Int? }
+type Site { held: Int?, is_in_loop: Bool = false }
 
 fn next_sites(expr: Expr<Text>, has_next: Bool) -> List<Site> {
   var sites = List<Site>()
@@ -199,6 +201,7 @@ fn next_sites(expr: Expr<Text>, has_next: Bool) -> List<Site> {
     for site in next_sites(part, has_next) {
       sites.push(Site {
         held: if is_ruled_out { none } else { site.held.map(own => waiting + own) },
+        is_in_loop: site.is_in_loop or expr is :repeat(_, _),
       })
     }
   }
