@@ -102,11 +102,20 @@ It fails with `:foreign`, or with `:mixin_not_on` if the layer doesn't have that
 1. The cache finds the call's chain, by its class, its selector and those of the request's layers that may affect it (core/cache.stet). An order that layers' mixins change is worked out when a call first needs it, and kept until the cache is cleared (core/orders.stet).
 2. Each method is compiled once, into a template of packed instructions. One of those can read from the host, multiply, add, divide and jump (core/packed.stet).
 3. A chain's templates are copied end to end, with their registers and jumps filled in (core/joiner.stet).
-4. The joined code goes in a ring, where the newest replaces the oldest. It grows up to the largest power of two within `code_bytes`, which is 256 KB by default. Joining a typical chain again costs about as much as fetching it from main memory, so a larger ring mostly helps if chains are long and calls run little of them.
+4. The joined code goes in a ring, where the newest replaces the oldest. Joining a typical chain again costs about as much as fetching it from main memory, so the ring only takes 256 KB, or the largest power of two within a smaller `code_bytes`. It doubles while the chains that are being joined again average over 2 KB, as far as `code_bytes` has room.
 
 A chain that's too large to pack runs as the plain bytecode that `bytecode` prints, with the same results. That's one with over 64 KB of code or 255 registers, one that's larger than the ring, or one with a method of over 256 instructions, 63 local values or 64 arguments.
 
-Plain chains take the part of `code_bytes` that the ring isn't using, and the oldest are dropped (core/plain_chains.stet). The latest 16, and those that a call is waiting in, are kept outside the limit whatever their size, so repeating a call of up to 16 of them soon compiles nothing. Compiling one again takes about 30 times as long as running all of it, so once that happens, a ring of 128 KB or more is halved to make room. If many long chains are in use, raise `code_bytes`: each instruction takes 16 bytes.
+Plain chains take the part of `code_bytes` that the ring isn't using, and the oldest are dropped (core/plain_chains.stet). The latest 16, and those that a call is waiting in, are kept outside the limit whatever their size, so repeating a call of up to 16 of them soon compiles nothing. Whenever one has to be compiled again, the ring is halved to make room, until it's within both 256 KB and half of `code_bytes`, or is down to 64 KB.
+
+### Choosing `code_bytes`
+The default is 40 MB, which is only taken as chains need it. Each copy of a runtime has its own.
+
+**The long chains that are in use have to fit in it together.** Each distinct chain has its own copy of all of its methods, so a long base method counts once for each client whose layer adds to it. A price table of 2,000 rows takes 96 KB, and the default keeps about 430 clients' chains of it. A million calls for 300 of them take 0.5 s and 31 MB (bench/prices.stet).
+
+Past that limit, clients that take turns push each other's chains out, and every call may compile its whole chain again, however little of it runs. That takes about 50 ns an instruction, so 0.3 ms for that table, which is some 1,000 times as long as a cached call. Joining a packed chain again takes up to 6 µs. Answers and errors are the same either way.
+
+To choose it, count 16 bytes for each line that `bytecode` prints of a long chain, and the bytes of its texts. Add that up over the chains that are in use, and leave a tenth to spare. The ring's size is a power of two, so allow twice as much for long chains of short methods.
 
 ## What's proved
 These are about calls that return or fail. Nothing is proved never to panic. Those about `send` are proved for this project's hosts, one of which can fail. Your program's `stet release` proves the ones that it reaches again, for your own host, which takes about a minute the first time. test/release.sh releases two such programs.
@@ -159,7 +168,7 @@ It's only tested that the limits here are the ones that you gave `Runtime.new`.
 The proofs stop at which methods a chain has, and at how their templates are joined. What the code does is only tested.
 - That a chain's code does what its methods' bodies say, in their order, with the right result or error. That covers both compilers, the registers that the joiner assigns, the record of where a chain's code is, and the machine, including that no number or object that one request left in a register reaches the next. Random products and requests are compared with a plain interpreter that has no cache (tests/model.tests), and test/shop.sh compares a large product's answers with those of the runtime before it was tuned. tests/crowds.tests and core/chains.tests fill the cache's tables and the ring.
 - That `:next` is compiled to a jump and not a send, and that its method resumes in the right place (core/joiner.tests for packed code, and tests/bytecode.tests for plain). The result may have to be copied. A method that calls the next from several places also copies the arguments, and keeps the way back in a register.
-- That a chain is marked as waited in for just as long as it is, however the call ends, and that a large enough `code_bytes` keeps every chain (core/chains.tests). The memory that they really take was measured by hand, as below.
+- That a chain is marked as waited in for just as long as it is, however the call ends, when the ring grows and shrinks, and that a large enough `code_bytes` soon keeps every long chain (core/chains.tests, layered.tests, test/prices.sh). The memory that they really take was measured by hand, as below.
 - That each round of a loop and each repeated call of the next method counts one step, that a call stops at just the step or the join that would pass its limit, and that later calls' answers are unchanged (tests/limits.tests, tests/generated.tests, test/runaways.sh).
 - That a send counts just the values that are listed above against `max_registers`, in both forms of code and after any requests (tests/registers.tests, and random chains against the model).
 - Where several orders would do, the one that's chosen is C3's.
@@ -194,7 +203,7 @@ bench/main.stet times smaller and odder loads, and these are the best of five ru
 
 The check for another runtime's classes, layers and selectors came after these tables, and so did the limits on steps and text. With them the shop's load takes up to 4% longer, and 62 MB. Checking whole names makes a cached call from the host take 30 to 40 ns, and each of a request's layers adds about 1 ns. A method's own send costs what it did.
 
-bench/long_chains.stet calls 50,000 chains that share one long method. With the defaults it takes 7 MB for a method of 300 additions, and 8 MB for 900. With a `code_bytes` of 100 million it takes 100 MB more.
+bench/long_chains.stet calls 50,000 chains that share one long method. They fill `code_bytes`, so with the defaults it takes 48 MB for a method of 300 additions, and 52 MB for 900. With a `code_bytes` of 256 KB it takes 8 MB.
 
 Layers' mixins cost the shop's load, which has none, about 2% more time. A repeated call takes at most a tenth longer than it would with the mixin declared as a parent. bench/mixins.stet has 300 layers each put a mixin above 2,500 classes, and building that and making its 750,001 calls takes 0.5 s and 130 MB.
 

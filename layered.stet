@@ -53,7 +53,7 @@ pub type Runtime<Action: Owned> { definitions: Definitions<Action>, cache: Cache
 // bytes of the text that it makes.
 pub fn Runtime.new(
   max_depth: Size = 1_000_000,
-  code_bytes: Size = 256 << 10,
+  code_bytes: Size = 40_000_000,
   max_registers: Size = 16_000_000,
   max_steps: Size = 100_000_000,
   max_text_bytes: Size = 1_000_000_000,

@@ -5,7 +5,11 @@ import layered { Expr, Object, Request, Runtime }
 
 fn main() {
   additions = Env.args().get(0)?.to_int() else 300
-  var runtime = Runtime<Text>.new(code_bytes: Env.args().get(1)?.to_int() else (256 << 10))
+  var runtime = Runtime<Text>.new()
+  if Env.args().get(1)?.to_int() is some(code_bytes) {
+    runtime = Runtime.new(code_bytes: code_bytes)
+  }
+
   (doc, price) = (runtime.add_class("Doc"), runtime.add_selector("price", 1))
   var body = Expr<Text>.argument(0)
   for _ in 0..additions { body = :add(body, :int(1)) }

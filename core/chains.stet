@@ -4,6 +4,7 @@
 // Most chains seldom run, and joining one takes little longer than fetching it from memory. So the
 // packed code is kept in a ring, where the newest replaces the oldest, and is joined again if it's
 // needed again. A chain always comes out the same, so that's safe even while it waits for a send.
+// The ring only grows past its first size if long chains keep being joined again.
 // Chains that are too large to pack get the part of `code_bytes` that the ring isn't using.
 
 import ./bytecode { Chain }
@@ -32,6 +33,10 @@ const header_words = 4
 // A plain chain's position is this plus its number, whether or not it has its code.
 const plain_position = 1 << 62
 
+// A larger ring would take more memory, and wouldn't make short chains any faster.
+const first_ring_bytes = 256 << 10
+const short_chain_bytes = 2048
+
 // Where a chain's instructions were when it was linked.
 pub type Linked { pub readonly id: ChainId, pub readonly entry: Address, size: u16, position: Int }
 
@@ -54,6 +59,8 @@ pub type Chains {
   ring_size: Size,
   // The position of the next chain. One that has never run has position 0, which is too old.
   end: Int,
+  // Joining a long chain again adds its bytes beyond a short one's, and a short one takes some off.
+  rejoined_bytes: Size = 0,
   // The methods that each chain was made from.
   pub readonly members: ProofOnly<SpecMap<ChainId, List<MethodId>>> =
     proof_only(SpecMap<ChainId, List<MethodId>>()),
@@ -95,15 +102,17 @@ pub spec fn Chains.extends(self, earlier: Chains) -> Bool {
 }
 
 pub fn Chains.new(code_bytes: Size) -> Chains {
-  ring_size = largest_ring(code_bytes)
+  ring_size = first_ring(code_bytes)
   Chains { code_bytes, ring_size, end: ring_size }
 }
 
-fn largest_ring(code_bytes: Size) -> Size { 1 << (max(code_bytes, 1).bit_width() - 1) }
+fn first_ring(code_bytes: Size) -> Size {
+  1 << (code_bytes.clamp(1, first_ring_bytes).bit_width() - 1)
+}
 
 // Forgets the chains, but keeps the methods' templates and the ring's memory.
 pub fn Chains.clear(edit self) {
-  @ring_size = largest_ring(@code_bytes)
+  @ring_size = max(@ring_size, first_ring(@code_bytes))
   (@by_hash, @records, @count, @end) = (IdMap.new(), [], 0, @ring_size)
   @plain_chains = PlainChains.new()
   @members = proof_only(SpecMap<ChainId, List<MethodId>>())
@@ -112,7 +121,7 @@ pub fn Chains.clear(edit self) {
 pub fn Chains.free_ring(edit self) {
   require @count == 0
 
-  @ring = []
+  @resize_ring(first_ring(@code_bytes))
 }
 
 fn Chains.methods<Action: Owned>(
@@ -237,6 +246,7 @@ fn Chains.link<Action: Owned>(edit self, definitions: Definitions<Action>, id: C
     return @keep_plain(definitions, id, number)
   }
 
+  if earlier.position != 0 { @note_rejoining(size) }
   position = @write_planned(size)
   @set_position(id, position)
   @records[id + entry_and_size_word] = (u32(size) << 16) | entry
@@ -253,11 +263,31 @@ fn Chains.keep_plain<Action: Owned>(
   @plain_chains.keep(number, chain, @plain_room())
 }
 
-// Once plain chains are being compiled again, the ring leaves them half of `code_bytes`. It stays
-// large enough for any packed chain, since one that waits has to come out the same.
+// The ring doubles once long chains have been joined again for a lap, if plain chains leave it
+// room.
+inline fn Chains.note_rejoining(edit self, size: u16) {
+  @rejoined_bytes = max(@rejoined_bytes + size - short_chain_bytes, 0)
+  if @rejoined_bytes > @ring_size and 2 * @ring_size <= @code_bytes - @plain_chains.older_bytes {
+    @resize_ring(2 * @ring_size)
+
+    // Growing by copying would briefly take half as much again.
+    @ring.reserve(@ring_size + chunk_bytes)
+  }
+}
+
+// While plain chains are being compiled again, the ring gives up what it has grown by, and leaves
+// them half of `code_bytes`. It stays large enough for any packed chain, since one that waits has
+// to come out the same.
 fn Chains.halve_ring(edit self) {
-  if @ring_size <= @code_bytes / 2 or @ring_size / 2 < Address.max_value() { return }
-  (@ring, @ring_size, @end) = ([], @ring_size / 2, @end + @ring_size)
+  is_small = @ring_size <= min(first_ring_bytes, @code_bytes / 2)
+  if not is_small and @ring_size / 2 >= Address.max_value() { @resize_ring(@ring_size / 2) }
+}
+
+// All the packed code is dropped.
+fn Chains.resize_ring(edit self, size: Size) {
+  proved require size.is_power_of_two() and size <= max(@code_bytes, 1)
+
+  (@ring, @ring_size, @end, @rejoined_bytes) = ([], size, @end + size, 0)
 }
 
 // Puts the chain that was planned last in the ring, and returns its position.

@@ -166,6 +166,80 @@ test "plain chains that keep being needed get their room back from a full ring" 
   }
 }
 
+test "short chains never make the ring grow, however often they're joined again" {
+  definitions = product()
+  var chains = Chains(40_000_000)
+  for _ in 0..4 {
+    for bits in 1..3000 {
+      _ = chains.linked(definitions, chains.find_or_add(definitions, chosen(bits)))
+    }
+  }
+
+  expect chains.end > 8 * first_ring_bytes and chains.ring.size <= first_ring_bytes + chunk_bytes
+}
+
+// After `long_product`'s methods come four that take 4 KB each when they're packed.
+fn mixed_product() -> Definitions<Text> {
+  var definitions = long_product()
+  selector = definitions.selectors.find("price") else panic("the product has it")
+  for number in 0..4 {
+    class = definitions.add_class("Packed{number}", [], is_mixin: false)
+    definitions.add_method(
+      Method { class, selector, role: :primary, layer: none },
+      additions(:next, 250),
+    )
+  }
+
+  definitions
+}
+
+fn Chains.link_long_packed(edit self, definitions: Definitions<Text>, bits: Int) -> Linked {
+  long = List.filled_by(4, number => MethodId(method_count + 1 + number))
+  @linked(definitions, @find_or_add(definitions, long + chosen(bits)))
+}
+
+test "a ring that long chains have grown gives way to plain chains, and is freed" {
+  definitions = mixed_product()
+  var chains = Chains(1 << 20)
+  for _ in 0..4 {
+    for bits in 0..50 { _ = chains.link_long_packed(definitions, bits) }
+  }
+
+  expect chains.ring_size == 1 << 20
+  for _ in 0..3 {
+    for bits in 0..100 { _ = chains.link_long(definitions, bits) }
+    for bits in 0..50 { _ = chains.link_long_packed(definitions, bits) }
+  }
+
+  expect chains.plain_sizes().size == 100
+  chains.clear()
+  chains.free_ring()
+  expect chains.ring.is_empty() and chains.ring_size == first_ring_bytes
+}
+
+test "as the ring grows and shrinks, code stays within code_bytes and is never another chain's" (
+  seed: Int,
+) {
+  var rng = random.new(seed)
+  (definitions, code_bytes) = (mixed_product(), (1 << 19) + rng.below(1 << 20))
+  var chains = Chains(code_bytes), kept = List<(Linked, List<u8>)>()
+  for _ in 0..8 {
+    is_packed = rng.below(3) > 0
+    for bits in 0..rng.below(150) {
+      if is_packed {
+        linked = chains.link_long_packed(definitions, bits)
+        if bits % 16 == 0 { kept.push((linked, copy chains.packed(linked))) }
+      } else {
+        _ = chains.link_long(definitions, bits)
+      }
+    }
+
+    kept.retain(each => chains.still_has(each.0))
+    expect chains.is_within(code_bytes)
+      and kept.all(((linked, code)) => chains.packed(linked) == code)
+  }
+}
+
 const selector_count = 60
 
 // Each selector's method is short, long, or long with a large text. It may send to any selector,
