@@ -1,7 +1,7 @@
 # Notes
 
 ## Open questions
-- Should a mixin come off even if that leaves a class with no order under its layer? It can, since the mixin may be what settles an order, or what keeps a later mixin skipped. The ticket lists no such refusal, but rule 2 calls for one, so it's refused with `:contradictory_under`. Taking the layer's later mixins off first usually helps. But classes that were added since can make two mixins each need the other, and no definition takes both off at once.
+None.
 
 ## Rules that must always hold
 1. Under any request, a class comes before its parents and each ancestor appears once. Its declared parents keep their order, and so does each parent's own order under that request. A call that has no such order never runs.
@@ -13,10 +13,11 @@
 7. Another runtime's class, layer or selector is never taken for one of another name. It's mine only if it has the same number and the very same name, wherever it's given.
 8. No call takes more steps than I allowed, counting each repeated call of the next method, or joins more text. A stopped call changes no later request's answer.
 9. Cached code, packed or not, stays within `code_bytes`. Outside it are only each method's own code, the chains that a call is running or waiting in, and 16 others.
-10. Once a mixin has been taken off, orders, chains, bytecode, calls, errors and later definitions are as if it had never been put on there. One that has just been put on can always be taken off, which leaves every order, chain and answer as it was.
+10. Once a mixin has been taken off, orders, chains, bytecode, calls, errors and later definitions are as if it had never been put on there, though the cache's counts may differ. One that has just been put on can always be taken off, which leaves every order, chain and answer as it was.
 11. Taking a mixin off changes nothing for a request that lacks the layer, or for an earlier copy of the runtime.
 12. A program that uses the package as README.md shows can be released.
 13. A call's answer or error is the same whatever requests came before it, and whatever `code_bytes` is.
+14. Taking a mixin off is refused if that would leave a class with no order, and mixins come off one at a time.
 
 ## Other rules
 - A subclass's method beats a layer's method on its parent. A client's change that has to wrap every subclass's primary method can be an around method.

@@ -98,6 +98,19 @@ It fails with `:foreign`, or with `:mixin_not_on` if the layer doesn't have that
 
 **It also fails with `:contradictory_under` if a class would have no order without the mixin.** Say that Gold has the parents Loyalty and Rush, Member has Invoice and Gold, and Acme puts Gold, Loyalty and then Rush on Invoice. The last two are skipped. Without Gold they wouldn't be, so Invoice would have Rush ahead of Loyalty, and Member no order. Take Rush off first, and then Gold can come off.
 
+Mixins come off one at a time, so two can block each other, if the classes have orders with both and with neither, but not with just one. A third mixin frees them. Have the layer put on one whose parents are in the order that has to last, take the two off, and then take the third off. For example:
+- Loyal has the parent Loyalty, and Rushed has Rush. Gold has Loyalty and Rush, and Silver has Rush and Loyalty.
+- Acme puts Loyalty on Paper, and Rush on Post.
+- Letter has the parents Loyal, Rushed, Paper and Post, and Parcel has Rushed, Loyal, Post and Paper. Card has Letter and Gold, and Crate has Parcel and Silver.
+
+Without Rush on Post, Letter would have Rush ahead of Loyalty, and Card no order. Without Loyalty on Paper, Crate would have none. Gold holds Letter's order while they come off.
+```stet
+runtime.put_mixin(letter, gold, acme)
+runtime.take_off_mixin(post, rush, acme)
+runtime.take_off_mixin(paper, loyalty, acme)
+runtime.take_off_mixin(letter, gold, acme)
+```
+
 ## How a call runs
 1. The cache finds the call's chain, by its class, its selector and those of the request's layers that may affect it (core/cache.stet). An order that layers' mixins change is worked out when a call first needs it, and kept until the cache is cleared (core/orders.stet).
 2. Each method is compiled once, into a template of packed instructions. One of those can read from the host, multiply, add, divide and jump (core/packed.stet).
