@@ -115,7 +115,7 @@ runtime.take_off_mixin(letter, gold, acme)
 1. The cache finds the call's chain, by its class, its selector and those of the request's layers that may affect it (core/cache.stet). An order that layers' mixins change is worked out when a call first needs it, and kept until the cache is cleared (core/orders.stet).
 2. Each method is compiled once, into a template of packed instructions. One of those can read from the host, multiply, add, divide and jump (core/packed.stet).
 3. A chain's templates are copied end to end, with their registers and jumps filled in (core/joiner.stet).
-4. The joined code goes in a ring, where the newest replaces the oldest. Joining a typical chain again costs about as much as fetching it from main memory, so the ring only takes 256 KB, or the largest power of two within a smaller `code_bytes`. It doubles while the chains that are being joined again average over 2 KB, as far as `code_bytes` has room.
+4. The joined code goes in a ring, where the newest replaces the oldest. Joining a typical chain again costs about as much as fetching it from main memory, so the ring only takes 256 KB, or the largest power of two within a smaller `code_bytes`. It doubles while the chains that are being joined again average over 2 KB, as far as plain chains have left it room in `code_bytes`. Those that are no longer in use keep theirs until the cache is cleared.
 
 A chain that's too large to pack runs as the plain bytecode that `bytecode` prints, with the same results. That's one with over 64 KB of code or 255 registers, one that's larger than the ring, or one with a method of over 256 instructions, 63 local values or 64 arguments.
 
@@ -214,7 +214,7 @@ bench/main.stet times smaller and odder loads, and these are the best of five ru
 | With 20,000 classes and mixins and 1,000 layers of 100 methods, the first call for a class and layer | 1.8 µs | 5.8 µs |
 | The same, cached, when a million calls are scattered over all of them | 0.54 µs | 0.44 µs |
 
-The check for another runtime's classes, layers and selectors came after these tables, and so did the limits on steps and text. With them the shop's load takes up to 4% longer, and 62 MB. Checking whole names makes a cached call from the host take 30 to 40 ns, and each of a request's layers adds about 1 ns. A method's own send costs what it did.
+The check for another runtime's classes, layers and selectors came after these tables, and so did the limits on steps and text. With them the shop's load takes up to 4% longer, and 60 MB. Checking whole names makes a cached call from the host take 30 to 40 ns, and each of a request's layers adds about 1 ns. A method's own send costs what it did.
 
 bench/long_chains.stet calls 50,000 chains that share one long method. They fill `code_bytes`, so with the defaults it takes 48 MB for a method of 300 additions, and 52 MB for 900. With a `code_bytes` of 256 KB it takes 8 MB.
 

@@ -1,4 +1,5 @@
 # Reviews
+Each describes the commit that it names. Both bugs below have since been fixed, and the owner has decided the questions.
 
 ## 2027-01-08, at f8fc9f1
 I found one bug. It takes a long method that recurses near `max_registers`, and it gives an error, not a wrong number.

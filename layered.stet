@@ -49,8 +49,8 @@ pub type Runtime<Action: Owned> { definitions: Definitions<Action>, cache: Cache
 //
 // `max_steps` and `max_text_bytes` stop a runaway loop or text. Each covers one call by the host,
 // with its sends. A step is beginning a loop's body, a method's send, or a call of the next method
-// that isn't the first since its caller began. Each join counts the
-// bytes of the text that it makes.
+// that isn't the first since its caller began. Each join counts the bytes of the text that it
+// makes.
 pub fn Runtime.new(
   max_depth: Size = 1_000_000,
   code_bytes: Size = 40_000_000,

@@ -51,8 +51,8 @@ pub const max_nesting = 1000
 // How a body may call the next method each time that it runs.
 pub type NextCalls = at_most_once | from_a_loop | from_several_places
 
-// Refuses a body that couldn't be compiled, and otherwise says how it calls the next
-// method. `may_call_next` is false for a before or an after method, which has no next method.
+// Refuses a body that couldn't be compiled, and otherwise says how it calls the next method.
+// `may_call_next` is false for a before or an after method, which has no next method.
 pub fn check<Action: Owned>(
   expr: Expr<Action>,
   arity: u32,
