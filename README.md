@@ -131,7 +131,7 @@ Past that limit, clients that take turns push each other's chains out, and every
 To choose it, count 16 bytes for each line that `bytecode` prints of a long chain, and the bytes of its texts. Add that up over the chains that are in use, and leave a tenth to spare. The ring's size is a power of two, so allow twice as much for long chains of short methods.
 
 ## What's proved
-These are about calls that return or fail. Nothing is proved never to panic. Those about `send` are proved for this project's hosts, one of which can fail. Your program's `stet release` proves the ones that it reaches again, for your own host, which takes about a minute the first time. test/release.sh releases two such programs.
+These are about calls that return or fail. Nothing is proved never to panic. Those about `send` are proved for this project's hosts, one of which can fail. Your program's `stet release` proves the ones that it reaches again, for your own host, which takes about a minute the first time. test/release.sh releases a program that makes every call, and slow/release_readme.sh releases the first example.
 
 A layer that's on for one request must never affect another. The proved part of that is which order and which methods each call gets. That its answer or error is unaffected is only tested.
 

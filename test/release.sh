@@ -1,5 +1,5 @@
 #!/bin/sh
-# Releases two new tools that import the package. A program's release proves the package's claims
+# Releases a new tool that makes every call in README.md's table. That proves the package's claims
 # again, for its own host and without proofs/, and can fail where this project's own proofs pass.
 set -eu
 
@@ -7,28 +7,12 @@ package=$(pwd)
 folder=$(mktemp -d)
 trap 'rm -rf "$folder"' EXIT
 cd "$folder"
+stet new app tool empty
+cd app
+stet add "$package" shop/layered
 
-# Makes a tool of the source on standard input, releases it, and runs it.
-release_and_run() (
-  stet new "$1" tool empty >&2 < /dev/null
-  cd "$1"
-  cat > src/main.stet
-  stet add "$package" shop/layered >&2
-  stet release >&2
-  out/main
-)
-
-# Prints README.md's first block in this language.
-first_block() {
-  sed -n "/^\`\`\`$1\$/,\$p" "$package/README.md" | sed -e 1d -e '/^```/,$d'
-}
-
-first_block stet | release_and_run first_example > output
-first_block text | diff - output
-
-# This one makes every call in README.md's table.
-release_and_run every_call > output <<'END'
-import shop/layered { Object, Request, Runtime, Value }
+cat > src/main.stet <<'END'
+import shop/layered { Object, Request, Runtime, Selector, Value }
 
 type Action = subtotal
 
@@ -49,14 +33,14 @@ fn main() {
 
   (request, object) = (Request([acme]), Object { class: invoice, id: 1 })
   runtime.put_mixin(invoice, rush, acme)
-  Console.print("{runtime.send(request, object, total, [], (_, _) => :int(100))}")
+  Console.print("{call(edit runtime, request, object, total, is_open: true)}")
   Console.print("{runtime.linearization(invoice, request)}")
   runtime.take_off_mixin(invoice, rush, acme)
-  Console.print("{runtime.send(request, object, total, [], (_, _) => :int(100))}")
+  Console.print("{call(edit runtime, request, object, total, is_open: true)}")
   Console.print("{runtime.chain(request, invoice, total)}")
   Console.print(runtime.bytecode(request, invoice, total).lines()[0])
 
-  _ = runtime.send(request, object, total, [], (_, _) => closed_ledger()) catch LedgerClosed(_) {
+  _ = call(edit runtime, request, object, total, is_open: false) catch LedgerClosed(_) {
     Console.print("the host failed")
   }
 
@@ -69,9 +53,22 @@ fn main() {
   Console.print("cached chains: {runtime.cache_size().chains}")
 }
 
-fn closed_ledger() -> Value { fail LedgerClosed {} }
+// The calls share a host, since each host takes a proof of its own.
+fn call(
+  edit runtime: Runtime<Action>,
+  request: Request,
+  object: Object,
+  selector: Selector,
+  is_open: Bool,
+) -> Value {
+  runtime.send(request, object, selector, [], (_, _) => {
+    if is_open { :int(100) } else { fail LedgerClosed {} }
+  })
+}
 END
-diff - output <<'END'
+stet release
+out/main > "$folder/output"
+diff - "$folder/output" <<'END'
 115
 ["Invoice", "Rush", "Shipped", "Document"]
 85
