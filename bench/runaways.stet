@@ -1,4 +1,5 @@
-// Runs a client's endless work up to the default limits, and then serves a request without them.
+// Runs a client's endless work up to the default limits, and then serves a request without it.
+// The arguments are the kind of work, and `code_bytes`.
 
 import layered { Expr, Object, Request, Runtime }
 
@@ -16,17 +17,21 @@ fn serve(around: Expr<Text>, names: [Text], code_bytes: Size) {
   for layer in layers { runtime.add_method(doc.class, total, :around, around, layer) }
 
   for request in [Request(layers), Request()] {
-    start = Clock.monotonic()
     outcome = ("{runtime.send(request, doc, total, [], (_, _) => :nil)}") catch error { "{error}" }
-    Console.print(if Clock.monotonic() - start < 10s { outcome } else { "too slow" })
+    Console.print(outcome)
   }
 }
 
 fn main() {
-  for code_bytes in [256 << 10, 0] {
-    serve(forever(:block([])), ["acme"], code_bytes)
-    serve(forever(:set("text", :join([:get("text"), :get("text")]))), ["acme"], code_bytes)
-    serve(forever(:set("text", :join([:get("text"), :text("x".repeat(50))]))), ["acme"], code_bytes)
-    serve(:add(:next, :next), List.filled_by(60, i => "L{i + 1}"), code_bytes)
+  kind = Env.args().get(0)?.utf8() else "loop"
+  code_bytes = Env.args().get(1)?.to_int() else 40_000_000
+  text = Expr<Text>.get("text")
+  match kind {
+    "loop" => serve(forever(:block([])), ["acme"], code_bytes)
+    "doubling" => serve(forever(:set("text", :join([text, text]))), ["acme"], code_bytes)
+    "appending" =>
+      serve(forever(:set("text", :join([text, :text("x".repeat(50))]))), ["acme"], code_bytes)
+    "next" => serve(:add(:next, :next), List.filled_by(60, i => "L{i + 1}"), code_bytes)
+    else => Log.line("the kinds are loop, doubling, appending and next")
   }
 }

@@ -5,7 +5,13 @@ set -eu
 folder=$(mktemp -d)
 trap 'rm -rf "$folder"' EXIT
 stet build bench/runaways.stet -o "$folder/runaways"
-"$folder/runaways" > "$folder/output"
+
+# Each gets ten seconds of the processor's time, which other scripts can't use up.
+for code_bytes in 40000000 0; do
+  for kind in loop doubling appending next; do
+    (ulimit -t 10; "$folder/runaways" $kind $code_bytes)
+  done
+done > "$folder/output"
 cat > "$folder/once" <<'END'
 around Doc.total in acme: the call takes more than max_steps (100000000) steps
 100
