@@ -4,6 +4,7 @@ pub module
 
 import ./core/bodies
 import ./core/cache { Cache }
+import ./core/chains { default_code_bytes }
 import ./core/classes
 import ./core/definitions { Definitions }
 import ./core/errors
@@ -53,7 +54,7 @@ pub type Runtime<Action: Owned> { definitions: Definitions<Action>, cache: Cache
 // makes.
 pub fn Runtime.new(
   max_depth: Size = 1_000_000,
-  code_bytes: Size = 40_000_000,
+  code_bytes: Size = default_code_bytes,
   max_registers: Size = 16_000_000,
   max_steps: Size = 100_000_000,
   max_text_bytes: Size = 1_000_000_000,

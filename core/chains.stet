@@ -19,6 +19,8 @@ import ./plain_chains { PlainChains }
 import ./tables { Id, IdMap }
 import ./templates { TemplateId, Templates }
 
+pub const default_code_bytes = 40_000_000
+
 // Where a chain's record begins.
 pub type ChainId = u32
 

@@ -1,5 +1,6 @@
 // What a call leaves in the machine.
 
+import ../tests/forms { plain_and_packed }
 import ./bodies { Expr }
 import ./methods { Method }
 
@@ -45,11 +46,11 @@ fn machine_after(depth: Int, ending: Ending, code_bytes: Size) -> Machine {
 }
 
 test "a call's texts are freed however it ends" {
-  machine = machine_after(each(0, 3), each(Ending.all), code_bytes: each(0, 1 << 16))
+  machine = machine_after(each(0, 3), each(Ending.all), code_bytes: plain_and_packed())
   expect machine.registers.texts.all(text => text is none) and machine.host_arguments.is_empty()
 }
 
 test "a deep call's registers are freed however it ends" {
-  machine = machine_after(100_000, each(Ending.all), code_bytes: each(0, 1 << 16))
+  machine = machine_after(100_000, each(Ending.all), code_bytes: plain_and_packed())
   expect machine.registers.slots.size < 100_000
 }

@@ -1,4 +1,5 @@
 import layered { CallError, Class, Expr, Object, Request, Runtime, Selector, Value }
+import ./forms { plain_and_packed }
 
 // The host writes down each action, and the values that came with it.
 fn traced(
@@ -264,7 +265,7 @@ test "a chain whose code was replaced during a send carries on, and still names 
 
 // With a max_depth of 0 a new frame would fail the call, and the cache counts each lookup's call.
 test "calling the next method takes no frame and no other chain, whether or not it's packed" {
-  var runtime = Runtime<Text>.new(max_depth: 0, code_bytes: each(0, 1 << 16))
+  var runtime = Runtime<Text>.new(max_depth: 0, code_bytes: plain_and_packed())
   sum = runtime.add_selector("sum", 1)
   a = runtime.add_class("a")
   b = runtime.add_class("b", [a])

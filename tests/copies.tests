@@ -1,11 +1,12 @@
 // Copies of a runtime number what's added to them alike, and mustn't take each other's additions.
 
 import layered { CallError, Class, Expr, Object, Request, Runtime, Selector, Value }
+import ./forms { plain_and_packed }
 
 data Product { runtime: Runtime<Text>, order: Class, price: Selector }
 
-fn Product.new(code_bytes: Size = 256 << 10) -> Product {
-  var runtime = Runtime<Text>.new(code_bytes: code_bytes)
+fn Product.new() -> Product {
+  var runtime = Runtime<Text>.new(code_bytes: plain_and_packed())
   (order, price) = (runtime.add_class("Order"), runtime.add_selector("price"))
   runtime.add_method(order, price, :primary, :int(100))
   Product { runtime, order, price }
@@ -121,7 +122,7 @@ test "another copy's selector is refused wherever a selector is taken" {
 
 // "plumless" and "buckeroo" have the same CRC-32.
 test "another copy's class isn't taken for ours, even if their names have the same checksum" {
-  var ours = Product.new(code_bytes: each(0, 256 << 10)), theirs = copy ours
+  var ours = Product.new(), theirs = copy ours
   own = Object { class: ours.runtime.add_class("plumless", [ours.order]), id: 2 }
   foreign = Object { class: theirs.runtime.add_class("buckeroo", [theirs.order]), id: 2 }
   (price, given) = (ours.price, Value.object(foreign))

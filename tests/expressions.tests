@@ -1,4 +1,5 @@
 import layered { Expr, Object, Request, Runtime, Value }
+import ./forms { plain_and_packed }
 
 // Runs the body with 7 as its argument. The host answers with how many values it was given.
 fn outcome(body: Expr<Text>) -> Text {
@@ -58,7 +59,7 @@ test "a left operand is read before the right one can change it" {
 }
 
 test "a variable is read before a later operand sets it, whatever expression that's inside" {
-  var runtime = Runtime<Text>.new(code_bytes: each(0, 1 << 16))
+  var runtime = Runtime<Text>.new(code_bytes: plain_and_packed())
   class = runtime.add_class("Item")
   (run, who) = (runtime.add_selector("run", 1), runtime.add_selector("who", 1))
   runtime.add_method(class, run, :primary, :int(0))

@@ -1,6 +1,7 @@
 // A call is stopped at max_steps or max_text_bytes, whether its chains are packed or plain.
 
 import layered { CallError, Expr, Object, Request, Runtime, Selector, Value }
+import ./forms { plain_and_packed }
 
 // `run` takes one argument, and `one` gives 1. The host writes down what it's asked.
 data Product {
@@ -13,7 +14,7 @@ data Product {
 
 fn Product.new(max_steps: Size = 1000, max_text_bytes: Size = 1000) -> Product {
   var runtime = Runtime<Text>.new(
-    code_bytes: each(0, 256 << 10),
+    code_bytes: plain_and_packed(),
     max_steps: max_steps,
     max_text_bytes: max_text_bytes,
   )

@@ -1,6 +1,7 @@
 // What a call counts against max_registers depends only on the methods that it runs.
 
 import layered { Expr, Layer, Object, Request, Runtime, Selector, Value }
+import ./forms { plain_and_packed }
 
 // Each client's `g` divides by a rate of its own, and the base product's `f` never calls it.
 data Product {
@@ -57,7 +58,7 @@ test "other clients' requests don't make a deep call fail" {
 
 // Each send waits with two values for itself, and its argument.
 test "the deepest call that succeeds is the same after any requests, and with any code_bytes" {
-  var product = halving(Runtime.new(code_bytes: each(0, 40_000_000), max_registers: 10_000))
+  var product = halving(Runtime.new(code_bytes: plain_and_packed(), max_registers: 10_000))
   product.serve_clients(each(0, 300), each(Value.int(5000), :nil))
   for n in [60, 3000, 3333] { expect product.answer(n) == "99" }
   for n in [3334, 6000] {
@@ -67,7 +68,7 @@ test "the deepest call that succeeds is the same after any requests, and with an
 }
 
 test "arithmetic that waits for a send takes no registers" {
-  runtime = if each(true, false) { Runtime<Text>.new() } else { Runtime<Text>.new(code_bytes: 0) }
+  runtime = Runtime<Text>.new(code_bytes: plain_and_packed())
   var product = Product.new(runtime, 20, body => :add(body, :int(1)))
   expect product.answer(900_000) == "18000000"
 }
