@@ -155,30 +155,6 @@ test "a runaway recursion fails its own request, and the next one is served" {
   expect traced(edit runtime, a, one, []) == "= 1"
 }
 
-// A million of these frames would take 16 GB.
-test "a runaway recursion with many values in hand fails before it fills the memory" {
-  var runtime = Runtime<Text>.new(), depth = 0
-  (a, forever) = (runtime.add_class("a"), runtime.add_selector("forever"))
-  deeper: List<Expr<Text>> = [:host("count", []), :send(:receiver, forever, [])]
-  runtime.add_method(a, forever, :primary, :join(List.filled(1000, Expr<Text>.int(0)) + deeper))
-  expect runtime.send(Request(), Object { class: a, id: 1 }, forever, [], (_, _) => {
-    depth += 1
-    expect depth < 20_000
-    :nil
-  }) fails CallError { problem: :too_many_registers(16_000_000), method: some(_) }
-}
-
-// Each send waits with a zero, its receiver and its argument.
-test "waiting sends may hold max_registers values, and no more" {
-  var runtime = Runtime<Text>.new(max_registers: 300)
-  (a, count) = (runtime.add_class("a"), runtime.add_selector("count", 1))
-  rest = Expr<Text>.send(:receiver, count, [:subtract(:argument(0), :int(1))])
-  runtime.add_method(a, count, :primary, :when(:less(:int(0), :argument(0)), rest, :int(0)))
-  expect error_text(edit runtime, a, count, [:int(101)])
-    == "primary a.count: nested sends hold more than max_registers (300) values"
-  expect traced(edit runtime, a, count, [:int(100)]) == "= 0"
-}
-
 test "a chain of 2000 mixins runs in one frame" {
   var runtime = Runtime<Text>.new(max_depth: 0)
   count = runtime.add_selector("count")

@@ -3,6 +3,11 @@
 import layered { CallError, Class, Expr, Object, Request, Runtime, Selector, Value }
 import ./forms { plain_and_packed }
 
+// A handle has to be checked by its whole name. These two have the same length and the same CRC-32,
+// so they would catch a check that took a shortcut through either.
+const our_name = "plumless"
+const look_alike = "buckeroo"
+
 data Product { runtime: Runtime<Text>, order: Class, price: Selector }
 
 fn Product.new() -> Product {
@@ -39,9 +44,9 @@ test "one copy's client is never served as another copy's" {
   expect ours.quote(Request([acme])) == :int(80) and ours.quote(Request()) == :int(100)
 }
 
-test "two copies' clients are kept apart even if their names have the same CRC-32" {
+test "two copies' clients are kept apart even if their names look alike" {
   var ours = Product.new(), theirs = copy ours
-  (own, foreign) = (ours.add_client("plumless", 80), theirs.add_client("buckeroo", 90))
+  (own, foreign) = (ours.add_client(our_name, 80), theirs.add_client(look_alike, 90))
   expect ours.quote(Request([own])) == :int(80)
   expect ours.quote(Request([foreign])) fails CallError { problem: :foreign(:layer), method: none }
   expect ours.runtime.add_method(ours.order, ours.price, :after, :int(0), foreign) fails :foreign(_)
@@ -120,11 +125,10 @@ test "another copy's selector is refused wherever a selector is taken" {
   expect runtime.add_method(order.class, ours.price, :after, body) fails :foreign(:selector)
 }
 
-// "plumless" and "buckeroo" have the same CRC-32.
-test "another copy's class isn't taken for ours, even if their names have the same checksum" {
+test "another copy's class isn't taken for ours, even if their names look alike" {
   var ours = Product.new(), theirs = copy ours
-  own = Object { class: ours.runtime.add_class("plumless", [ours.order]), id: 2 }
-  foreign = Object { class: theirs.runtime.add_class("buckeroo", [theirs.order]), id: 2 }
+  own = Object { class: ours.runtime.add_class(our_name, [ours.order]), id: 2 }
+  foreign = Object { class: theirs.runtime.add_class(look_alike, [theirs.order]), id: 2 }
   (price, given) = (ours.price, Value.object(foreign))
 
   edit runtime = ours.runtime
@@ -164,7 +168,7 @@ test "another copy's class isn't taken for ours, even if their names have the sa
 
 test "another copy's selector is only taken for ours if it has the very same name" {
   var ours = Product.new(), theirs = copy ours, third = copy ours
-  (own, foreign) = (ours.runtime.add_selector("plumless"), theirs.runtime.add_selector("buckeroo"))
+  (own, foreign) = (ours.runtime.add_selector(our_name), theirs.runtime.add_selector(look_alike))
   order = Object { class: ours.order, id: 1 }
 
   edit runtime = ours.runtime
@@ -180,7 +184,7 @@ test "another copy's selector is only taken for ours if it has the very same nam
   body = Expr<Text>.send(:receiver, foreign, [])
   expect runtime.add_method(order.class, ours.price, :after, body) fails :foreign(:selector)
 
-  alike = third.runtime.add_selector("plumless")
+  alike = third.runtime.add_selector(our_name)
   expect runtime.send(Request(), order, alike, [], (_, _) => :nil) == :int(9)
 }
 

@@ -80,12 +80,8 @@ test "sends and loops draw on the same steps" {
 test "a method's first call of the next one isn't a step" {
   var product = Product.new(max_steps: 0)
   product.define(:int(100))
-  layers = List.filled_by(3, number => product.runtime.add_layer("L{number}"))
-  for layer in layers {
-    product.runtime.add_method(product.doc.class, product.run, :around, :add(:next, :int(1)), layer)
-  }
-
-  expect product.call(:nil, Request(layers)) == :int(103)
+  request = product.wrap(3, :add(:next, :int(1)))
+  expect product.call(:nil, request) == :int(103)
 }
 
 // The primary method asks the host, which answers 1. It's the same when the call is made again.

@@ -1,6 +1,6 @@
 // What a call counts against max_registers depends only on the methods that it runs.
 
-import layered { Expr, Layer, Object, Request, Runtime, Selector, Value }
+import layered { CallError, Expr, Layer, Object, Request, Runtime, Selector, Value }
 import ./forms { plain_and_packed }
 
 // Each client's `g` divides by a rate of its own, and the base product's `f` never calls it.
@@ -48,6 +48,10 @@ fn Product.answer(edit self, n: Int) -> Text {
   ("{@runtime.send(Request(), @object, @f, [:int(n)], (_, _) => :nil)}") catch error { "{error}" }
 }
 
+fn too_many(limit: Size) -> Text {
+  "primary C.f: nested sends hold more than max_registers ({limit}) values"
+}
+
 test "other clients' requests don't make a deep call fail" {
   var product = halving(Runtime.new())
   product.serve_clients(each(0, 254, 255, 300), :int(5000))
@@ -61,14 +65,32 @@ test "the deepest call that succeeds is the same after any requests, and with an
   var product = halving(Runtime.new(code_bytes: plain_and_packed(), max_registers: 10_000))
   product.serve_clients(each(0, 300), each(Value.int(5000), :nil))
   for n in [60, 3000, 3333] { expect product.answer(n) == "99" }
-  for n in [3334, 6000] {
-    expect product.answer(n)
-      == "primary C.f: nested sends hold more than max_registers (10000) values"
-  }
+  for n in [3334, 6000] { expect product.answer(n) == too_many(10_000) }
 }
 
 test "arithmetic that waits for a send takes no registers" {
   runtime = Runtime<Text>.new(code_bytes: plain_and_packed())
   var product = Product.new(runtime, 20, body => :add(body, :int(1)))
   expect product.answer(900_000) == "18000000"
+}
+
+// Each send waits with a zero, its receiver and its argument.
+test "waiting sends may hold max_registers values, and no more" {
+  runtime = Runtime<Text>.new(code_bytes: plain_and_packed(), max_registers: 300)
+  var product = Product.new(runtime, 0, body => body)
+  expect product.answer(101) == too_many(300)
+  expect product.answer(100) == "0"
+}
+
+// A million of these frames would take 16 GB.
+test "a runaway recursion with many values in hand fails before it fills the memory" {
+  var runtime = Runtime<Text>.new(), depth = 0
+  (a, forever) = (runtime.add_class("a"), runtime.add_selector("forever"))
+  deeper: List<Expr<Text>> = [:host("count", []), :send(:receiver, forever, [])]
+  runtime.add_method(a, forever, :primary, :join(List.filled(1000, Expr<Text>.int(0)) + deeper))
+  expect runtime.send(Request(), Object { class: a, id: 1 }, forever, [], (_, _) => {
+    depth += 1
+    expect depth < 20_000
+    :nil
+  }) fails CallError { problem: :too_many_registers(16_000_000), method: some(_) }
 }
