@@ -1,4 +1,4 @@
-import layered { Expr, Request, Runtime }
+import layered { Expr, Object, Request, Runtime }
 
 test "calling the next method is one jump, and coming back is another" {
   var runtime = Runtime<Text>.new()
@@ -99,6 +99,21 @@ test "a comparison is fused with its jump, and a small integer is part of its in
       13  r2 = r1 < r1
       14  raise r2
       15  return r2
+
+    """
+}
+
+test "an integer that's written as a :constant is loaded by an instruction of its own" {
+  var runtime = Runtime<Text>.new()
+  (class, f) = (runtime.add_class("C"), runtime.add_selector("f", 1))
+  runtime.add_method(class, f, :primary, :add(:add(:argument(0), :int(2)), :constant(:int(3))))
+  expect runtime.send(Request(), Object { class, id: 1 }, f, [:int(10)], (_, _) => :nil) == :int(15)
+  expect runtime.bytecode(Request(), class, f) == """
+    primary C.f
+       0  r2 = r1 + 2
+       1  r3 = 3
+       2  r2 = r2 + r3
+       3  return r2
 
     """
 }

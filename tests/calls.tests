@@ -125,6 +125,21 @@ test "an error names the method that it happened in" {
   }
 }
 
+test "a call with no primary method runs none of its others, though they can be listed" {
+  var runtime = Runtime<Text>.new(code_bytes: plain_and_packed())
+  (class, f) = (runtime.add_class("C"), runtime.add_selector("f"))
+  runtime.add_method(class, f, :around, :host("around", []))
+  runtime.add_method(class, f, :before, :host("before", []))
+  object = Object { class, id: 1 }
+  expect runtime.send(Request(), object, f, [], (_, _) => panic("a method ran")) fails CallError {
+    problem: :no_primary_method("C", "f"),
+    method: none,
+  }
+
+  expect "{runtime.chain(Request(), class, f)}" == "[around C.f, before C.f]"
+  expect runtime.cache_size() == layered.CacheSize { calls: 0, chains: 0, layer_sets: 1 }
+}
+
 test "a host's failure is passed on as it is, even if it's one of the runtime's own types" {
   var runtime = Runtime<Text>.new()
   run = runtime.add_selector("run")

@@ -61,6 +61,16 @@ test "copies share the layers that they had, and those that they add alike" {
   expect theirs.quote(Request([acme])) == :int(80) and theirs.quote(Request([globex])) == :int(90)
 }
 
+test "copies that add one layer alike each run their own methods for it" {
+  var ours = Product.new(), theirs = copy ours
+  (first, second) = (ours.add_client("acme", 80), theirs.add_client("acme", 90))
+  expect first == second
+
+  request = Request([each(first, second)])
+  expect ours.quote(request) == :int(80) and theirs.quote(request) == :int(90)
+  expect ours.quote(Request()) == :int(100) and theirs.quote(Request()) == :int(100)
+}
+
 test "another copy's class is refused wherever a class is taken" {
   var ours = Product.new(), theirs = copy ours
   _ = ours.runtime.add_class("Refund", [ours.order])

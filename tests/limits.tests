@@ -77,6 +77,14 @@ test "sends and loops draw on the same steps" {
   expect product.error(:int(4)) == "after Doc.run: the call takes more than max_steps (10) steps"
 }
 
+test "a send takes its step once its receiver is worked out, and before that's checked" {
+  (max_steps, problem) =
+    each((0, "the call takes more than max_steps (0) steps"), (1, "1 isn't an object"))
+  var product = Product.new(max_steps)
+  product.define(:send(:host("one", []), product.run, [:int(0)]))
+  expect product.error(:nil) == "primary Doc.run: {problem}" and product.asked == ["one"]
+}
+
 test "a method's first call of the next one isn't a step" {
   var product = Product.new(max_steps: 0)
   product.define(:int(100))

@@ -4,6 +4,7 @@ import layered {
   CacheSize, CallError, Class, DefinitionError, Expr, Layer, Object, Problem, Request, Role,
   Runtime, Selector,
 }
+import ./forms { plain_and_packed }
 
 // `told` is what the latest call told the host.
 data Product { runtime: Runtime<Text>, selector: Selector, told: List<Text> = [] }
@@ -309,6 +310,29 @@ test "layers clash if together they make a mixin its own ancestor" {
   expect product.order("Invoice", all_three) fails :layers_clash("Invoice", [
     "globex", "acme", "eu",
   ])
+}
+
+test "a clash is reported ahead of a missing primary method, but not of a call on a mixin" {
+  var runtime = Runtime<Text>.new(code_bytes: plain_and_packed())
+  (a, b, f) = (runtime.add_mixin("A"), runtime.add_mixin("B"), runtime.add_selector("f"))
+  (c, x, y) = (runtime.add_class("C", [a]), runtime.add_layer("x"), runtime.add_layer("y"))
+  runtime.put_mixin(a, b, x)
+  runtime.put_mixin(b, a, y)
+
+  both = Request([x, y])
+  for (request, class, problem) in [
+    (both, c, "C has no order under the layers y, x"),
+    (Request([x]), c, "C has no primary method for f"),
+    (both, a, "A is a mixin, and has no objects of its own"),
+  ] {
+    object = Object { class, id: 1 }
+    outcome = ("{runtime.send(request, object, f, [], (_, _) => :nil)}") catch error { "{error}" }
+    expect outcome == problem
+  }
+
+  expect runtime.bytecode(both, a, f) fails :mixin_has_no_objects("A")
+  expect runtime.linearization(a, both) fails :layers_clash("A", ["y", "x"])
+  expect runtime.chain(both, a, f) fails :layers_clash("A", ["y", "x"])
 }
 
 test "a layer's mixin gives the bytecode that a declared parent would" {

@@ -94,3 +94,37 @@ test "a runaway recursion with many values in hand fails before it fills the mem
     :nil
   }) fails CallError { problem: :too_many_registers(16_000_000), method: some(_) }
 }
+
+// `f`'s primary method is made from a send of `one`, which gives 1. Any around method is a layer's.
+fn outcome(
+  max_registers: Size,
+  primary: fn(Expr<Text>) -> Expr<Text>,
+  around: Expr<Text>? = none,
+  arguments: [Value] = [],
+) -> Text {
+  var runtime = Runtime<Text>.new(code_bytes: plain_and_packed(), max_registers: max_registers)
+  (class, layer) = (runtime.add_class("C"), runtime.add_layer("L"))
+  (f, one) = (runtime.add_selector("f", u32(arguments.size)), runtime.add_selector("one"))
+  runtime.add_method(class, one, :primary, :int(1))
+  runtime.add_method(class, f, :primary, primary(:send(:receiver, one, [])))
+  if around is some(body) { runtime.add_method(class, f, :around, body, layer) }
+
+  (request, object) = (Request([layer]), Object { class, id: 1 })
+  ("{runtime.send(request, object, f, arguments, (_, _) => :nil)}") catch error { "{error}" }
+}
+
+test "a method that calls the next from several places holds what the fullest of them does" {
+  twice = Expr<Text>.add(:next, :next_with([:int(9)]))
+  expect outcome(8, send => send, twice, [:int(4)]) == "2"
+  expect outcome(7, send => send, twice, [:int(4)]) == too_many(7)
+}
+
+fn x_plus(right: Expr<Text>) -> Expr<Text> { :let("x", :int(5), :add(:get("x"), right)) }
+
+test "a variable that's a left operand is only held again if the right operand sets it" {
+  expect outcome(3, x_plus) == "6" and outcome(2, x_plus) == too_many(2)
+
+  reset = Expr<Text>.set("x", :int(0))
+  expect outcome(4, send => x_plus(:block([reset, send]))) == "6"
+  expect outcome(3, send => x_plus(:block([reset, send]))) == too_many(3)
+}
