@@ -9,13 +9,14 @@
 
 import ./bytecode { Chain }
 import ./definitions { Definitions }
-import ./encoding { Address, chunk_bytes }
+import ./encoding { Address }
 import ./index
 import ./joiner { Joiner, Plan }
 import ./linker
 import ./methods { Method, MethodId, with_ids }
 import ./packed { TooLarge }
 import ./plain_chains { PlainChains }
+import ./ring { Ring }
 import ./tables { Id, IdMap }
 import ./templates { TemplateId, Templates }
 
@@ -56,21 +57,17 @@ pub type Chains {
   joiner: Joiner = Joiner.new(),
   // The templates of the chain that's being looked for.
   wanted: List<TemplateId> = [],
-  // It grows until it has `ring_size` bytes, which is a power of two, and a chunk to spare.
-  ring: List<u8> = [],
-  ring_size: Size,
-  // The position of the next chain. One that has never run has position 0, which is too old.
-  end: Int,
+  // A chain that has never run has position 0, which is too old.
+  ring: Ring,
   // Joining a long chain again adds its bytes beyond a short one's, and a short one takes some off.
   rejoined_bytes: Size = 0,
   // The methods that each chain was made from.
   pub readonly members: ProofOnly<SpecMap<ChainId, List<MethodId>>> =
     proof_only(SpecMap<ChainId, List<MethodId>>()),
 }
-  claim @ring_size.is_power_of_two() and @end >= @ring_size
   // Packed and plain code fit in `code_bytes` together, apart from the spares and those waited in.
-  claim @ring_size <= max(@code_bytes, 1) and @ring.size <= @ring_size + chunk_bytes
-  claim min(@ring.size, @code_bytes) + @plain_chains.older_bytes <= @code_bytes
+  claim @ring.size <= max(@code_bytes, 1)
+  claim min(@ring.bytes.size, @code_bytes) + @plain_chains.older_bytes <= @code_bytes
   // Each record has its own methods' templates, and no two records overlap.
   claim every id: ChainId {
     if @members.get(id) is some(methods) { is_record(@records, id, @templates, methods) }
@@ -104,8 +101,7 @@ pub spec fn Chains.extends(self, earlier: Chains) -> Bool {
 }
 
 pub fn Chains.new(code_bytes: Size) -> Chains {
-  ring_size = first_ring(code_bytes)
-  Chains { code_bytes, ring_size, end: ring_size }
+  Chains { code_bytes, ring: Ring(first_ring(code_bytes)) }
 }
 
 fn first_ring(code_bytes: Size) -> Size {
@@ -114,8 +110,8 @@ fn first_ring(code_bytes: Size) -> Size {
 
 // Forgets the chains, but keeps the methods' templates and the ring's memory.
 pub fn Chains.clear(edit self) {
-  @ring_size = max(@ring_size, first_ring(@code_bytes))
-  (@by_hash, @records, @count, @end) = (IdMap.new(), [], 0, @ring_size)
+  @ring.restart(max(@ring.size, first_ring(@code_bytes)))
+  (@by_hash, @records, @count) = (IdMap.new(), [], 0)
   @plain_chains = PlainChains.new()
   @members = proof_only(SpecMap<ChainId, List<MethodId>>())
 }
@@ -191,11 +187,11 @@ pub inline fn Chains.linked<Action: Owned>(
 
 pub inline fn Chains.still_has(self, linked: Linked) -> Bool {
   if not linked.is_packed() { return @plain_chains.has(linked.plain_number()) }
-  linked.position >= @end + chunk_bytes - @ring_size
+  @ring.has(linked.position)
 }
 
 pub inline fn Chains.packed(self, linked: Linked) -> [u8] {
-  @ring[linked.position & (@ring_size - 1)..][..linked.size]
+  @ring.code(linked.position, linked.size)
 }
 
 pub fn Chains.plain(self, linked: Linked) -> read Chain { @plain_chains.get(linked.plain_number()) }
@@ -213,7 +209,7 @@ pub inline fn Chains.end_wait(edit self, linked: Linked) {
   if not linked.is_packed() { @plain_chains.end_wait(linked.plain_number(), @plain_room()) }
 }
 
-inline fn Chains.plain_room(self) -> Size { @code_bytes - min(@ring.size, @code_bytes) }
+inline fn Chains.plain_room(self) -> Size { @code_bytes - min(@ring.bytes.size, @code_bytes) }
 
 inline fn Chains.last_linked(self, id: ChainId) -> Linked {
   header = @records[id..][..header_words]
@@ -269,11 +265,9 @@ fn Chains.keep_plain<Action: Owned>(
 // room.
 inline fn Chains.note_rejoining(edit self, size: u16) {
   @rejoined_bytes = max(@rejoined_bytes + size - short_chain_bytes, 0)
-  if @rejoined_bytes > @ring_size and 2 * @ring_size <= @code_bytes - @plain_chains.older_bytes {
-    @resize_ring(2 * @ring_size)
-
-    // Growing by copying would briefly take half as much again.
-    @ring.reserve(@ring_size + chunk_bytes)
+  if @rejoined_bytes > @ring.size and 2 * @ring.size <= @code_bytes - @plain_chains.older_bytes {
+    @resize_ring(2 * @ring.size)
+    @ring.reserve()
   }
 }
 
@@ -281,61 +275,25 @@ inline fn Chains.note_rejoining(edit self, size: u16) {
 // them half of `code_bytes`. It stays large enough for any packed chain, since one that waits has
 // to come out the same.
 fn Chains.halve_ring(edit self) {
-  is_small = @ring_size <= min(first_ring_bytes, @code_bytes / 2)
-  if not is_small and @ring_size / 2 >= Address.max_value() { @resize_ring(@ring_size / 2) }
+  is_small = @ring.size <= min(first_ring_bytes, @code_bytes / 2)
+  if not is_small and @ring.size / 2 >= Address.max_value() { @resize_ring(@ring.size / 2) }
 }
 
 // All the packed code is dropped.
 fn Chains.resize_ring(edit self, size: Size) {
   proved require size.is_power_of_two() and size <= max(@code_bytes, 1)
 
-  (@ring, @ring_size, @end, @rejoined_bytes) = ([], size, @end + size, 0)
+  @ring.resize(size)
+  @rejoined_bytes = 0
 }
 
 // Puts the chain that was planned last in the ring, and returns its position.
 inline fn Chains.write_planned(edit self, size: u16) -> Int {
-  proved require size <= @ring_size
-  claim old @end <= result and result + size == @end
+  proved require size <= @ring.size
 
-  // It overwrites no byte of the code that `still_has` goes on vouching for.
-  claim every linked: Linked {
-    every position in linked.position..old @end {
-      at = position & (@ring_size - 1)
-      if linked.is_packed() and @still_has(linked) and at < old @ring.size {
-        @ring[at] == (old @ring)[at]
-      } else {
-        true
-      }
-    }
-  }
-
-  // A chain has to be in one piece.
-  var position = @end
-  if (position & (@ring_size - 1)) + size > @ring_size { position = position.round_up(@ring_size) }
-  start = position & (@ring_size - 1)
-  room = Int(size) + chunk_bytes
-  prove every earlier in position + room - @ring_size..position {
-    not start <= earlier & (@ring_size - 1) < start + room
-  } by {
-    laps_are_apart(earlier, position, room, @ring_size)
-  }
-
-  if @ring.size < start + room {
-    @plain_chains.fit(@code_bytes - min(start + room, @code_bytes))
-    @ring.grow_to(start + room, 0)
-  }
-
-  @joiner.write(@templates, edit @ring[start..start + room])
-  @end = position + size
-  position
-}
-
-proof fn laps_are_apart(earlier: Int, position: Int, room: Int, ring_size: Size) {
-  require ring_size.is_power_of_two(),
-    0 <= room,
-    0 <= earlier < position <= Int.max_value(),
-    position + room - ring_size <= earlier
-  claim not 0 <= (earlier & (ring_size - 1)) - (position & (ring_size - 1)) < room
+  needed = @ring.bytes_needed(size)
+  if @ring.bytes.size < needed { @plain_chains.fit(@code_bytes - min(needed, @code_bytes)) }
+  @ring.write(@joiner, @templates, size)
 }
 
 inline fn Chains.plan<Action: Owned>(
@@ -343,7 +301,7 @@ inline fn Chains.plan<Action: Owned>(
   definitions: Definitions<Action>,
   id: ChainId,
 ) -> Plan fails TooLarge {
-  @joiner.plan(@templates, templates_in(@records, id), definitions.archive.actions, @ring_size)
+  @joiner.plan(@templates, templates_in(@records, id), definitions.archive.actions, @ring.size)
 }
 
 pub fn Chains.link_plainly<Action: Owned>(

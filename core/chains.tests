@@ -1,6 +1,7 @@
 import random
 import ./bodies { Expr }
 import ./cache { Cache }
+import ./encoding { chunk_bytes }
 import ./layers { Request }
 import ./limits { Limits }
 import ./machine { Machine }
@@ -61,7 +62,8 @@ test "code that the ring says it still has is never another chain's" (seed: Int)
   var earlier = List<Linked>()
 
   // A busy runtime joins 4 GB of code in minutes, and then a position takes both of its words.
-  chains.end += each(0, (1 << 32) - 2 * chains.ring_size)
+  skipped = each(0, (1 << 32) - 2 * chains.ring.size)
+  ring.skip_ahead(edit chains.ring, skipped)
   for _ in 0..60 {
     ids = chosen(1 + rng.below(63))
     id = chains.find_or_add(definitions, ids)
@@ -98,7 +100,7 @@ fn Chains.plain_sizes(self) -> List<Int> {
 // It may have 16 chains besides, and the ring has a chunk to spare.
 fn Chains.is_within(self, code_bytes: Size) -> Bool {
   sizes = @plain_sizes()
-  max(@ring.size - chunk_bytes, 0) + sizes.sum() - sizes.first_items(16).sum() <= code_bytes
+  max(@ring.bytes.size - chunk_bytes, 0) + sizes.sum() - sizes.first_items(16).sum() <= code_bytes
 }
 
 fn additions(first: Expr<Text>, count: Int) -> Expr<Text> {
@@ -175,7 +177,8 @@ test "short chains never make the ring grow, however often they're joined again"
     }
   }
 
-  expect chains.end > 8 * first_ring_bytes and chains.ring.size <= first_ring_bytes + chunk_bytes
+  expect chains.ring.end > 8 * first_ring_bytes
+    and chains.ring.bytes.size <= first_ring_bytes + chunk_bytes
 }
 
 // After `long_product`'s methods come four that take 4 KB each when they're packed.
@@ -205,7 +208,7 @@ test "a ring that long chains have grown gives way to plain chains, and is freed
     for bits in 0..50 { _ = chains.link_long_packed(definitions, bits) }
   }
 
-  expect chains.ring_size == 1 << 20
+  expect chains.ring.size == 1 << 20
   for _ in 0..3 {
     for bits in 0..100 { _ = chains.link_long(definitions, bits) }
     for bits in 0..50 { _ = chains.link_long_packed(definitions, bits) }
@@ -214,7 +217,7 @@ test "a ring that long chains have grown gives way to plain chains, and is freed
   expect chains.plain_sizes().size == 100
   chains.clear()
   chains.free_ring()
-  expect chains.ring.is_empty() and chains.ring_size == first_ring_bytes
+  expect chains.ring.bytes.is_empty() and chains.ring.size == first_ring_bytes
 }
 
 test "as the ring grows and shrinks, code stays within code_bytes and is never another chain's" (
