@@ -16,7 +16,7 @@ import ./linker
 import ./methods { Method, MethodId, with_ids }
 import ./packed { TooLarge }
 import ./plain_chains { PlainChains }
-import ./ring { Ring }
+import ./ring { Position, Ring }
 import ./tables { Id, IdMap }
 import ./templates { TemplateId, Templates }
 
@@ -26,26 +26,33 @@ pub const default_code_bytes = 40_000_000
 pub type ChainId = u32
 
 // A record is these words, and then its methods' templates, so that one fetch from memory gets it
-// all. The position counts all the bytes that the ring has ever had room for before the chain's.
-const low_position_word = 0
-const high_position_word = 1
+// all. The first three say how it was last linked, and are 0 until it has been.
+const low_place_word = 0
+const high_place_word = 1
 const entry_and_size_word = 2
 const method_count_word = 3
 const header_words = 4
 
-// A plain chain's position is this plus its number, whether or not it has its code.
-const plain_position = 1 << 62
+// A record keeps a place's position or number above one of these.
+const packed_tag = 1
+const plain_tag = 2
+const tag_bits = 2
 
 // A larger ring would take more memory, and wouldn't make short chains any faster.
 const first_ring_bytes = 256 << 10
 const short_chain_bytes = 2048
 
-// Where a chain's instructions were when it was linked.
-pub type Linked { pub readonly id: ChainId, pub readonly entry: Address, size: u16, position: Int }
+// Where a chain's code was put. It may have been dropped since.
+pub type Place =
+  // Its position in the ring, and its size.
+  | packed(Position, u16)
+  // Its number among the plain chains, which it keeps even without its code.
+  | plain(Size)
 
-pub inline fn Linked.is_packed(self) -> Bool { @position < plain_position }
+// A chain, as it was when it was linked.
+pub type Linked { pub readonly id: ChainId, pub readonly entry: Address, place: Place }
 
-inline fn Linked.plain_number(self) -> Size { @position - plain_position }
+pub inline fn Linked.is_packed(self) -> Bool { @place is :packed(_, _) }
 
 pub type Chains {
   by_hash: IdMap = IdMap.new(),
@@ -57,7 +64,6 @@ pub type Chains {
   joiner: Joiner = Joiner.new(),
   // The templates of the chain that's being looked for.
   wanted: List<TemplateId> = [],
-  // A chain that has never run has position 0, which is too old.
   ring: Ring,
   // Joining a long chain again adds its bytes beyond a short one's, and a short one takes some off.
   rejoined_bytes: Size = 0,
@@ -179,75 +185,98 @@ pub inline fn Chains.linked<Action: Owned>(
   proved require @members.has(id)
   claim result.id == id and identical(@members, old @members)
 
-  linked = @last_linked(id)
-  if @still_has(linked) { return linked }
+  if @last_linked(id) is some(linked) and @still_has(linked) { return linked }
   @link(definitions, id)
-  @last_linked(id)
 }
 
 pub inline fn Chains.still_has(self, linked: Linked) -> Bool {
-  if not linked.is_packed() { return @plain_chains.has(linked.plain_number()) }
-  @ring.has(linked.position)
+  match linked.place {
+    :packed(position, _) => @ring.has(position)
+    :plain(number) => @plain_chains.has(number)
+  }
 }
 
 pub inline fn Chains.packed(self, linked: Linked) -> [u8] {
-  @ring.code(linked.position, linked.size)
+  :packed(position, size) = linked.place else panic("the chain is packed")
+  @ring.code(position, size)
 }
 
-pub fn Chains.plain(self, linked: Linked) -> read Chain { @plain_chains.get(linked.plain_number()) }
+pub fn Chains.plain(self, linked: Linked) -> read Chain {
+  :plain(number) = linked.place else panic("the chain is plain")
+  @plain_chains.get(number)
+}
 
 // A plain chain keeps its code while it waits for a send, and a packed one is quick to join again.
 pub inline fn Chains.begin_wait(edit self, linked: Linked) {
   claim identical(@members, old @members)
 
-  if not linked.is_packed() { @plain_chains.begin_wait(linked.plain_number()) }
+  if linked.place is :plain(number) { @plain_chains.begin_wait(number) }
 }
 
 pub inline fn Chains.end_wait(edit self, linked: Linked) {
   claim identical(@members, old @members)
 
-  if not linked.is_packed() { @plain_chains.end_wait(linked.plain_number(), @plain_room()) }
+  if linked.place is :plain(number) { @plain_chains.end_wait(number, @plain_room()) }
 }
 
 inline fn Chains.plain_room(self) -> Size { @code_bytes - min(@ring.bytes.size, @code_bytes) }
 
-inline fn Chains.last_linked(self, id: ChainId) -> Linked {
+// It's none if the chain has never been linked.
+inline fn Chains.last_linked(self, id: ChainId) -> Linked? {
   header = @records[id..][..header_words]
-  Linked {
-    id,
-    entry: u16(header[entry_and_size_word] & 0xffff),
-    size: u16(header[entry_and_size_word] >> 16),
-    position: Int.wrap(u64(header[low_position_word]) | (u64(header[high_position_word]) << 32)),
+  tagged = Int.wrap(u64(header[low_place_word]) | (u64(header[high_place_word]) << 32))
+  place: Place = match tagged & ((1 << tag_bits) - 1) {
+    chains.packed_tag => :packed(tagged >> tag_bits, u16(header[entry_and_size_word] >> 16))
+    chains.plain_tag => :plain(tagged >> tag_bits)
+    else => return none
   }
+
+  Linked { id, entry: u16(header[entry_and_size_word] & 0xffff), place }
 }
 
-fn Chains.set_position(edit self, id: ChainId, position: Int) {
-  proved require @members.has(id)
+inline fn Chains.set_last_linked(edit self, linked: Linked) {
+  proved require @members.has(linked.id)
 
-  @records[id + low_position_word] = u32(position & 0xffff_ffff)
-  @records[id + high_position_word] = u32(position >> 32)
+  (tagged, size) = match linked.place {
+    :packed(position, size) => ((position << tag_bits) | packed_tag, size)
+    :plain(number) => ((number << tag_bits) | plain_tag, u16(0))
+  }
+
+  @records[linked.id + low_place_word] = u32(tagged & 0xffff_ffff)
+  @records[linked.id + high_place_word] = u32(tagged >> 32)
+  @records[linked.id + entry_and_size_word] = (u32(size) << 16) | linked.entry
 }
 
-fn Chains.link<Action: Owned>(edit self, definitions: Definitions<Action>, id: ChainId) {
+fn Chains.link<Action: Owned>(edit self, definitions: Definitions<Action>, id: ChainId) -> Linked {
   proved require @members.has(id)
-  claim identical(@members, old @members)
+  claim result.id == id and identical(@members, old @members)
 
   earlier = @last_linked(id)
-  if not earlier.is_packed() {
+  if earlier is some(same) and same.place is :plain(number) {
     @halve_ring()
-    return @keep_plain(definitions, id, earlier.plain_number())
+    @keep_plain(definitions, id, number)
+    return same
   }
 
-  Plan { entry, size } = @plan(definitions, id) catch _ {
+  linked = @pack(definitions, id, is_rejoined: earlier is not none) catch _ {
     number = @plain_chains.add()
-    @set_position(id, plain_position + number)
-    return @keep_plain(definitions, id, number)
+    @keep_plain(definitions, id, number)
+    Linked { id, entry: 0, place: :plain(number) }
   }
 
-  if earlier.position != 0 { @note_rejoining(size) }
-  position = @write_planned(size)
-  @set_position(id, position)
-  @records[id + entry_and_size_word] = (u32(size) << 16) | entry
+  @set_last_linked(linked)
+  linked
+}
+
+inline fn Chains.pack<Action: Owned>(
+  edit self,
+  definitions: Definitions<Action>,
+  id: ChainId,
+  is_rejoined: Bool,
+) -> Linked fails TooLarge {
+  Plan { entry, size } = @plan(definitions, id)
+  if is_rejoined { @note_rejoining(size) }
+  Linked { id, entry, place: :packed(@write_planned(size), size) }
 }
 
 fn Chains.keep_plain<Action: Owned>(
@@ -288,7 +317,7 @@ fn Chains.resize_ring(edit self, size: Size) {
 }
 
 // Puts the chain that was planned last in the ring, and returns its position.
-inline fn Chains.write_planned(edit self, size: u16) -> Int {
+inline fn Chains.write_planned(edit self, size: u16) -> Position {
   proved require size <= @ring.size
 
   needed = @ring.bytes_needed(size)

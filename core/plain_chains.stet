@@ -9,15 +9,22 @@ import ./bytecode { Chain }
 pub const spare_chains = 16
 
 // A chain is set `aside` if it loses its place while a call waits in it.
-type Place = dropped | latest | older | aside
+type Standing = dropped | latest | older | aside
 
-type Entry { code: Box<Chain>? = none, bytes: Size = 0, place: Place = :dropped, waits: Size = 0 }
+type Entry {
+  code: Box<Chain>? = none,
+  bytes: Size = 0,
+  standing: Standing = :dropped,
+  waits: Size = 0,
+}
 
 spec fn Entry.is_sound(self) -> Bool {
   match @code {
-    none => @place is :dropped and @waits == 0
+    none => @standing is :dropped and @waits == 0
     some(chain) => {
-      @bytes == chain.bytes() and @place is not :dropped and (@place is not :aside or @waits > 0)
+      @bytes == chain.bytes()
+        and @standing is not :dropped
+        and (@standing is not :aside or @waits > 0)
     }
   }
 }
@@ -31,8 +38,9 @@ pub type PlainChains {
 }
   // All the code that's kept is counted in `older_bytes`, is one of the spares, or is waited in.
   claim every entry in @entries { entry.is_sound() }
-  claim @older_bytes == @entries.sum(entry => if entry.place is :older { entry.bytes } else { 0 })
-  claim @entries.count(entry => entry.place is :latest) == @latest.size <= spare_chains
+  claim @older_bytes
+    == @entries.sum(entry => if entry.standing is :older { entry.bytes } else { 0 })
+  claim @entries.count(entry => entry.standing is :latest) == @latest.size <= spare_chains
 
 pub fn PlainChains.new() -> PlainChains { PlainChains {} }
 
@@ -53,7 +61,7 @@ pub fn PlainChains.keep(edit self, number: Size, take chain: Chain, room: Size) 
 
   @free_a_spare(room)
   if @has(number) { panic("only a chain that was dropped is linked") }
-  @entries[number] = Entry { bytes: chain.bytes(), code: Box.of(chain), place: :latest }
+  @entries[number] = Entry { bytes: chain.bytes(), code: Box.of(chain), standing: :latest }
   @latest.push_back(number)
 }
 
@@ -67,7 +75,7 @@ pub inline fn PlainChains.begin_wait(edit self, number: Size) {
 pub inline fn PlainChains.end_wait(edit self, number: Size, room: Size) {
   claim @older_bytes <= max(room, old @older_bytes)
 
-  if @entries[number] is Entry { place: :aside, waits: 1, .. } {
+  if @entries[number] is Entry { standing: :aside, waits: 1, .. } {
     @free_a_spare(room)
     @entries[number].move(from: :aside, to: :latest)
     @latest.push_back(number)
@@ -103,13 +111,13 @@ fn PlainChains.free_a_spare(edit self, room: Size) {
   @fit(room)
 }
 
-fn Entry.move(edit self, from: Place, to: Place) {
-  require @place == from
+fn Entry.move(edit self, from: Standing, to: Standing) {
+  require @standing == from
 
-  @place = to
+  @standing = to
 }
 
-fn Entry.evict(edit self, from: Place) {
+fn Entry.evict(edit self, from: Standing) {
   @move(from, to: :aside)
   if @waits == 0 { self = Entry {} }
 }

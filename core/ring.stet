@@ -6,12 +6,14 @@ import ./templates { Templates }
 
 // A chain's position counts all the bytes that the ring has ever had room for before the chain's,
 // so it says both where the code is and whether it has been replaced.
+pub type Position = Int
+
 pub type Ring {
   // It grows until it has `size` bytes, and a chunk to spare.
   pub readonly bytes: List<u8> = [],
   pub readonly size: Size,
   // The position of the next chain.
-  pub readonly end: Int,
+  pub readonly end: Position,
 }
   claim @size.is_power_of_two() and @end >= @size
   claim @bytes.size <= @size + chunk_bytes
@@ -39,16 +41,16 @@ pub fn Ring.restart(edit self, size: Size) {
 // Takes all of its memory at once. Growing by copying would briefly take half as much again.
 pub fn Ring.reserve(edit self) { @bytes.reserve(@size + chunk_bytes) }
 
-pub inline fn Ring.has(self, position: Int) -> Bool { position >= @end + chunk_bytes - @size }
+pub inline fn Ring.has(self, position: Position) -> Bool { position >= @end + chunk_bytes - @size }
 
-pub inline fn Ring.code(self, position: Int, size: u16) -> [u8] {
+pub inline fn Ring.code(self, position: Position, size: u16) -> [u8] {
   @bytes[@offset(position)..][..size]
 }
 
-inline fn Ring.offset(self, position: Int) -> Int { position & (@size - 1) }
+inline fn Ring.offset(self, position: Position) -> Int { position & (@size - 1) }
 
 // A chain has to be in one piece, so it may have to begin a new lap.
-inline fn Ring.next_position(self, size: u16) -> Int {
+inline fn Ring.next_position(self, size: u16) -> Position {
   if @offset(@end) + size > @size { @end.round_up(@size) } else { @end }
 }
 
@@ -58,13 +60,13 @@ pub inline fn Ring.bytes_needed(self, size: u16) -> Size {
 }
 
 // Writes the chain that the joiner planned last, and returns its position.
-pub inline fn Ring.write(edit self, joiner: Joiner, templates: Templates, size: u16) -> Int {
+pub inline fn Ring.write(edit self, joiner: Joiner, templates: Templates, size: u16) -> Position {
   proved require size <= @size
   claim old @end <= result and result + size == @end
   claim @size == old @size and @bytes.size == max(old @bytes.size, (old self).bytes_needed(size))
 
   // It overwrites no byte of the code that `has` goes on vouching for.
-  claim every kept: Int {
+  claim every kept: Position {
     every position in kept..old @end {
       at = position & (@size - 1)
       if @has(kept) and at < old @bytes.size { @bytes[at] == (old @bytes)[at] } else { true }
