@@ -4,8 +4,8 @@ pub module
 
 import ./core/bodies
 import ./core/cache { Cache }
-import ./core/chains { default_code_bytes }
 import ./core/classes
+import ./core/code_store { default_code_bytes }
 import ./core/definitions { Definitions }
 import ./core/errors
 import ./core/layers
@@ -368,9 +368,8 @@ pub fn Runtime.cache_size(self) -> CacheSize {
   @cache.size()
 }
 
-// Frees the cached chains. Nothing is dropped otherwise until a method is added, so a host whose
-// requests keep bringing new combinations of layers can call this when the cache grows too large.
-pub fn Runtime.clear_cache(edit self) {
-  @cache.clear()
-  @cache.chains.free_ring()
-}
+// Empties the cache, and frees its memory. Otherwise it grows with each new class, selector and
+// layer set that's called, until a method is added or a mixin is put on or taken off. So a host
+// whose requests keep bringing new combinations of layers can call this when the cache grows too
+// large.
+pub fn Runtime.clear_cache(edit self) { @cache.free() }

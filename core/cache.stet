@@ -66,12 +66,21 @@ pub data CacheSize { calls: Int, chains: Int, layer_sets: Int }
 
 pub fn Cache.new(code_bytes: Size) -> Cache { Cache { chains: Chains(code_bytes) } }
 
+// It keeps some memory for the next chains' code.
 pub fn Cache.clear(edit self) {
   claim @is_empty()
 
   if @is_empty() { return }
   @chains.clear()
   self = Cache { chains: replace(edit @chains, Chains(0)) }
+}
+
+// Clears it, and frees that memory too.
+pub fn Cache.free(edit self) {
+  claim @is_empty()
+
+  @clear()
+  @chains.free()
 }
 
 pub fn Cache.is_empty(self) -> Bool { @layer_sets.is_empty() }

@@ -1,13 +1,11 @@
 // The distinct chains that calls have needed. Most layers leave most calls alone, and many classes
 // inherit the same methods, so calls with the same methods share their bytecode.
 //
-// Most chains seldom run, and joining one takes little longer than fetching it from memory. So the
-// packed code is kept in a ring, where the newest replaces the oldest, and is joined again if it's
-// needed again. A chain always comes out the same, so that's safe even while it waits for a send.
-// The ring only grows past its first size if long chains keep being joined again.
-// Chains that are too large to pack get the part of `code_bytes` that the ring isn't using.
+// A chain's code may be dropped, and is linked again if it's needed again. It always comes out the
+// same, so that's safe even while the chain waits for a send.
 
 import ./bytecode { Chain }
+import ./code_store { CodeStore, Place }
 import ./definitions { Definitions }
 import ./encoding { Address }
 import ./index
@@ -15,12 +13,8 @@ import ./joiner { Joiner, Plan }
 import ./linker
 import ./methods { Method, MethodId, with_ids }
 import ./packed { TooLarge }
-import ./plain_chains { PlainChains }
-import ./ring { Position, Ring }
 import ./tables { Id, IdMap }
 import ./templates { TemplateId, Templates }
-
-pub const default_code_bytes = 40_000_000
 
 // Where a chain's record begins.
 pub type ChainId = u32
@@ -38,17 +32,6 @@ const packed_tag = 1
 const plain_tag = 2
 const tag_bits = 2
 
-// A larger ring would take more memory, and wouldn't make short chains any faster.
-const first_ring_bytes = 256 << 10
-const short_chain_bytes = 2048
-
-// Where a chain's code was put. It may have been dropped since.
-pub type Place =
-  // Its position in the ring, and its size.
-  | packed(Position, u16)
-  // Its number among the plain chains, which it keeps even without its code.
-  | plain(Size)
-
 // A chain, as it was when it was linked.
 pub type Linked { pub readonly id: ChainId, pub readonly entry: Address, place: Place }
 
@@ -58,22 +41,15 @@ pub type Chains {
   by_hash: IdMap = IdMap.new(),
   records: List<u32> = [],
   pub readonly count: Int = 0,
-  code_bytes: Size,
-  plain_chains: PlainChains = PlainChains.new(),
+  code: CodeStore,
   pub readonly templates: Templates = Templates.new(),
   joiner: Joiner = Joiner.new(),
   // The templates of the chain that's being looked for.
   wanted: List<TemplateId> = [],
-  ring: Ring,
-  // Joining a long chain again adds its bytes beyond a short one's, and a short one takes some off.
-  rejoined_bytes: Size = 0,
   // The methods that each chain was made from.
   pub readonly members: ProofOnly<SpecMap<ChainId, List<MethodId>>> =
     proof_only(SpecMap<ChainId, List<MethodId>>()),
 }
-  // Packed and plain code fit in `code_bytes` together, apart from the spares and those waited in.
-  claim @ring.size <= max(@code_bytes, 1)
-  claim min(@ring.bytes.size, @code_bytes) + @plain_chains.older_bytes <= @code_bytes
   // Each record has its own methods' templates, and no two records overlap.
   claim every id: ChainId {
     if @members.get(id) is some(methods) { is_record(@records, id, @templates, methods) }
@@ -106,26 +82,19 @@ pub spec fn Chains.extends(self, earlier: Chains) -> Bool {
   }
 }
 
-pub fn Chains.new(code_bytes: Size) -> Chains {
-  Chains { code_bytes, ring: Ring(first_ring(code_bytes)) }
-}
+pub fn Chains.new(code_bytes: Size) -> Chains { Chains { code: CodeStore(code_bytes) } }
 
-fn first_ring(code_bytes: Size) -> Size {
-  1 << (code_bytes.clamp(1, first_ring_bytes).bit_width() - 1)
-}
-
-// Forgets the chains, but keeps the methods' templates and the ring's memory.
+// Forgets the chains, but keeps the methods' templates, and memory for the next chains' code.
 pub fn Chains.clear(edit self) {
-  @ring.restart(max(@ring.size, first_ring(@code_bytes)))
   (@by_hash, @records, @count) = (IdMap.new(), [], 0)
-  @plain_chains = PlainChains.new()
   @members = proof_only(SpecMap<ChainId, List<MethodId>>())
+  @code.clear()
 }
 
-pub fn Chains.free_ring(edit self) {
-  require @count == 0
-
-  @resize_ring(first_ring(@code_bytes))
+// Forgets the chains, and keeps only the methods' templates.
+pub fn Chains.free(edit self) {
+  @clear()
+  @code = CodeStore(@code.code_bytes)
 }
 
 fn Chains.methods<Action: Owned>(
@@ -189,37 +158,23 @@ pub inline fn Chains.linked<Action: Owned>(
   @link(definitions, id)
 }
 
-pub inline fn Chains.still_has(self, linked: Linked) -> Bool {
-  match linked.place {
-    :packed(position, _) => @ring.has(position)
-    :plain(number) => @plain_chains.has(number)
-  }
-}
+pub inline fn Chains.still_has(self, linked: Linked) -> Bool { @code.has(linked.place) }
 
-pub inline fn Chains.packed(self, linked: Linked) -> [u8] {
-  :packed(position, size) = linked.place else panic("the chain is packed")
-  @ring.code(position, size)
-}
+pub inline fn Chains.packed(self, linked: Linked) -> [u8] { @code.packed(linked.place) }
 
-pub fn Chains.plain(self, linked: Linked) -> read Chain {
-  :plain(number) = linked.place else panic("the chain is plain")
-  @plain_chains.get(number)
-}
+pub fn Chains.plain(self, linked: Linked) -> read Chain { @code.plain(linked.place) }
 
-// A plain chain keeps its code while it waits for a send, and a packed one is quick to join again.
 pub inline fn Chains.begin_wait(edit self, linked: Linked) {
   claim identical(@members, old @members)
 
-  if linked.place is :plain(number) { @plain_chains.begin_wait(number) }
+  @code.begin_wait(linked.place)
 }
 
 pub inline fn Chains.end_wait(edit self, linked: Linked) {
   claim identical(@members, old @members)
 
-  if linked.place is :plain(number) { @plain_chains.end_wait(number, @plain_room()) }
+  @code.end_wait(linked.place)
 }
-
-inline fn Chains.plain_room(self) -> Size { @code_bytes - min(@ring.bytes.size, @code_bytes) }
 
 // It's none if the chain has never been linked.
 inline fn Chains.last_linked(self, id: ChainId) -> Linked? {
@@ -253,15 +208,12 @@ fn Chains.link<Action: Owned>(edit self, definitions: Definitions<Action>, id: C
 
   earlier = @last_linked(id)
   if earlier is some(same) and same.place is :plain(number) {
-    @halve_ring()
-    @keep_plain(definitions, id, number)
+    @code.restore_plain(number, @link_plainly(definitions, id))
     return same
   }
 
   linked = @pack(definitions, id, is_rejoined: earlier is not none) catch _ {
-    number = @plain_chains.add()
-    @keep_plain(definitions, id, number)
-    Linked { id, entry: 0, place: :plain(number) }
+    Linked { id, entry: 0, place: @code.add_plain(@link_plainly(definitions, id)) }
   }
 
   @set_last_linked(linked)
@@ -275,54 +227,7 @@ inline fn Chains.pack<Action: Owned>(
   is_rejoined: Bool,
 ) -> Linked fails TooLarge {
   Plan { entry, size } = @plan(definitions, id)
-  if is_rejoined { @note_rejoining(size) }
-  Linked { id, entry, place: :packed(@write_planned(size), size) }
-}
-
-fn Chains.keep_plain<Action: Owned>(
-  edit self,
-  definitions: Definitions<Action>,
-  id: ChainId,
-  number: Size,
-) {
-  var chain = @link_plainly(definitions, id)
-  chain.shrink_to_fit()
-  @plain_chains.keep(number, chain, @plain_room())
-}
-
-// The ring doubles once long chains have been joined again for a lap, if plain chains leave it
-// room.
-inline fn Chains.note_rejoining(edit self, size: u16) {
-  @rejoined_bytes = max(@rejoined_bytes + size - short_chain_bytes, 0)
-  if @rejoined_bytes > @ring.size and 2 * @ring.size <= @code_bytes - @plain_chains.older_bytes {
-    @resize_ring(2 * @ring.size)
-    @ring.reserve()
-  }
-}
-
-// While plain chains are being compiled again, the ring gives up what it has grown by, and leaves
-// them half of `code_bytes`. It stays large enough for any packed chain, since one that waits has
-// to come out the same.
-fn Chains.halve_ring(edit self) {
-  is_small = @ring.size <= min(first_ring_bytes, @code_bytes / 2)
-  if not is_small and @ring.size / 2 >= Address.max_value() { @resize_ring(@ring.size / 2) }
-}
-
-// All the packed code is dropped.
-fn Chains.resize_ring(edit self, size: Size) {
-  proved require size.is_power_of_two() and size <= max(@code_bytes, 1)
-
-  @ring.resize(size)
-  @rejoined_bytes = 0
-}
-
-// Puts the chain that was planned last in the ring, and returns its position.
-inline fn Chains.write_planned(edit self, size: u16) -> Position {
-  proved require size <= @ring.size
-
-  needed = @ring.bytes_needed(size)
-  if @ring.bytes.size < needed { @plain_chains.fit(@code_bytes - min(needed, @code_bytes)) }
-  @ring.write(@joiner, @templates, size)
+  Linked { id, entry, place: @code.add_packed(@joiner, @templates, size, is_rejoined) }
 }
 
 inline fn Chains.plan<Action: Owned>(
@@ -330,7 +235,7 @@ inline fn Chains.plan<Action: Owned>(
   definitions: Definitions<Action>,
   id: ChainId,
 ) -> Plan fails TooLarge {
-  @joiner.plan(@templates, templates_in(@records, id), definitions.archive.actions, @ring.size)
+  @joiner.plan(@templates, templates_in(@records, id), definitions.archive.actions, @code.ring.size)
 }
 
 pub fn Chains.link_plainly<Action: Owned>(

@@ -1,6 +1,7 @@
 import random
 import ./bodies { Expr }
 import ./cache { Cache }
+import ./code_store { usual_ring_bytes }
 import ./encoding { chunk_bytes }
 import ./layers { Request }
 import ./limits { Limits }
@@ -62,8 +63,8 @@ test "code that the ring says it still has is never another chain's" (seed: Int)
   var earlier = List<Linked>()
 
   // A busy runtime joins 4 GB of code in minutes, and then a position takes both of its words.
-  skipped = each(0, (1 << 32) - 2 * chains.ring.size)
-  ring.skip_ahead(edit chains.ring, skipped)
+  skipped = each(0, (1 << 32) - 2 * chains.code.ring.size)
+  code_store.skip_ahead(edit chains.code, skipped)
   for _ in 0..60 {
     ids = chosen(1 + rng.below(63))
     id = chains.find_or_add(definitions, ids)
@@ -99,7 +100,8 @@ fn Chains.plain_sizes(self) -> List<Int> {
 // It may have 16 chains besides, and the ring has a chunk to spare.
 fn Chains.is_within(self, code_bytes: Size) -> Bool {
   sizes = @plain_sizes()
-  max(@ring.bytes.size - chunk_bytes, 0) + sizes.sum() - sizes.first_items(16).sum() <= code_bytes
+  max(@code.ring.bytes.size - chunk_bytes, 0) + sizes.sum() - sizes.first_items(16).sum()
+    <= code_bytes
 }
 
 fn additions(first: Expr<Text>, count: Int) -> Expr<Text> {
@@ -176,8 +178,8 @@ test "short chains never make the ring grow, however often they're joined again"
     }
   }
 
-  expect chains.ring.end > 8 * first_ring_bytes
-    and chains.ring.bytes.size <= first_ring_bytes + chunk_bytes
+  expect chains.code.ring.end > 8 * usual_ring_bytes
+    and chains.code.ring.bytes.size <= usual_ring_bytes + chunk_bytes
 }
 
 // After `long_product`'s methods come four that take 4 KB each when they're packed.
@@ -207,16 +209,15 @@ test "a ring that long chains have grown gives way to plain chains, and is freed
     for bits in 0..50 { _ = chains.link_long_packed(definitions, bits) }
   }
 
-  expect chains.ring.size == 1 << 20
+  expect chains.code.ring.size == 1 << 20
   for _ in 0..3 {
     for bits in 0..100 { _ = chains.link_long(definitions, bits) }
     for bits in 0..50 { _ = chains.link_long_packed(definitions, bits) }
   }
 
   expect chains.plain_sizes().size == 100
-  chains.clear()
-  chains.free_ring()
-  expect chains.ring.bytes.is_empty() and chains.ring.size == first_ring_bytes
+  chains.free()
+  expect chains.code.ring.bytes.is_empty() and chains.code.ring.size == usual_ring_bytes
 }
 
 test "as the ring grows and shrinks, code stays within code_bytes and is never another chain's" (
