@@ -2,7 +2,7 @@
 // A body is only read when it's compiled.
 
 import leb128
-import ./bodies { Expr, may_set }
+import ./bodies { Expr }
 import ./selectors { SelectorHandle }
 import ./values { Object, Value }
 
@@ -84,12 +84,12 @@ fn Archive.put(edit self, take expr: Expr<Action>) {
       @put_text(:set, name)
       @put(value)
     }
-    :add(a, b) => @put_operands(:add, a, b)
-    :subtract(a, b) => @put_operands(:subtract, a, b)
-    :multiply(a, b) => @put_operands(:multiply, a, b)
-    :divide(a, b) => @put_operands(:divide, a, b)
-    :less(a, b) => @put_operands(:less, a, b)
-    :equal(a, b) => @put_operands(:equal, a, b)
+    :add(a, b) => @put_pair(:add, a, b)
+    :subtract(a, b) => @put_pair(:subtract, a, b)
+    :multiply(a, b) => @put_pair(:multiply, a, b)
+    :divide(a, b) => @put_pair(:divide, a, b)
+    :less(a, b) => @put_pair(:less, a, b)
+    :equal(a, b) => @put_pair(:equal, a, b)
     :join(parts) => @put_list(:join, parts)
     :block(parts) => @put_list(:block, parts)
     :when(condition, if_true, if_false) => {
@@ -134,13 +134,6 @@ fn Archive.put_pair(edit self, code: Code, take a: Expr<Action>, take b: Expr<Ac
   @put_code(code)
   @put(a)
   @put(b)
-}
-
-// Both compilers read a variable where it lies. If the right operand might set it first, it's put
-// in a block, whose value gets a register of its own.
-fn Archive.put_operands(edit self, code: Code, take a: Expr<Action>, take b: Expr<Action>) {
-  needs_copy = a is :get(name) and may_set(b, name)
-  @put_pair(code, if needs_copy { :block([a]) } else { a }, b)
 }
 
 fn Archive.put_list(edit self, code: Code, take parts: List<Expr<Action>>) {

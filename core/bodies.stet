@@ -51,7 +51,10 @@ pub const max_nesting = 1000
 // How a body may call the next method each time that it runs.
 pub type NextCalls = at_most_once | from_a_loop | from_several_places
 
-// Refuses a body that couldn't be compiled, and otherwise says how it calls the next method.
+// What checking a body finds out about it.
+pub data Summary { next_calls: NextCalls, sets_variables: Bool }
+
+// Refuses a body that couldn't be compiled.
 // `may_call_next` is false for a before or an after method, which has no next method.
 pub fn check<Action: Owned>(
   expr: Expr<Action>,
@@ -59,11 +62,10 @@ pub fn check<Action: Owned>(
   may_call_next: Bool,
   classes: Classes,
   selectors: Selectors,
-) -> NextCalls fails DefinitionError {
+) -> Summary fails DefinitionError {
   var checker = Checker { classes, selectors, arity, may_call_next }
   checker.check(expr) catch TooDeep(_) { fail DefinitionError.nested_too_deeply(max_nesting) }
-  if checker.next_sites > 1 { return :from_several_places }
-  if checker.calls_next_in_loop { :from_a_loop } else { :at_most_once }
+  Summary { next_calls: checker.next_calls(), sets_variables: checker.sets_variables }
 }
 
 type Checker {
@@ -75,6 +77,12 @@ type Checker {
   loop_depth: Size = 0,
   next_sites: Int = 0,
   calls_next_in_loop: Bool = false,
+  sets_variables: Bool = false,
+}
+
+fn Checker.next_calls(self) -> NextCalls {
+  if @next_sites > 1 { return :from_several_places }
+  if @calls_next_in_loop { :from_a_loop } else { :at_most_once }
 }
 
 fn Checker.check<Action: Owned>(edit self, expr: Expr<Action>) {
@@ -95,6 +103,7 @@ fn Checker.check<Action: Owned>(edit self, expr: Expr<Action>) {
     :get(name) => @check_variable(name)
     :set(name, value) => {
       @check_variable(name)
+      @sets_variables = true
       @check(value)
     }
     :add(a, b) | :subtract(a, b) | :multiply(a, b) | :divide(a, b) | :less(a, b) | :equal(a, b) => {
@@ -142,32 +151,4 @@ fn Checker.add_next_site(edit self) {
 
 fn check_count(given: Int, arity: u32) {
   if given != arity { fail DefinitionError.wrong_argument_count(arity, given) }
-}
-
-pub fn is_constant<Action: Owned>(expr: Expr<Action>) -> Bool {
-  expr is :constant(_) | :int(_) | :text(_)
-}
-
-// allow(may-not-terminate): It walks a body, which is at most `max_nesting` deep.
-pub fn may_set<Action: Owned>(expr: Expr<Action>, variable: Str) -> Bool {
-  match expr {
-    :constant(_) | :int(_) | :text(_) | :receiver | :argument(_) | :get(_) | :next | :has_next =>
-      false
-    :set(name, value) => name == variable or may_set(value, variable)
-    :let(_, a, b)
-      | :add(a, b)
-      | :subtract(a, b)
-      | :multiply(a, b)
-      | :divide(a, b)
-      | :less(a, b)
-      | :equal(a, b)
-      | :repeat(a, b) => may_set(a, variable) or may_set(b, variable)
-    :when(a, b, c) => may_set(a, variable) or may_set(b, variable) or may_set(c, variable)
-    :join(parts) | :block(parts) | :next_with(parts) | :host(_, parts) => {
-      parts.any(part => may_set(part, variable))
-    }
-    :send(object, _, parts) =>
-      may_set(object, variable) or parts.any(part => may_set(part, variable))
-    :raise(value) => may_set(value, variable)
-  }
 }

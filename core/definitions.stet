@@ -6,6 +6,7 @@ import ./c3
 import ./classes { Class, ClassHandle, Classes }
 import ./errors { DefinitionError, Problem }
 import ./hierarchy { Hierarchy }
+import ./holding
 import ./index { MethodIndex, Search }
 import ./layers { ActiveLayers, Layer, LayerHandle, Layers, Request }
 import ./methods {
@@ -100,8 +101,9 @@ pub fn Definitions.add_method(edit self, method: Method, take expr: Expr<Action>
   if @methods.has(method) { fail :method_exists("{@step(method)}") }
   arity = @selectors.arity(method.selector)
   may_call_next = method.role is :around | :primary
-  next_calls = bodies.check(expr, arity, may_call_next, @classes, @selectors)
-  @methods.add(method, Body { start: @archive.add(expr), next_calls })
+  summary = bodies.check(expr, arity, may_call_next, @classes, @selectors)
+  if summary.sets_variables { holding.copy_variables_at_risk(edit expr) }
+  @methods.add(method, Body { start: @archive.add(expr), next_calls: summary.next_calls })
   @index.add_method(method, MethodId(@methods.count() - 1))
 }
 

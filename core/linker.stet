@@ -4,14 +4,12 @@
 // fixed here, and calling the next method needs only a jump. Before and after methods don't need
 // even that, since they're placed on either side of the first primary method.
 //
-// The registers that are in use at a send count against `max_registers`, and whether a chain is
-// packed depends on the cache. So this and the packer both hold just the values that README.md
-// lists.
+// At each send it has to hold just as many registers as the packer does. See holding.stet.
 
 import ./archive { Tree }
-import ./bodies { is_constant }
 import ./bytecode { Address, Chain, HostCall, Label, Op, Operator, Register }
 import ./definitions { Definitions }
+import ./holding
 import ./methods { Method, Role }
 import ./selectors
 import ./values { Value }
@@ -211,7 +209,7 @@ fn Linker.call_next(edit self, into: Register, arguments: Register) {
 }
 
 fn Linker.arithmetic(edit self, operator: Operator, into: Register, a: Tree, b: Tree) {
-  if small_int(b) is some(number) {
+  if listed_int(b) is some(number) {
     return @emit(:arithmetic_int(operator, into, @operand(a), number))
   }
 
@@ -222,7 +220,7 @@ fn Linker.arithmetic(edit self, operator: Operator, into: Register, a: Tree, b: 
 fn Linker.jump_unless(edit self, condition: Tree, steps: u8) -> Address {
   free_before = @free
   jump = @emit_jump(match condition {
-    :less(a, b) if small_int(b) is some(number) =>
+    :less(a, b) if listed_int(b) is some(number) =>
       :jump_unless_less_int(@operand(a), number, 0, steps)
     :less(a, b) => {
       (left, right) = @operands(a, b)
@@ -236,15 +234,13 @@ fn Linker.jump_unless(edit self, condition: Tree, steps: u8) -> Address {
 }
 
 fn Linker.operands(edit self, a: Tree, b: Tree) -> (Register, Register) {
-  if not is_constant(a) { return (@operand(a), @operand(b)) }
-
-  // A constant is loaded last, so that it holds no register during a send.
-  right = @operand(b)
-  (@operand(a), right)
+  holding.operands(a, b, expr => @operand(expr))
 }
 
-// The expression's value, if it's an integer that fits in an instruction.
-fn small_int(expr: Tree) -> i32? {
+// The expression's value, if it's an `:int` that fits in an instruction. Unlike in the packer, a
+// `:constant(:int(…))` is loaded by an instruction of its own, and the host sees that in listings.
+// It's loaded after the other operand, so it makes no difference to what's held at a send.
+fn listed_int(expr: Tree) -> i32? {
   if expr is :int(number) { i32.of(number) } else { none }
 }
 

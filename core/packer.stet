@@ -1,11 +1,12 @@
 // Compiles one method into a template of packed instructions.
 //
-// At each send it has to hold just as many registers as the linker does. See linker.stet.
+// At each send it has to hold just as many registers as the linker does. See holding.stet.
 
 import ./archive { Tree }
-import ./bodies { NextCalls, is_constant }
+import ./bodies { NextCalls }
 import ./divisors { Divisors }
 import ./encoding
+import ./holding
 import ./methods { Role }
 import ./packed { Instruction, Kind, Template, TooLarge }
 import ./values { Value }
@@ -329,20 +330,16 @@ fn Packer.is_straight(self) -> Bool { @loose_ends == [:next(@here() - 1)] }
 
 fn Packer.latest(self) -> edit Instruction { @instructions[@here() - 1] }
 
-// The expression's value, if it's an integer that fits in an instruction.
+// The expression's value, if it's an integer that fits in an instruction, however it's written.
+// Packed code is never listed, so this can take more than the linker's `listed_int` does.
 fn small_int(expr: Tree) -> i16? {
   if expr is :int(number) | :constant(:int(number)) { i16.of(number) } else { none }
 }
 
 // Evaluates the operands, and returns the instruction that's to follow.
 fn Packer.binary(edit self, kind: Kind, into: u8, a: Tree, b: Tree) -> Instruction fails TooLarge {
-  if not is_constant(a) {
-    return Instruction { kind, into, a: @operand(a), b: @operand(b) }
-  }
-
-  // A constant is loaded last, so that it holds no register during a send.
-  right = @operand(b)
-  Instruction { kind, into, a: @operand(a), b: right }
+  (left, right) = holding.operands(a, b, expr => @operand(expr))
+  Instruction { kind, into, a: left, b: right }
 }
 
 fn Packer.with_row(edit self, kind: Kind, into: u8, parts: [Tree]) -> Instruction fails TooLarge {

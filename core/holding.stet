@@ -1,0 +1,77 @@
+// Decides what a method holds in registers while it waits for a send.
+//
+// Those registers count against `max_registers`, and whether a chain is packed depends on the
+// cache. So the linker and the packer have to hold the very same values, which docs/limits.md
+// lists. Both take a register only once they have a value for it, and they follow this module
+// wherever there's a choice.
+
+import ./archive { Tree }
+import ./bodies { Expr }
+
+// Works out the operands of arithmetic or a comparison, by a compiler's `operand`, and returns
+// their registers. A constant is loaded last, so that it isn't held during the other's sends.
+pub inline fn operands<Register: Plain, E>(
+  left: Tree,
+  right: Tree,
+  operand: fn(Tree) -> Register fails E,
+) -> (Register, Register) fails E {
+  if left is not :constant(_) | :int(_) | :text(_) { return (operand(left), operand(right)) }
+  right_register = operand(right)
+  (operand(left), right_register)
+}
+
+// allow(may-not-terminate): It walks a body, which is at most `max_nesting` deep.
+// Both compilers read a variable where it lies, so it isn't held a second time as a left operand.
+// But if the right operand might set it first, this puts it in a block, whose value gets a register
+// of its own. It's done once, when a method is added, since a chain may be compiled many times.
+pub fn copy_variables_at_risk<Action: Owned>(edit expr: Expr<Action>) {
+  match edit expr {
+    :constant(_) | :int(_) | :text(_) | :receiver | :argument(_) | :get(_) | :next | :has_next => {}
+    :add(a, b) | :subtract(a, b) | :multiply(a, b) | :divide(a, b) | :less(a, b) | :equal(a, b) => {
+      copy_variables_at_risk(edit a)
+      copy_variables_at_risk(edit b)
+      if a is :get(name) and may_set(b, name) { a = :block([:get(name)]) }
+    }
+    :set(_, a) | :raise(a) => copy_variables_at_risk(edit a)
+    :let(_, a, b) | :repeat(a, b) => {
+      copy_variables_at_risk(edit a)
+      copy_variables_at_risk(edit b)
+    }
+    :when(a, b, c) => {
+      copy_variables_at_risk(edit a)
+      copy_variables_at_risk(edit b)
+      copy_variables_at_risk(edit c)
+    }
+    :join(parts) | :block(parts) | :next_with(parts) | :host(_, parts) => {
+      for edit part in parts { copy_variables_at_risk(edit part) }
+    }
+    :send(object, _, parts) => {
+      copy_variables_at_risk(edit object)
+      for edit part in parts { copy_variables_at_risk(edit part) }
+    }
+  }
+}
+
+// allow(may-not-terminate): It walks a body, which is at most `max_nesting` deep.
+fn may_set<Action: Owned>(expr: Expr<Action>, variable: Str) -> Bool {
+  match expr {
+    :constant(_) | :int(_) | :text(_) | :receiver | :argument(_) | :get(_) | :next | :has_next =>
+      false
+    :set(name, value) => name == variable or may_set(value, variable)
+    :let(_, a, b)
+      | :add(a, b)
+      | :subtract(a, b)
+      | :multiply(a, b)
+      | :divide(a, b)
+      | :less(a, b)
+      | :equal(a, b)
+      | :repeat(a, b) => may_set(a, variable) or may_set(b, variable)
+    :when(a, b, c) => may_set(a, variable) or may_set(b, variable) or may_set(c, variable)
+    :join(parts) | :block(parts) | :next_with(parts) | :host(_, parts) => {
+      parts.any(part => may_set(part, variable))
+    }
+    :send(object, _, parts) =>
+      may_set(object, variable) or parts.any(part => may_set(part, variable))
+    :raise(value) => may_set(value, variable)
+  }
+}
