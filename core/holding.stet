@@ -6,7 +6,45 @@
 // wherever there's a choice.
 
 import ./archive { Tree }
-import ./bodies { Expr }
+import ./bodies { Expr, NextCalls }
+
+// What a method holds for as long as it runs, in order to call the next one.
+pub type NextRegisters<Register: Plain> =
+  // It calls the next method at most once, and lends it the registers that are free at that place.
+  | nothing
+  // It does so from one place in a loop, so it needs a flag to tell the first call from the rest.
+  | flag(Register)
+  | several(SharedRegisters<Register>)
+
+// A method that calls the next one from several places passes everything in these. The link has
+// the way back, which is positive, so it serves as the flag too.
+pub data SharedRegisters<Register: Plain> { link: Register, result: Register, arguments: Register }
+
+// This register is 0 until the first call, which isn't a step, and then positive.
+pub fn NextRegisters.called_flag(self) -> Register? {
+  match self {
+    :nothing => none
+    :flag(register) => register
+    :several(all) => all.link
+  }
+}
+
+// A compiler's `reserve` takes some registers, and returns the first.
+pub inline fn reserve_for_next<Register: Plain, E>(
+  calls: NextCalls,
+  has_next: Bool,
+  arity: u32,
+  reserve: fn(u32) -> Register fails E,
+) -> NextRegisters<Register> fails E {
+  if not has_next { return :nothing }
+  match calls {
+    :at_most_once => :nothing
+    :from_a_loop => :flag(reserve(1))
+    :from_several_places => {
+      :several(SharedRegisters { link: reserve(1), result: reserve(1), arguments: reserve(arity) })
+    }
+  }
+}
 
 // Works out the operands of arithmetic or a comparison, by a compiler's `operand`, and returns
 // their registers. A constant is loaded last, so that it isn't held during the other's sends.

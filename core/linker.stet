@@ -9,7 +9,7 @@
 import ./archive { Tree }
 import ./bytecode { Address, Chain, HostCall, Label, Op, Operator, Register }
 import ./definitions { Definitions }
-import ./holding
+import ./holding { NextRegisters, SharedRegisters }
 import ./methods { Method, Role }
 import ./selectors
 import ./values { Value }
@@ -35,11 +35,9 @@ type Linker {
   arguments: Register = 0,
   variables: List<Variable> = [],
   has_next: Bool = false,
+  for_next: NextRegisters<Register> = :nothing,
   // It's none until the method's call of the next one is reached, unless it has several.
   next: Handoff? = none,
-  // If it may call the next method again, this register is 0 until the first call, and then
-  // positive.
-  called: Register? = none,
 }
 
 // `applicable` is in the order that `Methods.chain` gives, and has a primary method.
@@ -99,14 +97,10 @@ fn Linker.add<Action: Owned>(
   body = definitions.methods.body(method)
   @chain.labels.push(Label { address: @here(), method })
   (@arguments, @free, @has_next) = (caller.arguments, caller.free, has_next)
-  @called = if has_next and body.next_calls is not :at_most_once { @reserve(1) } else { none }
-  if @called is some(called) {
-    @load(called, :int(0))
-    if body.next_calls is :from_several_places {
-      // A way back is positive, so the two can share a register.
-      (result, arguments) = (@reserve(1), @reserve(@arity))
-      @next = Handoff { arguments, result, free: @free, way_back: :jump_back(called) }
-    }
+  @for_next = holding.reserve_for_next(body.next_calls, has_next, @arity, count => @reserve(count))
+  if @for_next.called_flag() is some(called) { @load(called, :int(0)) }
+  if @for_next is :several(SharedRegisters { link, result, arguments }) {
+    @next = Handoff { arguments, result, free: @free, way_back: :jump_back(link) }
   }
 
   @compile(definitions.archive.tree(body.start), target)
@@ -191,7 +185,7 @@ fn Linker.compile(edit self, expr: Tree, target: Register?) {
 
 fn Linker.call_next(edit self, into: Register, arguments: Register) {
   if not @has_next { return @emit(:no_next_method) }
-  if @called is some(called) { @emit(:count_next(called)) }
+  if @for_next.called_flag() is some(called) { @emit(:count_next(called)) }
 
   // A method's only call lends its own registers to the next method, which jumps straight back.
   var next = @next.take()

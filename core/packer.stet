@@ -6,7 +6,7 @@ import ./archive { Tree }
 import ./bodies { NextCalls }
 import ./divisors { Divisors }
 import ./encoding
-import ./holding
+import ./holding { NextRegisters, SharedRegisters }
 import ./methods { Role }
 import ./packed { Instruction, Kind, Template, TooLarge }
 import ./values { Value }
@@ -19,9 +19,6 @@ type LooseEnd = entry | resume | next(Int) | skip
 
 type Variable { name: Text, register: u8 }
 
-// A method that calls the next one from several places passes everything in these registers.
-type Handoff { link: u8, result: u8, arguments: u8 }
-
 // The steps of an instruction, in their order. It can take on a step that's later than its last.
 type Stage = read | product | sum | addend | finished
 
@@ -32,11 +29,8 @@ type Packer {
   first_constant: Int,
   divisors: Divisors,
   has_next: Bool,
-  arity: Int,
-  handoff: Handoff? = none,
-  // If it may call the next method again, this register is 0 until the first call, and then
-  // positive.
-  called: u8? = none,
+  arity: u32,
+  for_next: NextRegisters<u8> = :nothing,
   variables: List<Variable> = [],
   free: u8 = packed.local_flag,
   // These lead to whatever comes next.
@@ -46,7 +40,7 @@ type Packer {
 }
 
 // What a template depends on, apart from the method's body.
-pub data Setting { role: Role, arity: Int, next_calls: NextCalls, has_next: Bool }
+pub data Setting { role: Role, arity: u32, next_calls: NextCalls, has_next: Bool }
 
 pub fn Pool.pack(edit self, body: Tree, setting: Setting) -> (Template, List<Instruction>)
     fails TooLarge {
@@ -66,21 +60,16 @@ pub fn Pool.pack(edit self, body: Tree, setting: Setting) -> (Template, List<Ins
 }
 
 fn Packer.pack(edit self, body: Tree, setting: Setting) -> Template fails TooLarge {
-  if @has_next and setting.next_calls is not :at_most_once {
-    called = @reserve(1)
-    @called = called
-    if setting.next_calls is :from_several_places {
-      // A way back is positive, so the two can share a register.
-      @handoff = Handoff { link: called, result: @reserve(1), arguments: @reserve(@arity) }
-
-      // The next method comes back to the first instruction.
-      @loose_ends = [:resume]
-      @emit(Instruction { kind: :jump_back })
-      @loose_ends = [:entry]
-    }
-
-    @load(called, :int(0))
+  @for_next =
+    holding.reserve_for_next(setting.next_calls, @has_next, @arity, count => @reserve(count))
+  if @for_next is :several(_) {
+    // The next method comes back to the first instruction.
+    @loose_ends = [:resume]
+    @emit(Instruction { kind: :jump_back })
+    @loose_ends = [:entry]
   }
+
+  if @for_next.called_flag() is some(called) { @load(called, :int(0)) }
 
   match setting.role {
     :around | :primary => @compile(body, packed.local_flag)
@@ -95,12 +84,12 @@ fn Packer.pack(edit self, body: Tree, setting: Setting) -> Template fails TooLar
   }
 
   @tie_off(packed.way_back)
-  if @handoff is some(handoff) {
+  if @for_next is :several(SharedRegisters { link, result, .. }) {
     @instructions[0] = Instruction {
       kind: :jump_back,
-      into: handoff.result,
+      into: result,
       a: @template.next_locals,
-      b: handoff.link,
+      b: link,
     }
   }
 
@@ -197,16 +186,16 @@ fn Packer.call_next(edit self, target: u8?, arguments: u8) fails TooLarge {
   @make_room(1)
   @template.calls_next = true
   @template.next_locals = max(@template.next_locals, @free)
-  if @handoff is some(handoff) {
-    @template.next_arguments = handoff.arguments
-    for i in 0..@arity { @move(u8(handoff.arguments + i), u8(arguments + i)) }
-    @emit(Instruction { kind: :count_next, into: handoff.link })
+  if @for_next is :several(common) {
+    @template.next_arguments = common.arguments
+    for i in 0..@arity { @move(u8(common.arguments + i), u8(arguments + i)) }
+    @emit(Instruction { kind: :count_next, into: common.link })
     @latest().addend = i16(@here())
     @tie_off(packed.next_method)
-    return @emit(Instruction { kind: :move, into: target else @free, a: handoff.result })
+    return @emit(Instruction { kind: :move, into: target else @free, a: common.result })
   }
 
-  if @called is some(into) { @emit(Instruction { kind: :count_next, into, addend: 1 }) }
+  if @for_next is :flag(into) { @emit(Instruction { kind: :count_next, into, addend: 1 }) }
   @template.next_arguments = arguments
   @tie_off(packed.next_method)
   @loose_ends = [:resume]
