@@ -239,86 +239,8 @@ inline fn Machine.enter<Action: Owned>(
     @registers.make_room(base + packed.frame_limit)
     @registers.set_int(base + packed.zero_register, 0)
   } else {
-    // Its own registers begin at the receiver's.
-    @registers.make_room(base + packed.receiver_register + cache.chains.plain(linked).frame_size)
+    @registers.make_room(base + in_frame(cache.chains.plain(linked).frame_size))
   }
 
   linked
-}
-
-// Does what `run_packed` does, for a chain that was too large to pack. Its registers count from the
-// receiver's.
-fn Machine.run_plain<Action: Owned, E>(
-  edit self,
-  chain: Chain,
-  definitions: Definitions<Action>,
-  frame: Size,
-  edit address: Address,
-  edit budget: Budget,
-  host: fn(Action, [Value]) -> Value fails E,
-) -> Exit fails Problem | WrongKind | E {
-  // Only a send instruction leads to a lookup and a new frame.
-  claim @callers == old @callers and budget.follows(old budget)
-  claim if succeeds and result is :send(_, _, _, _) { chain.ops[address] is :send(_, _, _) }
-
-  ops = chain.ops[..]
-  known = definitions.classes
-  edit registers = @registers
-  base = frame + packed.receiver_register
-  var next_op = address
-  loop {
-    address = next_op
-    op = ops[next_op]
-    next_op += 1
-    match op {
-      :move(into, from) => registers.move(base + into, base + from)
-      :load(into, constant) => registers.set(base + into, chain.constants[constant], known)
-      :load_int(into, number) => registers.set_int(base + into, number)
-      :arithmetic(operator, into, a, b) => {
-        result = apply(operator, registers.int(base + a), registers.int(base + b))
-        registers.set_int(base + into, result)
-      }
-      :arithmetic_int(operator, into, a, b) => {
-        registers.set_int(base + into, apply(operator, registers.int(base + a), b))
-      }
-      :less(into, a, b) => {
-        registers.set_bool(base + into, registers.int(base + a) < registers.int(base + b))
-      }
-      :equal(into, a, b) => registers.set_bool(base + into, registers.are_equal(base + a, base + b))
-      :join(into, first, count) => {
-        registers.set(base + into, registers.joined(base + first, count, known, edit budget), known)
-      }
-      :jump(target) => next_op = target
-      :jump_unless(condition, target, steps) => {
-        if registers.bool(base + condition) { budget.take_steps(steps) } else { next_op = target }
-      }
-      :jump_unless_less(a, b, target, steps) => {
-        is_less = registers.int(base + a) < registers.int(base + b)
-        if is_less { budget.take_steps(steps) } else { next_op = target }
-      }
-      :jump_unless_less_int(a, b, target, steps) => {
-        if registers.int(base + a) < b { budget.take_steps(steps) } else { next_op = target }
-      }
-      :count_next(called) => {
-        budget.take_steps(Int(registers.int(base + called) != 0))
-        registers.set_int(base + called, 1)
-      }
-      :jump_and_link(link, target) => {
-        registers.set_int(base + link, next_op)
-        next_op = target
-      }
-      :jump_back(link) => next_op = Address(registers.int(base + link))
-      :host(into, first, number) => {
-        call = chain.host_calls[number]
-        @host_arguments.clear()
-        for i in 0..call.arity { @host_arguments.push(registers.get(base + first + i, known)) }
-        answer = host(definitions.archive.actions[call.action], @host_arguments)
-        registers.set(base + into, answer, known)
-      }
-      :send(into, object, selector) => return :send(into + 1, object, selector, next_op)
-      :finish(result) => return :finish(result + 1)
-      :raise(value) => fail Problem.raised(registers.get(base + value, known))
-      :no_next_method => fail Problem.no_next_method
-    }
-  }
 }
