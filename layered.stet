@@ -14,6 +14,7 @@ import ./core/listing
 import ./core/machine { Machine }
 import ./core/methods { Method }
 import ./core/mixins { Put }
+import ./core/names
 import ./core/refusals
 import ./core/selectors
 import ./core/values
@@ -32,6 +33,11 @@ pub type DefinitionError = errors.DefinitionError
 pub type CallError = machine.CallError
 pub type Problem = errors.Problem
 pub type HandleKind = errors.HandleKind
+
+// These only make Class, Layer and Selector three types. A program has no need to name them.
+pub type ClassKind = classes.ClassKind
+pub type LayerKind = layers.LayerKind
+pub type SelectorKind = selectors.SelectorKind
 
 pub type Runtime<Action: Owned> { definitions: Definitions<Action>, cache: Cache, machine: Machine }
   // No chain in the cache is stale, or is filed under another request's layers, even after an
@@ -82,22 +88,24 @@ fn Runtime.define_class(edit self, name: Str, parents: [Class], is_mixin: Bool) 
     fails DefinitionError {
   claim if fails { identical(self, old self) }
   claim if succeeds {
-    @definitions.classes.has(result)
-      and every parent in parents { (old @definitions).classes.has(parent) }
+    @definitions.classes.names.has(result)
+      and every parent in parents { (old @definitions).classes.names.has(parent) }
   }
 
   // The order keeps the parents as the host declared them, and only a contradiction refuses them,
   // either in the base product or under one layer.
   spec earlier = (old @definitions).classes
-  spec declared = parents.map(parent => classes.meant_by(parent))
+  spec declared = parents.map(parent => names.meant_by(parent))
   claim if succeeds {
-    added = classes.meant_by(result)
-    @definitions.classes.name(added) == name
+    added = names.meant_by(result)
+    @definitions.classes.names.of(added) == name
       and @definitions.classes.is_mixin(added) == is_mixin
       and earlier.allows(@definitions.classes.order(added), declared)
   }
 
-  claim if fails and earlier.find(name) is none and parents.all(parent => earlier.has(parent)) {
+  claim if fails
+      and earlier.names.find(name) is none
+      and parents.all(parent => earlier.names.has(parent)) {
     (every order: List<classes.Class> { not earlier.allows(order, declared) })
       or any layer: layers.Layer {
         not refusals.alone(earlier, (old @definitions).mixins, layer).can_order(declared)
@@ -105,10 +113,10 @@ fn Runtime.define_class(edit self, name: Str, parents: [Class], is_mixin: Bool) 
   }
 
   own = parents.map(
-    parent => @definitions.classes.own(parent) else fail DefinitionError.foreign(:class)
+    parent => @definitions.classes.names.own(parent) else fail DefinitionError.foreign(:class)
   )
   class = @definitions.add_class(name, own, is_mixin)
-  @definitions.classes.handle(class)
+  @definitions.classes.names.handle(class)
 }
 
 // Adds a layer, which is more specific than all of the layers that were added before it.
@@ -116,28 +124,28 @@ pub fn Runtime.add_layer(edit self, name: Str) -> Layer fails DefinitionError {
   claim if fails { identical(self, old self) }
   claim succeeds == ((old self).find_layer(name) is none)
   claim if succeeds {
-    @definitions.layers.has(result) and layers.is_named(result, name)
+    @definitions.layers.names.has(result) and names.is_named(result, name)
   }
 
   // A new client is never given an earlier one's layer.
   claim if succeeds {
     every other: Layer {
-      not (old @definitions).layers.has(other) or other.number < result.number
+      not (old @definitions).layers.names.has(other) or other.number < result.number
     }
   }
 
   layer = @definitions.add_layer(name)
-  @definitions.layers.handle(layer)
+  @definitions.layers.names.handle(layer)
 }
 
 // Adds a name for methods that take `arity` arguments, apart from their receiver.
 pub fn Runtime.add_selector(edit self, name: Str, arity: u32 = 0) -> Selector
     fails DefinitionError {
   claim if fails { identical(self, old self) }
-  claim if succeeds { @definitions.selectors.has(result) }
+  claim if succeeds { @definitions.selectors.names.has(result) }
 
   selector = @definitions.add_selector(name, arity)
-  @definitions.selectors.handle(selector)
+  @definitions.selectors.names.handle(selector)
 }
 
 // Adds a method to a class or a mixin. If it has a layer, only that layer's requests see it.
@@ -151,10 +159,10 @@ pub fn Runtime.add_method(
 ) fails DefinitionError {
   claim if fails { identical(self, old self) }
   claim if succeeds {
-    @definitions.classes.has(class) and @definitions.selectors.has(selector)
+    @definitions.classes.names.has(class) and @definitions.selectors.names.has(selector)
   }
 
-  claim if succeeds and layer is some(handle) { @definitions.layers.has(handle) }
+  claim if succeeds and layer is some(handle) { @definitions.layers.names.has(handle) }
 
   // It adds just this method, so a client's change never lands in another layer or the base
   // product.
@@ -169,14 +177,14 @@ pub fn Runtime.add_method(
   }
 
   var method = Method {
-    class: @definitions.classes.own(class) else fail :foreign(:class),
-    selector: @definitions.selectors.own(selector) else fail :foreign(:selector),
+    class: @definitions.classes.names.own(class) else fail :foreign(:class),
+    selector: @definitions.selectors.names.own(selector) else fail :foreign(:selector),
     role,
     layer: none,
   }
 
   if layer is some(handle) {
-    method.layer = @definitions.layers.own(handle) else fail :foreign(:layer)
+    method.layer = @definitions.layers.names.own(handle) else fail :foreign(:layer)
   }
 
   @definitions.add_method(method, body)
@@ -199,9 +207,9 @@ pub fn Runtime.put_mixin(edit self, class: Class, mixin: Class, layer: Layer)
   claim identical(@definitions.classes, earlier.classes)
     and identical(@definitions.methods, earlier.methods)
   claim succeeds
-    == (earlier.classes.has(class)
-      and earlier.classes.has(mixin)
-      and earlier.layers.has(layer)
+    == (earlier.classes.names.has(class)
+      and earlier.classes.names.has(mixin)
+      and earlier.layers.names.has(layer)
       and earlier.may_put(meant))
 
   put = @own_put(class, mixin, layer)
@@ -222,9 +230,9 @@ pub fn Runtime.take_off_mixin(edit self, class: Class, mixin: Class, layer: Laye
   claim identical(@definitions.classes, earlier.classes)
     and identical(@definitions.methods, earlier.methods)
   claim succeeds
-    == (earlier.classes.has(class)
-      and earlier.classes.has(mixin)
-      and earlier.layers.has(layer)
+    == (earlier.classes.names.has(class)
+      and earlier.classes.names.has(mixin)
+      and earlier.layers.names.has(layer)
       and earlier.may_take_off(meant))
 
   // Another client's requests never notice.
@@ -241,56 +249,54 @@ pub fn Runtime.take_off_mixin(edit self, class: Class, mixin: Class, layer: Laye
 
 fn Runtime.own_put(self, class: Class, mixin: Class, layer: Layer) -> Put fails DefinitionError {
   Put {
-    class: @definitions.classes.own(class) else fail :foreign(:class),
-    mixin: @definitions.classes.own(mixin) else fail :foreign(:class),
-    layer: @definitions.layers.own(layer) else fail :foreign(:layer),
+    class: @definitions.classes.names.own(class) else fail :foreign(:class),
+    mixin: @definitions.classes.names.own(mixin) else fail :foreign(:class),
+    layer: @definitions.layers.names.own(layer) else fail :foreign(:layer),
   }
 }
 
 spec fn put_meant_by(class: Class, mixin: Class, layer: Layer) -> Put {
-  Put {
-    class: classes.meant_by(class),
-    mixin: classes.meant_by(mixin),
-    layer: layers.meant_by(layer),
-  }
+  Put { class: names.meant_by(class), mixin: names.meant_by(mixin), layer: names.meant_by(layer) }
 }
 
 // Finds a class or a mixin.
 pub fn Runtime.find_class(self, name: Str) -> Class? {
   claim if result is some(found) {
-    @definitions.classes.own(found) is some(class) and @definitions.classes.name(class) == name
+    @definitions.classes.names.own(found) is some(class)
+      and @definitions.classes.names.of(class) == name
   }
 
-  @definitions.classes.handle(try @definitions.classes.find(name))
+  @definitions.classes.names.handle(try @definitions.classes.names.find(name))
 }
 
 pub fn Runtime.find_layer(self, name: Str) -> Layer? {
   // A client's name finds its own layer, and nobody else's.
   claim every layer: Layer {
-    (result == layer) == (@definitions.layers.has(layer) and layers.is_named(layer, name))
+    (result == layer) == (@definitions.layers.names.has(layer) and names.is_named(layer, name))
   }
 
-  @definitions.layers.handle(try @definitions.layers.find(name))
+  @definitions.layers.names.handle(try @definitions.layers.names.find(name))
 }
 
 pub fn Runtime.find_selector(self, name: Str) -> Selector? {
   claim if result is some(found) {
-    @definitions.selectors.own(found) is some(own) and @definitions.selectors.name(own) == name
+    @definitions.selectors.names.own(found) is some(own)
+      and @definitions.selectors.names.of(own) == name
   }
 
-  @definitions.selectors.handle(try @definitions.selectors.find(name))
+  @definitions.selectors.names.handle(try @definitions.selectors.names.find(name))
 }
 
 // Names the class and all of its ancestors, most specific first, under the request's layers.
 pub fn Runtime.linearization(self, class: Class, request: Request = Request()) -> List<Text>
     fails Problem {
   claim if succeeds {
-    @definitions.classes.has(class) and @definitions.layers.has_all(request)
+    @definitions.classes.names.has(class) and @definitions.layers.has_all(request)
   }
 
-  own = @definitions.classes.own(class) else fail :foreign(:class)
+  own = @definitions.classes.names.own(class) else fail :foreign(:class)
   active = @definitions.layers.active(request) else fail :foreign(:layer)
-  @definitions.order(active, own).map(ancestor => copy @definitions.classes.name(ancestor))
+  @definitions.order(active, own).map(ancestor => copy @definitions.classes.names.of(ancestor))
 }
 
 // Calls the receiver's methods for a selector, under the request's layers. `host` carries out their
@@ -316,15 +322,15 @@ pub fn Runtime.chain(self, request: Request, class: Class, selector: Selector) -
   claim if @definitions.has_handles(request, class, selector) {
     any on: layers.ActiveLayers {
       on.are_those_of(request)
-        and succeeds == (@definitions.order_of(on, classes.meant_by(class)) is not none)
+        and succeeds == (@definitions.order_of(on, names.meant_by(class)) is not none)
     }
   }
 
   // The host is shown the methods that `send` would enter for this request.
-  claim if succeeds and @definitions.selectors.own(selector) is some(sent) {
+  claim if succeeds and @definitions.selectors.names.own(selector) is some(sent) {
     any on: layers.ActiveLayers {
       on.are_those_of(request) and every ids: List<methods.MethodId> {
-        if @definitions.is_chain_of(ids, on, classes.meant_by(class), sent) {
+        if @definitions.is_chain_of(ids, on, names.meant_by(class), sent) {
           entered = methods.with_ids(@definitions.index.methods, ids)
           result == methods.as_listed(entered).map(method => @definitions.step(method))
         } else {
@@ -356,8 +362,8 @@ pub fn Runtime.bytecode<Action: Owned + Copy + Shown>(
 fn Runtime.own(self, class: Class, selector: Selector) -> (classes.Class, selectors.Selector)
     fails Problem {
   (
-    @definitions.classes.own(class) else fail :foreign(:class),
-    @definitions.selectors.own(selector) else fail :foreign(:selector),
+    @definitions.classes.names.own(class) else fail :foreign(:class),
+    @definitions.selectors.names.own(selector) else fail :foreign(:selector),
   )
 }
 

@@ -89,7 +89,7 @@ fn Checker.check<Action: Owned>(edit self, expr: Expr<Action>) {
   max_depth max_nesting
 
   match expr {
-    :constant(:object(object)) => if @classes.own(object.class) is none {
+    :constant(:object(object)) => if @classes.names.own(object.class) is none {
       fail DefinitionError.foreign(:class)
     }
     :constant(_) | :int(_) | :text(_) | :receiver => {}
@@ -130,7 +130,7 @@ fn Checker.check<Action: Owned>(edit self, expr: Expr<Action>) {
     }
     :has_next => if not @may_call_next { fail DefinitionError.next_not_allowed }
     :send(target, handle, arguments) => {
-      selector = @selectors.own(handle) else fail DefinitionError.foreign(:selector)
+      selector = @selectors.names.own(handle) else fail DefinitionError.foreign(:selector)
       check_count(arguments.size, @selectors.arity(selector))
       @check(target)
       for argument in arguments { @check(argument) }

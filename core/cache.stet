@@ -273,7 +273,7 @@ fn narrowed(known: Layers, active: ActiveLayers, choice: Int) -> Request {
         == is_chosen(each, active.layers[..i], choice)
     }
 
-    if i >= optional_layers or (choice >> i) & 1 == 1 { chosen.push(known.handle(layer)) }
+    if i >= optional_layers or (choice >> i) & 1 == 1 { chosen.push(known.names.handle(layer)) }
   }
 
   Request(chosen)

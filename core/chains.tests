@@ -6,7 +6,7 @@ import ./encoding { chunk_bytes }
 import ./layers { Request }
 import ./limits { Limits }
 import ./machine { Machine }
-import ./selectors
+import ./names
 import ./values { Object }
 
 const method_count = 20
@@ -114,7 +114,7 @@ fn additions(first: Expr<Text>, count: Int) -> Expr<Text> {
 fn long_product() -> Definitions<Text> {
   var definitions = product()
   class = definitions.add_class("Long", [], is_mixin: false)
-  selector = definitions.selectors.find("price") else panic("the product has it")
+  selector = definitions.selectors.names.find("price") else panic("the product has it")
   method = Method { class, selector, role: :primary, layer: none }
   definitions.add_method(method, additions(:int(0), 300))
   definitions
@@ -185,7 +185,7 @@ test "short chains never make the ring grow, however often they're joined again"
 // After `long_product`'s methods come four that take 4 KB each when they're packed.
 fn mixed_product() -> Definitions<Text> {
   var definitions = long_product()
-  selector = definitions.selectors.find("price") else panic("the product has it")
+  selector = definitions.selectors.names.find("price") else panic("the product has it")
   for number in 0..4 {
     class = definitions.add_class("Packed{number}", [], is_mixin: false)
     definitions.add_method(
@@ -254,7 +254,7 @@ fn tangled_product(edit rng: random.Rng) -> Definitions<Text> {
   for number, selector in added {
     var body: Expr<Text> = :divide(:int(number), :host("divisor", []))
     for _ in 0..rng.below(3) {
-      sent = definitions.selectors.handle(added[rng.below(selector_count)])
+      sent = definitions.selectors.names.handle(added[rng.below(selector_count)])
       body = :add(:send(:receiver, sent, []), body)
     }
 
@@ -275,9 +275,9 @@ data HostFailed {}
 fn outcome(definitions: Definitions<Text>, edit cache: Cache, seed: Int) -> Text {
   var rng = random.new(seed)
   limits = Limits { max_depth: 100, max_registers: 1 << 20, max_steps: 60, max_text_bytes: 0 }
-  class = definitions.classes.find("Doc") else panic("the product has it")
-  doc = Object { class: definitions.classes.handle(class), id: 1 }
-  selector = definitions.selectors.handle(selectors.numbered(rng.below(selector_count)))
+  class = definitions.classes.names.find("Doc") else panic("the product has it")
+  doc = Object { class: definitions.classes.names.handle(class), id: 1 }
+  selector = definitions.selectors.names.handle(names.numbered(u32(rng.below(selector_count))))
   var machine = Machine.new(limits)
   answer = machine.send(definitions, edit cache, Request(), doc, selector, [], (_, _) => {
     if rng.below(40) == 0 { fail HostFailed {} }

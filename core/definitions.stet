@@ -52,7 +52,7 @@ pub fn Definitions.add_class(edit self, name: Str, parents: [Class], is_mixin: B
   claim @keeps_calls_of(old self)
 
   claim if succeeds {
-    @classes.name(result) == name
+    @classes.names.of(result) == name
       and @classes.is_mixin(result) == is_mixin
       and @classes.parents(result) == parents
       and (old @classes).allows(@classes.order(result), parents)
@@ -60,7 +60,7 @@ pub fn Definitions.add_class(edit self, name: Str, parents: [Class], is_mixin: B
 
   if refusals.layer_against(@classes, @mixins, parents) is some(layer) {
     _ = @classes.ancestors_for(name, parents)  // A fault in the base product is reported first.
-    fail :contradictory_under(name, @layers.name(layer))
+    fail :contradictory_under(name, @layers.names.of(layer))
   }
 
   class = @classes.add(name, parents, is_mixin)
@@ -114,9 +114,9 @@ pub fn Definitions.put_mixin(edit self, put: Put) fails DefinitionError {
   claim succeeds == (old self).may_put(put)
 
   Put { class, mixin, layer } = put
-  if not @classes.is_mixin(mixin) { fail :not_a_mixin(@classes.name(mixin)) }
+  if not @classes.is_mixin(mixin) { fail :not_a_mixin(@classes.names.of(mixin)) }
   if @mixins.has(put) {
-    fail :mixin_exists(@classes.name(class), @classes.name(mixin), @layers.name(layer))
+    fail :mixin_exists(@classes.names.of(class), @classes.names.of(mixin), @layers.names.of(layer))
   }
 
   proposal = Proposal { class, layer, mixins: copy @mixins.on(class, layer) + [mixin] }
@@ -133,7 +133,7 @@ pub fn Definitions.take_off_mixin(edit self, put: Put) fails DefinitionError {
 
   Put { class, mixin, layer } = put
   if not @mixins.has(put) {
-    fail :mixin_not_on(@classes.name(class), @classes.name(mixin), @layers.name(layer))
+    fail :mixin_not_on(@classes.names.of(class), @classes.names.of(mixin), @layers.names.of(layer))
   }
 
   // Fewer mixins can contradict an order too. This one may be what settles the order of two
@@ -147,8 +147,9 @@ pub fn Definitions.take_off_mixin(edit self, put: Put) fails DefinitionError {
 
 fn Definitions.refusal(self, fault: NoOrder, layer: Layer) -> DefinitionError {
   match fault {
-    :own_ancestor(culprit) => :own_ancestor(@classes.name(culprit), @layers.name(layer))
-    :contradictory(culprit) => :contradictory_under(@classes.name(culprit), @layers.name(layer))
+    :own_ancestor(culprit) => :own_ancestor(@classes.names.of(culprit), @layers.names.of(layer))
+    :contradictory(culprit) =>
+      :contradictory_under(@classes.names.of(culprit), @layers.names.of(layer))
   }
 }
 
@@ -191,7 +192,7 @@ pub fn Definitions.order(self, active: ActiveLayers, class: Class) -> List<Class
 
 fn Definitions.clash(self, active: ActiveLayers, class: Class) -> Problem {
   clashing = @under(active.layers).layers_that_mix(class)
-  :layers_clash(@classes.name(class), clashing.map(layer => copy @layers.name(layer)))
+  :layers_clash(@classes.names.of(class), clashing.map(layer => copy @layers.names.of(layer)))
 }
 
 pub fn Definitions.chain(
@@ -244,7 +245,7 @@ pub fn Definitions.find_callable(
   claim if succeeds { @is_chain_of(search.methods, active, class, selector) }
   claim succeeds == @is_callable(active, class, selector)
 
-  if @classes.is_mixin(class) { fail :mixin_has_no_objects(@classes.name(class)) }
+  if @classes.is_mixin(class) { fail :mixin_has_no_objects(@classes.names.of(class)) }
   if @under(active.layers).is_mixed(class) {
     order = known.find(@under(active.layers), class) catch _ { fail @clash(active, class) }
     proof hierarchy.order_is_consistent(@under(active.layers), class)
@@ -254,7 +255,7 @@ pub fn Definitions.find_callable(
   }
 
   if not search.has_primary {
-    fail :no_primary_method(@classes.name(class), @selectors.name(selector))
+    fail :no_primary_method(@classes.names.of(class), @selectors.names.of(selector))
   }
 }
 
@@ -341,23 +342,21 @@ pub spec fn Definitions.has_handles(
   class: ClassHandle,
   selector: SelectorHandle,
 ) -> Bool {
-  @layers.has_all(request) and @classes.has(class) and @selectors.has(selector)
+  @layers.has_all(request) and @classes.names.has(class) and @selectors.names.has(selector)
 }
 
 pub spec fn Definitions.keeps_handles_of(self, earlier: Definitions<Action>) -> Bool {
-  (every handle: ClassHandle { not earlier.classes.has(handle) or @classes.has(handle) })
-    and (every handle: LayerHandle { not earlier.layers.has(handle) or @layers.has(handle) })
-    and (every handle: SelectorHandle {
-      not earlier.selectors.has(handle) or @selectors.has(handle)
-    })
+  @classes.names.keeps_handles_of(earlier.classes.names)
+    and @layers.names.keeps_handles_of(earlier.layers.names)
+    and @selectors.names.keeps_handles_of(earlier.selectors.names)
 }
 
 pub fn Definitions.step(self, method: Method) -> Step {
   Step {
     role: method.role,
-    class: @classes.name(method.class),
-    selector: @selectors.name(method.selector),
-    layer: method.layer.map(layer => copy @layers.name(layer)),
+    class: @classes.names.of(method.class),
+    selector: @selectors.names.of(method.selector),
+    layer: method.layer.map(layer => copy @layers.names.of(layer)),
   }
 }
 

@@ -26,7 +26,7 @@ fn path(bodies: [(Role, Expr<Text>)]) -> List<Text> {
     op = Encoded.at(code, address)
     if op.kind() is :finish { return steps }
     method = joined.method_at(definitions, linked, u32(address))
-    steps.push("{definitions.classes.name(method.class)} {op.kind().name}")
+    steps.push("{definitions.classes.names.of(method.class)} {op.kind().name}")
 
     // A way back that's kept in a register was put there as a constant.
     address = if op.kind() is :jump_back {

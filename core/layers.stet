@@ -1,57 +1,19 @@
 // Layers, and the requests that they're switched on for.
 
 import ./errors { DefinitionError }
+import ./names { Handle, Names, Own, name_in, numbered }
 
-// One of this runtime's layers.
-pub type Layer { pub readonly number: u32 }
+pub data LayerKind {}
+pub type Layer = Own<LayerKind>
+pub type LayerHandle = Handle<LayerKind>
 
-Layer is Equal
-
-// Refers to a layer of the runtime that returned it, or of a later copy of that runtime.
-pub type LayerHandle { pub readonly number: u32, name: Frozen<Text> }
-
-LayerHandle is Equal
-
-// What it means to a runtime that takes it.
-pub spec fn meant_by(handle: LayerHandle) -> Layer { Layer { number: handle.number } }
-
-// A layer's number is its position in the map, and its handles share the value there.
-pub type Layers { names: Map<Text, Frozen<Text>> = Map() }
-  claim every name, frozen in @names { frozen.value == name }
+pub type Layers { pub readonly names: Names<LayerKind> = Names.new() }
 
 pub fn Layers.new() -> Layers { Layers {} }
 
 pub fn Layers.add(edit self, name: Str) -> Layer fails DefinitionError {
-  if @names.has(name) { fail :name_taken(name) }
-  layer = Layer { number: u32(@names.size) }
-  @names[name] = Frozen.of(copy name)
-  layer
-}
-
-pub fn Layers.find(self, name: Str) -> Layer? { Layer { number: u32(try @names.position(name)) } }
-
-pub fn Layers.name(self, layer: Layer) -> Str { @names.key_at(layer.number) }
-
-pub fn Layers.handle(self, layer: Layer) -> LayerHandle {
-  claim @has(result) and result.number == layer.number
-
-  LayerHandle { number: layer.number, name: @names.value_at(layer.number) }
-}
-
-// It's none if the handle is another runtime's.
-pub inline fn Layers.own(self, handle: LayerHandle) -> Layer? {
-  claim result == if @has(handle) { some(Layer { number: handle.number }) } else { none }
-
-  LayerHandle { number, name } = handle
-  if number >= @names.size or @names.value_at(number) != name { return none }
-  Layer { number }
-}
-
-// No two runtimes take one handle for layers of different names.
-pub proof fn names_agree(ours: Layers, theirs: Layers, handle: LayerHandle) {
-  claim if ours.own(handle) is some(our) and theirs.own(handle) is some(their) {
-    our == their and ours.name(our) == theirs.name(their)
-  }
+  if @names.is_taken(name) { fail :name_taken(name) }
+  @names.add(name)
 }
 
 // The layers that are on for one request, most specific first. A runtime has no current layers of
@@ -80,7 +42,7 @@ Request is Equal
 pub fn Request.new(layers: [LayerHandle] = []) -> Request {
   claim every layer: LayerHandle { result.layers.has(layer) == layers.has(layer) }
 
-  var handles = layers.sorted_by(handle => (-Int(handle.number), handle.name.value[..]))
+  var handles = layers.sorted_by(handle => (-Int(handle.number), name_in(handle).value[..]))
   handles.dedup()
   Request { layers: handles }
 }
@@ -90,18 +52,12 @@ pub fn Layers.active(self, request: Request) -> ActiveLayers? {
   claim (result is not none) == @has_all(request)
   claim if result is some(active) { active.are_those_of(request) }
 
-  if request.layers.any(handle => @own(handle) is none) { return none }
-  ActiveLayers(request.layers.map(handle => Layer { number: handle.number }))
+  if request.layers.any(handle => @names.own(handle) is none) { return none }
+  ActiveLayers(request.layers.map(handle => numbered(handle.number)))
 }
-
-pub spec fn Layers.has(self, handle: LayerHandle) -> Bool {
-  handle.number < @names.size and @names.key_at(handle.number) == handle.name.value
-}
-
-pub spec fn is_named(handle: LayerHandle, name: Str) -> Bool { handle.name.value == name }
 
 pub spec fn Layers.has_all(self, request: Request) -> Bool {
-  every handle in request.layers { @has(handle) }
+  every handle in request.layers { @names.has(handle) }
 }
 
 pub spec fn ActiveLayers.are_those_of(self, request: Request) -> Bool {

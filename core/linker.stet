@@ -11,6 +11,7 @@ import ./bytecode { Address, Chain, HostCall, Label, Op, Operator, Register }
 import ./definitions { Definitions }
 import ./holding { NextRegisters, SharedRegisters }
 import ./methods { Method, Role }
+import ./names
 import ./selectors
 import ./values { Value }
 
@@ -170,7 +171,7 @@ fn Linker.compile(edit self, expr: Tree, target: Register?) {
       _ = @reserve(1)  // The new frame begins with a packed chain's zero.
       first = @temporary(object)
       _ = @row(arguments)
-      @emit(:send(into, first, selectors.numbered(selector.number)))
+      @emit(:send(into, first, names.numbered(selector.number)))
     }
     :host(action, arguments) => {
       first = @row(arguments)

@@ -43,7 +43,7 @@ fn instruction<Action: Owned + Shown>(
     :jump_back(link) => "jump back by r{link}"
     :send(into, first, selector) => {
       arguments = row(first + 1, definitions.selectors.arity(selector))
-      "r{into} = r{first}.{definitions.selectors.name(selector)}({arguments})"
+      "r{into} = r{first}.{definitions.selectors.names.of(selector)}({arguments})"
     }
     :host(into, first, number) => {
       call = chain.host_calls[number]

@@ -12,6 +12,7 @@ import ./encoding { Encoded, instruction_bytes }
 import ./errors { Problem }
 import ./layers { ActiveLayers, Request }
 import ./limits { Budget, Limits }
+import ./names
 import ./operators { apply }
 import ./packed
 import ./packer { Pool }
@@ -118,8 +119,9 @@ fn Machine.run<Action: Owned + Copy, E>(
   claim before Chains.plain(chains, linked) { is_allowed(chains, linked.id, definitions, request) }
 
   known = definitions.classes
-  class = known.own(receiver.class) else fail CallError { problem: :foreign(:class) }
-  selector = definitions.selectors.own(handle) else fail CallError { problem: :foreign(:selector) }
+  class = known.names.own(receiver.class) else fail CallError { problem: :foreign(:class) }
+  selector = definitions.selectors.names.own(handle)
+    else fail CallError { problem: :foreign(:selector) }
   arity = definitions.selectors.arity(selector)
   if arguments.size != arity {
     fail CallError { problem: :wrong_argument_count(arity, arguments.size) }

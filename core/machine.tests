@@ -20,7 +20,7 @@ fn machine_after(depth: Int, ending: Ending, code_bytes: Size) -> Machine {
   var definitions = Definitions<Text>.new(), cache = Cache.new(code_bytes)
   class = definitions.add_class("Order", [], is_mixin: false)
   selector = definitions.add_selector("descend", 2)
-  handle = definitions.selectors.handle(selector)
+  handle = definitions.selectors.names.handle(selector)
 
   answer = Expr<Text>.host("print", [:argument(1)])
   body = Expr<Text>.when(
@@ -31,7 +31,7 @@ fn machine_after(depth: Int, ending: Ending, code_bytes: Size) -> Machine {
   definitions.add_method(Method { class, selector, role: :primary, layer: none }, body)
 
   var machine = Machine.new(roomy), printed = ""
-  object = Object { class: definitions.classes.handle(class), id: 1 }
+  object = Object { class: definitions.classes.names.handle(class), id: 1 }
   arguments = [Value.int(depth), Value.of_text("a long invoice")]
   _ = machine.send(definitions, edit cache, Request(), object, handle, arguments, (_, given) => {
     printed = "{given[0]}"

@@ -78,7 +78,7 @@ fn can_join(view: Hierarchy, parents: [Class]) -> Bool {
   }
 
   proof fitting_is_allowing(view, parents, parent_orders)
-  order_from(view.classes.next(), parent_orders, declared: parents.size) is not none
+  order_from(view.classes.names.next(), parent_orders, declared: parents.size) is not none
 }
 
 // Only the class's order can change, and those of its descendants under the layer.

@@ -3,9 +3,10 @@
 // They aren't a list of Values, because storing a Value has to drop the old one in case it's text,
 // which takes longer than most instructions do. A slot is just two words, and text is kept apart.
 
-import ./classes { Class, Classes }
+import ./classes { Class, ClassHandle, Classes }
 import ./errors { Problem }
 import ./limits { Budget }
+import ./names
 import ./values { Object, Value }
 
 const int_tag = 0
@@ -32,7 +33,7 @@ inline fn Slot.of_object(class: Class, id: Int) -> Slot {
 
 // It has to hold one of this runtime's objects.
 pub inline fn Slot.object(self, known: Classes) -> Object {
-  Object { class: known.handle(classes.numbered(u32(@tag - object_tag))), id: @word }
+  Object { class: known.names.handle(names.numbered(u32(@tag - object_tag))), id: @word }
 }
 
 // Puts a value in the slot of register `at`.
@@ -44,8 +45,9 @@ pub inline fn Slot.set(
   at: Int,
 ) {
   // An object only gets the tag that a send accepts if its class is this runtime's, by name too.
-  claim (object_tag <= @tag < text_tag) == (value is :object(object) and known.has(object.class))
-  claim if value is :object(object) and known.has(object.class) {
+  claim (object_tag <= @tag < text_tag)
+    == (value is :object(object) and known.names.has(object.class))
+  claim if value is :object(object) and known.names.has(object.class) {
     @tag == object_tag + Int(object.class.number)
   }
 
@@ -57,9 +59,10 @@ pub inline fn Slot.set(
       store_text(edit texts, at, text)
       Slot { tag: text_tag, word: 0 }
     }
-    :object(object) if known.own(object.class) is some(class) => Slot.of_object(class, object.id)
+    :object(object) if known.names.own(object.class) is some(class) =>
+      Slot.of_object(class, object.id)
     :object(object) => {
-      store_text(edit texts, at, classes.name_in(object.class))
+      store_text(edit texts, at, names.name_in(object.class))
       Slot { tag: foreign_object_tag + u64(object.class.number), word: object.id }
     }
   }
@@ -92,7 +95,7 @@ pub inline fn Registers.get(self, at: Int, known: Classes) -> Value {
     ..registers.text_tag => :object(@slots[at].object(known))
     registers.text_tag => :text(@text(at))
     else => {
-      class = classes.from_parts(u32(tag - foreign_object_tag), @text(at))
+      class: ClassHandle = names.from_parts(u32(tag - foreign_object_tag), @text(at))
       :object(Object { class, id: word })
     }
   }
@@ -120,7 +123,7 @@ pub fn Registers.problem(self, wrong: WrongKind, known: Classes) -> Problem {
 // The class of the object that a method sends to.
 pub inline fn Registers.class(self, at: Int, known: Classes) -> Class fails Problem {
   tag = @slots[at].tag
-  if object_tag <= tag < text_tag { return classes.numbered(u32(tag - object_tag)) }
+  if object_tag <= tag < text_tag { return names.numbered(u32(tag - object_tag)) }
   if tag >= foreign_object_tag { fail :foreign(:class) }
   fail :not_an_object(@get(at, known))
 }

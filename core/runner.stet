@@ -71,7 +71,7 @@ inline fn Machine.run_packed<Action: Owned, E>(
       }
       :send => {
         registers.move(a + packed.receiver_register, b)
-        return :send(op.into(), op.a(), selectors.numbered(op.operand()), next)
+        return :send(op.into(), op.a(), names.numbered(op.operand()), next)
       }
     }
 

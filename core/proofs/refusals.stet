@@ -19,7 +19,7 @@ spec fn orders_of(view: Hierarchy, parents: [Class]) -> [List<Class>] {
 // The next class would get an order from these parents.
 spec fn are_joined(view: Hierarchy, parents: [Class]) -> Bool {
   parents.size <= Size.max_items()
-    and order_from(view.classes.next(), orders_of(view, parents), parents.size) is not none
+    and order_from(view.classes.names.next(), orders_of(view, parents), parents.size) is not none
 }
 
 proof fn fitting_is_allowing(view: Hierarchy, parents: [Class], lists: [List<Class>]) {
@@ -142,7 +142,7 @@ pub proof fn new_class_changes_no_order(
 
 pub proof fn new_class_keeps_orders(before: Classes, after: Classes, puts: Mixins, added: Class) {
   require puts.are_among(before), all_have_orders(before, puts), after.extends(before)
-  require added == before.next(), not before.includes(added)
+  require added == before.names.next(), not before.includes(added)
   require every class: Class {
     after.includes(class) == (class == added or before.includes(class))
   }
