@@ -5,7 +5,7 @@ part proofs/hierarchy
 import ./c3 { has_no_repeats, keeps, keeps_all, rank }
 import ./classes { Class, Classes }
 import ./layers { Layer }
-import ./mixins { Mixins, Proposal }
+import ./mixins { Mixins, Proposal, idle_layers_add_none, same_under }
 
 pub data Hierarchy {
   classes: read Classes,

@@ -23,7 +23,7 @@ type InLayer {
 }
 
 pub type Mixins {
-  // It's listed by class number, and ends at the last class that has any.
+  // It's listed by class number, and ends at the last class that has ever had any.
   by_class: List<Map<Layer, List<Class>>> = [],
   // It only has the layers that have a mixin on something.
   by_layer: Map<Layer, InLayer> = Map(),
@@ -31,8 +31,8 @@ pub type Mixins {
   // The other table misses no mixin that's put on.
   claim every class: Class {
     every layer: Layer {
-      if @by_class.get(class.number)?.get(layer) is some(put) {
-        every mixin in put {
+      if @by_class.get(class.number)?.get(layer) is some(present) {
+        every mixin in present {
           @by_layer.get(layer) is some(own)
             and own.by_mixin.get(mixin) is some(takers)
             and takers.has(class)
@@ -91,8 +91,8 @@ pub fn Mixins.has(self, put: Put) -> Bool { @on(put.class, put.layer).has(put.mi
 
 // They're in the order that they were put on.
 pub fn Mixins.on(self, class: Class, layer: Layer) -> [Class] {
-  by_layer = @by_class.get(class.number) else return []
-  by_layer.get(layer) else return []
+  on_class = @by_class.get(class.number) else return []
+  on_class.get(layer) else return []
 }
 
 // They're in the order that it was put on them, which decides the class that a refusal names.
@@ -112,13 +112,13 @@ pub inline fn Mixins.add_layers_on(self, class: Class, edit found: Set<Layer>) {
     if (old found).has(layer) or not @on(class, layer).is_empty() { found.has(layer) }
   }
 
-  by_layer = @by_class.get(class.number) else return
-  for layer, _ in by_layer { found.add(layer) }
+  on_class = @by_class.get(class.number) else return
+  for layer, _ in on_class { found.add(layer) }
 }
 
 // Whether any layer at all puts a mixin on the class.
 pub inline fn Mixins.has_any_on(self, class: Class) -> Bool {
-  @by_class.get(class.number) is some(by_layer) and not by_layer.is_empty()
+  @by_class.get(class.number) is some(on_class) and not on_class.is_empty()
 }
 
 pub fn Mixins.has_any_in(self, layer: Layer) -> Bool { @by_layer.has(layer) }
@@ -216,12 +216,12 @@ pub spec fn Mixins.are_within(self, all: Reach, on: [Layer]) -> Bool {
   }
 }
 
-pub proof fn idle_layers_add_none(put: Mixins, class: Class, on: [Layer]) {
-  claim put.under(class, on) == put.under(class, on.filter(layer => put.has_any_in(layer)))
+pub proof fn idle_layers_add_none(mixins: Mixins, class: Class, on: [Layer]) {
+  claim mixins.under(class, on) == mixins.under(class, on.filter(layer => mixins.has_any_in(layer)))
 
   if on.last() is some(oldest) {
-    idle_layers_add_none(put, class, on[..on.size - 1])
-    prove put.has_any_in(oldest) or put.on(class, oldest).first() is none
+    idle_layers_add_none(mixins, class, on[..on.size - 1])
+    prove mixins.has_any_in(oldest) or mixins.on(class, oldest).first() is none
   }
 }
 

@@ -118,10 +118,10 @@ pub fn OrderCache.find(edit self, hierarchy: Hierarchy, class: Class) -> List<Cl
 pub spec fn OrderCache.is_empty(self) -> Bool { @by_layers.is_empty() }
 
 // No order is stale, or is filed under the wrong layers.
-pub spec fn OrderCache.is_current(self, known: Classes, put: Mixins) -> Bool {
+pub spec fn OrderCache.is_current(self, known: Classes, mixins: Mixins) -> Bool {
   opaque
 
   every on, orders in @by_layers {
-    orders.are_of(Hierarchy { classes: known, mixins: put, layers: on })
+    orders.are_of(Hierarchy { classes: known, mixins, layers: on })
   }
 }

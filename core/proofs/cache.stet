@@ -138,12 +138,12 @@ proof fn fewer_layers_keep_the_order<Action: Owned>(
 
   claim definitions.order_of(subset, class) == definitions.order_of(active, class)
 
-  (known, puts) = (definitions.classes, definitions.mixins)
-  ours = subset.layers.filter(layer => puts.has_any_in(layer))
-  theirs = active.layers.filter(layer => puts.has_any_in(layer))
+  (known, mixins) = (definitions.classes, definitions.mixins)
+  ours = subset.layers.filter(layer => mixins.has_any_in(layer))
+  theirs = active.layers.filter(layer => mixins.has_any_in(layer))
   same_members_sorted(ours, theirs, (a, b) => a.number > b.number)
-  hierarchy.idle_layers_change_no_order(known, puts, subset.layers, ours)
-  hierarchy.idle_layers_change_no_order(known, puts, active.layers, ours)
+  hierarchy.idle_layers_change_no_order(known, mixins, subset.layers, ours)
+  hierarchy.idle_layers_change_no_order(known, mixins, active.layers, ours)
 }
 
 proof fn fewer_layers_do<Action: Owned>(

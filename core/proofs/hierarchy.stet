@@ -290,9 +290,15 @@ pub proof fn same_links_same_orders(ours: Hierarchy, theirs: Hierarchy) {
   }
 }
 
+// A proof's list may be of any length, but a Hierarchy is the code's own type, so its list is
+// limited as every real one is. Each lemma that builds one from a list of layers has to require
+// this. This project's own proofs pass without it, but those of a program that imports the package
+// don't, and then it can't be released. Only test/release.sh would notice.
+pub spec fn fits_in_a_hierarchy(on: [Layer]) -> Bool { on.size <= Size.max_items() }
+
 // A request's orders depend only on the mixins that its layers have on now, however they came to.
 pub proof fn same_mixins_same_orders(known: Classes, before: Mixins, after: Mixins, on: [Layer]) {
-  require before.are_among(known), on.size <= Size.max_items()
+  require before.are_among(known), fits_in_a_hierarchy(on)
   require every class: Class {
     every layer in on { after.on(class, layer) == before.on(class, layer) }
   }
@@ -302,7 +308,7 @@ pub proof fn same_mixins_same_orders(known: Classes, before: Mixins, after: Mixi
   claim every class: Class { later.order(class) == earlier.order(class) }
 
   prove every class: Class { after.under(class, on) == before.under(class, on) } by {
-    mixins.same_under(after, before, class, on)  // This goes a layer at a time.
+    same_under(after, before, class, on)  // This goes a layer at a time.
   }
 
   same_links_same_orders(earlier, later)
@@ -310,19 +316,19 @@ pub proof fn same_mixins_same_orders(known: Classes, before: Mixins, after: Mixi
 
 pub proof fn idle_layers_change_no_order(
   known: Classes,
-  put: Mixins,
+  mixins: Mixins,
   on: [Layer],
   mixing: [Layer],
 ) {
-  require put.are_among(known), mixing == on.filter(layer => put.has_any_in(layer))
-  require on.size <= Size.max_items()
+  require mixins.are_among(known), mixing == on.filter(layer => mixins.has_any_in(layer))
+  require fits_in_a_hierarchy(on)
 
-  spec all = Hierarchy { classes: known, mixins: put, layers: on }
-  spec fewer = Hierarchy { classes: known, mixins: put, layers: mixing }
+  spec all = Hierarchy { classes: known, mixins, layers: on }
+  spec fewer = Hierarchy { classes: known, mixins, layers: mixing }
   claim every class: Class { all.order(class) == fewer.order(class) }
 
-  prove every class: Class { put.under(class, on) == put.under(class, mixing) } by {
-    mixins.idle_layers_add_none(put, class, on)
+  prove every class: Class { mixins.under(class, on) == mixins.under(class, mixing) } by {
+    idle_layers_add_none(mixins, class, on)
   }
 
   same_links_same_orders(all, fewer)

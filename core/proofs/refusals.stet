@@ -2,13 +2,13 @@
 
 part of refusals
 
-spec fn trying(known: Classes, puts: Mixins, proposal: Proposal) -> Hierarchy {
-  Hierarchy { classes: known, mixins: puts, layers: [proposal.layer], proposed: proposal }
+spec fn trying(known: Classes, mixins: Mixins, proposal: Proposal) -> Hierarchy {
+  Hierarchy { classes: known, mixins, layers: [proposal.layer], proposed: proposal }
 }
 
-spec fn has_layers_on(found: Set<Layer>, puts: Mixins, targets: [Class]) -> Bool {
+spec fn has_layers_on(found: Set<Layer>, mixins: Mixins, targets: [Class]) -> Bool {
   every class in targets {
-    every layer: Layer { puts.on(class, layer).is_empty() or found.has(layer) }
+    every layer: Layer { mixins.on(class, layer).is_empty() or found.has(layer) }
   }
 }
 
@@ -38,32 +38,32 @@ proof fn fitting_is_allowing(view: Hierarchy, parents: [Class], lists: [List<Cla
 spec fn has_children_of(
   found: Set<Class>,
   known: Classes,
-  puts: Mixins,
+  mixins: Mixins,
   layer: Layer,
   class: Class,
 ) -> Bool {
   known.includes(class)
     and (every child in known.children(class) { found.has(child) })
-    and every taker: Class { not puts.on(taker, layer).has(class) or found.has(taker) }
+    and every taker: Class { not mixins.on(taker, layer).has(class) or found.has(taker) }
 }
 
 proof fn others_keep_their_orders(
   known: Classes,
-  puts: Mixins,
+  mixins: Mixins,
   proposal: Proposal,
   below: Set<Class>,
 ) {
-  require puts.are_among(known), all_have_orders(known, puts), below.has(proposal.class)
-  require every class in below { has_children_of(below, known, puts, proposal.layer, class) }
+  require mixins.are_among(known), all_have_orders(known, mixins), below.has(proposal.class)
+  require every class in below { has_children_of(below, known, mixins, proposal.layer, class) }
 
   claim every class: Class {
     if known.includes(class) and not below.has(class) {
-      trying(known, puts, proposal).order(class) is not none
+      trying(known, mixins, proposal).order(class) is not none
     }
   } by {
     hierarchy.orders_agree(
-      alone(known, puts, proposal.layer),
-      trying(known, puts, proposal),
+      alone(known, mixins, proposal.layer),
+      trying(known, mixins, proposal),
       class,
       each => known.includes(each) and not below.has(each),
     )
@@ -79,7 +79,7 @@ pub proof fn proposal_stays_in_its_layer(
   on: [Layer],
 ) {
   require before.are_among(known), after.carries_out(before, proposal), not on.has(proposal.layer)
-  require on.size <= Size.max_items()
+  require fits_in_a_hierarchy(on)
 
   spec earlier = Hierarchy { classes: known, mixins: before, layers: on }
   spec later = Hierarchy { classes: known, mixins: after, layers: on }
@@ -126,13 +126,13 @@ pub proof fn going_back_leaves_orders(
 pub proof fn new_class_changes_no_order(
   before: Classes,
   after: Classes,
-  puts: Mixins,
+  mixins: Mixins,
   on: [Layer],
 ) {
-  require puts.are_among(before), after.extends(before), on.size <= Size.max_items()
+  require mixins.are_among(before), after.extends(before), fits_in_a_hierarchy(on)
 
-  spec earlier = Hierarchy { classes: before, mixins: puts, layers: on }
-  spec later = Hierarchy { classes: after, mixins: puts, layers: on }
+  spec earlier = Hierarchy { classes: before, mixins, layers: on }
+  spec later = Hierarchy { classes: after, mixins, layers: on }
   claim every class: Class {
     if before.includes(class) { later.order(class) == earlier.order(class) }
   }
@@ -140,37 +140,37 @@ pub proof fn new_class_changes_no_order(
   hierarchy.same_links_same_orders(earlier, later)
 }
 
-pub proof fn new_class_keeps_orders(before: Classes, after: Classes, puts: Mixins, added: Class) {
-  require puts.are_among(before), all_have_orders(before, puts), after.extends(before)
+pub proof fn new_class_keeps_orders(before: Classes, after: Classes, mixins: Mixins, added: Class) {
+  require mixins.are_among(before), all_have_orders(before, mixins), after.extends(before)
   require added == before.names.next(), not before.includes(added)
   require every class: Class {
     after.includes(class) == (class == added or before.includes(class))
   }
 
-  require suit_every_layer(before, puts, after.parents(added))
-  claim puts.are_among(after) and all_have_orders(after, puts)
+  require suit_every_layer(before, mixins, after.parents(added))
+  claim mixins.are_among(after) and all_have_orders(after, mixins)
 
   prove every layer: Layer {
     every class: Class {
-      if after.includes(class) { alone(after, puts, layer).order(class) is not none }
+      if after.includes(class) { alone(after, mixins, layer).order(class) is not none }
     }
   } by {
-    new_class_changes_no_order(before, after, puts, [layer])
+    new_class_changes_no_order(before, after, mixins, [layer])
     (earlier, later, parents) =
-      (alone(before, puts, layer), alone(after, puts, layer), after.parents(added))
+      (alone(before, mixins, layer), alone(after, mixins, layer), after.parents(added))
     prove every parent in parents {
       before.includes(parent)
         and earlier.order(parent) is not none
         and later.order(parent) == earlier.order(parent)
     }
 
-    prove puts.on(added, layer).first() is none
+    prove mixins.on(added, layer).first() is none
     if later.is_mixed(added) {
       prove any parent in parents { earlier.is_mixed(parent) }
       lists = orders_of(earlier, parents)
       hierarchy.order_follows_links(later, added, lists)
       if parents.size == 1 {
-        // An order has no repeats, so it's short enough to have a class proposal in front.
+        // An order has no repeats, so it's short enough to have a class put in front.
         fitting_is_allowing(later, parents, lists)
         pigeonhole_in_range(lists[0], ancestor => Int(ancestor.number), 0, 1 << 32)
         prove order_from(added, lists, 1) is not none
