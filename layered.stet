@@ -13,7 +13,7 @@ import ./core/limits { Limits }
 import ./core/listing
 import ./core/machine { Machine }
 import ./core/methods { Method }
-import ./core/mixins { Put }
+import ./core/mixins { Change, Put }
 import ./core/names
 import ./core/refusals
 import ./core/selectors
@@ -200,21 +200,15 @@ pub fn Runtime.put_mixin(edit self, class: Class, mixin: Class, layer: Layer)
     fails DefinitionError {
   claim if fails { identical(self, old self) }
 
-  // It adds just this mixin, and is only refused for a reason that it should be.
-  spec earlier = old @definitions
-  spec meant = put_meant_by(class, mixin, layer)
-  claim if succeeds { @definitions.mixins.is_after(earlier.mixins, meant) }
-  claim identical(@definitions.classes, earlier.classes)
-    and identical(@definitions.methods, earlier.methods)
-  claim succeeds
-    == (earlier.classes.names.has(class)
-      and earlier.classes.names.has(mixin)
-      and earlier.layers.names.has(layer)
-      and earlier.may_put(meant))
+  // It adds just this mixin, other clients' requests never notice, and it's only refused for a
+  // reason that it should be.
+  claim if succeeds {
+    @definitions.is_after(old @definitions, :put_on, put_meant_by(class, mixin, layer))
+  }
 
-  put = @own_put(class, mixin, layer)
-  @definitions.put_mixin(put)
-  @cache.clear()
+  claim succeeds == (old self).may_change(:put_on, class, mixin, layer)
+
+  @change_mixins(:put_on, class, mixin, layer)
 }
 
 // Takes off a mixin that the layer put on this very class, and leaves things as if it never had.
@@ -223,36 +217,41 @@ pub fn Runtime.take_off_mixin(edit self, class: Class, mixin: Class, layer: Laye
     fails DefinitionError {
   claim if fails { identical(self, old self) }
 
-  // It removes just this mixin, and is only refused for a reason that it should be.
-  spec earlier = old @definitions
-  spec meant = put_meant_by(class, mixin, layer)
-  claim if succeeds { @definitions.mixins.is_without(earlier.mixins, meant) }
-  claim identical(@definitions.classes, earlier.classes)
-    and identical(@definitions.methods, earlier.methods)
-  claim succeeds
-    == (earlier.classes.names.has(class)
-      and earlier.classes.names.has(mixin)
-      and earlier.layers.names.has(layer)
-      and earlier.may_take_off(meant))
+  // It removes just this mixin, other clients' requests never notice, and it's only refused for a
+  // reason that it should be.
+  claim if succeeds {
+    @definitions.is_after(old @definitions, :take_off, put_meant_by(class, mixin, layer))
+  }
 
-  // Another client's requests never notice.
+  claim succeeds == (old self).may_change(:take_off, class, mixin, layer)
+
+  @change_mixins(:take_off, class, mixin, layer)
+}
+
+fn Runtime.change_mixins(edit self, change: Change, class: Class, mixin: Class, layer: Layer)
+    fails DefinitionError {
+  spec earlier = old @definitions
   claim every on: layers.ActiveLayers {
-    if not on.layers.has(meant.layer) { @definitions.agrees_with(earlier, on) }
+    if not on.layers.has(names.meant_by(layer)) { @definitions.agrees_with(earlier, on) }
   } by {
     definitions.same_mixins_same_calls(earlier, @definitions, on)
   }
 
-  put = @own_put(class, mixin, layer)
-  @definitions.take_off_mixin(put)
-  @cache.clear()
-}
-
-fn Runtime.own_put(self, class: Class, mixin: Class, layer: Layer) -> Put fails DefinitionError {
-  Put {
+  put = Put {
     class: @definitions.classes.names.own(class) else fail :foreign(:class),
     mixin: @definitions.classes.names.own(mixin) else fail :foreign(:class),
     layer: @definitions.layers.names.own(layer) else fail :foreign(:layer),
   }
+
+  @definitions.change_mixins(change, put)
+  @cache.clear()
+}
+
+spec fn Runtime.may_change(self, change: Change, class: Class, mixin: Class, layer: Layer) -> Bool {
+  @definitions.classes.names.has(class)
+    and @definitions.classes.names.has(mixin)
+    and @definitions.layers.names.has(layer)
+    and @definitions.may_change(change, put_meant_by(class, mixin, layer))
 }
 
 spec fn put_meant_by(class: Class, mixin: Class, layer: Layer) -> Put {

@@ -9,16 +9,16 @@ import ./core/refusals
 // and the chains that it had.
 pub fn put_on_and_take_off(edit product: Definitions<Text>, put: Put) {
   spec before = old product
-  claim succeeds == before.may_put(put)
+  claim succeeds == before.may_change(:put_on, put)
   claim every active: ActiveLayers { product.agrees_with(before, active) } by {
     same_mixins_same_calls(before, product, active)
   }
 
-  product.put_mixin(put)
+  product.change_mixins(:put_on, put)
 
   spec others = before.mixins.on(put.class, put.layer)
   spec undo = Proposal { class: put.class, layer: put.layer, mixins: others }
   proof refusals.going_back_leaves_orders(before.classes, before.mixins, product.mixins, undo)
   prove product.mixins.on(put.class, put.layer).filter(mixin => mixin != put.mixin) == others
-  product.take_off_mixin(put)
+  product.change_mixins(:take_off, put)
 }

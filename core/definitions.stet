@@ -12,7 +12,7 @@ import ./layers { ActiveLayers, Layer, LayerHandle, Layers, Request }
 import ./methods {
   Method, MethodId, Methods, Role, as_listed, is_chain, is_for, is_in_order, with_ids,
 }
-import ./mixins { Mixins, Proposal, Put }
+import ./mixins { Change, Mixins, Proposal, Put }
 import ./orders { NoOrder, OrderCache, Orders }
 import ./refusals
 import ./selectors { Selector, SelectorHandle, Selectors }
@@ -107,41 +107,37 @@ pub fn Definitions.add_method(edit self, method: Method, take expr: Expr<Action>
   @index.add_method(method, MethodId(@methods.count() - 1))
 }
 
-pub fn Definitions.put_mixin(edit self, put: Put) fails DefinitionError {
+pub fn Definitions.change_mixins(edit self, change: Change, put: Put) fails DefinitionError {
   claim if fails { identical(self, old self) }
   claim identical(self, Definitions { ..old self, mixins: @mixins })
-  claim if succeeds { @mixins.is_after(old @mixins, put) }
-  claim succeeds == (old self).may_put(put)
+  claim if succeeds { @mixins.is_after(old @mixins, change, put) }
+  claim succeeds == (old self).may_change(change, put)
 
   Put { class, mixin, layer } = put
-  if not @classes.is_mixin(mixin) { fail :not_a_mixin(@classes.names.of(mixin)) }
-  if @mixins.has(put) {
-    fail :mixin_exists(@classes.names.of(class), @classes.names.of(mixin), @layers.names.of(layer))
+  (class_name, mixin_name) = (@classes.names.of(class), @classes.names.of(mixin))
+  match change {
+    :put_on => {
+      if not @classes.is_mixin(mixin) { fail :not_a_mixin(mixin_name) }
+      if @mixins.has(put) {
+        fail :mixin_exists(class_name, mixin_name, @layers.names.of(layer))
+      }
+    }
+    :take_off => {
+      if not @mixins.has(put) {
+        fail :mixin_not_on(class_name, mixin_name, @layers.names.of(layer))
+      }
+    }
   }
 
-  proposal = Proposal { class, layer, mixins: copy @mixins.on(class, layer) + [mixin] }
+  // Fewer mixins can contradict an order too. One that's taken off may be what settles the order of
+  // two ancestors, or what keeps a later mixin skipped.
+  proposal = @mixins.propose(change, put)
   refusals.check_proposal(@classes, @mixins, proposal) catch fault { fail @refusal(fault, layer) }
-  @mixins.add(put, brought: @classes.order(mixin))
-  proof refusals.proposal_keeps_orders(@classes, old @mixins, @mixins, proposal)
-}
-
-pub fn Definitions.take_off_mixin(edit self, put: Put) fails DefinitionError {
-  claim if fails { identical(self, old self) }
-  claim identical(self, Definitions { ..old self, mixins: @mixins })
-  claim if succeeds { @mixins.is_without(old @mixins, put) }
-  claim succeeds == (old self).may_take_off(put)
-
-  Put { class, mixin, layer } = put
-  if not @mixins.has(put) {
-    fail :mixin_not_on(@classes.names.of(class), @classes.names.of(mixin), @layers.names.of(layer))
+  match change {
+    :put_on => @mixins.add(put, brought: @classes.order(mixin))
+    :take_off => @mixins.remove(put)
   }
 
-  // Fewer mixins can contradict an order too. This one may be what settles the order of two
-  // ancestors, or what keeps a later mixin skipped.
-  others = @mixins.on(class, layer).filter(other => other != mixin)
-  proposal = Proposal { class, layer, mixins: others }
-  refusals.check_proposal(@classes, @mixins, proposal) catch fault { fail @refusal(fault, layer) }
-  @mixins.remove(put)
   proof refusals.proposal_keeps_orders(@classes, old @mixins, @mixins, proposal)
 }
 
@@ -153,24 +149,30 @@ fn Definitions.refusal(self, fault: NoOrder, layer: Layer) -> DefinitionError {
   }
 }
 
-// It's a mixin, it isn't there already, and every class would keep an order under the layer.
-pub spec fn Definitions.may_put(self, put: Put) -> Bool {
-  @classes.is_mixin(put.mixin)
-    and not @mixins.on(put.class, put.layer).has(put.mixin)
-    and @may_have(put.class, put.layer, @mixins.on(put.class, put.layer) + [put.mixin])
-}
-
-// It's there, and every class would keep an order under the layer without it.
-pub spec fn Definitions.may_take_off(self, put: Put) -> Bool {
-  present = @mixins.on(put.class, put.layer)
-  present.has(put.mixin)
-    and @may_have(put.class, put.layer, present.filter(mixin => mixin != put.mixin))
-}
-
-// Every class would keep an order under the layer, if these were its mixins on this class.
-pub spec fn Definitions.may_have(self, class: Class, layer: Layer, wanted: [Class]) -> Bool {
-  wanted.size <= Size.max_items()
+// Only a mixin that isn't there can be put on, and only one that is can be taken off. Either way,
+// every class has to keep an order under the layer.
+pub spec fn Definitions.may_change(self, change: Change, put: Put) -> Bool {
+  Put { class, mixin, layer } = put
+  is_there = @mixins.on(class, layer).has(mixin)
+  wanted = @mixins.on_after(change, put)
+  (if change is :put_on { @classes.is_mixin(mixin) and not is_there } else { is_there })
+    and wanted.size <= Size.max_items()  // A Proposal can't hold a longer list.
     and refusals.leaves_orders(@classes, @mixins, Proposal { class, layer, mixins: wanted })
+}
+
+// Just this change was made, and a request that lacks its layer never notices.
+pub spec fn Definitions.is_after(
+  self,
+  earlier: Definitions<Action>,
+  change: Change,
+  put: Put,
+) -> Bool {
+  @mixins.is_after(earlier.mixins, change, put)
+    and identical(@classes, earlier.classes)
+    and identical(@methods, earlier.methods)
+    and every on: ActiveLayers {
+      if not on.layers.has(put.layer) { @agrees_with(earlier, on) }
+    }
 }
 
 pub inline fn Definitions.under(self, on: [Layer]) -> Hierarchy {

@@ -7,7 +7,9 @@ import ./sketches { Sketch }
 // In requests with the layer, the mixin is a parent of the class.
 pub data Put { class: Class, mixin: Class, layer: Layer }
 
-// All of the mixins that a layer would have on a class after a definition, oldest first.
+pub type Change = put_on | take_off
+
+// All of the mixins that a layer would have on a class after a change, oldest first.
 pub data Proposal { class: Class, layer: Layer, mixins: List<Class> }
 
 // The classes that some layers put mixins on, and those mixins with their declared ancestors.
@@ -46,7 +48,7 @@ pub fn Mixins.new() -> Mixins { Mixins {} }
 
 // `brought` is the mixin's order in the base product.
 pub fn Mixins.add(edit self, put: Put, brought: [Class]) {
-  claim @is_after(old self, put)
+  claim @is_after(old self, :put_on, put)
   claim every ancestor in brought { @brings(put.layer, ancestor) }
   claim every each: Layer {
     every ancestor: Class {
@@ -69,7 +71,7 @@ pub fn Mixins.add(edit self, put: Put, brought: [Class]) {
 pub fn Mixins.remove(edit self, put: Put) {
   proved require @has(put)
 
-  claim @is_without(old self, put)
+  claim @is_after(old self, :take_off, put)
   claim every each: Layer {
     every ancestor: Class {
       if @has_any_in(each) and (old self).brings(each, ancestor) { @brings(each, ancestor) }
@@ -85,6 +87,16 @@ pub fn Mixins.remove(edit self, put: Put) {
   by_mixin[mixin].swap_remove(class)
   if by_mixin[mixin].is_empty() { by_mixin.swap_remove(mixin) }
   if by_mixin.is_empty() { @by_layer.swap_remove(layer) }
+}
+
+pub fn Mixins.propose(self, change: Change, put: Put) -> Proposal {
+  Put { class, mixin, layer } = put
+  wanted = match change {
+    :put_on => copy @on(class, layer) + [mixin]
+    :take_off => @on(class, layer).filter(other => other != mixin)
+  }
+
+  Proposal { class, layer, mixins: wanted }
 }
 
 pub fn Mixins.has(self, put: Put) -> Bool { @on(put.class, put.layer).has(put.mixin) }
@@ -148,40 +160,34 @@ pub spec fn Mixins.under(self, class: Class, on: [Layer]) -> [Class] {
   @on(class, oldest) + @under(class, on[..on.size - 1])
 }
 
-// It differs in just this mixin, which comes after the others of its class and layer.
-pub spec fn Mixins.is_after(self, earlier: Mixins, put: Put) -> Bool {
-  every class: Class {
-    every layer: Layer {
-      if class == put.class and layer == put.layer {
-        @on(class, layer) == earlier.on(class, layer) + [put.mixin]
-      } else {
-        @on(class, layer) == earlier.on(class, layer)
-      }
-    }
+// The layer's mixins on the class after a change. One that's put on comes last, and the others keep
+// their order.
+pub spec fn Mixins.on_after(self, change: Change, put: Put) -> [Class] {
+  match change {
+    :put_on => @on(put.class, put.layer) + [put.mixin]
+    :take_off => @on(put.class, put.layer).filter(mixin => mixin != put.mixin)
   }
 }
 
-// It differs in just this mixin, and the others of its class and layer keep their order.
-pub spec fn Mixins.is_without(self, earlier: Mixins, put: Put) -> Bool {
-  every class: Class {
-    every layer: Layer {
-      if class == put.class and layer == put.layer {
-        @on(class, layer) == earlier.on(class, layer).filter(mixin => mixin != put.mixin)
-      } else {
-        @on(class, layer) == earlier.on(class, layer)
-      }
-    }
-  }
+// It differs by just this change.
+pub spec fn Mixins.is_after(self, earlier: Mixins, change: Change, put: Put) -> Bool {
+  @differs_only_in(earlier, put.class, put.layer, earlier.on_after(change, put))
 }
 
-// It has the proposal's mixins, and differs in nothing else.
-pub spec fn Mixins.carries_out(self, earlier: Mixins, proposal: Proposal) -> Bool {
-  every class: Class {
-    every layer: Layer {
-      if class == proposal.class and layer == proposal.layer {
-        @on(class, layer) == proposal.mixins
+// The layer has the wanted mixins on the class, and nothing else has changed.
+pub spec fn Mixins.differs_only_in(
+  self,
+  earlier: Mixins,
+  class: Class,
+  layer: Layer,
+  wanted: [Class],
+) -> Bool {
+  every each_class: Class {
+    every each_layer: Layer {
+      if each_class == class and each_layer == layer {
+        @on(each_class, each_layer) == wanted
       } else {
-        @on(class, layer) == earlier.on(class, layer)
+        @on(each_class, each_layer) == earlier.on(each_class, each_layer)
       }
     }
   }

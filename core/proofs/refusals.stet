@@ -78,7 +78,9 @@ pub proof fn proposal_stays_in_its_layer(
   proposal: Proposal,
   on: [Layer],
 ) {
-  require before.are_among(known), after.carries_out(before, proposal), not on.has(proposal.layer)
+  require before.are_among(known),
+    after.differs_only_in(before, proposal.class, proposal.layer, proposal.mixins),
+    not on.has(proposal.layer)
   require fits_in_a_hierarchy(on)
 
   spec earlier = Hierarchy { classes: known, mixins: before, layers: on }
@@ -94,7 +96,9 @@ pub proof fn proposal_keeps_orders(
   after: Mixins,
   proposal: Proposal,
 ) {
-  require before.are_among(known), after.are_among(known), after.carries_out(before, proposal)
+  require before.are_among(known),
+    after.are_among(known),
+    after.differs_only_in(before, proposal.class, proposal.layer, proposal.mixins)
   require all_have_orders(known, before), leaves_orders(known, before, proposal)
   claim all_have_orders(known, after)
 
@@ -117,7 +121,9 @@ pub proof fn going_back_leaves_orders(
   after: Mixins,
   undo: Proposal,
 ) {
-  require before.are_among(known), all_have_orders(known, before), before.carries_out(after, undo)
+  require before.are_among(known),
+    all_have_orders(known, before),
+    before.differs_only_in(after, undo.class, undo.layer, undo.mixins)
   claim leaves_orders(known, after, undo)
 
   hierarchy.same_links_same_orders(alone(known, before, undo.layer), trying(known, after, undo))
