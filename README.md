@@ -143,7 +143,7 @@ A layer that's on for one request must never affect another. The proved part of 
 - A definition, a `linearization`, a `chain` or a `send` succeeds only if the classes, layers and selector that it's given each match one of the runtime's own, by number and whole name. Such a handle stays good for the runtime's whole life, and never stands for a different name in another runtime.
 - A value that's put in a register reads back unchanged. An object there is marked as able to receive a send only if its class is this runtime's.
 
-**Layers' mixins** (core/hierarchy.stet, core/orders.stet, core/refusals.stet, layered.stet, proved.stet)
+**Layers' mixins** (core/hierarchy.stet, core/orders.stet, core/refusals.stet, layered.stet, core/proofs/mixin_round_trip.stet)
 
 Here, a class "has an order" if the runtime's own merge finds one. Where that merge places a layer's mixins, and which it skips, is only tested. So when layers clash, or a mixin is refused for contradicting an order, it isn't proved that no order would have done.
 - Under any request where a class has an order, it comes first and each ancestor appears once. Its declared parents keep their order, and each ancestor's own order under that request is kept. Its ancestors are just its parents, the mixins that the request's layers put on it, and theirs. A call whose class has no order never runs.

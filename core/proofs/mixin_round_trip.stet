@@ -1,9 +1,9 @@
-// Rules about several definitions in a row.
+// What putting a mixin on and then taking it off comes to. Nothing calls this. It's only proved.
 
-import ./core/definitions { Definitions, same_mixins_same_calls }
-import ./core/layers { ActiveLayers }
-import ./core/mixins { Proposal, Put }
-import ./core/refusals
+import ../definitions { Definitions, same_mixins_same_calls }
+import ../layers { ActiveLayers }
+import ../mixins { Proposal, Put }
+import ../refusals
 
 // A mixin that has just been put on can always be taken off, and every request then has the orders
 // and the chains that it had.
