@@ -182,12 +182,12 @@ The proofs stop at which methods a chain has, and at how their templates are joi
 - That a chain's code does what its methods' bodies say, in their order, with the right result or error. That covers both compilers, the registers that the joiner assigns, the record of where a chain's code is, and the machine, including that no number or object that one request left in a register reaches the next. Random products and requests are compared with a plain interpreter that has no cache (tests/model.tests), and test/shop.sh compares a large product's answers with those of the runtime before it was tuned. tests/crowds.tests and core/chains.tests fill the cache's tables and the ring.
 - That `:next` is compiled to a jump and not a send, and that its method resumes in the right place (core/joiner.tests for packed code, and tests/bytecode.tests for plain). The result may have to be copied. A method that calls the next from several places also copies the arguments, and keeps the way back in a register.
 - That a chain is marked as waited in for just as long as it is, however the call ends, when the ring grows and shrinks, and that a large enough `code_bytes` soon keeps every long chain (core/chains.tests, layered.tests, test/prices.sh). The memory that they really take was measured by hand, as below.
-- That each round of a loop and each repeated call of the next method counts one step, that a call stops at just the step or the join that would pass its limit, and that later calls' answers are unchanged (tests/limits.tests, tests/generated.tests, test/runaways.sh).
+- That each round of a loop and each repeated call of the next method counts one step, that a call stops at just the step or the join that would pass its limit, and that later calls' answers are unchanged (tests/limits.tests, tests/generated/, test/runaways.sh).
 - That a send counts just the values that are listed above against `max_registers`, in both forms of code and after any requests (tests/registers.tests, and random chains against the model).
 - Where several orders would do, the one that's chosen is C3's.
 - Where a layer's mixin goes among the parents, when it's skipped, which layers clash or contradict an order, and the names in those errors (tests/mixins.tests, and random products against the model).
-- That answers, bytecode and errors after a mixin is taken off are as if it had never been put on, and that an earlier copy of the runtime keeps it (tests/mixins.tests, tests/generated.tests).
-- That another runtime's class or selector is refused in a body, and that its objects stay apart from ours as methods copy them, compare them and send to them (tests/copies.tests, tests/generated.tests).
+- That answers, bytecode and errors after a mixin is taken off are as if it had never been put on, and that an earlier copy of the runtime keeps it (tests/mixins.tests, tests/generated/).
+- That another runtime's class or selector is refused in a body, and that its objects stay apart from ours as methods copy them, compare them and send to them (tests/copies.tests, tests/generated/).
 - That calls with the same methods share one chain, the counts of `cache_size()`, the names that the listings print, that `linearization` lists the proved order, and that `find_class` and `find_selector` miss nothing.
 
 Array bounds and the kinds of values are checked at run time, and so is whose a class, layer or selector is.
