@@ -7,58 +7,96 @@ import ./layers { Request }
 import ./limits { Limits }
 import ./machine { Machine }
 import ./names
+import ./selectors { Selector }
 import ./values { Object }
 
-const method_count = 20
-
-// Each method is a primary method of a class of its own.
-fn product() -> Definitions<Text> {
-  var definitions = Definitions<Text>.new()
-  selector = definitions.add_selector("price", 0)
-  for number in 0..method_count {
-    class = definitions.add_class("C{number}", [], is_mixin: false)
-    var body: Expr<Text> = :when(:has_next, :next, :int(0))
-    for _ in 0..=number % 5 { body = :add(body, :int(number + 1)) }
-    definitions.add_method(Method { class, selector, role: :primary, layer: none }, body)
-  }
-
-  definitions
+// Methods of three lengths, to make chains from.
+type Product {
+  definitions: Definitions<Text>,
+  short: List<MethodId>,
+  // These take 4 KB each when they're packed.
+  long: List<MethodId>,
+  // This takes about 5 KB as plain code.
+  unpackable: MethodId,
 }
 
-// The methods whose bits are set.
-fn chosen(bits: Int) -> List<MethodId> {
+fn Product.new() -> Product {
+  var definitions = Definitions<Text>.new()
+  price = definitions.add_selector("price", 0)
+  short = List.filled_by(20, number => {
+    body = additions(:when(:has_next, :next, :int(0)), 1 + number % 5, addend: number + 1)
+    add_primary(edit definitions, price, body)
+  })
+
+  long = List.filled_by(4, _ => add_primary(edit definitions, price, additions(:next, 250)))
+  unpackable = add_primary(edit definitions, price, additions(:int(0), 300))
+  Product { definitions, short, long, unpackable }
+}
+
+// Each method gets a class of its own.
+fn add_primary(
+  edit definitions: Definitions<Text>,
+  selector: Selector,
+  body: Expr<Text>,
+) -> MethodId {
+  id = MethodId(definitions.methods.count())
+  class = definitions.add_class("C{id}", [], is_mixin: false)
+  definitions.add_method(Method { class, selector, role: :primary, layer: none }, body)
+  id
+}
+
+fn additions(first: Expr<Text>, count: Int, addend: Int = 1) -> Expr<Text> {
+  var body = first
+  for _ in 0..count { body = :add(body, :int(addend)) }
+  body
+}
+
+// The short methods whose bits are set.
+fn Product.chosen(self, bits: Int) -> List<MethodId> {
   var ids = List<MethodId>()
-  for id in 0..method_count {
-    if (bits >> id) & 1 == 1 { ids.push(MethodId(id)) }
+  for at, id in @short {
+    if (bits >> at) & 1 == 1 { ids.push(id) }
   }
 
   ids
 }
 
+fn Chains.link_methods(edit self, product: Product, ids: [MethodId]) -> Linked {
+  @linked(product.definitions, @find_or_add(product.definitions, ids))
+}
+
+fn Chains.link_short(edit self, product: Product, bits: Int) -> Linked {
+  @link_methods(product, product.chosen(bits))
+}
+
 // They're searched for, so that the test still means something if the hash is changed.
-fn look_alikes() -> (List<MethodId>, List<MethodId>) {
+fn look_alikes(product: Product) -> (List<MethodId>, List<MethodId>) {
   var seen = Map<(Int, Id), Int>()
-  for bits in 1..1 << method_count {
-    ids = chosen(bits)
-    if seen.put((ids.size, hash(ids)), bits) is some(earlier) { return (chosen(earlier), ids) }
+  for bits in 1..1 << product.short.size {
+    ids = product.chosen(bits)
+    if seen.put((ids.size, hash(ids)), bits) is some(earlier) {
+      return (product.chosen(earlier), ids)
+    }
   }
 
   panic("a million lists are enough for two to share a hash of 32 bits")
 }
 
 test "two chains of one length and one hash aren't taken for each other" {
-  (definitions, (ours, theirs)) = (product(), look_alikes())
+  product = Product.new()
+  (ours, theirs) = look_alikes(product)
   var chains = Chains(0)
   for ids in [ours, theirs, ours, theirs] {
-    chain = chains.find_or_add(definitions, ids)
-    expect chains.methods(definitions, chain) == ids.map(id => definitions.methods.method(id))
+    chain = chains.find_or_add(product.definitions, ids)
+    expect chains.methods(product.definitions, chain)
+      == ids.map(id => product.definitions.methods.method(id))
   }
 
   expect chains.count == 2
 }
 
 test "code that the ring says it still has is never another chain's" (seed: Int) {
-  definitions = product()
+  product = Product.new()
   var rng = random.new(seed), chains = Chains(each(512, 1024, 4096)), roomy = Chains(1 << 20)
   var earlier = List<Linked>()
 
@@ -66,16 +104,16 @@ test "code that the ring says it still has is never another chain's" (seed: Int)
   skipped = each(0, (1 << 32) - 2 * chains.code.ring.size)
   code_store.skip_ahead(edit chains.code, skipped)
   for _ in 0..60 {
-    ids = chosen(1 + rng.below(63))
-    id = chains.find_or_add(definitions, ids)
-    expect roomy.find_or_add(definitions, ids) == id
+    ids = product.chosen(1 + rng.below(63))
+    id = chains.find_or_add(product.definitions, ids)
+    expect roomy.find_or_add(product.definitions, ids) == id
 
-    latest = chains.linked(definitions, id)
+    latest = chains.linked(product.definitions, id)
     expect chains.still_has(latest)
     earlier.retain(linked => chains.still_has(linked))
     earlier.push(latest)
     for linked in earlier {
-      untouched = roomy.linked(definitions, linked.id)
+      untouched = roomy.linked(product.definitions, linked.id)
       expect linked.entry == untouched.entry and chains.packed(linked) == roomy.packed(untouched)
     }
   }
@@ -104,51 +142,33 @@ fn Chains.is_within(self, code_bytes: Size) -> Bool {
     <= code_bytes
 }
 
-fn additions(first: Expr<Text>, count: Int) -> Expr<Text> {
-  var body = first
-  for _ in 0..count { body = :add(body, :int(1)) }
-  body
-}
-
-// Its last method has 300 additions, which take about 5 KB as plain code.
-fn long_product() -> Definitions<Text> {
-  var definitions = product()
-  class = definitions.add_class("Long", [], is_mixin: false)
-  selector = definitions.selectors.names.find("price") else panic("the product has it")
-  method = Method { class, selector, role: :primary, layer: none }
-  definitions.add_method(method, additions(:int(0), 300))
-  definitions
-}
-
-fn Chains.link_long(edit self, definitions: Definitions<Text>, bits: Int) -> Linked {
-  @linked(definitions, @find_or_add(definitions, chosen(bits) + [MethodId(method_count)].list()))
+fn Chains.link_plain(edit self, product: Product, bits: Int) -> Linked {
+  @link_methods(product, product.chosen(bits) + [product.unpackable].list())
 }
 
 test "chains that share a method that's too long to pack stay within code_bytes" {
-  definitions = long_product()
+  product = Product.new()
   var chains = Chains(1 << 16)
   for bits in 1..=100 {
-    expect not chains.link_long(definitions, bits).is_packed()
+    expect not chains.link_plain(product, bits).is_packed()
     expect chains.is_within(1 << 16)
   }
 }
 
 test "a few plain chains are kept with no room at all, and every one is with enough" {
-  (definitions, (code_bytes, count)) = (long_product(), each((0, 16), (1 << 20, 150)))
+  (product, (code_bytes, count)) = (Product.new(), each((0, 16), (1 << 20, 150)))
   var chains = Chains(code_bytes)
-  all = List.filled_by(count, bits => chains.link_long(definitions, bits))
+  all = List.filled_by(count, bits => chains.link_plain(product, bits))
   expect all.all(linked => chains.still_has(linked))
 }
 
 test "plain chains that keep being needed get their room back from a full ring" {
-  (definitions, code_bytes) = (long_product(), 256 << 10)
+  (product, code_bytes) = (Product.new(), 256 << 10)
   var chains = Chains(code_bytes), packed_chains = List<Linked>()
   for _ in 0..2 {
-    for bits in 1..1500 {
-      packed_chains.push(chains.linked(definitions, chains.find_or_add(definitions, chosen(bits))))
-    }
+    for bits in 1..1500 { packed_chains.push(chains.link_short(product, bits)) }
 
-    for bits in 0..30 { _ = chains.link_long(definitions, bits) }
+    for bits in 0..30 { _ = chains.link_plain(product, bits) }
     expect chains.is_within(code_bytes)
   }
 
@@ -156,63 +176,48 @@ test "plain chains that keep being needed get their room back from a full ring" 
 
   // The ring vouches for none of the code that it gave up.
   var roomy = Chains(1 << 24)
-  for bits in 1..1500 { _ = roomy.find_or_add(definitions, chosen(bits)) }
+  for bits in 1..1500 {
+    _ = roomy.find_or_add(product.definitions, product.chosen(bits))
+  }
+
   for earlier in packed_chains {
     linked = if chains.still_has(earlier) {
       earlier
     } else {
-      chains.linked(definitions, earlier.id)
+      chains.linked(product.definitions, earlier.id)
     }
 
-    untouched = roomy.linked(definitions, linked.id)
+    untouched = roomy.linked(product.definitions, linked.id)
     expect chains.packed(linked) == roomy.packed(untouched)
   }
 }
 
 test "short chains never make the ring grow, however often they're joined again" {
-  definitions = product()
+  product = Product.new()
   var chains = Chains(40_000_000)
   for _ in 0..4 {
-    for bits in 1..3000 {
-      _ = chains.linked(definitions, chains.find_or_add(definitions, chosen(bits)))
-    }
+    for bits in 1..3000 { _ = chains.link_short(product, bits) }
   }
 
   expect chains.code.ring.end > 8 * usual_ring_bytes
     and chains.code.ring.bytes.size <= usual_ring_bytes + chunk_bytes
 }
 
-// After `long_product`'s methods come four that take 4 KB each when they're packed.
-fn mixed_product() -> Definitions<Text> {
-  var definitions = long_product()
-  selector = definitions.selectors.names.find("price") else panic("the product has it")
-  for number in 0..4 {
-    class = definitions.add_class("Packed{number}", [], is_mixin: false)
-    definitions.add_method(
-      Method { class, selector, role: :primary, layer: none },
-      additions(:next, 250),
-    )
-  }
-
-  definitions
-}
-
-fn Chains.link_long_packed(edit self, definitions: Definitions<Text>, bits: Int) -> Linked {
-  long = List.filled_by(4, number => MethodId(method_count + 1 + number))
-  @linked(definitions, @find_or_add(definitions, long + chosen(bits)))
+fn Chains.link_long_packed(edit self, product: Product, bits: Int) -> Linked {
+  @link_methods(product, product.long + product.chosen(bits))
 }
 
 test "a ring that long chains have grown gives way to plain chains, and is freed" {
-  definitions = mixed_product()
+  product = Product.new()
   var chains = Chains(1 << 20)
   for _ in 0..4 {
-    for bits in 0..50 { _ = chains.link_long_packed(definitions, bits) }
+    for bits in 0..50 { _ = chains.link_long_packed(product, bits) }
   }
 
   expect chains.code.ring.size == 1 << 20
   for _ in 0..3 {
-    for bits in 0..100 { _ = chains.link_long(definitions, bits) }
-    for bits in 0..50 { _ = chains.link_long_packed(definitions, bits) }
+    for bits in 0..100 { _ = chains.link_plain(product, bits) }
+    for bits in 0..50 { _ = chains.link_long_packed(product, bits) }
   }
 
   expect chains.plain_sizes().size == 100
@@ -224,16 +229,16 @@ test "as the ring grows and shrinks, code stays within code_bytes and is never a
   seed: Int,
 ) {
   var rng = random.new(seed)
-  (definitions, code_bytes) = (mixed_product(), (1 << 19) + rng.below(1 << 20))
+  (product, code_bytes) = (Product.new(), (1 << 19) + rng.below(1 << 20))
   var chains = Chains(code_bytes), kept = List<(Linked, List<u8>)>()
   for _ in 0..8 {
     is_packed = rng.below(3) > 0
     for bits in 0..rng.below(150) {
       if is_packed {
-        linked = chains.link_long_packed(definitions, bits)
+        linked = chains.link_long_packed(product, bits)
         if bits % 16 == 0 { kept.push((linked, copy chains.packed(linked))) }
       } else {
-        _ = chains.link_long(definitions, bits)
+        _ = chains.link_plain(product, bits)
       }
     }
 
