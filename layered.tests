@@ -1,12 +1,7 @@
 // What the default `code_bytes` keeps, which only the cache itself can show.
 
+import ./bench/price_tables { price_of, price_table }
 import ./core/chains { Linked }
-
-fn price_table(first: Int, end: Int) -> Expr<Text> {
-  if end - first == 1 { return :int(first) }
-  middle = (first + end) / 2
-  :when(:less(:argument(0), :int(middle)), price_table(first, middle), price_table(middle, end))
-}
 
 // Each table has some methods, of some rows each. One of 100 rows is packed, and a longer one
 // isn't.
@@ -45,7 +40,7 @@ test "with the defaults, 300 clients' long chains are soon all kept, in either f
     for i, request in requests {
       for class in products {
         answer = runtime.send(request, Object { class, id: 1 }, price, [:int(99)], (_, _) => :nil)
-        expect answer == :int(99 - i)
+        expect answer == :int(price_of(99) - i)
         latest.push(code_of(edit runtime, request, class, price))
       }
     }

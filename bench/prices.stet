@@ -2,13 +2,7 @@
 // arguments are how many rows and clients there are. Run it under `time -v` to see its memory.
 
 import layered { Expr, Object, Request, Runtime }
-
-// allow(may-not-terminate): Each half has fewer rows than the whole.
-fn price_table(first: Int, end: Int) -> Expr<Text> {
-  if end - first == 1 { return :int(1000 + 3 * first) }
-  middle = (first + end) / 2
-  :when(:less(:argument(0), :int(middle)), price_table(first, middle), price_table(middle, end))
-}
+import ./price_tables { price_of, price_table }
 
 fn main() {
   rows = Env.args().get(0)?.to_int() else 2000
@@ -29,7 +23,7 @@ fn main() {
     if call % 1000 == 0 and Clock.monotonic() - start > 5s { return Console.print("too slow") }
     (row, client) = (call % rows, call % clients)
     answer = runtime.send(requests[client], object, price, [:int(row)], (_, _) => :nil)
-    right += Int(answer == :int(1000 + 3 * row - client))
+    right += Int(answer == :int(price_of(row) - client))
   }
 
   last = runtime.send(requests[clients - 1], object, price, [:int(rows - 1)], (_, _) => :nil)

@@ -1,5 +1,5 @@
 // Runs a client's endless work up to the default limits, and then serves a request without it.
-// The arguments are the kind of work, and `code_bytes`.
+// The arguments are the kind of work, and `code_bytes` if it isn't to be the default.
 
 import layered { Expr, Object, Request, Runtime }
 
@@ -9,8 +9,7 @@ fn forever(round: Expr<Text>) -> Expr<Text> {
 }
 
 // Each of the named layers has the same around method.
-fn serve(around: Expr<Text>, names: [Text], code_bytes: Size) {
-  var runtime = Runtime<Text>.new(code_bytes: code_bytes)
+fn serve(take runtime: Runtime<Text>, around: Expr<Text>, names: [Text]) {
   (doc, total) = (Object { class: runtime.add_class("Doc"), id: 1 }, runtime.add_selector("total"))
   runtime.add_method(doc.class, total, :primary, :int(100))
   layers = names.map(name => runtime.add_layer(name))
@@ -24,14 +23,18 @@ fn serve(around: Expr<Text>, names: [Text], code_bytes: Size) {
 
 fn main() {
   kind = Env.args().get(0)?.utf8() else "loop"
-  code_bytes = Env.args().get(1)?.to_int() else 40_000_000
+  runtime = match Env.args().get(1)?.to_int() {
+    some(code_bytes) => Runtime<Text>.new(code_bytes: code_bytes)
+    none => Runtime<Text>.new()
+  }
+
   text = Expr<Text>.get("text")
   match kind {
-    "loop" => serve(forever(:block([])), ["acme"], code_bytes)
-    "doubling" => serve(forever(:set("text", :join([text, text]))), ["acme"], code_bytes)
+    "loop" => serve(runtime, forever(:block([])), ["acme"])
+    "doubling" => serve(runtime, forever(:set("text", :join([text, text]))), ["acme"])
     "appending" =>
-      serve(forever(:set("text", :join([text, :text("x".repeat(50))]))), ["acme"], code_bytes)
-    "next" => serve(:add(:next, :next), List.filled_by(60, i => "L{i + 1}"), code_bytes)
+      serve(runtime, forever(:set("text", :join([text, :text("x".repeat(50))]))), ["acme"])
+    "next" => serve(runtime, :add(:next, :next), List.filled_by(60, i => "L{i + 1}"))
     else => Log.line("the kinds are loop, doubling, appending and next")
   }
 }

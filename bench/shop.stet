@@ -1,4 +1,13 @@
-// The load that TICKET.md gives: a shop's product is built by calls, and then serves its clients.
+// Builds a shop's product by calls, and then serves its clients.
+//
+// The product has 2,000 classes and 500 mixins, with orders of up to 25, and 200 selectors of up to
+// three arguments. There are 20,000 base methods of all four roles, 300 clients' layers of 50
+// methods each, and 8 shared feature layers of 200 each. A body has about 3 to 40 expressions.
+//
+// Each request has its client's layer and up to three feature layers, and makes about 20 calls,
+// which each make about two sends. A tenth of the clients, classes and selectors get most of the
+// traffic, and one request in a hundred fails. After every 50,000, a client gets one more method.
+//
 // The one argument is the number of requests. Times go to the log, so that the output of two builds
 // can be compared.
 

@@ -1,5 +1,6 @@
 #!/bin/sh
-# The default limits are too high to reach in an unoptimized test. Each call runs packed and plain.
+# The default limits are too high to reach in an unoptimized test.
+# Each call runs packed, with the default code_bytes, and then plain.
 set -eu
 
 folder=$(mktemp -d)
@@ -7,7 +8,7 @@ trap 'rm -rf "$folder"' EXIT
 stet build bench/runaways.stet -o "$folder/runaways"
 
 # Each gets ten seconds of the processor's time, which other scripts can't use up.
-for code_bytes in 40000000 0; do
+for code_bytes in "" 0; do
   for kind in loop doubling appending next; do
     (ulimit -t 10; "$folder/runaways" $kind $code_bytes)
   done
