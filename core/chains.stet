@@ -27,15 +27,24 @@ const entry_and_size_word = 2
 const method_count_word = 3
 const header_words = 4
 
-// A record keeps a place's position or number above one of these.
-const packed_tag = 1
-const plain_tag = 2
-const tag_bits = 2
+// A chain, as it was when it was linked. Each send copies one, so its place is kept as a number
+// that only `new` and `place` interpret.
+pub type Linked { pub readonly id: ChainId, pub readonly entry: Address, size: u16, encoded: Int }
 
-// A chain, as it was when it was linked.
-pub type Linked { pub readonly id: ChainId, pub readonly entry: Address, place: Place }
+inline fn Linked.new(id: ChainId, entry: Address, place: Place) -> Linked {
+  match place {
+    :nowhere => Linked { id, entry, size: 0, encoded: 0 }
+    :packed(position, size) => Linked { id, entry, size, encoded: position }
+    :plain(number) => Linked { id, entry, size: 0, encoded: -1 - number }
+  }
+}
 
-pub inline fn Linked.is_packed(self) -> Bool { @place is :packed(_, _) }
+inline fn Linked.place(self) -> Place {
+  if @encoded > 0 { return :packed(@encoded, @size) }
+  if @encoded < 0 { :plain(-1 - @encoded) } else { :nowhere }
+}
+
+pub inline fn Linked.is_packed(self) -> Bool { @place() is :packed(_, _) }
 
 pub type Chains {
   by_hash: IdMap = IdMap.new(),
@@ -154,52 +163,43 @@ pub inline fn Chains.linked<Action: Owned>(
   proved require @members.has(id)
   claim result.id == id and identical(@members, old @members)
 
-  if @last_linked(id) is some(linked) and @still_has(linked) { return linked }
+  linked = @last_linked(id)
+  if @still_has(linked) { return linked }
   @link(definitions, id)
 }
 
-pub inline fn Chains.still_has(self, linked: Linked) -> Bool { @code.has(linked.place) }
+pub inline fn Chains.still_has(self, linked: Linked) -> Bool { @code.has(linked.place()) }
 
-pub inline fn Chains.packed(self, linked: Linked) -> [u8] { @code.packed(linked.place) }
+pub inline fn Chains.packed(self, linked: Linked) -> [u8] { @code.packed(linked.place()) }
 
-pub fn Chains.plain(self, linked: Linked) -> read Chain { @code.plain(linked.place) }
+pub fn Chains.plain(self, linked: Linked) -> read Chain { @code.plain(linked.place()) }
 
 pub inline fn Chains.begin_wait(edit self, linked: Linked) {
   claim identical(@members, old @members)
 
-  @code.begin_wait(linked.place)
+  @code.begin_wait(linked.place())
 }
 
 pub inline fn Chains.end_wait(edit self, linked: Linked) {
   claim identical(@members, old @members)
 
-  @code.end_wait(linked.place)
+  @code.end_wait(linked.place())
 }
 
-// It's none if the chain has never been linked.
-inline fn Chains.last_linked(self, id: ChainId) -> Linked? {
-  header = @records[id..][..header_words]
-  tagged = Int.wrap(u64(header[low_place_word]) | (u64(header[high_place_word]) << 32))
-  place: Place = match tagged & ((1 << tag_bits) - 1) {
-    chains.packed_tag => :packed(tagged >> tag_bits, u16(header[entry_and_size_word] >> 16))
-    chains.plain_tag => :plain(tagged >> tag_bits)
-    else => return none
-  }
-
-  Linked { id, entry: u16(header[entry_and_size_word] & 0xffff), place }
+inline fn Chains.last_linked(self, id: ChainId) -> Linked {
+  header = @records[id..Int(id) + header_words]
+  encoded = Int.wrap(u64(header[low_place_word]) | (u64(header[high_place_word]) << 32))
+  both = header[entry_and_size_word]
+  Linked { id, entry: u16(both & 0xffff), size: u16(both >> 16), encoded }
 }
 
 inline fn Chains.set_last_linked(edit self, linked: Linked) {
   proved require @members.has(linked.id)
 
-  (tagged, size) = match linked.place {
-    :packed(position, size) => ((position << tag_bits) | packed_tag, size)
-    :plain(number) => ((number << tag_bits) | plain_tag, u16(0))
-  }
-
-  @records[linked.id + low_place_word] = u32(tagged & 0xffff_ffff)
-  @records[linked.id + high_place_word] = u32(tagged >> 32)
-  @records[linked.id + entry_and_size_word] = (u32(size) << 16) | linked.entry
+  Linked { id, entry, size, encoded } = linked
+  @records[id + low_place_word] = u32.wrap(encoded)
+  @records[id + high_place_word] = u32.wrap(encoded >> 32)
+  @records[id + entry_and_size_word] = (u32(size) << 16) | entry
 }
 
 fn Chains.link<Action: Owned>(edit self, definitions: Definitions<Action>, id: ChainId) -> Linked {
@@ -207,13 +207,13 @@ fn Chains.link<Action: Owned>(edit self, definitions: Definitions<Action>, id: C
   claim result.id == id and identical(@members, old @members)
 
   earlier = @last_linked(id)
-  if earlier is some(same) and same.place is :plain(number) {
+  if earlier.place() is :plain(number) {
     @code.restore_plain(number, @link_plainly(definitions, id))
-    return same
+    return earlier
   }
 
-  linked = @pack(definitions, id, is_rejoined: earlier is not none) catch _ {
-    Linked { id, entry: 0, place: @code.add_plain(@link_plainly(definitions, id)) }
+  linked = @pack(definitions, id, is_rejoined: earlier.place() is not :nowhere) catch _ {
+    Linked(id, entry: 0, place: @code.add_plain(@link_plainly(definitions, id)))
   }
 
   @set_last_linked(linked)
@@ -227,7 +227,7 @@ inline fn Chains.pack<Action: Owned>(
   is_rejoined: Bool,
 ) -> Linked fails TooLarge {
   Plan { entry, size } = @plan(definitions, id)
-  Linked { id, entry, place: @code.add_packed(@joiner, @templates, size, is_rejoined) }
+  Linked(id, entry, @code.add_packed(@joiner, @templates, size, is_rejoined))
 }
 
 inline fn Chains.plan<Action: Owned>(

@@ -124,7 +124,8 @@ test "code that the ring says it still has is never another chain's" (seed: Int)
 fn Chains.plain_sizes(self) -> List<Int> {
   var sizes = List<Int>(), id: ChainId = 0
   while id < @records.size {
-    if @last_linked(id) is some(linked) and not linked.is_packed() and @still_has(linked) {
+    linked = @last_linked(id)
+    if not linked.is_packed() and @still_has(linked) {
       chain = @plain(linked)
       sizes.push(chain.ops.size * 16 + chain.constants.sum(value => "{value}".size))
     }

@@ -19,6 +19,8 @@ const short_chain_bytes = 2048
 
 // Where a chain's code was put. It may have been dropped since.
 pub type Place =
+  // It has never been linked.
+  | nowhere
   // Its position in the ring, and its size.
   | packed(Position, u16)
   // Its number among the plain chains, which it keeps even without its code.
@@ -87,6 +89,7 @@ pub fn CodeStore.clear(edit self) {
 
 pub inline fn CodeStore.has(self, place: Place) -> Bool {
   match place {
+    :nowhere => false
     :packed(position, _) => @ring.has(position)
     :plain(number) => @plain_chains.has(number)
   }

@@ -6,7 +6,7 @@ import ./templates { Templates }
 
 // A chain's position counts all the bytes that the ring has ever had room for before the chain's,
 // so it says both where the code is and whether it has been replaced.
-pub type Position = Int
+pub type Position = Int where it > 0
 
 pub type Ring {
   // It grows until it has `size` bytes, and a chunk to spare.
@@ -41,13 +41,14 @@ pub fn Ring.restart(edit self, size: Size) {
 // Takes all of its memory at once. Growing by copying would briefly take half as much again.
 pub fn Ring.reserve(edit self) { @bytes.reserve(@size + chunk_bytes) }
 
-pub inline fn Ring.has(self, position: Position) -> Bool { position >= @end + chunk_bytes - @size }
+pub inline fn Ring.has(self, position: Position) -> Bool { @end - position <= @size - chunk_bytes }
 
 pub inline fn Ring.code(self, position: Position, size: u16) -> [u8] {
-  @bytes[@offset(position)..][..size]
+  start = @offset(position)
+  @bytes[start..start + size]
 }
 
-inline fn Ring.offset(self, position: Position) -> Int { position & (@size - 1) }
+inline fn Ring.offset(self, position: Position) -> Size { position & (@size - 1) }
 
 // A chain has to be in one piece, so it may have to begin a new lap.
 inline fn Ring.next_position(self, size: u16) -> Position {
