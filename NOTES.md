@@ -17,6 +17,8 @@ None.
 11. A program that uses the package as README.md shows can be released.
 
 ## Other rules
+These are the ones that SPEC.md, README.md and its pages in docs/ don't give.
+
 **Definitions**
 - Nothing can be redefined. A second class, layer or selector of one name is refused, as is a second method with the same class, selector, role and layer, or a parent that's named twice. Classes and mixins share their names.
 - A mixin may have any parents, including classes.
@@ -41,7 +43,6 @@ None.
 **Limits**
 - A send takes its step once its receiver and arguments have been worked out. With no step left it fails with `:too_many_steps`, in the method that sends, whatever else is wrong with it.
 - A repeated call of the next method takes its step once its arguments have been worked out. With no step left the next method isn't entered, and the error names the method that called it.
-- Sends may nest a million deep, unless `max_depth` says otherwise.
 - A call of the next method in the branch that a `:when(:has_next, …)` rules out still makes one of a method's several places, but what it would hold isn't counted against `max_registers`.
 
 **The cache**

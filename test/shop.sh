@@ -1,7 +1,6 @@
 #!/bin/sh
 # Runs the shop's load in an optimized build, which has the vector code that tests run a lane at a
-# time. The answer is the one that the runtime gave before it was tuned. Its checksum covers every
-# result, every error's message and the cache's size.
+# time. The checksum covers every result, every error's message and the cache's size.
 set -eu
 
 folder=$(mktemp -d)
