@@ -66,9 +66,9 @@ pub fn copy_variables_at_risk<Action: Owned>(edit expr: Expr<Action>) {
   match edit expr {
     :constant(_) | :int(_) | :text(_) | :receiver | :argument(_) | :get(_) | :next | :has_next => {}
     :add(a, b) | :subtract(a, b) | :multiply(a, b) | :divide(a, b) | :less(a, b) | :equal(a, b) => {
+      if a is :get(name) and may_set(b, name) { a = :block([:get(name)]) }
       copy_variables_at_risk(edit a)
       copy_variables_at_risk(edit b)
-      if a is :get(name) and may_set(b, name) { a = :block([:get(name)]) }
     }
     :set(_, a) | :raise(a) => copy_variables_at_risk(edit a)
     :let(_, a, b) | :repeat(a, b) => {
