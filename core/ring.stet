@@ -76,6 +76,8 @@ pub inline fn Ring.write(edit self, joiner: Joiner, templates: Templates, size: 
 
   position = @next_position(size)
   (start, room) = (@offset(position), Int(size) + chunk_bytes)
+
+  // Code that's less than a lap behind lies elsewhere in the ring.
   prove every earlier in position + room - @size..position {
     not start <= earlier & (@size - 1) < start + room
   } by {

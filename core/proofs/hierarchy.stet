@@ -251,6 +251,7 @@ proof fn agree_within(
   prove every ancestor in ours.classes.order(class) {
     ours.puts_mixin_on(ancestor) == theirs.puts_mixin_on(ancestor)
   } by {
+    // A class has a mixin just when it has more links than parents.
     prove ours.puts_mixin_on(ancestor)
       == (ours.links_of(ancestor).size > ours.classes.parents(ancestor).size)
 
