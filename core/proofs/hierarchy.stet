@@ -82,6 +82,17 @@ proof fn is_consistent_within(view: Hierarchy, class: Class, depth: Int) {
     }
 
     prove links == view.classes.parents(class)
+
+    // Each ancestor comes from a parent's base order. Only an importing program's proof needs these
+    // two steps, so `stet prove --prune` mustn't be allowed to take them out.
+    prove every link in links {
+      order.has(link) and view.order_within(link, depth) == view.classes.order(link)
+    }
+
+    prove every ancestor in order[1..] {
+      ancestor != class and any link in links { view.classes.order(link).has(ancestor) }
+    }
+
     return
   }
 
